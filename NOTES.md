@@ -1,0 +1,34 @@
+# Notes
+
+## Open questions
+The brief leaves these open. Each says what the app does today.
+
+- **Does passing a problem up count as a decision on it?** Only for the desk that it leaves. A problem is *overdue* when its date has passed and the person who has it now hasn't decided. Otherwise one pass would keep it off the director's list for good.
+- **May the director read every problem?** No, or passing one up would mean nothing. They see the count at every desk, but read only what has reached them, and any other problem for as long as it's overdue.
+- **What if a wording is too short to shorten?** A terse manager could stop a climb that way. So each wording has to keep 10 characters for each desk that it could still reach. If the line grows longer afterward, that minimum gives way, but "shorter" never does.
+- **Who confirms a fix if the author has left?** Nobody. Once its owner has reported a fix, they may close it as *unconfirmed*, which never counts as fixed.
+- **Do problems move when the reporting lines do?** No. Each stays on its desk, and its next climb follows the new lines.
+
+## Rules that always hold
+Who may see and do what:
+- Only people whom a director has invited can sign in.
+- Anyone who has a manager can raise a problem. Its author reads everything that's written about it, at every level.
+- The person whom a problem rests with can own it, pass it up, and report a fix once they own it. They can still read it after it has moved on.
+- A director sets the reporting lines, sees how many problems rest at each desk, and can read those that are overdue.
+- Nobody else can read a problem, or tell that it exists.
+
+Problems:
+- Every open problem rests with exactly one person, who still works here.
+- A problem starts with its author's manager, and climbs one level at a time.
+- Only the person whom it rests with can own it or pass it up.
+- Each summary is shorter than the wording that it sums up.
+- Nobody can change or remove words once they're written, or write in someone else's name.
+- A problem's date never changes, whoever passes it up.
+- Only its author can confirm a fix, say that it didn't work, or withdraw the problem.
+- A closed problem stays closed.
+
+People:
+- Only a director can change the reporting lines.
+- Nobody reports to themselves, directly or through others, or to someone who has left.
+
+## Other rules

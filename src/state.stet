@@ -1,12 +1,14 @@
 // What the server saves, and the rules that every change has to follow. Rows are held in memory,
 // and each change is synced to a log on disk before the reply is sent.
 import server/members
+import server/private_rows { Private }
 import server/saved_state
 import server/store
 import ./chart { Chart }
+import ./problem { Problem, Problems }
 import ./roles { Role }
 
-pub type State { pub people: Chart = store.Table() }
+pub type State { pub people: Chart = store.Table(), pub problems: Problems = store.Table() }
 
 pub State is store.Tables
 
@@ -29,17 +31,101 @@ pub State is saved_state.Stored {
   // This runs after every change, whichever mutation or job made it. If a rule is broken, nothing
   // is saved.
   fn rules(before: State, after: State, edit tx: saved_state.Tx) {
-    State { people } = after
+    State { people, problems } = after
 
     lines_are_safe =
       roles.is_director(tx.role) or people.all_changes(before.people, (_, _, _) => false)
     kept_lines = tx.keeps_rule("only a director can change the reporting lines", lines_are_safe)
     proved require kept_lines
+
+    none_removed = problems.all_changes(before.problems, (_, _, row) => row is not none)
+    kept_problems = tx.keeps_rule("no problem is ever removed", none_removed)
+    proved require kept_problems
+
+    start_well = every_new_problem(before, after, new => {
+      new.author_id == tx.user_id
+        and new.trail.size == 1
+        and new.newest().by_id == tx.user_id
+        and new.stage() is :waiting
+        and chart.manager_of(before.people, tx.user_id) == new.holder_id()
+    })
+
+    kept_start = tx.keeps_rule("a problem starts with its author's manager", start_well)
+    proved require kept_start
+
+    dates_stay = every_edit(before, after, (was, now) => now.hurts_on == was.hurts_on)
+    kept_dates = tx.keeps_rule("a problem's date never changes", dates_stay)
+    proved require kept_dates
+
+    // An edit adds exactly one step, so the rules after this one need only look at the newest.
+    words_stay = every_edit(before, after, (was, now) => {
+      now.author_id == was.author_id
+        and now.trail.size == was.trail.size + 1
+        and now.trail[..was.trail.size] == was.trail
+    })
+
+    kept_words = tx.keeps_rule("what's been written is never changed", words_stay)
+    proved require kept_words
+
+    are_signed = every_edit(before, after, (_, now) => now.newest().by_id == tx.user_id)
+    kept_names = tx.keeps_rule("nobody writes in someone else's name", are_signed)
+    proved require kept_names
+
+    were_open = every_edit(before, after, (was, _) => was.is_open())
+    kept_closed = tx.keeps_rule("a closed problem stays closed", were_open)
+    proved require kept_closed
+
+    climb_one_level = every_edit(before, after, (was, now) => {
+      now.holder_id() == was.holder_id()
+        or chart.manager_of(before.people, was.holder_id()) == now.holder_id()
+    })
+
+    kept_levels = tx.keeps_rule("a problem climbs one level at a time", climb_one_level)
+    proved require kept_levels
+
+    holders_move = every_edit(before, after, (was, now) => {
+      now.holder_id() == was.holder_id()
+        or was.holder_id() == tx.user_id
+        or (roles.is_director(tx.role) and not chart.works_here(people, was.holder_id()))
+    })
+
+    kept_moves = tx.keeps_rule("only its holder moves a problem, unless they've left", holders_move)
+    proved require kept_moves
+
+    // An author who disputes a fix gives the problem back to someone who had already owned it.
+    holders_own = every_edit(before, after, (was, now) => {
+      is_same_desk = now.holder_id() == was.holder_id()
+      match (was.stage(), now.stage()) {
+        (:owned | :fix_reported, :owned) | (:fix_reported, :fix_reported) => is_same_desk
+        (_, :owned | :fix_reported) => is_same_desk and was.holder_id() == tx.user_id
+        else => true
+      }
+    })
+
+    kept_owners = tx.keeps_rule("only its holder can own a problem or report a fix", holders_own)
+    proved require kept_owners
+
+    get_shorter = every_edit(before, after, (was, now) => {
+      not now.newest().action.is_wording()
+        or now.newest().words.char_count() < was.wording().char_count()
+    })
+
+    kept_shorter = tx.keeps_rule("each summary is shorter than the last wording", get_shorter)
+    proved require kept_shorter
+
+    authors_close = every_edit(before, after, (was, now) => match now.stage() {
+      :fixed | :withdrawn => was.author_id == tx.user_id
+      :unconfirmed => not chart.works_here(before.people, was.author_id)
+      :waiting | :owned | :fix_reported => true
+    })
+
+    kept_closing = tx.keeps_rule("only its author can confirm a fix or withdraw", authors_close)
+    proved require kept_closing
   }
 
   // These run after every change too, and on all the rows when a new release starts.
   fn invariants(before: State, after: State, edit checks: saved_state.Checks) {
-    State { people } = after
+    State { people, problems } = after
 
     has_no_loops =
       people.all_changes(before.people, (id, _, _) => not chart.line_above(people, id).has(id))
@@ -51,5 +137,40 @@ pub State is saved_state.Stored {
     })
 
     checks.guard_rule("nobody reports to someone who has left", managers_are_here)
+
+    // This could be broken by moving a problem, or by someone's leaving.
+    holders_are_here = problems.all_changes(before.problems, (_, _, row) => {
+      now = opened(row else return true)
+      not now.is_open() or chart.works_here(people, now.holder_id())
+    })
+
+    leavers_desks_are_clear = people.all_changes(before.people, (id, _, _) => {
+      chart.works_here(people, id) or problems.count_by(it => it.desk, id) == 0
+    })
+
+    checks.guard_rule(
+      "every open problem rests with someone who works here",
+      holders_are_here and leavers_desks_are_clear,
+    )
   }
+}
+
+fn every_new_problem(before: State, after: State, holds: fn(Problem) -> Bool) -> Bool {
+  after.problems.all_changes(before.problems, (_, old_row, new_row) => {
+    (none, some(new)) = (old_row, new_row) else return true
+    holds(opened(new))
+  })
+}
+
+// Tests each problem that has been edited, as it was and as it is now.
+fn every_edit(before: State, after: State, holds: fn(Problem, Problem) -> Bool) -> Bool {
+  after.problems.all_changes(before.problems, (_, old_row, new_row) => {
+    (some(was), some(now)) = (old_row, new_row) else return true
+    holds(opened(was), opened(now))
+  })
+}
+
+// The rules have to look inside every row. A claim in main.stet keeps other code from using this.
+fn opened(stored: Private<Problem>) -> read Problem {
+  stored.read(private_rows.read_as(stored.owner)) else never
 }

@@ -1,8 +1,12 @@
 // These tests break each rule on purpose. The mutations never do, so nothing else would notice if a
 // rule were weakened or removed.
+import time
+import ../share/steps { Action, Stage }
 import ./chart { Person }
+import ./problem { Step }
 
-// Ann and Bo report to Lee, who reports to Hana, who reports to Dee, the director.
+// Ann and Bo report to Lee, who reports to Hana, who reports to Dee, the director. Lee has a
+// problem of Ann's to decide on.
 fn sample_state() -> State {
   var sample = State {}
   place(edit sample, "dee", none)
@@ -10,6 +14,7 @@ fn sample_state() -> State {
     place(edit sample, id, manager_id)
   }
 
+  save(edit sample, raised("ann", "lee"))
   sample
 }
 
@@ -20,6 +25,31 @@ fn place(edit db: State, id: Str, manager_id: Text?) {
 fn see_out(edit db: State, id: Str) {
   _ = db.people.update(id, person => { person.has_left = true })
 }
+
+fn step(action: Action, by_id: Text, holder_id: Text, stage: Stage, words: Text = "Leak") -> Step {
+  Step { action, by_id, at: Moment.epoch(), words, holder_id, stage }
+}
+
+fn raised(author_id: Text, holder_id: Text, stage: Stage = :waiting) -> Problem {
+  first = step(:raise, author_id, holder_id, stage, words: "The roof leaks")
+  Problem { author_id, hurts_on: time.date(Moment.epoch()), trail: [first] }
+}
+
+fn save(edit db: State, saved: Problem, id: Str = "roof") {
+  db.problems.put(id, Private(saved.author_id, saved))
+}
+
+fn roof(db: State) -> Problem {
+  copy opened(db.problems.get("roof") else panic("no such problem"))
+}
+
+// Adds a step with none of the mutations' checks.
+fn force(edit db: State, added: Step) {
+  was = roof(db)
+  save(edit db, Problem { ..was, trail: was.trail + [added] })
+}
+
+fn rule_against(added: Step) -> Text { broken_rule(added.by_id, db => force(edit db, added)) }
 
 // Returns the name of the first rule that this edit would break, or "" if it breaks none.
 fn broken_rule(user_id: Str, make_edit: fn(edit State), before: State = sample_state()) -> Text {
@@ -47,4 +77,85 @@ test "nobody reports to someone who has left, or who was never here" {
   expect broken_rule("dee", db => see_out(edit db, "hana")) == rule
   expect broken_rule("dee", db => db.people.remove("hana")) == rule
   expect broken_rule("dee", db => place(edit db, "ann", "nobody")) == rule
+}
+
+test "every open problem rests with someone who works here" {
+  rule = broken_rule("dee", db => {
+    for id in ["ann", "bo"] { place(edit db, id, "hana") }
+    see_out(edit db, "lee")
+  })
+
+  expect rule == "every open problem rests with someone who works here"
+}
+
+test "no problem is ever removed" {
+  expect broken_rule(each("ann", "lee", "dee"), db => db.problems.remove("roof"))
+    == "no problem is ever removed"
+}
+
+test "a problem starts undecided with its author's manager" {
+  expect broken_rule("bo", db => save(edit db, raised("bo", "lee"), id: "new")) == ""
+  wrong = each(raised("bo", "hana"), raised("ann", "lee"), raised("bo", "lee", stage: :owned))
+  expect broken_rule("bo", db => save(edit db, wrong, id: "new"))
+    == "a problem starts with its author's manager"
+}
+
+test "passing a problem up can't reset its date" {
+  rule = broken_rule("lee", db => {
+    force(edit db, step(:pass_up, "lee", "hana", :waiting))
+    save(edit db, Problem { ..roof(db), hurts_on: time.date(Moment.epoch() + 24h) })
+  })
+
+  expect rule == "a problem's date never changes"
+}
+
+test "a manager can't alter the words below, or whose they are" {
+  (author_id, words) = each(("ann", "The roof is a little damp"), ("bo", "The roof leaks"))
+  trail = [step(:raise, "ann", "lee", :waiting, words: words), step(:own, "lee", "lee", :owned)]
+  expect broken_rule("lee", db => save(edit db, Problem { ..roof(db), author_id, trail }))
+    == "what's been written is never changed"
+}
+
+test "nobody writes in someone else's name" {
+  expect broken_rule("lee", db => force(edit db, step(:add_note, "ann", "lee", :waiting)))
+    == "nobody writes in someone else's name"
+}
+
+test "a closed problem stays closed" {
+  var closed = sample_state()
+  force(edit closed, step(:withdraw, "ann", "lee", each(Stage.fixed, :withdrawn, :unconfirmed)))
+  reopening = step(:add_note, "ann", "lee", :waiting)
+  expect broken_rule("ann", db => force(edit db, reopening), before: closed)
+    == "a closed problem stays closed"
+}
+
+test "a problem climbs one level at a time" {
+  expect rule_against(step(:pass_up, "lee", "hana", :waiting)) == ""
+  expect rule_against(step(:pass_up, "lee", each("dee", "ann", "bo"), :waiting))
+    == "a problem climbs one level at a time"
+}
+
+test "only its holder passes a problem up" {
+  expect rule_against(step(:pass_up, each("ann", "hana", "dee"), "hana", :waiting))
+    == "only its holder moves a problem, unless they've left"
+}
+
+test "nobody is made to own a problem, or to have fixed it" {
+  rule = "only its holder can own a problem or report a fix"
+  stage = each(Stage.owned, :fix_reported)
+  expect rule_against(step(:own, "lee", "lee", stage)) == ""
+  expect rule_against(step(:own, each("ann", "dee"), "lee", stage)) == rule
+  expect rule_against(step(:pass_up, "lee", "hana", stage)) == rule
+}
+
+test "each summary is shorter than the last wording" {
+  expect rule_against(step(:pass_up, "lee", "hana", :waiting, words: "The roof drips"))
+    == "each summary is shorter than the last wording"
+}
+
+test "only its author can close a problem" {
+  expect rule_against(step(:confirm_fix, "ann", "lee", :fixed)) == ""
+  stage = each(Stage.fixed, :withdrawn, :unconfirmed)
+  expect rule_against(step(:confirm_fix, each("lee", "dee"), "lee", stage))
+    == "only its author can confirm a fix or withdraw"
 }

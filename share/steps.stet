@@ -1,0 +1,24 @@
+// What can happen to a problem, and where that leaves it.
+
+pub type Action =
+  | raise
+  | pass_up
+  | own
+  | report_fix
+  | confirm_fix
+  | dispute_fix
+  | withdraw
+  | close_unconfirmed
+  | add_note
+  | hand_on  // Its holder has left, so it goes to their manager.
+
+// A problem is `waiting` until the person whom it rests with decides on it.
+pub type Stage = waiting | owned | fix_reported | fixed | withdrawn | unconfirmed
+
+pub fn Stage.is_open(self) -> Bool { self is :waiting | :owned | :fix_reported }
+
+// Whether this step's words state the problem itself, and aren't a remark about it.
+pub fn Action.is_wording(self) -> Bool { self is :raise | :pass_up }
+
+// Whether this step puts the problem on a desk where it wasn't before.
+pub fn Action.is_arrival(self) -> Bool { self is :raise | :pass_up | :hand_on }

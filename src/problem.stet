@@ -1,0 +1,56 @@
+// A problem as it's saved. All that happens to it is a step in its trail, and the newest step says
+// where it stands, so it can't be on two desks or on none.
+import time { Date }
+import server/private_rows { Private }
+import server/store
+import ../share/steps { Action, Stage }
+
+// `holder_id` and `stage` are as this step left them.
+pub data Step {
+  action: Action,
+  by_id: Text,
+  at: Moment,
+  words: Text,
+  holder_id: Text,
+  stage: Stage,
+}
+
+pub data Problem { author_id: Text, hurts_on: Date, trail: List<Step> } where trail.size >= 1
+
+pub fn Problem.newest(self) -> read Step { @trail[@trail.size - 1] }
+
+pub fn Problem.holder_id(self) -> Str { @newest().holder_id }
+
+pub fn Problem.stage(self) -> Stage { @newest().stage }
+
+pub fn Problem.is_open(self) -> Bool { @stage().is_open() }
+
+// The problem as it was put to the person who has it now.
+pub fn Problem.wording(self) -> Text {
+  (@trail.last_where(step => step.action.is_wording()) else @trail[0]).words
+}
+
+// Whether this person raised it, or has ever had it on their desk.
+pub fn Problem.involves(self, person_id: Str) -> Bool {
+  @author_id == person_id or @trail.any(step => step.holder_id == person_id)
+}
+
+// Whether it has passed its date without a decision from the person who has it now.
+pub fn Problem.is_overdue(self, today: Date) -> Bool { @stage() is :waiting and @hurts_on < today }
+
+// `involved` finds a problem by its author and by each of its holders. `desk` finds an open one by
+// the person whom it rests with.
+pub data ProblemIndexes { involved: store.Index<Text>, desk: store.Index<Text> }
+
+pub ProblemIndexes is store.Indexes<Text, Private<Problem>> {
+  fn add_keys(edit self, _id: Text, stored: Private<Problem>) {
+    problem = stored.read_for_index(@involved)
+    var people = Set.of(problem.trail.map(step => step.holder_id))
+    people.add(problem.author_id)
+    for person_id in people { @involved.add(person_id) }
+    if problem.is_open() { @desk.add(problem.holder_id()) }
+  }
+}
+
+// By id. Each row's owner is the problem's author.
+pub type Problems = store.Table<Text, Private<Problem>, store.InMemory, ProblemIndexes>

@@ -4,6 +4,7 @@ import server/two_worlds
 import ./account { signed_in }
 import ./main { play }
 import ./people { id_of, newcomer }
+import ./problems { post }
 
 // This fails if someone can see or change what's another's, or use what's only for a director. It
 // finds each export by itself.
@@ -32,6 +33,7 @@ test "only a director can tell what someone's email address is" with scenarios {
 fn set_up_users(name: Str) -> Customer {
   (user, signed_out, director) = (newcomer(name), newcomer("old-{name}"), signed_in("director"))
   expect signed_out.post("/_calls/sign_out", "").status() == 204
+  _ = post(user, words: "The roof leaks on {name}")
   Customer {
     people: [user],
     staff: [director],

@@ -11,7 +11,7 @@ export query me(user: User, db: State) -> Me {
   Me {
     name: chart.name_of(db.people, user.id),
     is_director: roles.is_director(user.role),
-    line: chart.line_above(db.people, user.id).map(id => chart.name_of(db.people, id)),
+    line: chart.names_of(db.people, chart.line_above(db.people, user.id)),
   }
 }
 

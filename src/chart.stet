@@ -14,6 +14,8 @@ pub type Chart = store.Table<Text, Person>
 
 pub fn name_of(people: Chart, id: Str) -> Text { people.get(id)?.name else "" }
 
+pub fn names_of(people: Chart, ids: [Text]) -> List<Text> { ids.map(id => name_of(people, id)) }
+
 pub fn manager_of(people: Chart, id: Str) -> Text? { (try people.get(id)).manager_id }
 
 pub fn works_here(people: Chart, id: Str) -> Bool {

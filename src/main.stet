@@ -1,5 +1,5 @@
 // Starts the server, which embeds the built page. Its settings are HOST, PORT, HOSTS, DATA,
-// STET_BEHIND_PROXY, DIRECTOR_EMAIL, DIRECTOR_PASSWORD and those in mail_settings.stet.
+// STET_BEHIND_PROXY, TZ, DIRECTOR_EMAIL, DIRECTOR_PASSWORD and those in mail_settings.stet.
 
 import cores
 import settings
@@ -12,12 +12,17 @@ import server/earlier_pages
 import server/http
 import server/private_rows
 import server/saved_state
+import ./access
 import ./people
 import ./routes
 import ./state { database }
 
 // Only these can look inside a saved problem.
-claim never uses private_rows.read_as except [state.State.rules, state.State.invariants]
+claim never uses private_rows.read_as except [
+  access.readable,
+  state.State.rules,
+  state.State.invariants,
+]
 
 fn main() {
   system.private_file_modes()  // so that this machine's other users can't read what it saves

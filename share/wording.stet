@@ -1,0 +1,40 @@
+// How long the words about a problem may be.
+//
+// Each summary has to be shorter than the wording before it. On its own, that would let a manager
+// stop a climb by passing up a single letter. So each wording also has to leave room for the desks
+// that it may still reach.
+import unicode
+
+pub const max_length = 1_200
+pub const room_per_desk = 10
+
+// In characters, with both ends allowed.
+pub data Limits { shortest: Int, longest: Int }
+
+pub fn Limits.allow(self, count: Int) -> Bool { @shortest <= count <= @longest }
+
+pub fn tidied(typed: Str) -> Str { unicode.trim(typed) }
+
+// `desks` is how many people there are above the writer.
+pub fn limits_for_report(desks: Size) -> Limits {
+  Limits { shortest: min(room_per_desk * desks, max_length), longest: max_length }
+}
+
+// If the line has grown since the last wording was written, there's less room than usual.
+pub fn limits_for_summary(last_length: Size, desks: Size) -> Limits {
+  claim result.longest == last_length - 1 and result.shortest >= 1
+
+  // Whoever was left room has a choice of lengths, and has to leave room for the next desk.
+  claim if desks >= 1 and last_length >= room_per_desk * (desks + 1) {
+    result.shortest >= room_per_desk * desks and result.longest - result.shortest >= 9
+  }
+
+  claim if last_length >= 2 { result.shortest <= result.longest }
+
+  shortest = min(room_per_desk * desks, last_length - room_per_desk)
+  Limits { shortest: max(shortest, 1), longest: last_length - 1 }
+}
+
+expect limits_for_report(3) == Limits { shortest: 30, longest: 1_200 }
+expect limits_for_summary(30, 2) == Limits { shortest: 20, longest: 29 }
+expect limits_for_summary(20, 4) == Limits { shortest: 10, longest: 19 }

@@ -1,0 +1,55 @@
+// A problem as a list shows it.
+import time { Date }
+import ../share/steps { Stage }
+import ./access { Filed, Viewer }
+import ./chart { Chart }
+import ./problem { Problem }
+
+pub data Card {
+  key id: Text,
+  words: Text,
+  author: Text,
+  holder: Text,
+  stage: Stage,
+  hurts_on: Date,
+  days_left: Int,  // This is negative once the date has passed.
+  is_overdue: Bool,
+  is_mine: Bool,
+  is_with_me: Bool,
+  desks_passed: List<Text>,
+  desks_above: List<Text>,
+  changed_at: Moment,
+}
+
+pub fn card(people: Chart, viewer: Viewer, filed: Filed) -> Card {
+  Filed { id, problem: saved } = filed
+  is_mine = saved.author_id == viewer.id
+  Card {
+    id,
+    // An author knows a problem by their own words, and everyone else by its latest wording.
+    words: if is_mine { saved.trail[0].words } else { saved.wording() },
+    author: chart.name_of(people, saved.author_id),
+    holder: chart.name_of(people, saved.holder_id()),
+    stage: saved.stage(),
+    hurts_on: saved.hurts_on,
+    days_left: saved.hurts_on.day_number() - viewer.today.day_number(),
+    is_overdue: saved.is_overdue(viewer.today),
+    is_mine,
+    is_with_me: saved.holder_id() == viewer.id,
+    desks_passed: chart.names_of(people, desks_passed(saved)),
+    desks_above: chart.names_of(people, chart.line_above(people, saved.holder_id())),
+    changed_at: saved.newest().at,
+  }
+}
+
+// Those that will hurt soonest come first.
+pub fn by_date(people: Chart, viewer: Viewer, listed: [Filed]) -> List<Card> {
+  listed.map(filed => card(people, viewer, filed)).sorted_by(it => it.hurts_on)
+}
+
+// The ids of those who had it before its present holder.
+fn desks_passed(saved: Problem) -> List<Text> {
+  var desks = saved.trail.filter(step => step.action.is_arrival()).map(step => step.holder_id)
+  _ = desks.pop()
+  desks
+}

@@ -1,0 +1,87 @@
+// Raising a problem, and following it.
+import calls
+import time { Date }
+import server/backend { Now, ServerZone, Tx, User }
+import server/private_rows { Private }
+import ../share/steps { Action }
+import ../share/wording
+import ./access { Filed }
+import ./cards { Card }
+import ./chart
+import ./problem { Problem, Step }
+import ./state { State }
+
+// Returns the new problem's id.
+export mutation raise(
+  user: User,
+  edit db: State,
+  edit tx: Tx,
+  zone: ServerZone,
+  words: Text,
+  hurts_on: Date,
+) -> Text {
+  manager_id = chart.manager_of(db.people, tx.user_id) else fail calls.forbidden(
+    "You're at the top of the line, so there's nobody to raise this with."
+  )
+
+  report = wording.tidied(words)
+  limits = wording.limits_for_report(chart.line_above(db.people, tx.user_id).size)
+  if not limits.allow(report.char_count()) {
+    fail calls.invalid(
+      "Describe it in {limits.shortest} to {limits.longest.with_commas()} characters.",
+      field: "words",
+    )
+  }
+
+  // An earlier date would put it straight on the director's list, before anyone could decide.
+  if hurts_on < access.viewer(user, tx.now, zone).today {
+    fail calls.invalid(
+      "That date has passed. If it's already hurting, choose today.",
+      field: "hurts_on",
+    )
+  }
+
+  first = Step {
+    action: :raise,
+    by_id: tx.user_id,
+    at: tx.now,
+    words: report,
+    holder_id: manager_id,
+    stage: :waiting,
+  }
+
+  id = tx.new_id()
+  db.problems.insert(id, Private(tx.user_id, Problem {
+    author_id: tx.user_id,
+    hurts_on,
+    trail: [first],
+  }))
+
+  id
+}
+
+// The problems that the user has raised.
+export query raised(user: User, db: State, now: Now, zone: ServerZone) -> List<Card> {
+  viewer = access.viewer(user, now, zone)
+  cards.by_date(db.people, viewer, access.involving(db, viewer)).filter(card => card.is_mine)
+}
+
+// One step of a problem's trail. `holder` is who had the problem afterward.
+pub data Entry { action: Action, writer: Text, holder: Text, at: Moment, words: Text }
+
+pub data Story { card: Card, trail: List<Entry> }
+
+export query story(user: User, db: State, now: Now, zone: ServerZone, id: Text) -> Story {
+  viewer = access.viewer(user, now, zone)
+  saved = access.find(db, viewer, id)
+  Story {
+    card: cards.card(db.people, viewer, Filed { id, problem: saved }),
+    trail: saved.trail.map(step => Entry {
+      action: step.action,
+      writer: chart.name_of(db.people, step.by_id),
+      holder: chart.name_of(db.people, step.holder_id),
+      at: step.at,
+      words: step.words,
+    }),
+  }
+}

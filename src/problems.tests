@@ -1,0 +1,69 @@
+// A scene starts on Monday, March 1, 2027.
+import server/scenarios { TestClient, anonymous, kill, start }
+import ./main { play }
+import ./people { Company, company, newcomer }
+
+with scenarios
+
+// These are 69, 39 and 22 characters long.
+pub const roof = "The roof leaks over bay 4, and the stock there is wet after each rain"
+pub const roof_by_lee = "Bay 4's roof leaks and is wetting stock"
+pub const roof_by_hana = "Bay 4 needs a new roof"
+
+pub fn march(day: Int) -> Date { Date.of(2027, 3, day) else panic("no such day") }
+
+// Returns the problem's id.
+pub fn post(author: TestClient, words: Str = roof, day: Int = 5) -> Text {
+  author.send(Server.problems.raise(words, march(day)))
+}
+
+pub fn card_for(reader: TestClient, id: Str) -> Card { reader.send(Server.problems.story(id)).card }
+
+test "a new problem waits with its author's manager, and only those two can read it" {
+  play(() => {
+    Company { director, hana, lee, ann } = company()
+    id = post(ann, words: "  {roof}\n")
+    card = card_for(lee, id)
+    expect (card.words, card.author, card.holder) == (roof, "Ann", "Lee")
+    expect card.stage is :waiting and card.days_left == 4
+    expect card.desks_passed.is_empty() and card.desks_above == ["Hana", "Director"]
+    expect ann.send(Server.problems.raised()).map(it => it.id) == [id]
+    expect lee.send(Server.problems.raised()).is_empty()
+
+    for outsider in [director, hana, newcomer("Bo", under: "Lee")] {
+      expect card_for(outsider, id) fails e and e.kind is :not_found
+    }
+
+    expect card_for(anonymous(), id) fails e and e.kind is :signed_out
+  })
+}
+
+test "a problem needs enough words, a date that hasn't passed, and someone to go to" {
+  play(() => {
+    Company { director, ann, .. } = company()
+    for words in [" ".repeat(50), "é".repeat(29), "x".repeat(1_201)] {
+      expect post(ann, words: words) fails e
+        and e.message == "Describe it in 30 to 1,200 characters."
+    }
+
+    expect ann.send(Server.problems.raise(roof, march(1).plus_days(-1) else never)) fails e
+      and e.message.starts_with("That date has passed.")
+    expect post(director) fails e and e.message.starts_with("You're at the top of the line")
+
+    _ = ann.send(Server.problems.raise("x".repeat(1_200), Date.of(9999, 12, 31) else never))
+    _ = post(ann, words: "é".repeat(30), day: 1)
+    expect ann.send(Server.problems.raised()).map(it => it.hurts_on.year) == [2027, 9999]
+  })
+}
+
+test "a problem is raised once, even if it's sent again after a crash" {
+  play(() => {
+    ann = newcomer("Ann")
+    same_call = ann.with_header("idempotency-key", "first-problem")
+    id = post(same_call)
+    kill()
+    start([])
+    expect post(same_call) == id
+    expect ann.send(Server.problems.raised()).size == 1
+  })
+}

@@ -22,3 +22,13 @@ pub fn Action.is_wording(self) -> Bool { self is :raise | :pass_up }
 
 // Whether this step puts the problem on a desk where it wasn't before.
 pub fn Action.is_arrival(self) -> Bool { self is :raise | :pass_up | :hand_on }
+
+pub table stage_after(action: Action, stage: Stage) -> Stage {
+  :raise or :pass_up or :hand_on | _ => :waiting
+  :own or :dispute_fix           | _ => :owned
+  :report_fix                    | _ => :fix_reported
+  :confirm_fix                   | _ => :fixed
+  :withdraw                      | _ => :withdrawn
+  :close_unconfirmed             | _ => :unconfirmed
+  :add_note                      | _ => stage
+}

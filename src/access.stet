@@ -4,6 +4,8 @@ import calls
 import time { Date }
 import server/backend { ServerZone, User }
 import server/private_rows { Private }
+import ../share/steps { Action, Stage }
+import ./chart { Chart }
 import ./problem { Problem }
 import ./roles
 import ./state { State }
@@ -15,6 +17,8 @@ pub check Viewer { pub readonly id: Text, is_director: Bool, pub readonly today:
 pub fn viewer(user: User, now: Moment, zone: ServerZone) -> Viewer {
   Viewer { id: user.id, is_director: roles.is_director(user.role), today: zone.to_local(now).date }
 }
+
+// ## Reading
 
 // Returns none if the viewer may not read this problem.
 pub fn readable(reader: Viewer, stored: Private<Problem>) -> Problem? {
@@ -47,4 +51,54 @@ pub fn involving(db: State, reader: Viewer) -> List<Filed> {
 
 fn only_readable(db: State, reader: Viewer, ids: [Text]) -> List<Filed> {
   ids.filter_map(id => Filed { id, problem: try readable(reader, try db.problems.get(id)) })
+}
+
+// ## Acting
+
+// Each step is saved along with all the earlier ones, so one person can't add to a trail forever.
+const max_notes_each = 50
+
+// Returns why this person may not take this step, or none if they may. A problem's screen asks this
+// too, so it offers only what the server would allow.
+pub fn refusal(people: Chart, person_id: Str, saved: Problem, action: Action) -> Str? {
+  // The rules in state.stet would all hold if every step were refused. These say that no problem is
+  // left with nobody allowed to act on it.
+  spec is_deciding = saved.holder_id() == person_id and saved.stage() is :waiting
+  spec is_checking = saved.author_id == person_id and saved.stage() is :fix_reported
+  spec has_manager = chart.manager_of(people, person_id) is not none
+  claim if is_deciding and action is :own { result is none }
+  claim if is_deciding and has_manager and action is :pass_up { result is none }
+  claim if is_checking and action is :confirm_fix | :dispute_fix { result is none }
+
+  if not saved.is_open() { return "This problem has been closed." }
+  (is_author, is_holder) = (saved.author_id == person_id, saved.holder_id() == person_id)
+  if person_refusal(action, is_author, is_holder) is some(reason) { return reason }
+  if stage_refusal(action, saved.stage()) is some(reason) { return reason }
+
+  match action {
+    :pass_up if chart.manager_of(people, person_id) is none =>
+      "There's nobody above you, so it stops here."
+    :close_unconfirmed if chart.works_here(people, saved.author_id) =>
+      "Its author is still here, so it's theirs to confirm."
+    :add_note if saved.notes_by(person_id) >= max_notes_each =>
+      "You can't add any more notes to this problem."
+    else => none
+  }
+}
+
+// In both of these tables, the first row that matches wins.
+table person_refusal(action: Action, is_author: Bool, is_holder: Bool) -> Str? {
+  :own or :pass_up or :report_fix or :close_unconfirmed | _ | false => "It isn't on your desk."
+  :confirm_fix or :dispute_fix or :withdraw | false         | _     => "Only its author can do that."
+  :add_note                                 | false         | false => "It isn't on your desk."
+  :raise or :hand_on                        | _             | _     => "That isn't a step to choose."
+  _                                         | _             | _     => none
+}
+
+table stage_refusal(action: Action, stage: Stage) -> Str? {
+  :own                               | :owned or :fix_reported => "You already own it."
+  :pass_up or :report_fix            | :fix_reported           => "You've already reported a fix."
+  :report_fix or :confirm_fix        | :waiting                => "Nobody has taken it on yet."
+  :dispute_fix or :close_unconfirmed | :waiting or :owned      => "No fix has been reported."
+  _                                  | _                       => none
 }

@@ -35,6 +35,10 @@ pub fn Problem.involves(self, person_id: Str) -> Bool {
   @author_id == person_id or @trail.any(step => step.holder_id == person_id)
 }
 
+pub fn Problem.notes_by(self, person_id: Str) -> Int {
+  @trail.count(step => step.action is :add_note and step.by_id == person_id)
+}
+
 // Whether it has passed its date without a decision from the person who has it now.
 pub fn Problem.is_overdue(self, today: Date) -> Bool { @stage() is :waiting and @hurts_on < today }
 

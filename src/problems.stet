@@ -4,10 +4,11 @@ import time { Date }
 import server/backend { Now, ServerZone, Tx, User }
 import server/private_rows { Private }
 import ../share/steps { Action }
-import ../share/wording
+import ../share/wording { Limits }
 import ./access { Filed }
 import ./cards { Card }
 import ./chart
+import ./decisions { Version }
 import ./problem { Problem, Step }
 import ./state { State }
 
@@ -69,12 +70,17 @@ export query raised(user: User, db: State, now: Now, zone: ServerZone) -> List<C
 // One step of a problem's trail. `holder` is who had the problem afterward.
 pub data Entry { action: Action, writer: Text, holder: Text, at: Moment, words: Text }
 
-pub data Story { card: Card, trail: List<Entry> }
+// A step that the user may take, and how much they may write with it.
+pub data Choice { action: Action, limits: Limits }
+
+pub data Story { version: Version, card: Card, trail: List<Entry>, choices: List<Choice> }
 
 export query story(user: User, db: State, now: Now, zone: ServerZone, id: Text) -> Story {
   viewer = access.viewer(user, now, zone)
   saved = access.find(db, viewer, id)
+  allowed = Action.all.filter(action => access.refusal(db.people, user.id, saved, action) is none)
   Story {
+    version: Version { id, step_count: saved.trail.size },
     card: cards.card(db.people, viewer, Filed { id, problem: saved }),
     trail: saved.trail.map(step => Entry {
       action: step.action,
@@ -82,6 +88,10 @@ export query story(user: User, db: State, now: Now, zone: ServerZone, id: Text) 
       holder: chart.name_of(db.people, step.holder_id),
       at: step.at,
       words: step.words,
+    }),
+    choices: allowed.map(action => Choice {
+      action,
+      limits: decisions.limits_for(db.people, saved, action),
     }),
   }
 }

@@ -5,12 +5,17 @@ import server/private_rows { Private }
 import server/saved_state
 import server/store
 import ./chart { Chart }
-import ./problem { Problem, Problems }
+import ./problem { Problem, Problems, Step }
 import ./roles { Role }
 
 pub type State { pub people: Chart = store.Table(), pub problems: Problems = store.Table() }
 
 pub State is store.Tables
+
+pub fn State.add_step(edit self, id: Str, take saved: Problem, take step: Step) {
+  saved.trail.push(step)
+  @problems.put(id, Private(saved.author_id, saved))
+}
 
 pub const database = saved_state.Database<State>.new()
 

@@ -3,7 +3,6 @@
 import time
 import ../share/steps { Action, Stage }
 import ./chart { Person }
-import ./problem { Step }
 
 // Ann and Bo report to Lee, who reports to Hana, who reports to Dee, the director. Lee has a
 // problem of Ann's to decide on.
@@ -44,10 +43,7 @@ fn roof(db: State) -> Problem {
 }
 
 // Adds a step with none of the mutations' checks.
-fn force(edit db: State, added: Step) {
-  was = roof(db)
-  save(edit db, Problem { ..was, trail: was.trail + [added] })
-}
+fn force(edit db: State, added: Step) { db.add_step("roof", roof(db), added) }
 
 fn rule_against(added: Step) -> Text { broken_rule(added.by_id, db => force(edit db, added)) }
 

@@ -1,0 +1,148 @@
+import tasks
+import server/scenarios { TestClient, wait }
+import ./main { play }
+import ./people { Company, company, newcomer }
+import ./problems { card_for, march, post, roof, roof_by_hana, roof_by_lee }
+
+with scenarios
+
+// Takes a step, having just read the problem.
+pub fn act(person: TestClient, id: Str, action: Action, words: Str = "Noted") {
+  seen = Seen.of(person.send(Server.problems.story(id)).version)
+  person.send(Server.decisions.take_step(seen, action, words))
+}
+
+pub fn as_raised(id: Str) -> Seen<Version> { Seen.of(Version { id, step_count: 1 }) }
+
+// Checks that the page would offer just these, and that the server refuses all the rest.
+fn expect_only(person: TestClient, id: Str, allowed: [Action]) {
+  expect person.send(Server.problems.story(id)).choices.map(it => it.action) == allowed
+  for action in Action.all.filter(it => not allowed.has(it)) {
+    expect act(person, id, action, words: roof_by_hana) fails e and e.kind is :forbidden
+  }
+}
+
+test "a problem climbs one desk at a time, with its date and every wording" {
+  play(() => {
+    Company { director, hana, lee, ann } = company()
+    id = post(ann)
+    wait(48h)
+    act(lee, id, :pass_up, words: roof_by_lee)
+    expect card_for(ann, id).holder == "Hana" and card_for(hana, id).words == roof_by_lee
+    act(hana, id, :pass_up, words: roof_by_hana)
+
+    story = ann.send(Server.problems.story(id))
+    expect story.trail.map(it => (it.writer, it.words, it.holder))
+      == [("Ann", roof, "Lee"), ("Lee", roof_by_lee, "Hana"), ("Hana", roof_by_hana, "Director")]
+    expect story.card.hurts_on == march(5) and story.card.days_left == 2
+    expect story.card.words == roof and story.card.desks_passed == ["Lee", "Hana"]
+    expect_only(lee, id, [])
+    expect_only(director, id, [:own, :add_note])
+  })
+}
+
+test "at each stage, the author and the holder can do just what's theirs to do" {
+  play(() => {
+    Company { lee, ann, .. } = company()
+    id = post(ann)
+    expect_only(lee, id, [:pass_up, :own, :add_note])
+    expect_only(ann, id, [:withdraw, :add_note])
+
+    act(lee, id, :own)
+    expect_only(lee, id, [:pass_up, :report_fix, :add_note])
+    expect_only(ann, id, [:confirm_fix, :withdraw, :add_note])
+
+    act(lee, id, :report_fix)
+    expect_only(lee, id, [:add_note])
+    expect_only(ann, id, [:confirm_fix, :dispute_fix, :withdraw, :add_note])
+
+    act(ann, id, :confirm_fix, words: "")
+    expect card_for(lee, id).stage is :fixed
+    for person in [lee, ann] { expect_only(person, id, []) }
+  })
+}
+
+test "a disputed fix goes back to its owner, who can then pass it up undecided" {
+  play(() => {
+    Company { lee, ann, .. } = company()
+    id = post(ann)
+    for action in [Action.own, :report_fix] { act(lee, id, action) }
+    act(ann, id, :dispute_fix)
+    expect card_for(ann, id).stage is :owned
+    act(lee, id, :pass_up, words: roof_by_lee)
+    expect card_for(ann, id).stage is :waiting and card_for(ann, id).holder == "Hana"
+  })
+}
+
+test "a summary is shorter than the last wording, but leaves room for the desks above" {
+  play(() => {
+    Company { hana, lee, ann, .. } = company()
+    id = post(ann)
+    expect act(lee, id, :pass_up, words: roof) fails e
+      and e.message.ends_with("68 characters at most.")
+    expect act(lee, id, :pass_up, words: "Roof" + " ".repeat(20)) fails e
+      and e.message.starts_with("Write at least 20 characters")
+    expect act(lee, id, :own, words: " ") fails e and e.message == "Write a few words first."
+
+    // A long note mustn't buy the next manager a longer summary.
+    act(lee, id, :pass_up, words: "é".repeat(20))
+    act(ann, id, :add_note, words: roof)
+    expect act(hana, id, :pass_up, words: "x".repeat(20)) fails e
+      and e.message.ends_with("19 characters at most.")
+    act(hana, id, :pass_up, words: "é".repeat(19))
+  })
+}
+
+test "an outsider can't act on a problem, and nor can anyone whose screen is behind" {
+  play(() => {
+    Company { director, hana, lee, ann } = company()
+    id = post(ann)
+    owning = Server.decisions.take_step(as_raised(id), :own, "Mine")
+    for outsider in [director, hana] {
+      expect outsider.send(owning) fails e and e.kind is :not_found
+    }
+
+    act(ann, id, :add_note, words: "It's reached the fuse box")
+    expect lee.send(owning) fails e and e.message.starts_with("This problem has changed")
+  })
+}
+
+test "of three decisions at the same moment, exactly one is saved" {
+  set_time_limit(2m)
+  play(() => {
+    Company { lee, ann, .. } = company()
+    id = post(ann)
+    simulate(only: [], () => {
+      racers = [(copy lee, Action.pass_up), (copy lee, Action.own), (copy ann, Action.withdraw)]
+      replies = tasks.map_index(racers.size, i => {
+        racers[i].0.post_call(Server.decisions.take_step(as_raised(id), racers[i].1, roof_by_lee))
+      })
+
+      expect replies.count(reply => reply.status() == 200) == 1
+      expect ann.send(Server.problems.story(id)).trail.size == 2
+    })
+  })
+}
+
+test "a problem climbs only once, even if the server crashes or its disk fails" {
+  set_time_limit(2m)
+  play(() => {
+    Company { lee, ann, .. } = company()
+    id = post(ann)
+    passing = Server.decisions.take_step(as_raised(id), :pass_up, roof_by_lee)
+    same_call = lee.with_header("idempotency-key", "first-pass")
+    _ = simulate(() => same_call.post_call(passing))
+    same_call.send(passing)
+    expect ann.send(Server.problems.story(id)).trail.map(it => it.holder) == ["Lee", "Hana"]
+  })
+}
+
+test "a trail that's full of notes can still be decided on" {
+  play(() => {
+    (hana, lee) = (newcomer("Hana"), newcomer("Lee", under: "Hana"))
+    id = post(lee)
+    for _ in 0..50 { act(hana, id, :add_note) }
+    expect_only(hana, id, [:pass_up, :own])
+    act(lee, id, :add_note)
+  })
+}

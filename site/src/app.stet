@@ -4,6 +4,8 @@ import site
 import ./layout { Brand, Layout, Shell }
 import ./account_screen
 import ./people_screen
+import ./problem_screen
+import ./raised_screens
 import ./reset_screens
 import ./sign_in { SignInForm }
 

@@ -36,6 +36,9 @@ pub view Shell(children: view()) in Layout {
     <header>
       <Brand/>
       <nav aria-label="Main">
+        if not @me.line.is_empty() {
+          <NavLink screen="raised"><Icon name={icons.megaphone}/>"My problems"</NavLink>
+        }
         if @me.is_director {
           <NavLink screen="people"><Icon name={icons.network}/>"People"</NavLink>
         }

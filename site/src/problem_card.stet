@@ -1,0 +1,55 @@
+// A problem in a list, and the parts of that which its own screen shows too.
+import icons { Icon }
+import ../../share/steps { Stage }
+import ../../src/cards { Card }
+import ./phrases
+
+// Draws nothing if there are no problems, unless it's given something to say.
+pub view CardList(title: Str, listed: [Card], if_empty: Str? = none) {
+  if listed.is_empty() and if_empty is none { return }
+  <section class="group" aria-label={title}>
+    <h2>"{title} " <span class="count">"{listed.size}"</span></h2>
+    if listed.is_empty() { <p class="nothing">{if_empty else ""}</p> }
+    for card in listed { <ProblemCard card={card}/> }
+  </section>
+}
+
+view ProblemCard(card: Card) {
+  <article class="card problem" class.overdue={card.is_overdue}>
+    <a class="wording" href="/problems/{card.id}">{card.words}</a>
+    <Standing card={card}/>
+    <Climb card={card}/>
+  </article>
+}
+
+table tone(stage: Stage) -> Literal {
+  :waiting => "warning"
+  :owned => "primary"
+  :fix_reported or :fixed => "success"
+  :withdrawn or :unconfirmed => ""
+}
+
+pub view StageBadge(card: Card) {
+  <span class="badge {tone(card.stage)}">{phrases.standing(card)}</span>
+}
+
+pub view Standing(card: Card) {
+  <p class="row standing">
+    if card.is_overdue { <span class="badge danger">"Overdue"</span> }
+    <StageBadge card={card}/>
+    <span class="deadline" class.hurting={card.stage.is_open() and card.days_left <= 0}>
+      <Icon name={icons.calendar_clock}/>
+      {phrases.deadline(card)}
+    </span>
+  </p>
+}
+
+// The line from the author to the top, which shows how far along it the problem has got.
+pub view Climb(card: Card) {
+  <ol class="climb" aria-label="Its climb">
+    <li class="passed">{card.author}</li>
+    for i, name in card.desks_passed key i { <li class="passed">{name}</li> }
+    <li aria-current="step">{card.holder}</li>
+    for i, name in card.desks_above key i { <li class="above">{name}</li> }
+  </ol>
+}

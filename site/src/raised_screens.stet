@@ -1,0 +1,68 @@
+// The problems that someone has raised, and the form for raising another.
+import icons { Icon }
+import router
+import ../../share/wording
+import ../../src/account
+import ../../src/problems
+import ./closed_table { ClosedTable }
+import ./layout { Shell }
+import ./problem_card { CardList }
+import ./words_field { WordsField }
+
+view RaisedScreen() at "/raised" in Shell {
+  live raised = await Server.problems.raised()
+
+  <title>"My problems"</title>
+  <header>
+    <hgroup>
+      <h1>"My problems"</h1>
+      <p>"What you've raised, and how far each one has got."</p>
+    </hgroup>
+    <a class="button primary" href="/raised/new"><Icon name={icons.plus}/>"Raise a problem"</a>
+  </header>
+  <CardList title="Is it fixed?" listed={@raised.filter(card => card.stage is :fix_reported)}/>
+  <CardList
+    title="Still open"
+    listed={@raised.filter(card => card.stage is :waiting | :owned)}
+    if_empty="Nothing of yours is on its way up. If you can see trouble coming, raise it early."
+  />
+  <ClosedTable listed={@raised}/>
+}
+
+view RaiseScreen() at "/raised/new" in Shell {
+  live me = await Server.account.me()
+
+  <title>"Raise a problem"</title>
+  <h1>"Raise a problem"</h1>
+  if @me.line.first() is some(manager) {
+    <RaiseForm manager={manager} desks={@me.line.size}/>
+  } else {
+    <p class="nothing">"You're at the top of the line, so there's nobody to raise one with."</p>
+  }
+}
+
+view RaiseForm(manager: Str, desks: Size) {
+  <form
+    class="card long-form"
+    on.submit={
+      _ = await Server.problems.raise(form)
+      router.push("/raised")
+    }
+  >
+    <WordsField
+      label="What's wrong?"
+      placeholder="Say what you've seen, and what will happen if nobody acts."
+      limits={wording.limits_for_report(desks)}
+    />
+    <div>
+      <label class="date-field">"When will it start to hurt?" <input name="hurts_on" type="date" required/></label>
+    </div>
+    <p class="muted">
+      "This goes to {manager}, who has to own it or pass it up. Once it's sent, nobody can change your words or your date, and that includes you."
+    </p>
+    <footer>
+      <button type="button" on.click={router.push("/raised")}>"Cancel"</button>
+      <button class="primary">"Send to {manager}"</button>
+    </footer>
+  </form>
+}

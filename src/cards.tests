@@ -1,0 +1,64 @@
+// These scenes read back what the page's lists show.
+import test_tabs { BrowserTab, css }
+import server/scenarios { wait }
+import ./decisions { act }
+import ./main { play }
+import ./people { Company, company }
+import ./problems { post, roof, roof_by_lee }
+
+with scenarios, test_tabs
+
+pub const van = "The van's brakes are down to the metal"
+pub const door = "The fire door in bay 2 doesn't close"
+
+// The words of each problem under this heading, in order.
+pub fn listed(tab: BrowserTab, title: Str) -> List<Text> {
+  tab.texts(css("section[aria-label=\"{title}\"] a"))
+}
+
+test "someone raises a problem, is told of their mistakes, and keeps what they typed" {
+  play(() => {
+    tab = company().ann.open_tab("/raised")
+    expect tab.has_text(css(".nothing"), "Nothing of yours is on its way up.")
+    tab.click("Raise a problem")
+    tab.type("What's wrong?", "The roof leaks")
+    expect tab.is_visible("16 characters too short")
+    tab.type("When will it start to hurt?", "2027-02-28")
+    tab.click("Send to Lee")
+    expect tab.is_visible("Describe it in 30 to 1,200 characters.")
+    tab.type("What's wrong?", roof)
+    tab.click("Send to Lee")
+    expect tab.is_visible("That date has passed. If it's already hurting, choose today.")
+
+    tab.type("When will it start to hurt?", "2027-03-05")
+    tab.set_network(:lost_reply(1))
+    tab.click("Send to Lee")
+    wait(45s)
+    expect listed(tab, "Still open") == [roof]
+    expect tab.texts(css(".standing > span")) == ["Waiting for Lee", "Hurts in 4 days, on Mar 5"]
+  })
+}
+
+test "an author's list is in order of date, and shows how far each problem has climbed" {
+  play(() => {
+    Company { lee, ann, .. } = company()
+    act(lee, post(ann, day: 4), :pass_up, words: roof_by_lee)
+    _ = post(ann, words: van, day: 1)
+    act(ann, post(ann, words: door), :withdraw)
+    wait(48h)
+
+    tab = ann.open_tab("/raised")
+    expect listed(tab, "Still open") == [van, roof]
+    expect tab.texts(css(".standing > span")) == [
+      "Overdue",
+      "Waiting for Lee",
+      "Hurting for 2 days, since Mar 1",
+      "Waiting for Hana",
+      "Hurts from tomorrow",
+    ]
+    expect tab.texts(css(".climb .passed")) == ["Ann", "Ann", "Lee"]
+    expect tab.texts(css(".climb [aria-current]")) == ["Lee", "Hana"]
+    expect tab.texts(css(".climb .above")) == ["Hana", "Director", "Director"]
+    expect tab.texts(css("tbody td")) == [door, "Ann", "Lee", "Withdrawn", "Mar 1, 2027"]
+  })
+}

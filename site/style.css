@@ -15,6 +15,7 @@ h1 { font-size: 2rem }
 .whoami { flex-wrap: nowrap }
 .whoami a { display: flex; align-items: center; gap: .5rem; min-width: 0; color: inherit; text-decoration: none }
 .narrow > .brand { display: flex; align-items: center; gap: .5rem; font-weight: 600; text-decoration: none }
+.to-do { margin-inline-start: auto }
 
 /* Signing in */
 .sign-in { width: 100%; max-width: 24rem; margin-inline: auto }
@@ -75,3 +76,8 @@ article.problem:hover { border-color: var(--ring) }
 .trail > li:not(:last-child)::before { content: ""; position: absolute; inset-block: 2.25rem .25rem; inset-inline-start: calc(1rem - 1px); border-inline-start: 2px solid var(--border) }
 .entry { display: grid; grid-template-columns: minmax(0, 1fr); gap: .4rem }
 .byline { display: flex; flex-wrap: wrap; align-items: center; justify-content: space-between; gap: 0 1rem; min-height: 2rem }
+.wording-card { --gap: .5rem }
+.next-steps:has(button) { padding-top: 1.25rem; border-top: 1px solid var(--border) }
+.step-dialog { width: 38rem }
+.given { max-height: 14rem; overflow: auto; padding: .75rem 1rem; border-radius: var(--radius); background: var(--muted) }
+.given .wording { font-size: 1rem }

@@ -45,6 +45,7 @@ fn set_up_team(name: Str) -> Customer {
   for action in [Action.dispute_fix, :confirm_fix] { act(author, id, action) }
   act(manager, post(author, words: "The door sticks for {name}"), :pass_up, words: "{name}'s door")
   _ = post(author, words: "The van has failed {name}")
+  _ = post(manager, words: "There's no cover for {name}")
 
   Customer {
     people: [manager, author],

@@ -1,17 +1,32 @@
 // Signing in, and a person's own account.
-import server/backend { Password, Session, User }
+import server/backend { Now, Password, ServerZone, Session, User }
+import ./access
 import ./chart
 import ./roles
 import ./state { database, State }
 
-// `line` has the names of the people above them, starting with their own manager.
-pub data Me { name: Text, is_director: Bool, line: List<Text> }
+pub data Me {
+  name: Text,
+  is_director: Bool,
+  line: List<Text>,  // These are the people above them, starting with their own manager.
+  has_desk: Bool,
+  has_raised: Bool,
+  to_decide: Int,
+  to_confirm: Int,
+}
 
-export query me(user: User, db: State) -> Me {
+export query me(user: User, db: State, now: Now, zone: ServerZone) -> Me {
+  involving = access.involving(db, access.viewer(user, now, zone)).map(filed => filed.problem)
   Me {
     name: chart.name_of(db.people, user.id),
     is_director: roles.is_director(user.role),
     line: chart.names_of(db.people, chart.line_above(db.people, user.id)),
+    // Someone whose team has been moved away may still have its problems.
+    has_desk: involving.any(it => it.has_reached(user.id))
+      or not chart.reports_of(db.people, user.id).is_empty(),
+    has_raised: involving.any(it => it.author_id == user.id),
+    to_decide: involving.count(it => it.holder_id() == user.id and it.stage() is :waiting),
+    to_confirm: involving.count(it => it.author_id == user.id and it.stage() is :fix_reported),
   }
 }
 

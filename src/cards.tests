@@ -1,6 +1,7 @@
 // These scenes read back what the page's lists show.
 import test_tabs { BrowserTab, css }
 import server/scenarios { wait }
+import ../share/steps { Action }
 import ./decisions { act }
 import ./main { play }
 import ./people { Company, company }
@@ -60,5 +61,26 @@ test "an author's list is in order of date, and shows how far each problem has c
     expect tab.texts(css(".climb [aria-current]")) == ["Lee", "Hana"]
     expect tab.texts(css(".climb .above")) == ["Hana", "Director", "Director"]
     expect tab.texts(css("tbody td")) == [door, "Ann", "Lee", "Withdrawn", "Mar 1, 2027"]
+  })
+}
+
+test "a manager's desk sorts what has reached them, and leaves out what they raised" {
+  play(() => {
+    Company { lee, ann, .. } = company()
+    (rota, scanner) =
+      ("Nobody is on the rota for the Easter weekend", "Two of the three scanners have died")
+    act(lee, post(ann), :pass_up, words: roof_by_lee)
+    act(lee, post(ann, words: van), :own)
+    door_id = post(ann, words: door)
+    for action in [Action.own, :report_fix] { act(lee, door_id, action) }
+    _ = (post(ann, words: rota, day: 20), post(ann, words: scanner, day: 2))
+    _ = post(lee, words: "We're two people short until June")
+
+    tab = lee.open_tab("/")
+    expect tab.address() == "/desk" and tab.texts(css(".to-do")) == ["2"]
+    expect listed(tab, "To decide") == [scanner, rota]
+    expect listed(tab, "Yours to fix") == [van]
+    expect listed(tab, "Fixes to be confirmed") == [door]
+    expect listed(tab, "Passed up") == [roof_by_lee]
   })
 }

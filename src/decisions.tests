@@ -1,5 +1,7 @@
 import tasks
-import server/scenarios { TestClient, wait }
+import test_tabs { BrowserTab, css }
+import server/scenarios { TestClient, becomes_true, wait }
+import ./cards { listed }
 import ./main { play }
 import ./people { Company, company, newcomer }
 import ./problems { card_for, march, post, roof, roof_by_hana, roof_by_lee }
@@ -144,5 +146,76 @@ test "a trail that's full of notes can still be decided on" {
     for _ in 0..50 { act(hana, id, :add_note) }
     expect_only(hana, id, [:pass_up, :own])
     act(lee, id, :add_note)
+  })
+}
+
+// ## Through the page
+
+fn answer(tab: BrowserTab, button: Str, words: Str) {
+  wait(3s)  // The page ignores a click on a button that has only just appeared.
+  tab.click(button)
+  tab.type(css("textarea"), words)
+  tab.click("Send")
+}
+
+test "an author watches their problem climb, and reads each rewording" with test_tabs {
+  play(() => {
+    Company { lee, ann, .. } = company()
+    (watching, desk) = (ann.open_tab("/problems/{post(ann)}"), lee.open_tab("/desk"))
+    desk.click(roof)
+    answer(desk, "Pass it up", roof)
+    expect desk.is_visible("1 character too long")
+    expect desk.has_text(css("dialog"), "A summary has to be shorter than what you were given")
+    desk.type("Your shorter summary", roof_by_lee)
+    desk.set_network(:lost_reply(1))
+    desk.click("Send")
+    wait(45s)
+
+    expect desk.count(css("dialog")) == 0 and desk.count(css(".next-steps button")) == 0
+    expect watching.texts(css(".deed")) == ["Ann raised it with Lee", "Lee passed it up to Hana"]
+    expect watching.texts(css(".wording")) == [roof, roof_by_lee]
+    expect watching.is_visible("Cut from 69 characters to 39")
+    watching.click("Compare with Ann's words")
+    expect watching.texts(css("del")).join(" ").contains("after each rain")
+  })
+}
+
+test "a fix is reported, disputed, reported again and confirmed" with test_tabs {
+  play(() => {
+    Company { lee, ann, .. } = company()
+    (manager, author) = (lee.open_tab("/problems/{post(ann)}"), ann.open_tab("/"))
+    answer(manager, "Own it", "I'll call the roofer")
+    answer(manager, "Report a fix", "It's been patched")
+    expect becomes_true(5s, () => listed(author, "Is it fixed?") == [roof])
+    expect author.texts(css(".to-do")) == ["1"]
+
+    wait(3s)
+    author.click(roof)
+    answer(author, "It isn't fixed", "It still drips")
+    wait(3s)
+    manager.reload()
+    answer(manager, "Report a fix", "The sheet is new")
+    wait(3s)
+    author.reload()
+    answer(author, "It's fixed", "")
+    expect author.texts(css(".remark"))
+      == ["I'll call the roofer", "It's been patched", "It still drips", "The sheet is new"]
+    expect author.texts(css(".standing .badge")) == ["Fixed"]
+  })
+}
+
+test "a manager is stopped once if the problem changes while they're writing" with test_tabs {
+  play(() => {
+    Company { lee, ann, .. } = company()
+    id = post(ann)
+    tab = lee.open_tab("/problems/{id}")
+    tab.click("Own it")
+    tab.type("What will you do about it?", "A bucket will do")
+    act(ann, id, :add_note, words: "It's reached the fuse box")
+    wait(3s)
+    tab.click("Send")
+    expect tab.has_text(css("dialog"), "changed since") and card_for(ann, id).stage is :waiting
+    tab.click("Send")
+    expect card_for(ann, id).stage is :owned
   })
 }

@@ -30,9 +30,12 @@ pub fn Problem.wording(self) -> Text {
   (@trail.last_where(step => step.action.is_wording()) else @trail[0]).words
 }
 
-// Whether this person raised it, or has ever had it on their desk.
+pub fn Problem.has_reached(self, person_id: Str) -> Bool {
+  @trail.any(step => step.holder_id == person_id)
+}
+
 pub fn Problem.involves(self, person_id: Str) -> Bool {
-  @author_id == person_id or @trail.any(step => step.holder_id == person_id)
+  @author_id == person_id or @has_reached(person_id)
 }
 
 pub fn Problem.notes_by(self, person_id: Str) -> Int {

@@ -67,6 +67,13 @@ export query raised(user: User, db: State, now: Now, zone: ServerZone) -> List<C
   cards.by_date(db.people, viewer, access.involving(db, viewer)).filter(card => card.is_mine)
 }
 
+// The problems that have ever been on the user's desk.
+export query received(user: User, db: State, now: Now, zone: ServerZone) -> List<Card> {
+  viewer = access.viewer(user, now, zone)
+  reached = access.involving(db, viewer).filter(filed => filed.problem.has_reached(viewer.id))
+  cards.by_date(db.people, viewer, reached)
+}
+
 // One step of a problem's trail. `holder` is who had the problem afterward.
 pub data Entry { action: Action, writer: Text, holder: Text, at: Moment, words: Text }
 

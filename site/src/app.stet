@@ -1,8 +1,11 @@
 // The page. Each screen is a view with an address, in one of the files that's imported here.
 import calls { CallError }
+import router
 import site
+import ../../src/account
 import ./layout { Brand, Layout, Shell }
 import ./account_screen
+import ./desk_screen
 import ./people_screen
 import ./problem_screen
 import ./raised_screens
@@ -11,7 +14,17 @@ import ./sign_in { SignInForm }
 
 const config = site.Config {}
 
-view Home() at "/" in Shell { <h1>"Where Bad News Stops"</h1> }
+// Each person starts at the screen where most of their work is.
+view Home() at "/" in Shell {
+  live me = await Server.account.me()
+
+  task go_on {
+    screen = if @me.is_director { "people" } else if @me.has_desk { "desk" } else { "raised" }
+    router.replace("/{screen}")
+  }
+
+  <title>"Where Bad News Stops"</title>
+}
 
 // This takes a screen's place if there's no such address, or if a query that the screen awaits is
 // refused.

@@ -5,7 +5,15 @@ import extra/data_table { DataTable, column }
 import ../../src/cards { Card }
 import ./phrases
 
-data ClosedRow { id: Text, words: Text, author: Text, holder: Text, outcome: Text, closed_at: Moment }
+data ClosedRow {
+  id: Text,
+  words: Text,
+  author: Text,
+  holder: Text,
+  outcome: Text,
+  closed_at: Moment,
+}
+
 ClosedRow is fields.Fields
 
 pub view ClosedTable(listed: [Card]) {
@@ -17,6 +25,7 @@ pub view ClosedTable(listed: [Card]) {
     outcome: phrases.standing(card),
     closed_at: card.changed_at,
   })
+
   live columns = [
     column("words", "Problem", cell_class: "wrap"),
     column("author", "Raised by"),

@@ -35,14 +35,7 @@ pub view Shell(children: view()) in Layout {
   <div class="shell side">
     <header>
       <Brand/>
-      <nav aria-label="Main">
-        if not @me.line.is_empty() {
-          <NavLink screen="raised"><Icon name={icons.megaphone}/>"My problems"</NavLink>
-        }
-        if @me.is_director {
-          <NavLink screen="people"><Icon name={icons.network}/>"People"</NavLink>
-        }
-      </nav>
+      <Navigation me={@me}/>
       <div class="row whoami">
         <a href="/account" aria-label="Your account">
           <Avatar name={@me.name}/>
@@ -66,9 +59,26 @@ pub view Brand() {
   <a class="brand" href="/"><Icon name={icons.arrow_up_to_line}/>"Where Bad News Stops"</a>
 }
 
-view NavLink(screen: Str, children: view()) {
+view Navigation(me: account.Me) {
+  <nav aria-label="Main">
+    if me.has_desk {
+      <NavLink screen="desk" to_do={me.to_decide}><Icon name={icons.inbox}/>"My desk"</NavLink>
+    }
+    if me.has_raised or not me.line.is_empty() {
+      <NavLink screen="raised" to_do={me.to_confirm}>
+        <Icon name={icons.megaphone}/>"My problems"
+      </NavLink>
+    }
+    if me.is_director {
+      <NavLink screen="people"><Icon name={icons.network}/>"People"</NavLink>
+    }
+  </nav>
+}
+
+view NavLink(screen: Str, to_do: Int = 0, children: view()) {
   <a href="/{screen}" aria-current={if router.segments().first() == screen { "page" }}>
     children()
+    if to_do > 0 { <span class="badge warning to-do">"{to_do}"</span> }
   </a>
 }
 

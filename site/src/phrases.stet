@@ -18,7 +18,10 @@ pub fn standing(card: Card) -> Text {
 
 pub fn deadline(card: Card) -> Text {
   if not card.stage.is_open() { return "Was to hurt from {locale.date(card.hurts_on)}" }
-  day = locale.date(card.hurts_on, if card.days_left.abs() < 180 { :month_and_day } else { :medium })
+  day = locale.date(
+    card.hurts_on,
+    if card.days_left.abs() < 180 { :month_and_day } else { :medium },
+  )
   if card.days_left < 0 { return "Hurting for {days(-card.days_left)}, since {day}" }
   match card.days_left {
     0 => "Hurts from today"

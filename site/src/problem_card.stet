@@ -23,9 +23,9 @@ view ProblemCard(card: Card) {
 }
 
 table tone(stage: Stage) -> Literal {
-  :waiting => "warning"
-  :owned => "primary"
-  :fix_reported or :fixed => "success"
+  :waiting                   => "warning"
+  :owned                     => "primary"
+  :fix_reported or :fixed    => "success"
   :withdrawn or :unconfirmed => ""
 }
 

@@ -1,9 +1,12 @@
 // One problem: where it stands, and all that's been written about it.
 import avatar { Avatar }
 import locale
+import extra/diff_view
+import extra/prose_diff
 import ../../src/problems { Entry }
 import ./layout { Shell }
 import ./problem_card { Climb, Standing }
+import ./step_form { NextSteps }
 
 view ProblemScreen(id: Text) at "/problems/{id}" in Shell {
   live story = await Server.problems.story(id)
@@ -18,12 +21,13 @@ view ProblemScreen(id: Text) at "/problems/{id}" in Shell {
       <Climb card={@card}/>
     </div>
     <ol class="trail" aria-label="What's been written">
-      for i, entry in @story.trail key i { <TrailEntry entry={entry}/> }
+      for i, entry in @story.trail key i { <TrailEntry entry={entry} earlier={@story.trail[..i]}/> }
     </ol>
+    <NextSteps story={@story}/>
   </div>
 }
 
-view TrailEntry(entry: Entry) {
+view TrailEntry(entry: Entry, earlier: [Entry]) {
   <li>
     <Avatar name={entry.writer}/>
     <div class="entry">
@@ -32,12 +36,44 @@ view TrailEntry(entry: Entry) {
         <small class="muted">{locale.date_time(entry.at)}</small>
       </p>
       if entry.action.is_wording() {
-        <div class="card"><p class="wording">{entry.words}</p></div>
+        <Wording words={entry.words} given={earlier.last_where(it => it.action.is_wording())}/>
       } else if not entry.words.is_empty() {
         <p class="remark">{entry.words}</p>
       }
     </div>
   </li>
+}
+
+// `given` is the wording that this one sums up, if there is one.
+view Wording(words: Str, given: Entry?) {
+  var is_comparing = false
+
+  <div class="card stack wording-card">
+    if @is_comparing and given is some(longer) {
+      <diff_view.Prose
+        class="wording"
+        before={prose_diff.from_text(longer.words)}
+        after={prose_diff.from_text(words)}
+        whole_text
+      />
+    } else {
+      <p class="wording">{words}</p>
+    }
+    if given is some(longer) {
+      <div class="row">
+        <small class="muted">
+          "Cut from {longer.words.char_count().with_commas()} characters to {words.char_count().with_commas()}"
+        </small>
+        <button
+          class="ghost small end"
+          aria-pressed={@is_comparing}
+          on.click={@is_comparing = not @is_comparing}
+        >
+          "Compare with {longer.writer}'s words"
+        </button>
+      </div>
+    }
+  </div>
 }
 
 fn deed(entry: Entry) -> Text {

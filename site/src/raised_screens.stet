@@ -55,7 +55,9 @@ view RaiseForm(manager: Str, desks: Size) {
       limits={wording.limits_for_report(desks)}
     />
     <div>
-      <label class="date-field">"When will it start to hurt?" <input name="hurts_on" type="date" required/></label>
+      <label class="date-field">
+        "When will it start to hurt?" <input name="hurts_on" type="date" required/>
+      </label>
     </div>
     <p class="muted">
       "This goes to {manager}, who has to own it or pass it up. Once it's sent, nobody can change your words or your date, and that includes you."

@@ -8,9 +8,17 @@ pub view WordsField(label: Str, limits: Limits, ...textarea) {
   <div class="words-field">
     <label>
       {label}
-      <textarea name="words" value={edit @typed} required={limits.shortest > 0} autofocus ...></textarea>
+      <textarea
+        name="words"
+        value={edit @typed}
+        required={limits.shortest > 0}
+        autofocus
+        ...
+      ></textarea>
     </label>
-    <small class={if @length > limits.longest { "danger" } else { "muted" }}>{room_left(@length, limits)}</small>
+    <small class={if @length > limits.longest { "danger" } else { "muted" }}>
+      {room_left(@length, limits)}
+    </small>
   </div>
 }
 

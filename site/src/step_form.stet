@@ -1,0 +1,90 @@
+// The buttons for what someone may do about a problem, and the form that each one opens.
+import calls
+import widgets/dialog
+import ../../share/steps { Action }
+import ../../src/decisions
+import ../../src/problems { Choice, Story }
+import ./words_field { WordsField }
+
+table verb(action: Action) -> Str {
+  :pass_up           => "Pass it up"
+  :own               => "Own it"
+  :report_fix        => "Report a fix"
+  :confirm_fix       => "It's fixed"
+  :dispute_fix       => "It isn't fixed"
+  :withdraw          => "Withdraw it"
+  :close_unconfirmed => "Close it unconfirmed"
+  :add_note          => "Add a note"
+  :raise or :hand_on => ""  // Nobody is offered these.
+}
+
+table question(action: Action) -> Str {
+  :pass_up     => "Your shorter summary"
+  :own         => "What will you do about it?"
+  :report_fix  => "What was done?"
+  :dispute_fix => "What's still wrong?"
+  :add_note    => "Your note"
+  else         => "Anything to add? (optional)"
+}
+
+table emphasis(action: Action) -> Literal {
+  :own or :report_fix or :confirm_fix => "primary"
+  :withdraw or :add_note              => "ghost"
+  else                                => ""
+}
+
+fn consequence(action: Action, story: Story) -> Text {
+  card = story.card
+  match action {
+    :pass_up => "It goes to {card.desks_above.first() else "your manager"} with the same date, and {card.author} will read your summary."
+    :own => "It stays on your desk until {card.author} confirms a fix, or you pass it up."
+    :report_fix => "It stays open until {card.author} confirms the fix."
+    :dispute_fix => "It goes back to {card.holder}, who still owns it."
+    :confirm_fix | :withdraw | :close_unconfirmed => "This closes the problem for good."
+    :add_note | :raise | :hand_on =>
+      "Everyone who can read this problem will see it, and it can't be changed."
+  }
+}
+
+pub view NextSteps(story: Story) {
+  live decision = calls.deciding_on(story.version)
+
+  // This is a copy, so that what's been typed stays if someone else's step takes the choice away.
+  var chosen: Choice? = none
+
+  fn save(action: Action, words: Text) {
+    await Server.decisions.take_step(@decision.seen, action, words)
+    @chosen = none
+  }
+
+  <div class="row next-steps">
+    for choice in story.choices key choice.action {
+      <button class={emphasis(choice.action)} on.click={@chosen = choice}>
+        {verb(choice.action)}
+      </button>
+    }
+  </div>
+  if @chosen is some(Choice { action, limits }) {
+    <dialog.AlertDialog class="step-dialog" aria-label={verb(action)} on.close={@chosen = none}>
+      <form on.submit={await save(action, form)}>
+        <h2>{verb(action)}</h2>
+        if action is :pass_up { <WordingToShorten story={story}/> }
+        <WordsField label={question(action)} limits={limits}/>
+        <p class="muted">{consequence(action, story)}</p>
+        <footer>
+          <button type="button" on.click={@chosen = none}>"Cancel"</button>
+          <button class="primary">"Send"</button>
+        </footer>
+      </form>
+    </dialog.AlertDialog>
+  }
+}
+
+view WordingToShorten(story: Story) {
+  given = story.trail.last_where(entry => entry.action.is_wording()) else return
+
+  <div class="given">
+    <small class="muted">"{given.writer} wrote"</small>
+    <p class="wording">{given.words}</p>
+  </div>
+}

@@ -15,7 +15,7 @@ h1 { font-size: 2rem }
 .whoami { flex-wrap: nowrap }
 .whoami a { display: flex; align-items: center; gap: .5rem; min-width: 0; color: inherit; text-decoration: none }
 .narrow > .brand { display: flex; align-items: center; gap: .5rem; font-weight: 600; text-decoration: none }
-.to-do { margin-inline-start: auto }
+.to-do { font-weight: 700 }
 
 /* Signing in */
 .sign-in { width: 100%; max-width: 24rem; margin-inline: auto }
@@ -35,7 +35,8 @@ h1 { font-size: 2rem }
 
 /* Lists of problems */
 section.group { display: grid; grid-template-columns: minmax(0, 1fr); gap: .75rem; border: 0; padding-top: .5rem }
-.group > h2 { margin: 0; font-size: 1.25rem }
+.group > *, .problem > *, .story > *, .entry > * { margin: 0 }
+.group > h2 { font-size: 1.1rem }
 .count { margin-inline-start: .25rem; font: 500 .9rem var(--font-sans); color: var(--muted-foreground) }
 .nothing { padding: 1.25rem; border: 1px dashed var(--input); border-radius: var(--radius); color: var(--muted-foreground) }
 .wording { font: 1.15rem/1.45 var(--font-heading); overflow-wrap: anywhere }
@@ -81,3 +82,16 @@ article.problem:hover { border-color: var(--ring) }
 .step-dialog { width: 38rem }
 .given { max-height: 14rem; overflow: auto; padding: .75rem 1rem; border-radius: var(--radius); background: var(--muted) }
 .given .wording { font-size: 1rem }
+
+/* The director's desks */
+.desks td.pile-cell { width: 30% }
+.pile { display: flex; align-items: center; gap: .75rem; min-width: 9rem }
+.pile strong { min-width: 2ch }
+.bar { flex: 1; width: 0; height: .75rem; overflow: hidden; border-radius: 3px; background: var(--secondary); print-color-adjust: exact }
+.bar rect { fill: currentColor }
+.is-overdue { color: var(--destructive-fill) }
+.is-waiting { color: light-dark(#e5b04c, #e0b45e) }
+.is-owned { color: var(--ring) }
+.is-fix-reported { color: var(--success-mark) }
+.legend { --gap: 1rem; font-size: .8rem; color: var(--muted-foreground) }
+.legend i { display: inline-block; width: .65rem; height: .65rem; margin-inline-end: .35rem; border-radius: 2px; background: currentColor; print-color-adjust: exact }

@@ -49,8 +49,26 @@ pub fn involving(db: State, reader: Viewer) -> List<Filed> {
   only_readable(db, reader, db.problems.all_with_key(it => it.involved, reader.id).keys())
 }
 
+pub fn overdue(db: State, reader: Viewer) -> List<Filed> {
+  open = only_readable(db, reader, db.problems.all_by(it => it.desk).keys())
+  open.filter(filed => filed.problem.is_overdue(reader.today))
+}
+
 fn only_readable(db: State, reader: Viewer, ids: [Text]) -> List<Filed> {
   ids.filter_map(id => Filed { id, problem: try readable(reader, try db.problems.get(id)) })
+}
+
+// All that a director may know of an open problem that they can't read.
+pub data Resting { holder_id: Text, stage: Stage, hurts_on: Date }
+
+pub fn all_resting(db: State, reader: Viewer) -> List<Resting> {
+  claim if succeeds { reader.is_director }
+
+  if not reader.is_director { fail calls.forbidden("Only a director can see every desk.") }
+  db.problems.all_by(it => it.desk).values().map(stored => {
+    saved = stored.read(private_rows.read_as(stored.owner)) else never
+    Resting { holder_id: saved.holder_id(), stage: saved.stage(), hurts_on: saved.hurts_on }
+  })
 }
 
 // ## Acting

@@ -20,6 +20,7 @@ import ./state { database }
 // Only these can look inside a saved problem.
 claim never uses private_rows.read_as except [
   access.readable,
+  access.all_resting,
   state.State.rules,
   state.State.invariants,
 ]

@@ -6,6 +6,7 @@ import ../../src/account
 import ./layout { Brand, Layout, Shell }
 import ./account_screen
 import ./desk_screen
+import ./overview_screen
 import ./people_screen
 import ./problem_screen
 import ./raised_screens
@@ -19,7 +20,7 @@ view Home() at "/" in Shell {
   live me = await Server.account.me()
 
   task go_on {
-    screen = if @me.is_director { "people" } else if @me.has_desk { "desk" } else { "raised" }
+    screen = if @me.is_director { "overview" } else if @me.has_desk { "desk" } else { "raised" }
     router.replace("/{screen}")
   }
 

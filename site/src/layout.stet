@@ -61,6 +61,9 @@ pub view Brand() {
 
 view Navigation(me: account.Me) {
   <nav aria-label="Main">
+    if me.is_director {
+      <NavLink screen="overview"><Icon name={icons.layers}/>"All desks"</NavLink>
+    }
     if me.has_desk {
       <NavLink screen="desk" to_do={me.to_decide}><Icon name={icons.inbox}/>"My desk"</NavLink>
     }

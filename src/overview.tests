@@ -1,0 +1,83 @@
+import test_tabs { css }
+import server/scenarios { wait }
+import ../share/steps { Action }
+import ./account { signed_in }
+import ./cards { door, listed, van }
+import ./decisions { act }
+import ./main { play, play_in_zone }
+import ./people { Company, company, newcomer }
+import ./problems { card_for, post, roof_by_lee }
+
+with scenarios
+
+test "the director sees each desk's count, and which problems are overdue" with test_tabs {
+  play(() => {
+    Company { director, lee, ann, .. } = company()
+    act(lee, post(ann, day: 2), :pass_up, words: roof_by_lee)
+    _ = post(ann, words: van, day: 1)
+    for day in [3, 4, 5, 6] { _ = post(ann, day: day) }
+    for day in [2, 3, 9] { act(lee, post(ann, words: door, day: day), :own) }
+    (reported, fixed) = (post(ann, day: 1), post(ann, day: 1))
+    for action in [Action.own, :report_fix] { act(lee, reported, action) }
+    act(lee, fixed, :own)
+    act(ann, fixed, :confirm_fix)
+    act(ann, post(ann, day: 1), :withdraw)
+    wait(48h)
+
+    tab = director.open_tab("/")
+    expect tab.texts(css(".stats dd")) == ["2", "4", "3", "1 already hurting", "1"]
+    expect tab.texts(css("tbody td")).chunks(6).map(row => row.join(" | ")) == [
+      "Lee under Hana | 9 | 1 | 4 | 3 1 hurting | 1",
+      "Hana under Director | 1 | 1 | 0 | 0 | 0",
+      "Director | 0 | 0 | 0 | 0 | 0",
+    ]
+    for part, end in [9, 8, 5, 1] {
+      bar = css("tr[aria-rowindex=\"2\"] rect:nth-child({part + 1})")
+      expect tab.attribute(bar, "width") == "{end}"
+    }
+
+    expect listed(tab, "Past their date with no decision") == [van, roof_by_lee]
+  })
+}
+
+test "a new company's overview says what to do first" with test_tabs {
+  play(() => {
+    tab = signed_in("director").open_tab("/overview")
+    expect tab.is_visible("There are no desks yet. Go to People to invite your staff.")
+    expect tab.is_visible("Nothing has passed its date without a decision.")
+  })
+}
+
+test "only the director can read a problem for being overdue, and can't decide it" {
+  play(() => {
+    Company { director, hana, lee, ann } = company()
+    id = post(ann, day: 1)
+    expect card_for(director, id) fails e and e.kind is :not_found
+    wait(24h)
+    expect card_for(director, id).is_overdue
+    for action in Action.all {
+      expect act(director, id, action) fails e and e.kind is :forbidden
+    }
+
+    expect card_for(hana, id) fails e and e.kind is :not_found
+    expect hana.send(Server.overview.whole()) fails e and e.kind is :forbidden
+
+    act(lee, id, :pass_up, words: roof_by_lee)
+    expect card_for(director, id).is_overdue
+    act(hana, id, :own)
+    expect card_for(director, id) fails e and e.kind is :not_found
+  })
+}
+
+test "a date passes at the company's own midnight" {
+  // A scene starts at 18:00 in Japan.
+  play_in_zone("JST-9", () => {
+    ann = newcomer("Ann")
+    id = post(ann, day: 1)
+    wait(5h + 58m)
+    expect not card_for(ann, id).is_overdue
+    wait(3m)
+    expect card_for(ann, id).is_overdue
+    expect post(ann, day: 1) fails e and e.field == "hurts_on"
+  })
+}

@@ -95,3 +95,15 @@ article.problem:hover { border-color: var(--ring) }
 .is-fix-reported { color: var(--success-mark) }
 .legend { --gap: 1rem; font-size: .8rem; color: var(--muted-foreground) }
 .legend i { display: inline-block; width: .65rem; height: .65rem; margin-inline-end: .35rem; border-radius: 2px; background: currentColor; print-color-adjust: exact }
+
+/* People */
+.people { display: grid; grid-template-columns: minmax(0, 1fr); gap: 1.5rem; align-items: start }
+.people > * { margin: 0 }
+.people [role=tree] { max-height: 70vh; font-size: 1rem }
+.people [role=treeitem] { min-height: 2.6rem }
+.person { display: inline-flex; align-items: center; gap: .5rem }
+.person-panel { overflow-wrap: anywhere }
+
+@media (min-width: 64rem) {
+  .people { grid-template-columns: minmax(0, 1fr) 24rem }
+}

@@ -5,7 +5,7 @@ import ../share/steps { Action }
 import ./account { signed_in }
 import ./decisions { act }
 import ./main { play }
-import ./people { id_of, newcomer }
+import ./people { id_of, newcomer, put_under }
 import ./problems { post }
 
 // This fails if someone can see or change what's another's, or use what's only for a director. It
@@ -35,9 +35,10 @@ test "only a director can tell what someone's email address is" with scenarios {
 // them, and they take a problem through every kind of step.
 fn set_up_team(name: Str) -> Customer {
   manager = newcomer("lead-{name}")
-  author = newcomer(name, under: "lead-{name}")
+  author = newcomer(name)
   (signed_out, director) = (newcomer("old-{name}"), signed_in("director"))
   expect signed_out.post("/_calls/sign_out", "").status() == 204
+  put_under(director, name, "lead-{name}")
 
   id = post(author, words: "The roof leaks on {name}")
   act(author, id, :add_note, words: "It still drips on {name}")
@@ -50,7 +51,7 @@ fn set_up_team(name: Str) -> Customer {
   Customer {
     people: [manager, author],
     staff: [director],
-    staff_only: ["/_calls/people/*"],
+    staff_only: ["/_calls/overview/*", "/_calls/people/*"],
     refused: [(signed_out, "/_calls/account/me")],
   }
 }

@@ -2,7 +2,7 @@
 //
 // Nothing here sets a password or an address, since whoever can do that can sign in as anyone, and
 // confirm a fix in their name. People choose their own passwords, by a link that's mailed to them.
-import calls
+import calls { Edit, Seen }
 import server/backend { After, Staff, Tx }
 import server/members
 import server/password_reset
@@ -30,6 +30,10 @@ pub fn add_first_director() {
 
 pub data Details { name: Name, manager_id: Text? }
 
+fn Details.new(person: Person) -> Details {
+  Details { name: person.name, manager_id: person.manager_id }
+}
+
 pub data Colleague {
   key id: Text,
   details: Details,
@@ -45,7 +49,7 @@ export query list(director: Staff) -> List<Colleague> {
     person = try database.state().people.get(member.id)
     Colleague {
       id: member.id,
-      details: Details { name: person.name, manager_id: person.manager_id },
+      details: Details(person),
       email: member.name,
       is_director: roles.is_director(member.role),
       is_invited: member.invited,
@@ -81,6 +85,73 @@ Invitation is backend.Change {
     db.people.put(member.id, Person { name: @name, manager_id: @manager_id })
     member.id
   }
+}
+
+// Problems stay on the desks where they are. Only their next climb follows the new line.
+export mutation update(
+  _: Staff,
+  edit db: State,
+  edit tx: Tx,
+  id: Text,
+  change: Edit<Details>,
+) -> Details {
+  saved = present(db, id)
+  details = change.over(Details(saved))
+  check_line(db, tx, id, details.manager_id)
+  db.people.put(id, Person { name: details.name, manager_id: details.manager_id })
+  details
+}
+
+// This is for a person who has been dragged in the chart. `seen` is how it showed them.
+export mutation move(
+  _: Staff,
+  edit db: State,
+  edit tx: Tx,
+  id: Text,
+  seen: Seen<Details>,
+  manager_id: Text?,
+) {
+  saved = present(db, id)
+  seen.check_unchanged(Details(saved))
+  check_line(db, tx, id, manager_id)
+  db.people.put(id, Person { ..saved, manager_id })
+}
+
+// Nobody can change their own role, so a director is always left.
+export mutation set_director(
+  director: Staff,
+  edit db: State,
+  edit tx: Tx,
+  id: Text,
+  is_director: Bool,
+) {
+  if present(db, id).manager_id is none and not is_director { fail needs_manager() }
+  role = if is_director { Role.director } else { Role.member }
+  members.set_role(edit tx, id, role.rank(), members.as_staff(director), database)
+}
+
+pub fn present(db: State, id: Str) -> Person {
+  if db.people.get(id) is some(person) and not person.has_left { return person }
+  fail calls.not_found("They no longer work here.")
+}
+
+fn check_line(db: State, tx: Tx, id: Str, new_manager_id: Text?) {
+  manager_id = new_manager_id else {
+    if roles.is_director(tx.members.get(id)?.role else 0) { return }
+    fail needs_manager()
+  }
+
+  check_can_manage(db, manager_id)
+  if manager_id == id or chart.line_above(db.people, manager_id).has(id) {
+    fail calls.invalid(
+      "Nobody can report to themselves, or to someone below them.",
+      field: "manager_id",
+    )
+  }
+}
+
+fn needs_manager() -> calls.CallError {
+  calls.invalid("Everyone but a director has to report to someone.")
 }
 
 fn check_can_manage(db: State, manager_id: Str) {

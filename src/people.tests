@@ -1,7 +1,10 @@
+import test_tabs { css }
 import server/scenarios { TestClient, anonymous, checkpoint }
 import ./account { mailed_code, signed_in }
+import ./decisions { act }
 import ./main { play }
 import ./people
+import ./problems { card_for, post, roof_by_lee }
 import ./reset
 
 with scenarios
@@ -52,5 +55,79 @@ test "only a director invites, to a new address and under someone who works here
     _ = director.send(Server.people.invite("Cy", "cy@example.com", hana_id))
     expect director.send(Server.people.invite("Cyd", "CY@example.com", hana_id)) fails e
       and e.message == "Someone here already has that address."
+  })
+}
+
+pub fn put_under(director: TestClient, name: Str, manager: Str?) {
+  moved = colleague(director, name)
+  manager_id = manager.map(it => id_of(director, it))
+  director.send(Server.people.move(moved.id, Seen.of(moved.details), manager_id))
+}
+
+test "the lines can't loop, leave anyone adrift, or be changed from a chart that's behind" {
+  play(() => {
+    director = company().director
+    for manager in ["Hana", "Ann"] {
+      expect put_under(director, "Hana", manager) fails e
+        and e.message.starts_with("Nobody can report to themselves")
+    }
+
+    expect put_under(director, "Lee", none) fails e and e.message.starts_with("Everyone but")
+
+    ann = colleague(director, "Ann")
+    put_under(director, "Ann", "Hana")
+    late = Server.people.move(ann.id, Seen.of(ann.details), id_of(director, "Director"))
+    expect director.send(late) fails e and e.code == "changed_elsewhere"
+  })
+}
+
+test "a problem stays put when the lines change, and then climbs the new ones" {
+  play(() => {
+    Company { director, hana, lee, ann } = company()
+    id = post(ann)
+    put_under(director, "Ann", "Hana")
+    put_under(director, "Lee", "Director")
+    expect card_for(ann, id).holder == "Lee" and lee.send(Server.account.me()).has_desk
+    act(lee, id, :pass_up, words: roof_by_lee)
+    expect card_for(ann, id).holder == "Director"
+    expect card_for(hana, id) fails e and e.kind is :not_found
+  })
+}
+
+test "a director hands over to a successor" {
+  play(() => {
+    (first, hana) = (signed_in("director"), newcomer("Hana"))
+    demoting = Server.people.set_director(id_of(first, "Director"), false)
+    first.send(Server.people.set_director(id_of(first, "Hana"), true))
+    expect hana.send(demoting) fails e and e.message.starts_with("Everyone but a director")
+    put_under(hana, "Hana", none)
+    put_under(hana, "Director", "Hana")
+    expect first.send(demoting) fails e and e.kind is :forbidden
+    hana.send(demoting)
+    expect first.send(Server.people.list()) fails e and e.kind is :forbidden
+  })
+}
+
+test "a director invites someone, and then renames and moves them" with test_tabs {
+  play(() => {
+    tab = company().director.open_tab("/people")
+    tab.click("Invite someone")
+    tab.type("Their name", "Cy")
+    tab.type("Their email", "cy@example.com")
+    tab.type("Their manager", "Lee")
+    tab.click("Send the invitation")
+    expect tab.texts(css(".person-name")) == ["Director", "Hana", "Lee", "Ann", "Cy"]
+    chosen_row = css("[role=treeitem][aria-selected=true]")
+    expect tab.attribute(chosen_row, "aria-level") == "4"
+
+    tab.type("Name", "Cyrus")
+    tab.type("Reports to", "Hana")
+    tab.click("Save")
+    expect tab.texts(css(".person-name")) == ["Director", "Hana", "Cyrus", "Lee", "Ann"]
+    expect tab.attribute(chosen_row, "aria-level") == "3"
+
+    tab.press_in(css("[role=tree]"), "alt+shift+arrowleft")
+    tab.reload()
+    expect tab.attribute(chosen_row, "aria-level") == "2"
   })
 }

@@ -38,3 +38,4 @@ People:
 - The author and the holder can each add up to 50 notes to an open problem.
 - A step is refused if anything has been added to the problem since the person read it.
 - Only a director can be without a manager, and only a director can change a name. There can be several directors, so that one can hand over to another.
+- When someone leaves, their team and their open problems go to their manager, who has to decide on each afresh. Bringing them back returns neither.

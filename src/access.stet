@@ -6,7 +6,7 @@ import server/backend { ServerZone, User }
 import server/private_rows { Private }
 import ../share/steps { Action, Stage }
 import ./chart { Chart }
-import ./problem { Problem }
+import ./problem { Problem, Problems, Step }
 import ./roles
 import ./state { State }
 
@@ -119,4 +119,45 @@ table stage_refusal(action: Action, stage: Stage) -> Str? {
   :report_fix or :confirm_fix        | :waiting                => "Nobody has taken it on yet."
   :dispute_fix or :close_unconfirmed | :waiting or :owned      => "No fix has been reported."
   _                                  | _                       => none
+}
+
+// Adds a step to every open problem on one desk. It's here so that a director can clear a leaver's
+// desk without being able to read what's on it.
+pub fn add_to_desk(edit problems: Problems, holder_id: Str, step: Step) {
+  claim every id: Text {
+    is_added_only_at(holder_id, step, (old problems).row(id), problems.row(id))
+  }
+
+  original = copy problems
+  for id in original.all_with_key(it => it.desk, holder_id).keys() {
+    invariant every key: Text {
+      is_added_only_at(holder_id, step, original.row(key), problems.row(key))
+    }
+
+    stored = original.get(id) else panic("the index has just found it")
+    var saved = copy (stored.read(private_rows.read_as(stored.owner)) else never)
+    if not saved.is_open() or saved.holder_id() != holder_id { panic("it's indexed by its desk") }
+    saved.trail.push(step)
+    problems.put(id, Private(saved.author_id, saved))
+  }
+}
+
+// Either a row is unchanged, or it was open on this desk and has only gained this step.
+spec fn is_added_only_at(
+  holder_id: Str,
+  step: Step,
+  old_row: Private<Problem>?,
+  new_row: Private<Problem>?,
+) -> Bool {
+  if identical(old_row, new_row) { return true }
+  (some(before), some(after)) = (old_row, new_row) else return false
+  was = before.read(private_rows.read_as(before.owner)) else return false
+  now = after.read(private_rows.read_as(after.owner)) else return false
+  was.is_open()
+    and was.holder_id() == holder_id
+    and now.author_id == was.author_id
+    and now.hurts_on == was.hurts_on
+    and now.trail.size == was.trail.size + 1
+    and now.trail[..was.trail.size] == was.trail
+    and identical(now.newest(), step)
 }

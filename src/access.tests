@@ -1,3 +1,4 @@
+import calls { Seen }
 import server/access_test { Customer }
 import server/scenarios { anonymous }
 import server/two_worlds
@@ -5,8 +6,9 @@ import ../share/steps { Action }
 import ./account { signed_in }
 import ./decisions { act }
 import ./main { play }
-import ./people { id_of, newcomer, put_under }
+import ./people { colleague, id_of, newcomer, put_under }
 import ./problems { post }
+import ./leavers
 
 // This fails if someone can see or change what's another's, or use what's only for a director. It
 // finds each export by itself.
@@ -38,6 +40,8 @@ fn set_up_team(name: Str) -> Customer {
   author = newcomer(name)
   (signed_out, director) = (newcomer("old-{name}"), signed_in("director"))
   expect signed_out.post("/_calls/sign_out", "").status() == 204
+  (leaver, listed) = (newcomer("left-{name}"), colleague(director, "left-{name}"))
+  leaving = director.new_call(Server.leavers.mark_left(listed.id, Seen.of(listed.details)))
   put_under(director, name, "lead-{name}")
 
   id = post(author, words: "The roof leaks on {name}")
@@ -51,7 +55,8 @@ fn set_up_team(name: Str) -> Customer {
   Customer {
     people: [manager, author],
     staff: [director],
-    staff_only: ["/_calls/overview/*", "/_calls/people/*"],
+    staff_only: ["/_calls/leavers/*", "/_calls/overview/*", "/_calls/people/*"],
     refused: [(signed_out, "/_calls/account/me")],
+    leavers: [(leaver, leaving)],
   }
 }

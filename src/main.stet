@@ -21,6 +21,7 @@ import ./state { database }
 claim never uses private_rows.read_as except [
   access.readable,
   access.all_resting,
+  access.add_to_desk,
   state.State.rules,
   state.State.invariants,
 ]

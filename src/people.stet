@@ -30,7 +30,7 @@ pub fn add_first_director() {
 
 pub data Details { name: Name, manager_id: Text? }
 
-fn Details.new(person: Person) -> Details {
+pub fn Details.new(person: Person) -> Details {
   Details { name: person.name, manager_id: person.manager_id }
 }
 

@@ -4,6 +4,7 @@ import server/http
 import ./account
 import ./account_mail
 import ./decisions
+import ./leavers
 import ./overview
 import ./people
 import ./problems
@@ -20,6 +21,7 @@ pub fn config() -> http.Config {
 pub fn add(edit router: backend.Router) {
   account.add_routes(edit router)
   decisions.add_routes(edit router)
+  leavers.add_routes(edit router)
   overview.add_routes(edit router)
   people.add_routes(edit router)
   problems.add_routes(edit router)

@@ -1,9 +1,11 @@
 // The forms for inviting someone, and for changing their name, their manager or their role.
+import calls
 import editing { Draft }
 import text_search
 import widgets/combobox { Option }
 import widgets/dialog
 import widgets/toasts
+import ../../src/leavers
 import ../../src/people { Colleague }
 import ./layout { Field }
 
@@ -73,7 +75,9 @@ pub view PersonPanel(person: Colleague, staff: List<Colleague>) {
     </form>
     if not person.is_me {
       <div class="row">
+        if person.is_invited { <InviteAgainButton person={person}/> }
         <RoleButton person={person}/>
+        <LeaveButton person={person} manager={@manager?.label else "their manager"}/>
       </div>
     }
   </aside>
@@ -94,6 +98,34 @@ view RoleButton(person: Colleague) {
   } else {
     <button class="ghost small" on.click={await promote()}>"Make a director"</button>
   }
+}
+
+view InviteAgainButton(person: Colleague) {
+  fn invite_again() {
+    await Server.leavers.invite_again(person.id)
+    toasts.show("A new link is on its way to {person.email}.", kind: :success)
+  }
+
+  <button class="ghost small" on.click={await invite_again()}>"Invite again"</button>
+}
+
+view LeaveButton(person: Colleague, manager: Text) {
+  live decision = calls.deciding_on(person.details)
+
+  fn mark_left() {
+    question: Text = "Has {person.details.name} left?"
+    effect: Text = "They'll be signed out. Their team and their open problems go to {manager}."
+    if await dialog.confirm(
+      question,
+      detail: effect,
+      accept: "They've left",
+      is_destructive: true,
+    ) {
+      await Server.leavers.mark_left(person.id, @decision.seen)
+    }
+  }
+
+  <button class="ghost small danger" on.click={await mark_left()}>"Mark as left"</button>
 }
 
 // People who share a name are told apart by their addresses.

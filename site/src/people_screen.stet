@@ -6,6 +6,7 @@ import extra/tree_view
 import extra/tree_view/movable
 import extra/viewers/trees
 import widgets/toasts
+import ../../src/leavers
 import ../../src/people { Colleague }
 import ./layout { Shell }
 import ./people_forms { InviteDialog, PersonPanel }
@@ -37,6 +38,7 @@ view PeopleScreen(edit person: Text = "") at "/people" in Shell {
       <PersonPanel key={chosen.id} person={chosen} staff={@staff}/>
     }
   </div>
+  <Leavers gone={@everyone.filter(it => it.has_left)}/>
   if @is_inviting {
     <InviteDialog staff={@staff} on.invited={@person = value} on.close={@is_inviting = false}/>
   }
@@ -75,6 +77,27 @@ view Lines(staff: List<Colleague>, selected: Text?, on.select: Text) {
       </span>
     }
   </movable.Movable>
+}
+
+view Leavers(gone: [Colleague]) {
+  if gone.is_empty() { return }
+  <section class="group">
+    <h2>"No longer here"</h2>
+    <ul class="list">
+      for person in gone {
+        <li>
+          <div>{person.details.name} <small>{person.email}</small></div>
+          <button
+            class="small"
+            aria-label="Bring back {person.details.name}"
+            on.click={await Server.leavers.bring_back(person.id)}
+          >
+            "Bring back"
+          </button>
+        </li>
+      }
+    </ul>
+  </section>
 }
 
 fn as_item(person: Colleague) -> trees.Item {

@@ -1,0 +1,67 @@
+// What happens when someone leaves, comes back, or never takes up their invitation.
+import calls { Seen }
+import server/backend { Staff, Tx }
+import server/members
+import server/password_reset
+import ./access
+import ./chart { Person }
+import ./people { Details }
+import ./problem { Step }
+import ./state { database, State }
+
+// They're signed out, and their team and their open problems go to their manager. What they wrote
+// stays.
+export mutation mark_left(
+  director: Staff,
+  edit db: State,
+  edit tx: Tx,
+  id: Text,
+  seen: Seen<Details>,
+) {
+  leaver = people.present(db, id)
+  seen.check_unchanged(Details(leaver))
+  manager_id = leaver.manager_id
+    else fail calls.invalid("Give them a manager first, to take over their team and their desk.")
+
+  members.disable(edit tx, id, members.as_staff(director), database)
+  access.add_to_desk(edit db.problems, id, Step {
+    action: :hand_on,
+    by_id: tx.user_id,
+    at: tx.now,
+    words: "",
+    holder_id: manager_id,
+    stage: :waiting,
+  })
+
+  for report_id in chart.reports_of(db.people, id) {
+    _ = db.people.update(report_id, report => { report.manager_id = manager_id })
+  }
+
+  db.people.put(id, Person { ..leaver, has_left: true })
+}
+
+// They go back under their old manager, or under the director if that manager has left too.
+export mutation bring_back(director: Staff, edit db: State, edit tx: Tx, id: Text) {
+  person = db.people.get(id) else fail calls.not_found("There's no such person.")
+  if not person.has_left { return }
+
+  manager_id = if person.manager_id is some(former) and chart.works_here(db.people, former) {
+    former
+  } else {
+    director.id
+  }
+
+  members.enable(edit tx, id, members.as_staff(director), database)
+  db.people.put(id, Person { name: person.name, manager_id })
+}
+
+// This ends the link that they were sent before.
+export mutation invite_again(director: Staff, edit db: State, edit tx: Tx, id: Text) {
+  _ = people.present(db, id)
+  member = tx.members.get(id) else panic("everyone in the chart has an account")
+  if not member.invited {
+    fail calls.invalid("They've already accepted their invitation.")
+  }
+
+  _ = password_reset.invite(edit tx, member.name, members.as_staff(director), database)
+}

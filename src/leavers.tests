@@ -1,0 +1,78 @@
+import test_tabs { css }
+import server/scenarios { TestClient, anonymous, checkpoint, wait }
+import ../share/steps { Action }
+import ./account { mailed_code, signed_in }
+import ./decisions { act }
+import ./main { play }
+import ./people { Company, colleague, company, id_of }
+import ./problems { card_for, march, post, roof }
+import ./reset
+
+with scenarios
+
+pub fn see_out(director: TestClient, name: Str) {
+  leaver = colleague(director, name)
+  director.send(Server.leavers.mark_left(leaver.id, Seen.of(leaver.details)))
+}
+
+test "a leaver's team and open problems go up one level, undecided and with their dates" {
+  play(() => {
+    Company { director, hana, lee, ann } = company()
+    (waiting, owned, closed) = (post(ann), post(ann), post(ann))
+    act(lee, owned, :own)
+    act(ann, closed, :withdraw)
+    see_out(director, "Lee")
+
+    for id in [waiting, owned] {
+      card = card_for(hana, id)
+      expect card.is_with_me and card.stage is :waiting and card.desks_passed == ["Lee"]
+      expect card.words == roof and card.hurts_on == march(5)
+    }
+
+    expect card_for(hana, closed) fails e and e.kind is :not_found
+    expect ann.send(Server.account.me()).line == ["Hana", "Director"]
+    expect lee.send(Server.account.me()) fails e and e.kind is :signed_out
+    expect see_out(director, "Director") fails e and e.message.starts_with("Give them a manager")
+  })
+}
+
+test "a fix for someone who has left can be closed, but never confirmed" {
+  play(() => {
+    Company { director, lee, ann, .. } = company()
+    id = post(ann)
+    see_out(director, "Ann")
+    expect act(lee, id, :close_unconfirmed) fails e and e.message == "No fix has been reported."
+    for action in [Action.own, :report_fix] { act(lee, id, action) }
+    expect act(lee, id, :confirm_fix) fails e and e.message == "Only its author can do that."
+    act(lee, id, :close_unconfirmed)
+    expect card_for(lee, id).stage is :unconfirmed
+  })
+}
+
+test "an invitation can be sent again, and lets nobody in once they're marked as left" {
+  play(() => {
+    (director, first) = (signed_in("director"), checkpoint())
+    id = director.send(Server.people.invite("Cy", "cy@example.com", id_of(director, "Director")))
+    _ = mailed_code("cy", first)
+    second = checkpoint()
+    director.send(Server.leavers.invite_again(id))
+    code = mailed_code("cy", second)
+    see_out(director, "Cy")
+    expect anonymous().send(Server.reset.set_password(code, "a-password")) fails _
+  })
+}
+
+test "a director marks someone as left, and brings them back after their manager has gone"
+    with test_tabs {
+  play(() => {
+    director = company().director
+    tab = director.open_tab("/people?person={id_of(director, "Ann")}")
+    tab.click("Mark as left")
+    tab.click("They've left")
+    expect tab.texts(css(".person-name")) == ["Director", "Hana", "Lee"]
+    see_out(director, "Lee")
+    wait(5s)
+    tab.click("Bring back Ann")
+    expect signed_in("ann").send(Server.account.me()).line == ["Director"]
+  })
+}

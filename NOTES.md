@@ -39,3 +39,4 @@ People:
 - A step is refused if anything has been added to the problem since the person read it.
 - Only a director can be without a manager, and only a director can change a name. There can be several directors, so that one can hand over to another.
 - When someone leaves, their team and their open problems go to their manager, who has to decide on each afresh. Bringing them back returns neither.
+- A roll-up's week runs from Monday to Sunday, and an earlier week shows each problem as it stood at its end.

@@ -83,6 +83,14 @@ article.problem:hover { border-color: var(--ring) }
 .given { max-height: 14rem; overflow: auto; padding: .75rem 1rem; border-radius: var(--radius); background: var(--muted) }
 .given .wording { font-size: 1rem }
 
+/* The weekly roll-up */
+.problem > .entry { align-content: start }
+.outcome { padding-inline-start: 1rem; border-inline-start: 2px solid var(--border) }
+
+@media print {
+  a.wording { display: block }
+}
+
 /* The director's desks */
 .desks td.pile-cell { width: 30% }
 .pile { display: flex; align-items: center; gap: .75rem; min-width: 9rem }

@@ -7,7 +7,7 @@ import ../share/steps { Action }
 import ../share/wording { Limits }
 import ./access { Filed }
 import ./cards { Card }
-import ./chart
+import ./chart { Chart }
 import ./decisions { Version }
 import ./problem { Problem, Step }
 import ./state { State }
@@ -77,6 +77,16 @@ export query received(user: User, db: State, now: Now, zone: ServerZone) -> List
 // One step of a problem's trail. `holder` is who had the problem afterward.
 pub data Entry { action: Action, writer: Text, holder: Text, at: Moment, words: Text }
 
+pub fn Entry.new(people: Chart, step: Step) -> Entry {
+  Entry {
+    action: step.action,
+    writer: chart.name_of(people, step.by_id),
+    holder: chart.name_of(people, step.holder_id),
+    at: step.at,
+    words: step.words,
+  }
+}
+
 // A step that the user may take, and how much they may write with it.
 pub data Choice { action: Action, limits: Limits }
 
@@ -89,13 +99,7 @@ export query story(user: User, db: State, now: Now, zone: ServerZone, id: Text) 
   Story {
     version: Version { id, step_count: saved.trail.size },
     card: cards.card(db.people, viewer, Filed { id, problem: saved }),
-    trail: saved.trail.map(step => Entry {
-      action: step.action,
-      writer: chart.name_of(db.people, step.by_id),
-      holder: chart.name_of(db.people, step.holder_id),
-      at: step.at,
-      words: step.words,
-    }),
+    trail: saved.trail.map(step => Entry(db.people, step)),
     choices: allowed.map(action => Choice {
       action,
       limits: decisions.limits_for(db.people, saved, action),

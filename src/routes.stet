@@ -9,6 +9,7 @@ import ./overview
 import ./people
 import ./problems
 import ./reset
+import ./roll_up
 import ./state { database }
 
 pub fn config() -> http.Config {
@@ -26,6 +27,7 @@ pub fn add(edit router: backend.Router) {
   people.add_routes(edit router)
   problems.add_routes(edit router)
   reset.add_routes(edit router)
+  roll_up.add_routes(edit router)
   backend.add_sign_out(edit router, database)
   router.background(() => account_mail.send_links(database))
 }

@@ -11,6 +11,7 @@ import ./people_screen
 import ./problem_screen
 import ./raised_screens
 import ./reset_screens
+import ./roll_up_screen
 import ./sign_in { SignInForm }
 
 const config = site.Config {}

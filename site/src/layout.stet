@@ -72,6 +72,7 @@ view Navigation(me: account.Me) {
         <Icon name={icons.megaphone}/>"My problems"
       </NavLink>
     }
+    <NavLink screen="roll-up"><Icon name={icons.calendar_range}/>"My week"</NavLink>
     if me.is_director {
       <NavLink screen="people"><Icon name={icons.network}/>"People"</NavLink>
     }

@@ -1,6 +1,7 @@
 // How the page words where a problem stands.
 import locale
 import ../../src/cards { Card }
+import ../../src/problems { Entry }
 
 pub fn standing(card: Card) -> Text {
   match (card.stage, card.is_with_me) {
@@ -30,4 +31,20 @@ pub fn deadline(card: Card) -> Text {
   }
 }
 
-pub fn days(count: Int) -> Text { count.with_noun("day", "days") }
+fn days(count: Int) -> Text { count.with_noun("day", "days") }
+
+// What the writer of this step did.
+pub fn deed(entry: Entry) -> Text {
+  match entry.action {
+    :raise => "raised it with {entry.holder}"
+    :pass_up => "passed it up to {entry.holder}"
+    :own => "took responsibility for it"
+    :report_fix => "reported a fix"
+    :confirm_fix => "confirmed that it's fixed"
+    :dispute_fix => "said that it isn't fixed"
+    :withdraw => "withdrew it"
+    :close_unconfirmed => "closed it unconfirmed"
+    :add_note => "added a note"
+    :hand_on => "moved it from a leaver's desk up to {entry.holder}"
+  }
+}

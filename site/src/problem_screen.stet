@@ -5,6 +5,7 @@ import extra/diff_view
 import extra/prose_diff
 import ../../src/problems { Entry }
 import ./layout { Shell }
+import ./phrases
 import ./problem_card { Climb, Standing }
 import ./step_form { NextSteps }
 
@@ -32,7 +33,7 @@ view TrailEntry(entry: Entry, earlier: [Entry]) {
     <Avatar name={entry.writer}/>
     <div class="entry">
       <p class="byline">
-        <span class="deed"><strong>{entry.writer}</strong> " {deed(entry)}"</span>
+        <span class="deed"><strong>{entry.writer}</strong> " {phrases.deed(entry)}"</span>
         <small class="muted">{locale.date_time(entry.at)}</small>
       </p>
       if entry.action.is_wording() {
@@ -74,19 +75,4 @@ view Wording(words: Str, given: Entry?) {
       </div>
     }
   </div>
-}
-
-fn deed(entry: Entry) -> Text {
-  match entry.action {
-    :raise => "raised it with {entry.holder}"
-    :pass_up => "passed it up to {entry.holder}"
-    :own => "took responsibility for it"
-    :report_fix => "reported a fix"
-    :confirm_fix => "confirmed that it's fixed"
-    :dispute_fix => "said that it isn't fixed"
-    :withdraw => "withdrew it"
-    :close_unconfirmed => "closed it unconfirmed, since its author has left"
-    :add_note => "added a note"
-    :hand_on => "recorded that its holder has left, so it went up to {entry.holder}"
-  }
 }

@@ -1,0 +1,88 @@
+// One person's week, from Monday to Sunday. It's worked out from the trails, so a past week shows
+// each problem as it stood then.
+import calls
+import time { Date }
+import server/backend { Now, ServerZone, User }
+import ./access { Filed }
+import ./chart { Chart }
+import ./problem { Problem, Step }
+import ./problems { Entry }
+import ./state { State }
+
+// What had become of a problem by the end of the week. `own_news` is for one that the user raised.
+pub type Section = undecided | owned | passed_up | closed | own_news
+
+// `entry` is the step that put the problem in this section, and `words` is how it read before that.
+pub data Item { id: Text, section: Section, words: Text, hurts_on: Date, entry: Entry }
+
+pub data RollUp { monday: Date, is_this_week: Bool, items: List<Item> }
+
+// `day` is any day of the week that's wanted, or none for this one.
+export query for_week(user: User, db: State, now: Now, zone: ServerZone, day: Date?) -> RollUp {
+  viewer = access.viewer(user, now, zone)
+  week = Week { monday: (day else viewer.today).monday(), zone }
+  if week.monday > viewer.today { fail calls.not_found("That week hasn't begun.") }
+
+  var items = List<Item>()
+  for filed in access.involving(db, viewer) {
+    then = Filed { id: filed.id, problem: week.as_it_ended(filed.problem) else continue }
+    for found in [on_desk(then.problem, viewer.id, week), own_news(then.problem, viewer.id, week)] {
+      if found is some((section, step)) { items.push(item(db.people, then, section, step)) }
+    }
+  }
+
+  items.sort_by(it => it.hurts_on)
+  RollUp { monday: week.monday, is_this_week: week.monday == viewer.today.monday(), items }
+}
+
+data Week { monday: Date, zone: ServerZone }
+
+fn Week.monday_of(self, step: Step) -> Date { @zone.to_local(step.at).date.monday() }
+
+fn Week.has(self, step: Step) -> Bool { @monday_of(step) == @monday }
+
+// Returns none if the problem was raised after this week.
+fn Week.as_it_ended(self, saved: Problem) -> Problem? {
+  count = saved.trail.find_where(step => @monday_of(step) > @monday) else saved.trail.size
+  if count == 0 { none } else { Problem { ..saved, trail: saved.trail[..count] } }
+}
+
+// These two return a problem's section, and the position of the step that put it there.
+fn on_desk(then: Problem, person_id: Str, week: Week) -> (Section, Int)? {
+  last_here = try then.trail.find_last_where(step => step.holder_id == person_id)
+  if then.trail.get(last_here + 1) is some(leaving) {
+    return if week.has(leaving) { (:passed_up, last_here + 1) } else { none }
+  }
+
+  match then.stage() {
+    :waiting => (:undecided, last_move(then))
+    :owned | :fix_reported => (:owned, last_move(then))
+    else => if week.has(then.newest()) { (:closed, last_move(then)) } else { none }
+  }
+}
+
+fn own_news(then: Problem, person_id: Str, week: Week) -> (Section, Int)? {
+  position = last_move(then)
+  if then.author_id == person_id and week.has(then.trail[position]) {
+    (:own_news, position)
+  } else {
+    none
+  }
+}
+
+// The position of the last step that did more than add a note.
+fn last_move(then: Problem) -> Int {
+  then.trail.find_last_where(step => step.action is not :add_note) else panic("it was raised")
+}
+
+fn item(people: Chart, then: Filed, section: Section, position: Int) -> Item {
+  trail = then.problem.trail
+  given = trail[..position].last_where(step => step.action.is_wording()) else trail[0]
+  Item {
+    id: then.id,
+    section,
+    words: if section is :own_news { trail[0].words } else { given.words },
+    hurts_on: then.problem.hurts_on,
+    entry: Entry(people, trail[position]),
+  }
+}

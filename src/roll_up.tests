@@ -1,0 +1,70 @@
+import test_tabs { css }
+import server/scenarios { wait }
+import ./cards { door, listed, van }
+import ./decisions { act }
+import ./main { play }
+import ./people { Company, company, newcomer }
+import ./problems { march, post, roof, roof_by_hana, roof_by_lee }
+
+with scenarios
+
+test "each week's roll-up shows a desk as it stood when that week ended" with test_tabs {
+  set_time_limit(2m)
+  play(() => {
+    Company { hana, lee, ann, .. } = company()
+    (roof_id, van_id, door_id) = (post(ann), post(ann, words: van, day: 9), post(ann, words: door))
+    act(lee, roof_id, :pass_up, words: roof_by_lee)
+    wait(158h)  // It's now 23:00 on Sunday.
+    act(lee, door_id, :own, words: "I'll call the locksmith")
+    act(ann, door_id, :add_note)
+    wait(2h)
+    act(lee, van_id, :own)
+    act(ann, door_id, :confirm_fix)
+    act(hana, roof_id, :pass_up, words: roof_by_hana)
+    _ = (post(ann, day: 20), post(ann, day: 21))
+
+    tab = lee.open_tab("/roll-up")
+    expect tab.is_visible("Week of March 8, 2027") and not tab.is_visible("Week after")
+    expect tab.texts(css(".stats dd")) == ["2", "1", "0", "1"]
+    expect listed(tab, "Owned") == [van] and listed(tab, "Closed") == [door]
+
+    tab.click("Week before")
+    expect tab.texts(css(".stats dd")) == ["1", "1", "1", "0"]
+    expect tab.texts(css("a.wording")) == [van, door, roof]
+    expect tab.texts(css(".remark")) == ["I'll call the locksmith", roof_by_lee]
+    expect tab.texts(css(".deed")) == [
+      "Ann raised it with Lee on Mar 1",
+      "Lee took responsibility for it on Mar 7",
+      "Lee passed it up to Hana on Mar 1",
+    ]
+    tab.click("Week before")
+    expect tab.is_visible("A quiet week, with nothing to report.")
+    tab.close()
+
+    wait(168h)
+    expect lee.send(Server.roll_up.for_week(none)).items.map(it => it.section)
+      == [:owned, :undecided, :undecided]
+    expect ann.send(Server.roll_up.for_week(none)).items.is_empty()
+  })
+}
+
+test "an author's roll-up has the latest step of each of their problems" with test_tabs {
+  play(() => {
+    Company { hana, lee, ann, .. } = company()
+    id = post(ann)
+    act(lee, id, :pass_up, words: roof_by_lee)
+    act(hana, id, :pass_up, words: roof_by_hana)
+    tab = ann.open_tab("/roll-up")
+    expect listed(tab, "News of your own problems") == [roof]
+    expect tab.texts(css(".remark")) == [roof_by_hana] and tab.count(css(".stats")) == 0
+  })
+}
+
+test "a week that hasn't begun has no roll-up" {
+  play(() => {
+    ann = newcomer("Ann")
+    expect ann.send(Server.roll_up.for_week(march(7))).monday == march(1)
+    expect ann.send(Server.roll_up.for_week(march(8))) fails e
+      and e.message == "That week hasn't begun."
+  })
+}

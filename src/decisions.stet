@@ -5,6 +5,7 @@ import ../share/steps { Action }
 import ../share/wording { Limits }
 import ./access
 import ./chart { Chart }
+import ./notices
 import ./problem { Problem, Step }
 import ./state { State }
 
@@ -32,14 +33,17 @@ export mutation take_step(
 
   written = wording.tidied(words)
   check_length(action, written.char_count(), limits_for(db.people, saved, action))
-  db.add_step(id, saved, Step {
+  step = Step {
     action,
     by_id: tx.user_id,
     at: tx.now,
     words: written,
     holder_id: holder_after(db.people, saved, action),
     stage: steps.stage_after(action, saved.stage()),
-  })
+  }
+
+  notices.tell_of_step(edit tx, id, saved.author_id, step)
+  db.add_step(id, saved, step)
 }
 
 pub fn limits_for(people: Chart, saved: Problem, action: Action) -> Limits {

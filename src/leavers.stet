@@ -5,6 +5,7 @@ import server/members
 import server/password_reset
 import ./access
 import ./chart { Person }
+import ./notices
 import ./people { Details }
 import ./problem { Step }
 import ./state { database, State }
@@ -24,6 +25,7 @@ export mutation mark_left(
     else fail calls.invalid("Give them a manager first, to take over their team and their desk.")
 
   members.disable(edit tx, id, members.as_staff(director), database)
+  if db.open_at(id) > 0 { notices.tell_of_handover(edit tx, manager_id) }
   access.add_to_desk(edit db.problems, id, Step {
     action: :hand_on,
     by_id: tx.user_id,

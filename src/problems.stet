@@ -9,6 +9,7 @@ import ./access { Filed }
 import ./cards { Card }
 import ./chart { Chart }
 import ./decisions { Version }
+import ./notices
 import ./problem { Problem, Step }
 import ./state { State }
 
@@ -52,6 +53,7 @@ export mutation raise(
   }
 
   id = tx.new_id()
+  notices.tell_of_step(edit tx, id, user.id, first)
   db.problems.insert(id, Private(tx.user_id, Problem {
     author_id: tx.user_id,
     hurts_on,

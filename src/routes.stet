@@ -5,6 +5,7 @@ import ./account
 import ./account_mail
 import ./decisions
 import ./leavers
+import ./notices
 import ./overview
 import ./people
 import ./problems
@@ -30,6 +31,8 @@ pub fn add(edit router: backend.Router) {
   roll_up.add_routes(edit router)
   backend.add_sign_out(edit router, database)
   router.background(() => account_mail.send_links(database))
+  router.background(() => notices.send_queued())
+  router.background(() => notices.remind_on_mondays())
 }
 
 // Says who sent each request.

@@ -12,6 +12,9 @@ pub type State { pub people: Chart = store.Table(), pub problems: Problems = sto
 
 pub State is store.Tables
 
+// How many open problems rest with this person.
+pub fn State.open_at(self, person_id: Str) -> Int { @problems.count_by(it => it.desk, person_id) }
+
 pub fn State.add_step(edit self, id: Str, take saved: Problem, take step: Step) {
   saved.trail.push(step)
   @problems.put(id, Private(saved.author_id, saved))
@@ -150,7 +153,7 @@ pub State is saved_state.Stored {
     })
 
     leavers_desks_are_clear = people.all_changes(before.people, (id, _, _) => {
-      chart.works_here(people, id) or problems.count_by(it => it.desk, id) == 0
+      chart.works_here(people, id) or after.open_at(id) == 0
     })
 
     checks.guard_rule(

@@ -1,0 +1,89 @@
+// Mail that brings people back to a problem. It has only a link, since mail can be forwarded.
+import error
+import json { Json }
+import smtp
+import server/backend { ServerZone, Tx }
+import server/jobs
+import server/mail
+import ./mail_settings { Mailer }
+import ./problem { Step }
+import ./state { database, State }
+
+type Reason = arrival | news | handover | monday
+
+table subject(reason: Reason) -> Str {
+  :arrival  => "A problem has reached your desk"
+  :news     => "There's news of a problem"
+  :handover => "Problems from a leaver's desk have reached yours"
+  :monday   => "Your weekly roll-up has open problems"
+}
+
+data Notice { person_id: Text, reason: Reason, problem_id: Text = "" }
+Notice is Json { is_saved = true }
+
+data Notices {}
+
+Notices is jobs.Queue {
+  name = "notices"
+  Value = Notice
+}
+
+fn enqueue(edit tx: Tx, notice: Notice) { Notices {}.add(edit tx, notice.person_id, notice) }
+
+// Tells a problem's holder and its author of a step, unless they took it themselves.
+pub fn tell_of_step(edit tx: Tx, problem_id: Str, author_id: Str, step: Step) {
+  if step.holder_id != step.by_id {
+    reason = if step.action.is_arrival() { Reason.arrival } else { Reason.news }
+    enqueue(edit tx, Notice { person_id: step.holder_id, reason, problem_id })
+  }
+
+  if author_id != step.by_id and author_id != step.holder_id {
+    enqueue(edit tx, Notice { person_id: author_id, reason: :news, problem_id })
+  }
+}
+
+pub fn tell_of_handover(edit tx: Tx, person_id: Str) {
+  enqueue(edit tx, Notice { person_id, reason: :handover })
+}
+
+// This runs until the server stops.
+pub fn remind_on_mondays() {
+  zone = backend.server_zone() catch _ { panic("the server starts only if it has a time zone") }
+  jobs.daily(database, "monday reminders", zone, (db, tx) => remind(db, edit tx, zone), hour: 8)
+}
+
+fn remind(db: State, edit tx: Tx, zone: ServerZone) {
+  if zone.to_local(tx.now).date.weekday() != 1 { return }
+  for person_id in db.people.all().keys() {
+    if db.open_at(person_id) > 0 { enqueue(edit tx, Notice { person_id, reason: :monday }) }
+  }
+}
+
+// This runs until the server stops. `account_mail.send_links` logs what's wrong with the settings.
+pub fn send_queued() {
+  (mailer, site_url) = (mail_settings.mailer(), mail_settings.site_url()) catch _ { return }
+  Notices {}.run_calls(database, :one_peer, job => send(mailer, site_url, job))
+}
+
+fn send(mailer: Mailer, site_url: Href, job: jobs.Job<Notice>) {
+  Notice { person_id, reason, problem_id } = job.value
+  member = database.members().get(person_id) else return
+  if member.disabled or member.invited { return }
+
+  link: Href = match reason {
+    :arrival | :news => "{site_url}/problems/{problem_id}"
+    :handover => "{site_url}/desk"
+    :monday => "{site_url}/roll-up"
+  }
+
+  address =
+    smtp.Address.parse_international(member.name) else fail jobs.give_up(error.other("bad address"))
+  message = smtp.Mail {
+    sender: smtp.Mailbox { name: "Where Bad News Stops", address: mailer.sender },
+    to: [smtp.Mailbox { name: "", address }],
+    subject: subject(reason),
+    text: "{subject(reason)}:\n\n{link}\n",
+  }
+
+  jobs.require_sent(mail.try_send_smtp(mailer.relay, job.idempotency_key, message))
+}

@@ -1,0 +1,55 @@
+import server/scenarios { Checkpoint, checkpoint, kill, last_as_reply, start, wait }
+import ./decisions { act }
+import ./leavers { see_out }
+import ./main { play }
+import ./people { Company, company }
+import ./problems { post, roof_by_lee }
+
+with scenarios
+
+// Each mail's recipient and text, on one line.
+fn mail_since(since: Checkpoint) -> List<Text> {
+  wait(1m)
+  ["ann", "lee", "hana", "director"].flat_map(name => {
+    since.outgoing_calls("MAIL {name}@example.com").map(sent => {
+      "{name}: {last_as_reply([sent]).body.words().list().join(" ")}"
+    })
+  })
+}
+
+test "the holder and the author are mailed a link, and none of the words" {
+  play(() => {
+    Company { director, lee, ann, .. } = company()
+    var since = checkpoint()
+    id = post(ann)
+    link = "https://app.example/problems/{id}"
+    expect mail_since(since) == ["lee: A problem has reached your desk: {link}"]
+
+    since = checkpoint()
+    act(lee, id, :pass_up, words: roof_by_lee)
+    expect mail_since(since)
+      == ["ann: There's news of a problem: {link}", "hana: A problem has reached your desk: {link}"]
+
+    since = checkpoint()
+    for leaver in ["Ann", "Hana"] { see_out(director, leaver) }
+    act(director, id, :own)
+    expect mail_since(since)
+      == ["director: Problems from a leaver's desk have reached yours: https://app.example/desk"]
+  })
+}
+
+test "on Monday morning, whoever holds an open problem is reminded, even after a restart" {
+  set_time_limit(2m)
+  play(() => {
+    _ = post(company().ann)
+    wait(1m)
+    kill()
+    start([])
+    since = checkpoint()
+    wait(166h)
+    expect mail_since(since).is_empty()
+    wait(2h)
+    expect mail_since(since)
+      == ["lee: Your weekly roll-up has open problems: https://app.example/roll-up"]
+  })
+}

@@ -1,13 +1,14 @@
 import calls { Seen }
 import server/access_test { Customer }
-import server/scenarios { anonymous }
+import server/scenarios { anonymous, wait }
 import server/two_worlds
 import ../share/steps { Action }
 import ./account { signed_in }
+import ./cards { van }
 import ./decisions { act }
 import ./main { play }
-import ./people { colleague, id_of, newcomer, put_under }
-import ./problems { post }
+import ./people { Company, colleague, company, id_of, newcomer, put_under }
+import ./problems { march, post, roof }
 import ./leavers
 
 // This fails if someone can see or change what's another's, or use what's only for a director. It
@@ -17,7 +18,7 @@ test "each route keeps teams apart" with scenarios {
   access_test.run(play, set_up_team, [:shared("/_calls/reset/*")])
 }
 
-// This plays a scene twice, changing only a secret, and fails if any route then sends an outsider
+// These play a scene twice, changing only a secret, and fail if any route then sends an outsider
 // something different.
 test "only a director can tell what someone's email address is" with scenarios {
   set_time_limit(5m)
@@ -29,6 +30,32 @@ test "only a director can tell what someone's email address is" with scenarios {
       outsiders: [bo, anonymous()],
       () => director.post_call(Server.people.invite("Ann", "ann@example.com", bo_id)),
       () => director.post_call(Server.people.invite("Ann", "amy@example.com", bo_id)),
+    )
+  })
+}
+
+test "neither a teammate nor a higher manager can tell that a problem exists" with scenarios {
+  set_time_limit(5m)
+  two_worlds.run(play, worlds => {
+    Company { hana, ann, .. } = company()
+    _ = worlds.secretly(
+      owner: ann,
+      outsiders: [hana, newcomer("Bo", under: "Lee"), anonymous()],
+      () => ann.post_call(Server.problems.raise(roof, march(1))),
+    )
+    wait(24h)  // Its being overdue makes no difference to them.
+  })
+}
+
+test "a director can't tell what a problem says while it's in time and below them" with scenarios {
+  set_time_limit(5m)
+  two_worlds.run(play, worlds => {
+    Company { director, ann, .. } = company()
+    _ = worlds.secretly_either(
+      owner: ann,
+      outsiders: [director],
+      () => ann.post_call(Server.problems.raise(roof, march(5))),
+      () => ann.post_call(Server.problems.raise(van, march(5))),
     )
   })
 }

@@ -18,7 +18,10 @@ h1 { font-size: 2rem }
 .to-do { font-weight: 700 }
 
 /* Signing in */
-.sign-in { width: 100%; max-width: 24rem; margin-inline: auto }
+.welcome { display: flex; flex-wrap: wrap; place-content: center; align-items: center; gap: 2.5rem 5rem; min-height: 100dvh; padding: 1.5rem }
+.welcome > :first-child { --gap: 1.5rem; flex: 0 1 28rem }
+.welcome h1 { font-size: clamp(2.25rem, 6vw, 3.75rem); line-height: 1.05 }
+.sign-in { width: 100%; max-width: 24rem }
 .signed-out { visibility: hidden }
 .sign-in-again { width: 26rem; border: 0; background: none; box-shadow: none }
 .sign-in-again[open] { display: grid; gap: 1rem }
@@ -28,6 +31,7 @@ h1 { font-size: 2rem }
 /* Forms */
 .short-form { max-width: 26rem }
 .long-form { max-width: 44rem }
+input[role=combobox] { width: 100% }
 .date-field input { max-width: 12rem }
 .words-field { display: grid; gap: .25rem }
 .words-field textarea { min-height: 7rem; font: 1.125rem/1.45 var(--font-heading) }
@@ -69,17 +73,18 @@ article.problem:hover { border-color: var(--ring) }
 
 /* A problem's story */
 .story { display: grid; grid-template-columns: minmax(0, 1fr); gap: 1.5rem; max-width: 48rem }
-.story .climb { font-size: .85rem }
+.story .climb { padding-block: .75rem .25rem; font-size: .85rem }
 .trail { margin: 0; padding: 0; list-style: none }
 .trail > li { position: relative; display: grid; grid-template-columns: 2rem minmax(0, 1fr); gap: .75rem; margin: 0 }
 .trail > li > :first-child { width: 2rem; height: 2rem }
 .trail > li:not(:last-child) { padding-bottom: 1.5rem }
 .trail > li:not(:last-child)::before { content: ""; position: absolute; inset-block: 2.25rem .25rem; inset-inline-start: calc(1rem - 1px); border-inline-start: 2px solid var(--border) }
 .entry { display: grid; grid-template-columns: minmax(0, 1fr); gap: .4rem }
-.byline { display: flex; flex-wrap: wrap; align-items: center; justify-content: space-between; gap: 0 1rem; min-height: 2rem }
+.byline { display: flex; flex-wrap: wrap; align-items: center; justify-content: space-between; gap: 0 1rem; max-width: none; min-height: 2rem }
 .wording-card { --gap: .5rem }
-.next-steps:has(button) { padding-top: 1.25rem; border-top: 1px solid var(--border) }
-.step-dialog { width: 38rem }
+.next-steps:not(:has(button)) { display: none }
+.next-steps { padding-top: 1rem; border-top: 1px solid var(--border) }
+.step-dialog { width: 38rem; margin: auto }
 .given { max-height: 14rem; overflow: auto; padding: .75rem 1rem; border-radius: var(--radius); background: var(--muted) }
 .given .wording { font-size: 1rem }
 
@@ -110,6 +115,8 @@ article.problem:hover { border-color: var(--ring) }
 .people [role=tree] { max-height: 70vh; font-size: 1rem }
 .people [role=treeitem] { min-height: 2.6rem }
 .person { display: inline-flex; align-items: center; gap: .5rem }
+.person > :first-child { width: 1.75rem; height: 1.75rem; font-size: .7rem }
+.person-panel > .row { padding-top: 1rem; border-top: 1px solid var(--border) }
 .person-panel { overflow-wrap: anywhere }
 
 @media (min-width: 64rem) {

@@ -12,7 +12,7 @@ import ./problem_screen
 import ./raised_screens
 import ./reset_screens
 import ./roll_up_screen
-import ./sign_in { SignInForm }
+import ./sign_in { Welcome }
 
 const config = site.Config {}
 
@@ -33,7 +33,7 @@ view Home() at "/" in Shell {
 view ErrorPage(error: CallError) at else in Layout {
   // If a session has just ended, the layout is already offering a sign-in.
   if error.kind is :signed_out and not Server.session_ended {
-    <main class="flow narrow"><SignInForm/></main>
+    <Welcome/>
   } else {
     <main class="flow narrow">
       <Brand/>

@@ -29,14 +29,10 @@ table tone(stage: Stage) -> Literal {
   :withdrawn or :unconfirmed => ""
 }
 
-pub view StageBadge(card: Card) {
-  <span class="badge {tone(card.stage)}">{phrases.standing(card)}</span>
-}
-
 pub view Standing(card: Card) {
   <p class="row standing">
     if card.is_overdue { <span class="badge danger">"Overdue"</span> }
-    <StageBadge card={card}/>
+    <span class="badge {tone(card.stage)}">{phrases.standing(card)}</span>
     <span class="deadline" class.hurting={card.stage.is_open() and card.days_left <= 0}>
       <Icon name={icons.calendar_clock}/>
       {phrases.deadline(card)}

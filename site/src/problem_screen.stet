@@ -20,11 +20,11 @@ view ProblemScreen(id: Text) at "/problems/{id}" in Shell {
     <div class="card problem" class.overdue={@card.is_overdue}>
       <Standing card={@card}/>
       <Climb card={@card}/>
+      <NextSteps story={@story}/>
     </div>
     <ol class="trail" aria-label="What's been written">
       for i, entry in @story.trail key i { <TrailEntry entry={entry} earlier={@story.trail[..i]}/> }
     </ol>
-    <NextSteps story={@story}/>
   </div>
 }
 
@@ -66,7 +66,7 @@ view Wording(words: Str, given: Entry?) {
           "Cut from {longer.words.char_count().with_commas()} characters to {words.char_count().with_commas()}"
         </small>
         <button
-          class="ghost small end"
+          class="small end"
           aria-pressed={@is_comparing}
           on.click={@is_comparing = not @is_comparing}
         >

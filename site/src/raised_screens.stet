@@ -60,7 +60,7 @@ view RaiseForm(manager: Str, desks: Size) {
       </label>
     </div>
     <p class="muted">
-      "This goes to {manager}, who has to own it or pass it up. Once it's sent, nobody can change your words or your date, and that includes you."
+      "This goes to {manager}, who has to own it or pass it up. Everyone it reaches can read it, and so can the director if it passes its date undecided. Once it's sent, not even you can change the words or the date."
     </p>
     <footer>
       <button type="button" on.click={router.push("/raised")}>"Cancel"</button>

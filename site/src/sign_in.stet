@@ -2,7 +2,25 @@
 import ../../src/account
 import ./layout { Field }
 
-pub view SignInForm() {
+pub view Welcome() {
+  <main class="welcome">
+    <div class="stack">
+      <h1>"Where Bad News Stops"</h1>
+      <p class="wording muted">
+        "Raise a problem before it hurts. Each manager has to own it or pass it up, and you see how far it got."
+      </p>
+      <ol class="climb" aria-hidden="true">
+        <li>"You"</li>
+        <li>"Your manager"</li>
+        <li aria-current="step">"Their manager"</li>
+        <li class="above">"The director"</li>
+      </ol>
+    </div>
+    <SignInForm/>
+  </main>
+}
+
+view SignInForm() {
   <div class="card stack sign-in">
     <h2>"Welcome back"</h2>
     <form on.submit={await Server.account.sign_in(form)}>

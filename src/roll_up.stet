@@ -13,9 +13,17 @@ import ./state { State }
 pub type Section = undecided | owned | passed_up | closed | own_news
 
 // `entry` is the step that put the problem in this section, and `words` is how it read before that.
-pub data Item { id: Text, section: Section, words: Text, hurts_on: Date, entry: Entry }
+pub data Item {
+  id: Text,
+  section: Section,
+  words: Text,
+  hurts_on: Date,
+  is_open: Bool,
+  entry: Entry,
+}
 
-pub data RollUp { monday: Date, is_this_week: Bool, items: List<Item> }
+// `last_day` is the Sunday, or today if the week isn't over.
+pub data RollUp { monday: Date, last_day: Date, is_this_week: Bool, items: List<Item> }
 
 // `day` is any day of the week that's wanted, or none for this one.
 export query for_week(user: User, db: State, now: Now, zone: ServerZone, day: Date?) -> RollUp {
@@ -32,7 +40,13 @@ export query for_week(user: User, db: State, now: Now, zone: ServerZone, day: Da
   }
 
   items.sort_by(it => it.hurts_on)
-  RollUp { monday: week.monday, is_this_week: week.monday == viewer.today.monday(), items }
+  last_day = min(week.monday.plus_days(6) else viewer.today, viewer.today)
+  RollUp {
+    monday: week.monday,
+    last_day,
+    is_this_week: week.monday == viewer.today.monday(),
+    items,
+  }
 }
 
 data Week { monday: Date, zone: ServerZone }
@@ -83,6 +97,7 @@ fn item(people: Chart, then: Filed, section: Section, position: Int) -> Item {
     section,
     words: if section is :own_news { trail[0].words } else { given.words },
     hurts_on: then.problem.hurts_on,
+    is_open: then.problem.is_open(),
     entry: Entry(people, trail[position]),
   }
 }

@@ -27,9 +27,12 @@ test "each week's roll-up shows a desk as it stood when that week ended" with te
     expect tab.is_visible("Week of March 8, 2027") and not tab.is_visible("Week after")
     expect tab.texts(css(".stats dd")) == ["2", "1", "0", "1"]
     expect listed(tab, "Owned") == [van] and listed(tab, "Closed") == [door]
+    expect tab.count(css(".hurting")) == 0
 
     tab.click("Week before")
     expect tab.texts(css(".stats dd")) == ["1", "1", "1", "0"]
+    expect tab.texts(css(".deadline"))
+      == ["Hurts from Mar 9, 2027", "Hurting since Mar 5, 2027", "Hurting since Mar 5, 2027"]
     expect tab.texts(css("a.wording")) == [van, door, roof]
     expect tab.texts(css(".remark")) == ["I'll call the locksmith", roof_by_lee]
     expect tab.texts(css(".deed")) == [

@@ -43,7 +43,11 @@ view RollUpScreen(week: Date? = none) at "/roll-up" in Shell {
     <p class="nothing">"A quiet week, with nothing to report."</p>
   }
   for section in Section.all {
-    <Items title={heading(section)} items={@shown.items.filter(it => it.section == section)}/>
+    <Items
+      title={heading(section)}
+      items={@shown.items.filter(it => it.section == section)}
+      last_day={@shown.last_day}
+    />
   }
 }
 
@@ -62,22 +66,31 @@ view WeekLinks(shown: RollUp) {
   </nav>
 }
 
-view Items(title: Str, items: [Item]) {
+view Items(title: Str, items: [Item], last_day: Date) {
   if items.is_empty() { return }
   <section class="group" aria-label={title}>
     <h2>{title}</h2>
-    for item in items key item.id { <ItemCard item={item}/> }
+    for item in items key item.id { <ItemCard item={item} last_day={last_day}/> }
   </section>
 }
 
-view ItemCard(item: Item) {
+view ItemCard(item: Item, last_day: Date) {
   live entry = item.entry
+  live is_hurting = item.is_open and item.hurts_on < last_day
 
   <article class="card problem">
     <div class="entry">
       <a class="wording" href="/problems/{item.id}">{item.words}</a>
-      <span class="deadline">
-        <Icon name={icons.calendar_clock}/>"Hurts from {locale.date(item.hurts_on)}"
+      <span class="deadline" class.hurting={@is_hurting}>
+        <Icon name={icons.calendar_clock}/>
+        if @is_hurting {
+          "Hurting since "
+        } else if item.is_open {
+          "Hurts from "
+        } else {
+          "Was to hurt from "
+        }
+        {locale.date(item.hurts_on)}
       </span>
     </div>
     <div class="entry outcome">

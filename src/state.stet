@@ -93,11 +93,11 @@ pub State is saved_state.Stored {
 
     holders_move = every_edit(before, after, (was, now) => {
       now.holder_id() == was.holder_id()
-        or was.holder_id() == tx.user_id
+        or (was.holder_id() == tx.user_id and now.newest().action is :pass_up)
         or (roles.is_director(tx.role) and not chart.works_here(people, was.holder_id()))
     })
 
-    kept_moves = tx.keeps_rule("only its holder moves a problem, unless they've left", holders_move)
+    kept_moves = tx.keeps_rule("only its holder's summary or leaving moves a problem", holders_move)
     proved require kept_moves
 
     // An author who disputes a fix gives the problem back to someone who had already owned it.

@@ -131,9 +131,10 @@ test "a problem climbs one level at a time" {
     == "a problem climbs one level at a time"
 }
 
-test "only its holder passes a problem up" {
-  expect rule_against(step(:pass_up, each("ann", "hana", "dee"), "hana", :waiting))
-    == "only its holder moves a problem, unless they've left"
+test "only its holder passes a problem up, and only with a summary" {
+  by_another = step(:pass_up, each("ann", "hana", "dee"), "hana", :waiting)
+  expect rule_against(each(by_another, step(:add_note, "lee", "hana", :waiting)))
+    == "only its holder's summary or leaving moves a problem"
 }
 
 test "nobody is made to own a problem, or to have fixed it" {

@@ -213,6 +213,8 @@ test "a manager is stopped once if the problem changes while they're writing" wi
     tab.type("What will you do about it?", "A bucket will do")
     act(ann, id, :add_note, words: "It's reached the fuse box")
     wait(3s)
+    expect tab.texts(css(".meanwhile > *"))
+      == ["While you were writing, Ann added a note.", "It's reached the fuse box"]
     tab.click("Send")
     expect tab.has_text(css("dialog"), "changed since") and card_for(ann, id).stage is :waiting
     tab.click("Send")

@@ -3,7 +3,8 @@ import calls
 import widgets/dialog
 import ../../share/steps { Action }
 import ../../src/decisions
-import ../../src/problems { Choice, Story }
+import ../../src/problems { Choice, Entry, Story }
+import ./phrases
 import ./words_field { WordsField }
 
 table verb(action: Action) -> Str {
@@ -51,6 +52,12 @@ pub view NextSteps(story: Story) {
 
   // This is a copy, so that what's been typed stays if someone else's step takes the choice away.
   var chosen: Choice? = none
+  var steps_read: Size = 0
+
+  fn choose(choice: Choice) {
+    @chosen = choice
+    @steps_read = story.trail.size
+  }
 
   fn save(action: Action, words: Text) {
     await Server.decisions.take_step(@decision.seen, action, words)
@@ -59,7 +66,7 @@ pub view NextSteps(story: Story) {
 
   <div class="row next-steps">
     for choice in story.choices key choice.action {
-      <button class={emphasis(choice.action)} on.click={@chosen = choice}>
+      <button class={emphasis(choice.action)} on.click={choose(choice)}>
         {verb(choice.action)}
       </button>
     }
@@ -71,6 +78,7 @@ pub view NextSteps(story: Story) {
         if action is :pass_up { <WordingToShorten story={story}/> }
         <WordsField label={question(action)} limits={limits}/>
         <p class="muted">{consequence(action, story)}</p>
+        for i, entry in story.trail if i >= @steps_read key i { <Meanwhile entry={entry}/> }
         <footer>
           <button type="button" on.click={@chosen = none}>"Cancel"</button>
           <button class="primary">"Send"</button>
@@ -78,6 +86,16 @@ pub view NextSteps(story: Story) {
       </form>
     </dialog.AlertDialog>
   }
+}
+
+// The dialog covers the trail, so a step that's taken while it's open is shown inside it.
+view Meanwhile(entry: Entry) {
+  <div class="alert warning" role="status">
+    <div class="meanwhile">
+      <strong>"While you were writing, {entry.writer} {phrases.deed(entry)}."</strong>
+      <p class="remark">{entry.words}</p>
+    </div>
+  </div>
 }
 
 view WordingToShorten(story: Story) {

@@ -131,3 +131,19 @@ test "a director invites someone, and then renames and moves them" with test_tab
     expect tab.attribute(chosen_row, "aria-level") == "2"
   })
 }
+
+test "two managers with one name are told apart by their addresses" with test_tabs {
+  set_time_limit(2m)
+  play(() => {
+    (director, _) = (signed_in("director"), newcomer("Lee"))
+    other_lee =
+      director.send(Server.people.invite("Lee", "lee2@example.com", id_of(director, "Lee")))
+    tab = director.open_tab("/people")
+    tab.click("Invite someone")
+    tab.type("Their name", "Cy")
+    tab.type("Their email", "cy@example.com")
+    tab.type("Their manager", "Lee (lee2@example.com)")
+    tab.click("Send the invitation")
+    expect colleague(director, "Cy").details.manager_id == other_lee
+  })
+}

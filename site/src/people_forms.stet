@@ -130,9 +130,11 @@ view LeaveButton(person: Colleague, manager: Text) {
 
 // People who share a name are told apart by their addresses.
 fn matching(staff: [Colleague], search: Str) -> List<Option> {
-  staff.filter(it => text_search.contains(it.details.name, search)).map(person => {
+  options = staff.map(person => {
     name = person.details.name
     is_shared = staff.count(other => other.details.name == name) > 1
     Option { value: person.id, label: if is_shared { "{name} ({person.email})" } else { name } }
   })
+
+  options.filter(option => text_search.contains(option.label, search))
 }

@@ -15,7 +15,7 @@ Who may see and do what:
 - Anyone who has a manager can raise a problem. Its author reads everything that's written about it, at every level.
 - The person whom a problem rests with can own it, pass it up, and report a fix once they own it. They can still read it after it has moved on.
 - A director sets the reporting lines, sees how many problems rest at each desk, and can read those that are overdue.
-- Nobody else can read a problem, or tell that it exists.
+- Nobody else can read a problem, and only a director can tell that it exists.
 
 Problems:
 - Every open problem rests with exactly one person, who still works here.

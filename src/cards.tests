@@ -84,3 +84,19 @@ test "a manager's desk sorts what has reached them, and leaves out what they rai
     expect listed(tab, "Passed up") == [roof_by_lee]
   })
 }
+
+test "the author and the manager are each told whose move it is" {
+  play(() => {
+    Company { lee, ann, .. } = company()
+    _ = post(ann, day: 1)
+    act(lee, post(ann, day: 2), :own)
+    reported = post(ann, day: 3)
+    for action in [Action.own, :report_fix] { act(lee, reported, action) }
+
+    (author, manager) = (ann.open_tab("/raised"), lee.open_tab("/desk"))
+    badges = css(".standing .badge")
+    expect author.texts(badges) == ["Fix for you to confirm", "Waiting for Lee", "Owned by Lee"]
+    expect manager.texts(badges) == ["Waiting for you", "Owned by you", "Fix for Ann to confirm"]
+    expect manager.texts(css(".hurting")) == ["Hurts from today"]
+  })
+}

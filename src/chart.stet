@@ -24,12 +24,46 @@ pub fn works_here(people: Chart, id: Str) -> Bool {
 
 // The ids of someone's direct reports, without those who have left.
 pub fn reports_of(people: Chart, id: Str) -> List<Text> {
+  claim every other: Text { result.has(other) == reports_to(people.row(other), id) }
+
   people.all().keys().filter(other => works_here(people, other) and manager_of(people, other) == id)
+}
+
+spec fn reports_to(row: Person?, manager_id: Str) -> Bool {
+  row is some(person) and not person.has_left and person.manager_id == manager_id
+}
+
+// Puts one manager's direct reports under another.
+pub fn move_team(edit people: Chart, from_id: Str, to_id: Text) {
+  claim people.has_same_origin(old people)
+  claim every id: Text {
+    people.row(id) == after_move((old people).row(id), from_id, to_id)
+  }
+
+  team = reports_of(people, from_id)
+  for done, report_id in team {
+    invariant every id: Text {
+      was = (old people).row(id)
+      people.row(id) == if team[..done].has(id) { after_move(was, from_id, to_id) } else { was }
+    }
+
+    _ = people.update(report_id, report => { report.manager_id = to_id })
+  }
+}
+
+spec fn after_move(row: Person?, from_id: Str, to_id: Text) -> Person? {
+  if reports_to(row, from_id) { Person { ..(try row), manager_id: to_id } } else { row }
 }
 
 // The ids of everyone above someone, from their own manager to the top. It ends even if the line
 // loops, since the rule against loops relies on it.
 pub fn line_above(people: Chart, id: Str) -> List<Text> {
+  claim result.first() == manager_of(people, id)
+  claim every i in 1..result.size { manager_of(people, result[i - 1]) == result[i] }
+  claim if result.last() is some(top) {
+    manager_of(people, top) is none or result.size == people.size()
+  }
+
   var line = List<Text>(), next = manager_of(people, id)
   for _ in 0..people.size() {
     manager_id = copy (next else break)

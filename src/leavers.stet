@@ -23,6 +23,7 @@ export mutation mark_left(
   seen.check_unchanged(Details(leaver))
   manager_id = leaver.manager_id
     else fail calls.invalid("Give them a manager first, to take over their team and their desk.")
+  if chart.manager_of(db.people, manager_id) == id { panic("the lines have no loops") }
 
   members.disable(edit tx, id, members.as_staff(director), database)
   if db.open_at(id) > 0 { notices.tell_of_handover(edit tx, manager_id) }
@@ -35,10 +36,7 @@ export mutation mark_left(
     stage: :waiting,
   })
 
-  for report_id in chart.reports_of(db.people, id) {
-    _ = db.people.update(report_id, report => { report.manager_id = manager_id })
-  }
-
+  chart.move_team(edit db.people, id, manager_id)
   db.people.put(id, Person { ..leaver, has_left: true })
 }
 

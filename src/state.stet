@@ -4,6 +4,7 @@ import server/members
 import server/private_rows { Private }
 import server/saved_state
 import server/store
+import ../share/steps { Action, Stage }
 import ./chart { Chart }
 import ./problem { Problem, Problems, Step }
 import ./roles { Role }
@@ -129,15 +130,36 @@ pub State is saved_state.Stored {
 
     kept_closing = tx.keeps_rule("only its author can confirm a fix or withdraw", authors_close)
     proved require kept_closing
+
+    // The trail shows each step's action, so that has to be what really happened.
+    stages_match = every_new_problem(before, after, new => new.newest().action is :raise)
+      and every_edit(before, after, (was, now) => {
+        leads_to(now.newest().action, was.stage(), now.stage())
+      })
+
+    kept_stages = tx.keeps_rule("a step leaves the stage that its action says", stages_match)
+    proved require kept_stages
+
+    moves_match = every_edit(before, after, (was, now) => {
+      (now.holder_id() != was.holder_id()) == (now.newest().action is :pass_up | :hand_on)
+    })
+
+    tx.guard_rule("a step changes desks just when its action says so", moves_match)
+    if not tx.skips_proof {
+      proved require if before.is_valid() { moves_match }
+    }
   }
 
   // These run after every change too, and on all the rows when a new release starts.
   fn invariants(before: State, after: State, edit checks: saved_state.Checks) {
     State { people, problems } = after
 
+    // The second implies the first, but a proof can't follow its loop.
+    none_manage_themselves =
+      people.all_changes(before.people, (id, _, row) => row?.manager_id != id)
     has_no_loops =
       people.all_changes(before.people, (id, _, _) => not chart.line_above(people, id).has(id))
-    checks.guard_rule("nobody reports to themselves", has_no_loops)
+    checks.guard_rule("nobody reports to themselves", none_manage_themselves and has_no_loops)
 
     managers_are_here = people.all_changes(before.people, (id, _, _) => {
       if not chart.works_here(people, id) { return chart.reports_of(people, id).is_empty() }
@@ -160,7 +182,30 @@ pub State is saved_state.Stored {
       "every open problem rests with someone who works here",
       holders_are_here and leavers_desks_are_clear,
     )
+
+    proved require if before.is_valid() and checks.have_passed() { after.is_valid() }
   }
+}
+
+// The invariants look only at the rows that changed. This is what they keep true of all the rows.
+pub spec fn State.is_valid(self) -> Bool {
+  every id: Text {
+    if @people.row(id) is some(person) { person.manager_id != id }
+  }
+}
+
+pub proof fn new_state_is_valid() { claim State {}.is_valid() }
+
+// This doesn't call `steps.stage_after`, or a mistake there would change the rule too.
+table leads_to(action: Action, was: Stage, now: Stage) -> Bool {
+  :pass_up or :hand_on | _ | :waiting      => true
+  :own or :dispute_fix | _ | :owned        => true
+  :report_fix          | _ | :fix_reported => true
+  :confirm_fix         | _ | :fixed        => true
+  :withdraw            | _ | :withdrawn    => true
+  :close_unconfirmed   | _ | :unconfirmed  => true
+  :add_note            | _ | _             => now == was
+  _                    | _ | _             => false
 }
 
 fn every_new_problem(before: State, after: State, holds: fn(Problem) -> Bool) -> Bool {

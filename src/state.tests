@@ -1,7 +1,6 @@
 // These tests break each rule on purpose. The mutations never do, so nothing else would notice if a
 // rule were weakened or removed.
 import time
-import ../share/steps { Action, Stage }
 import ./chart { Person }
 
 // Ann and Bo report to Lee, who reports to Hana, who reports to Dee, the director. Lee has a
@@ -45,7 +44,17 @@ fn roof(db: State) -> Problem {
 // Adds a step with none of the mutations' checks.
 fn force(edit db: State, added: Step) { db.add_step("roof", roof(db), added) }
 
-fn rule_against(added: Step) -> Text { broken_rule(added.by_id, db => force(edit db, added)) }
+// `from` is the stage that the problem has reached on Lee's desk.
+fn rule_against(added: Step, from: Stage = :waiting) -> Text {
+  broken_rule(added.by_id, db => force(edit db, added), before: sample_at(from))
+}
+
+fn sample_at(stage: Stage) -> State {
+  var sample = sample_state()
+  if stage is not :waiting { force(edit sample, step(:own, "lee", "lee", :owned)) }
+  if stage is :fix_reported { force(edit sample, step(:report_fix, "lee", "lee", stage)) }
+  sample
+}
 
 // Returns the name of the first rule that this edit would break, or "" if it breaks none.
 fn broken_rule(user_id: Str, make_edit: fn(edit State), before: State = sample_state()) -> Text {
@@ -140,7 +149,8 @@ test "only its holder passes a problem up, and only with a summary" {
 test "nobody is made to own a problem, or to have fixed it" {
   rule = "only its holder can own a problem or report a fix"
   stage = each(Stage.owned, :fix_reported)
-  expect rule_against(step(:own, "lee", "lee", stage)) == ""
+  expect rule_against(step(:own, "lee", "lee", :owned)) == ""
+  expect rule_against(step(:report_fix, "lee", "lee", :fix_reported), from: :owned) == ""
   expect rule_against(step(:own, each("ann", "dee"), "lee", stage)) == rule
   expect rule_against(step(:pass_up, "lee", "hana", stage)) == rule
 }
@@ -155,4 +165,27 @@ test "only its author can close a problem" {
   stage = each(Stage.fixed, :withdrawn, :unconfirmed)
   expect rule_against(step(:confirm_fix, each("lee", "dee"), "lee", stage))
     == "only its author can confirm a fix or withdraw"
+}
+
+test "a step can't read as one thing and do another" {
+  rule = "a step leaves the stage that its action says"
+  mislabeled = each(Action.confirm_fix, :withdraw, :close_unconfirmed, :report_fix, :raise)
+  expect rule_against(step(mislabeled, "lee", "lee", each(Stage.waiting, :owned))) == rule
+  expect rule_against(step(:own, "lee", "lee", :fix_reported)) == rule
+  expect rule_against(step(:confirm_fix, "ann", "lee", :withdrawn), from: :owned) == rule
+  expect rule_against(step(:dispute_fix, "ann", "lee", :waiting), from: :fix_reported) == rule
+}
+
+test "a trail begins with raising the problem" {
+  begun = Problem { ..raised("bo", "lee"), trail: [step(:confirm_fix, "bo", "lee", :waiting)] }
+  expect broken_rule("bo", db => save(edit db, begun, id: "new"))
+    == "a step leaves the stage that its action says"
+}
+
+test "nobody can put an owned problem back to waiting on the same desk" {
+  by_id = each("ann", "bo", "lee", "dee")
+  expect rule_against(step(:add_note, by_id, "lee", :waiting), from: :owned)
+    == "a step leaves the stage that its action says"
+  expect rule_against(step(each(Action.pass_up, :hand_on), by_id, "lee", :waiting), from: :owned)
+    == "a step changes desks just when its action says so"
 }

@@ -148,6 +148,29 @@ pub State is saved_state.Stored {
     if not tx.skips_proof {
       proved require if before.is_valid() { moves_match }
     }
+
+    by_right_person = every_edit(before, after, (was, now) => {
+      (is_author, is_holder) = (was.author_id == tx.user_id, was.holder_id() == tx.user_id)
+      match now.newest().action {
+        :own | :pass_up | :report_fix | :close_unconfirmed => is_holder
+        :raise | :confirm_fix | :dispute_fix | :withdraw => is_author
+        :add_note => is_author or is_holder
+        :hand_on => roles.is_director(tx.role)
+      }
+    })
+
+    kept_people = tx.keeps_rule("a step is taken only by the person it's for", by_right_person)
+    proved require kept_people
+
+    in_order = every_edit(before, after, (was, now) => may_follow(now.newest().action, was.stage()))
+    kept_order = tx.keeps_rule("a step is taken only at the stage it's for", in_order)
+    proved require kept_order
+
+    // A step's time decides which week's roll-up it's in.
+    on_time = every_new_problem(before, after, new => new.newest().at == tx.now)
+      and every_edit(before, after, (_, now) => now.newest().at == tx.now)
+    kept_times = tx.keeps_rule("a step is dated when it's taken", on_time)
+    proved require kept_times
   }
 
   // These run after every change too, and on all the rows when a new release starts.
@@ -206,6 +229,16 @@ table leads_to(action: Action, was: Stage, now: Stage) -> Bool {
   :close_unconfirmed   | _ | :unconfirmed  => true
   :add_note            | _ | _             => now == was
   _                    | _ | _             => false
+}
+
+table may_follow(action: Action, was: Stage) -> Bool {
+  :own                               | :waiting                            => true
+  :pass_up                           | :waiting or :owned                  => true
+  :report_fix                        | :owned                              => true
+  :confirm_fix                       | :owned or :fix_reported             => true
+  :dispute_fix or :close_unconfirmed | :fix_reported                       => true
+  :withdraw or :add_note or :hand_on | :waiting or :owned or :fix_reported => true
+  _                                  | _                                   => false
 }
 
 fn every_new_problem(before: State, after: State, holds: fn(Problem) -> Bool) -> Bool {

@@ -161,7 +161,7 @@ test "each summary is shorter than the last wording" {
 }
 
 test "only its author can close a problem" {
-  expect rule_against(step(:confirm_fix, "ann", "lee", :fixed)) == ""
+  expect rule_against(step(:confirm_fix, "ann", "lee", :fixed), from: :owned) == ""
   stage = each(Stage.fixed, :withdrawn, :unconfirmed)
   expect rule_against(step(:confirm_fix, each("lee", "dee"), "lee", stage))
     == "only its author can confirm a fix or withdraw"
@@ -188,4 +188,66 @@ test "nobody can put an owned problem back to waiting on the same desk" {
     == "a step leaves the stage that its action says"
   expect rule_against(step(each(Action.pass_up, :hand_on), by_id, "lee", :waiting), from: :owned)
     == "a step changes desks just when its action says so"
+}
+
+const wrong_person = "a step is taken only by the person it's for"
+const wrong_stage = "a step is taken only at the stage it's for"
+
+test "only its author can dispute a fix, and only one that's been reported" {
+  disputing = step(:dispute_fix, "ann", "lee", :owned)
+  expect rule_against(disputing, from: :fix_reported) == ""
+  expect rule_against(disputing, from: :owned) == wrong_stage
+  by_another = Step { ..disputing, by_id: each("bo", "lee", "hana", "dee", "") }
+  expect rule_against(by_another, from: :fix_reported) == wrong_person
+}
+
+test "only its author and its holder can add a note" {
+  expect rule_against(step(:add_note, each("ann", "lee"), "lee", :waiting)) == ""
+  expect rule_against(step(:add_note, each("bo", "hana", "dee", ""), "lee", :waiting))
+    == wrong_person
+}
+
+test "a leaver's problem is closed only by its owner, who has reported a fix" {
+  (by_id, stage, rule) = each(
+    ("lee", Stage.fix_reported, ""),
+    ("lee", Stage.waiting, wrong_stage),
+    ("lee", Stage.owned, wrong_stage),
+    ("bo", Stage.fix_reported, wrong_person),
+    ("dee", Stage.fix_reported, wrong_person),
+  )
+
+  var without_ann = sample_at(stage)
+  see_out(edit without_ann, "ann")
+  closing = step(:close_unconfirmed, by_id, "lee", :unconfirmed)
+  expect broken_rule(by_id, db => force(edit db, closing), before: without_ann) == rule
+}
+
+test "no step skips a stage or repeats one" {
+  expect rule_against(step(:report_fix, "lee", "lee", :fix_reported)) == wrong_stage
+  expect rule_against(step(:confirm_fix, "ann", "lee", :fixed)) == wrong_stage
+  expect rule_against(step(:own, "lee", "lee", :owned), from: each(Stage.owned, :fix_reported))
+    == wrong_stage
+  expect rule_against(step(:pass_up, "lee", "hana", :waiting), from: :fix_reported) == wrong_stage
+}
+
+test "a director hands on a problem only as its holder leaves" {
+  handing_on = step(:hand_on, "dee", "hana", :waiting)
+  expect rule_against(handing_on) == "only its holder's summary or leaving moves a problem"
+  rule = broken_rule("dee", db => {
+    force(edit db, handing_on)
+    for id in ["ann", "bo"] { place(edit db, id, "hana") }
+    see_out(edit db, "lee")
+  })
+
+  expect rule == ""
+}
+
+test "a step can't be dated into another week" {
+  (rule, at) = ("a step is dated when it's taken", Moment.epoch() + 168h)
+  expect rule_against(Step { ..step(:own, "lee", "lee", :owned), at }) == rule
+  first = Step { ..step(:raise, "bo", "lee", :waiting), at }
+  expect broken_rule(
+    "bo",
+    db => save(edit db, Problem { ..raised("bo", "lee"), trail: [first] }, id: "new"),
+  ) == rule
 }

@@ -16,9 +16,16 @@ pub fn name_of(people: Chart, id: Str) -> Text { people.get(id)?.name else "" }
 
 pub fn names_of(people: Chart, ids: [Text]) -> List<Text> { ids.map(id => name_of(people, id)) }
 
-pub fn manager_of(people: Chart, id: Str) -> Text? { (try people.get(id)).manager_id }
+pub fn manager_of(people: Chart, id: Str) -> Text? {
+  // The rules in state.stet call this too, so they wouldn't notice if it skipped a level.
+  claim if people.row(id) is some(person) { result == person.manager_id } else { result is none }
+
+  (try people.get(id)).manager_id
+}
 
 pub fn works_here(people: Chart, id: Str) -> Bool {
+  claim result == (people.row(id)?.has_left == false)
+
   people.get(id) is some(person) and not person.has_left
 }
 

@@ -17,16 +17,40 @@ pub data Step {
 
 pub data Problem { author_id: Text, hurts_on: Date, trail: List<Step> } where trail.size >= 1
 
-pub fn Problem.newest(self) -> read Step { @trail[@trail.size - 1] }
+// The rules in state.stet read a problem through the next five functions, and so does the code that
+// they judge. A mistake in one would change both, so each has a claim of its own.
+pub fn Problem.newest(self) -> read Step {
+  claim @trail.last() == result
 
-pub fn Problem.holder_id(self) -> Str { @newest().holder_id }
+  @trail[@trail.size - 1]
+}
 
-pub fn Problem.stage(self) -> Stage { @newest().stage }
+pub fn Problem.holder_id(self) -> Str {
+  claim @trail.last()?.holder_id == result
 
-pub fn Problem.is_open(self) -> Bool { @stage().is_open() }
+  @newest().holder_id
+}
+
+pub fn Problem.stage(self) -> Stage {
+  claim @trail.last()?.stage == result
+
+  @newest().stage
+}
+
+pub fn Problem.is_open(self) -> Bool {
+  claim result == (@stage() is not (:fixed | :withdrawn | :unconfirmed))
+
+  @stage().is_open()
+}
 
 // The problem as it was put to the person who has it now.
 pub fn Problem.wording(self) -> Text {
+  // It's the words of the last step that raised it or passed it up, whatever was remarked since.
+  claim every i, step in @trail {
+    is_last = every later in i + 1..@trail.size { @trail[later].action is not (:raise | :pass_up) }
+    if is_last and step.action is :raise | :pass_up { result == step.words }
+  }
+
   (@trail.last_where(step => step.action.is_wording()) else @trail[0]).words
 }
 

@@ -10,3 +10,5 @@ pub table Role.rank(self) -> Int {
 }
 
 pub fn is_director(rank: Int) -> Bool { rank >= Role.director.rank() }
+
+claim every role: Role { is_director(role.rank()) == (role is :director) }

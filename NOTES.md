@@ -5,7 +5,7 @@ The brief leaves these open. Each says what the app does today.
 
 - **Does passing a problem up count as a decision on it?** Only for the desk that it leaves. A problem is *overdue* when its date has passed and the person who has it now hasn't decided. Otherwise one pass would keep it off the director's list for good.
 - **May the director read every problem?** No, or passing one up would mean nothing. They see the count at every desk, but read only what has reached them, and any other problem for as long as it's overdue.
-- **What if a wording is too short to shorten?** A terse manager could stop a climb that way. So each wording has to keep 10 characters for each desk that it could still reach. If the line grows longer afterward, that minimum gives way, but "shorter" never does.
+- **What if a wording is too short to shorten?** A terse manager could stop a climb that way. So each wording has to keep 10 characters for each desk that it could still reach. If the line grows longer afterward, that minimum gives way, down to one character for each desk, but "shorter" never does. So if the line outgrows even that, someone can be given a single character. They're told that it stops with them, and can own it but not pass it up.
 - **Who confirms a fix if the author has left?** Nobody. Once its owner has reported a fix, they may close it as *unconfirmed*, which never counts as fixed.
 - **Do problems move when the reporting lines do?** No. Each stays on its desk, and its next climb follows the new lines.
 

@@ -31,10 +31,17 @@ pub fn limits_for_summary(last_length: Size, desks: Size) -> Limits {
 
   claim if last_length >= 2 { result.shortest <= result.longest }
 
-  shortest = min(room_per_desk * desks, last_length - room_per_desk)
-  Limits { shortest: max(shortest, 1), longest: last_length - 1 }
+  // However little room there is, nobody can stop a climb that could still have reached the top.
+  claim if last_length > desks { result.shortest >= desks }
+
+  longest = last_length - 1
+  usual = min(room_per_desk * desks, last_length - room_per_desk)
+  one_for_each_desk = min(desks, longest)
+  Limits { shortest: max(max(usual, one_for_each_desk), 1), longest }
 }
 
 expect limits_for_report(3) == Limits { shortest: 30, longest: 1_200 }
 expect limits_for_summary(30, 2) == Limits { shortest: 20, longest: 29 }
 expect limits_for_summary(20, 4) == Limits { shortest: 10, longest: 19 }
+expect limits_for_summary(10, 3) == Limits { shortest: 3, longest: 9 }
+expect limits_for_summary(3, 5) == Limits { shortest: 2, longest: 2 }

@@ -84,8 +84,9 @@ pub fn refusal(people: Chart, person_id: Str, saved: Problem, action: Action) ->
   spec is_deciding = saved.holder_id() == person_id and saved.stage() is :waiting
   spec is_checking = saved.author_id == person_id and saved.stage() is :fix_reported
   spec has_manager = chart.manager_of(people, person_id) is not none
+  spec can_shorten = saved.wording().char_count() > 1
   claim if is_deciding and action is :own { result is none }
-  claim if is_deciding and has_manager and action is :pass_up { result is none }
+  claim if is_deciding and action is :pass_up { (result is none) == (has_manager and can_shorten) }
   claim if is_checking and action is :confirm_fix | :dispute_fix { result is none }
 
   if not saved.is_open() { return "This problem has been closed." }
@@ -96,6 +97,8 @@ pub fn refusal(people: Chart, person_id: Str, saved: Problem, action: Action) ->
   match action {
     :pass_up if chart.manager_of(people, person_id) is none =>
       "There's nobody above you, so it stops here."
+    :pass_up if saved.wording().char_count() < 2 =>
+      "What you were given is too short to shorten, so it stops here."
     :close_unconfirmed if chart.works_here(people, saved.author_id) =>
       "Its author is still here, so it's theirs to confirm."
     :add_note if saved.notes_by(person_id) >= max_notes_each =>

@@ -1,9 +1,10 @@
 import tasks
 import test_tabs { BrowserTab, css }
 import server/scenarios { TestClient, becomes_true, wait }
+import ./account { signed_in }
 import ./cards { listed }
 import ./main { play }
-import ./people { Company, company, newcomer }
+import ./people { Company, company, newcomer, put_under }
 import ./problems { card_for, march, post, roof, roof_by_hana, roof_by_lee }
 
 with scenarios
@@ -92,6 +93,36 @@ test "a summary is shorter than the last wording, but leaves room for the desks 
     expect act(hana, id, :pass_up, words: "x".repeat(20)) fails e
       and e.message.ends_with("19 characters at most.")
     act(hana, id, :pass_up, words: "é".repeat(19))
+  })
+}
+
+// Puts a new manager between this person and the director.
+fn new_manager_over(name: Str, manager: Text) -> TestClient {
+  added = newcomer(manager)
+  put_under(signed_in("director"), name, manager)
+  added
+}
+
+// The line grows twice as a problem climbs, so Kit is left 10 characters with two desks above.
+data Squeezed { id: Text, kit: TestClient, noor: TestClient }
+
+fn squeezed() -> Squeezed {
+  Company { hana, lee, ann, .. } = company()
+  id = post(ann)
+  act(lee, id, :pass_up, words: "Bay 4's roof is weak")
+  kit = new_manager_over("Hana", "Kit")
+  act(hana, id, :pass_up, words: "Roof leaks")
+  Squeezed { id, kit, noor: new_manager_over("Kit", "Noor") }
+}
+
+test "a manager with little room still can't stop the climb above them" {
+  play(() => {
+    Squeezed { id, kit, noor } = squeezed()
+    expect act(kit, id, :pass_up, words: "R") fails e
+      and e.message.starts_with("Write at least 2 characters")
+    act(kit, id, :pass_up, words: "Rf")
+    act(noor, id, :pass_up, words: "R")
+    expect card_for(kit, id).holder == "Director"
   })
 }
 
@@ -219,5 +250,22 @@ test "a manager is stopped once if the problem changes while they're writing" wi
     expect tab.has_text(css("dialog"), "changed since") and card_for(ann, id).stage is :waiting
     tab.click("Send")
     expect card_for(ann, id).stage is :owned
+  })
+}
+
+test "a holder who was given one letter is told why it can't go up, and can own it" with test_tabs {
+  play(() => {
+    Squeezed { id, kit, noor } = squeezed()
+    act(kit, id, :pass_up, words: "Rf")
+    omar = new_manager_over("Noor", "Omar")
+    act(noor, id, :pass_up, words: "R")
+    expect_only(omar, id, [:own, :add_note])
+
+    tab = omar.open_tab("/problems/{id}")
+    why = "What you were given is too short to shorten, so it stops here."
+    expect tab.texts(css(".next-steps > *")) == ["Own it", "Add a note", why]
+    expect not noor.open_tab("/problems/{id}").is_visible(why)
+    answer(tab, "Own it", "I'll call the roofer")
+    expect card_for(omar, id).stage is :owned
   })
 }

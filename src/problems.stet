@@ -92,9 +92,20 @@ pub fn Entry.new(people: Chart, step: Step) -> Entry {
 // A step that the user may take, and how much they may write with it.
 pub data Choice { action: Action, limits: Limits }
 
-pub data Story { version: Version, card: Card, trail: List<Entry>, choices: List<Choice> }
+pub data Story {
+  version: Version,
+  card: Card,
+  trail: List<Entry>,
+  choices: List<Choice>,
+  why_it_stops: Text?,  // This is for a holder who has to decide, but can't pass it up.
+}
 
 export query story(user: User, db: State, now: Now, zone: ServerZone, id: Text) -> Story {
+  // No step is offered that no words would do for.
+  claim if succeeds {
+    result.choices.all(it => it.limits.shortest <= it.limits.longest)
+  }
+
   viewer = access.viewer(user, now, zone)
   saved = access.find(db, viewer, id)
   allowed = Action.all.filter(action => access.refusal(db.people, user.id, saved, action) is none)
@@ -106,5 +117,10 @@ export query story(user: User, db: State, now: Now, zone: ServerZone, id: Text) 
       action,
       limits: decisions.limits_for(db.people, saved, action),
     }),
+    why_it_stops: if allowed.has(:own) {
+      access.refusal(db.people, user.id, saved, :pass_up)
+    } else {
+      none
+    },
   }
 }

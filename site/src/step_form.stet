@@ -70,6 +70,7 @@ pub view NextSteps(story: Story) {
         {verb(choice.action)}
       </button>
     }
+    if story.why_it_stops is some(reason) { <small class="muted">{reason}</small> }
   </div>
   if @chosen is some(Choice { action, limits }) {
     <dialog.AlertDialog class="step-dialog" aria-label={verb(action)} on.close={@chosen = none}>

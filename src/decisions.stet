@@ -21,6 +21,20 @@ export mutation take_step(
   action: Action,
   words: Text,
 ) {
+  // The rules in state.stet would all hold if every step were refused, or another were saved.
+  spec length = wording.tidied(words).char_count()
+  spec is_fair = user.id == old tx.user_id
+    and problem.saved_in((old db).problems, seen.value.id) is some(was)
+    and was.trail.size == seen.value.step_count
+    and must_accept((old db).people, user.id, was, action, length)
+  claim if is_fair { succeeds }
+  claim if succeeds {
+    problem.saved_in(db.problems, seen.value.id) is some(now)
+      and now.trail.size == seen.value.step_count + 1
+      and now.newest().action == action
+      and now.newest().words == wording.tidied(words)
+  }
+
   id = seen.value.id
   saved = access.find(db, access.viewer(user, tx.now, zone), id)
   seen.check_unchanged(
@@ -44,6 +58,36 @@ export mutation take_step(
 
   notices.tell_of_step(edit tx, id, saved.author_id, step)
   db.add_step(id, saved, step)
+}
+
+// The steps that have to be accepted, by NOTES.md, if they come with this many characters. It
+// repeats the limits, so that it can't follow a mistake in them.
+spec fn must_accept(
+  people: Chart,
+  person_id: Str,
+  saved: Problem,
+  action: Action,
+  length: Int,
+) -> Bool {
+  (is_author, is_holder) = (saved.author_id == person_id, saved.holder_id() == person_id)
+  match (action, saved.stage()) {
+    (:own, :waiting) | (:report_fix, :owned) => is_holder and 1 <= length <= 1_200
+    (:pass_up, :waiting | :owned) => {
+      (given, desks) = (saved.wording().char_count(), chart.line_above(people, person_id).size)
+      is_holder
+        and desks > 0
+        and 1 <= length < given
+        and (length >= 10 * desks or length == given - 1)
+    }
+    (:confirm_fix, :owned | :fix_reported) | (:withdraw, :waiting | :owned | :fix_reported) =>
+      is_author and length <= 1_200
+    (:dispute_fix, :fix_reported) => is_author and 1 <= length <= 1_200
+    (:close_unconfirmed, :fix_reported) =>
+      is_holder and not chart.works_here(people, saved.author_id) and length <= 1_200
+    (:add_note, :waiting | :owned | :fix_reported) =>
+      (is_author or is_holder) and saved.notes_by(person_id) < 50 and 1 <= length <= 1_200
+    else => false
+  }
 }
 
 pub fn limits_for(people: Chart, saved: Problem, action: Action) -> Limits {

@@ -85,3 +85,10 @@ pub ProblemIndexes is store.Indexes<Text, Private<Problem>> {
 
 // By id. Each row's owner is the problem's author.
 pub type Problems = store.Table<Text, Private<Problem>, store.InMemory, ProblemIndexes>
+
+// These two let a claim read a problem, whoever is asking. Code can't call them.
+pub spec fn inside(stored: Private<Problem>) -> Problem? {
+  stored.read(private_rows.read_as(stored.owner))
+}
+
+pub spec fn saved_in(problems: Problems, id: Str) -> Problem? { inside(try problems.row(id)) }

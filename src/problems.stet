@@ -22,6 +22,15 @@ export mutation raise(
   words: Text,
   hurts_on: Date,
 ) -> Text {
+  spec desks = chart.line_above((old db).people, old tx.user_id).size
+  spec has_fair_words = min(10 * desks, 1_200) <= wording.tidied(words).char_count() <= 1_200
+  claim succeeds == (desks > 0 and has_fair_words and hurts_on >= zone.to_local(old tx.now).date)
+  claim if succeeds {
+    problem.saved_in(db.problems, result) is some(saved)
+      and saved.hurts_on == hurts_on
+      and saved.trail[0].words == wording.tidied(words)
+  }
+
   manager_id = chart.manager_of(db.people, tx.user_id) else fail calls.forbidden(
     "You're at the top of the line, so there's nobody to raise this with."
   )

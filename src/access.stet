@@ -15,18 +15,28 @@ import ./state { State }
 pub check Viewer { pub readonly id: Text, is_director: Bool, pub readonly today: Date }
 
 pub fn viewer(user: User, now: Moment, zone: ServerZone) -> Viewer {
+  claim result.id == user.id and result.today == zone.to_local(now).date
+  claim result.is_director == roles.is_director(user.role)
+
   Viewer { id: user.id, is_director: roles.is_director(user.role), today: zone.to_local(now).date }
 }
 
 // ## Reading
 
+pub spec fn may_read(person_id: Str, is_director: Bool, today: Date, saved: Problem) -> Bool {
+  saved.author_id == person_id
+    or (any step in saved.trail { step.holder_id == person_id })
+    or (is_director and saved.stage() is :waiting and saved.hurts_on < today)
+}
+
 // Returns none if the viewer may not read this problem.
 pub fn readable(reader: Viewer, stored: Private<Problem>) -> Problem? {
-  claim if result is some(shown) {
-    shown.author_id == reader.id
-      or (any step in shown.trail { step.holder_id == reader.id })
-      or (reader.is_director and shown.stage() is :waiting and shown.hurts_on < reader.today)
-  }
+  claim problem.inside(stored) is some(whole)
+    and if may_read(reader.id, reader.is_director, reader.today, whole) {
+      identical(result, some(whole))
+    } else {
+      result is none
+    }
 
   saved = try stored.read(private_rows.read_as(stored.owner))
   is_shown = saved.involves(reader.id) or (reader.is_director and saved.is_overdue(reader.today))
@@ -44,8 +54,18 @@ pub fn find(db: State, reader: Viewer, id: Str) -> Problem {
 
 pub data Filed { id: Text, problem: Problem }
 
+pub spec fn is_listed(listed: [Filed], id: Str, saved: Problem) -> Bool {
+  any filed in listed { filed.id == id and identical(filed.problem, saved) }
+}
+
 // The problems that the viewer raised, or has ever had on their desk, oldest first.
 pub fn involving(db: State, reader: Viewer) -> List<Filed> {
+  claim every id: Text {
+    if problem.saved_in(db.problems, id) is some(saved) and saved.involves(reader.id) {
+      is_listed(result, id, saved)
+    }
+  }
+
   only_readable(db, reader, db.problems.all_with_key(it => it.involved, reader.id).keys())
 }
 

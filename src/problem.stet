@@ -75,6 +75,15 @@ pub data ProblemIndexes { involved: store.Index<Text>, desk: store.Index<Text> }
 
 pub ProblemIndexes is store.Indexes<Text, Private<Problem>> {
   fn add_keys(edit self, _id: Text, stored: Private<Problem>) {
+    spec row = stored.read_for_index(old @involved)
+    claim every id: Text {
+      @involved.has(id) == ((old @involved).has(id) or row.involves(id))
+    }
+
+    claim every id: Text {
+      @desk.has(id) == ((old @desk).has(id) or (row.is_open() and row.holder_id() == id))
+    }
+
     problem = stored.read_for_index(@involved)
     var people = Set.of(problem.trail.map(step => step.holder_id))
     people.add(problem.author_id)

@@ -11,6 +11,7 @@ import ./chart { Chart }
 import ./decisions { Version }
 import ./notices
 import ./problem { Problem, Step }
+import ./roles
 import ./state { State }
 
 // Returns the new problem's id.
@@ -74,12 +75,26 @@ export mutation raise(
 
 // The problems that the user has raised.
 export query raised(user: User, db: State, now: Now, zone: ServerZone) -> List<Card> {
+  claim succeeds and every id: Text {
+    if problem.saved_in(db.problems, id)?.author_id == user.id {
+      any card in result { card.id == id }
+    }
+  }
+
   viewer = access.viewer(user, now, zone)
   cards.by_date(db.people, viewer, access.involving(db, viewer)).filter(card => card.is_mine)
 }
 
 // The problems that have ever been on the user's desk.
 export query received(user: User, db: State, now: Now, zone: ServerZone) -> List<Card> {
+  claim succeeds and every id: Text {
+    if problem.saved_in(db.problems, id) is some(saved) and saved.holder_id() == user.id {
+      any card in result {
+        card.id == id and card.is_with_me and card.stage == saved.stage()
+      }
+    }
+  }
+
   viewer = access.viewer(user, now, zone)
   reached = access.involving(db, viewer).filter(filed => filed.problem.has_reached(viewer.id))
   cards.by_date(db.people, viewer, reached)
@@ -98,6 +113,14 @@ pub fn Entry.new(people: Chart, step: Step) -> Entry {
   }
 }
 
+spec fn shows(people: Chart, entry: Entry, step: Step) -> Bool {
+  entry.action == step.action
+    and entry.words == step.words
+    and entry.at == step.at
+    and entry.writer == (people.row(step.by_id)?.name else "")
+    and entry.holder == (people.row(step.holder_id)?.name else "")
+}
+
 // A step that the user may take, and how much they may write with it.
 pub data Choice { action: Action, limits: Limits }
 
@@ -110,6 +133,19 @@ pub data Story {
 }
 
 export query story(user: User, db: State, now: Now, zone: ServerZone, id: Text) -> Story {
+  spec stored = problem.saved_in(db.problems, id)
+  spec today = zone.to_local(now).date
+  claim succeeds
+    == (stored is some(whole)
+      and access.may_read(user.id, roles.is_director(user.role), today, whole))
+
+  // Whoever may read a problem gets all of it.
+  claim if succeeds and stored is some(whole) {
+    result.card.hurts_on == whole.hurts_on
+      and result.trail.size == whole.trail.size
+      and every i, step in whole.trail { shows(db.people, result.trail[i], step) }
+  }
+
   // No step is offered that no words would do for.
   claim if succeeds {
     result.choices.all(it => it.limits.shortest <= it.limits.longest)

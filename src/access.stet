@@ -151,8 +151,19 @@ pub fn add_to_desk(edit problems: Problems, holder_id: Str, step: Step) {
     is_added_only_at(holder_id, step, (old problems).row(id), problems.row(id))
   }
 
+  // None is left behind.
+  claim every id: Text {
+    if problem.saved_in(old problems, id) is some(was)
+        and was.is_open()
+        and was.holder_id() == holder_id {
+      problem.saved_in(problems, id)?.newest() == step
+    }
+  }
+
   original = copy problems
-  for id in original.all_with_key(it => it.desk, holder_id).keys() {
+  ids = original.all_with_key(it => it.desk, holder_id).keys()
+  for done, id in ids {
+    invariant every key in ids[..done] { problem.saved_in(problems, key)?.newest() == step }
     invariant every key: Text {
       is_added_only_at(holder_id, step, original.row(key), problems.row(key))
     }
@@ -174,8 +185,8 @@ spec fn is_added_only_at(
 ) -> Bool {
   if identical(old_row, new_row) { return true }
   (some(before), some(after)) = (old_row, new_row) else return false
-  was = before.read(private_rows.read_as(before.owner)) else return false
-  now = after.read(private_rows.read_as(after.owner)) else return false
+  was = problem.inside(before) else return false
+  now = problem.inside(after) else return false
   was.is_open()
     and was.holder_id() == holder_id
     and now.author_id == was.author_id

@@ -25,11 +25,17 @@ export mutation raise(
 ) -> Text {
   spec desks = chart.line_above((old db).people, old tx.user_id).size
   spec has_fair_words = min(10 * desks, 1_200) <= wording.tidied(words).char_count() <= 1_200
-  claim succeeds == (desks > 0 and has_fair_words and hurts_on >= zone.to_local(old tx.now).date)
+  spec has_manager = desks > 0 and chart.works_here((old db).people, old tx.user_id)
+  claim succeeds == (has_manager and has_fair_words and hurts_on >= zone.to_local(old tx.now).date)
   claim if succeeds {
     problem.saved_in(db.problems, result) is some(saved)
       and saved.hurts_on == hurts_on
       and saved.trail[0].words == wording.tidied(words)
+  }
+
+  // A leaver can't sign in, but a proof doesn't know that, and their old manager may have left too.
+  if not chart.works_here(db.people, tx.user_id) {
+    fail calls.forbidden("You no longer work here.")
   }
 
   manager_id = chart.manager_of(db.people, tx.user_id) else fail calls.forbidden(

@@ -184,16 +184,24 @@ pub State is saved_state.Stored {
       people.all_changes(before.people, (id, _, _) => not chart.line_above(people, id).has(id))
     checks.guard_rule("nobody reports to themselves", none_manage_themselves and has_no_loops)
 
-    managers_are_here = people.all_changes(before.people, (id, _, _) => {
-      if not chart.works_here(people, id) { return chart.reports_of(people, id).is_empty() }
-      chart.works_here(people, chart.manager_of(people, id) else return true)
+    managers_are_here = people.all_changes(before.people, (_, _, row) => {
+      person = row else return true
+      person.has_left or chart.works_here(people, person.manager_id else return true)
     })
 
-    checks.guard_rule("nobody reports to someone who has left", managers_are_here)
+    leavers_teams_have_moved = people.all_changes(before.people, (id, _, _) => {
+      chart.works_here(people, id) or chart.reports_of(people, id).is_empty()
+    })
+
+    checks.guard_rule(
+      "nobody reports to someone who has left",
+      managers_are_here and leavers_teams_have_moved,
+    )
 
     // This could be broken by moving a problem, or by someone's leaving.
     holders_are_here = problems.all_changes(before.problems, (_, _, row) => {
-      now = opened(row else return true)
+      stored = row else return true
+      now = stored.read(private_rows.read_as(stored.owner)) else return false
       not now.is_open() or chart.works_here(people, now.holder_id())
     })
 
@@ -212,8 +220,22 @@ pub State is saved_state.Stored {
 
 // The invariants look only at the rows that changed. This is what they keep true of all the rows.
 pub spec fn State.is_valid(self) -> Bool {
+  has_real_managers(@people) and has_real_holders(@people, @problems)
+}
+
+spec fn has_real_managers(people: Chart) -> Bool {
   every id: Text {
-    if @people.row(id) is some(person) { person.manager_id != id }
+    if people.row(id) is some(person) and person.manager_id is some(manager_id) {
+      manager_id != id and (person.has_left or people.row(manager_id)?.has_left == false)
+    }
+  }
+}
+
+spec fn has_real_holders(people: Chart, problems: Problems) -> Bool {
+  every id: Text {
+    if problem.saved_in(problems, id) is some(saved) and saved.is_open() {
+      people.row(saved.holder_id())?.has_left == false
+    }
   }
 }
 

@@ -93,6 +93,13 @@ test "every open problem rests with someone who works here" {
   expect rule == "every open problem rests with someone who works here"
 }
 
+test "a problem can't be raised with someone who has left" {
+  var without_lee = sample_state()
+  see_out(edit without_lee, "lee")
+  expect broken_rule("bo", db => save(edit db, raised("bo", "lee"), id: "new"), before: without_lee)
+    == "every open problem rests with someone who works here"
+}
+
 test "no problem is ever removed" {
   expect broken_rule(each("ann", "lee", "dee"), db => db.problems.remove("roof"))
     == "no problem is ever removed"

@@ -70,8 +70,16 @@ pub fn involving(db: State, reader: Viewer) -> List<Filed> {
 }
 
 pub fn overdue(db: State, reader: Viewer) -> List<Filed> {
-  open = only_readable(db, reader, db.problems.all_by(it => it.desk).keys())
-  open.filter(filed => filed.problem.is_overdue(reader.today))
+  claim every filed in result { filed.problem.is_overdue(reader.today) }
+  claim if db.is_valid() and reader.is_director {
+    every id: Text {
+      if problem.saved_in(db.problems, id) is some(saved) and saved.is_overdue(reader.today) {
+        is_listed(result, id, saved)
+      }
+    }
+  }
+
+  only_readable(db, reader, db.open_ids()).filter(filed => filed.problem.is_overdue(reader.today))
 }
 
 fn only_readable(db: State, reader: Viewer, ids: [Text]) -> List<Filed> {
@@ -82,13 +90,30 @@ fn only_readable(db: State, reader: Viewer, ids: [Text]) -> List<Filed> {
 pub data Resting { holder_id: Text, stage: Stage, hurts_on: Date }
 
 pub fn all_resting(db: State, reader: Viewer) -> List<Resting> {
-  claim if succeeds { reader.is_director }
+  claim succeeds == reader.is_director
+  claim if succeeds and db.is_valid() { is_permutation(result, every_resting(db.problems)) }
 
   if not reader.is_director { fail calls.forbidden("Only a director can see every desk.") }
-  db.problems.all_by(it => it.desk).values().map(stored => {
+  ids = db.open_ids()
+  resting = ids.map(id => {
+    stored = db.problems.get(id) else panic("the index has just found it")
     saved = stored.read(private_rows.read_as(stored.owner)) else never
     Resting { holder_id: saved.holder_id(), stage: saved.stage(), hurts_on: saved.hurts_on }
   })
+
+  prove identical(resting, ids.map(id => resting_in(db.problems, id)))
+  proof permutation_map(ids, problem.every_open_id(db.problems), id => resting_in(db.problems, id))
+  resting
+}
+
+// One for each open problem in the table.
+pub spec fn every_resting(problems: Problems) -> [Resting] {
+  problem.every_open_id(problems).map(id => resting_in(problems, id))
+}
+
+spec fn resting_in(problems: Problems, id: Str) -> Resting {
+  saved = problem.saved_in(problems, id) else never
+  Resting { holder_id: saved.holder_id(), stage: saved.stage(), hurts_on: saved.hurts_on }
 }
 
 // ## Acting

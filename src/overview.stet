@@ -4,6 +4,8 @@ import server/backend { Now, ServerZone, User }
 import ./access { Resting }
 import ./cards { Card }
 import ./chart
+import ./problem
+import ./roles
 import ./state { State }
 
 // Each open problem is in exactly one of the first four. `owned_late` is a part of `owned`.
@@ -21,24 +23,54 @@ pub data Desk { key id: Text, name: Text, manager: Text?, tally: Tally }
 pub data Overview { today: Date, total: Tally, desks: List<Desk>, overdue: List<Card> }
 
 export query whole(user: User, db: State, now: Now, zone: ServerZone) -> Overview {
+  spec today = zone.to_local(now).date
+  spec open = access.every_resting(db.problems)
+  claim succeeds == roles.is_director(user.role)
+  claim if succeeds and db.is_valid() { is_tally_of(result.total, open, today) }
+  claim if succeeds and db.is_valid() { count_each_once(result.desks, open, today) }
+  claim if succeeds {
+    result.overdue.all(card => card.stage is :waiting and card.hurts_on < today)
+  }
+
+  claim if succeeds and db.is_valid() {
+    every id: Text {
+      if problem.saved_in(db.problems, id) is some(saved)
+          and saved.stage() is :waiting
+          and saved.hurts_on < today {
+        any card in result.overdue { card.id == id }
+      }
+    }
+  }
+
   viewer = access.viewer(user, now, zone)
   resting = access.all_resting(db, viewer)
+  listed = desks(db, resting, viewer.today)
+  proof order_is_ignored(listed, resting, open, today)
   Overview {
     today: viewer.today,
     total: tally(resting, viewer.today),
-    desks: desks(db, resting, viewer.today),
+    desks: listed,
     overdue: cards.by_date(db.people, viewer, access.overdue(db, viewer)),
   }
 }
 
 // Every manager has a desk, even an empty one. So does anyone else who still holds a problem.
 fn desks(db: State, resting: [Resting], today: Date) -> List<Desk> {
+  claim count_each_once(result, resting, today)
+
   var piles = Map<Text, List<Resting>>()
   for person in db.people.all().values() {
+    invariant every _, pile in piles { pile.is_empty() }
+
     if not person.has_left and person.manager_id is some(id) { piles[id] = [] }
   }
 
-  for problem in resting { piles.get_or_insert(problem.holder_id, []).push(problem) }
+  for done, open in resting {
+    invariant every earlier in resting[..done] { piles.has(earlier.holder_id) }
+    invariant every id, pile in piles { identical(pile, at_desk(resting[..done], id)) }
+
+    piles.get_or_insert(open.holder_id, []).push(open)
+  }
 
   piles.map((id, pile) => Desk {
     id,
@@ -49,6 +81,8 @@ fn desks(db: State, resting: [Resting], today: Date) -> List<Desk> {
 }
 
 fn tally(pile: [Resting], today: Date) -> Tally {
+  claim is_tally_of(result, pile, today)
+
   Tally {
     overdue: pile.count(it => it.stage is :waiting and it.hurts_on < today),
     waiting: pile.count(it => it.stage is :waiting and it.hurts_on >= today),
@@ -56,5 +90,36 @@ fn tally(pile: [Resting], today: Date) -> Tally {
     fix_reported: pile.count(it => it.stage is :fix_reported),
     owned_late: pile.count(it => it.stage is :owned and it.hurts_on < today),
     open: pile.size,
+  }
+}
+
+// Each holder has one desk, which counts just the problems that rest with them.
+spec fn count_each_once(listed: [Desk], open: [Resting], today: Date) -> Bool {
+  listed.all_distinct(desk => desk.id)
+    and open.all(it => listed.any(desk => desk.id == it.holder_id))
+    and listed.all(desk => is_tally_of(desk.tally, at_desk(open, desk.id), today))
+}
+
+spec fn is_tally_of(counts: Tally, pile: [Resting], today: Date) -> Bool {
+  counts.open == pile.size
+    and counts.overdue == pile.count(it => it.stage is :waiting and it.hurts_on < today)
+    and counts.overdue + counts.waiting == pile.count(it => it.stage is :waiting)
+    and counts.owned == pile.count(it => it.stage is :owned)
+    and counts.owned_late == pile.count(it => it.stage is :owned and it.hurts_on < today)
+    and counts.fix_reported == pile.count(it => it.stage is :fix_reported)
+}
+
+spec fn at_desk(open: [Resting], id: Str) -> [Resting] { open.filter(it => it.holder_id == id) }
+
+proof fn order_is_ignored(listed: [Desk], a: [Resting], b: [Resting], today: Date) {
+  claim if is_permutation(a, b) and count_each_once(listed, a, today) {
+    count_each_once(listed, b, today)
+  }
+
+  if is_permutation(a, b) and count_each_once(listed, a, today) {
+    prove every desk in listed { is_tally_of(desk.tally, at_desk(b, desk.id), today) } by {
+      permutation_filter(a, b, it => it.holder_id == desk.id)
+      prove is_tally_of(desk.tally, at_desk(a, desk.id), today)
+    }
   }
 }

@@ -1,11 +1,12 @@
 import test_tabs { css }
-import server/scenarios { wait }
+import server/scenarios { TestClient, wait }
 import ../share/steps { Action }
 import ./account { signed_in }
 import ./cards { door, listed, van }
 import ./decisions { act }
+import ./leavers { see_out }
 import ./main { play, play_in_zone }
-import ./people { Company, company, newcomer }
+import ./people { Company, company, newcomer, put_under }
 import ./problems { card_for, post, roof_by_lee }
 
 with scenarios
@@ -38,6 +39,23 @@ test "the director sees each desk's count, and which problems are overdue" with 
 
     expect listed(tab, "Past their date with no decision") == [van, roof_by_lee]
   })
+}
+
+test "a problem is counted where it rests, after its holder has lost their team or left" {
+  play(() => {
+    Company { director, ann, .. } = company()
+    id = post(ann, day: 1)
+    put_under(director, "Ann", "Director")
+    wait(24h)
+    expect open_counts(director) == [("Director", 0), ("Hana", 0), ("Lee", 1)]
+    for leaver in ["Ann", "Lee"] { see_out(director, leaver) }
+    expect open_counts(director) == [("Director", 0), ("Hana", 1)]
+    expect director.send(Server.overview.whole()).overdue.map(it => it.id) == [id]
+  })
+}
+
+fn open_counts(director: TestClient) -> List<(Text, Int)> {
+  director.send(Server.overview.whole()).desks.map(it => (it.name, it.tally.open)).sorted()
 }
 
 test "a new company's overview says what to do first" with test_tabs {

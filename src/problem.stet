@@ -101,3 +101,15 @@ pub spec fn inside(stored: Private<Problem>) -> Problem? {
 }
 
 pub spec fn saved_in(problems: Problems, id: Str) -> Problem? { inside(try problems.row(id)) }
+
+pub spec fn is_open_in(problems: Problems, id: Str) -> Bool {
+  saved_in(problems, id) is some(saved) and saved.is_open()
+}
+
+// This looks at every row, so it doesn't depend on an index.
+pub spec fn every_open_id(problems: Problems) -> [Text] {
+  claim result.all_distinct(id => id)
+  claim every id: Text { result.has(id) == is_open_in(problems, id) }
+
+  problems.entries().map(entry => entry.0).filter(id => is_open_in(problems, id))
+}

@@ -16,6 +16,38 @@ pub State is store.Tables
 // How many open problems rest with this person.
 pub fn State.open_at(self, person_id: Str) -> Int { @problems.count_by(it => it.desk, person_id) }
 
+// The ids of all the open problems. This goes desk by desk, since a proof can't follow one walk of
+// the whole index.
+pub fn State.open_ids(self) -> List<Text> {
+  claim if @is_valid() { is_permutation(result, problem.every_open_id(@problems)) }
+
+  var ids = List<Text>()
+  everyone = @people.all().keys()
+  for done, person_id in everyone {
+    invariant ids.all_distinct(id => id)
+    invariant every id: Text {
+      ids.has(id)
+        == (problem.saved_in(@problems, id) is some(saved)
+          and saved.is_open()
+          and everyone[..done].has(saved.holder_id()))
+    }
+
+    ids.append(@problems.all_with_key(it => it.desk, person_id).keys())
+  }
+
+  proof same_once_each(ids, problem.every_open_id(@problems))
+  ids
+}
+
+proof fn same_once_each<T: Exact>(a: [T], b: [T]) {
+  claim if a.all_distinct(id => id)
+      and b.all_distinct(id => id)
+      and a.all(id => b.count_of(id) > 0)
+      and b.all(id => a.count_of(id) > 0) {
+    is_permutation(a, b)
+  }
+}
+
 pub fn State.add_step(edit self, id: Str, take saved: Problem, take step: Step) {
   saved.trail.push(step)
   @problems.put(id, Private(saved.author_id, saved))

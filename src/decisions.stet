@@ -35,6 +35,9 @@ export mutation take_step(
       and now.newest().words == wording.tidied(words)
   }
 
+  claim if succeeds and action is not :pass_up { length <= 1_200 }
+  claim if succeeds and length == 0 { action is :confirm_fix | :withdraw | :close_unconfirmed }
+
   id = seen.value.id
   saved = access.find(db, access.viewer(user, tx.now, zone), id)
   seen.check_unchanged(
@@ -70,6 +73,7 @@ spec fn must_accept(
   length: Int,
 ) -> Bool {
   (is_author, is_holder) = (saved.author_id == person_id, saved.holder_id() == person_id)
+  notes = saved.trail.count(step => step.by_id == person_id and step.action is :add_note)
   match (action, saved.stage()) {
     (:own, :waiting) | (:report_fix, :owned) => is_holder and 1 <= length <= 1_200
     (:pass_up, :waiting | :owned) => {
@@ -85,7 +89,7 @@ spec fn must_accept(
     (:close_unconfirmed, :fix_reported) =>
       is_holder and not chart.works_here(people, saved.author_id) and length <= 1_200
     (:add_note, :waiting | :owned | :fix_reported) =>
-      (is_author or is_holder) and saved.notes_by(person_id) < 50 and 1 <= length <= 1_200
+      (is_author or is_holder) and notes < 50 and 1 <= length <= 1_200
     else => false
   }
 }

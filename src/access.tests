@@ -5,10 +5,10 @@ import server/two_worlds
 import ../share/steps { Action }
 import ./account { signed_in }
 import ./cards { van }
-import ./decisions { act }
+import ./decisions { act, as_raised }
 import ./main { play }
 import ./people { Company, colleague, company, id_of, newcomer, put_under }
-import ./problems { march, post, roof }
+import ./problems { march, post, roof, roof_by_lee }
 import ./leavers
 
 // This fails if someone can see or change what's another's, or use what's only for a director. It
@@ -57,6 +57,37 @@ test "a director can't tell what a problem says while it's in time and below the
       () => ann.post_call(Server.problems.raise(roof, march(5))),
       () => ann.post_call(Server.problems.raise(van, march(5))),
     )
+  })
+}
+
+test "an outsider can't tell that a problem has climbed, or how it ended" with scenarios {
+  set_time_limit(5m)
+  two_worlds.run(play, worlds => {
+    Company { hana, lee, ann, .. } = company()
+    outsiders = [newcomer("Bo", under: "Lee"), newcomer("Cy", under: "Hana"), anonymous()]
+    _ = worlds.secretly(owner: ann, outsiders: outsiders, () => {
+      (fixed, owned) = (post(ann), post(ann))
+      act(lee, fixed, :pass_up, words: roof_by_lee)
+      for action in [Action.own, :add_note, :report_fix] { act(hana, fixed, action) }
+      for action in [Action.dispute_fix, :confirm_fix] { act(ann, fixed, action) }
+      act(lee, owned, :own)
+      ann.post_call(Server.problems.story(fixed))
+    })
+  })
+}
+
+test "a director can't tell what's said of a late problem that someone owns" with scenarios {
+  set_time_limit(5m)
+  two_worlds.run(play, worlds => {
+    Company { director, lee, ann, .. } = company()
+    seen = as_raised(post(ann, day: 1))
+    _ = worlds.secretly_either(
+      owner: lee,
+      outsiders: [director],
+      () => lee.post_call(Server.decisions.take_step(seen, :own, "A bucket will do")),
+      () => lee.post_call(Server.decisions.take_step(seen, :own, "I'll call the roofer")),
+    )
+    wait(24h)
   })
 }
 

@@ -1,8 +1,9 @@
 import server/scenarios { Checkpoint, checkpoint, kill, last_as_reply, start, wait }
+import ../share/steps { Action }
 import ./decisions { act }
 import ./leavers { see_out }
 import ./main { play }
-import ./people { Company, company }
+import ./people { Company, company, put_under }
 import ./problems { post, roof_by_lee }
 
 with scenarios
@@ -35,6 +36,52 @@ test "the holder and the author are mailed a link, and none of the words" {
     act(director, id, :own)
     expect mail_since(since)
       == ["director: Problems from a leaver's desk have reached yours: https://app.example/desk"]
+  })
+}
+
+test "a holder hears of each of the author's steps, and an earlier holder doesn't" {
+  play(() => {
+    Company { hana, lee, ann, .. } = company()
+    id = post(ann)
+    act(lee, id, :pass_up, words: roof_by_lee)
+    for action in [Action.own, :report_fix] { act(hana, id, action) }
+    wait(1m)
+    for action in [Action.add_note, :dispute_fix, :confirm_fix] {
+      since = checkpoint()
+      act(ann, id, action)
+      expect mail_since(since)
+        == ["hana: There's news of a problem: https://app.example/problems/{id}"]
+    }
+  })
+}
+
+test "an author whose own problem climbs to their desk is mailed once" {
+  play(() => {
+    Company { director, lee, ann, .. } = company()
+    id = post(ann)
+    put_under(director, "Ann", "Hana")
+    put_under(director, "Lee", "Ann")
+    wait(1m)
+    since = checkpoint()
+    act(lee, id, :pass_up, words: roof_by_lee)
+    expect mail_since(since)
+      == ["ann: A problem has reached your desk: https://app.example/problems/{id}"]
+  })
+}
+
+test "Monday brings one reminder for a whole desk, and none for what has left it" {
+  set_time_limit(2m)
+  play(() => {
+    Company { hana, lee, ann, .. } = company()
+    passed = post(ann)
+    act(lee, passed, :pass_up, words: roof_by_lee)
+    act(ann, post(ann), :withdraw)
+    for id in [passed, post(lee)] { act(hana, id, :own) }
+    wait(1m)
+    since = checkpoint()
+    wait(168h)
+    expect mail_since(since)
+      == ["hana: Your weekly roll-up has open problems: https://app.example/roll-up"]
   })
 }
 

@@ -33,7 +33,7 @@ People:
 
 ## Other rules
 - A problem's date can be today or any day after it. It has passed once the next day begins, in the server's time zone.
-- A report, a plan or a note has at most 1,200 characters. Owning a problem, reporting a fix and disputing one each need a few words.
+- A report, a plan or a note has at most 1,200 characters, and any spaces around it are dropped. Owning a problem, reporting a fix and disputing one each need a few words.
 - An owner can still pass a problem up, until they report a fix. Its author can confirm a fix as soon as someone owns it, and a disputed fix goes back to its owner.
 - The author and the holder can each add up to 50 notes to an open problem.
 - A step is refused if anything has been added to the problem since the person read it.

@@ -1,0 +1,294 @@
+// Plays random weeks at a small company, on the server and on a plain model, and compares what each
+// person is shown. The model is written from NOTES.md. It keeps no trail, and notes each week's
+// roll-up as it goes, where the server works that out afterward.
+import random
+import time { Date }
+import server/scenarios { TestClient, kill, start, wait }
+import ../share/steps { Action, Stage }
+import ./account { signed_in }
+import ./decisions { act }
+import ./leavers { see_out }
+import ./main { play }
+import ./overview
+import ./people { company, id_of, put_under }
+import ./problems { march, roof }
+import ./roll_up { Section }
+
+table Who  | title: Str {
+  director | "Director"
+  hana     | "Hana"
+  lee      | "Lee"
+  ann      | "Ann"
+}
+
+data Case {
+  id: Text,
+  author: Who,
+  holder: Who,
+  hurts_on: Int,  // in days since the scene began
+  report: Text,
+  wording: Text,
+  wording_before: Text,  // before its last step, other than a note
+  stage: Stage = :waiting,
+  earlier_holders: List<Who> = [],
+  passed_this_week: List<(Who, Text)> = [],  // with the wording that each had
+  moved_this_week: Bool = true,
+}
+
+type Summary = List<(Text, Section, Text)>
+
+data Model {
+  managers: Map<Who, Who>,
+  leavers: Set<Who> = Set(),
+  cases: List<Case> = [],
+  today: Int = 0,
+  past_weeks: List<(Who, Int, Summary)> = [],
+}
+
+type Event =
+  | raise(Who, days: Int)
+  | step(Who, position: Int, Action)
+  | move(Who, under: Who)
+  | leave(Who)
+  | come_back(Who)
+  | pass_days(Int)
+
+fn date(day: Int) -> Date { march(1).plus_days(day) else panic("a scene is short") }
+
+// ## The model
+
+fn Model.present(self) -> List<Who> { Who.all.filter(who => not @leavers.has(who)) }
+
+fn Model.line(self, who: Who) -> List<Who> {
+  manager = @managers.get(who) else return []
+  [manager] + @line(manager)
+}
+
+fn Model.is_overdue(self, case: Case) -> Bool { case.stage is :waiting and @today > case.hurts_on }
+
+fn Case.has_reached(self, who: Who) -> Bool { @holder == who or @earlier_holders.has(who) }
+
+fn Model.choices(self, who: Who, case: Case) -> List<Action> {
+  if case.stage is :fixed | :withdrawn | :unconfirmed { return [] }
+  Action.all.filter(action => match (action, case.stage) {
+    (:own, :waiting) | (:report_fix, :owned) => who == case.holder
+    (:pass_up, :waiting | :owned) => who == case.holder and @managers.has(who)
+    (:close_unconfirmed, :fix_reported) => who == case.holder and @leavers.has(case.author)
+    (:confirm_fix, :owned | :fix_reported) | (:dispute_fix, :fix_reported) => who == case.author
+    (:withdraw, _) => who == case.author
+    (:add_note, _) => who == case.author or who == case.holder
+    else => false
+  })
+}
+
+fn Case.record(edit self, action: Action, words: Str, manager: Who?) {
+  if action is :add_note { return }
+  @moved_this_week = true
+  @wording_before = @wording
+  if action is :pass_up | :hand_on {
+    @earlier_holders.push(@holder)
+    @passed_this_week.push((@holder, @wording))
+    @holder = manager else panic("it only climbs to a manager")
+  }
+
+  if action is :pass_up { @wording = words.trim() }
+  @stage = match action {
+    :own | :dispute_fix => :owned
+    :report_fix => :fix_reported
+    :confirm_fix => :fixed
+    :withdraw => :withdrawn
+    :close_unconfirmed => :unconfirmed
+    else => :waiting
+  }
+}
+
+fn Model.this_week(self, who: Who) -> Summary {
+  var lines: Summary = []
+  for case in @cases.sorted_by(it => it.hurts_on) {
+    if case.holder == who {
+      section: Section = match case.stage {
+        :waiting => :undecided
+        :owned | :fix_reported => :owned
+        else => :closed
+      }
+
+      if section is not :closed or case.moved_this_week {
+        lines.push((case.id, section, case.wording_before))
+      }
+    } else if case.passed_this_week.last_where(it => it.0 == who) is some((_, given)) {
+      lines.push((case.id, :passed_up, given))
+    }
+
+    if case.author == who and case.moved_this_week { lines.push((case.id, :own_news, case.report)) }
+  }
+
+  lines
+}
+
+// Everything that could happen next, in groups that are equally likely. Steps that keep a problem
+// open come up most, so that it has a long life.
+fn Model.possible(self) -> List<List<Event>> {
+  var raises = List<Event>(), moves = List<Event>(), ends = List<Event>(), lines = List<Event>()
+  for who in @present() {
+    for position, case in @cases {
+      for action in @choices(who, case) {
+        edit group = if action is :confirm_fix | :withdraw | :add_note { ends } else { moves }
+        group.push(:step(who, position, action))
+      }
+    }
+
+    if who is :director { continue }
+    for days in [0, 2, 9] {
+      if @cases.size < 4 { raises.push(:raise(who, days)) }
+    }
+
+    lines.push(:leave(who))
+    for other in @present() { lines.push(:move(who, other)) }
+  }
+
+  returns = Who.all.filter(who => @leavers.has(who)).map(who => Event.come_back(who))
+  waits = [1, 3, 6].map(days => Event.pass_days(days))
+  [raises, moves, moves, moves, moves, ends, lines, lines, returns, waits].filter(
+    it => not it.is_empty()
+  )
+}
+
+// ## Playing it on both
+
+fn happen(edit model: Model, edit clients: List<TestClient>, event: Event) {
+  director = copy clients[Int(Who.director)]
+  match event {
+    :raise(author, days) => {
+      (report, hurts_on) = (Text("{roof}, says {author.title}"), model.today + days)
+      id = clients[Int(author)].send(Server.problems.raise(report, date(hurts_on)))
+      holder = model.line(author)[0]
+      model.cases.push(Case {
+        id,
+        author,
+        holder,
+        hurts_on,
+        report,
+        wording: report,
+        wording_before: report,
+      })
+    }
+    :step(who, position, action) => {
+      manager = model.line(who).first()
+      edit case = model.cases[position]
+      words = Text(case.wording.first_bytes(case.wording.size - 1))
+      act(clients[Int(who)], case.id, action, words: words)
+      case.record(action, words, manager)
+    }
+    :move(who, under) => if under == who or model.line(under).has(who) {
+      expect put_under(director, who.title, under.title) fails e and e.kind is :invalid
+    } else {
+      put_under(director, who.title, under.title)
+      model.managers[who] = under
+    }
+    :leave(who) => {
+      see_out(director, who.title)
+      manager = model.line(who)[0]
+      for edit case in model.cases {
+        if case.holder == who and case.stage is :waiting | :owned | :fix_reported {
+          case.record(:hand_on, "", manager)
+        }
+      }
+
+      for other in model.present() {
+        if model.managers.get(other) == who { model.managers[other] = manager }
+      }
+
+      model.leavers.add(who)
+    }
+    :come_back(who) => {
+      director.send(Server.leavers.bring_back(id_of(director, who.title)))
+      clients[Int(who)] = signed_in(who.name)
+      if model.leavers.has(model.line(who)[0]) { model.managers[who] = :director }
+      model.leavers.swap_remove(who)
+    }
+    :pass_days(days) => {
+      wait(24h * days)
+      for _ in 0..days { model.end_day() }
+
+      // A scene can outlast a session.
+      for who in model.present() { clients[Int(who)] = signed_in(who.name) }
+    }
+  }
+}
+
+fn Model.end_day(edit self) {
+  if @today % 7 == 6 {
+    for who in Who.all { @past_weeks.push((who, @today, @this_week(who))) }
+    for edit case in @cases {
+      case.passed_this_week.clear()
+      case.moved_this_week = false
+    }
+  }
+
+  @today += 1
+}
+
+fn roll_up_for(client: TestClient, day: Int) -> Summary {
+  client.send(Server.roll_up.for_week(date(day))).items.map(it => (it.id, it.section, it.words))
+}
+
+fn expect_same_lists(model: Model, who: Who, client: TestClient) {
+  cases = model.cases.sorted_by(it => it.hurts_on)
+  me = client.send(Server.account.me())
+  expect me.line == model.line(who).map(it => Text(it.title))
+  expect me.to_decide == cases.count(it => it.holder == who and it.stage is :waiting)
+  expect me.to_confirm == cases.count(it => it.author == who and it.stage is :fix_reported)
+  expect client.send(Server.problems.raised()).map(it => it.id)
+    == cases.filter(it => it.author == who).map(it => it.id)
+  expect client.send(Server.problems.received()).map(it => it.id)
+    == cases.filter(it => it.has_reached(who)).map(it => it.id)
+  expect roll_up_for(client, model.today) == model.this_week(who)
+}
+
+fn expect_same_story(model: Model, who: Who, client: TestClient, case: Case) {
+  reading = Server.problems.story(case.id)
+  if case.author != who
+      and not case.has_reached(who)
+      and not (who is :director and model.is_overdue(case)) {
+    expect client.send(reading) fails e and e.kind is :not_found
+    return
+  }
+
+  story = client.send(reading)
+  card = story.card
+  expect story.choices.map(it => it.action) == model.choices(who, case)
+  expect (card.author, card.holder, card.stage)
+    == (case.author.title, case.holder.title, case.stage)
+  expect card.words == if who == case.author { case.report } else { case.wording }
+  expect card.days_left == case.hurts_on - model.today and card.is_overdue == model.is_overdue(case)
+  expect card.desks_passed == case.earlier_holders.map(it => Text(it.title))
+  expect card.desks_above == model.line(case.holder).map(it => Text(it.title))
+}
+
+test "the server agrees with a plain model of the company" (seed: u16) with scenarios {
+  set_time_limit(5m)
+  play(() => {
+    _ = company()
+    var clients = Who.all.map(who => signed_in(who.name)), rng = random.new(seed)
+    var model = Model {
+      managers: Map.of([Who.hana, :lee, :ann], who => (who, Who.all[Int(who) - 1])),
+    }
+
+    for _ in 0..40 {
+      groups = model.possible()
+      events = groups[rng.below(groups.size)]
+      happen(edit model, edit clients, events[rng.below(events.size)])
+      for who in model.present() {
+        expect_same_lists(model, who, clients[Int(who)])
+        for case in model.cases { expect_same_story(model, who, clients[Int(who)], case) }
+      }
+    }
+
+    // Nothing that has happened since, even a restart, changes an earlier week.
+    kill()
+    start([])
+    for (who, day, summary) in model.past_weeks {
+      if not model.leavers.has(who) { expect roll_up_for(clients[Int(who)], day) == summary }
+    }
+  })
+}

@@ -1,11 +1,12 @@
+import tasks
 import test_tabs { css }
 import server/scenarios { TestClient, anonymous, checkpoint, wait }
 import ../share/steps { Action }
 import ./account { mailed_code, signed_in }
-import ./decisions { act }
+import ./decisions { act, as_raised }
 import ./main { play }
 import ./people { Company, colleague, company, id_of }
-import ./problems { card_for, march, post, roof }
+import ./problems { card_for, march, post, roof, roof_by_lee }
 import ./reset
 
 with scenarios
@@ -33,6 +34,24 @@ test "a leaver's team and open problems go up one level, undecided and with thei
     expect ann.send(Server.account.me()).line == ["Hana", "Director"]
     expect lee.send(Server.account.me()) fails e and e.kind is :signed_out
     expect see_out(director, "Director") fails e and e.message.starts_with("Give them a manager")
+  })
+}
+
+test "a problem that's passed up just as the next manager leaves isn't stranded" {
+  set_time_limit(2m)
+  play(() => {
+    Company { director, lee, ann, .. } = company()
+    (id, hana) = (post(ann), colleague(director, "Hana"))
+    simulate(only: [], () => {
+      replies = tasks.map_index(2, i => if i == 0 {
+        lee.post_call(Server.decisions.take_step(as_raised(id), :pass_up, roof_by_lee))
+      } else {
+        director.post_call(Server.leavers.mark_left(hana.id, Seen.of(hana.details)))
+      })
+
+      expect replies.all(reply => reply.status() == 200)
+      expect card_for(director, id).is_with_me
+    })
   })
 }
 

@@ -72,7 +72,9 @@ pub fn line_above(people: Chart, id: Str) -> List<Text> {
   }
 
   var line = List<Text>(), next = manager_of(people, id)
-  for _ in 0..people.size() {
+  for done in 0..people.size() {
+    invariant line.size == done and next == manager_of(people, line.last() else id)
+
     manager_id = copy (next else break)
     next = manager_of(people, manager_id)
     line.push(manager_id)

@@ -9,7 +9,6 @@ import ./account { signed_in }
 import ./decisions { act }
 import ./leavers { see_out }
 import ./main { play }
-import ./overview
 import ./people { company, id_of, put_under }
 import ./problems { march, roof }
 import ./roll_up { Section }

@@ -111,6 +111,7 @@ spec fn is_tally_of(counts: Tally, pile: [Resting], today: Date) -> Bool {
 
 spec fn at_desk(open: [Resting], id: Str) -> [Resting] { open.filter(it => it.holder_id == id) }
 
+// The index gives the problems desk by desk, and the claims list them by id.
 proof fn order_is_ignored(listed: [Desk], a: [Resting], b: [Resting], today: Date) {
   claim if is_permutation(a, b) and count_each_once(listed, a, today) {
     count_each_once(listed, b, today)
@@ -119,7 +120,6 @@ proof fn order_is_ignored(listed: [Desk], a: [Resting], b: [Resting], today: Dat
   if is_permutation(a, b) and count_each_once(listed, a, today) {
     prove every desk in listed { is_tally_of(desk.tally, at_desk(b, desk.id), today) } by {
       permutation_filter(a, b, it => it.holder_id == desk.id)
-      prove is_tally_of(desk.tally, at_desk(a, desk.id), today)
     }
   }
 }

@@ -25,6 +25,8 @@ Problems:
 - Nobody can change or remove words once they're written, or write in someone else's name.
 - A problem's date never changes, whoever passes it up.
 - Only its author can confirm a fix, say that it didn't work, or withdraw the problem.
+- Only its author and its holder can add a note.
+- Each step in a trail says what really happened, and when.
 - A closed problem stays closed.
 
 People:
@@ -35,6 +37,7 @@ People:
 - A problem's date can be today or any day after it. It has passed once the next day begins, in the server's time zone.
 - A report, a plan or a note has at most 1,200 characters, and any spaces around it are dropped. Owning a problem, reporting a fix and disputing one each need a few words.
 - An owner can still pass a problem up, until they report a fix. Its author can confirm a fix as soon as someone owns it, and a disputed fix goes back to its owner.
+- A holder who has to decide, but can't pass a problem up, is told why.
 - The author and the holder can each add up to 50 notes to an open problem.
 - A step is refused if anything has been added to the problem since the person read it.
 - Only a director can be without a manager, and only a director can change a name. There can be several directors, so that one can hand over to another.

@@ -18,20 +18,33 @@ Sign in at http://127.0.0.1:8081, and go to People to enter your name and invite
 ## What's proved, and what's tested
 These are **proved** of every change that the server can save:
 - A problem is never removed, and its date and author never change.
-- Words are never altered or removed once they're written, and are always in their writer's name.
-- A problem starts with its author's manager, and only ever moves to its holder's manager. That takes a shorter summary from the holder, or a director's marking them as left. Looking up the manager and the last wording is only tested.
-- Nobody becomes a problem's owner except by their own step, while it's on their desk.
-- Only its author can confirm a fix or withdraw it. It can't be closed in any other way while they work here, and it's never reopened.
+- Words are never altered or removed once they're written. Each step is in its writer's name, and dated when it was taken.
+- A problem starts with its author's manager, and only ever moves to its holder's manager. That takes a summary from the holder that's shorter than the last wording, or a director's marking them as left.
+- A step does what the trail says it did. A pass up leaves its desk, a confirmed fix closes the problem as fixed, and a note changes neither its stage nor its desk.
+- Only its holder can own a problem, pass it up or report a fix. Only its author can confirm a fix, dispute one or withdraw it. Only those two can add a note, and each step comes only at a stage where NOTES.md allows it.
+- A problem is closed as unconfirmed only by its holder, after a fix was reported and its author has left. A closed problem is never reopened.
+- Every open problem rests with one person, who still works here. Nobody who works here reports to a leaver, and nobody is their own manager. These proofs rely on checks that run at each change, and on the saved rows when a new release starts.
 - Only a director changes the reporting lines.
 
-These are proved of the functions that decide. What's passed to them, and done with their answers, is only tested:
-- A problem can be read only by its author, those who have held it, and a director while it's overdue.
-- A holder may always own a waiting problem, or pass it up if they have a manager. An author may always confirm or dispute a reported fix.
-- A manager who was left room for a summary has to leave room for the desks above.
+These are **proved** of the server's answers:
+- A problem's page is sent to its author, to those who have held it, and to a director while it's overdue, and is refused to everyone else. It has the whole trail, with each step's action, writer, holder, time and words.
+- An author's list has every problem that they raised, and a desk's has every one that rests there.
+- A director gets every overdue problem. Their counts have each open problem exactly once, at the desk where it rests and under its stage. Nobody else gets that overview.
+- Anyone with a manager can raise a problem, if its length and date are within the limits.
+- A holder can always own a waiting problem, and an author can always confirm or dispute a reported fix, given an up-to-date screen and words within the limits. The same goes for the other steps that NOTES.md allows them.
+- A holder with a manager can pass a problem up until they report a fix, unless its wording is down to one character. A summary that's one character shorter is always accepted, and so is any shorter one that leaves 10 characters for each desk above. No step is offered with limits that no words could meet.
+- What's saved is the step, the words and the date that were sent.
 
-These are **checked on every change**, which is refused if it breaks one: an open problem rests with someone who still works here, the lines have no loops, and nobody reports to a leaver.
+It's also proved that a summary's limits leave room for the desks above, if its writer was left any. That too short a summary is then refused is only tested.
 
-The rest is **only tested**. That includes the page, the director's counts, the roll-up, mail, time zones, races and crashes, and that no reply gives a problem away to an outsider.
+The proofs stop at the server's queries and mutations. They take Stet's word for who is signed in, what day it is and how rows are stored, and say nothing of a call that panics or can't be saved.
+
+One rule is only **checked on every change**, which is refused if it breaks it: nobody reports to themselves through others.
+
+The rest is **only tested**:
+- The roll-up, the rest of a card, the badges, and bringing someone back. src/model.tests compares these with a plain model, over random weeks.
+- That no other reply, and no refusal, gives a problem away to an outsider.
+- The page, signing in, mail, time zones, dropping the spaces around words, the limit of 50 notes, races and crashes.
 
 A director is trusted with the lines. By redrawing them, or marking people as left, they can bring any open problem to their own desk, though its trail will show that. Any director can remove another.
 

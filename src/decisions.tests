@@ -5,7 +5,7 @@ import ./account { signed_in }
 import ./cards { listed }
 import ./main { play }
 import ./people { Company, company, newcomer, put_under }
-import ./problems { card_for, march, post, roof, roof_by_hana, roof_by_lee }
+import ./problems { card_for, march, no_more_today, post, roof, roof_by_hana, roof_by_lee }
 
 with scenarios
 
@@ -177,6 +177,24 @@ test "a trail that's full of notes can still be decided on" {
     for _ in 0..50 { act(hana, id, :add_note) }
     expect_only(hana, id, [:pass_up, :own])
     act(lee, id, :add_note)
+  })
+}
+
+test "an author who holds their own problem can't keep fixing it and disputing that" {
+  set_time_limit(2m)
+  play(() => {
+    Company { director, lee, ann, .. } = company()
+    id = post(ann)
+    put_under(director, "Ann", "Hana")
+    put_under(director, "Lee", "Ann")
+    act(lee, id, :pass_up, words: roof_by_lee)
+    act(ann, id, :own)
+    for _ in 0..96 { _ = post(ann) }
+    for _ in 0..3 {
+      for action in [Action.report_fix, :dispute_fix] { act(ann, id, action) }
+    }
+
+    expect act(ann, id, :report_fix) fails e and e.message == no_more_today
   })
 }
 

@@ -1,5 +1,6 @@
 // A scene starts on Monday, March 1, 2027.
-import server/scenarios { TestClient, anonymous, kill, start }
+import server/scenarios { TestClient, anonymous, kill, start, wait }
+import ./decisions { act }
 import ./main { play }
 import ./people { Company, company, newcomer }
 
@@ -65,5 +66,30 @@ test "a problem is raised once, even if it's sent again after a crash" {
     start([])
     expect post(same_call) == id
     expect ann.send(Server.problems.raised()).size == 1
+  })
+}
+
+pub const no_more_today = "You've written 100 reports and notes in 24 hours. Try again tomorrow."
+
+test "someone can enter a long backlog, but can't bury their manager's desk" {
+  set_time_limit(2m)
+  play(() => {
+    Company { lee, ann, .. } = company()
+    ids = List.filled_by(100, _ => post(ann))
+    expect post(ann) fails e and e.message == no_more_today
+    expect act(ann, ids[0], :add_note) fails e and e.message == no_more_today
+
+    // That holds up nobody else, and none of her decisions.
+    _ = post(lee)
+    for action in [Action.own, :add_note, :report_fix] { act(lee, ids[0], action) }
+    for action in [Action.dispute_fix, :confirm_fix] { act(ann, ids[0], action) }
+    act(ann, ids[1], :withdraw)
+
+    kill()
+    start([])
+    wait(23h)
+    expect post(ann) fails e and e.message == no_more_today
+    wait(1h)
+    _ = post(ann)
   })
 }

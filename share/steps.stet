@@ -23,6 +23,10 @@ pub fn Action.is_wording(self) -> Bool { self is :raise | :pass_up }
 // Whether this step puts the problem on a desk where it wasn't before.
 pub fn Action.is_arrival(self) -> Bool { self is :raise | :pass_up | :hand_on }
 
+// Whether this step counts toward its writer's limit for a day. Every other step answers one of
+// these or moves a problem on, so nobody can keep repeating it.
+pub fn Action.is_rationed(self) -> Bool { self is :raise | :add_note | :report_fix }
+
 pub table stage_after(action: Action, stage: Stage) -> Stage {
   :raise or :pass_up or :hand_on | _ => :waiting
   :own or :dispute_fix           | _ => :owned

@@ -70,8 +70,12 @@ pub fn Problem.notes_by(self, person_id: Str) -> Int {
 pub fn Problem.is_overdue(self, today: Date) -> Bool { @stage() is :waiting and @hurts_on < today }
 
 // `involved` finds a problem by its author and by each of its holders. `desk` finds an open one by
-// the person whom it rests with.
-pub data ProblemIndexes { involved: store.Index<Text>, desk: store.Index<Text> }
+// the person whom it rests with. `rationed` has the writer, time and position of each such step.
+pub data ProblemIndexes {
+  involved: store.Index<Text>,
+  desk: store.Index<Text>,
+  rationed: store.Index<(Text, Moment, Int)>,
+}
 
 pub ProblemIndexes is store.Indexes<Text, Private<Problem>> {
   fn add_keys(edit self, _id: Text, stored: Private<Problem>) {
@@ -89,6 +93,9 @@ pub ProblemIndexes is store.Indexes<Text, Private<Problem>> {
     people.add(problem.author_id)
     for person_id in people { @involved.add(person_id) }
     if problem.is_open() { @desk.add(problem.holder_id()) }
+    for position, step in problem.trail {
+      if step.action.is_rationed() { @rationed.add((step.by_id, step.at, position)) }
+    }
   }
 }
 

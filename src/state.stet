@@ -16,6 +16,14 @@ pub State is store.Tables
 // How many open problems rest with this person.
 pub fn State.open_at(self, person_id: Str) -> Int { @problems.count_by(it => it.desk, person_id) }
 
+// Nothing is ever removed, so without a limit one person could make a desk too large to read.
+pub const daily_ration = 100
+
+// How many problems, fixes and notes this person has written in the last 24 hours.
+pub fn State.ration_used(self, person_id: Str, now: Moment) -> Int {
+  @problems.all_by(it => it.rationed).under(person_id).from((person_id, now - 24h)).count()
+}
+
 // The ids of all the open problems. This goes desk by desk, since a proof can't follow one walk of
 // the whole index.
 pub fn State.open_ids(self) -> List<Text> {
@@ -203,6 +211,12 @@ pub State is saved_state.Stored {
       and every_edit(before, after, (_, now) => now.newest().at == tx.now)
     kept_times = tx.keeps_rule("a step is dated when it's taken", on_time)
     proved require kept_times
+
+    adds_nothing_rationed = every_new_problem(before, after, _ => false)
+      and every_edit(before, after, (_, now) => not now.newest().action.is_rationed())
+    in_ration = adds_nothing_rationed or before.ration_used(tx.user_id, tx.now) < daily_ration
+    kept_ration = tx.keeps_rule("nobody writes more than a day's ration", in_ration)
+    proved require kept_ration
   }
 
   // These run after every change too, and on all the rows when a new release starts.

@@ -258,3 +258,20 @@ test "a step can't be dated into another week" {
     db => save(edit db, Problem { ..raised("bo", "lee"), trail: [first] }, id: "new"),
   ) == rule
 }
+
+test "nobody writes more than a day's ration" {
+  (count, age, rule) =
+    each((99, 0h, ""), (100, 23h, "nobody writes more than a day's ration"), (100, 25h, ""))
+  var busy = sample_state()
+  first = Step { ..step(:raise, "lee", "hana", :waiting), at: Moment.epoch() - age }
+  for n in 0..count {
+    save(edit busy, Problem { ..raised("lee", "hana"), trail: [first] }, id: "{n}")
+  }
+
+  (owning, noting) = (step(:own, "lee", "lee", :owned), step(:add_note, "lee", "lee", :waiting))
+  expect broken_rule("lee", db => save(edit db, raised("lee", "hana"), id: "new"), before: busy)
+    == rule
+  expect broken_rule("lee", db => force(edit db, noting), before: busy) == rule
+  expect broken_rule("lee", db => force(edit db, owning), before: busy) == ""
+  expect broken_rule("bo", db => save(edit db, raised("bo", "lee"), id: "new"), before: busy) == ""
+}

@@ -8,6 +8,7 @@ The brief leaves these open. Each says what the app does today.
 - **What if a wording is too short to shorten?** A terse manager could stop a climb that way. So each wording has to keep 10 characters for each desk that it could still reach. If the line grows longer afterward, that minimum gives way, down to one character for each desk, but "shorter" never does. So if the line outgrows even that, someone can be given a single character. They're told that it stops with them, and can own it but not pass it up.
 - **Who confirms a fix if the author has left?** Nobody. Once its owner has reported a fix, they may close it as *unconfirmed*, which never counts as fixed.
 - **Do problems move when the reporting lines do?** No. Each stays on its desk, and its next climb follows the new lines.
+- **How much may one person write?** Up to 100 problems, reported fixes and notes in any 24 hours. Nothing is ever removed, so with no limit one account could make a desk too large to open. Other steps are never limited. Someone who keeps that up for months could still do it, unless a director marks them as left.
 
 ## Rules that always hold
 Who may see and do what:
@@ -28,6 +29,7 @@ Problems:
 - Only its author and its holder can add a note.
 - Each step in a trail says what really happened, and when.
 - A closed problem stays closed.
+- Nobody writes more than a day's ration of problems, reported fixes and notes.
 
 People:
 - Only a director can change the reporting lines.

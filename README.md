@@ -25,13 +25,14 @@ These are **proved** of every change that the server can save:
 - A problem is closed as unconfirmed only by its holder, after a fix was reported and its author has left. A closed problem is never reopened.
 - Every open problem rests with one person, who still works here. Nobody who works here reports to a leaver, and nobody is their own manager. These proofs rely on checks that run at each change, and on the saved rows when a new release starts.
 - Only a director changes the reporting lines.
+- Nobody adds a problem, a fix or a note once 100 of theirs have been counted in 24 hours. Counting them is only tested.
 
 These are **proved** of the server's answers:
 - A problem's page is sent to its author, to those who have held it, and to a director while it's overdue, and is refused to everyone else. It has the whole trail, with each step's action, writer, holder, time and words.
 - An author's list has every problem that they raised, and a desk's has every one that rests there.
 - A director gets every overdue problem. Their counts have each open problem exactly once, at the desk where it rests and under its stage. Nobody else gets that overview.
-- Anyone with a manager can raise a problem, if its length and date are within the limits.
-- A holder can always own a waiting problem, and an author can always confirm or dispute a reported fix, given an up-to-date screen and words within the limits. The same goes for the other steps that NOTES.md allows them.
+- Anyone with a manager can raise a problem, if its length and date are within the limits and they haven't used up that day's 100.
+- A holder can always own a waiting problem, and an author can always confirm or dispute a reported fix, given an up-to-date screen and words within the limits. The same goes for the other steps that NOTES.md allows them, though a fix or a note also has to be within the day's 100.
 - A holder with a manager can pass a problem up until they report a fix, unless its wording is down to one character. A summary that's one character shorter is always accepted, and so is any shorter one that leaves 10 characters for each desk above. No step is offered with limits that no words could meet.
 - What's saved is the step, the words and the date that were sent.
 

@@ -118,7 +118,15 @@ spec fn resting_in(problems: Problems, id: Str) -> Resting {
 
 // ## Acting
 
-// Each step is saved along with all the earlier ones, so one person can't add to a trail forever.
+pub fn check_ration(db: State, person_id: Str, now: Moment) {
+  if db.ration_used(person_id, now) >= state.daily_ration {
+    fail calls.forbidden(
+      "You've written {state.daily_ration} reports and notes in 24 hours. Try again tomorrow."
+    )
+  }
+}
+
+// Each step is saved along with all the earlier ones, so a trail has to stay short.
 const max_notes_each = 50
 
 // Returns why this person may not take this step, or none if they may. A problem's screen asks this

@@ -27,7 +27,8 @@ export mutation take_step(
     and problem.saved_in((old db).problems, seen.value.id) is some(was)
     and was.trail.size == seen.value.step_count
     and must_accept((old db).people, user.id, was, action, length)
-  claim if is_fair { succeeds }
+  spec has_ration = (old db).ration_used(old tx.user_id, old tx.now) < 100
+  claim if is_fair and (has_ration or action is not (:add_note | :report_fix)) { succeeds }
   claim if succeeds {
     problem.saved_in(db.problems, seen.value.id) is some(now)
       and now.trail.size == seen.value.step_count + 1
@@ -48,6 +49,7 @@ export mutation take_step(
     fail calls.forbidden(reason)
   }
 
+  if action.is_rationed() { access.check_ration(db, tx.user_id, tx.now) }
   written = wording.tidied(words)
   check_length(action, written.char_count(), limits_for(db.people, saved, action))
   step = Step {

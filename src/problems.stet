@@ -26,7 +26,9 @@ export mutation raise(
   spec desks = chart.line_above((old db).people, old tx.user_id).size
   spec has_fair_words = min(10 * desks, 1_200) <= wording.tidied(words).char_count() <= 1_200
   spec has_manager = desks > 0 and chart.works_here((old db).people, old tx.user_id)
-  claim succeeds == (has_manager and has_fair_words and hurts_on >= zone.to_local(old tx.now).date)
+  spec has_fair_date = hurts_on >= zone.to_local(old tx.now).date
+  spec has_ration = (old db).ration_used(old tx.user_id, old tx.now) < 100
+  claim succeeds == (has_manager and has_fair_words and has_fair_date and has_ration)
   claim if succeeds {
     problem.saved_in(db.problems, result) is some(saved)
       and saved.hurts_on == hurts_on
@@ -59,6 +61,7 @@ export mutation raise(
     )
   }
 
+  access.check_ration(db, tx.user_id, tx.now)
   first = Step {
     action: :raise,
     by_id: tx.user_id,

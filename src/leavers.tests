@@ -68,6 +68,22 @@ test "a fix for someone who has left can be closed, but never confirmed" {
   })
 }
 
+test "a director who has left doesn't get their powers back just by returning" {
+  play(() => {
+    director = company().director
+    hana_id = id_of(director, "Hana")
+    director.send(Server.people.set_director(hana_id, true))
+    see_out(director, "Hana")
+    director.send(Server.leavers.bring_back(hana_id))
+
+    hana = signed_in("hana")
+    expect hana.send(Server.people.list()) fails e and e.kind is :forbidden
+    director.send(Server.people.set_director(hana_id, true))
+    director.send(Server.leavers.bring_back(hana_id))  // A late second press changes nothing.
+    expect hana.send(Server.account.me()).is_director
+  })
+}
+
 test "an invitation can be sent again, and lets nobody in once they're marked as left" {
   play(() => {
     (director, first) = (signed_in("director"), checkpoint())

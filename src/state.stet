@@ -87,6 +87,13 @@ pub State is saved_state.Stored {
     kept_lines = tx.keeps_rule("only a director can change the reporting lines", lines_are_safe)
     proved require kept_lines
 
+    return_as_members = people.all_changes(before.people, (id, was, now) => {
+      has_returned = was?.has_left == true and now?.has_left == false
+      not (has_returned and roles.is_director(tx.members.get(id)?.role else 0))
+    })
+
+    tx.guard_rule("nobody comes back as a director", return_as_members)
+
     none_removed = problems.all_changes(before.problems, (_, _, row) => row is not none)
     kept_problems = tx.keeps_rule("no problem is ever removed", none_removed)
     proved require kept_problems

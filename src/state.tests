@@ -61,6 +61,10 @@ fn broken_rule(user_id: Str, make_edit: fn(edit State), before: State = sample_s
   role = if user_id == "dee" { Role.director } else { Role.member }
   var after = copy before, tx = saved_state.fake_tx(user_id, Moment.epoch(), role.rank())
   make_edit(edit after)
+  first_broken(before, after, edit tx)
+}
+
+fn first_broken(before: State, after: State, edit tx: saved_state.Tx) -> Text {
   saved_state.run_rules(before, after, edit tx)
   "{(tx.broken_rule else return "").text()}"
 }
@@ -69,6 +73,19 @@ test "only a director can change the reporting lines" {
   expect broken_rule("dee", db => place(edit db, "ann", "hana")) == ""
   expect broken_rule(each("ann", "lee", "hana", ""), db => place(edit db, "ann", "hana"))
     == "only a director can change the reporting lines"
+}
+
+test "nobody comes back as a director" {
+  (role, rule) = each((Role.member, ""), (Role.director, "nobody comes back as a director"))
+  var tx = saved_state.fake_tx("dee", Moment.epoch(), Role.director.rank())
+  id = members.add_account(edit tx, "cy", members.no_password(), database).id
+  members.set_role(edit tx, id, role.rank(), members.allowed_by_app(), database)
+
+  var after = sample_state()
+  place(edit after, id, "dee")
+  var before = copy after
+  see_out(edit before, id)
+  expect first_broken(before, after, edit tx) == rule
 }
 
 test "nobody reports to themselves, directly or through others" {

@@ -33,6 +33,7 @@ Problems:
 
 People:
 - Only a director can change the reporting lines.
+- Someone who is brought back isn't a director, even if they were when they left.
 - Nobody reports to themselves, directly or through others, or to someone who has left.
 
 ## Other rules

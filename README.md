@@ -40,7 +40,7 @@ It's also proved that a summary's limits leave room for the desks above, if its 
 
 The proofs stop at the server's queries and mutations. They take Stet's word for who is signed in, what day it is and how rows are stored, and say nothing of a call that panics or can't be saved.
 
-One rule is only **checked on every change**, which is refused if it breaks it: nobody reports to themselves through others.
+Two rules are only **checked on every change**, which is refused if it breaks one: nobody reports to themselves through others, and nobody comes back as a director.
 
 The rest is **only tested**:
 - The roll-up, the rest of a card, the badges, and bringing someone back. src/model.tests compares these with a plain model, over random weeks.

@@ -8,6 +8,7 @@ import ./chart { Person }
 import ./notices
 import ./people { Details }
 import ./problem { Step }
+import ./roles { Role }
 import ./state { database, State }
 
 // They're signed out, and their team and their open problems go to their manager. What they wrote
@@ -40,7 +41,8 @@ export mutation mark_left(
   db.people.put(id, Person { ..leaver, has_left: true })
 }
 
-// They go back under their old manager, or under the director if that manager has left too.
+// They go back under their old manager, or under the director if that manager has left too. Making
+// them a director again is a decision of its own.
 export mutation bring_back(director: Staff, edit db: State, edit tx: Tx, id: Text) {
   person = db.people.get(id) else fail calls.not_found("There's no such person.")
   if not person.has_left { return }
@@ -52,6 +54,7 @@ export mutation bring_back(director: Staff, edit db: State, edit tx: Tx, id: Tex
   }
 
   members.enable(edit tx, id, members.as_staff(director), database)
+  members.set_role(edit tx, id, Role.member.rank(), members.as_staff(director), database)
   db.people.put(id, Person { name: person.name, manager_id })
 }
 

@@ -96,6 +96,24 @@ test "a summary is shorter than the last wording, but leaves room for the desks 
   })
 }
 
+test "words that can't be seen don't count as words" {
+  play(() => {
+    Company { lee, ann, .. } = company()
+    id = post(ann)
+    for unseen in ["\u{200b}", "\u{ad}", "\u{200e} ", "\u{3164}", "\u{2800}", "\u{0}"] {
+      words = unseen.repeat(30)
+      expect act(lee, id, :pass_up, words: words) fails e and e.field == "words"
+      expect act(lee, id, :own, words: words) fails e and e.field == "words"
+      expect post(ann, words: words) fails e and e.field == "words"
+    }
+
+    // Persian and emoji need such characters, so they're kept among other words.
+    plan = "سقف را درست می\u{200c}کنم \u{2764}\u{fe0f}"
+    act(lee, id, :own, words: plan)
+    expect ann.send(Server.problems.story(id)).trail.map(it => it.words) == [roof, plan]
+  })
+}
+
 // Puts a new manager between this person and the director.
 fn new_manager_over(name: Str, manager: Text) -> TestClient {
   added = newcomer(manager)

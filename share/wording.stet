@@ -13,6 +13,14 @@ pub data Limits { shortest: Int, longest: Int }
 
 pub fn Limits.allow(self, count: Int) -> Bool { @shortest <= count <= @longest }
 
+// Whether a reader would see anything at all.
+pub fn is_legible(words: Str) -> Bool { words.chars.any(is_visible) }
+
+// U+2800 is a braille cell with no dots, which Unicode counts as a symbol.
+fn is_visible(c: Char) -> Bool {
+  unicode.is_printable(c) and not unicode.is_default_ignorable(c) and c is not (' ' | '\u{2800}')
+}
+
 pub fn tidied(typed: Str) -> Str { unicode.trim(typed) }
 
 // `desks` is how many people there are above the writer.

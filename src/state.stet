@@ -5,6 +5,7 @@ import server/private_rows { Private }
 import server/saved_state
 import server/store
 import ../share/steps { Action, Stage }
+import ../share/wording
 import ./chart { Chart }
 import ./problem { Problem, Problems, Step }
 import ./roles { Role }
@@ -168,6 +169,15 @@ pub State is saved_state.Stored {
 
     kept_shorter = tx.keeps_rule("each summary is shorter than the last wording", get_shorter)
     proved require kept_shorter
+
+    are_legible = every_new_problem(before, after, new => wording.is_legible(new.newest().words))
+      and every_edit(before, after, (_, now) => {
+        now.newest().action is :confirm_fix | :withdraw | :close_unconfirmed | :hand_on
+          or wording.is_legible(now.newest().words)
+      })
+
+    kept_legible = tx.keeps_rule("a step that needs words has some that can be seen", are_legible)
+    proved require kept_legible
 
     authors_close = every_edit(before, after, (was, now) => match now.stage() {
       :fixed | :withdrawn => was.author_id == tx.user_id

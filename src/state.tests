@@ -184,6 +184,19 @@ test "each summary is shorter than the last wording" {
     == "each summary is shorter than the last wording"
 }
 
+test "a step that needs words has some that can be seen" {
+  (rule, words) = ("a step that needs words has some that can be seen", each("", " \u{200b}"))
+  expect rule_against(step(:pass_up, "lee", "hana", :waiting, words: words)) == rule
+  expect rule_against(step(:own, "lee", "lee", :owned, words: words)) == rule
+  expect rule_against(step(:withdraw, "ann", "lee", :withdrawn, words: words)) == ""
+  blank = Problem {
+    ..raised("bo", "lee"),
+    trail: [step(:raise, "bo", "lee", :waiting, words: words)],
+  }
+
+  expect broken_rule("bo", db => save(edit db, blank, id: "new")) == rule
+}
+
 test "only its author can close a problem" {
   expect rule_against(step(:confirm_fix, "ann", "lee", :fixed), from: :owned) == ""
   stage = each(Stage.fixed, :withdrawn, :unconfirmed)

@@ -23,6 +23,7 @@ Problems:
 - A problem starts with its author's manager, and climbs one level at a time.
 - Only the person whom it rests with can own it or pass it up.
 - Each summary is shorter than the wording that it sums up.
+- A step that needs words has some that can be seen. Invisible characters alone count as none.
 - Nobody can change or remove words once they're written, or write in someone else's name.
 - A problem's date never changes, whoever passes it up.
 - Only its author can confirm a fix, say that it didn't work, or withdraw the problem.

@@ -20,6 +20,7 @@ These are **proved** of every change that the server can save:
 - A problem is never removed, and its date and author never change.
 - Words are never altered or removed once they're written. Each step is in its writer's name, and dated when it was taken.
 - A problem starts with its author's manager, and only ever moves to its holder's manager. That takes a summary from the holder that's shorter than the last wording, or a director's marking them as left.
+- A report, a summary, a plan or a note has at least one visible character. Which characters count as visible is only tested.
 - A step does what the trail says it did. A pass up leaves its desk, a confirmed fix closes the problem as fixed, and a note changes neither its stage nor its desk.
 - Only its holder can own a problem, pass it up or report a fix. Only its author can confirm a fix, dispute one or withdraw it. Only those two can add a note, and each step comes only at a stage where NOTES.md allows it.
 - A problem is closed as unconfirmed only by its holder, after a fix was reported and its author has left. A closed problem is never reopened.

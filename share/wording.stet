@@ -23,6 +23,14 @@ fn is_visible(c: Char) -> Bool {
 
 pub fn tidied(typed: Str) -> Str { unicode.trim(typed) }
 
+// The length that limits apply to. Words that can't be seen count as none.
+pub fn length(words: Str) -> Int {
+  // The claims that fair words are accepted call this too, so they wouldn't notice a mistake in it.
+  claim if is_legible(words) { result == words.char_count() }
+
+  if is_legible(words) { words.char_count() } else { 0 }
+}
+
 // `desks` is how many people there are above the writer.
 pub fn limits_for_report(desks: Size) -> Limits {
   Limits { shortest: min(room_per_desk * desks, max_length), longest: max_length }

@@ -22,7 +22,7 @@ export mutation take_step(
   words: Text,
 ) {
   // The rules in state.stet would all hold if every step were refused, or another were saved.
-  spec length = wording.tidied(words).char_count()
+  spec length = wording.length(wording.tidied(words))
   spec is_fair = user.id == old tx.user_id
     and problem.saved_in((old db).problems, seen.value.id) is some(was)
     and was.trail.size == seen.value.step_count
@@ -51,7 +51,7 @@ export mutation take_step(
 
   if action.is_rationed() { access.check_ration(db, tx.user_id, tx.now) }
   written = wording.tidied(words)
-  check_length(action, written.char_count(), limits_for(db.people, saved, action))
+  check_length(action, wording.length(written), limits_for(db.people, saved, action))
   step = Step {
     action,
     by_id: tx.user_id,

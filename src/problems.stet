@@ -24,7 +24,7 @@ export mutation raise(
   hurts_on: Date,
 ) -> Text {
   spec desks = chart.line_above((old db).people, old tx.user_id).size
-  spec has_fair_words = min(10 * desks, 1_200) <= wording.tidied(words).char_count() <= 1_200
+  spec has_fair_words = min(10 * desks, 1_200) <= wording.length(wording.tidied(words)) <= 1_200
   spec has_manager = desks > 0 and chart.works_here((old db).people, old tx.user_id)
   spec has_fair_date = hurts_on >= zone.to_local(old tx.now).date
   spec has_ration = (old db).ration_used(old tx.user_id, old tx.now) < 100
@@ -46,7 +46,7 @@ export mutation raise(
 
   report = wording.tidied(words)
   limits = wording.limits_for_report(chart.line_above(db.people, tx.user_id).size)
-  if not limits.allow(report.char_count()) {
+  if not limits.allow(wording.length(report)) {
     fail calls.invalid(
       "Describe it in {limits.shortest} to {limits.longest.with_commas()} characters.",
       field: "words",

@@ -58,6 +58,9 @@ proof fn same_once_each<T: Exact>(a: [T], b: [T]) {
 }
 
 pub fn State.add_step(edit self, id: Str, take saved: Problem, take step: Step) {
+  // Nearly every rule's proof needs this, and would take minutes to find it.
+  claim problem.saved_in(@problems, id) is some(now) and identical(now.newest(), old step)
+
   saved.trail.push(step)
   @problems.put(id, Private(saved.author_id, saved))
 }

@@ -3,7 +3,7 @@ import ../../share/wording { Limits }
 
 pub view WordsField(label: Str, limits: Limits, ...textarea) {
   var typed = ""
-  live length = wording.tidied(@typed).char_count()
+  live length = wording.length(wording.tidied(@typed))
 
   <div class="words-field">
     <label>

@@ -100,3 +100,19 @@ test "on Monday morning, whoever holds an open problem is reminded, even after a
       == ["lee: Your weekly roll-up has open problems: https://app.example/roll-up"]
   })
 }
+
+test "a server that was off for the weekend sends one reminder on Monday" {
+  set_time_limit(2m)
+  play(() => {
+    _ = post(company().ann)
+    wait(105h)  // It's now 18:00 on Friday.
+    kill()
+    wait(61h)
+    since = checkpoint()
+    start([])
+    expect mail_since(since).is_empty()
+    wait(1h)
+    expect mail_since(since)
+      == ["lee: Your weekly roll-up has open problems: https://app.example/roll-up"]
+  })
+}

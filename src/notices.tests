@@ -116,3 +116,19 @@ test "a server that was off for the weekend sends one reminder on Monday" {
       == ["lee: Your weekly roll-up has open problems: https://app.example/roll-up"]
   })
 }
+
+// The hours count from 08:00 on the next Monday, which is 167 hours into the scene.
+test "whatever the outage, there's one reminder if the server is up on Monday after eight" {
+  set_time_limit(2m)
+  (stops, starts) = (each(-62h, -25h, -23h), each(-9h, -7h, -1m, 1m, 15h, 17h))
+  play(() => {
+    _ = post(company().ann)
+    wait(167h + stops)
+    kill()
+    wait(starts - stops)
+    since = checkpoint()
+    start([])
+    wait(48h - starts)
+    expect mail_since(since).size == if starts < 16h { 1 } else { 0 }
+  })
+}

@@ -47,4 +47,4 @@ People:
 - Only a director can be without a manager, and only a director can change a name. There can be several directors, so that one can hand over to another.
 - When someone leaves, their team and their open problems go to their manager, who has to decide on each afresh. Bringing them back returns neither.
 - A roll-up's week runs from Monday to Sunday, and an earlier week shows each problem as it stood at its end.
-- A problem's author and holder are each mailed a link when the other takes a step, and so is whoever it reaches. Anyone who holds an open problem is reminded on Mondays at 08:00. No mail has a problem's words.
+- A problem's author and holder are each mailed a link when the other takes a step, and so is whoever it reaches. Anyone who holds an open problem is reminded on Mondays at 08:00. If the server is off then, they're reminded when it starts, unless Monday is over. No mail has a problem's words.

@@ -46,14 +46,24 @@ pub fn tell_of_handover(edit tx: Tx, person_id: Str) {
   enqueue(edit tx, Notice { person_id, reason: :handover })
 }
 
+const reminder_hour = 8
+
 // This runs until the server stops.
 pub fn remind_on_mondays() {
   zone = backend.server_zone() catch _ { panic("the server starts only if it has a time zone") }
-  jobs.daily(database, "monday reminders", zone, (db, tx) => remind(db, edit tx, zone), hour: 8)
+  jobs.daily(
+    database,
+    "monday reminders",
+    zone,
+    (db, tx) => remind(db, edit tx, zone),
+    hour: reminder_hour,
+  )
 }
 
 fn remind(db: State, edit tx: Tx, zone: ServerZone) {
-  if zone.to_local(tx.now).date.weekday() != 1 { return }
+  // After an outage, Sunday's run may be made early on Monday.
+  local = zone.to_local(tx.now)
+  if local.date.weekday() != 1 or local.time.hour < reminder_hour { return }
   for person_id in db.people.all().keys() {
     if db.open_at(person_id) > 0 { enqueue(edit tx, Notice { person_id, reason: :monday }) }
   }

@@ -1,6 +1,6 @@
 import tasks
 import test_tabs { css }
-import server/scenarios { TestClient, anonymous, checkpoint, wait }
+import server/scenarios { TestClient, anonymous, checkpoint, start, wait }
 import ../share/steps { Action }
 import ./account { mailed_code, signed_in }
 import ./decisions { act, as_raised }
@@ -94,6 +94,21 @@ test "an invitation can be sent again, and lets nobody in once they're marked as
     code = mailed_code("cy", second)
     see_out(director, "Cy")
     expect anonymous().send(Server.reset.set_password(code, "a-password")) fails _
+  })
+}
+
+test "an invitation isn't replaced while mail can't be sent" {
+  play(() => {
+    (director, since) = (signed_in("director"), checkpoint())
+    id = director.send(Server.people.invite("Cy", "cy@example.com", id_of(director, "Director")))
+    code = mailed_code("cy", since)
+    start(["MAIL_FROM=nobody"])
+
+    expect director.send(Server.people.invite("Bo", "bo@example.com", id)) fails e
+      and e.message == "This site can't send email yet."
+    expect director.send(Server.leavers.invite_again(id)) fails e
+      and e.message == "This site can't send email yet."
+    anonymous().send(Server.reset.set_password(code, "a-password"))
   })
 }
 

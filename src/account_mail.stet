@@ -1,14 +1,25 @@
 // The mail that shows that an address is someone's, which has a link to choose a password.
 import calls
 import logging
+import server/backend { Staff, Tx }
 import server/mail
 import server/members
 import server/password_reset
 import ./mail_settings { Mailer }
+import ./state
+
+// Only `check_can_send` can make one.
+pub type CanSend {}
 
 // Keeps someone from waiting for a mail that can't come.
-pub fn check_can_send() {
+pub fn check_can_send() -> CanSend {
   _ = read_settings() catch _ { fail calls.forbidden("This site can't send email yet.") }
+  CanSend {}
+}
+
+// Returns their account's id. This ends any link that they were sent before.
+pub fn CanSend.invite(self, director: Staff, edit tx: Tx, email: Str) -> Text {
+  password_reset.invite(edit tx, email, members.as_staff(director), state.database).id
 }
 
 fn read_settings() -> (Mailer, Href) { (mail_settings.mailer(), mail_settings.site_url()) }

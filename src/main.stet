@@ -10,9 +10,11 @@ import server/compression
 import server/config
 import server/earlier_pages
 import server/http
+import server/password_reset
 import server/private_rows
 import server/saved_state
 import ./access
+import ./account_mail
 import ./people
 import ./routes
 import ./state { database }
@@ -25,6 +27,9 @@ claim never uses private_rows.read_as except [
   state.State.rules,
   state.State.invariants,
 ]
+
+// Nobody is invited without a check that mail can be sent.
+claim never uses password_reset.invite except [account_mail.CanSend.invite]
 
 fn main() {
   system.private_file_modes()  // so that this machine's other users can't read what it saves

@@ -5,8 +5,7 @@
 import calls { Edit, Seen }
 import server/backend { After, Staff, Tx }
 import server/members
-import server/password_reset
-import ./account_mail
+import ./account_mail { CanSend }
 import ./chart { Person }
 import ./roles { Role }
 import ./state { database, State }
@@ -68,11 +67,10 @@ export mutation invite(
   email: Text,
   manager_id: Text,
 ) -> After<Invitation, Text> {
-  account_mail.check_can_send()
-  After(Invitation { name, email, manager_id })
+  After(Invitation { mail: account_mail.check_can_send(), name, email, manager_id })
 }
 
-data Invitation { name: Name, email: Text, manager_id: Text }
+data Invitation { mail: CanSend, name: Name, email: Text, manager_id: Text }
 
 Invitation is backend.Change {
   fn save(self, director: Staff, edit db: State, edit tx: Tx) -> Text {
@@ -81,9 +79,9 @@ Invitation is backend.Change {
       fail calls.invalid("Someone here already has that address.", field: "email")
     }
 
-    member = password_reset.invite(edit tx, @email, members.as_staff(director), database)
-    db.people.put(member.id, Person { name: @name, manager_id: @manager_id })
-    member.id
+    id = @mail.invite(director, edit tx, @email)
+    db.people.put(id, Person { name: @name, manager_id: @manager_id })
+    id
   }
 }
 

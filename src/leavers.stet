@@ -1,9 +1,9 @@
 // What happens when someone leaves, comes back, or never takes up their invitation.
 import calls { Seen }
-import server/backend { Staff, Tx }
+import server/backend { After, Staff, Tx }
 import server/members
-import server/password_reset
 import ./access
+import ./account_mail { CanSend }
 import ./chart { Person }
 import ./notices
 import ./people { Details }
@@ -59,12 +59,20 @@ export mutation bring_back(director: Staff, edit db: State, edit tx: Tx, id: Tex
 }
 
 // This ends the link that they were sent before.
-export mutation invite_again(director: Staff, edit db: State, edit tx: Tx, id: Text) {
-  _ = people.present(db, id)
-  member = tx.members.get(id) else panic("everyone in the chart has an account")
-  if not member.invited {
-    fail calls.invalid("They've already accepted their invitation.")
-  }
+export mutation invite_again(_: Staff, id: Text) -> After<NewLink, ()> {
+  After(NewLink { mail: account_mail.check_can_send(), id })
+}
 
-  _ = password_reset.invite(edit tx, member.name, members.as_staff(director), database)
+data NewLink { mail: CanSend, id: Text }
+
+NewLink is backend.Change {
+  fn save(self, director: Staff, edit db: State, edit tx: Tx) {
+    _ = people.present(db, @id)
+    member = tx.members.get(@id) else panic("everyone in the chart has an account")
+    if not member.invited {
+      fail calls.invalid("They've already accepted their invitation.")
+    }
+
+    _ = @mail.invite(director, edit tx, member.name)
+  }
 }

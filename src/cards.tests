@@ -3,7 +3,7 @@ import test_tabs { BrowserTab, css }
 import server/scenarios { wait }
 import ../share/steps { Action }
 import ./decisions { act }
-import ./main { play }
+import ./main { play, play_in_zone }
 import ./people { Company, company }
 import ./problems { post, roof, roof_by_lee }
 
@@ -37,6 +37,18 @@ test "someone raises a problem, is told of their mistakes, and keeps what they t
     wait(45s)
     expect listed(tab, "Still open") == [roof]
     expect tab.texts(css(".standing > span")) == ["Waiting for Lee", "Hurts in 4 days, on Mar 5"]
+  })
+}
+
+test "someone whose today is the company's yesterday is told which date to choose" {
+  play_in_zone("JST-9", () => {
+    ann = company().ann
+    wait(7h)  // It's now 16:00 on March 1 in her browser, and March 2 in Japan.
+    tab = ann.open_tab("/raised/new")
+    tab.type("What's wrong?", roof)
+    tab.type("When will it start to hurt?", "2027-03-01")
+    tab.click("Send to Lee")
+    expect tab.has_text(css("form"), "2027-03-02")
   })
 }
 

@@ -1,7 +1,7 @@
 // A scene starts on Monday, March 1, 2027.
 import server/scenarios { TestClient, anonymous, kill, start, wait }
 import ./decisions { act }
-import ./main { play }
+import ./main { play, play_in_zone }
 import ./people { Company, company, newcomer }
 
 with scenarios
@@ -54,6 +54,21 @@ test "a problem needs enough words, a date that hasn't passed, and someone to go
     _ = ann.send(Server.problems.raise("x".repeat(1_200), Date.of(9999, 12, 31) else never))
     _ = post(ann, words: "é".repeat(30), day: 1)
     expect ann.send(Server.problems.raised()).map(it => it.hurts_on.year) == [2027, 9999]
+  })
+}
+
+test "in any zone, refusing a date names the first one that would be accepted" {
+  (zone, today) = each(("HST10", 1), ("UTC0", 1), ("JST-9", 2), ("LINT-14", 2))
+  play_in_zone(zone, () => {
+    ann = newcomer("Ann")
+    wait(7h)
+    for days in [-1, -400] {
+      passed = march(today).plus_days(days) else never
+      expect ann.send(Server.problems.raise(roof, passed)) fails e
+        and e.message.contains("{march(today)}")
+    }
+
+    _ = post(ann, day: today)
   })
 }
 

@@ -29,7 +29,9 @@ test "someone raises a problem, is told of their mistakes, and keeps what they t
     expect tab.is_visible("Describe it in 30 to 1,200 characters.")
     tab.type("What's wrong?", roof)
     tab.click("Send to Lee")
-    expect tab.is_visible("That date has passed. If it's already hurting, choose today.")
+    expect tab.is_visible(
+      "That date has passed at the company. If it's already hurting, choose 2027-03-01."
+    )
 
     tab.type("When will it start to hurt?", "2027-03-05")
     tab.set_network(:lost_reply(1))

@@ -54,9 +54,10 @@ export mutation raise(
   }
 
   // An earlier date would put it straight on the director's list, before anyone could decide.
-  if hurts_on < access.viewer(user, tx.now, zone).today {
+  today = access.viewer(user, tx.now, zone).today
+  if hurts_on < today {
     fail calls.invalid(
-      "That date has passed. If it's already hurting, choose today.",
+      "That date has passed at the company. If it's already hurting, choose {today}.",
       field: "hurts_on",
     )
   }

@@ -48,7 +48,7 @@ test "a problem needs enough words, a date that hasn't passed, and someone to go
     }
 
     expect ann.send(Server.problems.raise(roof, march(1).plus_days(-1) else never)) fails e
-      and e.message.starts_with("That date has passed.")
+      and e.message.starts_with("That date has passed at the company.")
     expect post(director) fails e and e.message.starts_with("You're at the top of the line")
 
     _ = ann.send(Server.problems.raise("x".repeat(1_200), Date.of(9999, 12, 31) else never))

@@ -147,3 +147,20 @@ test "two managers with one name are told apart by their addresses" with test_ta
     expect colleague(director, "Cy").details.manager_id == other_lee
   })
 }
+
+test "managers whose names only look the same are told apart too" with test_tabs {
+  set_time_limit(2m)
+  play(() => {
+    director = signed_in("director")
+    top = id_of(director, "Director")
+    for n, name in ["Lee Wu", "Lee Wu ", "Lee  Wu", "Zo\u{eb}", "Zoe\u{308}"] {
+      _ = director.send(Server.people.invite(name, "{n}@example.com", top))
+    }
+
+    tab = director.open_tab("/people")
+    tab.click("Invite someone")
+    tab.press_in("Their manager", "arrowdown")
+    labels = tab.texts(css("[role=option]"))
+    expect labels.size == 6 and labels.filter(it => not it.contains("@")) == ["Director"]
+  })
+}

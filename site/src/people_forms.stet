@@ -2,6 +2,7 @@
 import calls
 import editing { Draft }
 import text_search
+import unicode
 import widgets/combobox { Option }
 import widgets/dialog
 import widgets/toasts
@@ -130,11 +131,19 @@ view LeaveButton(person: Colleague, manager: Text) {
 
 // People who share a name are told apart by their addresses.
 fn matching(staff: [Colleague], search: Str) -> List<Option> {
+  var counts = Map<Text, Int>()
+  for person in staff { counts.get_or_insert(name_key(person), 0) += 1 }
+
   options = staff.map(person => {
     name = person.details.name
-    is_shared = staff.count(other => other.details.name == name) > 1
+    is_shared = counts.get(name_key(person)) != 1
     Option { value: person.id, label: if is_shared { "{name} ({person.email})" } else { name } }
   })
 
   options.filter(option => text_search.contains(option.label, search))
+}
+
+// A page draws any run of spaces as one.
+fn name_key(person: Colleague) -> Text {
+  unicode.name_key(unicode.words(person.details.name).list().join(" "))
 }

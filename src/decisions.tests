@@ -289,6 +289,29 @@ test "a manager is stopped once if the problem changes while they're writing" wi
   })
 }
 
+test "Escape keeps each form's words, until they're sent or canceled" with test_tabs {
+  play(() => {
+    Company { lee, ann, .. } = company()
+    (tab, field) = (lee.open_tab("/problems/{post(ann)}"), css("textarea"))
+    drafts = [("Pass it up", roof_by_lee, "Cancel"), ("Add a note", "Which end?", "Send")]
+    for (button, words, _) in drafts {
+      tab.click(button)
+      expect tab.value(field) == ""
+      tab.type(field, words)
+      tab.press("escape")
+    }
+
+    for (button, words, ending) in drafts {
+      tab.click(button)
+      expect tab.value(field) == words
+      tab.click(ending)
+      tab.click(button)
+      expect tab.value(field) == ""
+      tab.press("escape")
+    }
+  })
+}
+
 test "a holder who was given one letter is told why it can't go up, and can own it" with test_tabs {
   play(() => {
     Squeezed { id, kit, noor } = squeezed()

@@ -312,6 +312,41 @@ test "Escape keeps each form's words, until they're sent or canceled" with test_
   })
 }
 
+type Interruption = escape | reload | back | outage | withdrawal
+
+test "a step's unsent words can be got back after any interruption" with test_tabs {
+  interruption = Interruption.all[each(0..Interruption.all.size)]
+  play(() => {
+    Company { lee, ann, .. } = company()
+    (id, tab, field) = (post(ann), lee.open_tab("/desk"), css("dialog textarea"))
+    tab.click(roof)
+    wait(3s)
+    tab.click("Pass it up")
+    tab.type(field, roof_by_lee)
+    match interruption {
+      :escape => {
+        tab.press("escape")
+        tab.click("Pass it up")
+      }
+      :reload => tab.reload()
+      :back => {
+        tab.back()
+        tab.forward()
+      }
+      :outage => {
+        tab.set_network(:offline)
+        tab.click("Send")
+      }
+      :withdrawal => act(ann, id, :withdraw)
+    }
+
+    // If the dialog has gone, the page quotes them in a notice.
+    wait(1m)
+    shown = if tab.count(field) == 1 { tab.value(field) } else { tab.screen() }
+    expect shown.contains(roof_by_lee)
+  })
+}
+
 test "a holder who was given one letter is told why it can't go up, and can own it" with test_tabs {
   play(() => {
     Squeezed { id, kit, noor } = squeezed()

@@ -42,6 +42,8 @@ view RaiseScreen() at "/raised/new" in Shell {
 }
 
 view RaiseForm(manager: Str, desks: Size) {
+  var typed = ""
+
   <form
     class="card long-form"
     on.submit={
@@ -53,6 +55,7 @@ view RaiseForm(manager: Str, desks: Size) {
       label="What's wrong?"
       placeholder="Say what you've seen, and what will happen if nobody acts."
       limits={wording.limits_for_report(desks)}
+      typed={edit @typed}
     />
     <div>
       <label class="date-field">

@@ -54,6 +54,9 @@ pub view NextSteps(story: Story) {
   var chosen: Choice? = none
   var steps_read: Size = 0
 
+  // By action. These outlast the dialog, so that someone can press Escape to read the trail.
+  var unsent = List.filled(Action.all.size, Text(""))
+
   fn choose(choice: Choice) {
     @chosen = choice
     @steps_read = story.trail.size
@@ -61,6 +64,11 @@ pub view NextSteps(story: Story) {
 
   fn save(action: Action, words: Text) {
     await Server.decisions.take_step(@decision.seen, action, words)
+    finish(action)
+  }
+
+  fn finish(action: Action) {
+    @unsent[Int(action)] = ""
     @chosen = none
   }
 
@@ -77,11 +85,11 @@ pub view NextSteps(story: Story) {
       <form on.submit={await save(action, form)}>
         <h2>{verb(action)}</h2>
         if action is :pass_up { <WordingToShorten story={story}/> }
-        <WordsField label={question(action)} limits={limits}/>
+        <WordsField label={question(action)} limits={limits} typed={edit @unsent[Int(action)]}/>
         <p class="muted">{consequence(action, story)}</p>
         for i, entry in story.trail if i >= @steps_read key i { <Meanwhile entry={entry}/> }
         <footer>
-          <button type="button" on.click={@chosen = none}>"Cancel"</button>
+          <button type="button" on.click={finish(action)}>"Cancel"</button>
           <button class="primary">"Send"</button>
         </footer>
       </form>

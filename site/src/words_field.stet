@@ -1,8 +1,7 @@
 // A form's field called "words", with a count of characters that matches the server's.
 import ../../share/wording { Limits }
 
-pub view WordsField(label: Str, limits: Limits, ...textarea) {
-  var typed = ""
+pub view WordsField(label: Str, limits: Limits, edit typed: Text, ...textarea) {
   live length = wording.length(wording.tidied(@typed))
 
   <div class="words-field">

@@ -85,6 +85,7 @@ pub view NextSteps(story: Story) {
       <form on.submit={await save(action, form)}>
         <h2>{verb(action)}</h2>
         if action is :pass_up { <WordingToShorten story={story}/> }
+        // allow(old-index): Each action's words have a fixed place in the list.
         <WordsField label={question(action)} limits={limits} typed={edit @unsent[Int(action)]}/>
         <p class="muted">{consequence(action, story)}</p>
         for i, entry in story.trail if i >= @steps_read key i { <Meanwhile entry={entry}/> }

@@ -29,15 +29,14 @@ These are **proved** of every change that the server can save:
 - Nobody adds a problem, a fix or a note once 100 of theirs have been counted in 24 hours. Counting them is only tested.
 
 These are **proved** of the server's answers:
-- A problem's page is sent to its author, to those who have held it, and to a director while it's overdue, and is refused to everyone else. It has the whole trail, with each step's action, writer, holder, time and words.
+- A problem's page is sent to its author, to those who have held it, and to a director while it's overdue, and is refused to everyone else. It says who has the problem, at what stage, and whether it's overdue. It has the whole trail, with each step's action, writer, holder, time and words.
 - An author's list has every problem that they raised, and a desk's has every one that rests there.
 - A director gets every overdue problem. Their counts have each open problem exactly once, at the desk where it rests and under its stage. Nobody else gets that overview.
 - Anyone with a manager can raise a problem, if its length and date are within the limits and they haven't used up that day's 100.
 - A holder can always own a waiting problem, and an author can always confirm or dispute a reported fix, given an up-to-date screen and words within the limits. The same goes for the other steps that NOTES.md allows them, though a fix or a note also has to be within the day's 100.
 - A holder with a manager can pass a problem up until they report a fix, unless its wording is down to one character. A summary that's one character shorter is always accepted, and so is any shorter one that leaves 10 characters for each desk above. No step is offered with limits that no words could meet.
-- What's saved is the step, the words and the date that were sent.
-
-It's also proved that a summary's limits leave room for the desks above, if its writer was left any. That too short a summary is then refused is only tested.
+- A summary is refused unless it leaves room for the desks above, if its writer was left any.
+- What's saved is the step, the words and the date that were sent, apart from any spaces around the words.
 
 The proofs stop at the server's queries and mutations. They take Stet's word for who is signed in, what day it is and how rows are stored, and say nothing of a call that panics or can't be saved.
 
@@ -46,7 +45,7 @@ Two rules are only **checked on every change**, which is refused if it breaks on
 The rest is **only tested**:
 - The roll-up, the rest of a card, the badges, and bringing someone back. src/model.tests compares these with a plain model, over random weeks.
 - That no other reply, and no refusal, gives a problem away to an outsider.
-- The page, signing in, mail, time zones, dropping the spaces around words, the limit of 50 notes, races and crashes.
+- The page, signing in, mail, time zones, the limit of 50 notes, races and crashes.
 
 A director is trusted with the lines. By redrawing them, or marking people as left, they can bring any open problem to their own desk, though its trail will show that. Any director can remove another.
 

@@ -45,6 +45,8 @@ pub fn readable(reader: Viewer, stored: Private<Problem>) -> Problem? {
 
 // The refusal is the same whether or not the problem exists.
 pub fn find(db: State, reader: Viewer, id: Str) -> Problem {
+  claim if succeeds { identical(problem.saved_in(db.problems, id), some(result)) }
+
   if db.problems.get(id) is some(stored) and readable(reader, stored) is some(found) {
     return found
   }

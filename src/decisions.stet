@@ -1,5 +1,6 @@
 // Owning a problem, passing it up, and every other step that follows raising it.
 import calls { Seen }
+import unicode
 import server/backend { ServerZone, Tx, User }
 import ../share/steps { Action }
 import ../share/wording { Limits }
@@ -22,7 +23,7 @@ export mutation take_step(
   words: Text,
 ) {
   // The rules in state.stet would all hold if every step were refused, or another were saved.
-  spec length = wording.length(wording.tidied(words))
+  spec length = wording.length(unicode.trim(words))
   spec is_fair = user.id == old tx.user_id
     and problem.saved_in((old db).problems, seen.value.id) is some(was)
     and was.trail.size == seen.value.step_count
@@ -33,11 +34,21 @@ export mutation take_step(
     problem.saved_in(db.problems, seen.value.id) is some(now)
       and now.trail.size == seen.value.step_count + 1
       and now.newest().action == action
-      and now.newest().words == wording.tidied(words)
+      and now.newest().words == unicode.trim(words)
   }
 
   claim if succeeds and action is not :pass_up { length <= 1_200 }
   claim if succeeds and length == 0 { action is :confirm_fix | :withdraw | :close_unconfirmed }
+
+  // Nobody who was left room for the desks above can take it from them.
+  claim if succeeds
+      and action is :pass_up
+      and problem.saved_in((old db).problems, seen.value.id) is some(was) {
+    (given, desks) =
+      (was.wording().char_count(), chart.line_above((old db).people, was.holder_id()).size)
+    (if given > desks { length >= desks })
+      and (if given >= 10 * (desks + 1) { length >= 10 * desks })
+  }
 
   id = seen.value.id
   saved = access.find(db, access.viewer(user, tx.now, zone), id)

@@ -1,6 +1,7 @@
 // Raising a problem, and following it.
 import calls
 import time { Date }
+import unicode
 import server/backend { Now, ServerZone, Tx, User }
 import server/private_rows { Private }
 import ../share/steps { Action }
@@ -24,7 +25,7 @@ export mutation raise(
   hurts_on: Date,
 ) -> Text {
   spec desks = chart.line_above((old db).people, old tx.user_id).size
-  spec has_fair_words = min(10 * desks, 1_200) <= wording.length(wording.tidied(words)) <= 1_200
+  spec has_fair_words = min(10 * desks, 1_200) <= wording.length(unicode.trim(words)) <= 1_200
   spec has_manager = desks > 0 and chart.works_here((old db).people, old tx.user_id)
   spec has_fair_date = hurts_on >= zone.to_local(old tx.now).date
   spec has_ration = (old db).ration_used(old tx.user_id, old tx.now) < 100
@@ -32,7 +33,7 @@ export mutation raise(
   claim if succeeds {
     problem.saved_in(db.problems, result) is some(saved)
       and saved.hurts_on == hurts_on
-      and saved.trail[0].words == wording.tidied(words)
+      and saved.trail[0].words == unicode.trim(words)
   }
 
   // A leaver can't sign in, but a proof doesn't know that, and their old manager may have left too.
@@ -154,6 +155,13 @@ export query story(user: User, db: State, now: Now, zone: ServerZone, id: Text) 
     result.card.hurts_on == whole.hurts_on
       and result.trail.size == whole.trail.size
       and every i, step in whole.trail { shows(db.people, result.trail[i], step) }
+  }
+
+  // Its heading says where it really rests, and whether anyone has taken it on.
+  claim if succeeds and stored is some(whole) {
+    result.card.holder == (db.people.row(whole.holder_id())?.name else "")
+      and result.card.stage == whole.stage()
+      and result.card.is_overdue == (whole.stage() is :waiting and whole.hurts_on < today)
   }
 
   // No step is offered that no words would do for.

@@ -59,7 +59,11 @@ proof fn same_once_each<T: Exact>(a: [T], b: [T]) {
 
 pub fn State.add_step(edit self, id: Str, take saved: Problem, take step: Step) {
   // Nearly every rule's proof needs this, and would take minutes to find it.
-  claim problem.saved_in(@problems, id) is some(now) and identical(now.newest(), old step)
+  claim problem.saved_in(@problems, id) is some(now)
+    and identical(now.newest(), old step)
+    and now.author_id == (old saved).author_id
+    and now.hurts_on == (old saved).hurts_on
+    and now.trail[..now.trail.size - 1] == (old saved).trail
 
   saved.trail.push(step)
   @problems.put(id, Private(saved.author_id, saved))
@@ -233,7 +237,11 @@ pub State is saved_state.Stored {
     proved require kept_times
 
     adds_nothing_rationed = every_new_problem(before, after, _ => false)
-      and every_edit(before, after, (_, now) => not now.newest().action.is_rationed())
+      and every_edit(
+        before,
+        after,
+        (_, now) => now.newest().action is not (:add_note | :report_fix),
+      )
     in_ration = adds_nothing_rationed or before.ration_used(tx.user_id, tx.now) < daily_ration
     kept_ration = tx.keeps_rule("nobody writes more than a day's ration", in_ration)
     proved require kept_ration

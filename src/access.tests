@@ -1,4 +1,5 @@
-import calls { Seen }
+import calls { Edit, Seen }
+import test_tabs
 import server/access_test { Customer }
 import server/scenarios { anonymous, wait }
 import server/two_worlds
@@ -7,9 +8,9 @@ import ./account { signed_in }
 import ./cards { van }
 import ./decisions { act, as_raised }
 import ./main { play }
-import ./people { Company, colleague, company, id_of, newcomer, put_under }
+import ./people { Company, Details, colleague, company, id_of, newcomer, put_under }
 import ./problems { march, post, roof, roof_by_lee }
-import ./leavers
+import ./leavers { see_out }
 
 // This fails if someone can see or change what's another's, or use what's only for a director. It
 // finds each export by itself.
@@ -91,6 +92,27 @@ test "a director can't tell what's said of a late problem that someone owns" wit
   })
 }
 
+test "an open screen gets no more news once its reader has lost access" with scenarios, test_tabs {
+  play(() => {
+    Company { director, hana, lee, ann } = company()
+    (id, hana_id) = (post(ann, day: 1), id_of(director, "Hana"))
+    director.send(Server.people.set_director(hana_id, true))
+    wait(24h)
+    tabs = [hana.open_tab("/problems/{id}"), lee.open_tab("/problems/{id}")]
+    wait(3s)
+    for tab in tabs { expect tab.is_visible(roof) }
+
+    director.send(Server.people.set_director(hana_id, false))
+    put_under(director, "Lee", "Director")
+    see_out(director, "Lee")
+    act(ann, id, :add_note, words: "It's reached the fuse box")
+    wait(1m)
+    for tab in tabs {
+      expect not tab.is_visible(roof) and not tab.received_text().contains("fuse box")
+    }
+  })
+}
+
 // This is called for each of two teams on one server. Each has a manager and someone who reports to
 // them, and they take a problem through every kind of step.
 fn set_up_team(name: Str) -> Customer {
@@ -107,8 +129,18 @@ fn set_up_team(name: Str) -> Customer {
   for action in [Action.own, :report_fix] { act(manager, id, action) }
   for action in [Action.dispute_fix, :confirm_fix] { act(author, id, action) }
   act(manager, post(author, words: "The door sticks for {name}"), :pass_up, words: "{name}'s door")
+  gone = newcomer("gone-{name}", under: "lead-{name}")
+  orphan = post(gone, words: "The lift has stuck with {name} in it")
+  see_out(director, "gone-{name}")
+  for action in [Action.own, :report_fix, :close_unconfirmed] { act(manager, orphan, action) }
   _ = post(author, words: "The van has failed {name}")
   _ = post(manager, words: "There's no cover for {name}")
+
+  // These two only work once, so they have to come after all that the team does.
+  moved = colleague(director, "old-{name}")
+  under_lead = Details { ..moved.details, manager_id: id_of(director, "lead-{name}") }
+  _ = director.send(Server.people.update(moved.id, Edit.of(moved.details, under_lead)))
+  put_under(director, "old-{name}", "Director")
 
   Customer {
     people: [manager, author],

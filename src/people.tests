@@ -1,3 +1,4 @@
+import tasks
 import test_tabs { css }
 import server/scenarios { TestClient, anonymous, checkpoint }
 import ./account { mailed_code, signed_in }
@@ -105,6 +106,42 @@ test "a director hands over to a successor" {
     expect first.send(demoting) fails e and e.kind is :forbidden
     hana.send(demoting)
     expect first.send(Server.people.list()) fails e and e.kind is :forbidden
+  })
+}
+
+test "two moves at the same moment can't close a loop between them" {
+  set_time_limit(2m)
+  play(() => {
+    director = signed_in("director")
+    for (name, manager) in [("A", "Director"), ("B", "A"), ("C", "Director"), ("D", "C")] {
+      _ = director.send(Server.people.invite(name, "{name}@example.com", id_of(director, manager)))
+    }
+
+    moves = [("A", "D"), ("C", "B")].map(it => (colleague(director, it.0), id_of(director, it.1)))
+    simulate(only: [], () => {
+      replies = tasks.map_index(2, i => {
+        (moved, manager_id) = moves[i]
+        director.post_call(Server.people.move(moved.id, Seen.of(moved.details), manager_id))
+      })
+
+      expect replies.map(it => it.status()).sorted() == [200, 400]
+    })
+  })
+}
+
+test "one director is left if two remove each other at the same moment" {
+  set_time_limit(2m)
+  play(() => {
+    (first, rivals) = (signed_in("director"), [newcomer("Hana"), newcomer("Lee")])
+    targets = [id_of(first, "Lee"), id_of(first, "Hana")]
+    for id in targets { first.send(Server.people.set_director(id, true)) }
+    simulate(only: [], () => {
+      _ = tasks.map_index(
+        2,
+        i => rivals[i].post_call(Server.people.set_director(targets[i], false)),
+      )
+      expect rivals.count(it => it.send(Server.account.me()).is_director) == 1
+    })
   })
 }
 

@@ -8,6 +8,10 @@ The brief leaves these open. Each says what the app does today.
 - **What if a wording is too short to shorten?** A terse manager could stop a climb that way. So each wording has to keep 10 characters for each desk that it could still reach. If the line grows longer afterward, that minimum gives way, down to one character for each desk, but "shorter" never does. So if the line outgrows even that, someone can be given a single character. They're told that it stops with them, and can own it but not pass it up.
 - **Who confirms a fix if the author has left?** Nobody. Once its owner has reported a fix, they may close it as *unconfirmed*, which never counts as fixed.
 - **Do problems move when the reporting lines do?** No. Each stays on its desk, and its next climb follows the new lines.
+- **Should a director's changes to people be on record?** They aren't. A director can mark a holder as left to get their problems, or an author to close theirs unconfirmed, and then bring them back. Trails show today's names, so renaming someone changes every old byline, even to a colleague's name. The alternative is to save the name with each step, and let an author who returns reopen what was closed.
+- **Should a reported fix outlast its owner's leaving?** It doesn't. The problem is undecided again, so it can be overdue, and its author can't confirm the fix until the next manager owns it. The author isn't mailed about the move. The alternative is to keep it as a fix to confirm.
+- **May someone who hasn't accepted their invitation be a manager?** Yes, so that the lines can be drawn first. Problems then wait on their desk with no mail or reminder, and the author isn't told why. The alternative is to say so on the problem, or to skip that desk.
+- **What if the lines change while someone is writing?** Their report or summary goes to their new manager, even if their screen still named the old one. The alternative is to refuse it once, and say who would get it.
 - **How much may one person write?** Up to 100 problems, reported fixes and notes in any 24 hours. Nothing is ever removed, so with no limit one account could make a desk too large to open. Other steps are never limited. Someone who keeps that up for months could still do it, unless a director marks them as left.
 
 ## Rules that always hold

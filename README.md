@@ -18,7 +18,7 @@ Sign in at http://127.0.0.1:8081, and go to People to enter your name and invite
 ## What's proved, and what's tested
 These are **proved** of every change that the server can save:
 - A problem is never removed, and its date and author never change.
-- Words are never altered or removed once they're written. Each step is in its writer's name, and dated when it was taken.
+- Words are never altered or removed once they're written. Each step is saved under its writer's account, and dated when it was taken.
 - A problem starts with its author's manager, and only ever moves to its holder's manager. That takes a summary from the holder that's shorter than the last wording, or a director's marking them as left.
 - A report, a summary, a plan or a note has at least one visible character. Which characters count as visible is only tested.
 - A step does what the trail says it did. A pass up leaves its desk, a confirmed fix closes the problem as fixed, and a note changes neither its stage nor its desk.
@@ -32,11 +32,13 @@ These are **proved** of the server's answers:
 - A problem's page is sent to its author, to those who have held it, and to a director while it's overdue, and is refused to everyone else. It says who has the problem, at what stage, and whether it's overdue. It has the whole trail, with each step's action, writer, holder, time and words.
 - An author's list has every problem that they raised, and a desk's has every one that rests there.
 - A director gets every overdue problem. Their counts have each open problem exactly once, at the desk where it rests and under its stage. Nobody else gets that overview.
-- Anyone with a manager can raise a problem, if its length and date are within the limits and they haven't used up that day's 100.
-- A holder can always own a waiting problem, and an author can always confirm or dispute a reported fix, given an up-to-date screen and words within the limits. The same goes for the other steps that NOTES.md allows them, though a fix or a note also has to be within the day's 100.
+- Anyone who works here and has a manager can raise a problem, if its length and date are within the limits and they haven't used up that day's 100.
+- A holder can always own a waiting problem, and an author can confirm or dispute a reported fix until its owner leaves, given an up-to-date screen and words within the limits. The same goes for the other steps that NOTES.md allows them, though a fix or a note also has to be within the day's 100.
 - A holder with a manager can pass a problem up until they report a fix, unless its wording is down to one character. A summary that's one character shorter is always accepted, and so is any shorter one that leaves 10 characters for each desk above. No step is offered with limits that no words could meet.
 - A summary is refused unless it leaves room for the desks above, if its writer was left any.
 - What's saved is the step, the words and the date that were sent, apart from any spaces around the words.
+
+The compiler checks that nobody is invited without a check of the mail settings.
 
 The proofs stop at the server's queries and mutations. They take Stet's word for who is signed in, what day it is and how rows are stored, and say nothing of a call that panics or can't be saved.
 
@@ -45,9 +47,9 @@ Two rules are only **checked on every change**, which is refused if it breaks on
 The rest is **only tested**:
 - The roll-up, the rest of a card, the badges, and bringing someone back. src/model.tests compares these with a plain model, over random weeks.
 - That no other reply, and no refusal, gives a problem away to an outsider.
-- The page, signing in, mail, time zones, the limit of 50 notes, races and crashes.
+- The page, signing in, who is made a director, mail, time zones, the limit of 50 notes, races and crashes.
 
-A director is trusted with the lines. By redrawing them, or marking people as left, they can bring any open problem to their own desk, though its trail will show that. Any director can remove another.
+A director is trusted with the lines. By redrawing them, or marking people as left, they can bring any open problem to their own desk, and close it unconfirmed. Its trail shows those steps, but under names that a director can change. Any director can remove another.
 
 ## Reading the code
 Start with src/problem.stet, which has the data, src/state.stet, which has the rules, and src/access.stet, which says who may see and do what. The other files in src/ export what the screens in site/src/ call, and share/ has what both sides use.

@@ -1,25 +1,20 @@
 # Notes
 
 ## Open questions
-The brief leaves these open. Each says what the app does today.
+Each says what the app does today.
 
-- **Does passing a problem up count as a decision on it?** Only for the desk that it leaves. A problem is *overdue* when its date has passed and the person who has it now hasn't decided. Otherwise one pass would keep it off the director's list for good.
-- **May the director read every problem?** No, or passing one up would mean nothing. They see the count at every desk, but read only what has reached them, and any other problem for as long as it's overdue.
-- **What if a wording is too short to shorten?** A terse manager could stop a climb that way. So each wording has to keep 10 characters for each desk that it could still reach. If the line grows longer afterward, that minimum gives way, down to one character for each desk, but "shorter" never does. So if the line outgrows even that, someone can be given a single character. They're told that it stops with them, and can own it but not pass it up.
-- **Who confirms a fix if the author has left?** Nobody. Once its owner has reported a fix, they may close it as *unconfirmed*, which never counts as fixed.
-- **Do problems move when the reporting lines do?** No. Each stays on its desk, and its next climb follows the new lines.
-- **Should a director's changes to people be on record?** They aren't. A director can mark a holder as left to get their problems, or an author to close theirs unconfirmed, and then bring them back. Trails show today's names, so renaming someone changes every old byline, even to a colleague's name. The alternative is to save the name with each step, and let an author who returns reopen what was closed.
+- **Should a trail keep the names that it was written under?** It shows today's, so renaming someone changes every old byline, even to a colleague's name.
+- **What if a wording is down to one character?** Its holder is told that it stops with them, and can own it but not pass it up.
 - **Should a reported fix outlast its owner's leaving?** It doesn't. The problem is undecided again, so it can be overdue, and its author can't confirm the fix until the next manager owns it. The author isn't mailed about the move. The alternative is to keep it as a fix to confirm.
 - **May someone who hasn't accepted their invitation be a manager?** Yes, so that the lines can be drawn first. Problems then wait on their desk with no mail or reminder, and the author isn't told why. The alternative is to say so on the problem, or to skip that desk.
 - **What if the lines change while someone is writing?** Their report or summary goes to their new manager, even if their screen still named the old one. The alternative is to refuse it once, and say who would get it.
-- **How much may one person write?** Up to 100 problems, reported fixes and notes in any 24 hours. Nothing is ever removed, so with no limit one account could make a desk too large to open. Other steps are never limited. Someone who keeps that up for months could still do it, unless a director marks them as left.
 
 ## Rules that always hold
 Who may see and do what:
 - Only people whom a director has invited can sign in.
 - Anyone who has a manager can raise a problem. Its author reads everything that's written about it, at every level.
 - The person whom a problem rests with can own it, pass it up, and report a fix once they own it. They can still read it after it has moved on.
-- A director sets the reporting lines, sees how many problems rest at each desk, and can read those that are overdue.
+- A director sets the reporting lines, and sees how many problems rest at each desk. They read only what has reached them, and any other problem for as long as it's overdue.
 - Nobody else can read a problem, and only a director can tell that it exists.
 
 Problems:
@@ -33,8 +28,8 @@ Problems:
 - Only its author can confirm a fix, say that it didn't work, or withdraw the problem.
 - Only its author and its holder can add a note.
 - Each step in a trail says what really happened, and when.
-- A closed problem stays closed.
-- Nobody writes more than a day's ration of problems, reported fixes and notes.
+- A closed problem stays closed, even one that was closed as unconfirmed and whose author has returned.
+- Nobody writes more than 100 problems, reported fixes and notes in any 24 hours. Other steps are never limited.
 
 People:
 - Only a director can change the reporting lines.
@@ -43,13 +38,18 @@ People:
 
 ## Other rules
 - A problem's date can be today or any day after it. It has passed once the next day begins, in the server's time zone.
+- A problem is *overdue* when its date has passed and the person who has it now hasn't decided. Passing it up is a decision only for the desk that it leaves.
+- Each wording has to keep 10 characters for each desk that it could still reach, so that a terse manager can't stop a climb. If the line grows longer afterward, that minimum gives way, down to one character for each desk.
 - A report, a plan or a note has at most 1,200 characters, and any spaces around it are dropped. Owning a problem, reporting a fix and disputing one each need a few words.
 - An owner can still pass a problem up, until they report a fix. Its author can confirm a fix as soon as someone owns it, and a disputed fix goes back to its owner.
+- Nobody confirms a fix for an author who has left. Once one has been reported, the holder may close the problem as *unconfirmed*, which never counts as fixed.
 - A holder who has to decide, but can't pass a problem up, is told why.
 - The author and the holder can each add up to 50 notes to an open problem.
 - Escape closes a step's form, and keeps its words while that problem is on the screen. Cancel discards them.
 - A step is refused if anything has been added to the problem since the person read it.
 - Only a director can be without a manager, and only a director can change a name. There can be several directors, so that one can hand over to another.
+- Problems don't move when the reporting lines do. Each stays on its desk, and its next climb follows the new lines.
+- A director is trusted with the lines, and their changes to people have no record of their own. They can mark a holder as left to get their problems, or an author to close theirs unconfirmed, and then bring them back.
 - When someone leaves, their team and their open problems go to their manager, who has to decide on each afresh. Bringing them back returns neither.
 - A roll-up's week runs from Monday to Sunday, and an earlier week shows each problem as it stood at its end.
 - A problem's author and holder are each mailed a link when the other takes a step, and so is whoever it reaches. Anyone who holds an open problem is reminded on Mondays at 08:00. If the server is off then, they're reminded when it starts, unless Monday is over. No mail has a problem's words.

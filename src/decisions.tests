@@ -4,7 +4,7 @@ import server/scenarios { TestClient, becomes_true, wait }
 import ./account { signed_in }
 import ./cards { listed }
 import ./main { play }
-import ./people { Company, company, newcomer, put_under }
+import ./people { Company, company, newcomer, put_under, rename }
 import ./problems { card_for, march, no_more_today, post, roof, roof_by_hana, roof_by_lee }
 
 with scenarios
@@ -244,6 +244,23 @@ test "an author watches their problem climb, and reads each rewording" with test
     expect watching.is_visible("Cut from 69 characters to 39")
     watching.click("Compare with Ann's words")
     expect watching.texts(css("del")).join(" ").contains("after each rain")
+  })
+}
+
+test "a manager who is given the author's name doesn't pass for the author" with test_tabs {
+  play(() => {
+    Company { director, lee, ann, .. } = company()
+    id = post(ann)
+    act(lee, id, :pass_up, words: roof_by_lee)
+    rename(director, "Lee", "Ann")
+    tab = ann.open_tab("/problems/{id}")
+    expect tab.texts(css(".deed"))
+      == ["Ann raised it with Lee (now Ann)", "Lee (now Ann) passed it up to Hana"]
+    expect tab.texts(css(".trail > li:has(.author-mark) .wording")) == [roof]
+
+    rename(director, "Lee", "Lee")
+    wait(3s)
+    expect tab.texts(css(".deed")) == ["Ann raised it with Lee", "Lee passed it up to Hana"]
   })
 }
 

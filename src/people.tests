@@ -18,9 +18,16 @@ pub fn newcomer(name: Name, under: Str = "Director") -> TestClient {
   signed_in(login)
 }
 
+// `name` is the one that they were invited under, so this finds them after a rename too.
 pub fn colleague(director: TestClient, name: Str) -> Colleague {
-  everyone = director.send(Server.people.list())
-  copy (everyone.first_where(it => it.details.name == name) else panic("not listed"))
+  (everyone, email) = (director.send(Server.people.list()), Text("{name}@example.com"))
+  copy (everyone.first_where(it => it.email.equals_no_case_ascii(email)) else panic("not listed"))
+}
+
+pub fn rename(director: TestClient, name: Str, new_name: Name) {
+  person = colleague(director, name)
+  change = Edit.of(person.details, Details { ..person.details, name: new_name })
+  _ = director.send(Server.people.update(person.id, change))
 }
 
 pub fn id_of(director: TestClient, name: Str) -> Text { colleague(director, name).id }

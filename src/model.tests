@@ -1,6 +1,6 @@
 // Plays random weeks at a small company, on the server and on a plain model, and compares what each
-// person is shown. The model is written from NOTES.md. It keeps no trail, and notes each week's
-// roll-up as it goes, where the server works that out afterward.
+// person is shown. The model is written from NOTES.md. It notes each week's roll-up as it goes,
+// where the server works that out afterward.
 import random
 import time { Date }
 import server/scenarios { TestClient, kill, start, wait }
@@ -9,7 +9,7 @@ import ./account { signed_in }
 import ./decisions { act }
 import ./leavers { see_out }
 import ./main { play }
-import ./people { company, id_of, put_under }
+import ./people { company, id_of, put_under, rename }
 import ./problems { march, roof }
 import ./roll_up { Section }
 
@@ -20,6 +20,9 @@ table Who  | title: Str {
   ann      | "Ann"
 }
 
+// Someone, and what they were called at the time.
+data Named { who: Who, name: Text }
+
 data Case {
   id: Text,
   author: Who,
@@ -27,9 +30,10 @@ data Case {
   hurts_on: Int,  // in days since the scene began
   report: Text,
   wording: Text,
-  wording_before: Text,  // before its last step, other than a note
+  wording_before: Text,           // before its last step, other than a note
+  bylines: List<(Named, Named)>,  // each step's writer and holder
+  desks: List<Named>,             // each that it has reached, including its holder's
   stage: Stage = :waiting,
-  earlier_holders: List<Who> = [],
   passed_this_week: List<(Who, Text)> = [],  // with the wording that each had
   moved_this_week: Bool = true,
 }
@@ -38,6 +42,7 @@ type Summary = List<(Text, Section, Text)>
 
 data Model {
   managers: Map<Who, Who>,
+  new_names: Map<Who, Text> = Map(),
   leavers: Set<Who> = Set(),
   cases: List<Case> = [],
   today: Int = 0,
@@ -48,6 +53,7 @@ type Event =
   | raise(Who, days: Int)
   | step(Who, position: Int, Action)
   | move(Who, under: Who)
+  | rename(Who, like: Who)
   | leave(Who)
   | come_back(Who)
   | pass_days(Int)
@@ -63,9 +69,17 @@ fn Model.line(self, who: Who) -> List<Who> {
   [manager] + @line(manager)
 }
 
+fn Model.name(self, who: Who) -> Text { @new_names.get(who) else who.title }
+
+fn Model.named(self, who: Who) -> Named { Named { who, name: @name(who) } }
+
+fn Model.credit(self, then: Named) -> Text {
+  if @name(then.who) == then.name { then.name } else { "{then.name} (now {@name(then.who)})" }
+}
+
 fn Model.is_overdue(self, case: Case) -> Bool { case.stage is :waiting and @today > case.hurts_on }
 
-fn Case.has_reached(self, who: Who) -> Bool { @holder == who or @earlier_holders.has(who) }
+fn Case.has_reached(self, who: Who) -> Bool { @desks.any(it => it.who == who) }
 
 fn Model.choices(self, who: Who, case: Case) -> List<Action> {
   if case.stage is :fixed | :withdrawn | :unconfirmed { return [] }
@@ -80,14 +94,21 @@ fn Model.choices(self, who: Who, case: Case) -> List<Action> {
   })
 }
 
-fn Case.record(edit self, action: Action, words: Str, manager: Who?) {
+fn Model.take_step(edit self, writer: Who, position: Int, action: Action, words: Str) {
+  was_with = @cases[position].holder
+  holder = @named(if action is :pass_up | :hand_on { @line(was_with)[0] } else { was_with })
+  @cases[position].bylines.push((@named(writer), holder))
+  @cases[position].record(action, words, holder)
+}
+
+fn Case.record(edit self, action: Action, words: Str, holder: Named) {
   if action is :add_note { return }
   @moved_this_week = true
   @wording_before = @wording
   if action is :pass_up | :hand_on {
-    @earlier_holders.push(@holder)
+    @desks.push(holder)
     @passed_this_week.push((@holder, @wording))
-    @holder = manager else panic("it only climbs to a manager")
+    @holder = holder.who
   }
 
   if action is :pass_up { @wording = words.trim() }
@@ -145,9 +166,10 @@ fn Model.possible(self) -> List<List<Event>> {
     for other in @present() { lines.push(:move(who, other)) }
   }
 
+  renames = @present().flat_map(who => Who.all.map(other => Event.rename(who, other)))
   returns = Who.all.filter(who => @leavers.has(who)).map(who => Event.come_back(who))
   waits = [1, 3, 6].map(days => Event.pass_days(days))
-  [raises, moves, moves, moves, moves, ends, lines, lines, returns, waits].filter(
+  [raises, moves, moves, moves, moves, ends, lines, lines, renames, returns, waits].filter(
     it => not it.is_empty()
   )
 }
@@ -169,14 +191,15 @@ fn happen(edit model: Model, edit clients: List<TestClient>, event: Event) {
         report,
         wording: report,
         wording_before: report,
+        bylines: [(model.named(author), model.named(holder))],
+        desks: [model.named(holder)],
       })
     }
     :step(who, position, action) => {
-      manager = model.line(who).first()
-      edit case = model.cases[position]
+      case = model.cases[position]
       words = Text(case.wording.first_bytes(case.wording.size - 1))
       act(clients[Int(who)], case.id, action, words: words)
-      case.record(action, words, manager)
+      model.take_step(who, position, action, words)
     }
     :move(who, under) => if under == who or model.line(under).has(who) {
       expect put_under(director, who.title, under.title) fails e and e.kind is :invalid
@@ -184,12 +207,16 @@ fn happen(edit model: Model, edit clients: List<TestClient>, event: Event) {
       put_under(director, who.title, under.title)
       model.managers[who] = under
     }
+    :rename(who, like) => {
+      rename(director, who.title, like.title)
+      model.new_names[who] = like.title
+    }
     :leave(who) => {
       see_out(director, who.title)
       manager = model.line(who)[0]
-      for edit case in model.cases {
+      for position, case in copy model.cases {
         if case.holder == who and case.stage is :waiting | :owned | :fix_reported {
-          case.record(:hand_on, "", manager)
+          model.take_step(:director, position, :hand_on, "")
         }
       }
 
@@ -234,7 +261,7 @@ fn roll_up_for(client: TestClient, day: Int) -> Summary {
 fn expect_same_lists(model: Model, who: Who, client: TestClient) {
   cases = model.cases.sorted_by(it => it.hurts_on)
   me = client.send(Server.account.me())
-  expect me.line == model.line(who).map(it => Text(it.title))
+  expect me.line == model.line(who).map(it => model.name(it))
   expect me.to_decide == cases.count(it => it.holder == who and it.stage is :waiting)
   expect me.to_confirm == cases.count(it => it.author == who and it.stage is :fix_reported)
   expect client.send(Server.problems.raised()).map(it => it.id)
@@ -256,12 +283,14 @@ fn expect_same_story(model: Model, who: Who, client: TestClient, case: Case) {
   story = client.send(reading)
   card = story.card
   expect story.choices.map(it => it.action) == model.choices(who, case)
+  expect story.trail.map(it => (it.writer, it.holder))
+    == case.bylines.map(it => (model.credit(it.0), model.credit(it.1)))
   expect (card.author, card.holder, card.stage)
-    == (case.author.title, case.holder.title, case.stage)
+    == (model.credit(case.bylines[0].0), model.name(case.holder), case.stage)
   expect card.words == if who == case.author { case.report } else { case.wording }
   expect card.days_left == case.hurts_on - model.today and card.is_overdue == model.is_overdue(case)
-  expect card.desks_passed == case.earlier_holders.map(it => Text(it.title))
-  expect card.desks_above == model.line(case.holder).map(it => Text(it.title))
+  expect card.desks_passed == case.desks[..case.desks.size - 1].map(it => model.credit(it))
+  expect card.desks_above == model.line(case.holder).map(it => model.name(it))
 }
 
 test "the server agrees with a plain model of the company" (seed: u16) with scenarios {
@@ -273,7 +302,7 @@ test "the server agrees with a plain model of the company" (seed: u16) with scen
       managers: Map.of([Who.hana, :lee, :ann], who => (who, Who.all[Int(who) - 1])),
     }
 
-    for _ in 0..40 {
+    for _ in 0..44 {
       groups = model.possible()
       events = groups[rng.below(groups.size)]
       happen(edit model, edit clients, events[rng.below(events.size)])

@@ -3,7 +3,6 @@
 ## Open questions
 Each says what the app does today.
 
-- **Should a trail keep the names that it was written under?** It shows today's, so renaming someone changes every old byline, even to a colleague's name.
 - **What if a wording is down to one character?** Its holder is told that it stops with them, and can own it but not pass it up.
 - **Should a reported fix outlast its owner's leaving?** It doesn't. The problem is undecided again, so it can be overdue, and its author can't confirm the fix until the next manager owns it. The author isn't mailed about the move. The alternative is to keep it as a fix to confirm.
 - **May someone who hasn't accepted their invitation be a manager?** Yes, so that the lines can be drawn first. Problems then wait on their desk with no mail or reminder, and the author isn't told why. The alternative is to say so on the problem, or to skip that desk.
@@ -24,6 +23,7 @@ Problems:
 - Each summary is shorter than the wording that it sums up.
 - A step that needs words has some that can be seen. Invisible characters alone count as none.
 - Nobody can change or remove words once they're written, or write in someone else's name.
+- Each step keeps the names that its writer and its holder had when it was taken. No change to people alters those, or its words.
 - A problem's date never changes, whoever passes it up.
 - Only its author can confirm a fix, say that it didn't work, or withdraw the problem.
 - Only its author and its holder can add a note.
@@ -45,6 +45,8 @@ People:
 - Nobody confirms a fix for an author who has left. Once one has been reported, the holder may close the problem as *unconfirmed*, which never counts as fixed.
 - A holder who has to decide, but can't pass a problem up, is told why.
 - The author and the holder can each add up to 50 notes to an open problem.
+- Wherever a step names someone who has been renamed since, it shows both names, as "Lee (now Lee Park)". That includes who raised a problem, and the desks that it has passed. The chart, and whoever has a problem or is to act on it, go by today's names. A step from before names were saved keeps those that it showed at the upgrade.
+- The trail marks each step from the author's account as the author's, with a badge that no name can imitate.
 - Escape closes a step's form, and keeps its words while that problem is on the screen. Cancel discards them.
 - A step is refused if anything has been added to the problem since the person read it.
 - Only a director can be without a manager, and only a director can change a name. There can be several directors, so that one can hand over to another.

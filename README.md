@@ -18,7 +18,7 @@ Sign in at http://127.0.0.1:8081, and go to People to enter your name and invite
 ## What's proved, and what's tested
 These are **proved** of every change that the server can save:
 - A problem is never removed, and its date and author never change.
-- Words are never altered or removed once they're written. Each step is saved under its writer's account, and dated when it was taken.
+- Words are never altered or removed once they're written. Each step is saved under its writer's account, with the names that its writer and holder had, and dated when it was taken. No change to people alters those names, or the ones shown for a step from before names were saved.
 - A problem starts with its author's manager, and only ever moves to its holder's manager. That takes a summary from the holder that's shorter than the last wording, or a director's marking them as left.
 - A report, a summary, a plan or a note has at least one visible character. Which characters count as visible is only tested.
 - A step does what the trail says it did. A pass up leaves its desk, a confirmed fix closes the problem as fixed, and a note changes neither its stage nor its desk.
@@ -29,7 +29,7 @@ These are **proved** of every change that the server can save:
 - Nobody adds a problem, a fix or a note once 100 of theirs have been counted in 24 hours. Counting them is only tested.
 
 These are **proved** of the server's answers:
-- A problem's page is sent to its author, to those who have held it, and to a director while it's overdue, and is refused to everyone else. It says who has the problem, at what stage, and whether it's overdue. It has the whole trail, with each step's action, writer, holder, time and words.
+- A problem's page is sent to its author, to those who have held it, and to a director while it's overdue, and is refused to everyone else. It says who has the problem, at what stage, and whether it's overdue. It has the whole trail, with each step's action, time and words, and whether it came from the author's account. Its writer and holder have their names from then, and today's too if those differ.
 - An author's list has every problem that they raised, and a desk's has every one that rests there.
 - A director gets every overdue problem. Their counts have each open problem exactly once, at the desk where it rests and under its stage. Nobody else gets that overview.
 - Anyone who works here and has a manager can raise a problem, if its length and date are within the limits and they haven't used up that day's 100.
@@ -49,7 +49,7 @@ The rest is **only tested**:
 - That no other reply, and no refusal, gives a problem away to an outsider.
 - The page, signing in, who is made a director, mail, time zones, the limit of 50 notes, races and crashes.
 
-A director is trusted with the lines. By redrawing them, or marking people as left, they can bring any open problem to their own desk, and close it unconfirmed. Its trail shows those steps, but under names that a director can change. Any director can remove another.
+A director is trusted with the lines. By redrawing them, or marking people as left, they can bring any open problem to their own desk, and close it unconfirmed. Its trail shows those steps, under the names that people had at the time. Any director can remove another.
 
 ## Reading the code
 Start with src/problem.stet, which has the data, src/state.stet, which has the rules, and src/access.stet, which says who may see and do what. The other files in src/ export what the screens in site/src/ call, and share/ has what both sides use.

@@ -81,6 +81,7 @@ article.problem:hover { border-color: var(--ring) }
 .trail > li:not(:last-child)::before { content: ""; position: absolute; inset-block: 2.25rem .25rem; inset-inline-start: calc(1rem - 1px); border-inline-start: 2px solid var(--border) }
 .entry { display: grid; grid-template-columns: minmax(0, 1fr); gap: .4rem }
 .byline { display: flex; flex-wrap: wrap; align-items: center; justify-content: space-between; gap: 0 1rem; max-width: none; min-height: 2rem }
+.byline > .row { --gap: .5rem }
 .wording-card { --gap: .5rem }
 .next-steps:not(:has(button)) { display: none }
 .next-steps { padding-top: 1rem; border-top: 1px solid var(--border) }

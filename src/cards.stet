@@ -9,6 +9,7 @@ pub data Card {
   key id: Text,
   words: Text,
   author: Text,
+  raised_by: Text,  // This credits the report, while `author` and `holder` are today's names.
   holder: Text,
   stage: Stage,
   hurts_on: Date,
@@ -29,6 +30,7 @@ pub fn card(people: Chart, viewer: Viewer, filed: Filed) -> Card {
     // An author knows a problem by their own words, and everyone else by its latest wording.
     words: if is_mine { saved.trail[0].words } else { saved.wording() },
     author: chart.name_of(people, saved.author_id),
+    raised_by: chart.credit(people, saved.author_id, saved.trail[0].by_name),
     holder: chart.name_of(people, saved.holder_id()),
     stage: saved.stage(),
     hurts_on: saved.hurts_on,
@@ -36,7 +38,7 @@ pub fn card(people: Chart, viewer: Viewer, filed: Filed) -> Card {
     is_overdue: saved.is_overdue(viewer.today),
     is_mine,
     is_with_me: saved.holder_id() == viewer.id,
-    desks_passed: chart.names_of(people, desks_passed(saved)),
+    desks_passed: desks_passed(people, saved),
     desks_above: chart.names_of(people, chart.line_above(people, saved.holder_id())),
     changed_at: saved.newest().at,
   }
@@ -47,9 +49,9 @@ pub fn by_date(people: Chart, viewer: Viewer, listed: [Filed]) -> List<Card> {
   listed.map(filed => card(people, viewer, filed)).sorted_by(it => it.hurts_on)
 }
 
-// The ids of those who had it before its present holder.
-fn desks_passed(saved: Problem) -> List<Text> {
-  var desks = saved.trail.filter(step => step.action.is_arrival()).map(step => step.holder_id)
-  _ = desks.pop()
-  desks
+// Those who had it before its present holder.
+fn desks_passed(people: Chart, saved: Problem) -> List<Text> {
+  var arrivals = saved.trail.filter(step => step.action.is_arrival())
+  _ = arrivals.pop()
+  arrivals.map(step => chart.credit(people, step.holder_id, step.holder_name))
 }

@@ -4,8 +4,8 @@ import server/scenarios { wait }
 import ../share/steps { Action }
 import ./decisions { act }
 import ./main { play, play_in_zone }
-import ./people { Company, company }
-import ./problems { post, roof, roof_by_lee }
+import ./people { Company, company, rename }
+import ./problems { post, roof, roof_by_hana, roof_by_lee }
 
 with scenarios, test_tabs
 
@@ -112,5 +112,31 @@ test "the author and the manager are each told whose move it is" {
     expect author.texts(badges) == ["Fix for you to confirm", "Waiting for Lee", "Owned by Lee"]
     expect manager.texts(badges) == ["Waiting for you", "Owned by you", "Fix for Ann to confirm"]
     expect manager.texts(css(".hurting")) == ["Hurts from today"]
+  })
+}
+
+test "every screen credits words to both names, and says who has a problem by today's" {
+  play(() => {
+    Company { director, hana, lee, ann } = company()
+    (id, closed) = (post(ann), post(ann, words: door))
+    for passed in [id, closed] { act(lee, passed, :pass_up, words: roof_by_hana) }
+    act(ann, closed, :withdraw)
+    for (name, new_name) in [("Ann", "Ann Wu"), ("Lee", "Lee Park"), ("Hana", "Hana Roy")] {
+      rename(director, name, new_name)
+    }
+
+    author = ann.open_tab("/raised")
+    expect author.texts(css(".standing .badge")) == ["Waiting for Hana Roy"]
+    expect author.texts(css(".climb li"))
+      == ["Ann (now Ann Wu)", "Lee (now Lee Park)", "Hana Roy", "Director"]
+    expect author.texts(css("tbody td"))[1..3] == ["Ann (now Ann Wu)", "Hana Roy"]
+    expect lee.open_tab("/roll-up").texts(css(".deed"))[0]
+      == "Lee (now Lee Park) passed it up to Hana (now Hana Roy) on Mar 1"
+
+    holder = hana.open_tab("/problems/{id}")
+    expect holder.is_visible("A problem from Ann (now Ann Wu)")
+    expect holder.is_visible("Compare with Ann (now Ann Wu)'s words")
+    holder.click("Pass it up")
+    expect holder.is_visible("Lee (now Lee Park) wrote")
   })
 }

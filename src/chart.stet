@@ -5,9 +5,22 @@ import server/store
 pub type Name = Text
   where not it.is_blank() and it.char_count() <= 100, "Enter a name of up to 100 characters."
 
-// Someone with no manager is at the top of their line. A leaver's row stays, so that what they
-// wrote keeps their name.
-pub data Person { name: Name, manager_id: Text?, has_left: Bool = false }
+// Someone with no manager is at the top of their line. A leaver's row stays, so that their steps
+// can still be credited.
+pub data Person {
+  name: Name,
+  manager_id: Text?,
+  has_left: Bool = false,
+  original_name: Name? = none,  // This is set by their first rename, for steps that have no names.
+}
+
+pub fn Person.renamed(self, name: Name) -> Person {
+  if name == @name {
+    self
+  } else {
+    Person { ..self, name, original_name: @original_name else @name }
+  }
+}
 
 // By account id.
 pub type Chart = store.Table<Text, Person>
@@ -15,6 +28,16 @@ pub type Chart = store.Table<Text, Person>
 pub fn name_of(people: Chart, id: Str) -> Text { people.get(id)?.name else "" }
 
 pub fn names_of(people: Chart, ids: [Text]) -> List<Text> { ids.map(id => name_of(people, id)) }
+
+// How a step names someone, as in "Lee" or "Lee (now Lee Park)". `kept` is the name in that step.
+pub fn credit(people: Chart, id: Str, kept: Text?) -> Text {
+  (then, now) = (name_then(people, id, kept), name_of(people, id))
+  if then == now { now } else { "{then} (now {now})" }
+}
+
+pub fn name_then(people: Chart, id: Str, kept: Text?) -> Text {
+  kept else people.get(id)?.original_name else name_of(people, id)
+}
 
 pub fn manager_of(people: Chart, id: Str) -> Text? {
   // The rules in state.stet call this too, so they wouldn't notice if it skipped a level.

@@ -63,13 +63,16 @@ export mutation take_step(
   if action.is_rationed() { access.check_ration(db, tx.user_id, tx.now) }
   written = wording.tidied(words)
   check_length(action, wording.length(written), limits_for(db.people, saved, action))
+  holder_id = holder_after(db.people, saved, action)
   step = Step {
     action,
     by_id: tx.user_id,
     at: tx.now,
     words: written,
-    holder_id: holder_after(db.people, saved, action),
+    holder_id,
     stage: steps.stage_after(action, saved.stage()),
+    by_name: chart.name_of(db.people, tx.user_id),
+    holder_name: chart.name_of(db.people, holder_id),
   }
 
   notices.tell_of_step(edit tx, id, saved.author_id, step)

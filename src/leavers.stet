@@ -35,6 +35,8 @@ export mutation mark_left(
     words: "",
     holder_id: manager_id,
     stage: :waiting,
+    by_name: chart.name_of(db.people, tx.user_id),
+    holder_name: chart.name_of(db.people, manager_id),
   })
 
   chart.move_team(edit db.people, id, manager_id)
@@ -55,7 +57,7 @@ export mutation bring_back(director: Staff, edit db: State, edit tx: Tx, id: Tex
 
   members.enable(edit tx, id, members.as_staff(director), database)
   members.set_role(edit tx, id, Role.member.rank(), members.as_staff(director), database)
-  db.people.put(id, Person { name: person.name, manager_id })
+  db.people.put(id, Person { ..person, manager_id, has_left: false })
 }
 
 // This ends the link that they were sent before.

@@ -285,8 +285,10 @@ fn expect_same_story(model: Model, who: Who, client: TestClient, case: Case) {
   expect story.choices.map(it => it.action) == model.choices(who, case)
   expect story.trail.map(it => (it.writer, it.holder))
     == case.bylines.map(it => (model.credit(it.0), model.credit(it.1)))
+  expect story.trail.map(it => it.is_by_author) == case.bylines.map(it => it.0.who == case.author)
+  expect card.raised_by == model.credit(case.bylines[0].0)
   expect (card.author, card.holder, card.stage)
-    == (model.credit(case.bylines[0].0), model.name(case.holder), case.stage)
+    == (model.name(case.author), model.name(case.holder), case.stage)
   expect card.words == if who == case.author { case.report } else { case.wording }
   expect card.days_left == case.hurts_on - model.today and card.is_overdue == model.is_overdue(case)
   expect card.desks_passed == case.desks[..case.desks.size - 1].map(it => model.credit(it))

@@ -80,7 +80,7 @@ Invitation is backend.Change {
     }
 
     id = @mail.invite(director, edit tx, @email)
-    db.people.put(id, Person { name: @name, manager_id: @manager_id })
+    db.people.insert(id, Person { name: @name, manager_id: @manager_id })
     id
   }
 }
@@ -96,7 +96,7 @@ export mutation update(
   saved = present(db, id)
   details = change.over(Details(saved))
   check_line(db, tx, id, details.manager_id)
-  db.people.put(id, Person { name: details.name, manager_id: details.manager_id })
+  db.people.put(id, Person { ..saved.renamed(details.name), manager_id: details.manager_id })
   details
 }
 

@@ -5,7 +5,8 @@ import server/private_rows { Private }
 import server/store
 import ../share/steps { Action, Stage }
 
-// `holder_id` and `stage` are as this step left them.
+// `holder_id` and `stage` are as this step left them. The names are as they were when it was taken.
+// Early releases didn't save those, so show them with `chart.credit`.
 pub data Step {
   action: Action,
   by_id: Text,
@@ -13,6 +14,8 @@ pub data Step {
   words: Text,
   holder_id: Text,
   stage: Stage,
+  by_name: Text? = none,
+  holder_name: Text? = none,
 }
 
 pub data Problem { author_id: Text, hurts_on: Date, trail: List<Step> } where trail.size >= 1

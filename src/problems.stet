@@ -8,7 +8,7 @@ import ../share/steps { Action }
 import ../share/wording { Limits }
 import ./access { Filed }
 import ./cards { Card }
-import ./chart { Chart }
+import ./chart { Chart, Person }
 import ./decisions { Version }
 import ./notices
 import ./problem { Problem, Step }
@@ -71,6 +71,8 @@ export mutation raise(
     words: report,
     holder_id: manager_id,
     stage: :waiting,
+    by_name: chart.name_of(db.people, tx.user_id),
+    holder_name: chart.name_of(db.people, manager_id),
   }
 
   id = tx.new_id()
@@ -112,24 +114,41 @@ export query received(user: User, db: State, now: Now, zone: ServerZone) -> List
 }
 
 // One step of a problem's trail. `holder` is who had the problem afterward.
-pub data Entry { action: Action, writer: Text, holder: Text, at: Moment, words: Text }
+pub data Entry {
+  action: Action,
+  writer: Text,
+  holder: Text,
+  signed_as: Text,  // This is the writer's name at the time, without today's.
+  is_by_author: Bool,
+  at: Moment,
+  words: Text,
+}
 
-pub fn Entry.new(people: Chart, step: Step) -> Entry {
+pub fn Entry.new(people: Chart, author_id: Str, step: Step) -> Entry {
   Entry {
     action: step.action,
-    writer: chart.name_of(people, step.by_id),
-    holder: chart.name_of(people, step.holder_id),
+    writer: chart.credit(people, step.by_id, step.by_name),
+    holder: chart.credit(people, step.holder_id, step.holder_name),
+    signed_as: chart.name_then(people, step.by_id, step.by_name),
+    is_by_author: step.by_id == author_id,
     at: step.at,
     words: step.words,
   }
 }
 
-spec fn shows(people: Chart, entry: Entry, step: Step) -> Bool {
+spec fn shows(people: Chart, entry: Entry, author_id: Str, step: Step) -> Bool {
   entry.action == step.action
     and entry.words == step.words
     and entry.at == step.at
-    and entry.writer == (people.row(step.by_id)?.name else "")
-    and entry.holder == (people.row(step.holder_id)?.name else "")
+    and entry.is_by_author == (step.by_id == author_id)
+    and credits(entry.writer, people.row(step.by_id), step.by_name)
+    and credits(entry.holder, people.row(step.holder_id), step.holder_name)
+}
+
+spec fn credits(shown: Str, person: Person?, kept: Text?) -> Bool {
+  now = person?.name else ""
+  then = kept else person?.original_name else now
+  if then == now { shown == then } else { shown == "{then} (now {now})" }
 }
 
 // A step that the user may take, and how much they may write with it.
@@ -154,7 +173,7 @@ export query story(user: User, db: State, now: Now, zone: ServerZone, id: Text) 
   claim if succeeds and stored is some(whole) {
     result.card.hurts_on == whole.hurts_on
       and result.trail.size == whole.trail.size
-      and every i, step in whole.trail { shows(db.people, result.trail[i], step) }
+      and every i, step in whole.trail { shows(db.people, result.trail[i], whole.author_id, step) }
   }
 
   // Its heading says where it really rests, and whether anyone has taken it on.
@@ -175,7 +194,7 @@ export query story(user: User, db: State, now: Now, zone: ServerZone, id: Text) 
   Story {
     version: Version { id, step_count: saved.trail.size },
     card: cards.card(db.people, viewer, Filed { id, problem: saved }),
-    trail: saved.trail.map(step => Entry(db.people, step)),
+    trail: saved.trail.map(step => Entry(db.people, saved.author_id, step)),
     choices: allowed.map(action => Choice {
       action,
       limits: decisions.limits_for(db.people, saved, action),

@@ -1,5 +1,7 @@
 // A scene starts on Monday, March 1, 2027.
 import server/scenarios { TestClient, anonymous, kill, start, wait }
+import server/store
+import ./chart { Name }
 import ./decisions { act }
 import ./main { play, play_in_zone }
 import ./people { Company, company, newcomer }
@@ -107,4 +109,19 @@ test "someone can enter a long backlog, but can't bury their manager's desk" {
     wait(1h)
     _ = post(ann)
   })
+}
+
+test "a step that an early release saved with no names keeps those that it showed" {
+  var people: Chart = store.Table()
+  people.put("lee", Person { name: "Lee", manager_id: none })
+  at = Moment.epoch()
+  step = Step { action: :own, by_id: "lee", at, words: "Mine", holder_id: "lee", stage: :owned }
+  renames: [(Name, Str)] = [
+    ("Lee", "Lee"), ("Ann", "Lee (now Ann)"), ("Al", "Lee (now Al)"), ("Lee", "Lee"),
+  ]
+  for (name, credit) in renames {
+    people.put("lee", (people.get("lee") else never).renamed(name))
+    entry = Entry(people, "ann", step)
+    expect (entry.writer, entry.holder, entry.signed_as) == (credit, credit, "Lee")
+  }
 }

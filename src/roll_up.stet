@@ -98,6 +98,6 @@ fn item(people: Chart, then: Filed, section: Section, position: Int) -> Item {
     words: if section is :own_news { trail[0].words } else { given.words },
     hurts_on: then.problem.hurts_on,
     is_open: then.problem.is_open(),
-    entry: Entry(people, trail[position]),
+    entry: Entry(people, then.problem.author_id, trail[position]),
   }
 }

@@ -135,6 +135,21 @@ pub State is saved_state.Stored {
     kept_names = tx.keeps_rule("nobody writes in someone else's name", are_signed)
     proved require kept_names
 
+    are_named = every_new_problem(before, after, new => has_names(before.people, new.newest()))
+      and every_edit(before, after, (_, now) => has_names(before.people, now.newest()))
+    kept_bylines = tx.keeps_rule("a step has its writer's and its holder's names", are_named)
+    proved require kept_bylines
+
+    // A step that was saved with no names is shown with these.
+    originals_stay = people.all_changes(before.people, (_, old_row, new_row) => {
+      was = old_row else return true
+      now = new_row else return false
+      (now.original_name else now.name) == (was.original_name else was.name)
+    })
+
+    kept_originals = tx.keeps_rule("nobody's original name is lost", originals_stay)
+    proved require kept_originals
+
     were_open = every_edit(before, after, (was, _) => was.is_open())
     kept_closed = tx.keeps_rule("a closed problem stays closed", were_open)
     proved require kept_closed
@@ -314,6 +329,11 @@ spec fn has_real_holders(people: Chart, problems: Problems) -> Bool {
 }
 
 pub proof fn new_state_is_valid() { claim State {}.is_valid() }
+
+fn has_names(people: Chart, step: Step) -> Bool {
+  step.by_name == (people.get(step.by_id)?.name else "")
+    and step.holder_name == (people.get(step.holder_id)?.name else "")
+}
 
 // This doesn't call `steps.stage_after`, or a mistake there would change the rule too.
 table leads_to(action: Action, was: Stage, now: Stage) -> Bool {

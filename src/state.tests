@@ -24,8 +24,13 @@ fn see_out(edit db: State, id: Str) {
   _ = db.people.update(id, person => { person.has_left = true })
 }
 
+fn name_in_sample(id: Str) -> Text {
+  if id.is_empty() { "" } else { "Someone" }
+}
+
 fn step(action: Action, by_id: Text, holder_id: Text, stage: Stage, words: Text = "Leak") -> Step {
-  Step { action, by_id, at: Moment.epoch(), words, holder_id, stage }
+  (by_name, holder_name) = (name_in_sample(by_id), name_in_sample(holder_id))
+  Step { action, by_id, at: Moment.epoch(), words, holder_id, stage, by_name, holder_name }
 }
 
 fn raised(author_id: Text, holder_id: Text, stage: Stage = :waiting) -> Problem {
@@ -97,7 +102,7 @@ test "nobody reports to someone who has left, or who was never here" {
   rule = "nobody reports to someone who has left"
   expect broken_rule("dee", db => see_out(edit db, "bo")) == ""
   expect broken_rule("dee", db => see_out(edit db, "hana")) == rule
-  expect broken_rule("dee", db => db.people.remove("hana")) == rule
+  expect broken_rule("dee", db => db.people.remove("hana")) == "nobody's original name is lost"
   expect broken_rule("dee", db => place(edit db, "ann", "nobody")) == rule
 }
 
@@ -148,6 +153,25 @@ test "a manager can't alter the words below, or whose they are" {
 test "nobody writes in someone else's name" {
   expect broken_rule("lee", db => force(edit db, step(:add_note, "ann", "lee", :waiting)))
     == "nobody writes in someone else's name"
+}
+
+test "a step has its writer's and its holder's names" {
+  (rule, name) = ("a step has its writer's and its holder's names", each(some(Text("Ann")), none))
+  passing = step(:pass_up, "lee", "hana", :waiting)
+  expect rule_against(Step { ..passing, by_name: name }) == rule
+  expect rule_against(Step { ..passing, holder_name: name }) == rule
+  var unsigned = raised("bo", "lee")
+  unsigned.trail[0].by_name = name
+  expect broken_rule("bo", db => save(edit db, unsigned, id: "new")) == rule
+}
+
+test "nobody's original name is lost" {
+  lee = sample_state().people.get("lee") else never
+  expect broken_rule("dee", db => db.people.put("lee", lee.renamed("Ann").renamed("Al"))) == ""
+  for careless in [Person { ..lee, name: "Ann" }, Person { ..lee, original_name: "Ann" }] {
+    expect broken_rule("dee", db => db.people.put("lee", careless))
+      == "nobody's original name is lost"
+  }
 }
 
 test "a closed problem stays closed" {
@@ -234,7 +258,7 @@ test "only its author can dispute a fix, and only one that's been reported" {
   disputing = step(:dispute_fix, "ann", "lee", :owned)
   expect rule_against(disputing, from: :fix_reported) == ""
   expect rule_against(disputing, from: :owned) == wrong_stage
-  by_another = Step { ..disputing, by_id: each("bo", "lee", "hana", "dee", "") }
+  by_another = step(:dispute_fix, each("bo", "lee", "hana", "dee", ""), "lee", :owned)
   expect rule_against(by_another, from: :fix_reported) == wrong_person
 }
 

@@ -20,7 +20,7 @@ pub view ClosedTable(listed: [Card]) {
   live rows = listed.filter(card => not card.stage.is_open()).map(card => ClosedRow {
     id: card.id,
     words: card.words,
-    author: card.author,
+    author: card.raised_by,
     holder: card.holder,
     outcome: phrases.standing(card),
     closed_at: card.changed_at,

@@ -43,7 +43,7 @@ pub view Standing(card: Card) {
 // The line from the author to the top, which shows how far along it the problem has got.
 pub view Climb(card: Card) {
   <ol class="climb" aria-label="Its climb">
-    <li class="passed">{card.author}</li>
+    <li class="passed">{card.raised_by}</li>
     for i, name in card.desks_passed key i { <li class="passed">{name}</li> }
     <li aria-current="step">{card.holder}</li>
     for i, name in card.desks_above key i { <li class="above">{name}</li> }

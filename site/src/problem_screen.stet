@@ -1,5 +1,6 @@
 // One problem: where it stands, and all that's been written about it.
 import avatar { Avatar }
+import icons { Icon }
 import locale
 import extra/diff_view
 import extra/prose_diff
@@ -12,7 +13,11 @@ import ./step_form { NextSteps }
 view ProblemScreen(id: Text) at "/problems/{id}" in Shell {
   live story = await Server.problems.story(id)
   live card = @story.card
-  live heading: Text = if @card.is_mine { "Your problem" } else { "A problem from {@card.author}" }
+  live heading: Text = if @card.is_mine {
+    "Your problem"
+  } else {
+    "A problem from {@card.raised_by}"
+  }
 
   <title>{@heading}</title>
   <div class="story">
@@ -30,11 +35,17 @@ view ProblemScreen(id: Text) at "/problems/{id}" in Shell {
 
 view TrailEntry(entry: Entry, earlier: [Entry]) {
   <li>
-    <Avatar name={entry.writer}/>
+    <Avatar name={entry.signed_as}/>
     <div class="entry">
       <p class="byline">
         <span class="deed"><strong>{entry.writer}</strong> " {phrases.deed(entry)}"</span>
-        <small class="muted">{locale.date_time(entry.at)}</small>
+        <span class="row">
+          <small class="muted">{locale.date_time(entry.at)}</small>
+          // This comes after the time, where no name can be, even for a screen reader.
+          if entry.is_by_author {
+            <span class="badge primary author-mark"><Icon name={icons.megaphone}/>"Author"</span>
+          }
+        </span>
       </p>
       if entry.action.is_wording() {
         <Wording words={entry.words} given={earlier.last_where(it => it.action.is_wording())}/>

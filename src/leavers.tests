@@ -5,6 +5,7 @@ import ../share/steps { Action }
 import ./account { mailed_code, signed_in }
 import ./decisions { act, as_raised }
 import ./main { play }
+import ./notices { mail_since }
 import ./people { Company, colleague, company, id_of }
 import ./problems { card_for, march, post, roof, roof_by_lee }
 import ./reset
@@ -34,6 +35,34 @@ test "a leaver's team and open problems go up one level, undecided and with thei
     expect ann.send(Server.account.me()).line == ["Hana", "Director"]
     expect lee.send(Server.account.me()) fails e and e.kind is :signed_out
     expect see_out(director, "Director") fails e and e.message.starts_with("Give them a manager")
+  })
+}
+
+// Returns the id of a problem of Ann's for which Lee has reported a fix.
+pub fn fixed_by_lee(staff: Company) -> Text {
+  id = post(staff.ann, day: 1)
+  for action in [Action.own, :report_fix] { act(staff.lee, id, action) }
+  id
+}
+
+test "a leaver's reported fix moves up for its author to confirm, and she's mailed" {
+  play(() => {
+    staff = company()
+    Company { director, hana, ann, .. } = staff
+    id = fixed_by_lee(staff)
+    wait(24h)
+    since = checkpoint()
+    see_out(director, "Lee")
+
+    card = card_for(hana, id)
+    expect card.is_with_me and card.stage is :fix_reported and not card.is_overdue
+    expect card_for(director, id) fails e and e.kind is :not_found
+    expect mail_since(since) == [
+      "ann: There's news of a problem: https://app.example/problems/{id}",
+      "hana: Problems from a leaver's desk have reached yours: https://app.example/desk",
+    ]
+    act(ann, id, :confirm_fix)
+    expect card_for(ann, id).stage is :fixed
   })
 }
 

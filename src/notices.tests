@@ -9,7 +9,7 @@ import ./problems { post, roof_by_lee }
 with scenarios
 
 // Each mail's recipient and text, on one line.
-fn mail_since(since: Checkpoint) -> List<Text> {
+pub fn mail_since(since: Checkpoint) -> List<Text> {
   wait(1m)
   ["ann", "lee", "hana", "director"].flat_map(name => {
     since.outgoing_calls("MAIL {name}@example.com").map(sent => {

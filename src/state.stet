@@ -184,6 +184,17 @@ pub State is saved_state.Stored {
     kept_owners = tx.keeps_rule("only its holder can own a problem or report a fix", holders_own)
     proved require kept_owners
 
+    fixes_wait = every_edit(before, after, (was, now) => {
+      was.stage() is not :fix_reported
+        or now.stage() is :fix_reported
+        or (was.author_id == tx.user_id
+          and now.newest().action is :confirm_fix | :dispute_fix | :withdraw)
+        or (now.stage() is :unconfirmed and not chart.works_here(before.people, was.author_id))
+    })
+
+    kept_fixes = tx.keeps_rule("a reported fix awaits its author's answer", fixes_wait)
+    proved require kept_fixes
+
     get_shorter = every_edit(before, after, (was, now) => {
       not now.newest().action.is_wording()
         or now.newest().words.char_count() < was.wording().char_count()

@@ -4,7 +4,6 @@
 Each says what the app does today.
 
 - **What if a wording is down to one character?** Its holder is told that it stops with them, and can own it but not pass it up.
-- **Should a reported fix outlast its owner's leaving?** It doesn't. The problem is undecided again, so it can be overdue, and its author can't confirm the fix until the next manager owns it. The author isn't mailed about the move. The alternative is to keep it as a fix to confirm.
 - **May someone who hasn't accepted their invitation be a manager?** Yes, so that the lines can be drawn first. Problems then wait on their desk with no mail or reminder, and the author isn't told why. The alternative is to say so on the problem, or to skip that desk.
 - **What if the lines change while someone is writing?** Their report or summary goes to their new manager, even if their screen still named the old one. The alternative is to refuse it once, and say who would get it.
 
@@ -26,6 +25,7 @@ Problems:
 - Each step keeps the names that its writer and its holder had when it was taken. No change to people alters those, or its words.
 - A problem's date never changes, whoever passes it up.
 - Only its author can confirm a fix, say that it didn't work, or withdraw the problem.
+- A reported fix awaits its author's answer whoever holds it, and nobody owns a problem without having chosen to.
 - Only its author and its holder can add a note.
 - Each step in a trail says what really happened, and when.
 - A closed problem stays closed, even one that was closed as unconfirmed and whose author has returned.
@@ -41,7 +41,7 @@ People:
 - A problem is *overdue* when its date has passed and the person who has it now hasn't decided. Passing it up is a decision only for the desk that it leaves.
 - Each wording has to keep 10 characters for each desk that it could still reach, so that a terse manager can't stop a climb. If the line grows longer afterward, that minimum gives way, down to one character for each desk.
 - A report, a plan or a note has at most 1,200 characters, and any spaces around it are dropped. Owning a problem, reporting a fix and disputing one each need a few words.
-- An owner can still pass a problem up, until they report a fix. Its author can confirm a fix as soon as someone owns it, and a disputed fix goes back to its owner.
+- An owner can still pass a problem up, until they report a fix. Its author can confirm a fix as soon as someone owns it, and a disputed fix goes back to its owner. If it has changed desks since it was reported, the problem becomes undecided instead, with its original date.
 - Nobody confirms a fix for an author who has left. Once one has been reported, the holder may close the problem as *unconfirmed*, which never counts as fixed.
 - A holder who has to decide, but can't pass a problem up, is told why.
 - The author and the holder can each add up to 50 notes to an open problem.
@@ -52,6 +52,6 @@ People:
 - Only a director can be without a manager, and only a director can change a name. There can be several directors, so that one can hand over to another.
 - Problems don't move when the reporting lines do. Each stays on its desk, and its next climb follows the new lines.
 - A director is trusted with the lines, and their changes to people have no record of their own. They can mark a holder as left to get their problems, or an author to close theirs unconfirmed, and then bring them back.
-- When someone leaves, their team and their open problems go to their manager, who has to decide on each afresh. Bringing them back returns neither.
-- A roll-up's week runs from Monday to Sunday, and an earlier week shows each problem as it stood at its end.
-- A problem's author and holder are each mailed a link when the other takes a step, and so is whoever it reaches. Anyone who holds an open problem is reminded on Mondays at 08:00. If the server is off then, they're reminded when it starts, unless Monday is over. No mail has a problem's words.
+- When someone leaves, their team and their open problems go to their manager. A reported fix stays a fix to confirm, however many holders leave, and the manager has to decide on the rest afresh. Bringing them back returns neither.
+- A roll-up's week runs from Monday to Sunday, and an earlier week shows each problem as it stood at its end. It lists a leaver's fix apart from what its new holder owns.
+- A problem's author and holder are each mailed a link when the other takes a step, and so is whoever it reaches. When someone leaves, their manager gets one mail for the whole desk, and each problem's author gets its link, unless they marked the leaver themselves. Anyone who holds an open problem is reminded on Mondays at 08:00. If the server is off then, they're reminded when it starts, unless Monday is over. No mail has a problem's words.

@@ -23,6 +23,7 @@ These are **proved** of every change that the server can save:
 - A report, a summary, a plan or a note has at least one visible character. Which characters count as visible is only tested.
 - A step does what the trail says it did. A pass up leaves its desk, a confirmed fix closes the problem as fixed, and a note changes neither its stage nor its desk.
 - Only its holder can own a problem, pass it up or report a fix. Only its author can confirm a fix, dispute one or withdraw it. Only those two can add a note, and each step comes only at a stage where NOTES.md allows it.
+- A reported fix stays one, whoever holds it, until its author answers or withdraws it, or has left and it's closed as unconfirmed. A disputed fix is owned again just if its holder had chosen to own it since it reached them, and is otherwise undecided.
 - A problem is closed as unconfirmed only by its holder, after a fix was reported and its author has left. A closed problem is never reopened.
 - Every open problem rests with one person, who still works here. Nobody who works here reports to a leaver, and nobody is their own manager. These proofs rely on checks that run at each change, and on the saved rows when a new release starts.
 - Only a director changes the reporting lines.
@@ -33,7 +34,7 @@ These are **proved** of the server's answers:
 - An author's list has every problem that they raised, and a desk's has every one that rests there.
 - A director gets every overdue problem. Their counts have each open problem exactly once, at the desk where it rests and under its stage. Nobody else gets that overview.
 - Anyone who works here and has a manager can raise a problem, if its length and date are within the limits and they haven't used up that day's 100.
-- A holder can always own a waiting problem, and an author can confirm or dispute a reported fix until its owner leaves, given an up-to-date screen and words within the limits. The same goes for the other steps that NOTES.md allows them, though a fix or a note also has to be within the day's 100.
+- A holder can always own a waiting problem, and an author can confirm or dispute a reported fix on any desk, given an up-to-date screen and words within the limits. The same goes for the other steps that NOTES.md allows them, though a fix or a note also has to be within the day's 100.
 - A holder with a manager can pass a problem up until they report a fix, unless its wording is down to one character. A summary that's one character shorter is always accepted, and so is any shorter one that leaves 10 characters for each desk above. No step is offered with limits that no words could meet.
 - A summary is refused unless it leaves room for the desks above, if its writer was left any.
 - What's saved is the step, the words and the date that were sent, apart from any spaces around the words.

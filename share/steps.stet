@@ -27,12 +27,15 @@ pub fn Action.is_arrival(self) -> Bool { self is :raise | :pass_up | :hand_on }
 // these or moves a problem on, so nobody can keep repeating it.
 pub fn Action.is_rationed(self) -> Bool { self is :raise | :add_note | :report_fix }
 
-pub table stage_after(action: Action, stage: Stage) -> Stage {
-  :raise or :pass_up or :hand_on | _ => :waiting
-  :own or :dispute_fix           | _ => :owned
-  :report_fix                    | _ => :fix_reported
-  :confirm_fix                   | _ => :fixed
-  :withdraw                      | _ => :withdrawn
-  :close_unconfirmed             | _ => :unconfirmed
-  :add_note                      | _ => stage
+// `is_taken_on` is whether the problem's holder has chosen to own it. The first row that fits wins.
+pub table stage_after(action: Action, stage: Stage, is_taken_on: Bool) -> Stage {
+  :hand_on                       | :fix_reported | _     => :fix_reported
+  :dispute_fix                   | _             | false => :waiting
+  :raise or :pass_up or :hand_on | _             | _     => :waiting
+  :own or :dispute_fix           | _             | _     => :owned
+  :report_fix                    | _             | _     => :fix_reported
+  :confirm_fix                   | _             | _     => :fixed
+  :withdraw                      | _             | _     => :withdrawn
+  :close_unconfirmed             | _             | _     => :unconfirmed
+  :add_note                      | _             | _     => stage
 }

@@ -172,15 +172,15 @@ table person_refusal(action: Action, is_author: Bool, is_holder: Bool) -> Str? {
 }
 
 table stage_refusal(action: Action, stage: Stage) -> Str? {
-  :own                               | :owned or :fix_reported => "You already own it."
-  :pass_up or :report_fix            | :fix_reported           => "You've already reported a fix."
-  :report_fix or :confirm_fix        | :waiting                => "Nobody has taken it on yet."
-  :dispute_fix or :close_unconfirmed | :waiting or :owned      => "No fix has been reported."
-  _                                  | _                       => none
+  :own                               | :owned             => "You already own it."
+  :own or :pass_up or :report_fix    | :fix_reported      => "A fix has already been reported."
+  :report_fix or :confirm_fix        | :waiting           => "Nobody has taken it on yet."
+  :dispute_fix or :close_unconfirmed | :waiting or :owned => "No fix has been reported."
+  _                                  | _                  => none
 }
 
-// Adds a step to every open problem on one desk. It's here so that a director can clear a leaver's
-// desk without being able to read what's on it.
+// Adds a step to every open problem on one desk, with the stage that it leaves that problem at.
+// It's here so that a director can clear a leaver's desk without being able to read what's on it.
 pub fn add_to_desk(edit problems: Problems, holder_id: Str, step: Step) {
   claim every id: Text {
     is_added_only_at(holder_id, step, (old problems).row(id), problems.row(id))
@@ -191,14 +191,17 @@ pub fn add_to_desk(edit problems: Problems, holder_id: Str, step: Step) {
     if problem.saved_in(old problems, id) is some(was)
         and was.is_open()
         and was.holder_id() == holder_id {
-      problem.saved_in(problems, id)?.newest() == step
+      problem.saved_in(problems, id)?.holder_id() == step.holder_id
     }
   }
 
   original = copy problems
   ids = original.all_with_key(it => it.desk, holder_id).keys()
   for done, id in ids {
-    invariant every key in ids[..done] { problem.saved_in(problems, key)?.newest() == step }
+    invariant every key in ids[..done] {
+      problem.saved_in(problems, key)?.holder_id() == step.holder_id
+    }
+
     invariant every key: Text {
       is_added_only_at(holder_id, step, original.row(key), problems.row(key))
     }
@@ -206,7 +209,7 @@ pub fn add_to_desk(edit problems: Problems, holder_id: Str, step: Step) {
     stored = original.get(id) else panic("the index has just found it")
     var saved = copy (stored.read(private_rows.read_as(stored.owner)) else never)
     if not saved.is_open() or saved.holder_id() != holder_id { panic("it's indexed by its desk") }
-    saved.trail.push(step)
+    saved.trail.push(Step { ..step, stage: saved.stage_after(step.action) })
     problems.put(id, Private(saved.author_id, saved))
   }
 }
@@ -228,5 +231,5 @@ spec fn is_added_only_at(
     and now.hurts_on == was.hurts_on
     and now.trail.size == was.trail.size + 1
     and now.trail[..was.trail.size] == was.trail
-    and identical(now.newest(), step)
+    and identical(now.newest(), Step { ..step, stage: was.stage_after(step.action) })
 }

@@ -70,7 +70,7 @@ export mutation take_step(
     at: tx.now,
     words: written,
     holder_id,
-    stage: steps.stage_after(action, saved.stage()),
+    stage: saved.stage_after(action),
     by_name: chart.name_of(db.people, tx.user_id),
     holder_name: chart.name_of(db.people, holder_id),
   }

@@ -18,7 +18,7 @@ pub fn act(person: TestClient, id: Str, action: Action, words: Str = "Noted") {
 pub fn as_raised(id: Str) -> Seen<Version> { Seen.of(Version { id, step_count: 1 }) }
 
 // Checks that the page would offer just these, and that the server refuses all the rest.
-fn expect_only(person: TestClient, id: Str, allowed: [Action]) {
+pub fn expect_only(person: TestClient, id: Str, allowed: [Action]) {
   expect person.send(Server.problems.story(id)).choices.map(it => it.action) == allowed
   for action in Action.all.filter(it => not allowed.has(it)) {
     expect act(person, id, action, words: roof_by_hana) fails e and e.kind is :forbidden

@@ -27,14 +27,14 @@ export mutation mark_left(
   if chart.manager_of(db.people, manager_id) == id { panic("the lines have no loops") }
 
   members.disable(edit tx, id, members.as_staff(director), database)
-  if db.open_at(id) > 0 { notices.tell_of_handover(edit tx, manager_id) }
+  notices.tell_of_handover(edit tx, db, id, manager_id)
   access.add_to_desk(edit db.problems, id, Step {
     action: :hand_on,
     by_id: tx.user_id,
     at: tx.now,
     words: "",
     holder_id: manager_id,
-    stage: :waiting,
+    stage: :waiting,  // or, for a reported fix, the stage that it had
     by_name: chart.name_of(db.people, tx.user_id),
     holder_name: chart.name_of(db.people, manager_id),
   })

@@ -3,10 +3,11 @@ import test_tabs { css }
 import server/scenarios { TestClient, anonymous, checkpoint, start, wait }
 import ../share/steps { Action }
 import ./account { mailed_code, signed_in }
-import ./decisions { act, as_raised }
+import ./cards { listed }
+import ./decisions { act, as_raised, expect_only }
 import ./main { play }
 import ./notices { mail_since }
-import ./people { Company, colleague, company, id_of }
+import ./people { Company, colleague, company, id_of, put_under }
 import ./problems { card_for, march, post, roof, roof_by_lee }
 import ./reset
 
@@ -39,7 +40,7 @@ test "a leaver's team and open problems go up one level, undecided and with thei
 }
 
 // Returns the id of a problem of Ann's for which Lee has reported a fix.
-pub fn fixed_by_lee(staff: Company) -> Text {
+fn fixed_by_lee(staff: Company) -> Text {
   id = post(staff.ann, day: 1)
   for action in [Action.own, :report_fix] { act(staff.lee, id, action) }
   id
@@ -63,6 +64,88 @@ test "a leaver's reported fix moves up for its author to confirm, and she's mail
     ]
     act(ann, id, :confirm_fix)
     expect card_for(ann, id).stage is :fixed
+  })
+}
+
+test "a leaver's fix that's disputed is undecided, and has its first date" with test_tabs {
+  play(() => {
+    staff = company()
+    Company { director, hana, ann, .. } = staff
+    id = fixed_by_lee(staff)
+    wait(24h)
+    see_out(director, "Lee")
+    act(hana, id, :add_note)
+    expect_only(hana, id, [:add_note])
+    week = hana.open_tab("/roll-up")
+    expect listed(week, "Leavers' fixes to be confirmed") == [roof]
+    expect week.texts(css(".stats dd")) == ["0", "0", "1", "0", "0"]
+
+    tab = ann.open_tab("/problems/{id}")
+    tab.click("It isn't fixed")
+    expect tab.is_visible("It keeps its date, and Hana has to own it or pass it up.")
+    tab.type("What's still wrong?", "It still drips")
+    tab.click("Send")
+    card = card_for(director, id)
+    expect card.is_overdue and card.holder == "Hana" and card.hurts_on == march(1)
+    expect_only(hana, id, [:pass_up, :own, :add_note])
+
+    // A fix of her own comes back to her as usual.
+    for action in [Action.own, :report_fix] { act(hana, id, action) }
+    act(ann, id, :dispute_fix)
+    expect card_for(ann, id).stage is :owned
+  })
+}
+
+test "a fix outlasts any number of leavers, and their other problems are undecided" {
+  play(() => {
+    staff = company()
+    Company { director, lee, ann, .. } = staff
+    ids = [fixed_by_lee(staff), post(ann)]
+    act(lee, ids[1], :own)
+    for leaver in ["Lee", "Hana"] { see_out(director, leaver) }
+    expect ids.map(id => card_for(ann, id)).map(it => (it.holder, it.stage))
+      == [("Director", :fix_reported), ("Director", :waiting)]
+
+    expect act(director, ids[0], :close_unconfirmed) fails e and e.kind is :forbidden
+    see_out(director, "Ann")
+    act(director, ids[0], :close_unconfirmed)
+    director.send(Server.leavers.bring_back(id_of(director, "Ann")))
+    expect_only(signed_in("ann"), ids[0], [])
+  })
+}
+
+test "a fix that finds its way back to whoever reported it has still changed desks" {
+  play(() => {
+    staff = company()
+    (director, id) = (copy staff.director, fixed_by_lee(staff))
+    see_out(director, "Lee")
+    director.send(Server.leavers.bring_back(id_of(director, "Lee")))
+    put_under(director, "Lee", "Director")
+    put_under(director, "Hana", "Lee")
+    see_out(director, "Hana")
+    act(staff.ann, id, :dispute_fix)
+    expect card_for(staff.ann, id).holder == "Lee" and card_for(staff.ann, id).stage is :waiting
+  })
+}
+
+test "a fix that's disputed just as its owner leaves is never owned by the next manager" {
+  set_time_limit(2m)
+  play(() => {
+    staff = company()
+    Company { director, ann, .. } = staff
+    (id, lee) = (fixed_by_lee(staff), colleague(director, "Lee"))
+    seen = Seen.of(ann.send(Server.problems.story(id)).version)
+    simulate(only: [], () => {
+      replies = tasks.map_index(2, i => if i == 0 {
+        ann.post_call(Server.decisions.take_step(seen, :dispute_fix, "It still drips"))
+      } else {
+        director.post_call(Server.leavers.mark_left(lee.id, Seen.of(lee.details)))
+      })
+
+      card = card_for(ann, id)
+      expect card.holder == "Hana"
+      expect card.stage == if replies[0].status() == 200 { :waiting } else { :fix_reported }
+    })
   })
 }
 

@@ -34,6 +34,7 @@ data Case {
   bylines: List<(Named, Named)>,  // each step's writer and holder
   desks: List<Named>,             // each that it has reached, including its holder's
   stage: Stage = :waiting,
+  has_fix_moved: Bool = false,               // since it was reported
   passed_this_week: List<(Who, Text)> = [],  // with the wording that each had
   moved_this_week: Bool = true,
 }
@@ -112,7 +113,10 @@ fn Case.record(edit self, action: Action, words: Str, holder: Named) {
   }
 
   if action is :pass_up { @wording = words.trim() }
+  if action is :report_fix | :hand_on { @has_fix_moved = action is :hand_on }
   @stage = match action {
+    :hand_on if @stage is :fix_reported => :fix_reported
+    :dispute_fix if @has_fix_moved => :waiting
     :own | :dispute_fix => :owned
     :report_fix => :fix_reported
     :confirm_fix => :fixed
@@ -128,6 +132,7 @@ fn Model.this_week(self, who: Who) -> Summary {
     if case.holder == who {
       section: Section = match case.stage {
         :waiting => :undecided
+        :fix_reported if case.has_fix_moved => :inherited
         :owned | :fix_reported => :owned
         else => :closed
       }

@@ -42,8 +42,18 @@ pub fn tell_of_step(edit tx: Tx, problem_id: Str, author_id: Str, step: Step) {
   }
 }
 
-pub fn tell_of_handover(edit tx: Tx, person_id: Str) {
-  enqueue(edit tx, Notice { person_id, reason: :handover })
+// The manager gets one mail for a leaver's whole desk, and each author one for their own problem.
+pub fn tell_of_handover(edit tx: Tx, db: State, leaver_id: Str, manager_id: Str) {
+  if db.open_at(leaver_id) > 0 {
+    enqueue(edit tx, Notice { person_id: manager_id, reason: :handover })
+  }
+
+  for row in db.problems.all_with_key(it => it.desk, leaver_id) {
+    author_id = row.value().owner
+    if author_id != tx.user_id {
+      enqueue(edit tx, Notice { person_id: author_id, reason: :news, problem_id: row.key() })
+    }
+  }
 }
 
 const reminder_hour = 8

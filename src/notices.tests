@@ -69,6 +69,27 @@ test "an author whose own problem climbs to their desk is mailed once" {
   })
 }
 
+test "each author is mailed about each problem that leaves a leaver's desk, even for their own" {
+  play(() => {
+    Company { director, hana, ann, .. } = company()
+    put_under(director, "Lee", "Director")
+    put_under(director, "Hana", "Lee")
+    (first, second, hanas) = (post(ann), post(ann), post(hana))
+    act(ann, post(ann), :withdraw)
+    put_under(director, "Hana", "Director")
+    put_under(director, "Lee", "Hana")
+    wait(1m)
+    since = checkpoint()
+    see_out(director, "Lee")
+    expect mail_since(since).sorted() == [
+      "ann: There's news of a problem: https://app.example/problems/{first}",
+      "ann: There's news of a problem: https://app.example/problems/{second}",
+      "hana: Problems from a leaver's desk have reached yours: https://app.example/desk",
+      "hana: There's news of a problem: https://app.example/problems/{hanas}",
+    ]
+  })
+}
+
 test "Monday brings one reminder for a whole desk, and none for what has left it" {
   set_time_limit(2m)
   play(() => {

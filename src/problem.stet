@@ -20,7 +20,7 @@ pub data Step {
 
 pub data Problem { author_id: Text, hurts_on: Date, trail: List<Step> } where trail.size >= 1
 
-// The rules in state.stet read a problem through the next five functions, and so does the code that
+// The rules in state.stet read a problem through the next six functions, and so does the code that
 // they judge. A mistake in one would change both, so each has a claim of its own.
 pub fn Problem.newest(self) -> read Step {
   claim @trail.last() == result
@@ -55,6 +55,21 @@ pub fn Problem.wording(self) -> Text {
   }
 
   (@trail.last_where(step => step.action.is_wording()) else @trail[0]).words
+}
+
+// Whether its holder has chosen to own it. A leaver's fix rests with someone who hasn't.
+pub fn Problem.is_taken_on(self) -> Bool {
+  claim result == any i, step in @trail {
+    step.action is :own and every later in i + 1..@trail.size {
+      @trail[later].action is not (:raise | :pass_up | :hand_on)
+    }
+  }
+
+  @trail.last_where(step => step.action is :own or step.action.is_arrival())?.action == :own
+}
+
+pub fn Problem.stage_after(self, action: Action) -> Stage {
+  steps.stage_after(action, @stage(), @is_taken_on())
 }
 
 pub fn Problem.has_reached(self, person_id: Str) -> Bool {

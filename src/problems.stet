@@ -159,6 +159,7 @@ pub data Story {
   card: Card,
   trail: List<Entry>,
   choices: List<Choice>,
+  is_taken_on: Bool,
   why_it_stops: Text?,  // This is for a holder who has to decide, but can't pass it up.
 }
 
@@ -199,6 +200,7 @@ export query story(user: User, db: State, now: Now, zone: ServerZone, id: Text) 
       action,
       limits: decisions.limits_for(db.people, saved, action),
     }),
+    is_taken_on: saved.is_taken_on(),
     why_it_stops: if allowed.has(:own) {
       access.refusal(db.people, user.id, saved, :pass_up)
     } else {

@@ -10,7 +10,8 @@ import ./problems { Entry }
 import ./state { State }
 
 // What had become of a problem by the end of the week. `own_news` is for one that the user raised.
-pub type Section = undecided | owned | passed_up | closed | own_news
+// `inherited` is for a leaver's fix, which the user holds but hasn't chosen to own.
+pub type Section = undecided | owned | inherited | passed_up | closed | own_news
 
 // `entry` is the step that put the problem in this section, and `words` is how it read before that.
 pub data Item {
@@ -70,6 +71,7 @@ fn on_desk(then: Problem, person_id: Str, week: Week) -> (Section, Int)? {
 
   match then.stage() {
     :waiting => (:undecided, last_move(then))
+    :fix_reported if not then.is_taken_on() => (:inherited, last_move(then))
     :owned | :fix_reported => (:owned, last_move(then))
     else => if week.has(then.newest()) { (:closed, last_move(then)) } else { none }
   }

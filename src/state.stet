@@ -171,11 +171,13 @@ pub State is saved_state.Stored {
     kept_moves = tx.keeps_rule("only its holder's summary or leaving moves a problem", holders_move)
     proved require kept_moves
 
-    // An author who disputes a fix gives the problem back to someone who had already owned it.
+    // An author who disputes a fix can only give it back to someone who had chosen to own it.
     holders_own = every_edit(before, after, (was, now) => {
       is_same_desk = now.holder_id() == was.holder_id()
       match (was.stage(), now.stage()) {
-        (:owned | :fix_reported, :owned) | (:fix_reported, :fix_reported) => is_same_desk
+        (:fix_reported, :fix_reported) => true
+        (:fix_reported, :owned) => is_same_desk and was.is_taken_on()
+        (:owned, :owned) => is_same_desk
         (_, :owned | :fix_reported) => is_same_desk and was.holder_id() == tx.user_id
         else => true
       }
@@ -183,17 +185,6 @@ pub State is saved_state.Stored {
 
     kept_owners = tx.keeps_rule("only its holder can own a problem or report a fix", holders_own)
     proved require kept_owners
-
-    fixes_wait = every_edit(before, after, (was, now) => {
-      was.stage() is not :fix_reported
-        or now.stage() is :fix_reported
-        or (was.author_id == tx.user_id
-          and now.newest().action is :confirm_fix | :dispute_fix | :withdraw)
-        or (now.stage() is :unconfirmed and not chart.works_here(before.people, was.author_id))
-    })
-
-    kept_fixes = tx.keeps_rule("a reported fix awaits its author's answer", fixes_wait)
-    proved require kept_fixes
 
     get_shorter = every_edit(before, after, (was, now) => {
       not now.newest().action.is_wording()
@@ -224,7 +215,7 @@ pub State is saved_state.Stored {
     // The trail shows each step's action, so that has to be what really happened.
     stages_match = every_new_problem(before, after, new => new.newest().action is :raise)
       and every_edit(before, after, (was, now) => {
-        leads_to(now.newest().action, was.stage(), now.stage())
+        leads_to(now.newest().action, was.stage(), was.is_taken_on(), now.stage())
       })
 
     kept_stages = tx.keeps_rule("a step leaves the stage that its action says", stages_match)
@@ -255,6 +246,17 @@ pub State is saved_state.Stored {
     in_order = every_edit(before, after, (was, now) => may_follow(now.newest().action, was.stage()))
     kept_order = tx.keeps_rule("a step is taken only at the stage it's for", in_order)
     proved require kept_order
+
+    fixes_wait = every_edit(before, after, (was, now) => {
+      was.stage() is not :fix_reported
+        or now.stage() is :fix_reported
+        or (was.author_id == tx.user_id
+          and now.newest().action is :confirm_fix | :dispute_fix | :withdraw)
+        or (now.stage() is :unconfirmed and not chart.works_here(before.people, was.author_id))
+    })
+
+    kept_fixes = tx.keeps_rule("a reported fix awaits its author's answer", fixes_wait)
+    proved require kept_fixes
 
     // A step's time decides which week's roll-up it's in.
     on_time = every_new_problem(before, after, new => new.newest().at == tx.now)
@@ -347,15 +349,17 @@ fn has_names(people: Chart, step: Step) -> Bool {
 }
 
 // This doesn't call `steps.stage_after`, or a mistake there would change the rule too.
-table leads_to(action: Action, was: Stage, now: Stage) -> Bool {
-  :pass_up or :hand_on | _ | :waiting      => true
-  :own or :dispute_fix | _ | :owned        => true
-  :report_fix          | _ | :fix_reported => true
-  :confirm_fix         | _ | :fixed        => true
-  :withdraw            | _ | :withdrawn    => true
-  :close_unconfirmed   | _ | :unconfirmed  => true
-  :add_note            | _ | _             => now == was
-  _                    | _ | _             => false
+table leads_to(action: Action, was: Stage, is_taken_on: Bool, now: Stage) -> Bool {
+  :hand_on             | :fix_reported | _     | :fix_reported => true
+  :dispute_fix         | _             | false | _             => now is :waiting
+  :pass_up or :hand_on | _             | _     | :waiting      => true
+  :own or :dispute_fix | _             | _     | :owned        => true
+  :report_fix          | _             | _     | :fix_reported => true
+  :confirm_fix         | _             | _     | :fixed        => true
+  :withdraw            | _             | _     | :withdrawn    => true
+  :close_unconfirmed   | _             | _     | :unconfirmed  => true
+  :add_note            | _             | _     | _             => now == was
+  _                    | _             | _     | _             => false
 }
 
 table may_follow(action: Action, was: Stage) -> Bool {

@@ -203,6 +203,26 @@ test "nobody is made to own a problem, or to have fixed it" {
   expect rule_against(step(:pass_up, "lee", "hana", stage)) == rule
 }
 
+// Lee leaves, and his problem goes to Hana at this stage.
+fn hand_on(edit db: State, stage: Stage) {
+  force(edit db, step(:hand_on, "dee", "hana", stage))
+  for id in ["ann", "bo"] { place(edit db, id, "hana") }
+  see_out(edit db, "lee")
+}
+
+test "a reported fix awaits its author's answer, and nobody is made to own it" {
+  var sample = sample_at(:fix_reported)
+  expect broken_rule("dee", db => hand_on(edit db, :fix_reported), before: sample) == ""
+  expect broken_rule("dee", db => hand_on(edit db, :waiting), before: sample)
+    == "a reported fix awaits its author's answer"
+
+  hand_on(edit sample, :fix_reported)
+  (stage, rule) =
+    each((Stage.waiting, ""), (Stage.owned, "only its holder can own a problem or report a fix"))
+  disputing = step(:dispute_fix, "ann", "hana", stage)
+  expect broken_rule("ann", db => force(edit db, disputing), before: sample) == rule
+}
+
 test "each summary is shorter than the last wording" {
   expect rule_against(step(:pass_up, "lee", "hana", :waiting, words: "The roof drips"))
     == "each summary is shorter than the last wording"
@@ -294,13 +314,7 @@ test "no step skips a stage or repeats one" {
 test "a director hands on a problem only as its holder leaves" {
   handing_on = step(:hand_on, "dee", "hana", :waiting)
   expect rule_against(handing_on) == "only its holder's summary or leaving moves a problem"
-  rule = broken_rule("dee", db => {
-    force(edit db, handing_on)
-    for id in ["ann", "bo"] { place(edit db, id, "hana") }
-    see_out(edit db, "lee")
-  })
-
-  expect rule == ""
+  expect broken_rule("dee", db => hand_on(edit db, :waiting)) == ""
 }
 
 test "a step can't be dated into another week" {

@@ -10,6 +10,7 @@ import ./phrases
 table heading(section: Section) -> Str {
   :undecided => "Undecided"
   :owned     => "Owned"
+  :inherited => "Leavers' fixes to be confirmed"
   :passed_up => "Passed up"
   :closed    => "Closed"
   :own_news  => "News of your own problems"
@@ -33,9 +34,9 @@ view RollUpScreen(week: Date? = none) at "/roll-up" in Shell {
   if @me.has_desk {
     <dl class="stats">
       for section in Section.all if section is not :own_news {
-        <div>
-          <dt>{heading(section)}</dt><dd>"{@shown.items.count(it => it.section == section)}"</dd>
-        </div>
+        count = @shown.items.count(it => it.section == section)
+        if section is :inherited and count == 0 { continue }
+        <div><dt>{heading(section)}</dt><dd>"{count}"</dd></div>
       }
     </dl>
   }

@@ -40,7 +40,8 @@ fn consequence(action: Action, story: Story) -> Text {
     :pass_up => "It goes to {card.desks_above.first() else "your manager"} with the same date, and {card.author} will read your summary."
     :own => "It stays on your desk until {card.author} confirms a fix, or you pass it up."
     :report_fix => "It stays open until {card.author} confirms the fix."
-    :dispute_fix => "It goes back to {card.holder}, who still owns it."
+    :dispute_fix if story.is_taken_on => "It goes back to {card.holder}, who still owns it."
+    :dispute_fix => "It keeps its date, and {card.holder} has to own it or pass it up."
     :confirm_fix | :withdraw | :close_unconfirmed => "This closes the problem for good."
     :add_note | :raise | :hand_on =>
       "Everyone who can read this problem will see it, and it can't be changed."

@@ -1,10 +1,11 @@
 // These scenes read back what the page's lists show.
 import test_tabs { BrowserTab, css }
-import server/scenarios { wait }
+import server/scenarios { checkpoint, wait }
 import ../share/steps { Action }
 import ./decisions { act }
 import ./main { play, play_in_zone }
-import ./people { Company, company, rename }
+import ./notices { mail_since }
+import ./people { Company, company, put_under, rename }
 import ./problems { post, roof, roof_by_hana, roof_by_lee }
 
 with scenarios, test_tabs
@@ -15,6 +16,13 @@ pub const door = "The fire door in bay 2 doesn't close"
 // The words of each problem under this heading, in order.
 pub fn listed(tab: BrowserTab, title: Str) -> List<Text> {
   tab.texts(css("section[aria-label=\"{title}\"] a"))
+}
+
+// Makes a change that this tab won't have heard of when it's next used.
+pub fn while_behind(tab: BrowserTab, change: fn()) {
+  tab.set_network(:late_request(20s), only: "/_calls/live")
+  wait(3s)
+  change()
 }
 
 test "someone raises a problem, is told of their mistakes, and keeps what they typed" {
@@ -39,6 +47,26 @@ test "someone raises a problem, is told of their mistakes, and keeps what they t
     wait(45s)
     expect listed(tab, "Still open") == [roof]
     expect tab.texts(css(".standing > span")) == ["Waiting for Lee", "Hurts in 4 days, on Mar 5"]
+  })
+}
+
+test "a report is refused if it would reach someone whom the screen didn't name" {
+  play(() => {
+    Company { director, ann, .. } = company()
+    (tab, report) = (ann.open_tab("/raised/new"), roof.first_bytes(60))
+    tab.type("What's wrong?", report)
+    tab.type("When will it start to hurt?", "2027-03-05")
+    while_behind(tab, () => put_under(director, "Ann", "Hana"))
+    since = checkpoint()
+    tab.click("Send to Lee")
+    expect ann.send(Server.problems.raised()).is_empty()
+    expect tab.has_text(css("form"), "Your manager has changed, so this would now go to Hana.")
+    expect tab.value("What's wrong?") == report
+    expect tab.value("When will it start to hurt?") == "2027-03-05"
+    expect tab.is_visible("Send to Hana") and mail_since(since).is_empty()
+
+    tab.click("Send to Hana")
+    expect ann.send(Server.problems.raised()).map(it => (it.words, it.holder)) == [(report, "Hana")]
   })
 }
 

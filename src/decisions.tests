@@ -2,7 +2,8 @@ import tasks
 import test_tabs { BrowserTab, css }
 import server/scenarios { TestClient, becomes_true, wait }
 import ./account { signed_in }
-import ./cards { listed }
+import ./cards { listed, while_behind }
+import ./leavers { see_out }
 import ./main { play }
 import ./people { Company, company, newcomer, put_under, rename }
 import ./problems { card_for, march, no_more_today, post, roof, roof_by_hana, roof_by_lee }
@@ -303,6 +304,54 @@ test "a manager is stopped once if the problem changes while they're writing" wi
     expect tab.has_text(css("dialog"), "changed since") and card_for(ann, id).stage is :waiting
     tab.click("Send")
     expect card_for(ann, id).stage is :owned
+  })
+}
+
+type LineChange = is_moved | manager_leaves | gets_namesake | manager_is_renamed | manager_is_moved
+
+// Lee's screen names Hana. He writes a report of his own, or a summary of Ann's.
+test "whatever has changed, words reach the person who was shown or are refused" with test_tabs {
+  set_time_limit(2m)
+  (is_report, change) = (each(true, false), LineChange.all[each(0..LineChange.all.size)])
+  play(() => {
+    Company { director, hana, lee, ann } = company()
+    (kit, id, field) = (newcomer("Kit"), post(ann), css("textarea"))
+    tab = lee.open_tab(if is_report { "/raised/new" } else { "/problems/{id}" })
+    if is_report {
+      tab.type("When will it start to hurt?", "2027-03-05")
+    } else {
+      tab.click("Pass it up")
+    }
+
+    tab.type(field, roof_by_lee)
+    expect tab.has_text(css("form"), "goes to Hana")
+    while_behind(tab, () => match change {
+      :is_moved => put_under(director, "Lee", "Director")
+      :manager_leaves => see_out(director, "Hana")
+      :gets_namesake => {
+        rename(director, "Kit", "Hana")
+        put_under(director, "Lee", "Kit")
+      }
+      :manager_is_renamed => rename(director, "Hana", "Hana Roy")
+      :manager_is_moved => put_under(director, "Hana", "Kit")
+    })
+
+    send = css("form button.primary")
+    tab.click(send)
+    (reader, new_name): (TestClient, Str?) = match change {
+      :is_moved | :manager_leaves => (director, some("Director"))
+      :gets_namesake => (kit, some("Hana"))
+      :manager_is_renamed | :manager_is_moved => (hana, none)
+    }
+
+    if new_name is some(name) {
+      expect reader.send(Server.problems.received()).is_empty()
+      expect card_for(ann, id).holder == "Lee" and tab.value(field) == roof_by_lee
+      expect tab.has_text(css("form"), "this would now go to {name}.")
+      tab.click(send)
+    }
+
+    expect reader.send(Server.problems.received()).map(it => it.words) == [roof_by_lee]
   })
 }
 

@@ -5,7 +5,6 @@ Each says what the app does today.
 
 - **What if a wording is down to one character?** Its holder is told that it stops with them, and can own it but not pass it up.
 - **May someone who hasn't accepted their invitation be a manager?** Yes, so that the lines can be drawn first. Problems then wait on their desk with no mail or reminder, and the author isn't told why. The alternative is to say so on the problem, or to skip that desk.
-- **What if the lines change while someone is writing?** Their report or summary goes to their new manager, even if their screen still named the old one. The alternative is to refuse it once, and say who would get it.
 
 ## Rules that always hold
 Who may see and do what:
@@ -18,6 +17,7 @@ Who may see and do what:
 Problems:
 - Every open problem rests with exactly one person, who still works here.
 - A problem starts with its author's manager, and climbs one level at a time.
+- A report or a pass up reaches the person whom its writer was shown, one level up, or is refused.
 - Only the person whom it rests with can own it or pass it up.
 - Each summary is shorter than the wording that it sums up.
 - A step that needs words has some that can be seen. Invisible characters alone count as none.
@@ -49,6 +49,7 @@ People:
 - The trail marks each step from the author's account as the author's, with a badge that no name can imitate.
 - Escape closes a step's form, and keeps its words while that problem is on the screen. Cancel discards them.
 - A step is refused if anything has been added to the problem since the person read it.
+- If a report or a pass up is refused because the writer's manager has changed, the form keeps what was typed and says who would get it now. Sending it again then works. A rename isn't such a change, and nor is one that the screen already shows.
 - Only a director can be without a manager, and only a director can change a name. There can be several directors, so that one can hand over to another.
 - Problems don't move when the reporting lines do. Each stays on its desk, and its next climb follows the new lines.
 - A director is trusted with the lines, and their changes to people have no record of their own. They can mark a holder as left to get their problems, or an author to close theirs unconfirmed, and then bring them back.

@@ -33,10 +33,11 @@ These are **proved** of the server's answers:
 - A problem's page is sent to its author, to those who have held it, and to a director while it's overdue, and is refused to everyone else. It says who has the problem, at what stage, and whether it's overdue. It has the whole trail, with each step's action, time and words, and whether it came from the author's account. Its writer and holder have their names from then, and today's too if those differ.
 - An author's list has every problem that they raised, and a desk's has every one that rests there.
 - A director gets every overdue problem. Their counts have each open problem exactly once, at the desk where it rests and under its stage. Nobody else gets that overview.
-- Anyone who works here and has a manager can raise a problem, if its length and date are within the limits and they haven't used up that day's 100.
+- Anyone who works here and has a manager can raise a problem, if their screen names that manager, its length and date are within the limits and they haven't used up that day's 100.
 - A holder can always own a waiting problem, and an author can confirm or dispute a reported fix on any desk, given an up-to-date screen and words within the limits. The same goes for the other steps that NOTES.md allows them, though a fix or a note also has to be within the day's 100.
 - A holder with a manager can pass a problem up until they report a fix, unless its wording is down to one character. A summary that's one character shorter is always accepted, and so is any shorter one that leaves 10 characters for each desk above. No step is offered with limits that no words could meet.
 - A summary is refused unless it leaves room for the desks above, if its writer was left any.
+- A report or a pass up reaches the account that the page sent back, or is refused. The server gives the page that account along with its name. That the page shows the one and sends the other is only tested.
 - What's saved is the step, the words and the date that were sent, apart from any spaces around the words.
 
 The compiler checks that nobody is invited without a check of the mail settings.

@@ -1,6 +1,6 @@
 // Who may see and do what. Problems are private rows, so queries and mutations can only get them
 // from these functions.
-import calls
+import calls { Seen }
 import time { Date }
 import server/backend { ServerZone, User }
 import server/private_rows { Private }
@@ -126,6 +126,15 @@ pub fn check_ration(db: State, person_id: Str, now: Moment) {
       "You've written {state.daily_ration} reports and notes in 24 hours. Try again tomorrow."
     )
   }
+}
+
+// Refuses words that would reach anyone but the person whom their writer's screen named.
+pub fn check_recipient(people: Chart, shown: Seen<Text?>, recipient_id: Text) {
+  name = chart.name_of(people, recipient_id)
+  shown.check_unchanged(
+    recipient_id,
+    message: "Your manager has changed, so this would now go to {name}. It hasn't been sent.",
+  )
 }
 
 // Each step is saved along with all the earlier ones, so a trail has to stay short.

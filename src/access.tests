@@ -6,10 +6,10 @@ import server/two_worlds
 import ../share/steps { Action }
 import ./account { signed_in }
 import ./cards { van }
-import ./decisions { act, as_raised }
+import ./decisions { act, as_raised, to_nobody }
 import ./main { play }
 import ./people { Company, Details, colleague, company, id_of, newcomer, put_under }
-import ./problems { march, post, roof, roof_by_lee }
+import ./problems { march, post, roof, roof_by_lee, to_manager }
 import ./leavers { see_out }
 
 // This fails if someone can see or change what's another's, or use what's only for a director. It
@@ -26,6 +26,7 @@ test "only a director can tell what someone's email address is" with scenarios {
   two_worlds.run(play, worlds => {
     (director, bo) = (signed_in("director"), newcomer("Bo"))
     bo_id = id_of(director, "Bo")
+    _ = post(bo)  // This shows the test whom a report has to name.
     _ = worlds.secretly_either(
       owner: director,
       outsiders: [bo, anonymous()],
@@ -42,7 +43,7 @@ test "neither a teammate nor a higher manager can tell that a problem exists" wi
     _ = worlds.secretly(
       owner: ann,
       outsiders: [hana, newcomer("Bo", under: "Lee"), anonymous()],
-      () => ann.post_call(Server.problems.raise(roof, march(1))),
+      () => ann.post_call(Server.problems.raise(to_manager(ann), roof, march(1))),
     )
     wait(24h)  // Its being overdue makes no difference to them.
   })
@@ -55,8 +56,8 @@ test "a director can't tell what a problem says while it's in time and below the
     _ = worlds.secretly_either(
       owner: ann,
       outsiders: [director],
-      () => ann.post_call(Server.problems.raise(roof, march(5))),
-      () => ann.post_call(Server.problems.raise(van, march(5))),
+      () => ann.post_call(Server.problems.raise(to_manager(ann), roof, march(5))),
+      () => ann.post_call(Server.problems.raise(to_manager(ann), van, march(5))),
     )
   })
 }
@@ -85,8 +86,10 @@ test "a director can't tell what's said of a late problem that someone owns" wit
     _ = worlds.secretly_either(
       owner: lee,
       outsiders: [director],
-      () => lee.post_call(Server.decisions.take_step(seen, :own, "A bucket will do")),
-      () => lee.post_call(Server.decisions.take_step(seen, :own, "I'll call the roofer")),
+      () => lee.post_call(Server.decisions.take_step(seen, to_nobody(), :own, "A bucket will do")),
+      () => lee.post_call(
+        Server.decisions.take_step(seen, to_nobody(), :own, "I'll call the roofer")
+      ),
     )
     wait(24h)
   })
@@ -117,12 +120,13 @@ test "an open screen gets no more news once its reader has lost access" with sce
 // them, and they take a problem through every kind of step.
 fn set_up_team(name: Str) -> Customer {
   manager = newcomer("lead-{name}")
-  author = newcomer(name)
+  author = newcomer(name, under: "lead-{name}")
   (signed_out, director) = (newcomer("old-{name}"), signed_in("director"))
   expect signed_out.post("/_calls/sign_out", "").status() == 204
-  (leaver, listed) = (newcomer("left-{name}"), colleague(director, "left-{name}"))
+  (leaver, listed) =
+    (newcomer("left-{name}", under: "lead-{name}"), colleague(director, "left-{name}"))
   leaving = director.new_call(Server.leavers.mark_left(listed.id, Seen.of(listed.details)))
-  put_under(director, name, "lead-{name}")
+  _ = post(leaver, words: "The alarm is faulty, says one who is leaving {name}")
 
   id = post(author, words: "The roof leaks on {name}")
   act(author, id, :add_note, words: "It still drips on {name}")

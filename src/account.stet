@@ -9,6 +9,7 @@ pub data Me {
   name: Text,
   is_director: Bool,
   line: List<Text>,  // These are the people above them, starting with their own manager.
+  manager_id: Text?,
   has_desk: Bool,
   has_raised: Bool,
   to_decide: Int,
@@ -16,11 +17,17 @@ pub data Me {
 }
 
 export query me(user: User, db: State, now: Now, zone: ServerZone) -> Me {
+  // The id that a report sends back is that of the person whom its form names.
+  claim if succeeds and result.manager_id is some(id) {
+    result.line.first() == (db.people.row(id)?.name else "")
+  }
+
   involving = access.involving(db, access.viewer(user, now, zone)).map(filed => filed.problem)
   Me {
     name: chart.name_of(db.people, user.id),
     is_director: roles.is_director(user.role),
     line: chart.names_of(db.people, chart.line_above(db.people, user.id)),
+    manager_id: chart.manager_of(db.people, user.id),
     // Someone whose team has been moved away may still have its problems.
     has_desk: involving.any(it => it.has_reached(user.id))
       or not chart.reports_of(db.people, user.id).is_empty(),

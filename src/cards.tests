@@ -18,7 +18,7 @@ pub fn listed(tab: BrowserTab, title: Str) -> List<Text> {
   tab.texts(css("section[aria-label=\"{title}\"] a"))
 }
 
-// Makes a change that this tab won't have heard of when it's next used.
+// Makes a change that this tab won't hear of for 20 seconds, unless it asks.
 pub fn while_behind(tab: BrowserTab, change: fn()) {
   tab.set_network(:late_request(20s), only: "/_calls/live")
   wait(3s)
@@ -53,7 +53,8 @@ test "someone raises a problem, is told of their mistakes, and keeps what they t
 test "a report is refused if it would reach someone whom the screen didn't name" {
   play(() => {
     Company { director, ann, .. } = company()
-    (tab, report) = (ann.open_tab("/raised/new"), roof.first_bytes(60))
+    tab = ann.open_tab("/raised/new")
+    report = "The roof leaks over bay 4, and the stock gets wet after rain"
     tab.type("What's wrong?", report)
     tab.type("When will it start to hurt?", "2027-03-05")
     while_behind(tab, () => put_under(director, "Ann", "Hana"))

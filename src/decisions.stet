@@ -13,12 +13,14 @@ import ./state { State }
 // A trail only grows, so its length says exactly what someone had read when they decided.
 pub data Version { id: Text, step_count: Int }
 
+// `recipient` is the id of whoever the screen said a pass up would reach. Other steps ignore it.
 export mutation take_step(
   user: User,
   edit db: State,
   edit tx: Tx,
   zone: ServerZone,
   seen: Seen<Version>,
+  recipient: Seen<Text?>,
   action: Action,
   words: Text,
 ) {
@@ -27,6 +29,7 @@ export mutation take_step(
   spec is_fair = user.id == old tx.user_id
     and problem.saved_in((old db).problems, seen.value.id) is some(was)
     and was.trail.size == seen.value.step_count
+    and (action is not :pass_up or recipient.value == chart.manager_of((old db).people, user.id))
     and must_accept((old db).people, user.id, was, action, length)
   spec has_ration = (old db).ration_used(old tx.user_id, old tx.now) < 100
   claim if is_fair and (has_ration or action is not (:add_note | :report_fix)) { succeeds }
@@ -35,6 +38,7 @@ export mutation take_step(
       and now.trail.size == seen.value.step_count + 1
       and now.newest().action == action
       and now.newest().words == unicode.trim(words)
+      and (action is not :pass_up or recipient.value == now.holder_id())
   }
 
   claim if succeeds and action is not :pass_up { length <= 1_200 }
@@ -60,10 +64,11 @@ export mutation take_step(
     fail calls.forbidden(reason)
   }
 
+  holder_id = holder_after(db.people, saved, action)
+  if action is :pass_up { access.check_recipient(db.people, recipient, holder_id) }
   if action.is_rationed() { access.check_ration(db, tx.user_id, tx.now) }
   written = wording.tidied(words)
   check_length(action, wording.length(written), limits_for(db.people, saved, action))
-  holder_id = holder_after(db.people, saved, action)
   step = Step {
     action,
     by_id: tx.user_id,

@@ -6,15 +6,20 @@ import ./cards { listed, while_behind }
 import ./leavers { see_out }
 import ./main { play }
 import ./people { Company, company, newcomer, put_under, rename }
-import ./problems { card_for, march, no_more_today, post, roof, roof_by_hana, roof_by_lee }
+import ./problems {
+  card_for, march, no_more_today, post, roof, roof_by_hana, roof_by_lee, to_manager,
+}
 
 with scenarios
 
 // Takes a step, having just read the problem.
 pub fn act(person: TestClient, id: Str, action: Action, words: Str = "Noted") {
-  seen = Seen.of(person.send(Server.problems.story(id)).version)
-  person.send(Server.decisions.take_step(seen, action, words))
+  story = person.send(Server.problems.story(id))
+  (seen, recipient) = (Seen.of(story.version), Seen.of(story.recipient_id))
+  person.send(Server.decisions.take_step(seen, recipient, action, words))
 }
+
+pub fn to_nobody() -> Seen<Text?> { Seen.of(none) }
 
 pub fn as_raised(id: Str) -> Seen<Version> { Seen.of(Version { id, step_count: 1 }) }
 
@@ -149,7 +154,7 @@ test "an outsider can't act on a problem, and nor can anyone whose screen is beh
   play(() => {
     Company { director, hana, lee, ann } = company()
     id = post(ann)
-    owning = Server.decisions.take_step(as_raised(id), :own, "Mine")
+    owning = Server.decisions.take_step(as_raised(id), to_nobody(), :own, "Mine")
     for outsider in [director, hana] {
       expect outsider.send(owning) fails e and e.kind is :not_found
     }
@@ -163,11 +168,12 @@ test "of three decisions at the same moment, exactly one is saved" {
   set_time_limit(2m)
   play(() => {
     Company { lee, ann, .. } = company()
-    id = post(ann)
+    (id, to_hana) = (post(ann), to_manager(lee))
     simulate(only: [], () => {
       racers = [(copy lee, Action.pass_up), (copy lee, Action.own), (copy ann, Action.withdraw)]
       replies = tasks.map_index(racers.size, i => {
-        racers[i].0.post_call(Server.decisions.take_step(as_raised(id), racers[i].1, roof_by_lee))
+        (racer, action) = racers[i]
+        racer.post_call(Server.decisions.take_step(as_raised(id), to_hana, action, roof_by_lee))
       })
 
       expect replies.count(reply => reply.status() == 200) == 1
@@ -181,7 +187,7 @@ test "a problem climbs only once, even if the server crashes or its disk fails" 
   play(() => {
     Company { lee, ann, .. } = company()
     id = post(ann)
-    passing = Server.decisions.take_step(as_raised(id), :pass_up, roof_by_lee)
+    passing = Server.decisions.take_step(as_raised(id), to_manager(lee), :pass_up, roof_by_lee)
     same_call = lee.with_header("idempotency-key", "first-pass")
     _ = simulate(() => same_call.post_call(passing))
     same_call.send(passing)
@@ -351,7 +357,28 @@ test "whatever has changed, words reach the person who was shown or are refused"
       tab.click(send)
     }
 
+    wait(20s)
     expect reader.send(Server.problems.received()).map(it => it.words) == [roof_by_lee]
+  })
+}
+
+test "a new recipient stands out in a pass up's form, and holds up no other step" with test_tabs {
+  play(() => {
+    Company { director, lee, ann, .. } = company()
+    (passed, owned) = (post(ann), post(ann))
+    tab = lee.open_tab("/problems/{passed}")
+    tab.click("Pass it up")
+    tab.type("Your shorter summary", roof_by_lee)
+    to_hana = to_manager(lee)
+    put_under(director, "Lee", "Director")
+    wait(3s)
+    expect tab.has_text(css("dialog .warning"), "It goes to Director with the same date")
+    tab.click("Send")
+    expect card_for(ann, passed).holder == "Director"
+
+    unnamed = Server.decisions.take_step(as_raised(owned), to_nobody(), :pass_up, roof_by_lee)
+    expect lee.send(unnamed) fails e and e.code == "changed_elsewhere"
+    lee.send(Server.decisions.take_step(as_raised(owned), to_hana, :own, "Mine"))
   })
 }
 

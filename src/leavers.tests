@@ -4,11 +4,11 @@ import server/scenarios { TestClient, anonymous, checkpoint, start, wait }
 import ../share/steps { Action }
 import ./account { mailed_code, signed_in }
 import ./cards { listed }
-import ./decisions { act, as_raised, expect_only }
+import ./decisions { act, as_raised, expect_only, to_nobody }
 import ./main { play }
 import ./notices { mail_since }
 import ./people { Company, colleague, company, id_of, put_under }
-import ./problems { card_for, march, post, roof, roof_by_lee }
+import ./problems { card_for, march, post, roof, roof_by_lee, to_manager }
 import ./reset
 
 with scenarios
@@ -137,7 +137,7 @@ test "a fix that's disputed just as its owner leaves is never owned by the next 
     seen = Seen.of(ann.send(Server.problems.story(id)).version)
     simulate(only: [], () => {
       replies = tasks.map_index(2, i => if i == 0 {
-        ann.post_call(Server.decisions.take_step(seen, :dispute_fix, "It still drips"))
+        ann.post_call(Server.decisions.take_step(seen, to_nobody(), :dispute_fix, "It still drips"))
       } else {
         director.post_call(Server.leavers.mark_left(lee.id, Seen.of(lee.details)))
       })
@@ -153,15 +153,24 @@ test "a problem that's passed up just as the next manager leaves isn't stranded"
   set_time_limit(2m)
   play(() => {
     Company { director, lee, ann, .. } = company()
-    (id, hana) = (post(ann), colleague(director, "Hana"))
+    (id, hana, to_hana) = (post(ann), colleague(director, "Hana"), to_manager(lee))
     simulate(only: [], () => {
       replies = tasks.map_index(2, i => if i == 0 {
-        lee.post_call(Server.decisions.take_step(as_raised(id), :pass_up, roof_by_lee))
+        lee.post_call(Server.decisions.take_step(as_raised(id), to_hana, :pass_up, roof_by_lee))
       } else {
         director.post_call(Server.leavers.mark_left(hana.id, Seen.of(hana.details)))
       })
 
-      expect replies.all(reply => reply.status() == 200)
+      // Either Hana got it and it was handed on, or Lee was told that she wouldn't get it.
+      expect replies[1].status() == 200
+      story = ann.send(Server.problems.story(id))
+      if replies[0].status() == 200 {
+        expect story.trail.map(it => it.holder) == ["Lee", "Hana", "Director"]
+      } else {
+        expect replies[0].contains("would now go to Director") and story.trail.size == 1
+        act(lee, id, :pass_up, words: roof_by_lee)
+      }
+
       expect card_for(director, id).is_with_me
     })
   })

@@ -10,7 +10,7 @@ import ./decisions { act }
 import ./leavers { see_out }
 import ./main { play }
 import ./people { company, id_of, put_under, rename }
-import ./problems { march, roof }
+import ./problems { march, roof, to_manager }
 import ./roll_up { Section }
 
 table Who  | title: Str {
@@ -186,7 +186,8 @@ fn happen(edit model: Model, edit clients: List<TestClient>, event: Event) {
   match event {
     :raise(author, days) => {
       (report, hurts_on) = (Text("{roof}, says {author.title}"), model.today + days)
-      id = clients[Int(author)].send(Server.problems.raise(report, date(hurts_on)))
+      client = clients[Int(author)]
+      id = client.send(Server.problems.raise(to_manager(client), report, date(hurts_on)))
       holder = model.line(author)[0]
       model.cases.push(Case {
         id,

@@ -1,5 +1,5 @@
 // Raising a problem, and following it.
-import calls
+import calls { Seen }
 import time { Date }
 import unicode
 import server/backend { Now, ServerZone, Tx, User }
@@ -15,12 +15,13 @@ import ./problem { Problem, Step }
 import ./roles
 import ./state { State }
 
-// Returns the new problem's id.
+// `recipient` is the id of whoever the screen said it would reach. Returns the new problem's id.
 export mutation raise(
   user: User,
   edit db: State,
   edit tx: Tx,
   zone: ServerZone,
+  recipient: Seen<Text?>,
   words: Text,
   hurts_on: Date,
 ) -> Text {
@@ -29,10 +30,12 @@ export mutation raise(
   spec has_manager = desks > 0 and chart.works_here((old db).people, old tx.user_id)
   spec has_fair_date = hurts_on >= zone.to_local(old tx.now).date
   spec has_ration = (old db).ration_used(old tx.user_id, old tx.now) < 100
-  claim succeeds == (has_manager and has_fair_words and has_fair_date and has_ration)
+  spec was_shown = recipient.value == chart.manager_of((old db).people, old tx.user_id)
+  claim succeeds == (has_manager and was_shown and has_fair_words and has_fair_date and has_ration)
   claim if succeeds {
     problem.saved_in(db.problems, result) is some(saved)
       and saved.hurts_on == hurts_on
+      and recipient.value == saved.holder_id()
       and saved.trail[0].words == unicode.trim(words)
   }
 
@@ -45,6 +48,7 @@ export mutation raise(
     "You're at the top of the line, so there's nobody to raise this with."
   )
 
+  access.check_recipient(db.people, recipient, manager_id)
   report = wording.tidied(words)
   limits = wording.limits_for_report(chart.line_above(db.people, tx.user_id).size)
   if not limits.allow(wording.length(report)) {
@@ -160,6 +164,7 @@ pub data Story {
   trail: List<Entry>,
   choices: List<Choice>,
   is_taken_on: Bool,
+  recipient_id: Text?,  // This is who the user could pass it up to.
   why_it_stops: Text?,  // This is for a holder who has to decide, but can't pass it up.
 }
 
@@ -184,6 +189,11 @@ export query story(user: User, db: State, now: Now, zone: ServerZone, id: Text) 
       and result.card.is_overdue == (whole.stage() is :waiting and whole.hurts_on < today)
   }
 
+  // The id that a pass up sends back is that of the person whom its form names.
+  claim if succeeds and result.recipient_id is some(next_id) {
+    result.card.desks_above.first() == (db.people.row(next_id)?.name else "")
+  }
+
   // No step is offered that no words would do for.
   claim if succeeds {
     result.choices.all(it => it.limits.shortest <= it.limits.longest)
@@ -201,6 +211,7 @@ export query story(user: User, db: State, now: Now, zone: ServerZone, id: Text) 
       limits: decisions.limits_for(db.people, saved, action),
     }),
     is_taken_on: saved.is_taken_on(),
+    recipient_id: if allowed.has(:pass_up) { chart.manager_of(db.people, user.id) } else { none },
     why_it_stops: if allowed.has(:own) {
       access.refusal(db.people, user.id, saved, :pass_up)
     } else {

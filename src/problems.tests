@@ -5,6 +5,7 @@ import ./chart { Name }
 import ./decisions { act }
 import ./main { play, play_in_zone }
 import ./people { Company, company, newcomer }
+import ./account
 
 with scenarios
 
@@ -17,7 +18,12 @@ pub fn march(day: Int) -> Date { Date.of(2027, 3, day) else panic("no such day")
 
 // Returns the problem's id.
 pub fn post(author: TestClient, words: Str = roof, day: Int = 5) -> Text {
-  author.send(Server.problems.raise(words, march(day)))
+  author.send(Server.problems.raise(to_manager(author), words, march(day)))
+}
+
+// Whom this person's screen would name, if it were up to date.
+pub fn to_manager(writer: TestClient) -> Seen<Text?> {
+  Seen.of(writer.send(Server.account.me()).manager_id)
 }
 
 pub fn card_for(reader: TestClient, id: Str) -> Card { reader.send(Server.problems.story(id)).card }
@@ -49,11 +55,14 @@ test "a problem needs enough words, a date that hasn't passed, and someone to go
         and e.message == "Describe it in 30 to 1,200 characters."
     }
 
-    expect ann.send(Server.problems.raise(roof, march(1).plus_days(-1) else never)) fails e
-      and e.message.starts_with("That date has passed at the company.")
+    expect ann.send(
+      Server.problems.raise(to_manager(ann), roof, march(1).plus_days(-1) else never)
+    ) fails e and e.message.starts_with("That date has passed at the company.")
     expect post(director) fails e and e.message.starts_with("You're at the top of the line")
 
-    _ = ann.send(Server.problems.raise("x".repeat(1_200), Date.of(9999, 12, 31) else never))
+    _ = ann.send(
+      Server.problems.raise(to_manager(ann), "x".repeat(1_200), Date.of(9999, 12, 31) else never)
+    )
     _ = post(ann, words: "é".repeat(30), day: 1)
     expect ann.send(Server.problems.raised()).map(it => it.hurts_on.year) == [2027, 9999]
   })
@@ -66,7 +75,7 @@ test "in any zone, refusing a date names the first one that would be accepted" {
     wait(7h)
     for days in [-1, -400] {
       passed = march(today).plus_days(days) else never
-      expect ann.send(Server.problems.raise(roof, passed)) fails e
+      expect ann.send(Server.problems.raise(to_manager(ann), roof, passed)) fails e
         and e.message.contains("{march(today)}")
     }
 

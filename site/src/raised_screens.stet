@@ -1,4 +1,5 @@
 // The problems that someone has raised, and the form for raising another.
+import calls { Seen }
 import icons { Icon }
 import router
 import ../../share/wording
@@ -35,19 +36,20 @@ view RaiseScreen() at "/raised/new" in Shell {
   <title>"Raise a problem"</title>
   <h1>"Raise a problem"</h1>
   if @me.line.first() is some(manager) {
-    <RaiseForm manager={manager} desks={@me.line.size}/>
+    <RaiseForm manager={manager} manager_id={@me.manager_id} desks={@me.line.size}/>
   } else {
     <p class="nothing">"You're at the top of the line, so there's nobody to raise one with."</p>
   }
 }
 
-view RaiseForm(manager: Str, desks: Size) {
+view RaiseForm(manager: Str, manager_id: Text?, desks: Size) {
   var typed = ""
 
   <form
     class="card long-form"
     on.submit={
-      _ = await Server.problems.raise(form)
+      // allow(unchecked-edit): The button that was pressed has this manager's name on it.
+      _ = await Server.problems.raise(Seen.of(manager_id), form)
       router.push("/raised")
     }
   >

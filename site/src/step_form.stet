@@ -1,5 +1,5 @@
 // The buttons for what someone may do about a problem, and the form that each one opens.
-import calls
+import calls { Seen }
 import widgets/dialog
 import ../../share/steps { Action }
 import ../../src/decisions
@@ -55,16 +55,23 @@ pub view NextSteps(story: Story) {
   var chosen: Choice? = none
   var steps_read: Size = 0
 
+  // If the lines change while a summary is being written, a new name in small print is easy to
+  // miss.
+  var first_recipient_id: Text? = none
+  live is_redirected = story.recipient_id is some(id) and id != @first_recipient_id
+
   // By action. These outlast the dialog, so that someone can press Escape to read the trail.
   var unsent = List.filled(Action.all.size, Text(""))
 
   fn choose(choice: Choice) {
     @chosen = choice
     @steps_read = story.trail.size
+    @first_recipient_id = story.recipient_id
   }
 
   fn save(action: Action, words: Text) {
-    await Server.decisions.take_step(@decision.seen, action, words)
+    // allow(unchecked-edit): The form names the recipient, and draws attention to a new one.
+    await Server.decisions.take_step(@decision.seen, Seen.of(story.recipient_id), action, words)
     finish(action)
   }
 
@@ -88,7 +95,9 @@ pub view NextSteps(story: Story) {
         if action is :pass_up { <WordingToShorten story={story}/> }
         // allow(old-index): Each action's words have a fixed place in the list.
         <WordsField label={question(action)} limits={limits} typed={edit @unsent[Int(action)]}/>
-        <p class="muted">{consequence(action, story)}</p>
+        <p class={if action is :pass_up and @is_redirected { "alert warning" } else { "muted" }}>
+          {consequence(action, story)}
+        </p>
         for i, entry in story.trail if i >= @steps_read key i { <Meanwhile entry={entry}/> }
         <footer>
           <button type="button" on.click={finish(action)}>"Cancel"</button>

@@ -1,13 +1,14 @@
 import test_tabs { css }
-import server/scenarios { TestClient, wait }
+import server/scenarios { TestClient, anonymous, checkpoint, wait }
 import ../share/steps { Action }
-import ./account { signed_in }
+import ./account { mailed_code, signed_in }
 import ./cards { door, listed, van }
 import ./decisions { act }
 import ./leavers { see_out }
 import ./main { play, play_in_zone }
-import ./people { Company, company, newcomer, put_under }
-import ./problems { card_for, post, roof_by_lee }
+import ./people { Company, company, id_of, newcomer, put_under }
+import ./problems { card_for, post, roof, roof_by_lee }
+import ./reset
 
 with scenarios
 
@@ -97,5 +98,35 @@ test "a date passes at the company's own midnight" {
     wait(3m)
     expect card_for(ann, id).is_overdue
     expect post(ann, day: 1) fails e and e.field == "hurts_on"
+  })
+}
+
+// Invites Ned under Hana, and returns the code with which he can choose a password.
+fn invite_ned(director: TestClient) -> Text {
+  since = checkpoint()
+  _ = director.send(Server.people.invite("Ned", "ned@example.com", id_of(director, "Hana")))
+  mailed_code("ned", since)
+}
+
+const not_accepted = "Ned hasn't accepted their invitation"
+
+test "a problem on an invitee's desk says so, until they've chosen a password" with test_tabs {
+  play(() => {
+    Company { director, ann, .. } = company()
+    code = invite_ned(director)
+    put_under(director, "Ann", "Ned")
+    id = post(ann, day: 1)
+    (page, list) = (ann.open_tab("/problems/{id}"), ann.open_tab("/raised"))
+    overview = director.open_tab("/overview")
+    expect page.is_visible(not_accepted) and list.is_visible(not_accepted)
+    expect overview.texts(css("tbody td")).filter(it => it.contains("invitation"))
+      == ["Ned under Hana Hasn't accepted their invitation"]
+    wait(24h)
+    expect card_for(director, id).is_overdue and card_for(director, id).holder == "Ned"
+
+    anonymous().send(Server.reset.set_password(code, "a-password"))
+    wait(5s)
+    for tab in [page, list, overview] { expect not tab.screen().contains("invitation") }
+    expect listed(signed_in("ned").open_tab("/desk"), "To decide") == [roof]
   })
 }

@@ -1,4 +1,4 @@
-import test_tabs { css }
+import test_tabs { BrowserTab, css }
 import server/scenarios { TestClient, anonymous, checkpoint, wait }
 import ../share/steps { Action }
 import ./account { mailed_code, signed_in }
@@ -128,5 +128,34 @@ test "a problem on an invitee's desk says so, until they've chosen a password" w
     wait(5s)
     for tab in [page, list, overview] { expect not tab.screen().contains("invitation") }
     expect listed(signed_in("ned").open_tab("/desk"), "To decide") == [roof]
+  })
+}
+
+type Route = raised | passed_up | handed_on | handed_on_fixed
+
+test "however a problem reaches an invitee, each of its readers is told" with test_tabs {
+  set_time_limit(2m)
+  route = Route.all[each(0..Route.all.size)]
+  play(() => {
+    Company { director, lee, ann, .. } = company()
+    _ = invite_ned(director)
+    put_under(director, if route is :raised { "Ann" } else { "Lee" }, "Ned")
+    id = post(ann, day: 1)
+    if route is :passed_up { act(lee, id, :pass_up, words: roof_by_lee) }
+    if route is :handed_on_fixed {
+      for action in [Action.own, :report_fix] { act(lee, id, action) }
+    }
+
+    if route is :handed_on | :handed_on_fixed { see_out(director, "Lee") }
+    wait(24h)
+    var tabs: List<BrowserTab> = [ann.open_tab("/raised"), ann.open_tab("/problems/{id}")]
+    if route is :passed_up { tabs.push(lee.open_tab("/desk")) }
+    if route is not :handed_on_fixed { tabs.push(director.open_tab("/overview")) }
+    for tab in tabs { expect tab.is_visible(not_accepted) }
+
+    // A closed problem isn't waiting for anyone.
+    act(ann, id, :withdraw)
+    wait(5s)
+    for tab in tabs { expect not tab.is_visible(not_accepted) }
   })
 }

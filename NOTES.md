@@ -4,7 +4,6 @@
 Each says what the app does today.
 
 - **What if a wording is down to one character?** Its holder is told that it stops with them, and can own it but not pass it up.
-- **May someone who hasn't accepted their invitation be a manager?** Yes, so that the lines can be drawn first. Problems then wait on their desk with no mail or reminder, and the author isn't told why. The alternative is to say so on the problem, or to skip that desk.
 
 ## Rules that always hold
 Who may see and do what:
@@ -51,6 +50,7 @@ People:
 - A step is refused if anything has been added to the problem since the person read it.
 - If a report or a pass up is refused because the writer's manager has changed, the form keeps what was typed and says who would get it now. Sending it again then works. A rename isn't such a change, and nor is one that the screen already shows.
 - Only a director can be without a manager, and only a director can change a name. There can be several directors, so that one can hand over to another.
+- Someone who hasn't accepted their invitation can be a manager. Until they do, each open problem of theirs says so on its page and its card, and so does their desk in the director's overview. It stays there and falls overdue as usual, and they get no mail about it.
 - Problems don't move when the reporting lines do. Each stays on its desk, and its next climb follows the new lines.
 - A director is trusted with the lines, and their changes to people have no record of their own. They can mark a holder as left to get their problems, or an author to close theirs unconfirmed, and then bring them back.
 - When someone leaves, their team and their open problems go to their manager. A reported fix stays a fix to confirm, however many holders leave, and the manager has to decide on the rest afresh. Bringing them back returns neither.

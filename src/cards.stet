@@ -1,5 +1,6 @@
 // A problem as a list shows it.
 import time { Date }
+import server/members { Members }
 import ../share/steps { Stage }
 import ./access { Filed, Viewer }
 import ./chart { Chart }
@@ -17,12 +18,13 @@ pub data Card {
   is_overdue: Bool,
   is_mine: Bool,
   is_with_me: Bool,
+  is_with_invitee: Bool,  // It's open, and its holder hasn't accepted their invitation.
   desks_passed: List<Text>,
   desks_above: List<Text>,
   changed_at: Moment,
 }
 
-pub fn card(people: Chart, viewer: Viewer, filed: Filed) -> Card {
+pub fn card(people: Chart, accounts: Members, viewer: Viewer, filed: Filed) -> Card {
   Filed { id, problem: saved } = filed
   is_mine = saved.author_id == viewer.id
   Card {
@@ -38,15 +40,18 @@ pub fn card(people: Chart, viewer: Viewer, filed: Filed) -> Card {
     is_overdue: saved.is_overdue(viewer.today),
     is_mine,
     is_with_me: saved.holder_id() == viewer.id,
+    is_with_invitee: saved.is_open() and is_invited(accounts, saved.holder_id()),
     desks_passed: desks_passed(people, saved),
     desks_above: chart.names_of(people, chart.line_above(people, saved.holder_id())),
     changed_at: saved.newest().at,
   }
 }
 
+pub fn is_invited(accounts: Members, id: Str) -> Bool { accounts.get(id)?.invited == true }
+
 // Those that will hurt soonest come first.
-pub fn by_date(people: Chart, viewer: Viewer, listed: [Filed]) -> List<Card> {
-  listed.map(filed => card(people, viewer, filed)).sorted_by(it => it.hurts_on)
+pub fn by_date(people: Chart, accounts: Members, viewer: Viewer, listed: [Filed]) -> List<Card> {
+  listed.map(filed => card(people, accounts, viewer, filed)).sorted_by(it => it.hurts_on)
 }
 
 // Those who had it before its present holder.

@@ -1,12 +1,13 @@
 // What the director sees: how many problems rest at each desk, and which are overdue.
 import time { Date }
-import server/backend { Now, ServerZone, User }
+import server/backend { Now, Request, ServerZone, User }
+import server/members { Members }
 import ./access { Resting }
 import ./cards { Card }
 import ./chart
 import ./problem
 import ./roles
-import ./state { State }
+import ./state { database, State }
 
 // Each open problem is in exactly one of the first four. `owned_late` is a part of `owned`.
 pub data Tally {
@@ -18,16 +19,25 @@ pub data Tally {
   open: Int,
 }
 
-pub data Desk { key id: Text, name: Text, manager: Text?, tally: Tally }
+pub data Desk { key id: Text, name: Text, manager: Text?, is_invited: Bool, tally: Tally }
 
 pub data Overview { today: Date, total: Tally, desks: List<Desk>, overdue: List<Card> }
 
-export query whole(user: User, db: State, now: Now, zone: ServerZone) -> Overview {
+export query whole(request: Request, user: User, now: Now, zone: ServerZone) -> Overview {
+  accounts = database.members()
+  database.read(request, db => whole_in(db, accounts, user, now, zone))
+}
+
+fn whole_in(db: State, accounts: Members, user: User, now: Moment, zone: ServerZone) -> Overview {
   spec today = zone.to_local(now).date
   spec open = access.every_resting(db.problems)
   claim succeeds == roles.is_director(user.role)
   claim if succeeds and db.is_valid() { is_tally_of(result.total, open, today) }
   claim if succeeds and db.is_valid() { count_each_once(result.desks, open, today) }
+  claim if succeeds {
+    result.desks.all(desk => desk.is_invited == (accounts.get(desk.id)?.invited == true))
+  }
+
   claim if succeeds {
     result.overdue.all(card => card.stage is :waiting and card.hurts_on < today)
   }
@@ -44,19 +54,20 @@ export query whole(user: User, db: State, now: Now, zone: ServerZone) -> Overvie
 
   viewer = access.viewer(user, now, zone)
   resting = access.all_resting(db, viewer)
-  listed = desks(db, resting, viewer.today)
+  listed = desks(db, accounts, resting, viewer.today)
   proof order_is_ignored(listed, resting, open, today)
   Overview {
     today: viewer.today,
     total: tally(resting, viewer.today),
     desks: listed,
-    overdue: cards.by_date(db.people, viewer, access.overdue(db, viewer)),
+    overdue: cards.by_date(db.people, accounts, viewer, access.overdue(db, viewer)),
   }
 }
 
 // Every manager has a desk, even an empty one. So does anyone else who still holds a problem.
-fn desks(db: State, resting: [Resting], today: Date) -> List<Desk> {
+fn desks(db: State, accounts: Members, resting: [Resting], today: Date) -> List<Desk> {
   claim count_each_once(result, resting, today)
+  claim result.all(desk => desk.is_invited == cards.is_invited(accounts, desk.id))
 
   var piles = Map<Text, List<Resting>>()
   for person in db.people.all().values() {
@@ -76,6 +87,7 @@ fn desks(db: State, resting: [Resting], today: Date) -> List<Desk> {
     id,
     name: chart.name_of(db.people, id),
     manager: chart.manager_of(db.people, id).map(above => chart.name_of(db.people, above)),
+    is_invited: cards.is_invited(accounts, id),
     tally: tally(pile, today),
   })
 }

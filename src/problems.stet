@@ -2,7 +2,8 @@
 import calls { Seen }
 import time { Date }
 import unicode
-import server/backend { Now, ServerZone, Tx, User }
+import server/backend { Now, Request, ServerZone, Tx, User }
+import server/members { Members }
 import server/private_rows { Private }
 import ../share/steps { Action }
 import ../share/wording { Limits }
@@ -13,7 +14,7 @@ import ./decisions { Version }
 import ./notices
 import ./problem { Problem, Step }
 import ./roles
-import ./state { State }
+import ./state { database, State }
 
 // `recipient` is the id of whoever the screen said it would reach. Returns the new problem's id.
 export mutation raise(
@@ -90,8 +91,23 @@ export mutation raise(
   id
 }
 
+// Only a person's account knows whether they've accepted their invitation, and a query that takes
+// `db` can't read accounts. So each query that has cards passes both to a function that does the
+// work.
+
 // The problems that the user has raised.
-export query raised(user: User, db: State, now: Now, zone: ServerZone) -> List<Card> {
+export query raised(request: Request, user: User, now: Now, zone: ServerZone) -> List<Card> {
+  accounts = database.members()
+  database.read(request, db => raised_in(db, accounts, user, now, zone))
+}
+
+fn raised_in(
+  db: State,
+  accounts: Members,
+  user: User,
+  now: Moment,
+  zone: ServerZone,
+) -> List<Card> {
   claim succeeds and every id: Text {
     if problem.saved_in(db.problems, id)?.author_id == user.id {
       any card in result { card.id == id }
@@ -99,11 +115,23 @@ export query raised(user: User, db: State, now: Now, zone: ServerZone) -> List<C
   }
 
   viewer = access.viewer(user, now, zone)
-  cards.by_date(db.people, viewer, access.involving(db, viewer)).filter(card => card.is_mine)
+  cards.by_date(db.people, accounts, viewer, access.involving(db, viewer))
+    .filter(card => card.is_mine)
 }
 
 // The problems that have ever been on the user's desk.
-export query received(user: User, db: State, now: Now, zone: ServerZone) -> List<Card> {
+export query received(request: Request, user: User, now: Now, zone: ServerZone) -> List<Card> {
+  accounts = database.members()
+  database.read(request, db => received_in(db, accounts, user, now, zone))
+}
+
+fn received_in(
+  db: State,
+  accounts: Members,
+  user: User,
+  now: Moment,
+  zone: ServerZone,
+) -> List<Card> {
   claim succeeds and every id: Text {
     if problem.saved_in(db.problems, id) is some(saved) and saved.holder_id() == user.id {
       any card in result {
@@ -114,7 +142,7 @@ export query received(user: User, db: State, now: Now, zone: ServerZone) -> List
 
   viewer = access.viewer(user, now, zone)
   reached = access.involving(db, viewer).filter(filed => filed.problem.has_reached(viewer.id))
-  cards.by_date(db.people, viewer, reached)
+  cards.by_date(db.people, accounts, viewer, reached)
 }
 
 // One step of a problem's trail. `holder` is who had the problem afterward.
@@ -168,7 +196,19 @@ pub data Story {
   why_it_stops: Text?,  // This is for a holder who has to decide, but can't pass it up.
 }
 
-export query story(user: User, db: State, now: Now, zone: ServerZone, id: Text) -> Story {
+export query story(request: Request, user: User, now: Now, zone: ServerZone, id: Text) -> Story {
+  accounts = database.members()
+  database.read(request, db => story_in(db, accounts, user, now, zone, id))
+}
+
+fn story_in(
+  db: State,
+  accounts: Members,
+  user: User,
+  now: Moment,
+  zone: ServerZone,
+  id: Str,
+) -> Story {
   spec stored = problem.saved_in(db.problems, id)
   spec today = zone.to_local(now).date
   claim succeeds
@@ -187,6 +227,8 @@ export query story(user: User, db: State, now: Now, zone: ServerZone, id: Text) 
     result.card.holder == (db.people.row(whole.holder_id())?.name else "")
       and result.card.stage == whole.stage()
       and result.card.is_overdue == (whole.stage() is :waiting and whole.hurts_on < today)
+      and result.card.is_with_invitee
+        == (whole.is_open() and accounts.get(whole.holder_id())?.invited == true)
   }
 
   // The id that a pass up sends back is that of the person whom its form names.
@@ -204,7 +246,7 @@ export query story(user: User, db: State, now: Now, zone: ServerZone, id: Text) 
   allowed = Action.all.filter(action => access.refusal(db.people, user.id, saved, action) is none)
   Story {
     version: Version { id, step_count: saved.trail.size },
-    card: cards.card(db.people, viewer, Filed { id, problem: saved }),
+    card: cards.card(db.people, accounts, viewer, Filed { id, problem: saved }),
     trail: saved.trail.map(step => Entry(db.people, saved.author_id, step)),
     choices: allowed.map(action => Choice {
       action,

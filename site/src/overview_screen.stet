@@ -42,6 +42,7 @@ data DeskRow {
   id: Text,
   name: Text,
   manager: Text?,
+  is_invited: Bool,
   open: Int,
   overdue: Int,
   waiting: Int,
@@ -53,9 +54,9 @@ data DeskRow {
 DeskRow is fields.Fields
 
 fn DeskRow.new(desk: Desk) -> DeskRow {
-  Desk { id, name, manager, tally } = desk
+  Desk { id, name, manager, is_invited, tally } = desk
   Tally { open, overdue, waiting, owned, owned_late, fix_reported } = tally
-  DeskRow { id, name, manager, open, overdue, waiting, owned, owned_late, fix_reported }
+  DeskRow { id, name, manager, is_invited, open, overdue, waiting, owned, owned_late, fix_reported }
 }
 
 view DeskTable(desks: [Desk]) {
@@ -83,6 +84,9 @@ view DeskTable(desks: [Desk]) {
           "name" => {
             <strong>{row.name}</strong>
             if row.manager is some(manager) { <small class="muted">" under {manager}"</small> }
+            if row.is_invited {
+              <small class="invitee">" Hasn't accepted their invitation"</small>
+            }
           }
           "open" => <Pile desk={row} tallest={@tallest}/>
           "overdue" if row.overdue > 0 => <strong class="danger">"{row.overdue}"</strong>

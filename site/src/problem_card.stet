@@ -33,6 +33,9 @@ pub view Standing(card: Card) {
   <p class="row standing">
     if card.is_overdue { <span class="badge danger">"Overdue"</span> }
     <span class="badge {tone(card.stage)}">{phrases.standing(card)}</span>
+    if card.is_with_invitee {
+      <span class="invitee">"{card.holder} hasn't accepted their invitation"</span>
+    }
     <span class="deadline" class.hurting={card.stage.is_open() and card.days_left <= 0}>
       <Icon name={icons.calendar_clock}/>
       {phrases.deadline(card)}

@@ -440,19 +440,33 @@ test "a step's unsent words can be got back after any interruption" with test_ta
   })
 }
 
-test "a holder who was given one letter is told why it can't go up, and can own it" with test_tabs {
+test "a holder who was given one letter passes it up as it stands" with test_tabs {
   play(() => {
     Squeezed { id, kit, noor } = squeezed()
-    act(kit, id, :pass_up, words: "Rf")
+    act(kit, id, :pass_up, words: "xy")
     omar = new_manager_over("Noor", "Omar")
-    act(noor, id, :pass_up, words: "R")
-    expect_only(omar, id, [:own, :add_note])
+    for words in ["", "xy"] {
+      expect act(noor, id, :pass_up, words: words) fails e and e.field == "words"
+    }
+
+    act(noor, id, :pass_up, words: "x")
+    expect_only(omar, id, [:pass_up, :own, :add_note])
+    for words in ["x", "y", "\u{200b}"] {
+      expect act(omar, id, :pass_up, words: words) fails e and e.field == "words"
+    }
 
     tab = omar.open_tab("/problems/{id}")
-    why = "What you were given is too short to shorten, so it stops here."
-    expect tab.texts(css(".next-steps > *")) == ["Own it", "Add a note", why]
-    expect not noor.open_tab("/problems/{id}").is_visible(why)
-    answer(tab, "Own it", "I'll call the roofer")
-    expect card_for(omar, id).stage is :owned
+    tab.click("Pass it up")
+    expect tab.count(css("textarea")) == 0
+    tab.click("Send")
+    expect tab.texts(css(".deed")).last() == "Omar passed it up unchanged to Director"
+    expect tab.texts(css(".trail .wording"))[3..] == ["xy", "x"]
+
+    director = signed_in("director")
+    card = card_for(director, id)
+    expect card.is_with_me and card.stage is :waiting
+    expect card.words == "x" and card.hurts_on == march(5)
+    expect director.open_tab("/problems/{id}").texts(css(".next-steps > *"))
+      == ["Own it", "Add a note", "There's nobody above you, so it stops here."]
   })
 }

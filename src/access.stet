@@ -148,9 +148,9 @@ pub fn refusal(people: Chart, person_id: Str, saved: Problem, action: Action) ->
   spec is_deciding = saved.holder_id() == person_id and saved.stage() is :waiting
   spec is_checking = saved.author_id == person_id and saved.stage() is :fix_reported
   spec has_manager = chart.manager_of(people, person_id) is not none
-  spec can_shorten = saved.wording().char_count() > 1
+  spec is_holding = saved.holder_id() == person_id and saved.stage() is :waiting | :owned
   claim if is_deciding and action is :own { result is none }
-  claim if is_deciding and action is :pass_up { (result is none) == (has_manager and can_shorten) }
+  claim if is_holding and action is :pass_up { (result is none) == has_manager }
   claim if is_checking and action is :confirm_fix | :dispute_fix { result is none }
 
   if not saved.is_open() { return "This problem has been closed." }

@@ -115,6 +115,21 @@ spec fn must_accept(
   }
 }
 
+// Being offered a step is no use unless some words will do for it.
+pub proof fn a_holder_can_always_pass_up(people: Chart, saved: Problem) {
+  claim if saved.is_open()
+      and saved.stage() is not :fix_reported
+      and chart.manager_of(people, saved.holder_id()) is not none {
+    must_accept(
+      people,
+      saved.holder_id(),
+      saved,
+      :pass_up,
+      max(saved.wording().char_count() - 1, 0),
+    )
+  }
+}
+
 pub fn limits_for(people: Chart, saved: Problem, action: Action) -> Limits {
   match action {
     :pass_up => {

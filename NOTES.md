@@ -1,9 +1,7 @@
 # Notes
 
 ## Open questions
-Each says what the app does today.
-
-- **What if a wording is down to one character?** Its holder is told that it stops with them, and can own it but not pass it up.
+There are none.
 
 ## Rules that always hold
 Who may see and do what:
@@ -18,7 +16,8 @@ Problems:
 - A problem starts with its author's manager, and climbs one level at a time.
 - A report or a pass up reaches the person whom its writer was shown, one level up, or is refused.
 - Only the person whom it rests with can own it or pass it up.
-- Each summary is shorter than the wording that it sums up.
+- A holder who has a manager can always pass up an open problem that has no fix awaiting confirmation.
+- Each summary is shorter than the wording that it sums up. A wording of one character goes up as it stands, with no summary, and the trail says that it went up unchanged. No longer one does.
 - A step that needs words has some that can be seen. Invisible characters alone count as none.
 - Nobody can change or remove words once they're written, or write in someone else's name.
 - Each step keeps the names that its writer and its holder had when it was taken. No change to people alters those, or its words.

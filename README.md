@@ -6,7 +6,7 @@ A weekly status roll-up in which each manager has to own a reported problem or p
 - **Managers** have a desk of problems to decide on, and a roll-up for every week.
 - **The director** invites people, draws the reporting lines, and sees how many problems rest at each desk and which are overdue.
 
-NOTES.md has the rules, and the questions that the brief leaves open.
+NOTES.md has the rules.
 
 ## Starting it
 You need Stet, and Node 22.15 or later. A few tests need Chromium.
@@ -19,7 +19,7 @@ Sign in at http://127.0.0.1:8081, and go to People to enter your name and invite
 These are **proved** of every change that the server can save:
 - A problem is never removed, and its date and author never change.
 - Words are never altered or removed once they're written. Each step is saved under its writer's account, with the names that its writer and holder had, and dated when it was taken. No change to people alters those names, or the ones shown for a step from before names were saved.
-- A problem starts with its author's manager, and only ever moves to its holder's manager. That takes a summary from the holder that's shorter than the last wording, or a director's marking them as left.
+- A problem starts with its author's manager, and only ever moves to its holder's manager. That takes a pass up by the holder, or a director's marking them as left. A pass up has a summary that's shorter than the last wording, unless that's down to one character, when it has none.
 - A report, a summary, a plan or a note has at least one visible character. Which characters count as visible is only tested.
 - A step does what the trail says it did. A pass up leaves its desk, a confirmed fix closes the problem as fixed, and a note changes neither its stage nor its desk.
 - Only its holder can own a problem, pass it up or report a fix. Only its author can confirm a fix, dispute one or withdraw it. Only those two can add a note, and each step comes only at a stage where NOTES.md allows it.
@@ -35,7 +35,7 @@ These are **proved** of the server's answers:
 - A director gets every overdue problem. Their counts have each open problem exactly once, at the desk where it rests and under its stage. Each desk says whether its holder has accepted. Nobody else gets that overview.
 - Anyone who works here and has a manager can raise a problem, if their screen names that manager, its length and date are within the limits and they haven't used up that day's 100.
 - A holder can always own a waiting problem, and an author can confirm or dispute a reported fix on any desk, given an up-to-date screen and words within the limits. The same goes for the other steps that NOTES.md allows them, though a fix or a note also has to be within the day's 100.
-- A holder with a manager can pass a problem up until they report a fix, unless its wording is down to one character. A summary that's one character shorter is always accepted, and so is any shorter one that leaves 10 characters for each desk above. No step is offered with limits that no words could meet.
+- A holder who has a manager can always pass up an open problem that has no fix awaiting confirmation, given an up-to-date screen. A wording of one character is accepted with no summary. For any other, a summary that's one character shorter is always accepted, and so is any shorter one that leaves 10 characters for each desk above. No step is offered with limits that no words could meet.
 - A summary is refused unless it leaves room for the desks above, if its writer was left any.
 - A report or a pass up reaches the account that the page sent back, or is refused. The server gives the page that account along with its name. That the page shows the one and sends the other is only tested.
 - What's saved is the step, the words and the date that were sent, apart from any spaces around the words.

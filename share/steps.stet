@@ -17,8 +17,11 @@ pub type Stage = waiting | owned | fix_reported | fixed | withdrawn | unconfirme
 
 pub fn Stage.is_open(self) -> Bool { self is :waiting | :owned | :fix_reported }
 
-// Whether this step's words state the problem itself, and aren't a remark about it.
-pub fn Action.is_wording(self) -> Bool { self is :raise | :pass_up }
+// Whether this step's words state the problem itself, and aren't a remark about it. A pass up that
+// has no words leaves the wording as it was.
+pub fn Action.is_wording(self, words: Str) -> Bool {
+  self is :raise or (self is :pass_up and not words.is_empty())
+}
 
 // Whether this step puts the problem on a desk where it wasn't before.
 pub fn Action.is_arrival(self) -> Bool { self is :raise | :pass_up | :hand_on }

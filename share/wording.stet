@@ -2,7 +2,7 @@
 //
 // Each summary has to be shorter than the wording before it. On its own, that would let a manager
 // stop a climb by passing up a single letter. So each wording also has to leave room for the desks
-// that it may still reach.
+// that it may still reach. If it gets down to one character even so, it goes up with no summary.
 import unicode
 
 pub const max_length = 1_200
@@ -38,18 +38,23 @@ pub fn limits_for_report(desks: Size) -> Limits {
 
 // If the line has grown since the last wording was written, there's less room than usual.
 pub fn limits_for_summary(last_length: Size, desks: Size) -> Limits {
-  claim result.longest == last_length - 1 and result.shortest >= 1
+  claim if last_length >= 2 {
+    result.longest == last_length - 1 and result.shortest >= 1
+  } else {
+    result.longest == 0
+  }
 
   // Whoever was left room has a choice of lengths, and has to leave room for the next desk.
   claim if desks >= 1 and last_length >= room_per_desk * (desks + 1) {
     result.shortest >= room_per_desk * desks and result.longest - result.shortest >= 9
   }
 
-  claim if last_length >= 2 { result.shortest <= result.longest }
+  claim result.shortest <= result.longest
 
   // However little room there is, nobody can stop a climb that could still have reached the top.
   claim if last_length > desks { result.shortest >= desks }
 
+  if last_length <= 1 { return Limits { shortest: 0, longest: 0 } }
   longest = last_length - 1
   usual = min(room_per_desk * desks, last_length - room_per_desk)
   one_for_each_desk = min(desks, longest)
@@ -61,3 +66,4 @@ expect limits_for_summary(30, 2) == Limits { shortest: 20, longest: 29 }
 expect limits_for_summary(20, 4) == Limits { shortest: 10, longest: 19 }
 expect limits_for_summary(10, 3) == Limits { shortest: 3, longest: 9 }
 expect limits_for_summary(3, 5) == Limits { shortest: 2, longest: 2 }
+expect limits_for_summary(1, 5) == Limits { shortest: 0, longest: 0 }

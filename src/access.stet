@@ -161,8 +161,6 @@ pub fn refusal(people: Chart, person_id: Str, saved: Problem, action: Action) ->
   match action {
     :pass_up if chart.manager_of(people, person_id) is none =>
       "There's nobody above you, so it stops here."
-    :pass_up if saved.wording().char_count() < 2 =>
-      "What you were given is too short to shorten, so it stops here."
     :close_unconfirmed if chart.works_here(people, saved.author_id) =>
       "Its author is still here, so it's theirs to confirm."
     :add_note if saved.notes_by(person_id) >= max_notes_each =>

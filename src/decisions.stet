@@ -30,6 +30,7 @@ export mutation take_step(
     and problem.saved_in((old db).problems, seen.value.id) is some(was)
     and was.trail.size == seen.value.step_count
     and (action is not :pass_up or recipient.value == chart.manager_of((old db).people, user.id))
+    and (action is not :pass_up or length > 0 or unicode.trim(words).is_empty())
     and must_accept((old db).people, user.id, was, action, length)
   spec has_ration = (old db).ration_used(old tx.user_id, old tx.now) < 100
   claim if is_fair and (has_ration or action is not (:add_note | :report_fix)) { succeeds }
@@ -42,7 +43,12 @@ export mutation take_step(
   }
 
   claim if succeeds and action is not :pass_up { length <= 1_200 }
-  claim if succeeds and length == 0 { action is :confirm_fix | :withdraw | :close_unconfirmed }
+  claim if succeeds
+      and length == 0
+      and problem.saved_in((old db).problems, seen.value.id) is some(was) {
+    action is :confirm_fix | :withdraw | :close_unconfirmed
+      or (action is :pass_up and was.wording().char_count() <= 1)
+  }
 
   // Nobody who was left room for the desks above can take it from them.
   claim if succeeds
@@ -68,7 +74,7 @@ export mutation take_step(
   if action is :pass_up { access.check_recipient(db.people, recipient, holder_id) }
   if action.is_rationed() { access.check_ration(db, tx.user_id, tx.now) }
   written = wording.tidied(words)
-  check_length(action, wording.length(written), limits_for(db.people, saved, action))
+  check_length(action, written, limits_for(db.people, saved, action))
   step = Step {
     action,
     by_id: tx.user_id,
@@ -99,10 +105,8 @@ spec fn must_accept(
     (:own, :waiting) | (:report_fix, :owned) => is_holder and 1 <= length <= 1_200
     (:pass_up, :waiting | :owned) => {
       (given, desks) = (saved.wording().char_count(), chart.line_above(people, person_id).size)
-      is_holder
-        and desks > 0
-        and 1 <= length < given
-        and (length >= 10 * desks or length == given - 1)
+      is_fair_summary = 1 <= length < given and (length >= 10 * desks or length == given - 1)
+      is_holder and desks > 0 and if given <= 1 { length == 0 } else { is_fair_summary }
     }
     (:confirm_fix, :owned | :fix_reported) | (:withdraw, :waiting | :owned | :fix_reported) =>
       is_author and length <= 1_200
@@ -144,17 +148,27 @@ pub fn limits_for(people: Chart, saved: Problem, action: Action) -> Limits {
   }
 }
 
-fn check_length(action: Action, length: Int, limits: Limits) {
+fn check_length(action: Action, words: Str, limits: Limits) {
+  // Even words that can't be seen would replace the wording.
+  if limits.longest == 0 and not words.is_empty() {
+    fail calls.invalid("It's too short to shorten, so pass it up with no summary.", field: "words")
+  }
+
+  length = wording.length(words)
   if limits.allow(length) { return }
   message: Text = match (action is :pass_up, length > limits.longest) {
-    (true, true) => "A summary has to be shorter than what you were given: {limits.longest.with_commas()} characters at most."
-    (true, false) => "Write at least {limits.shortest} characters, so that there's enough to go on."
+    (true, true) =>
+      "A summary has to be shorter than what you were given: {characters(limits.longest)} at most."
+    (true, false) =>
+      "Write at least {characters(limits.shortest)}, so that there's enough to go on."
     (false, true) => "Keep it to {limits.longest.with_commas()} characters."
     (false, false) => "Write a few words first."
   }
 
   fail calls.invalid(message, field: "words")
 }
+
+fn characters(count: Int) -> Text { count.with_noun("character", "characters") }
 
 fn holder_after(people: Chart, saved: Problem, action: Action) -> Text {
   if action is not :pass_up { return saved.holder_id() }

@@ -470,3 +470,23 @@ test "a holder who was given one letter passes it up as it stands" with test_tab
       == ["Own it", "Add a note", "There's nobody above you, so it stops here."]
   })
 }
+
+test "one letter climbs any number of desks, and is still credited to its writer" with test_tabs {
+  play(() => {
+    Squeezed { id, kit, noor } = squeezed()
+    act(kit, id, :pass_up, words: "xy")
+    omar = new_manager_over("Noor", "Omar")
+    act(noor, id, :pass_up, words: "x")
+    pia = new_manager_over("Omar", "Pia")
+    act(omar, id, :pass_up, words: "")
+    act(pia, id, :own)
+
+    tab = pia.open_tab("/problems/{id}")
+    tab.click("Pass it up")
+    expect tab.texts(css(".given > *")) == ["Noor wrote", "x"]
+    tab.click("Send")
+    for reader in [omar, pia, signed_in("director")] {
+      expect reader.open_tab("/roll-up").texts(css("a.wording")) == ["x"]
+    }
+  })
+}

@@ -48,13 +48,17 @@ pub fn Problem.is_open(self) -> Bool {
 
 // The problem as it was put to the person who has it now.
 pub fn Problem.wording(self) -> Text {
-  // It's the words of the last step that raised it or passed it up, whatever was remarked since.
+  // It's the words of the last step that raised it or summed it up, whatever was remarked since.
   claim every i, step in @trail {
-    is_last = every later in i + 1..@trail.size { @trail[later].action is not (:raise | :pass_up) }
-    if is_last and step.action is :raise | :pass_up { result == step.words }
+    is_last = every later in i + 1..@trail.size { not states_it(@trail[later]) }
+    if is_last and states_it(step) { result == step.words }
   }
 
-  (@trail.last_where(step => step.action.is_wording()) else @trail[0]).words
+  (@trail.last_where(step => step.action.is_wording(step.words)) else @trail[0]).words
+}
+
+spec fn states_it(step: Step) -> Bool {
+  step.action is :raise or (step.action is :pass_up and step.words != "")
 }
 
 // Whether its holder has chosen to own it. A leaver's fix rests with someone who hasn't.

@@ -93,7 +93,7 @@ fn last_move(then: Problem) -> Int {
 
 fn item(people: Chart, then: Filed, section: Section, position: Int) -> Item {
   trail = then.problem.trail
-  given = trail[..position].last_where(step => step.action.is_wording()) else trail[0]
+  given = trail[..position].last_where(step => step.action.is_wording(step.words)) else trail[0]
   Item {
     id: then.id,
     section,

@@ -187,7 +187,7 @@ pub State is saved_state.Stored {
     proved require kept_owners
 
     get_shorter = every_edit(before, after, (was, now) => {
-      not now.newest().action.is_wording()
+      not now.newest().action.is_wording(now.newest().words)
         or now.newest().words.char_count() < was.wording().char_count()
     })
 
@@ -195,9 +195,10 @@ pub State is saved_state.Stored {
     proved require kept_shorter
 
     are_legible = every_new_problem(before, after, new => wording.is_legible(new.newest().words))
-      and every_edit(before, after, (_, now) => {
-        now.newest().action is :confirm_fix | :withdraw | :close_unconfirmed | :hand_on
-          or wording.is_legible(now.newest().words)
+      and every_edit(before, after, (was, now) => match now.newest().action {
+        :confirm_fix | :withdraw | :close_unconfirmed | :hand_on => true
+        :pass_up if was.wording().char_count() <= 1 => now.newest().words.is_empty()
+        else => wording.is_legible(now.newest().words)
       })
 
     kept_legible = tx.keeps_rule("a step that needs words has some that can be seen", are_legible)

@@ -241,6 +241,19 @@ test "a step that needs words has some that can be seen" {
   expect broken_rule("bo", db => save(edit db, blank, id: "new")) == rule
 }
 
+test "only a wording of one character goes up with no summary" {
+  (given, words, rule) = each(
+    ("x", "", ""),
+    ("x", "x", "each summary is shorter than the last wording"),
+    ("xy", "", "a step that needs words has some that can be seen"),
+  )
+
+  var sample = sample_state()
+  force(edit sample, step(:pass_up, "lee", "hana", :waiting, words: given))
+  passing = step(:pass_up, "hana", "dee", :waiting, words: words)
+  expect broken_rule("hana", db => force(edit db, passing), before: sample) == rule
+}
+
 test "only its author can close a problem" {
   expect rule_against(step(:confirm_fix, "ann", "lee", :fixed), from: :owned) == ""
   stage = each(Stage.fixed, :withdrawn, :unconfirmed)

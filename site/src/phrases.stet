@@ -37,6 +37,7 @@ fn days(count: Int) -> Text { count.with_noun("day", "days") }
 pub fn deed(entry: Entry) -> Text {
   match entry.action {
     :raise => "raised it with {entry.holder}"
+    :pass_up if entry.words.is_empty() => "passed it up unchanged to {entry.holder}"
     :pass_up => "passed it up to {entry.holder}"
     :own => "took responsibility for it"
     :report_fix => "reported a fix"

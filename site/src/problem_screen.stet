@@ -47,8 +47,11 @@ view TrailEntry(entry: Entry, earlier: [Entry]) {
           }
         </span>
       </p>
-      if entry.action.is_wording() {
-        <Wording words={entry.words} given={earlier.last_where(it => it.action.is_wording())}/>
+      if entry.action.is_wording(entry.words) {
+        <Wording
+          words={entry.words}
+          given={earlier.last_where(it => it.action.is_wording(it.words))}
+        />
       } else if not entry.words.is_empty() {
         <p class="remark">{entry.words}</p>
       }

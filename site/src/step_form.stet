@@ -2,6 +2,7 @@
 import calls { Seen }
 import widgets/dialog
 import ../../share/steps { Action }
+import ../../share/wording { Limits }
 import ../../src/decisions
 import ../../src/problems { Choice, Entry, Story }
 import ./phrases
@@ -34,10 +35,13 @@ table emphasis(action: Action) -> Literal {
   else                                => ""
 }
 
-fn consequence(action: Action, story: Story) -> Text {
+fn consequence(action: Action, limits: Limits, story: Story) -> Text {
   card = story.card
+  manager = card.desks_above.first() else "your manager"
   match action {
-    :pass_up => "It goes to {card.desks_above.first() else "your manager"} with the same date, and {card.author} will read your summary."
+    :pass_up if limits.longest == 0 =>
+      "It's too short to shorten, so it goes to {manager} as it stands, with the same date."
+    :pass_up => "It goes to {manager} with the same date, and {card.author} will read your summary."
     :own => "It stays on your desk until {card.author} confirms a fix, or you pass it up."
     :report_fix => "It stays open until {card.author} confirms the fix."
     :dispute_fix if story.is_taken_on => "It goes back to {card.holder}, who still owns it."
@@ -69,7 +73,7 @@ pub view NextSteps(story: Story) {
     @first_recipient_id = story.recipient_id
   }
 
-  fn save(action: Action, words: Text) {
+  fn save(action: Action, words: Text = "") {
     // allow(unchecked-edit): The form names the recipient, and draws attention to a new one.
     await Server.decisions.take_step(@decision.seen, Seen.of(story.recipient_id), action, words)
     finish(action)
@@ -93,10 +97,12 @@ pub view NextSteps(story: Story) {
       <form on.submit={await save(action, form)}>
         <h2>{verb(action)}</h2>
         if action is :pass_up { <WordingToShorten story={story}/> }
-        // allow(old-index): Each action's words have a fixed place in the list.
-        <WordsField label={question(action)} limits={limits} typed={edit @unsent[Int(action)]}/>
+        if limits.longest > 0 {
+          // allow(old-index): Each action's words have a fixed place in the list.
+          <WordsField label={question(action)} limits={limits} typed={edit @unsent[Int(action)]}/>
+        }
         <p class={if action is :pass_up and @is_redirected { "alert warning" } else { "muted" }}>
-          {consequence(action, story)}
+          {consequence(action, limits, story)}
         </p>
         for i, entry in story.trail if i >= @steps_read key i { <Meanwhile entry={entry}/> }
         <footer>
@@ -119,7 +125,7 @@ view Meanwhile(entry: Entry) {
 }
 
 view WordingToShorten(story: Story) {
-  given = story.trail.last_where(entry => entry.action.is_wording()) else return
+  given = story.trail.last_where(entry => entry.action.is_wording(entry.words)) else return
 
   <div class="given">
     <small class="muted">"{given.writer} wrote"</small>

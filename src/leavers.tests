@@ -77,7 +77,7 @@ test "a leaver's fix that's disputed is undecided, and has its first date" with 
     act(hana, id, :add_note)
     expect_only(hana, id, [:add_note])
     week = hana.open_tab("/roll-up")
-    expect listed(week, "Leavers' fixes to be confirmed") == [roof]
+    expect listed(week, "Leavers' fixes") == [roof]
     expect week.texts(css(".stats dd")) == ["0", "0", "1", "0", "0"]
 
     tab = ann.open_tab("/problems/{id}")

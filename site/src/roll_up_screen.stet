@@ -10,7 +10,7 @@ import ./phrases
 table heading(section: Section) -> Str {
   :undecided => "Undecided"
   :owned     => "Owned"
-  :inherited => "Leavers' fixes to be confirmed"
+  :inherited => "Leavers' fixes"
   :passed_up => "Passed up"
   :closed    => "Closed"
   :own_news  => "News of your own problems"

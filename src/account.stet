@@ -17,6 +17,8 @@ pub data Me {
 }
 
 export query me(user: User, db: State, now: Now, zone: ServerZone) -> Me {
+  claim if succeeds { result.manager_id == db.people.row(user.id)?.manager_id }
+
   // The id that a report sends back is that of the person whom its form names.
   claim if succeeds and result.manager_id is some(id) {
     result.line.first() == (db.people.row(id)?.name else "")

@@ -231,6 +231,15 @@ fn story_in(
         == (whole.is_open() and accounts.get(whole.holder_id())?.invited == true)
   }
 
+  // A holder who may pass it up is offered that, with the id that `take_step` will accept.
+  claim if succeeds
+      and stored is some(whole)
+      and whole.holder_id() == user.id
+      and whole.stage() is :waiting | :owned
+      and chart.manager_of(db.people, user.id) is some(manager_id) {
+    result.choices.any(it => it.action is :pass_up) and result.recipient_id == manager_id
+  }
+
   // The id that a pass up sends back is that of the person whom its form names.
   claim if succeeds and result.recipient_id is some(next_id) {
     result.card.desks_above.first() == (db.people.row(next_id)?.name else "")

@@ -17,7 +17,7 @@ Problems:
 - A report or a pass up reaches the person whom its writer was shown, one level up, or is refused.
 - Only the person whom it rests with can own it or pass it up.
 - A holder who has a manager can always pass up an open problem that has no fix awaiting confirmation.
-- Each summary is shorter than the wording that it sums up. A wording of one character goes up as it stands, with no summary, and the trail says that it went up unchanged. No longer one does.
+- Each summary is shorter than the wording that it sums up. A wording of one character goes up as it stands, with no summary, and the trail says that it went up unchanged. Any longer wording needs a summary.
 - A step that needs words has some that can be seen. Invisible characters alone count as none.
 - Nobody can change or remove words once they're written, or write in someone else's name.
 - Each step keeps the names that its writer and its holder had when it was taken. No change to people alters those, or its words.
@@ -47,11 +47,11 @@ People:
 - The trail marks each step from the author's account as the author's, with a badge that no name can imitate.
 - Escape closes a step's form, and keeps its words while that problem is on the screen. Cancel discards them.
 - A step is refused if anything has been added to the problem since the person read it.
-- If a report or a pass up is refused because the writer's manager has changed, the form keeps what was typed and says who would get it now. Sending it again then works. A rename isn't such a change, and nor is one that the screen already shows.
+- If a report or a pass up is refused because the writer's manager has changed, the form keeps what was typed and says who would get it now. Sending it again then works, if it's long enough for the new line. A rename isn't such a change, and nor is one that the screen already shows.
 - Only a director can be without a manager, and only a director can change a name. There can be several directors, so that one can hand over to another.
-- Someone who hasn't accepted their invitation can be a manager. Until they do, each open problem of theirs says so on its page and its card, and so does their desk in the director's overview. It stays there and falls overdue as usual, and they get no mail about it.
+- Someone who hasn't accepted their invitation can be a manager. Until they accept, each open problem that rests with them says so on its page and its card, and so does their desk in the director's overview. It stays there and falls overdue as usual, and they get no mail about it.
 - Problems don't move when the reporting lines do. Each stays on its desk, and its next climb follows the new lines.
 - A director is trusted with the lines, and their changes to people have no record of their own. They can mark a holder as left to get their problems, or an author to close theirs unconfirmed, and then bring them back.
-- When someone leaves, their team and their open problems go to their manager. A reported fix stays a fix to confirm, however many holders leave, and the manager has to decide on the rest afresh. Bringing them back returns neither.
+- When someone leaves, their team and their open problems go to their manager. A reported fix stays a fix to confirm, however many holders leave, and the manager has to decide on the rest afresh. Bringing them back returns neither their team nor their problems.
 - A roll-up's week runs from Monday to Sunday, and an earlier week shows each problem as it stood at its end. It lists a leaver's fix apart from what its new holder owns.
 - A problem's author and holder are each mailed a link when the other takes a step, and so is whoever it reaches. When someone leaves, their manager gets one mail for the whole desk, and each problem's author gets its link, unless they marked the leaver themselves. Anyone who holds an open problem is reminded on Mondays at 08:00. If the server is off then, they're reminded when it starts, unless Monday is over. No mail has a problem's words.

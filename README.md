@@ -32,7 +32,7 @@ These are **proved** of every change that the server can save:
 These are **proved** of the server's answers:
 - A problem's page is sent to its author, to those who have held it, and to a director while it's overdue, and is refused to everyone else. It says who has the problem, at what stage, whether it's overdue, and whether it's open with someone who hasn't accepted their invitation. It has the whole trail, with each step's action, time and words, and whether it came from the author's account. Its writer and holder have their names from then, and today's too if those differ.
 - An author's list has every problem that they raised, and a desk's has every one that rests there.
-- A director gets every overdue problem. Their counts have each open problem exactly once, at the desk where it rests and under its stage. Each desk says whether its holder has accepted. Nobody else gets that overview.
+- A director gets every overdue problem. Their counts have each open problem exactly once, at the desk where it rests and under its stage. Each desk says whether its holder has accepted their invitation. Nobody else gets that overview.
 - Anyone who works here and has a manager can raise a problem, if their screen names that manager, its length and date are within the limits and they haven't used up that day's 100.
 - A holder can always own a waiting problem, and an author can confirm or dispute a reported fix on any desk, given an up-to-date screen and words within the limits. The same goes for the other steps that NOTES.md allows them, though a fix or a note also has to be within the day's 100.
 - A holder who has a manager can always pass up an open problem that has no fix awaiting confirmation, given an up-to-date screen. A wording of one character is accepted with no summary. For any other, a summary that's one character shorter is always accepted, and so is any shorter one that leaves 10 characters for each desk above. No step is offered with limits that no words could meet.
@@ -42,7 +42,7 @@ These are **proved** of the server's answers:
 
 The compiler checks that nobody is invited without a check of the mail settings.
 
-The proofs stop at the server's queries and mutations. For the lists, a problem's page and the overview, they stop just short: the two lines of each query that fetch the rows and accounts are only tested. They take Stet's word for who is signed in, what day it is and how rows are stored, and say nothing of a call that panics or can't be saved.
+The proofs stop at the server's queries and mutations. The queries for the lists, a problem's page and the overview each begin with two lines that fetch the rows and accounts, and those are only tested. The proofs take Stet's word for who is signed in, what day it is and how rows are stored, and say nothing of a call that panics or can't be saved.
 
 Two rules are only **checked on every change**, which is refused if it breaks one: nobody reports to themselves through others, and nobody comes back as a director.
 
@@ -60,6 +60,8 @@ The page uses Stet's look, data table, tree, diff view, dialogs, toasts and comb
 
 ## Putting it online
 Stet's pages are experimental, and `stet doc KNOWN.pages` lists their known bugs.
+
+Take a backup before an upgrade. A release from before steps kept their names won't start on data that has them.
 
 For a hosting service, run `stet release --verify --target x86_64-linux-gnu` and then `stet deploy docker`, which adds a Dockerfile and out/backup. Ship everything in out/, and give it these settings. `stet doc DEPLOY BACKUPS` has the rest.
 - HOST=0.0.0.0 serves other machines, and PORT is 8080 by default. HOSTS lists the names that people call it by, separated by commas, such as notes.example.com or a router's nas.lan or nas.fritz.box. The server refuses any other, apart from an address or a local name such as localhost.

@@ -25,6 +25,11 @@ pub data Card {
 }
 
 pub fn card(people: Chart, accounts: Members, viewer: Viewer, filed: Filed) -> Card {
+  // A pass up's form names the first of these.
+  claim if chart.manager_of(people, filed.problem.holder_id()) is some(next_id) {
+    result.desks_above.first() == (people.row(next_id)?.name else "")
+  }
+
   Filed { id, problem: saved } = filed
   is_mine = saved.author_id == viewer.id
   Card {

@@ -253,6 +253,7 @@ fn story_in(
   viewer = access.viewer(user, now, zone)
   saved = access.find(db, viewer, id)
   allowed = Action.all.filter(action => access.refusal(db.people, user.id, saved, action) is none)
+  prove if allowed.has(:pass_up) { saved.holder_id() == user.id }
   Story {
     version: Version { id, step_count: saved.trail.size },
     card: cards.card(db.people, accounts, viewer, Filed { id, problem: saved }),

@@ -8,14 +8,16 @@ Who may see and do what:
 - Only people whom a director has invited can sign in.
 - Anyone who has a manager can raise a problem. Its author reads everything that's written about it, at every level.
 - The person whom a problem rests with can own it, pass it up, and report a fix once they own it. They can still read it after it has moved on.
-- A director sets the reporting lines, and sees how many problems rest at each desk. They read only what has reached them, and any other problem for as long as it's overdue.
+- A director sets the reporting lines, and sees how many problems rest at each desk. They read only what has reached them, and any other problem for as long as it's overdue or missed.
 - Nobody else can read a problem, and only a director can tell that it exists.
 
 Problems:
 - Every open problem rests with exactly one person, who still works here.
 - A problem starts with its author's manager, and climbs one level at a time.
-- A report or a pass up reaches the person whom its writer was shown, one level up, or is refused.
+- A report, a pass up or a send up reaches the person whom its writer was shown, one level up, or is refused.
 - Only the person whom it rests with can own it or pass it up.
+- Only its author can send a problem up, only while it's stalled, and by one level, with its wording and date unchanged.
+- No promise is altered in the trail, and a missed one stays missed until a fix is reported, or the problem closes or changes desks.
 - A holder who has a manager can always pass up an open problem that has no fix awaiting confirmation.
 - Each summary is shorter than the wording that it sums up. A wording of one character goes up as it stands, with no summary, and the trail says that it went up unchanged. Any longer wording needs a summary.
 - A step that needs words has some that can be seen. Invisible characters alone count as none.
@@ -37,9 +39,17 @@ People:
 ## Other rules
 - A problem's date can be today or any day after it. It has passed once the next day begins, in the server's time zone.
 - A problem is *overdue* when its date has passed and the person who has it now hasn't decided. Passing it up is a decision only for the desk that it leaves.
+- Owning a problem needs a *promise*, which is a date for its fix. That's no earlier than today, and no later than 30 days from today or the problem's own date, whichever is later. It ends when the problem changes desks or closes, even if a leaver's fix is still to be confirmed.
+- An owner can move their promise once, earlier or later, to a different date within that day's limits, and has to give a reason. They can't while it's missed or a fix awaits confirmation. The trail keeps both dates, and each new promise has a move of its own.
+- A promise is *missed* when its day has ended, in the server's time zone, and the problem is owned with no fix awaiting confirmation. Its owner can still report a fix or pass it up. A missed promise isn't overdue.
+- The page, cards and roll-up show a promise, how many days it falls after the problem's date, and whether it's missed. The overview counts missed promises as part of Owned, and lists them, longest missed first.
+- A problem that was owned before there were promises says "No date promised", and is treated as missed once its own date has passed. Its owner can give it a date, with or without words, unless a fix awaits confirmation. That isn't their one move.
+- A problem is *stalled* if it's missed, or if it's overdue and has been undecided for at least seven calendar days. Those count from when it reached its desk, or from when a leaver's fix was disputed there. An overdue problem's page and card show the count.
+- Its author can *send up* a stalled problem to its holder's manager, with a reason that isn't a summary. It arrives undecided. If it's stalled with someone who has no manager, the author is told why it can't go higher. An author's list begins with those that they can send up.
+- The trail says whose desk a problem was sent up from. That person's roll-up and desk list it apart from what they passed up.
 - Each wording has to keep 10 characters for each desk that it could still reach, so that a terse manager can't stop a climb. If the line grows longer afterward, that minimum gives way, down to one character for each desk.
-- A report, a plan or a note has at most 1,200 characters, and any spaces around it are dropped. Owning a problem, reporting a fix and disputing one each need a few words.
-- An owner can still pass a problem up, until they report a fix. Its author can confirm a fix as soon as someone owns it, and a disputed fix goes back to its owner. If it has changed desks since it was reported, the problem becomes undecided instead, with its original date.
+- A report, a plan, a reason or a note has at most 1,200 characters, and any spaces around it are dropped. Owning a problem, reporting a fix and disputing one each need a few words.
+- An owner can still pass a problem up, until they report a fix. Its author can confirm a fix as soon as someone owns it, and a disputed fix goes back to its owner, with the same promise. If it has changed desks since it was reported, the problem becomes undecided instead, with its original date.
 - Nobody confirms a fix for an author who has left. Once one has been reported, the holder may close the problem as *unconfirmed*, which never counts as fixed.
 - A holder who has to decide, but can't pass a problem up, is told why.
 - The author and the holder can each add up to 50 notes to an open problem.
@@ -47,11 +57,11 @@ People:
 - The trail marks each step from the author's account as the author's, with a badge that no name can imitate.
 - Escape closes a step's form, and keeps its words while that problem is on the screen. Cancel discards them.
 - A step is refused if anything has been added to the problem since the person read it.
-- If a report or a pass up is refused because the writer's manager has changed, the form keeps what was typed and says who would get it now. Sending it again then works, if it's long enough for the new line. A rename isn't such a change, and nor is one that the screen already shows.
+- If a report, a pass up or a send up is refused because the manager above has changed, the form keeps what was typed and says who would get it now. Sending it again then works, if it's long enough for the new line. A rename isn't such a change, and nor is one that the screen already shows.
 - Only a director can be without a manager, and only a director can change a name. There can be several directors, so that one can hand over to another.
 - Someone who hasn't accepted their invitation can be a manager. Until they accept, each open problem that rests with them says so on its page and its card, and so does their desk in the director's overview. It stays there and falls overdue as usual, and they get no mail about it.
 - Problems don't move when the reporting lines do. Each stays on its desk, and its next climb follows the new lines.
 - A director is trusted with the lines, and their changes to people have no record of their own. They can mark a holder as left to get their problems, or an author to close theirs unconfirmed, and then bring them back.
 - When someone leaves, their team and their open problems go to their manager. A reported fix stays a fix to confirm, however many holders leave, and the manager has to decide on the rest afresh. Bringing them back returns neither their team nor their problems.
-- A roll-up's week runs from Monday to Sunday, and an earlier week shows each problem as it stood at its end. It lists a leaver's fix apart from what its new holder owns.
-- A problem's author and holder are each mailed a link when the other takes a step, and so is whoever it reaches. When someone leaves, their manager gets one mail for the whole desk, and each problem's author gets its link, unless they marked the leaver themselves. Anyone who holds an open problem is reminded on Mondays at 08:00. If the server is off then, they're reminded when it starts, unless Monday is over. No mail has a problem's words.
+- A roll-up's week runs from Monday to Sunday, and an earlier week shows each problem as it stood at its end, so a promise for that Sunday isn't missed yet. It lists a leaver's fix apart from what its new holder owns.
+- A problem's author and holder are each mailed a link when the other takes a step, and so is whoever it reaches or is sent up from. Nobody is mailed about their own step. When someone leaves, their manager gets one mail for the whole desk, and each problem's author gets its link, unless they marked the leaver themselves. Anyone who holds an open problem is reminded on Mondays at 08:00, and so is any author who can send one up. Nobody gets two: a holder's links to their roll-up, and anyone else's to their own problems. If the server is off then, they're reminded when it starts, unless Monday is over. No mail has a problem's words.

@@ -26,6 +26,9 @@ pub fn Action.is_wording(self, words: Str) -> Bool {
 // Whether this step puts the problem on a desk where it wasn't before.
 pub fn Action.is_arrival(self) -> Bool { self is :raise | :pass_up | :hand_on }
 
+// Whether its writer has to choose a date for the fix.
+pub fn Action.needs_date(self) -> Bool { self is :own }
+
 // Whether this step counts toward its writer's limit for a day. Every other step answers one of
 // these or moves a problem on, so nobody can keep repeating it.
 pub fn Action.is_rationed(self) -> Bool { self is :raise | :add_note | :report_fix }

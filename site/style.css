@@ -52,8 +52,9 @@ a.wording::after { content: ""; position: absolute; inset: 0; z-index: 1 }
 article.problem:hover { border-color: var(--ring) }
 .problem.overdue { border-color: color-mix(in srgb, var(--destructive) 45%, transparent) }
 .standing { --gap: .5rem }
-.deadline { display: inline-flex; align-items: center; gap: .35rem; font-size: .85rem; color: var(--muted-foreground) }
+.deadline, .promise { display: inline-flex; align-items: center; gap: .35rem; font-size: .85rem; color: var(--muted-foreground) }
 .deadline.hurting { color: var(--destructive); font-weight: 500 }
+.standing > .promise { flex-basis: 100% }
 .invitee { display: block; font-size: .85rem; font-weight: 500; white-space: normal; overflow-wrap: anywhere }
 
 @media (min-width: 70rem) {

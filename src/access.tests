@@ -86,9 +86,11 @@ test "a director can't tell what's said of a late problem that someone owns" wit
     _ = worlds.secretly_either(
       owner: lee,
       outsiders: [director],
-      () => lee.post_call(Server.decisions.take_step(seen, to_nobody(), :own, "A bucket will do")),
       () => lee.post_call(
-        Server.decisions.take_step(seen, to_nobody(), :own, "I'll call the roofer")
+        Server.decisions.take_step(seen, to_nobody(), :own, "A bucket will do", march(5))
+      ),
+      () => lee.post_call(
+        Server.decisions.take_step(seen, to_nobody(), :own, "I'll call the roofer", march(5))
       ),
     )
     wait(24h)

@@ -5,6 +5,7 @@ import ../share/steps { Stage }
 import ./access { Filed, Viewer }
 import ./chart { Chart }
 import ./problem { Problem }
+import ./promises { Promise }
 
 pub data Card {
   key id: Text,
@@ -16,6 +17,7 @@ pub data Card {
   hurts_on: Date,
   days_left: Int,  // This is negative once the date has passed.
   is_overdue: Bool,
+  promise: Promise?,
   is_mine: Bool,
   is_with_me: Bool,
   is_with_invitee: Bool,  // It's open, and its holder hasn't accepted their invitation.
@@ -43,6 +45,7 @@ pub fn card(people: Chart, accounts: Members, viewer: Viewer, filed: Filed) -> C
     hurts_on: saved.hurts_on,
     days_left: saved.hurts_on.day_number() - viewer.today.day_number(),
     is_overdue: saved.is_overdue(viewer.today),
+    promise: promises.shown(saved),
     is_mine,
     is_with_me: saved.holder_id() == viewer.id,
     is_with_invitee: saved.is_open() and is_invited(accounts, saved.holder_id()),

@@ -1,5 +1,6 @@
 // Owning a problem, passing it up, and every other step that follows raising it.
 import calls { Seen }
+import time { Date }
 import unicode
 import server/backend { ServerZone, Tx, User }
 import ../share/steps { Action }
@@ -8,12 +9,14 @@ import ./access
 import ./chart { Chart }
 import ./notices
 import ./problem { Problem, Step }
+import ./promises
 import ./state { State }
 
 // A trail only grows, so its length says exactly what someone had read when they decided.
 pub data Version { id: Text, step_count: Int }
 
-// `recipient` is the id of whoever the screen said a pass up would reach. Other steps ignore it.
+// `recipient` is the id of whoever the screen said a pass up would reach, and `promised_for` is
+// the date that an owner chose. Other steps ignore those.
 export mutation take_step(
   user: User,
   edit db: State,
@@ -23,6 +26,7 @@ export mutation take_step(
   recipient: Seen<Text?>,
   action: Action,
   words: Text,
+  promised_for: Date?,
 ) {
   // The rules in state.stet would all hold if every step were refused, or another were saved.
   spec length = wording.length(unicode.trim(words))
@@ -61,7 +65,8 @@ export mutation take_step(
   }
 
   id = seen.value.id
-  saved = access.find(db, access.viewer(user, tx.now, zone), id)
+  viewer = access.viewer(user, tx.now, zone)
+  saved = access.find(db, viewer, id)
   seen.check_unchanged(
     Version { id, step_count: saved.trail.size },
     message: "This problem has changed since you opened it. Read what's new, and then decide.",
@@ -84,6 +89,7 @@ export mutation take_step(
     stage: saved.stage_after(action),
     by_name: chart.name_of(db.people, tx.user_id),
     holder_name: chart.name_of(db.people, holder_id),
+    promised_for: promise_after(saved, action, viewer.today, promised_for),
   }
 
   notices.tell_of_step(edit tx, id, saved.author_id, step)
@@ -173,4 +179,10 @@ fn characters(count: Int) -> Text { count.with_noun("character", "characters") }
 fn holder_after(people: Chart, saved: Problem, action: Action) -> Text {
   if action is not :pass_up { return saved.holder_id() }
   chart.manager_of(people, saved.holder_id()) else panic("nobody at the top may pass a problem up")
+}
+
+fn promise_after(saved: Problem, action: Action, today: Date, chosen: Date?) -> Date? {
+  if action.needs_date() { return promises.checked(saved, today, chosen) }
+  has_ended = action.is_arrival() or not saved.stage_after(action).is_open()
+  if has_ended { none } else { saved.promise() }
 }

@@ -12,11 +12,14 @@ import ./problems {
 
 with scenarios
 
-// Takes a step, having just read the problem.
-pub fn act(person: TestClient, id: Str, action: Action, words: Str = "Noted") {
+// Takes a step, having just read the problem. An owner promises the latest date that they can,
+// unless they're given one.
+pub fn act(person: TestClient, id: Str, action: Action, words: Str = "Noted", day: Date? = none) {
   story = person.send(Server.problems.story(id))
   (seen, recipient) = (Seen.of(story.version), Seen.of(story.recipient_id))
-  person.send(Server.decisions.take_step(seen, recipient, action, words))
+  person.send(
+    Server.decisions.take_step(seen, recipient, action, words, day else story.dates.latest)
+  )
 }
 
 pub fn to_nobody() -> Seen<Text?> { Seen.of(none) }
@@ -154,7 +157,7 @@ test "an outsider can't act on a problem, and nor can anyone whose screen is beh
   play(() => {
     Company { director, hana, lee, ann } = company()
     id = post(ann)
-    owning = Server.decisions.take_step(as_raised(id), to_nobody(), :own, "Mine")
+    owning = Server.decisions.take_step(as_raised(id), to_nobody(), :own, "Mine", march(5))
     for outsider in [director, hana] {
       expect outsider.send(owning) fails e and e.kind is :not_found
     }
@@ -173,7 +176,9 @@ test "of three decisions at the same moment, exactly one is saved" {
       racers = [(copy lee, Action.pass_up), (copy lee, Action.own), (copy ann, Action.withdraw)]
       replies = tasks.map_index(racers.size, i => {
         (racer, action) = racers[i]
-        racer.post_call(Server.decisions.take_step(as_raised(id), to_hana, action, roof_by_lee))
+        racer.post_call(
+          Server.decisions.take_step(as_raised(id), to_hana, action, roof_by_lee, march(5))
+        )
       })
 
       expect replies.count(reply => reply.status() == 200) == 1
@@ -187,7 +192,8 @@ test "a problem climbs only once, even if the server crashes or its disk fails" 
   play(() => {
     Company { lee, ann, .. } = company()
     id = post(ann)
-    passing = Server.decisions.take_step(as_raised(id), to_manager(lee), :pass_up, roof_by_lee)
+    passing =
+      Server.decisions.take_step(as_raised(id), to_manager(lee), :pass_up, roof_by_lee, none)
     same_call = lee.with_header("idempotency-key", "first-pass")
     _ = simulate(() => same_call.post_call(passing))
     same_call.send(passing)
@@ -225,10 +231,11 @@ test "an author who holds their own problem can't keep fixing it and disputing t
 
 // ## Through the page
 
-fn answer(tab: BrowserTab, button: Str, words: Str) {
+pub fn answer(tab: BrowserTab, button: Str, words: Str, day: Str? = none) {
   wait(3s)  // The page ignores a click on a button that has only just appeared.
   tab.click(button)
   tab.type(css("textarea"), words)
+  if day is some(typed) { tab.type("When will it be fixed?", typed) }
   tab.click("Send")
 }
 
@@ -275,7 +282,7 @@ test "a fix is reported, disputed, reported again and confirmed" with test_tabs 
   play(() => {
     Company { lee, ann, .. } = company()
     (manager, author) = (lee.open_tab("/problems/{post(ann)}"), ann.open_tab("/"))
-    answer(manager, "Own it", "I'll call the roofer")
+    answer(manager, "Own it", "I'll call the roofer", day: "2027-03-05")
     answer(manager, "Report a fix", "It's been patched")
     expect becomes_true(5s, () => listed(author, "Is it fixed?") == [roof])
     expect author.texts(css(".to-do")) == ["1"]
@@ -302,6 +309,7 @@ test "a manager is stopped once if the problem changes while they're writing" wi
     tab = lee.open_tab("/problems/{id}")
     tab.click("Own it")
     tab.type("What will you do about it?", "A bucket will do")
+    tab.type("When will it be fixed?", "2027-03-05")
     act(ann, id, :add_note, words: "It's reached the fuse box")
     wait(3s)
     expect tab.texts(css(".meanwhile > *"))
@@ -376,9 +384,9 @@ test "a new recipient stands out in a pass up's form, and holds up no other step
     tab.click("Send")
     expect card_for(ann, passed).holder == "Director"
 
-    unnamed = Server.decisions.take_step(as_raised(owned), to_nobody(), :pass_up, roof_by_lee)
+    unnamed = Server.decisions.take_step(as_raised(owned), to_nobody(), :pass_up, roof_by_lee, none)
     expect lee.send(unnamed) fails e and e.code == "changed_elsewhere"
-    lee.send(Server.decisions.take_step(as_raised(owned), to_hana, :own, "Mine"))
+    lee.send(Server.decisions.take_step(as_raised(owned), to_hana, :own, "Mine", march(5)))
   })
 }
 

@@ -137,7 +137,9 @@ test "a fix that's disputed just as its owner leaves is never owned by the next 
     seen = Seen.of(ann.send(Server.problems.story(id)).version)
     simulate(only: [], () => {
       replies = tasks.map_index(2, i => if i == 0 {
-        ann.post_call(Server.decisions.take_step(seen, to_nobody(), :dispute_fix, "It still drips"))
+        ann.post_call(
+          Server.decisions.take_step(seen, to_nobody(), :dispute_fix, "It still drips", none)
+        )
       } else {
         director.post_call(Server.leavers.mark_left(lee.id, Seen.of(lee.details)))
       })
@@ -156,7 +158,9 @@ test "a problem that's passed up just as the next manager leaves isn't stranded"
     (id, hana, to_hana) = (post(ann), colleague(director, "Hana"), to_manager(lee))
     simulate(only: [], () => {
       replies = tasks.map_index(2, i => if i == 0 {
-        lee.post_call(Server.decisions.take_step(as_raised(id), to_hana, :pass_up, roof_by_lee))
+        lee.post_call(
+          Server.decisions.take_step(as_raised(id), to_hana, :pass_up, roof_by_lee, none)
+        )
       } else {
         director.post_call(Server.leavers.mark_left(hana.id, Seen.of(hana.details)))
       })

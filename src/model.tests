@@ -11,6 +11,7 @@ import ./leavers { see_out }
 import ./main { play }
 import ./people { company, id_of, put_under, rename }
 import ./problems { march, roof, to_manager }
+import ./promises { Promise }
 import ./roll_up { Section }
 
 table Who  | title: Str {
@@ -34,12 +35,13 @@ data Case {
   bylines: List<(Named, Named)>,  // each step's writer and holder
   desks: List<Named>,             // each that it has reached, including its holder's
   stage: Stage = :waiting,
+  promise: Int? = none,
   has_fix_moved: Bool = false,               // since it was reported
   passed_this_week: List<(Who, Text)> = [],  // with the wording that each had
   moved_this_week: Bool = true,
 }
 
-type Summary = List<(Text, Section, Text)>
+type Summary = List<(Text, Section, Text, Promise?)>
 
 data Model {
   managers: Map<Who, Who>,
@@ -53,6 +55,7 @@ data Model {
 type Event =
   | raise(Who, days: Int)
   | step(Who, position: Int, Action)
+  | promise(Who, position: Int, Action, day: Int)
   | move(Who, under: Who)
   | rename(Who, like: Who)
   | leave(Who)
@@ -79,6 +82,15 @@ fn Model.credit(self, then: Named) -> Text {
 }
 
 fn Model.is_overdue(self, case: Case) -> Bool { case.stage is :waiting and @today > case.hurts_on }
+
+fn Model.promise(self, case: Case) -> Promise? {
+  day = try case.promise
+  Promise { day: date(day), days_late: if day > case.hurts_on { day - case.hurts_on } else { 0 } }
+}
+
+fn Model.may_promise(self, case: Case, day: Int) -> Bool {
+  day >= @today and (day <= @today + 30 or day <= case.hurts_on)
+}
 
 fn Case.has_reached(self, who: Who) -> Bool { @desks.any(it => it.who == who) }
 
@@ -112,6 +124,10 @@ fn Case.record(edit self, action: Action, words: Str, holder: Named) {
     @holder = holder.who
   }
 
+  if action is :pass_up | :hand_on | :confirm_fix | :withdraw | :close_unconfirmed {
+    @promise = none
+  }
+
   if action is :pass_up { @wording = words.trim() }
   if action is :report_fix | :hand_on { @has_fix_moved = action is :hand_on }
   @stage = match action {
@@ -138,13 +154,15 @@ fn Model.this_week(self, who: Who) -> Summary {
       }
 
       if section is not :closed or case.moved_this_week {
-        lines.push((case.id, section, case.wording_before))
+        lines.push((case.id, section, case.wording_before, @promise(case)))
       }
     } else if case.passed_this_week.last_where(it => it.0 == who) is some((_, given)) {
-      lines.push((case.id, :passed_up, given))
+      lines.push((case.id, :passed_up, given, @promise(case)))
     }
 
-    if case.author == who and case.moved_this_week { lines.push((case.id, :own_news, case.report)) }
+    if case.author == who and case.moved_this_week {
+      lines.push((case.id, :own_news, case.report, @promise(case)))
+    }
   }
 
   lines
@@ -158,12 +176,18 @@ fn Model.possible(self) -> List<List<Event>> {
     for position, case in @cases {
       for action in @choices(who, case) {
         edit group = if action is :confirm_fix | :withdraw | :add_note { ends } else { moves }
-        group.push(:step(who, position, action))
+        if action is :own {
+          for days in [-1, 0, 0, 1, 2, 5, 30, 31] {
+            group.push(:promise(who, position, action, @today + days))
+          }
+        } else {
+          for _ in 0..6 { group.push(:step(who, position, action)) }
+        }
       }
     }
 
     if who is :director { continue }
-    for days in [0, 2, 9] {
+    for days in [0, 2, 9, 40] {
       if @cases.size < 4 { raises.push(:raise(who, days)) }
     }
 
@@ -206,6 +230,17 @@ fn happen(edit model: Model, edit clients: List<TestClient>, event: Event) {
       words = Text(case.wording.first_bytes(case.wording.size - 1))
       act(clients[Int(who)], case.id, action, words: words)
       model.take_step(who, position, action, words)
+    }
+    :promise(who, position, action, day) => {
+      case = copy model.cases[position]
+      if model.may_promise(case, day) {
+        act(clients[Int(who)], case.id, action, day: date(day))
+        model.take_step(who, position, action, "Noted")
+        model.cases[position].promise = day
+      } else {
+        expect act(clients[Int(who)], case.id, action, day: date(day)) fails e
+          and e.field == "promised_for"
+      }
     }
     :move(who, under) => if under == who or model.line(under).has(who) {
       expect put_under(director, who.title, under.title) fails e and e.kind is :invalid
@@ -261,7 +296,8 @@ fn Model.end_day(edit self) {
 }
 
 fn roll_up_for(client: TestClient, day: Int) -> Summary {
-  client.send(Server.roll_up.for_week(date(day))).items.map(it => (it.id, it.section, it.words))
+  client.send(Server.roll_up.for_week(date(day))).items
+    .map(it => (it.id, it.section, it.words, it.promise))
 }
 
 fn expect_same_lists(model: Model, who: Who, client: TestClient) {
@@ -297,6 +333,7 @@ fn expect_same_story(model: Model, who: Who, client: TestClient, case: Case) {
     == (model.name(case.author), model.name(case.holder), case.stage)
   expect card.words == if who == case.author { case.report } else { case.wording }
   expect card.days_left == case.hurts_on - model.today and card.is_overdue == model.is_overdue(case)
+  expect card.promise == model.promise(case)
   expect card.desks_passed == case.desks[..case.desks.size - 1].map(it => model.credit(it))
   expect card.desks_above == model.line(case.holder).map(it => model.name(it))
 }

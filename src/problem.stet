@@ -5,8 +5,8 @@ import server/private_rows { Private }
 import server/store
 import ../share/steps { Action, Stage }
 
-// `holder_id` and `stage` are as this step left them. The names are as they were when it was taken.
-// Early releases didn't save those, so show them with `chart.credit`.
+// `holder_id`, `stage` and `promised_for` are as this step left them. The names are as they were
+// when it was taken. Early releases didn't save those, so show them with `chart.credit`.
 pub data Step {
   action: Action,
   by_id: Text,
@@ -16,12 +16,13 @@ pub data Step {
   stage: Stage,
   by_name: Text? = none,
   holder_name: Text? = none,
+  promised_for: Date? = none,
 }
 
 pub data Problem { author_id: Text, hurts_on: Date, trail: List<Step> } where trail.size >= 1
 
-// The rules in state.stet read a problem through the next six functions, and so does the code that
-// they judge. A mistake in one would change both, so each has a claim of its own.
+// The rules in state.stet read a problem through the next seven functions, and so does the code
+// that they judge. A mistake in one would change both, so each has a claim of its own.
 pub fn Problem.newest(self) -> read Step {
   claim @trail.last() == result
 
@@ -38,6 +39,13 @@ pub fn Problem.stage(self) -> Stage {
   claim @trail.last()?.stage == result
 
   @newest().stage
+}
+
+// The date that its owner has promised for the fix. Early releases didn't ask for one.
+pub fn Problem.promise(self) -> Date? {
+  claim @trail.last() is some(step) and step.promised_for == result
+
+  @newest().promised_for
 }
 
 pub fn Problem.is_open(self) -> Bool {
@@ -75,6 +83,9 @@ pub fn Problem.is_taken_on(self) -> Bool {
 pub fn Problem.stage_after(self, action: Action) -> Stage {
   steps.stage_after(action, @stage(), @is_taken_on())
 }
+
+// The last day for an owned problem's fix.
+pub fn Problem.due_on(self) -> Date { @promise() else @hurts_on }
 
 pub fn Problem.has_reached(self, person_id: Str) -> Bool {
   @trail.any(step => step.holder_id == person_id)

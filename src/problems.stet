@@ -13,6 +13,7 @@ import ./chart { Chart, Person }
 import ./decisions { Version }
 import ./notices
 import ./problem { Problem, Step }
+import ./promises { Dates }
 import ./roles
 import ./state { database, State }
 
@@ -154,6 +155,7 @@ pub data Entry {
   is_by_author: Bool,
   at: Moment,
   words: Text,
+  promised_for: Date?,  // This is the date that was chosen in this step.
 }
 
 pub fn Entry.new(people: Chart, author_id: Str, step: Step) -> Entry {
@@ -165,6 +167,7 @@ pub fn Entry.new(people: Chart, author_id: Str, step: Step) -> Entry {
     is_by_author: step.by_id == author_id,
     at: step.at,
     words: step.words,
+    promised_for: if step.action.needs_date() { step.promised_for } else { none },
   }
 }
 
@@ -192,6 +195,7 @@ pub data Story {
   trail: List<Entry>,
   choices: List<Choice>,
   is_taken_on: Bool,
+  dates: Dates,         // These are what its holder could promise.
   recipient_id: Text?,  // This is who the user could pass it up to.
   why_it_stops: Text?,  // This is for a holder who has to decide, but can't pass it up.
 }
@@ -263,6 +267,7 @@ fn story_in(
       limits: decisions.limits_for(db.people, saved, action),
     }),
     is_taken_on: saved.is_taken_on(),
+    dates: promises.allowed_dates(saved, viewer.today),
     recipient_id: if allowed.has(:pass_up) { chart.manager_of(db.people, user.id) } else { none },
     why_it_stops: if allowed.has(:own) {
       access.refusal(db.people, user.id, saved, :pass_up)

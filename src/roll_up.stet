@@ -7,6 +7,7 @@ import ./access { Filed }
 import ./chart { Chart }
 import ./problem { Problem, Step }
 import ./problems { Entry }
+import ./promises { Promise }
 import ./state { State }
 
 // What had become of a problem by the end of the week. `own_news` is for one that the user raised.
@@ -20,6 +21,7 @@ pub data Item {
   words: Text,
   hurts_on: Date,
   is_open: Bool,
+  promise: Promise?,
   entry: Entry,
 }
 
@@ -100,6 +102,7 @@ fn item(people: Chart, then: Filed, section: Section, position: Int) -> Item {
     words: if section is :own_news { trail[0].words } else { given.words },
     hurts_on: then.problem.hurts_on,
     is_open: then.problem.is_open(),
+    promise: promises.shown(then.problem),
     entry: Entry(people, then.problem.author_id, trail[position]),
   }
 }

@@ -259,6 +259,18 @@ pub State is saved_state.Stored {
     kept_fixes = tx.keeps_rule("a reported fix awaits its author's answer", fixes_wait)
     proved require kept_fixes
 
+    promises_match = every_new_problem(before, after, new => new.promise() is none)
+      and every_edit(before, after, (was, now) => {
+        if now.holder_id() != was.holder_id() or not now.is_open() { return now.promise() is none }
+        match now.newest().action {
+          :own => now.promise() is not none
+          else => now.promise() == was.promise()
+        }
+      })
+
+    kept_promises = tx.keeps_rule("a promise changes only as its step says", promises_match)
+    proved require kept_promises
+
     // A step's time decides which week's roll-up it's in.
     on_time = every_new_problem(before, after, new => new.newest().at == tx.now)
       and every_edit(before, after, (_, now) => now.newest().at == tx.now)

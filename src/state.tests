@@ -30,8 +30,13 @@ fn name_in_sample(id: Str) -> Text {
 
 fn step(action: Action, by_id: Text, holder_id: Text, stage: Stage, words: Text = "Leak") -> Step {
   (by_name, holder_name) = (name_in_sample(by_id), name_in_sample(holder_id))
-  Step { action, by_id, at: Moment.epoch(), words, holder_id, stage, by_name, holder_name }
+  is_promised = holder_id == "lee" and stage is :owned | :fix_reported
+  promised_for = if is_promised { some(day(5)) } else { none }
+  at = Moment.epoch()
+  Step { action, by_id, at, words, holder_id, stage, by_name, holder_name, promised_for }
 }
+
+fn day(number: Int) -> time.Date { time.date(Moment.epoch() + 24h * number) }
 
 fn raised(author_id: Text, holder_id: Text, stage: Stage = :waiting) -> Problem {
   first = step(:raise, author_id, holder_id, stage, words: "The roof leaks")
@@ -328,6 +333,36 @@ test "a director hands on a problem only as its holder leaves" {
   handing_on = step(:hand_on, "dee", "hana", :waiting)
   expect rule_against(handing_on) == "only its holder's summary or leaving moves a problem"
   expect broken_rule("dee", db => hand_on(edit db, :waiting)) == ""
+}
+
+const wrong_promise = "a promise changes only as its step says"
+
+test "owning needs a promise, and nothing else makes one" {
+  expect rule_against(Step { ..step(:own, "lee", "lee", :owned), promised_for: none })
+    == wrong_promise
+  expect rule_against(Step { ..step(:add_note, "ann", "lee", :waiting), promised_for: day(5) })
+    == wrong_promise
+  var eager = raised("bo", "lee")
+  eager.trail[0].promised_for = day(5)
+  expect broken_rule("bo", db => save(edit db, eager, id: "new")) == wrong_promise
+}
+
+test "no other step changes a promise or drops it" {
+  (added, from) = each(
+    (step(:add_note, "lee", "lee", :owned), Stage.owned),
+    (step(:report_fix, "lee", "lee", :fix_reported), Stage.owned),
+    (step(:dispute_fix, "ann", "lee", :owned), Stage.fix_reported),
+  )
+
+  expect rule_against(added, from: from) == ""
+  expect rule_against(Step { ..added, promised_for: each(some(day(6)), none) }, from: from)
+    == wrong_promise
+}
+
+test "a promise ends when its problem changes desks or closes" {
+  added = each(step(:pass_up, "lee", "hana", :waiting), step(:confirm_fix, "ann", "lee", :fixed))
+  expect rule_against(added, from: :owned) == ""
+  expect rule_against(Step { ..added, promised_for: day(5) }, from: :owned) == wrong_promise
 }
 
 test "a step can't be dated into another week" {

@@ -1,7 +1,11 @@
 // How the page words where a problem stands.
 import locale
+import time { Date }
 import ../../src/cards { Card }
 import ../../src/problems { Entry }
+import ../../src/promises { Promise }
+
+const near_days = 180
 
 pub fn standing(card: Card) -> Text {
   match (card.stage, card.is_with_me) {
@@ -21,7 +25,7 @@ pub fn deadline(card: Card) -> Text {
   if not card.stage.is_open() { return "Was to hurt from {locale.date(card.hurts_on)}" }
   day = locale.date(
     card.hurts_on,
-    if card.days_left.abs() < 180 { :month_and_day } else { :medium },
+    if card.days_left.abs() < near_days { :month_and_day } else { :medium },
   )
   if card.days_left < 0 { return "Hurting for {days(-card.days_left)}, since {day}" }
   match card.days_left {
@@ -29,6 +33,19 @@ pub fn deadline(card: Card) -> Text {
     1 => "Hurts from tomorrow"
     else => "Hurts in {days(card.days_left)}, on {day}"
   }
+}
+
+pub fn promise(shown: Promise, has_year: Bool) -> Text {
+  day = shown.day else return "No date promised"
+  date = locale.date(day, if has_year { :medium } else { :month_and_day })
+  if shown.days_late == 0 { return "Fix promised for {date}" }
+  "Fix promised for {date}, {days(shown.days_late)} after it starts to hurt"
+}
+
+// Whether a card's promise is so far from today that it needs its year.
+pub fn is_far_off(card: Card, day: Date?) -> Bool {
+  today = card.hurts_on.day_number() - card.days_left
+  day is some(promised) and (promised.day_number() - today).abs() >= near_days
 }
 
 fn days(count: Int) -> Text { count.with_noun("day", "days") }
@@ -49,3 +66,6 @@ pub fn deed(entry: Entry) -> Text {
     :hand_on => "moved it from a leaver's desk up to {entry.holder}"
   }
 }
+
+// The date that was chosen in this step.
+pub fn dates(entry: Entry) -> Text? { "Fix promised for {locale.date(try entry.promised_for)}" }

@@ -2,6 +2,7 @@
 import icons { Icon }
 import ../../share/steps { Stage }
 import ../../src/cards { Card }
+import ../../src/promises { Promise }
 import ./phrases
 
 // Draws nothing if there are no problems, unless it's given something to say.
@@ -40,7 +41,17 @@ pub view Standing(card: Card) {
       <Icon name={icons.calendar_clock}/>
       {phrases.deadline(card)}
     </span>
+    if card.promise is some(promise) {
+      <PromiseLine promise={promise} has_year={phrases.is_far_off(card, promise.day)}/>
+    }
   </p>
+}
+
+pub view PromiseLine(promise: Promise, has_year: Bool) {
+  <span class="promise">
+    <Icon name={icons.calendar_check}/>
+    {phrases.promise(promise, has_year)}
+  </span>
 }
 
 // The line from the author to the top, which shows how far along it the problem has got.

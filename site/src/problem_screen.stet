@@ -47,6 +47,9 @@ view TrailEntry(entry: Entry, earlier: [Entry]) {
           }
         </span>
       </p>
+      if phrases.dates(entry) is some(dates) {
+        <p class="promise"><Icon name={icons.calendar_check}/>{dates}</p>
+      }
       if entry.action.is_wording(entry.words) {
         <Wording
           words={entry.words}

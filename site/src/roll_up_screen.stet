@@ -6,6 +6,7 @@ import ../../src/account
 import ../../src/roll_up { Item, RollUp, Section }
 import ./layout { Shell }
 import ./phrases
+import ./problem_card { PromiseLine }
 
 table heading(section: Section) -> Str {
   :undecided => "Undecided"
@@ -93,6 +94,7 @@ view ItemCard(item: Item, last_day: Date) {
         }
         {locale.date(item.hurts_on)}
       </span>
+      if item.promise is some(promise) { <PromiseLine promise={promise} has_year/> }
     </div>
     <div class="entry outcome">
       <small class="muted deed">

@@ -1,10 +1,13 @@
 // The buttons for what someone may do about a problem, and the form that each one opens.
 import calls { Seen }
+import locale
+import time { Date }
 import widgets/dialog
 import ../../share/steps { Action }
 import ../../share/wording { Limits }
 import ../../src/decisions
 import ../../src/problems { Choice, Entry, Story }
+import ../../src/promises { Dates }
 import ./phrases
 import ./words_field { WordsField }
 
@@ -66,6 +69,7 @@ pub view NextSteps(story: Story) {
 
   // By action. These outlast the dialog, so that someone can press Escape to read the trail.
   var unsent = List.filled(Action.all.size, Text(""))
+  var unsent_date: Date? = none
 
   fn choose(choice: Choice) {
     @chosen = choice
@@ -73,14 +77,21 @@ pub view NextSteps(story: Story) {
     @first_recipient_id = story.recipient_id
   }
 
-  fn save(action: Action, words: Text = "") {
+  fn save(action: Action, words: Text = "", promised_for: Date? = none) {
     // allow(unchecked-edit): The form names the recipient, and draws attention to a new one.
-    await Server.decisions.take_step(@decision.seen, Seen.of(story.recipient_id), action, words)
+    await Server.decisions.take_step(
+      @decision.seen,
+      Seen.of(story.recipient_id),
+      action,
+      words,
+      promised_for,
+    )
     finish(action)
   }
 
   fn finish(action: Action) {
     @unsent[Int(action)] = ""
+    if action.needs_date() { @unsent_date = none }
     @chosen = none
   }
 
@@ -94,6 +105,7 @@ pub view NextSteps(story: Story) {
   </div>
   if @chosen is some(Choice { action, limits }) {
     <dialog.AlertDialog class="step-dialog" aria-label={verb(action)} on.close={@chosen = none}>
+      // allow(unchecked-edit): Its fields start empty, and a step replaces nothing.
       <form on.submit={await save(action, form)}>
         <h2>{verb(action)}</h2>
         if action is :pass_up { <WordingToShorten story={story}/> }
@@ -101,6 +113,7 @@ pub view NextSteps(story: Story) {
           // allow(old-index): Each action's words have a fixed place in the list.
           <WordsField label={question(action)} limits={limits} typed={edit @unsent[Int(action)]}/>
         }
+        if action.needs_date() { <DateField dates={story.dates} day={edit @unsent_date}/> }
         <p class={if action is :pass_up and @is_redirected { "alert warning" } else { "muted" }}>
           {consequence(action, limits, story)}
         </p>
@@ -112,6 +125,16 @@ pub view NextSteps(story: Story) {
       </form>
     </dialog.AlertDialog>
   }
+}
+
+view DateField(dates: Dates, edit day: Date?) {
+  <div>
+    <label class="date-field">
+      "When will it be fixed?"
+      <input name="promised_for" type="date" value={edit @day} required/>
+    </label>
+    <small class="muted">"From {locale.date(dates.earliest)} to {locale.date(dates.latest)}"</small>
+  </div>
 }
 
 // The dialog covers the trail, so a step that's taken while it's open is shown inside it.

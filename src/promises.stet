@@ -1,0 +1,36 @@
+// The date that an owner promises for a fix: which they may choose, and how it's shown.
+import calls
+import time { Date }
+import ./problem { Problem }
+
+const days_ahead = 30
+
+// With both ends allowed.
+pub data Dates { earliest: Date, latest: Date }
+
+pub fn allowed_dates(saved: Problem, today: Date) -> Dates {
+  month_on = today.plus_days(days_ahead) else panic("the calendar ends in the year 9999")
+  Dates { earliest: today, latest: max(month_on, saved.hurts_on) }
+}
+
+// Returns the chosen date, if the problem's holder may promise it.
+pub fn checked(saved: Problem, today: Date, chosen: Date?) -> Date {
+  Dates { earliest, latest } = allowed_dates(saved, today)
+  if chosen is some(day) and earliest <= day <= latest { return day }
+  fail calls.invalid("Promise a date from {earliest} to {latest}.", field: "promised_for")
+}
+
+// What an owner has promised. A problem that was owned before there were promises may have no day.
+pub data Promise {
+  day: Date?,
+  days_late: Int,  // This is how far the day is after the problem's own date, or 0 if it isn't.
+}
+
+// Returns none unless the problem is open, and its holder has chosen to own it.
+pub fn shown(saved: Problem) -> Promise? {
+  if not (saved.is_open() and saved.is_taken_on()) { return none }
+  Promise {
+    day: saved.promise(),
+    days_late: max(saved.due_on().day_number() - saved.hurts_on.day_number(), 0),
+  }
+}

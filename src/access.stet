@@ -27,6 +27,7 @@ pub spec fn may_read(person_id: Str, is_director: Bool, today: Date, saved: Prob
   saved.author_id == person_id
     or (any step in saved.trail { step.holder_id == person_id })
     or (is_director and saved.stage() is :waiting and saved.hurts_on < today)
+    or (is_director and problem.has_missed(saved, today))
 }
 
 // Returns none if the viewer may not read this problem.
@@ -39,7 +40,7 @@ pub fn readable(reader: Viewer, stored: Private<Problem>) -> Problem? {
     }
 
   saved = try stored.read(private_rows.read_as(stored.owner))
-  is_shown = saved.involves(reader.id) or (reader.is_director and saved.is_overdue(reader.today))
+  is_shown = saved.involves(reader.id) or (reader.is_director and saved.is_late(reader.today))
   if is_shown { saved } else { none }
 }
 
@@ -71,17 +72,18 @@ pub fn involving(db: State, reader: Viewer) -> List<Filed> {
   only_readable(db, reader, db.problems.all_with_key(it => it.involved, reader.id).keys())
 }
 
-pub fn overdue(db: State, reader: Viewer) -> List<Filed> {
-  claim every filed in result { filed.problem.is_overdue(reader.today) }
+// The problems that are overdue or missed.
+pub fn late(db: State, reader: Viewer) -> List<Filed> {
+  claim every filed in result { filed.problem.is_late(reader.today) }
   claim if db.is_valid() and reader.is_director {
     every id: Text {
-      if problem.saved_in(db.problems, id) is some(saved) and saved.is_overdue(reader.today) {
+      if problem.saved_in(db.problems, id) is some(saved) and saved.is_late(reader.today) {
         is_listed(result, id, saved)
       }
     }
   }
 
-  only_readable(db, reader, db.open_ids()).filter(filed => filed.problem.is_overdue(reader.today))
+  only_readable(db, reader, db.open_ids()).filter(filed => filed.problem.is_late(reader.today))
 }
 
 fn only_readable(db: State, reader: Viewer, ids: [Text]) -> List<Filed> {
@@ -89,7 +91,7 @@ fn only_readable(db: State, reader: Viewer, ids: [Text]) -> List<Filed> {
 }
 
 // All that a director may know of an open problem that they can't read.
-pub data Resting { holder_id: Text, stage: Stage, hurts_on: Date }
+pub data Resting { holder_id: Text, stage: Stage, hurts_on: Date, due_on: Date }
 
 pub fn all_resting(db: State, reader: Viewer) -> List<Resting> {
   claim succeeds == reader.is_director
@@ -100,7 +102,12 @@ pub fn all_resting(db: State, reader: Viewer) -> List<Resting> {
   resting = ids.map(id => {
     stored = db.problems.get(id) else panic("the index has just found it")
     saved = stored.read(private_rows.read_as(stored.owner)) else never
-    Resting { holder_id: saved.holder_id(), stage: saved.stage(), hurts_on: saved.hurts_on }
+    Resting {
+      holder_id: saved.holder_id(),
+      stage: saved.stage(),
+      hurts_on: saved.hurts_on,
+      due_on: saved.due_on(),
+    }
   })
 
   prove identical(resting, ids.map(id => resting_in(db.problems, id)))
@@ -115,7 +122,12 @@ pub spec fn every_resting(problems: Problems) -> [Resting] {
 
 spec fn resting_in(problems: Problems, id: Str) -> Resting {
   saved = problem.saved_in(problems, id) else never
-  Resting { holder_id: saved.holder_id(), stage: saved.stage(), hurts_on: saved.hurts_on }
+  Resting {
+    holder_id: saved.holder_id(),
+    stage: saved.stage(),
+    hurts_on: saved.hurts_on,
+    due_on: saved.promise() else saved.hurts_on,
+  }
 }
 
 // ## Acting

@@ -97,6 +97,20 @@ test "a director can't tell what's said of a late problem that someone owns" wit
   })
 }
 
+test "a missed promise is opened to no manager who hasn't held the problem" with scenarios {
+  set_time_limit(5m)
+  two_worlds.run(play, worlds => {
+    Company { hana, lee, ann, .. } = company()
+    seen = as_raised(post(ann))
+    _ = worlds.secretly(
+      owner: lee,
+      outsiders: [hana, anonymous()],
+      () => lee.post_call(Server.decisions.take_step(seen, to_nobody(), :own, "Mine", march(1))),
+    )
+    wait(24h)
+  })
+}
+
 test "an open screen gets no more news once its reader has lost access" with scenarios, test_tabs {
   play(() => {
     Company { director, hana, lee, ann } = company()

@@ -45,7 +45,7 @@ pub fn card(people: Chart, accounts: Members, viewer: Viewer, filed: Filed) -> C
     hurts_on: saved.hurts_on,
     days_left: saved.hurts_on.day_number() - viewer.today.day_number(),
     is_overdue: saved.is_overdue(viewer.today),
-    promise: promises.shown(saved),
+    promise: promises.shown(saved, viewer.today),
     is_mine,
     is_with_me: saved.holder_id() == viewer.id,
     is_with_invitee: saved.is_open() and is_invited(accounts, saved.holder_id()),

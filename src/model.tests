@@ -13,6 +13,7 @@ import ./people { company, id_of, put_under, rename }
 import ./problems { march, roof, to_manager }
 import ./promises { Promise }
 import ./roll_up { Section }
+import ./overview
 
 table Who  | title: Str {
   director | "Director"
@@ -83,9 +84,17 @@ fn Model.credit(self, then: Named) -> Text {
 
 fn Model.is_overdue(self, case: Case) -> Bool { case.stage is :waiting and @today > case.hurts_on }
 
+fn Model.is_missed(self, case: Case) -> Bool {
+  case.stage is :owned and case.promise is some(day) and @today > day
+}
+
 fn Model.promise(self, case: Case) -> Promise? {
   day = try case.promise
-  Promise { day: date(day), days_late: if day > case.hurts_on { day - case.hurts_on } else { 0 } }
+  Promise {
+    day: date(day),
+    days_late: if day > case.hurts_on { day - case.hurts_on } else { 0 },
+    is_missed: @is_missed(case),
+  }
 }
 
 fn Model.may_promise(self, case: Case, day: Int) -> Bool {
@@ -311,13 +320,20 @@ fn expect_same_lists(model: Model, who: Who, client: TestClient) {
   expect client.send(Server.problems.received()).map(it => it.id)
     == cases.filter(it => it.has_reached(who)).map(it => it.id)
   expect roll_up_for(client, model.today) == model.this_week(who)
+  if who is :director {
+    whole = client.send(Server.overview.whole())
+    missed = cases.filter(it => model.is_missed(it)).sorted_by(it => it.promise else 0)
+    expect whole.missed.map(it => it.promise) == missed.map(it => model.promise(it))
+    expect whole.missed.map(it => it.id).sorted() == missed.map(it => it.id).sorted()
+    expect whole.total.missed == missed.size
+  }
 }
 
 fn expect_same_story(model: Model, who: Who, client: TestClient, case: Case) {
   reading = Server.problems.story(case.id)
   if case.author != who
       and not case.has_reached(who)
-      and not (who is :director and model.is_overdue(case)) {
+      and not (who is :director and (model.is_overdue(case) or model.is_missed(case))) {
     expect client.send(reading) fails e and e.kind is :not_found
     return
   }

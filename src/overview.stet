@@ -1,4 +1,4 @@
-// What the director sees: how many problems rest at each desk, and which are overdue.
+// What the director sees: how many problems rest at each desk, and which are overdue or missed.
 import time { Date }
 import server/backend { Now, Request, ServerZone, User }
 import server/members { Members }
@@ -9,19 +9,27 @@ import ./problem
 import ./roles
 import ./state { database, State }
 
-// Each open problem is in exactly one of the first four. `owned_late` is a part of `owned`.
+// Each open problem is in exactly one of the first four. `owned_late` and `missed` are each a part
+// of `owned`.
 pub data Tally {
   overdue: Int,
   waiting: Int,
   owned: Int,
   fix_reported: Int,
   owned_late: Int,
+  missed: Int,
   open: Int,
 }
 
 pub data Desk { key id: Text, name: Text, manager: Text?, is_invited: Bool, tally: Tally }
 
-pub data Overview { today: Date, total: Tally, desks: List<Desk>, overdue: List<Card> }
+pub data Overview {
+  today: Date,
+  total: Tally,
+  desks: List<Desk>,
+  overdue: List<Card>,
+  missed: List<Card>,
+}
 
 export query whole(request: Request, user: User, now: Now, zone: ServerZone) -> Overview {
   accounts = database.members()
@@ -56,13 +64,17 @@ fn whole_in(db: State, accounts: Members, user: User, now: Moment, zone: ServerZ
   resting = access.all_resting(db, viewer)
   listed = desks(db, accounts, resting, viewer.today)
   proof order_is_ignored(listed, resting, open, today)
+  late = cards.by_date(db.people, accounts, viewer, access.late(db, viewer))
   Overview {
     today: viewer.today,
     total: tally(resting, viewer.today),
     desks: listed,
-    overdue: cards.by_date(db.people, accounts, viewer, access.overdue(db, viewer)),
+    overdue: late.filter(card => card.is_overdue),
+    missed: late.filter(card => not card.is_overdue).sorted_by(due_on),
   }
 }
+
+fn due_on(card: Card) -> Date { card.promise?.day else card.hurts_on }
 
 // Every manager has a desk, even an empty one. So does anyone else who still holds a problem.
 fn desks(db: State, accounts: Members, resting: [Resting], today: Date) -> List<Desk> {
@@ -101,6 +113,7 @@ fn tally(pile: [Resting], today: Date) -> Tally {
     owned: pile.count(it => it.stage is :owned),
     fix_reported: pile.count(it => it.stage is :fix_reported),
     owned_late: pile.count(it => it.stage is :owned and it.hurts_on < today),
+    missed: pile.count(it => it.stage is :owned and it.due_on < today),
     open: pile.size,
   }
 }
@@ -118,6 +131,7 @@ spec fn is_tally_of(counts: Tally, pile: [Resting], today: Date) -> Bool {
     and counts.overdue + counts.waiting == pile.count(it => it.stage is :waiting)
     and counts.owned == pile.count(it => it.stage is :owned)
     and counts.owned_late == pile.count(it => it.stage is :owned and it.hurts_on < today)
+    and counts.missed == pile.count(it => it.stage is :owned and it.due_on < today)
     and counts.fix_reported == pile.count(it => it.stage is :fix_reported)
 }
 

@@ -102,6 +102,19 @@ pub fn Problem.notes_by(self, person_id: Str) -> Int {
 // Whether it has passed its date without a decision from the person who has it now.
 pub fn Problem.is_overdue(self, today: Date) -> Bool { @stage() is :waiting and @hurts_on < today }
 
+// Whether it's owned, with no fix to confirm, after the day that was promised. If it has no
+// promise, its own date stands in.
+pub fn Problem.is_missed(self, today: Date) -> Bool { @stage() is :owned and @due_on() < today }
+
+// A director may read a problem for as long as this is true.
+pub fn Problem.is_late(self, today: Date) -> Bool { @is_overdue(today) or @is_missed(today) }
+
+// Claims use this in place of `is_missed`, so that they can't follow a mistake in it.
+pub spec fn has_missed(saved: Problem, today: Date) -> Bool {
+  saved.stage() is :owned
+    and if saved.promise() is some(day) { day < today } else { saved.hurts_on < today }
+}
+
 // `involved` finds a problem by its author and by each of its holders. `desk` finds an open one by
 // the person whom it rests with. `rationed` has the writer, time and position of each such step.
 pub data ProblemIndexes {

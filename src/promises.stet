@@ -24,13 +24,15 @@ pub fn checked(saved: Problem, today: Date, chosen: Date?) -> Date {
 pub data Promise {
   day: Date?,
   days_late: Int,  // This is how far the day is after the problem's own date, or 0 if it isn't.
+  is_missed: Bool,
 }
 
 // Returns none unless the problem is open, and its holder has chosen to own it.
-pub fn shown(saved: Problem) -> Promise? {
+pub fn shown(saved: Problem, today: Date) -> Promise? {
   if not (saved.is_open() and saved.is_taken_on()) { return none }
   Promise {
     day: saved.promise(),
     days_late: max(saved.due_on().day_number() - saved.hurts_on.day_number(), 0),
+    is_missed: saved.is_missed(today),
   }
 }

@@ -1,12 +1,15 @@
 // Each scene starts on Monday, March 1, 2027.
 import calls { Seen }
 import test_tabs { css }
-import server/scenarios { wait }
-import ./decisions { act, answer, as_raised, to_nobody }
+import server/scenarios { TestClient, wait }
+import ./cards { door, listed, van }
+import ./decisions { act, answer, as_raised, expect_only, to_nobody }
 import ./leavers { see_out }
-import ./main { play }
+import ./main { play, play_in_zone }
 import ./people { Company, company }
 import ./problems { card_for, march, post, roof, roof_by_lee, to_manager }
+import ./overview
+import ./roll_up
 
 with scenarios
 
@@ -71,13 +74,109 @@ test "a promise ends when its problem changes desks or closes, and stays in the 
     act(lee, ids[0], :pass_up, words: roof_by_lee)
     act(ann, ids[1], :confirm_fix)
     act(lee, ids[2], :report_fix)
-    expect card_for(ann, ids[2]).promise == Promise { day: march(9), days_late: 4 }
+    expect card_for(ann, ids[2]).promise
+      == Promise { day: march(9), days_late: 4, is_missed: false }
 
     see_out(director, "Lee")
     for id in ids {
       story = ann.send(Server.problems.story(id))
       expect story.card.promise is none
       expect story.trail.filter_map(it => it.promised_for) == [march(9)]
+    }
+  })
+}
+
+// Waits until this long after a day in March begins, in UTC.
+pub fn wait_until(day: Int, time: Duration = 9h) {
+  wait(march(day).start_of_day() + time - Clock.now())
+}
+
+// Returns the id of a problem of Ann's that's dated March 4, whose fix Lee has promised for
+// March 5.
+pub fn promised_by_lee(staff: Company) -> Text {
+  id = post(staff.ann, day: 4)
+  act(staff.lee, id, :own, words: "Will look.", day: march(5))
+  id
+}
+
+pub fn is_missed(reader: TestClient, id: Str) -> Bool {
+  card_for(reader, id).promise?.is_missed == true
+}
+
+test "a promise is missed once its day has ended at the company, and opens to the director" {
+  (zone, midnight) = each(("UTC0", 24h), ("JST-9", 15h), ("EST5", 29h))
+  play_in_zone(zone, () => {
+    staff = company()
+    Company { director, hana, lee, ann } = staff
+    id = promised_by_lee(staff)
+    wait_until(5, time: midnight - 1m)
+    expect not is_missed(ann, id) and director.send(Server.overview.whole()).missed.is_empty()
+    expect card_for(director, id) fails e and e.kind is :not_found
+
+    wait(1m)
+    expect is_missed(director, id) and not card_for(director, id).is_overdue
+    expect card_for(hana, id) fails e and e.kind is :not_found
+    expect_only(director, id, [])
+    expect_only(lee, id, [:pass_up, :report_fix, :add_note])
+
+    whole = director.send(Server.overview.whole())
+    expect whole.missed.map(it => it.id) == [id] and whole.overdue.is_empty()
+    tally = (whole.desks.first_where(it => it.name == "Lee") else panic("he has a desk")).tally
+    expect (tally.open, tally.owned, tally.missed, tally.overdue) == (1, 1, 1, 0)
+  })
+}
+
+test "a reported fix isn't missed, until it's disputed" {
+  play(() => {
+    staff = company()
+    Company { director, lee, ann, .. } = staff
+    id = promised_by_lee(staff)
+    wait_until(6)
+    act(lee, id, :report_fix)
+    expect not is_missed(ann, id)
+    expect card_for(director, id) fails e and e.kind is :not_found
+
+    wait_until(7)
+    act(ann, id, :dispute_fix)
+    expect card_for(director, id).promise
+      == Promise { day: march(5), days_late: 1, is_missed: true }
+  })
+}
+
+test "the overview lists the longest missed first, and every screen marks them" with test_tabs {
+  play(() => {
+    Company { director, hana, lee, ann } = company()
+    act(lee, post(ann, day: 1), :own, day: march(4))
+    act(lee, post(ann, words: van, day: 20), :own, day: march(2))
+    act(lee, post(ann, day: 2), :own, day: march(5))
+    act(hana, post(lee, words: door, day: 3), :own, day: march(3))
+    wait_until(5)
+
+    tab = director.open_tab("/overview")
+    expect listed(tab, "Missed promises") == [van, door, roof]
+    expect listed(tab, "Past their date with no decision").is_empty()
+    expect tab.texts(css(".stats dd")) == ["0", "0", "4", "3 already hurting", "3 missed", "0"]
+    expect tab.texts(css("tbody td")).chunks(6).map(row => row[4])
+      == ["3 2 hurting 2 missed", "1 1 hurting 1 missed", "0"]
+    for address in ["/raised", "/roll-up"] {
+      expect ann.open_tab(address).texts(css(".problem:has(.promise .badge) a")) == [roof, van]
+    }
+
+    tab.click(van)
+    expect tab.texts(css(".standing .badge")) == ["Owned by Lee", "Promise missed"]
+  })
+}
+
+test "a past week shows each promise as it stood on that Sunday" {
+  play(() => {
+    Company { lee, ann, .. } = company()
+    ids = [post(ann, day: 1), post(ann, day: 2)]
+    for i, day in [6, 7] { act(lee, ids[i], :own, day: march(day)) }
+    wait_until(8)
+    act(lee, ids[0], :report_fix)
+    for (day, marks) in [(1, [true, false]), (8, [false, true])] {
+      items = lee.send(Server.roll_up.for_week(march(day))).items
+      expect items.map(it => it.promise?.is_missed == true) == marks
     }
   })
 }

@@ -34,16 +34,18 @@ export query for_week(user: User, db: State, now: Now, zone: ServerZone, day: Da
   week = Week { monday: (day else viewer.today).monday(), zone }
   if week.monday > viewer.today { fail calls.not_found("That week hasn't begun.") }
 
+  last_day = min(week.monday.plus_days(6) else viewer.today, viewer.today)
   var items = List<Item>()
   for filed in access.involving(db, viewer) {
     then = Filed { id: filed.id, problem: week.as_it_ended(filed.problem) else continue }
     for found in [on_desk(then.problem, viewer.id, week), own_news(then.problem, viewer.id, week)] {
-      if found is some((section, step)) { items.push(item(db.people, then, section, step)) }
+      if found is some((section, step)) {
+        items.push(item(db.people, then, section, step, last_day))
+      }
     }
   }
 
   items.sort_by(it => it.hurts_on)
-  last_day = min(week.monday.plus_days(6) else viewer.today, viewer.today)
   RollUp {
     monday: week.monday,
     last_day,
@@ -93,7 +95,7 @@ fn last_move(then: Problem) -> Int {
   then.trail.find_last_where(step => step.action is not :add_note) else panic("it was raised")
 }
 
-fn item(people: Chart, then: Filed, section: Section, position: Int) -> Item {
+fn item(people: Chart, then: Filed, section: Section, position: Int, last_day: Date) -> Item {
   trail = then.problem.trail
   given = trail[..position].last_where(step => step.action.is_wording(step.words)) else trail[0]
   Item {
@@ -102,7 +104,7 @@ fn item(people: Chart, then: Filed, section: Section, position: Int) -> Item {
     words: if section is :own_news { trail[0].words } else { given.words },
     hurts_on: then.problem.hurts_on,
     is_open: then.problem.is_open(),
-    promise: promises.shown(then.problem),
+    promise: promises.shown(then.problem, last_day),
     entry: Entry(people, then.problem.author_id, trail[position]),
   }
 }

@@ -23,6 +23,7 @@ view OverviewScreen() at "/overview" in Shell {
     listed={@whole.overdue}
     if_empty="Nothing has passed its date without a decision."
   />
+  <CardList title="Missed promises" listed={@whole.missed} if_empty="No promise is being missed."/>
 }
 
 view Totals(total: Tally) {
@@ -33,6 +34,7 @@ view Totals(total: Tally) {
       <dt>"Owned"</dt>
       <dd>"{total.owned}"</dd>
       if total.owned_late > 0 { <dd class="danger">"{total.owned_late} already hurting"</dd> }
+      if total.missed > 0 { <dd class="danger">"{total.missed} missed"</dd> }
     </div>
     <div><dt>"Fix reported"</dt><dd>"{total.fix_reported}"</dd></div>
   </dl>
@@ -48,6 +50,7 @@ data DeskRow {
   waiting: Int,
   owned: Int,
   owned_late: Int,
+  missed: Int,
   fix_reported: Int,
 }
 
@@ -55,8 +58,20 @@ DeskRow is fields.Fields
 
 fn DeskRow.new(desk: Desk) -> DeskRow {
   Desk { id, name, manager, is_invited, tally } = desk
-  Tally { open, overdue, waiting, owned, owned_late, fix_reported } = tally
-  DeskRow { id, name, manager, is_invited, open, overdue, waiting, owned, owned_late, fix_reported }
+  Tally { open, overdue, waiting, owned, owned_late, missed, fix_reported } = tally
+  DeskRow {
+    id,
+    name,
+    manager,
+    is_invited,
+    open,
+    overdue,
+    waiting,
+    owned,
+    owned_late,
+    missed,
+    fix_reported,
+  }
 }
 
 view DeskTable(desks: [Desk]) {
@@ -90,9 +105,10 @@ view DeskTable(desks: [Desk]) {
           }
           "open" => <Pile desk={row} tallest={@tallest}/>
           "overdue" if row.overdue > 0 => <strong class="danger">"{row.overdue}"</strong>
-          "owned" if row.owned_late > 0 => {
+          "owned" => {
             "{row.owned}"
-            <small class="danger">" {row.owned_late} hurting"</small>
+            if row.owned_late > 0 { <small class="danger">" {row.owned_late} hurting"</small> }
+            if row.missed > 0 { <small class="danger">" {row.missed} missed"</small> }
           }
           else => "{@table.cell_text(row, field)}"
         }

@@ -16,12 +16,14 @@ pub view CardList(title: Str, listed: [Card], if_empty: Str? = none) {
 }
 
 view ProblemCard(card: Card) {
-  <article class="card problem" class.overdue={card.is_overdue}>
+  <article class="card problem" class.late={is_late(card)}>
     <a class="wording" href="/problems/{card.id}">{card.words}</a>
     <Standing card={card}/>
     <Climb card={card}/>
   </article>
 }
+
+pub fn is_late(card: Card) -> Bool { card.is_overdue or card.promise?.is_missed == true }
 
 table tone(stage: Stage) -> Literal {
   :waiting                   => "warning"
@@ -49,6 +51,11 @@ pub view Standing(card: Card) {
 
 pub view PromiseLine(promise: Promise, has_year: Bool) {
   <span class="promise">
+    if promise.is_missed {
+      <span class="badge danger">
+        if promise.day is none { "Treated as missed" } else { "Promise missed" }
+      </span>
+    }
     <Icon name={icons.calendar_check}/>
     {phrases.promise(promise, has_year)}
   </span>

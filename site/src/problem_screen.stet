@@ -7,7 +7,7 @@ import extra/prose_diff
 import ../../src/problems { Entry }
 import ./layout { Shell }
 import ./phrases
-import ./problem_card { Climb, Standing }
+import ./problem_card { Climb, Standing, is_late }
 import ./step_form { NextSteps }
 
 view ProblemScreen(id: Text) at "/problems/{id}" in Shell {
@@ -22,7 +22,7 @@ view ProblemScreen(id: Text) at "/problems/{id}" in Shell {
   <title>{@heading}</title>
   <div class="story">
     <h1>{@heading}</h1>
-    <div class="card problem" class.overdue={@card.is_overdue}>
+    <div class="card problem" class.late={is_late(@card)}>
       <Standing card={@card}/>
       <Climb card={@card}/>
       <NextSteps story={@story}/>

@@ -65,7 +65,7 @@ view RaiseForm(manager: Str, manager_id: Text?, desks: Size) {
       </label>
     </div>
     <p class="muted">
-      "This goes to {manager}, who has to own it or pass it up. Everyone it reaches can read it, and so can the director if it passes its date undecided. Once it's sent, not even you can change the words or the date."
+      "This goes to {manager}, who has to own it or pass it up. Everyone it reaches can read it, and so can the director if it passes its date undecided, or a promised fix is missed. Once it's sent, not even you can change the words or the date."
     </p>
     <footer>
       <button type="button" on.click={router.push("/raised")}>"Cancel"</button>

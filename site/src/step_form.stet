@@ -45,7 +45,7 @@ fn consequence(action: Action, limits: Limits, story: Story) -> Text {
     :pass_up if limits.longest == 0 =>
       "It's too short to shorten, so it goes to {manager} as it stands, with the same date."
     :pass_up => "It goes to {manager} with the same date, and {card.author} will read your summary."
-    :own => "It stays on your desk until {card.author} confirms a fix, or you pass it up."
+    :own => "It stays on your desk until {card.author} confirms a fix, or you pass it up. If you miss your date, the director can read it."
     :report_fix => "It stays open until {card.author} confirms the fix."
     :dispute_fix if story.is_taken_on => "It goes back to {card.holder}, who still owns it."
     :dispute_fix => "It keeps its date, and {card.holder} has to own it or pass it up."

@@ -5,6 +5,8 @@ pub type Action =
   | pass_up
   | own
   | report_fix
+  | give_date  // It was owned before there were promises, and its owner now makes one.
+  | move_promise
   | confirm_fix
   | dispute_fix
   | withdraw
@@ -27,7 +29,7 @@ pub fn Action.is_wording(self, words: Str) -> Bool {
 pub fn Action.is_arrival(self) -> Bool { self is :raise | :pass_up | :hand_on }
 
 // Whether its writer has to choose a date for the fix.
-pub fn Action.needs_date(self) -> Bool { self is :own }
+pub fn Action.needs_date(self) -> Bool { self is :own | :give_date | :move_promise }
 
 // Whether this step counts toward its writer's limit for a day. Every other step answers one of
 // these or moves a problem on, so nobody can keep repeating it.
@@ -39,6 +41,7 @@ pub table stage_after(action: Action, stage: Stage, is_taken_on: Bool) -> Stage 
   :dispute_fix                   | _             | false => :waiting
   :raise or :pass_up or :hand_on | _             | _     => :waiting
   :own or :dispute_fix           | _             | _     => :owned
+  :give_date or :move_promise    | _             | _     => :owned
   :report_fix                    | _             | _     => :fix_reported
   :confirm_fix                   | _             | _     => :fixed
   :withdraw                      | _             | _     => :withdrawn

@@ -154,7 +154,7 @@ const max_notes_each = 50
 
 // Returns why this person may not take this step, or none if they may. A problem's screen asks this
 // too, so it offers only what the server would allow.
-pub fn refusal(people: Chart, person_id: Str, saved: Problem, action: Action) -> Str? {
+pub fn refusal(people: Chart, person_id: Str, saved: Problem, action: Action, today: Date) -> Str? {
   // The rules in state.stet would all hold if every step were refused. These say that no problem is
   // left with nobody allowed to act on it.
   spec is_deciding = saved.holder_id() == person_id and saved.stage() is :waiting
@@ -173,6 +173,10 @@ pub fn refusal(people: Chart, person_id: Str, saved: Problem, action: Action) ->
   match action {
     :pass_up if chart.manager_of(people, person_id) is none =>
       "There's nobody above you, so it stops here."
+    :give_date if saved.promise() is not none => "You've already promised a date."
+    :move_promise if saved.promise() is none => "No date has been promised."
+    :move_promise if saved.is_missed(today) => "A promise can't be moved once it's missed."
+    :move_promise if saved.has_moved_promise() => "You've already moved this promise once."
     :close_unconfirmed if chart.works_here(people, saved.author_id) =>
       "Its author is still here, so it's theirs to confirm."
     :add_note if saved.notes_by(person_id) >= max_notes_each =>
@@ -184,6 +188,7 @@ pub fn refusal(people: Chart, person_id: Str, saved: Problem, action: Action) ->
 // In both of these tables, the first row that matches wins.
 table person_refusal(action: Action, is_author: Bool, is_holder: Bool) -> Str? {
   :own or :pass_up or :report_fix or :close_unconfirmed | _ | false => "It isn't on your desk."
+  :give_date or :move_promise               | _             | false => "It isn't on your desk."
   :confirm_fix or :dispute_fix or :withdraw | false         | _     => "Only its author can do that."
   :add_note                                 | false         | false => "It isn't on your desk."
   :raise or :hand_on                        | _             | _     => "That isn't a step to choose."
@@ -193,7 +198,9 @@ table person_refusal(action: Action, is_author: Bool, is_holder: Bool) -> Str? {
 table stage_refusal(action: Action, stage: Stage) -> Str? {
   :own                               | :owned             => "You already own it."
   :own or :pass_up or :report_fix    | :fix_reported      => "A fix has already been reported."
+  :give_date or :move_promise        | :fix_reported      => "A fix has already been reported."
   :report_fix or :confirm_fix        | :waiting           => "Nobody has taken it on yet."
+  :give_date or :move_promise        | :waiting           => "Nobody has taken it on yet."
   :dispute_fix or :close_unconfirmed | :waiting or :owned => "No fix has been reported."
   _                                  | _                  => none
 }

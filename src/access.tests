@@ -146,7 +146,8 @@ fn set_up_team(name: Str) -> Customer {
 
   id = post(author, words: "The roof leaks on {name}")
   act(author, id, :add_note, words: "It still drips on {name}")
-  for action in [Action.own, :report_fix] { act(manager, id, action) }
+  act(manager, id, :own, day: march(5))
+  for action in [Action.move_promise, :report_fix] { act(manager, id, action) }
   for action in [Action.dispute_fix, :confirm_fix] { act(author, id, action) }
   act(manager, post(author, words: "The door sticks for {name}"), :pass_up, words: "{name}'s door")
   gone = newcomer("gone-{name}", under: "lead-{name}")

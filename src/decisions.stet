@@ -50,7 +50,7 @@ export mutation take_step(
   claim if succeeds
       and length == 0
       and problem.saved_in((old db).problems, seen.value.id) is some(was) {
-    action is :confirm_fix | :withdraw | :close_unconfirmed
+    action is :give_date | :confirm_fix | :withdraw | :close_unconfirmed
       or (action is :pass_up and was.wording().char_count() <= 1)
   }
 
@@ -71,7 +71,7 @@ export mutation take_step(
     Version { id, step_count: saved.trail.size },
     message: "This problem has changed since you opened it. Read what's new, and then decide.",
   )
-  if access.refusal(db.people, tx.user_id, saved, action) is some(reason) {
+  if access.refusal(db.people, tx.user_id, saved, action, viewer.today) is some(reason) {
     fail calls.forbidden(reason)
   }
 
@@ -146,7 +146,7 @@ pub fn limits_for(people: Chart, saved: Problem, action: Action) -> Limits {
       desks = chart.line_above(people, saved.holder_id()).size
       wording.limits_for_summary(saved.wording().char_count(), desks)
     }
-    :confirm_fix | :withdraw | :close_unconfirmed => Limits {
+    :give_date | :confirm_fix | :withdraw | :close_unconfirmed => Limits {
       shortest: 0,
       longest: wording.max_length,
     }

@@ -61,7 +61,7 @@ test "at each stage, the author and the holder can do just what's theirs to do" 
     expect_only(ann, id, [:withdraw, :add_note])
 
     act(lee, id, :own)
-    expect_only(lee, id, [:pass_up, :report_fix, :add_note])
+    expect_only(lee, id, [:pass_up, :report_fix, :move_promise, :add_note])
     expect_only(ann, id, [:confirm_fix, :withdraw, :add_note])
 
     act(lee, id, :report_fix)

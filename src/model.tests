@@ -37,6 +37,7 @@ data Case {
   desks: List<Named>,             // each that it has reached, including its holder's
   stage: Stage = :waiting,
   promise: Int? = none,
+  has_move_left: Bool = false,
   has_fix_moved: Bool = false,               // since it was reported
   passed_this_week: List<(Who, Text)> = [],  // with the wording that each had
   moved_this_week: Bool = true,
@@ -98,7 +99,7 @@ fn Model.promise(self, case: Case) -> Promise? {
 }
 
 fn Model.may_promise(self, case: Case, day: Int) -> Bool {
-  day >= @today and (day <= @today + 30 or day <= case.hurts_on)
+  case.promise != day and day >= @today and (day <= @today + 30 or day <= case.hurts_on)
 }
 
 fn Case.has_reached(self, who: Who) -> Bool { @desks.any(it => it.who == who) }
@@ -108,6 +109,7 @@ fn Model.choices(self, who: Who, case: Case) -> List<Action> {
   Action.all.filter(action => match (action, case.stage) {
     (:own, :waiting) | (:report_fix, :owned) => who == case.holder
     (:pass_up, :waiting | :owned) => who == case.holder and @managers.has(who)
+    (:move_promise, :owned) => who == case.holder and case.has_move_left and not @is_missed(case)
     (:close_unconfirmed, :fix_reported) => who == case.holder and @leavers.has(case.author)
     (:confirm_fix, :owned | :fix_reported) | (:dispute_fix, :fix_reported) => who == case.author
     (:withdraw, _) => who == case.author
@@ -142,7 +144,7 @@ fn Case.record(edit self, action: Action, words: Str, holder: Named) {
   @stage = match action {
     :hand_on if @stage is :fix_reported => :fix_reported
     :dispute_fix if @has_fix_moved => :waiting
-    :own | :dispute_fix => :owned
+    :own | :move_promise | :dispute_fix => :owned
     :report_fix => :fix_reported
     :confirm_fix => :fixed
     :withdraw => :withdrawn
@@ -185,7 +187,7 @@ fn Model.possible(self) -> List<List<Event>> {
     for position, case in @cases {
       for action in @choices(who, case) {
         edit group = if action is :confirm_fix | :withdraw | :add_note { ends } else { moves }
-        if action is :own {
+        if action is :own | :move_promise {
           for days in [-1, 0, 0, 1, 2, 5, 30, 31] {
             group.push(:promise(who, position, action, @today + days))
           }
@@ -246,6 +248,7 @@ fn happen(edit model: Model, edit clients: List<TestClient>, event: Event) {
         act(clients[Int(who)], case.id, action, day: date(day))
         model.take_step(who, position, action, "Noted")
         model.cases[position].promise = day
+        model.cases[position].has_move_left = action is :own
       } else {
         expect act(clients[Int(who)], case.id, action, day: date(day)) fails e
           and e.field == "promised_for"

@@ -21,7 +21,7 @@ pub data Step {
 
 pub data Problem { author_id: Text, hurts_on: Date, trail: List<Step> } where trail.size >= 1
 
-// The rules in state.stet read a problem through the next seven functions, and so does the code
+// The rules in state.stet read a problem through the next eight functions, and so does the code
 // that they judge. A mistake in one would change both, so each has a claim of its own.
 pub fn Problem.newest(self) -> read Step {
   claim @trail.last() == result
@@ -78,6 +78,16 @@ pub fn Problem.is_taken_on(self) -> Bool {
   }
 
   @trail.last_where(step => step.action is :own or step.action.is_arrival())?.action == :own
+}
+
+// Whether the promise has been moved since the problem was last owned.
+pub fn Problem.has_moved_promise(self) -> Bool {
+  claim result == any i, step in @trail {
+    step.action is :move_promise
+      and every later in i + 1..@trail.size { @trail[later].action is not :own }
+  }
+
+  @trail.last_where(step => step.action is :own | :move_promise)?.action == :move_promise
 }
 
 pub fn Problem.stage_after(self, action: Action) -> Stage {

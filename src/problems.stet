@@ -156,18 +156,25 @@ pub data Entry {
   at: Moment,
   words: Text,
   promised_for: Date?,  // This is the date that was chosen in this step.
+  moved_from: Date?,
 }
 
-pub fn Entry.new(people: Chart, author_id: Str, step: Step) -> Entry {
+pub fn Entry.new(people: Chart, saved: Problem, position: Int) -> Entry {
+  step = saved.trail[position]
   Entry {
     action: step.action,
     writer: chart.credit(people, step.by_id, step.by_name),
     holder: chart.credit(people, step.holder_id, step.holder_name),
     signed_as: chart.name_then(people, step.by_id, step.by_name),
-    is_by_author: step.by_id == author_id,
+    is_by_author: step.by_id == saved.author_id,
     at: step.at,
     words: step.words,
     promised_for: if step.action.needs_date() { step.promised_for } else { none },
+    moved_from: if step.action is :move_promise {
+      saved.trail.get(position - 1)?.promised_for
+    } else {
+      none
+    },
   }
 }
 
@@ -256,12 +263,14 @@ fn story_in(
 
   viewer = access.viewer(user, now, zone)
   saved = access.find(db, viewer, id)
-  allowed = Action.all.filter(action => access.refusal(db.people, user.id, saved, action) is none)
+  allowed = Action.all.filter(
+    action => access.refusal(db.people, user.id, saved, action, viewer.today) is none
+  )
   prove if allowed.has(:pass_up) { saved.holder_id() == user.id }
   Story {
     version: Version { id, step_count: saved.trail.size },
     card: cards.card(db.people, accounts, viewer, Filed { id, problem: saved }),
-    trail: saved.trail.map(step => Entry(db.people, saved.author_id, step)),
+    trail: List.filled_by(saved.trail.size, position => Entry(db.people, saved, position)),
     choices: allowed.map(action => Choice {
       action,
       limits: decisions.limits_for(db.people, saved, action),
@@ -270,7 +279,7 @@ fn story_in(
     dates: promises.allowed_dates(saved, viewer.today),
     recipient_id: if allowed.has(:pass_up) { chart.manager_of(db.people, user.id) } else { none },
     why_it_stops: if allowed.has(:own) {
-      access.refusal(db.people, user.id, saved, :pass_up)
+      access.refusal(db.people, user.id, saved, :pass_up, viewer.today)
     } else {
       none
     },

@@ -130,7 +130,7 @@ test "a step that an early release saved with no names keeps those that it showe
   ]
   for (name, credit) in renames {
     people.put("lee", (people.get("lee") else never).renamed(name))
-    entry = Entry(people, "ann", step)
+    entry = Entry(people, Problem { author_id: "ann", hurts_on: march(5), trail: [step] }, 0)
     expect (entry.writer, entry.holder, entry.signed_as) == (credit, credit, "Lee")
   }
 }

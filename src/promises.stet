@@ -16,7 +16,11 @@ pub fn allowed_dates(saved: Problem, today: Date) -> Dates {
 // Returns the chosen date, if the problem's holder may promise it.
 pub fn checked(saved: Problem, today: Date, chosen: Date?) -> Date {
   Dates { earliest, latest } = allowed_dates(saved, today)
-  if chosen is some(day) and earliest <= day <= latest { return day }
+  if chosen is some(day) and earliest <= day <= latest {
+    if saved.promise() != day { return day }
+    fail calls.invalid("That's the date that you've already promised.", field: "promised_for")
+  }
+
   fail calls.invalid("Promise a date from {earliest} to {latest}.", field: "promised_for")
 }
 

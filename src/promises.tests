@@ -180,3 +180,65 @@ test "a past week shows each promise as it stood on that Sunday" {
     }
   })
 }
+
+test "a promise is moved once, for a reason, and the trail keeps both dates" with test_tabs {
+  set_time_limit(2m)
+  play(() => {
+    staff = company()
+    Company { lee, ann, .. } = staff
+    id = promised_by_lee(staff)
+    wait_until(5)
+    for day in [march(4), march(5), date("2027-04-05")] {
+      expect act(lee, id, :move_promise, day: day) fails e and e.field == "promised_for"
+    }
+
+    expect act(lee, id, :move_promise, words: " ") fails e and e.field == "words"
+    tab = lee.open_tab("/problems/{id}")
+    answer(tab, "Move the date", "The roofer is ill", day: "2027-03-12")
+    expect tab.texts(css(".deed")).last() == "Lee moved the promised date"
+    expect tab.texts(css(".trail .promise"))
+      == ["Fix promised for Mar 5, 2027", "From Mar 5, 2027 to Mar 12, 2027"]
+    expect tab.texts(css(".remark")) == ["Will look.", "The roofer is ill"]
+    expect act(lee, id, :move_promise) fails e
+      and e.message == "You've already moved this promise once."
+    tab.close()
+
+    wait_until(12, time: 24h - 1m)
+    expect not is_missed(ann, id)
+    wait(1m)
+    expect is_missed(ann, id)
+    wait_until(15)
+    expect lee.open_tab("/roll-up?week=2027-03-01").texts(css(".promise"))
+      == ["Fix promised for Mar 12, 2027, 8 days after it starts to hurt"]
+  })
+}
+
+test "a missed promise can't be moved, even by way of a reported fix" {
+  play(() => {
+    staff = company()
+    Company { lee, ann, .. } = staff
+    id = promised_by_lee(staff)
+    wait_until(6)
+    too_late = "A promise can't be moved once it's missed."
+    expect act(lee, id, :move_promise) fails e and e.message == too_late
+    act(lee, id, :report_fix)
+    expect act(lee, id, :move_promise) fails e and e.message == "A fix has already been reported."
+    act(ann, id, :dispute_fix)
+    expect act(lee, id, :move_promise) fails e and e.message == too_late
+  })
+}
+
+test "a disputed fix gives back no move, but the next owner has one of their own" {
+  play(() => {
+    staff = company()
+    Company { hana, lee, ann, .. } = staff
+    id = promised_by_lee(staff)
+    act(lee, id, :move_promise, day: march(2))
+    act(lee, id, :report_fix)
+    act(ann, id, :dispute_fix)
+    expect_only(lee, id, [:pass_up, :report_fix, :add_note])
+    act(lee, id, :pass_up, words: roof_by_lee)
+    act(hana, id, :own, day: march(2))
+    act(hana, id, :move_promise, day: march(3))
+  })
+}

@@ -105,6 +105,6 @@ fn item(people: Chart, then: Filed, section: Section, position: Int, last_day: D
     hurts_on: then.problem.hurts_on,
     is_open: then.problem.is_open(),
     promise: promises.shown(then.problem, last_day),
-    entry: Entry(people, then.problem.author_id, trail[position]),
+    entry: Entry(people, then.problem, position),
   }
 }

@@ -196,7 +196,7 @@ pub State is saved_state.Stored {
 
     are_legible = every_new_problem(before, after, new => wording.is_legible(new.newest().words))
       and every_edit(before, after, (was, now) => match now.newest().action {
-        :confirm_fix | :withdraw | :close_unconfirmed | :hand_on => true
+        :give_date | :confirm_fix | :withdraw | :close_unconfirmed | :hand_on => true
         :pass_up if was.wording().char_count() <= 1 => now.newest().words.is_empty()
         else => wording.is_legible(now.newest().words)
       })
@@ -234,7 +234,7 @@ pub State is saved_state.Stored {
     by_right_person = every_edit(before, after, (was, now) => {
       (is_author, is_holder) = (was.author_id == tx.user_id, was.holder_id() == tx.user_id)
       match now.newest().action {
-        :own | :pass_up | :report_fix | :close_unconfirmed => is_holder
+        :own | :give_date | :move_promise | :pass_up | :report_fix | :close_unconfirmed => is_holder
         :raise | :confirm_fix | :dispute_fix | :withdraw => is_author
         :add_note => is_author or is_holder
         :hand_on => roles.is_director(tx.role)
@@ -264,12 +264,22 @@ pub State is saved_state.Stored {
         if now.holder_id() != was.holder_id() or not now.is_open() { return now.promise() is none }
         match now.newest().action {
           :own => now.promise() is not none
+          :give_date => was.promise() is none and now.promise() is not none
+          :move_promise =>
+            was.promise() is some(first) and now.promise() is some(second) and second != first
           else => now.promise() == was.promise()
         }
       })
 
     kept_promises = tx.keeps_rule("a promise changes only as its step says", promises_match)
     proved require kept_promises
+
+    move_once = every_edit(before, after, (was, now) => {
+      now.newest().action is not :move_promise or not was.has_moved_promise()
+    })
+
+    kept_one_move = tx.keeps_rule("a promise is moved only once", move_once)
+    proved require kept_one_move
 
     // A step's time decides which week's roll-up it's in.
     on_time = every_new_problem(before, after, new => new.newest().at == tx.now)
@@ -363,22 +373,23 @@ fn has_names(people: Chart, step: Step) -> Bool {
 
 // This doesn't call `steps.stage_after`, or a mistake there would change the rule too.
 table leads_to(action: Action, was: Stage, is_taken_on: Bool, now: Stage) -> Bool {
-  :hand_on             | :fix_reported | _     | :fix_reported => true
-  :dispute_fix         | _             | false | _             => now is :waiting
-  :pass_up or :hand_on | _             | _     | :waiting      => true
-  :own or :dispute_fix | _             | _     | :owned        => true
-  :report_fix          | _             | _     | :fix_reported => true
-  :confirm_fix         | _             | _     | :fixed        => true
-  :withdraw            | _             | _     | :withdrawn    => true
-  :close_unconfirmed   | _             | _     | :unconfirmed  => true
-  :add_note            | _             | _     | _             => now == was
-  _                    | _             | _     | _             => false
+  :hand_on                    | :fix_reported | _     | :fix_reported => true
+  :dispute_fix                | _             | false | _             => now is :waiting
+  :pass_up or :hand_on        | _             | _     | :waiting      => true
+  :own or :dispute_fix        | _             | _     | :owned        => true
+  :give_date or :move_promise | _             | _     | :owned        => true
+  :report_fix                 | _             | _     | :fix_reported => true
+  :confirm_fix                | _             | _     | :fixed        => true
+  :withdraw                   | _             | _     | :withdrawn    => true
+  :close_unconfirmed          | _             | _     | :unconfirmed  => true
+  :add_note                   | _             | _     | _             => now == was
+  _                           | _             | _     | _             => false
 }
 
 table may_follow(action: Action, was: Stage) -> Bool {
   :own                               | :waiting                            => true
   :pass_up                           | :waiting or :owned                  => true
-  :report_fix                        | :owned                              => true
+  :report_fix or :give_date or :move_promise | :owned                      => true
   :confirm_fix                       | :owned or :fix_reported             => true
   :dispute_fix or :close_unconfirmed | :fix_reported                       => true
   :withdraw or :add_note or :hand_on | :waiting or :owned or :fix_reported => true

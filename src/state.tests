@@ -359,6 +359,43 @@ test "no other step changes a promise or drops it" {
     == wrong_promise
 }
 
+fn dated(action: Action, number: Int?, by_id: Text = "lee") -> Step {
+  Step { ..step(action, by_id, "lee", :owned), promised_for: number.map(day) }
+}
+
+test "only its owner moves a promise, to another date, for a reason, and with no fix to confirm" {
+  expect rule_against(dated(:move_promise, 6), from: :owned) == ""
+  expect rule_against(dated(:move_promise, each(some(5), none)), from: :owned) == wrong_promise
+  expect rule_against(dated(:move_promise, 6, by_id: each("ann", "dee")), from: :owned)
+    == wrong_person
+  expect rule_against(dated(:move_promise, 6), from: each(Stage.waiting, :fix_reported))
+    == wrong_stage
+  expect rule_against(Step { ..dated(:move_promise, 6), words: "" }, from: :owned)
+    == "a step that needs words has some that can be seen"
+}
+
+test "a promise is moved only once" {
+  var sample = sample_at(:owned)
+  force(edit sample, dated(:move_promise, 6))
+  force(edit sample, dated(:add_note, 6))
+  expect broken_rule("lee", db => force(edit db, dated(:move_promise, 7)), before: sample)
+    == "a promise is moved only once"
+}
+
+test "a date is given only where none was promised, and only a promise is moved" {
+  expect rule_against(dated(:give_date, 6), from: :owned) == wrong_promise
+  var undated = sample_state()
+  force(edit undated, dated(:own, none))
+  (added, rule) = each(
+    (dated(:give_date, 6), ""),
+    (dated(:give_date, none), wrong_promise),
+    (dated(:give_date, 6, by_id: "ann"), wrong_person),
+    (dated(:move_promise, 6), wrong_promise),
+  )
+
+  expect broken_rule(added.by_id, db => force(edit db, added), before: undated) == rule
+}
+
 test "a promise ends when its problem changes desks or closes" {
   added = each(step(:pass_up, "lee", "hana", :waiting), step(:confirm_fix, "ann", "lee", :fixed))
   expect rule_against(added, from: :owned) == ""

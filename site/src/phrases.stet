@@ -57,6 +57,8 @@ pub fn deed(entry: Entry) -> Text {
     :pass_up if entry.words.is_empty() => "passed it up unchanged to {entry.holder}"
     :pass_up => "passed it up to {entry.holder}"
     :own => "took responsibility for it"
+    :give_date => "promised a date"
+    :move_promise => "moved the promised date"
     :report_fix => "reported a fix"
     :confirm_fix => "confirmed that it's fixed"
     :dispute_fix => "said that it isn't fixed"
@@ -67,5 +69,9 @@ pub fn deed(entry: Entry) -> Text {
   }
 }
 
-// The date that was chosen in this step.
-pub fn dates(entry: Entry) -> Text? { "Fix promised for {locale.date(try entry.promised_for)}" }
+// The date that was chosen in this step, and any that it replaced.
+pub fn dates(entry: Entry) -> Text? {
+  day = locale.date(try entry.promised_for)
+  first = entry.moved_from else return "Fix promised for {day}"
+  "From {locale.date(first)} to {day}"
+}

@@ -15,6 +15,8 @@ table verb(action: Action) -> Str {
   :pass_up           => "Pass it up"
   :own               => "Own it"
   :report_fix        => "Report a fix"
+  :give_date         => "Promise a date"
+  :move_promise      => "Move the date"
   :confirm_fix       => "It's fixed"
   :dispute_fix       => "It isn't fixed"
   :withdraw          => "Withdraw it"
@@ -24,12 +26,13 @@ table verb(action: Action) -> Str {
 }
 
 table question(action: Action) -> Str {
-  :pass_up     => "Your shorter summary"
-  :own         => "What will you do about it?"
-  :report_fix  => "What was done?"
-  :dispute_fix => "What's still wrong?"
-  :add_note    => "Your note"
-  else         => "Anything to add? (optional)"
+  :pass_up      => "Your shorter summary"
+  :own          => "What will you do about it?"
+  :move_promise => "Why does it have to move?"
+  :report_fix   => "What was done?"
+  :dispute_fix  => "What's still wrong?"
+  :add_note     => "Your note"
+  else          => "Anything to add? (optional)"
 }
 
 table emphasis(action: Action) -> Literal {
@@ -45,7 +48,9 @@ fn consequence(action: Action, limits: Limits, story: Story) -> Text {
     :pass_up if limits.longest == 0 =>
       "It's too short to shorten, so it goes to {manager} as it stands, with the same date."
     :pass_up => "It goes to {manager} with the same date, and {card.author} will read your summary."
-    :own => "It stays on your desk until {card.author} confirms a fix, or you pass it up. If you miss your date, the director can read it."
+    :own => "It stays on your desk until {card.author} confirms a fix, or you pass it up. You can move your date once, and if you miss it, the director can read the problem."
+    :give_date => "If you miss this date, the director can read the problem. You can move it once."
+    :move_promise => "You can move it only once, and the trail keeps both dates."
     :report_fix => "It stays open until {card.author} confirms the fix."
     :dispute_fix if story.is_taken_on => "It goes back to {card.holder}, who still owns it."
     :dispute_fix => "It keeps its date, and {card.holder} has to own it or pass it up."

@@ -55,6 +55,7 @@ article.problem:hover { border-color: var(--ring) }
 .deadline, .promise { display: inline-flex; align-items: center; gap: .35rem; font-size: .85rem; color: var(--muted-foreground) }
 .deadline.hurting { color: var(--destructive); font-weight: 500 }
 .standing > .promise { flex-basis: 100% }
+.undecided { font-size: .85rem; font-weight: 500 }
 .invitee { display: block; font-size: .85rem; font-weight: 500; white-space: normal; overflow-wrap: anywhere }
 
 @media (min-width: 70rem) {

@@ -12,13 +12,23 @@ import ./state { State }
 
 // Who is asking, and on which day. Only this module can make one, so no query can ask as someone
 // else.
-pub check Viewer { pub readonly id: Text, is_director: Bool, pub readonly today: Date }
+pub check Viewer {
+  pub readonly id: Text,
+  is_director: Bool,
+  pub readonly today: Date,
+  pub readonly zone: ServerZone,
+}
 
 pub fn viewer(user: User, now: Moment, zone: ServerZone) -> Viewer {
   claim result.id == user.id and result.today == zone.to_local(now).date
   claim result.is_director == roles.is_director(user.role)
 
-  Viewer { id: user.id, is_director: roles.is_director(user.role), today: zone.to_local(now).date }
+  Viewer {
+    id: user.id,
+    is_director: roles.is_director(user.role),
+    today: zone.to_local(now).date,
+    zone,
+  }
 }
 
 // ## Reading

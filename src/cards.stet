@@ -17,6 +17,7 @@ pub data Card {
   hurts_on: Date,
   days_left: Int,  // This is negative once the date has passed.
   is_overdue: Bool,
+  days_undecided: Int?,  // This is for an overdue problem.
   promise: Promise?,
   is_mine: Bool,
   is_with_me: Bool,
@@ -45,6 +46,7 @@ pub fn card(people: Chart, accounts: Members, viewer: Viewer, filed: Filed) -> C
     hurts_on: saved.hurts_on,
     days_left: saved.hurts_on.day_number() - viewer.today.day_number(),
     is_overdue: saved.is_overdue(viewer.today),
+    days_undecided: saved.days_undecided(viewer.today, viewer.zone),
     promise: promises.shown(saved, viewer.today),
     is_mine,
     is_with_me: saved.holder_id() == viewer.id,

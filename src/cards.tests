@@ -6,7 +6,7 @@ import ./decisions { act }
 import ./main { play, play_in_zone }
 import ./notices { mail_since }
 import ./people { Company, company, put_under, rename }
-import ./problems { post, roof, roof_by_hana, roof_by_lee }
+import ./problems { card_for, post, roof, roof_by_hana, roof_by_lee }
 
 with scenarios, test_tabs
 
@@ -96,6 +96,7 @@ test "an author's list is in order of date, and shows how far each problem has c
     expect tab.texts(css(".standing > span")) == [
       "Overdue",
       "Waiting for Lee",
+      "Undecided for 2 days",
       "Hurting for 2 days, since Mar 1",
       "Waiting for Hana",
       "Hurts from tomorrow",
@@ -104,6 +105,24 @@ test "an author's list is in order of date, and shows how far each problem has c
     expect tab.texts(css(".climb [aria-current]")) == ["Lee", "Hana"]
     expect tab.texts(css(".climb .above")) == ["Hana", "Director", "Director"]
     expect tab.texts(css("tbody td")) == [door, "Ann", "Lee", "Withdrawn", "Mar 1, 2027"]
+  })
+}
+
+test "an overdue problem's days undecided are the company's, and start again on each desk" {
+  // A scene starts at 18:00 in Japan.
+  play_in_zone("JST-9", () => {
+    Company { lee, ann, .. } = company()
+    id = post(ann, day: 1)
+    expect card_for(ann, id).days_undecided is none
+    wait(7h)
+    act(lee, id, :add_note)
+    expect ann.open_tab("/problems/{id}").is_visible("Undecided for 1 day")
+
+    act(lee, id, :pass_up, words: roof_by_lee)
+    wait(22h)
+    expect card_for(ann, id).days_undecided == 0
+    wait(1h)
+    expect card_for(ann, id).days_undecided == 1
   })
 }
 

@@ -74,6 +74,7 @@ test "a leaver's fix that's disputed is undecided, and has its first date" with 
     id = fixed_by_lee(staff)
     wait(24h)
     see_out(director, "Lee")
+    wait(48h)
     act(hana, id, :add_note)
     expect_only(hana, id, [:add_note])
     week = hana.open_tab("/roll-up")
@@ -87,6 +88,7 @@ test "a leaver's fix that's disputed is undecided, and has its first date" with 
     tab.click("Send")
     card = card_for(director, id)
     expect card.is_overdue and card.holder == "Hana" and card.hurts_on == march(1)
+    expect card.days_undecided == 0
     expect_only(hana, id, [:pass_up, :own, :add_note])
 
     // A fix of her own comes back to her as usual.

@@ -38,6 +38,7 @@ data Case {
   stage: Stage = :waiting,
   promise: Int? = none,
   has_move_left: Bool = false,
+  undecided_from: Int,
   has_fix_moved: Bool = false,               // since it was reported
   passed_this_week: List<(Who, Text)> = [],  // with the wording that each had
   moved_this_week: Bool = true,
@@ -123,6 +124,7 @@ fn Model.take_step(edit self, writer: Who, position: Int, action: Action, words:
   holder = @named(if action is :pass_up | :hand_on { @line(was_with)[0] } else { was_with })
   @cases[position].bylines.push((@named(writer), holder))
   @cases[position].record(action, words, holder)
+  if action is :pass_up | :hand_on | :dispute_fix { @cases[position].undecided_from = @today }
 }
 
 fn Case.record(edit self, action: Action, words: Str, holder: Named) {
@@ -234,6 +236,7 @@ fn happen(edit model: Model, edit clients: List<TestClient>, event: Event) {
         wording_before: report,
         bylines: [(model.named(author), model.named(holder))],
         desks: [model.named(holder)],
+        undecided_from: model.today,
       })
     }
     :step(who, position, action) => {
@@ -352,6 +355,8 @@ fn expect_same_story(model: Model, who: Who, client: TestClient, case: Case) {
     == (model.name(case.author), model.name(case.holder), case.stage)
   expect card.words == if who == case.author { case.report } else { case.wording }
   expect card.days_left == case.hurts_on - model.today and card.is_overdue == model.is_overdue(case)
+  expect card.days_undecided
+    == if model.is_overdue(case) { some(model.today - case.undecided_from) } else { none }
   expect card.promise == model.promise(case)
   expect card.desks_passed == case.desks[..case.desks.size - 1].map(it => model.credit(it))
   expect card.desks_above == model.line(case.holder).map(it => model.name(it))

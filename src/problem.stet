@@ -1,6 +1,7 @@
 // A problem as it's saved. All that happens to it is a step in its trail, and the newest step says
 // where it stands, so it can't be on two desks or on none.
 import time { Date }
+import server/backend { ServerZone }
 import server/private_rows { Private }
 import server/store
 import ../share/steps { Action, Stage }
@@ -115,6 +116,31 @@ pub fn Problem.is_overdue(self, today: Date) -> Bool { @stage() is :waiting and 
 // Whether it's owned, with no fix to confirm, after the day that was promised. If it has no
 // promise, its own date stands in.
 pub fn Problem.is_missed(self, today: Date) -> Bool { @stage() is :owned and @due_on() < today }
+
+// When it last became undecided on its present desk, or none if it has been decided.
+pub fn Problem.undecided_since(self) -> Moment? {
+  claim (result is none) == (@stage() is not :waiting)
+  claim every i, step in @trail {
+    has_waited_since = every later in i..@trail.size { waits_at(@trail[later], @holder_id()) }
+    if has_waited_since and (i == 0 or not waits_at(@trail[i - 1], @holder_id())) {
+      result == step.at
+    }
+  }
+
+  before =
+    @trail.find_last_where(step => step.stage is not :waiting or step.holder_id != @holder_id())
+  @trail.get((before else -1) + 1)?.at
+}
+
+spec fn waits_at(step: Step, holder_id: Str) -> Bool {
+  step.stage is :waiting and step.holder_id == holder_id
+}
+
+// In calendar days. Returns none unless it's overdue.
+pub fn Problem.days_undecided(self, today: Date, zone: ServerZone) -> Int? {
+  if not @is_overdue(today) { return none }
+  today.day_number() - zone.to_local(try @undecided_since()).date.day_number()
+}
 
 // A director may read a problem for as long as this is true.
 pub fn Problem.is_late(self, today: Date) -> Bool { @is_overdue(today) or @is_missed(today) }

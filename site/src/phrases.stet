@@ -48,7 +48,7 @@ pub fn is_far_off(card: Card, day: Date?) -> Bool {
   day is some(promised) and (promised.day_number() - today).abs() >= near_days
 }
 
-fn days(count: Int) -> Text { count.with_noun("day", "days") }
+pub fn days(count: Int) -> Text { count.with_noun("day", "days") }
 
 // What the writer of this step did.
 pub fn deed(entry: Entry) -> Text {

@@ -36,6 +36,9 @@ pub view Standing(card: Card) {
   <p class="row standing">
     if card.is_overdue { <span class="badge danger">"Overdue"</span> }
     <span class="badge {tone(card.stage)}">{phrases.standing(card)}</span>
+    if card.days_undecided is some(count) {
+      <span class="undecided">"Undecided for {phrases.days(count)}"</span>
+    }
     if card.is_with_invitee {
       <span class="invitee">"{card.holder} hasn't accepted their invitation"</span>
     }

@@ -3,6 +3,7 @@
 pub type Action =
   | raise
   | pass_up
+  | send_up  // It has stalled, so its author takes it to its holder's manager.
   | own
   | report_fix
   | give_date  // It was owned before there were promises, and its owner now makes one.
@@ -26,7 +27,10 @@ pub fn Action.is_wording(self, words: Str) -> Bool {
 }
 
 // Whether this step puts the problem on a desk where it wasn't before.
-pub fn Action.is_arrival(self) -> Bool { self is :raise | :pass_up | :hand_on }
+pub fn Action.is_arrival(self) -> Bool { self is :raise | :pass_up | :send_up | :hand_on }
+
+// Whether this step's writer moves it up a level, to someone whom their screen has named.
+pub fn Action.has_recipient(self) -> Bool { self is :pass_up | :send_up }
 
 // Whether its writer has to choose a date for the fix.
 pub fn Action.needs_date(self) -> Bool { self is :own | :give_date | :move_promise }
@@ -40,6 +44,7 @@ pub table stage_after(action: Action, stage: Stage, is_taken_on: Bool) -> Stage 
   :hand_on                       | :fix_reported | _     => :fix_reported
   :dispute_fix                   | _             | false => :waiting
   :raise or :pass_up or :hand_on | _             | _     => :waiting
+  :send_up                       | _             | _     => :waiting
   :own or :dispute_fix           | _             | _     => :owned
   :give_date or :move_promise    | _             | _     => :owned
   :report_fix                    | _             | _     => :fix_reported

@@ -151,11 +151,11 @@ pub fn check_ration(db: State, person_id: Str, now: Moment) {
 }
 
 // Refuses words that would reach anyone but the person whom their writer's screen named.
-pub fn check_recipient(people: Chart, shown: Seen<Text?>, recipient_id: Text) {
+pub fn check_recipient(people: Chart, shown: Seen<Text?>, recipient_id: Text, whose: Str = "Your") {
   name = chart.name_of(people, recipient_id)
   shown.check_unchanged(
     recipient_id,
-    message: "Your manager has changed, so this would now go to {name}. It hasn't been sent.",
+    message: "{whose} manager has changed, so this would now go to {name}. It hasn't been sent.",
   )
 }
 
@@ -164,7 +164,14 @@ const max_notes_each = 50
 
 // Returns why this person may not take this step, or none if they may. A problem's screen asks this
 // too, so it offers only what the server would allow.
-pub fn refusal(people: Chart, person_id: Str, saved: Problem, action: Action, today: Date) -> Str? {
+pub fn refusal(
+  people: Chart,
+  person_id: Str,
+  saved: Problem,
+  action: Action,
+  today: Date,
+  zone: ServerZone,
+) -> Str? {
   // The rules in state.stet would all hold if every step were refused. These say that no problem is
   // left with nobody allowed to act on it.
   spec is_deciding = saved.holder_id() == person_id and saved.stage() is :waiting
@@ -183,6 +190,9 @@ pub fn refusal(people: Chart, person_id: Str, saved: Problem, action: Action, to
   match action {
     :pass_up if chart.manager_of(people, person_id) is none =>
       "There's nobody above you, so it stops here."
+    :send_up if not saved.is_stalled(today, zone) => "It can be sent up only once it has stalled."
+    :send_up if chart.manager_of(people, saved.holder_id()) is none =>
+      "It has stalled at the top of the line, so there's nobody higher to send it to."
     :give_date if saved.promise() is not none => "You've already promised a date."
     :move_promise if saved.promise() is none => "No date has been promised."
     :move_promise if saved.is_missed(today) => "A promise can't be moved once it's missed."
@@ -199,6 +209,7 @@ pub fn refusal(people: Chart, person_id: Str, saved: Problem, action: Action, to
 table person_refusal(action: Action, is_author: Bool, is_holder: Bool) -> Str? {
   :own or :pass_up or :report_fix or :close_unconfirmed | _ | false => "It isn't on your desk."
   :give_date or :move_promise               | _             | false => "It isn't on your desk."
+  :send_up                                  | false         | _     => "Only its author can do that."
   :confirm_fix or :dispute_fix or :withdraw | false         | _     => "Only its author can do that."
   :add_note                                 | false         | false => "It isn't on your desk."
   :raise or :hand_on                        | _             | _     => "That isn't a step to choose."

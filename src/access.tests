@@ -155,6 +155,11 @@ fn set_up_team(name: Str) -> Customer {
   see_out(director, "gone-{name}")
   for action in [Action.own, :report_fix, :close_unconfirmed] { act(manager, orphan, action) }
   _ = post(author, words: "The van has failed {name}")
+  stalled = post(author, words: "The gate won't lock for {name}", day: 31)
+  today = manager.send(Server.problems.story(stalled)).dates.earliest
+  act(manager, stalled, :own, day: today)
+  wait(24h)
+  act(author, stalled, :send_up, words: "Nobody came to {name}")
   _ = post(manager, words: "There's no cover for {name}")
 
   // These two only work once, so they have to come after all that the team does.

@@ -15,8 +15,8 @@ import ./state { State }
 // A trail only grows, so its length says exactly what someone had read when they decided.
 pub data Version { id: Text, step_count: Int }
 
-// `recipient` is the id of whoever the screen said a pass up would reach, and `promised_for` is
-// the date that an owner chose. Other steps ignore those.
+// `recipient` is the id of whoever the screen said a pass up or a send up would reach, and
+// `promised_for` is the date that an owner chose. Other steps ignore those.
 export mutation take_step(
   user: User,
   edit db: State,
@@ -71,12 +71,17 @@ export mutation take_step(
     Version { id, step_count: saved.trail.size },
     message: "This problem has changed since you opened it. Read what's new, and then decide.",
   )
-  if access.refusal(db.people, tx.user_id, saved, action, viewer.today) is some(reason) {
+  if access.refusal(db.people, tx.user_id, saved, action, viewer.today, zone) is some(reason) {
     fail calls.forbidden(reason)
   }
 
   holder_id = holder_after(db.people, saved, action)
+  from_name = chart.name_of(db.people, saved.holder_id())
   if action is :pass_up { access.check_recipient(db.people, recipient, holder_id) }
+  if action is :send_up {
+    access.check_recipient(db.people, recipient, holder_id, whose: "{from_name}'s")
+  }
+
   if action.is_rationed() { access.check_ration(db, tx.user_id, tx.now) }
   written = wording.tidied(words)
   check_length(action, written, limits_for(db.people, saved, action))
@@ -90,9 +95,11 @@ export mutation take_step(
     by_name: chart.name_of(db.people, tx.user_id),
     holder_name: chart.name_of(db.people, holder_id),
     promised_for: promise_after(saved, action, viewer.today, promised_for),
+    from_name: if action is :send_up { from_name } else { none },
   }
 
   notices.tell_of_step(edit tx, id, saved.author_id, step)
+  if action is :send_up { notices.tell_old_holder(edit tx, id, saved.holder_id()) }
   db.add_step(id, saved, step)
 }
 
@@ -177,8 +184,8 @@ fn check_length(action: Action, words: Str, limits: Limits) {
 fn characters(count: Int) -> Text { count.with_noun("character", "characters") }
 
 fn holder_after(people: Chart, saved: Problem, action: Action) -> Text {
-  if action is not :pass_up { return saved.holder_id() }
-  chart.manager_of(people, saved.holder_id()) else panic("nobody at the top may pass a problem up")
+  if not action.has_recipient() { return saved.holder_id() }
+  chart.manager_of(people, saved.holder_id()) else panic("no problem may go up from the top")
 }
 
 fn promise_after(saved: Problem, action: Action, today: Date, chosen: Date?) -> Date? {

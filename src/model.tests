@@ -39,8 +39,8 @@ data Case {
   promise: Int? = none,
   has_move_left: Bool = false,
   undecided_from: Int,
-  has_fix_moved: Bool = false,               // since it was reported
-  passed_this_week: List<(Who, Text)> = [],  // with the wording that each had
+  has_fix_moved: Bool = false,                        // since it was reported
+  passed_this_week: List<(Who, Text, Section)> = [],  // with the wording that each had
   moved_this_week: Bool = true,
 }
 
@@ -90,6 +90,10 @@ fn Model.is_missed(self, case: Case) -> Bool {
   case.stage is :owned and case.promise is some(day) and @today > day
 }
 
+fn Model.is_stalled(self, case: Case) -> Bool {
+  @is_missed(case) or (@is_overdue(case) and @today - case.undecided_from >= 7)
+}
+
 fn Model.promise(self, case: Case) -> Promise? {
   day = try case.promise
   Promise {
@@ -110,6 +114,7 @@ fn Model.choices(self, who: Who, case: Case) -> List<Action> {
   Action.all.filter(action => match (action, case.stage) {
     (:own, :waiting) | (:report_fix, :owned) => who == case.holder
     (:pass_up, :waiting | :owned) => who == case.holder and @managers.has(who)
+    (:send_up, _) => who == case.author and @is_stalled(case) and @managers.has(case.holder)
     (:move_promise, :owned) => who == case.holder and case.has_move_left and not @is_missed(case)
     (:close_unconfirmed, :fix_reported) => who == case.holder and @leavers.has(case.author)
     (:confirm_fix, :owned | :fix_reported) | (:dispute_fix, :fix_reported) => who == case.author
@@ -121,23 +126,28 @@ fn Model.choices(self, who: Who, case: Case) -> List<Action> {
 
 fn Model.take_step(edit self, writer: Who, position: Int, action: Action, words: Str) {
   was_with = @cases[position].holder
-  holder = @named(if action is :pass_up | :hand_on { @line(was_with)[0] } else { was_with })
+  holder =
+    @named(if action is :pass_up | :send_up | :hand_on { @line(was_with)[0] } else { was_with })
   @cases[position].bylines.push((@named(writer), holder))
   @cases[position].record(action, words, holder)
-  if action is :pass_up | :hand_on | :dispute_fix { @cases[position].undecided_from = @today }
+  if action is :pass_up | :send_up | :hand_on | :dispute_fix {
+    @cases[position].undecided_from = @today
+  }
 }
 
 fn Case.record(edit self, action: Action, words: Str, holder: Named) {
   if action is :add_note { return }
   @moved_this_week = true
   @wording_before = @wording
-  if action is :pass_up | :hand_on {
+  if action is :pass_up | :send_up | :hand_on {
     @desks.push(holder)
-    @passed_this_week.push((@holder, @wording))
+    @passed_this_week.push(
+      (@holder, @wording, if action is :send_up { :sent_up } else { :passed_up })
+    )
     @holder = holder.who
   }
 
-  if action is :pass_up | :hand_on | :confirm_fix | :withdraw | :close_unconfirmed {
+  if action is :pass_up | :send_up | :hand_on | :confirm_fix | :withdraw | :close_unconfirmed {
     @promise = none
   }
 
@@ -169,8 +179,8 @@ fn Model.this_week(self, who: Who) -> Summary {
       if section is not :closed or case.moved_this_week {
         lines.push((case.id, section, case.wording_before, @promise(case)))
       }
-    } else if case.passed_this_week.last_where(it => it.0 == who) is some((_, given)) {
-      lines.push((case.id, :passed_up, given, @promise(case)))
+    } else if case.passed_this_week.last_where(it => it.0 == who) is some((_, given, section)) {
+      lines.push((case.id, section, given, @promise(case)))
     }
 
     if case.author == who and case.moved_this_week {

@@ -42,6 +42,13 @@ pub fn tell_of_step(edit tx: Tx, problem_id: Str, author_id: Str, step: Step) {
   }
 }
 
+// Tells someone that a problem has been sent up from their desk, unless they sent it themselves.
+pub fn tell_old_holder(edit tx: Tx, problem_id: Str, person_id: Str) {
+  if person_id != tx.user_id {
+    enqueue(edit tx, Notice { person_id, reason: :news, problem_id })
+  }
+}
+
 // The manager gets one mail for a leaver's whole desk, and each author one for their own problem.
 pub fn tell_of_handover(edit tx: Tx, db: State, leaver_id: Str, manager_id: Str) {
   if db.open_at(leaver_id) > 0 {

@@ -18,6 +18,7 @@ pub data Step {
   by_name: Text? = none,
   holder_name: Text? = none,
   promised_for: Date? = none,
+  from_name: Text? = none,  // A send up names whoever had the problem before it.
 }
 
 pub data Problem { author_id: Text, hurts_on: Date, trail: List<Step> } where trail.size >= 1
@@ -74,7 +75,7 @@ spec fn states_it(step: Step) -> Bool {
 pub fn Problem.is_taken_on(self) -> Bool {
   claim result == any i, step in @trail {
     step.action is :own and every later in i + 1..@trail.size {
-      @trail[later].action is not (:raise | :pass_up | :hand_on)
+      @trail[later].action is not (:raise | :pass_up | :send_up | :hand_on)
     }
   }
 
@@ -100,6 +101,12 @@ pub fn Problem.due_on(self) -> Date { @promise() else @hurts_on }
 
 pub fn Problem.has_reached(self, person_id: Str) -> Bool {
   @trail.any(step => step.holder_id == person_id)
+}
+
+// Whether its author sent it up from this person's desk, the last time that it was there.
+pub fn Problem.was_sent_from(self, person_id: Str) -> Bool {
+  last_here = @trail.find_last_where(step => step.holder_id == person_id) else return false
+  @trail.get(last_here + 1)?.action == :send_up
 }
 
 pub fn Problem.involves(self, person_id: Str) -> Bool {
@@ -142,6 +149,13 @@ pub fn Problem.days_undecided(self, today: Date, zone: ServerZone) -> Int? {
   today.day_number() - zone.to_local(try @undecided_since()).date.day_number()
 }
 
+const days_to_stall = 7
+
+// Its author may send it up for as long as this is true.
+pub fn Problem.is_stalled(self, today: Date, zone: ServerZone) -> Bool {
+  @is_missed(today) or (@days_undecided(today, zone) is some(days) and days >= days_to_stall)
+}
+
 // A director may read a problem for as long as this is true.
 pub fn Problem.is_late(self, today: Date) -> Bool { @is_overdue(today) or @is_missed(today) }
 
@@ -149,6 +163,14 @@ pub fn Problem.is_late(self, today: Date) -> Bool { @is_overdue(today) or @is_mi
 pub spec fn has_missed(saved: Problem, today: Date) -> Bool {
   saved.stage() is :owned
     and if saved.promise() is some(day) { day < today } else { saved.hurts_on < today }
+}
+
+// Likewise for `is_stalled`.
+pub spec fn has_stalled(saved: Problem, today: Date, zone: ServerZone) -> Bool {
+  has_missed(saved, today)
+    or (saved.hurts_on < today
+      and saved.undecided_since() is some(since)
+      and zone.to_local(since).date.day_number() + 7 <= today.day_number())
 }
 
 // `involved` finds a problem by its author and by each of its holders. `desk` finds an open one by

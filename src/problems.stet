@@ -157,10 +157,11 @@ pub data Entry {
   words: Text,
   promised_for: Date?,  // This is the date that was chosen in this step.
   moved_from: Date?,
+  sent_from: Text?,  // This is whose desk it was sent up from.
 }
 
 pub fn Entry.new(people: Chart, saved: Problem, position: Int) -> Entry {
-  step = saved.trail[position]
+  (step, earlier) = (saved.trail[position], saved.trail[max(position - 1, 0)])
   Entry {
     action: step.action,
     writer: chart.credit(people, step.by_id, step.by_name),
@@ -170,8 +171,9 @@ pub fn Entry.new(people: Chart, saved: Problem, position: Int) -> Entry {
     at: step.at,
     words: step.words,
     promised_for: if step.action.needs_date() { step.promised_for } else { none },
-    moved_from: if step.action is :move_promise {
-      saved.trail.get(position - 1)?.promised_for
+    moved_from: if step.action is :move_promise { earlier.promised_for } else { none },
+    sent_from: if step.action is :send_up {
+      chart.credit(people, earlier.holder_id, step.from_name)
     } else {
       none
     },
@@ -203,8 +205,8 @@ pub data Story {
   choices: List<Choice>,
   is_taken_on: Bool,
   dates: Dates,         // These are what its holder could promise.
-  recipient_id: Text?,  // This is who the user could pass it up to.
-  why_it_stops: Text?,  // This is for a holder who has to decide, but can't pass it up.
+  recipient_id: Text?,  // This is who the user could pass it up or send it up to.
+  why_it_stops: Text?,  // This is for someone who could move it up, if there were anyone above.
 }
 
 export query story(request: Request, user: User, now: Now, zone: ServerZone, id: Text) -> Story {
@@ -264,9 +266,9 @@ fn story_in(
   viewer = access.viewer(user, now, zone)
   saved = access.find(db, viewer, id)
   allowed = Action.all.filter(
-    action => access.refusal(db.people, user.id, saved, action, viewer.today) is none
+    action => access.refusal(db.people, user.id, saved, action, viewer.today, zone) is none
   )
-  prove if allowed.has(:pass_up) { saved.holder_id() == user.id }
+  is_stuck = saved.author_id == user.id and saved.is_stalled(viewer.today, zone)
   Story {
     version: Version { id, step_count: saved.trail.size },
     card: cards.card(db.people, accounts, viewer, Filed { id, problem: saved }),
@@ -277,9 +279,15 @@ fn story_in(
     }),
     is_taken_on: saved.is_taken_on(),
     dates: promises.allowed_dates(saved, viewer.today),
-    recipient_id: if allowed.has(:pass_up) { chart.manager_of(db.people, user.id) } else { none },
+    recipient_id: if allowed.any(it => it.has_recipient()) {
+      chart.manager_of(db.people, saved.holder_id())
+    } else {
+      none
+    },
     why_it_stops: if allowed.has(:own) {
-      access.refusal(db.people, user.id, saved, :pass_up, viewer.today)
+      access.refusal(db.people, user.id, saved, :pass_up, viewer.today, zone)
+    } else if is_stuck {
+      access.refusal(db.people, user.id, saved, :send_up, viewer.today, zone)
     } else {
       none
     },

@@ -12,7 +12,7 @@ import ./state { State }
 
 // What had become of a problem by the end of the week. `own_news` is for one that the user raised.
 // `inherited` is for a leaver's fix, which the user holds but hasn't chosen to own.
-pub type Section = undecided | owned | inherited | passed_up | closed | own_news
+pub type Section = undecided | owned | inherited | passed_up | sent_up | closed | own_news
 
 // `entry` is the step that put the problem in this section, and `words` is how it read before that.
 pub data Item {
@@ -70,7 +70,8 @@ fn Week.as_it_ended(self, saved: Problem) -> Problem? {
 fn on_desk(then: Problem, person_id: Str, week: Week) -> (Section, Int)? {
   last_here = try then.trail.find_last_where(step => step.holder_id == person_id)
   if then.trail.get(last_here + 1) is some(leaving) {
-    return if week.has(leaving) { (:passed_up, last_here + 1) } else { none }
+    section = if leaving.action is :send_up { Section.sent_up } else { Section.passed_up }
+    return if week.has(leaving) { (section, last_here + 1) } else { none }
   }
 
   match then.stage() {

@@ -140,6 +140,14 @@ pub State is saved_state.Stored {
     kept_bylines = tx.keeps_rule("a step has its writer's and its holder's names", are_named)
     proved require kept_bylines
 
+    desks_are_named = every_edit(before, after, (was, now) => {
+      now.newest().action is not :send_up
+        or now.newest().from_name == (before.people.get(was.holder_id())?.name else "")
+    })
+
+    kept_desks = tx.keeps_rule("a send up names the desk that it left", desks_are_named)
+    proved require kept_desks
+
     // A step that was saved with no names is shown with these.
     originals_stay = people.all_changes(before.people, (_, old_row, new_row) => {
       was = old_row else return true
@@ -165,10 +173,11 @@ pub State is saved_state.Stored {
     holders_move = every_edit(before, after, (was, now) => {
       now.holder_id() == was.holder_id()
         or (was.holder_id() == tx.user_id and now.newest().action is :pass_up)
+        or (was.author_id == tx.user_id and now.newest().action is :send_up)
         or (roles.is_director(tx.role) and not chart.works_here(people, was.holder_id()))
     })
 
-    kept_moves = tx.keeps_rule("only its holder's summary or leaving moves a problem", holders_move)
+    kept_moves = tx.keeps_rule("only its holder, its author or a leaving moves it", holders_move)
     proved require kept_moves
 
     // An author who disputes a fix can only give it back to someone who had chosen to own it.
@@ -223,7 +232,8 @@ pub State is saved_state.Stored {
     proved require kept_stages
 
     moves_match = every_edit(before, after, (was, now) => {
-      (now.holder_id() != was.holder_id()) == (now.newest().action is :pass_up | :hand_on)
+      (now.holder_id() != was.holder_id())
+        == (now.newest().action is :pass_up | :send_up | :hand_on)
     })
 
     tx.guard_rule("a step changes desks just when its action says so", moves_match)
@@ -235,7 +245,7 @@ pub State is saved_state.Stored {
       (is_author, is_holder) = (was.author_id == tx.user_id, was.holder_id() == tx.user_id)
       match now.newest().action {
         :own | :give_date | :move_promise | :pass_up | :report_fix | :close_unconfirmed => is_holder
-        :raise | :confirm_fix | :dispute_fix | :withdraw => is_author
+        :raise | :send_up | :confirm_fix | :dispute_fix | :withdraw => is_author
         :add_note => is_author or is_holder
         :hand_on => roles.is_director(tx.role)
       }
@@ -376,6 +386,7 @@ table leads_to(action: Action, was: Stage, is_taken_on: Bool, now: Stage) -> Boo
   :hand_on                    | :fix_reported | _     | :fix_reported => true
   :dispute_fix                | _             | false | _             => now is :waiting
   :pass_up or :hand_on        | _             | _     | :waiting      => true
+  :send_up                    | _             | _     | :waiting      => true
   :own or :dispute_fix        | _             | _     | :owned        => true
   :give_date or :move_promise | _             | _     | :owned        => true
   :report_fix                 | _             | _     | :fix_reported => true
@@ -388,7 +399,7 @@ table leads_to(action: Action, was: Stage, is_taken_on: Bool, now: Stage) -> Boo
 
 table may_follow(action: Action, was: Stage) -> Bool {
   :own                               | :waiting                            => true
-  :pass_up                           | :waiting or :owned                  => true
+  :pass_up or :send_up               | :waiting or :owned                  => true
   :report_fix or :give_date or :move_promise | :owned                      => true
   :confirm_fix                       | :owned or :fix_reported             => true
   :dispute_fix or :close_unconfirmed | :fix_reported                       => true

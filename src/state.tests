@@ -196,7 +196,33 @@ test "a problem climbs one level at a time" {
 test "only its holder passes a problem up, and only with a summary" {
   by_another = step(:pass_up, each("ann", "hana", "dee"), "hana", :waiting)
   expect rule_against(each(by_another, step(:add_note, "lee", "hana", :waiting)))
-    == "only its holder's summary or leaving moves a problem"
+    == "only its holder, its author or a leaving moves it"
+}
+
+fn sent(by_id: Text, holder_id: Text = "hana", stage: Stage = :waiting) -> Step {
+  Step {
+    ..step(:send_up, by_id, holder_id, stage, words: "Nobody has looked at it"),
+    from_name: "Someone",
+  }
+}
+
+test "only its author sends a problem up, by one level, undecided and with a reason" {
+  expect rule_against(sent("ann"), from: each(Stage.waiting, :owned)) == ""
+  expect rule_against(sent("ann"), from: :fix_reported) == wrong_stage
+  expect rule_against(sent(each("lee", "bo", "hana", "dee")))
+    == "only its holder, its author or a leaving moves it"
+  expect rule_against(sent("ann", holder_id: "dee")) == "a problem climbs one level at a time"
+  expect rule_against(sent("ann", holder_id: "lee"))
+    == "a step changes desks just when its action says so"
+  expect rule_against(sent("ann", stage: :owned))
+    == "only its holder can own a problem or report a fix"
+  expect rule_against(Step { ..sent("ann"), words: "" })
+    == "a step that needs words has some that can be seen"
+}
+
+test "a send up names the desk that it left" {
+  expect rule_against(Step { ..sent("ann"), from_name: each(some(Text("Ann")), none) })
+    == "a send up names the desk that it left"
 }
 
 test "nobody is made to own a problem, or to have fixed it" {
@@ -331,7 +357,7 @@ test "no step skips a stage or repeats one" {
 
 test "a director hands on a problem only as its holder leaves" {
   handing_on = step(:hand_on, "dee", "hana", :waiting)
-  expect rule_against(handing_on) == "only its holder's summary or leaving moves a problem"
+  expect rule_against(handing_on) == "only its holder, its author or a leaving moves it"
   expect broken_rule("dee", db => hand_on(edit db, :waiting)) == ""
 }
 

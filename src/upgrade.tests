@@ -45,6 +45,7 @@ test "a problem that was already owned is treated as missed, until it's given a 
     expect listed(overview, "Missed promises") == [roof] and is_missed(director, id)
     expect overview.texts(css(".promise .badge")) == ["Treated as missed"]
     expect_only(lee, id, [:pass_up, :report_fix, :give_date, :add_note])
+    expect ann.send(Server.problems.story(id)).choices.any(it => it.action is :send_up)
     expect act(lee, id, :give_date, day: march(4)) fails e and e.field == "promised_for"
 
     tab = lee.open_tab("/problems/{id}")

@@ -7,6 +7,7 @@ import ./problem_card { CardList }
 view DeskScreen() at "/desk" in Shell {
   live received = await Server.problems.received()
   live here = @received.filter(card => card.is_with_me)
+  live above = @received.filter(card => card.stage.is_open() and not card.is_with_me)
 
   <title>"My desk"</title>
   <header>
@@ -25,9 +26,7 @@ view DeskScreen() at "/desk" in Shell {
     title="Fixes to be confirmed"
     listed={@here.filter(card => card.stage is :fix_reported)}
   />
-  <CardList
-    title="Passed up"
-    listed={@received.filter(card => card.stage.is_open() and not card.is_with_me)}
-  />
+  <CardList title="Passed up" listed={@above.filter(card => not card.was_sent_from_me)}/>
+  <CardList title="Sent up by author" listed={@above.filter(card => card.was_sent_from_me)}/>
   <ClosedTable listed={@received}/>
 }

@@ -56,6 +56,7 @@ pub fn deed(entry: Entry) -> Text {
     :raise => "raised it with {entry.holder}"
     :pass_up if entry.words.is_empty() => "passed it up unchanged to {entry.holder}"
     :pass_up => "passed it up to {entry.holder}"
+    :send_up => "sent it up from {entry.sent_from else ""}'s desk to {entry.holder}"
     :own => "took responsibility for it"
     :give_date => "promised a date"
     :move_promise => "moved the promised date"

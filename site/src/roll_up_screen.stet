@@ -13,6 +13,7 @@ table heading(section: Section) -> Str {
   :owned     => "Owned"
   :inherited => "Leavers' fixes"
   :passed_up => "Passed up"
+  :sent_up   => "Sent up by author"
   :closed    => "Closed"
   :own_news  => "News of your own problems"
 }
@@ -36,7 +37,7 @@ view RollUpScreen(week: Date? = none) at "/roll-up" in Shell {
     <dl class="stats">
       for section in Section.all if section is not :own_news {
         count = @shown.items.count(it => it.section == section)
-        if section is :inherited and count == 0 { continue }
+        if section is :inherited | :sent_up and count == 0 { continue }
         <div><dt>{heading(section)}</dt><dd>"{count}"</dd></div>
       }
     </dl>

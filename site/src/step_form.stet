@@ -13,6 +13,7 @@ import ./words_field { WordsField }
 
 table verb(action: Action) -> Str {
   :pass_up           => "Pass it up"
+  :send_up           => "Send it up"
   :own               => "Own it"
   :report_fix        => "Report a fix"
   :give_date         => "Promise a date"
@@ -27,6 +28,7 @@ table verb(action: Action) -> Str {
 
 table question(action: Action) -> Str {
   :pass_up      => "Your shorter summary"
+  :send_up      => "Why are you sending it up?"
   :own          => "What will you do about it?"
   :move_promise => "Why does it have to move?"
   :report_fix   => "What was done?"
@@ -48,6 +50,7 @@ fn consequence(action: Action, limits: Limits, story: Story) -> Text {
     :pass_up if limits.longest == 0 =>
       "It's too short to shorten, so it goes to {manager} as it stands, with the same date."
     :pass_up => "It goes to {manager} with the same date, and {card.author} will read your summary."
+    :send_up => "It goes to {manager} undecided, with the same wording and date, and {card.holder} will be told."
     :own => "It stays on your desk until {card.author} confirms a fix, or you pass it up. You can move your date once, and if you miss it, the director can read the problem."
     :give_date => "If you miss this date, the director can read the problem. You can move it once."
     :move_promise => "You can move it only once, and the trail keeps both dates."
@@ -67,8 +70,8 @@ pub view NextSteps(story: Story) {
   var chosen: Choice? = none
   var steps_read: Size = 0
 
-  // If the lines change while a summary is being written, a new name in small print is easy to
-  // miss.
+  // If the lines change while a summary or a reason is being written, a new name in small print is
+  // easy to miss.
   var first_recipient_id: Text? = none
   live is_redirected = story.recipient_id is some(id) and id != @first_recipient_id
 
@@ -119,7 +122,9 @@ pub view NextSteps(story: Story) {
           <WordsField label={question(action)} limits={limits} typed={edit @unsent[Int(action)]}/>
         }
         if action.needs_date() { <DateField dates={story.dates} day={edit @unsent_date}/> }
-        <p class={if action is :pass_up and @is_redirected { "alert warning" } else { "muted" }}>
+        <p
+          class={if action.has_recipient() and @is_redirected { "alert warning" } else { "muted" }}
+        >
           {consequence(action, limits, story)}
         </p>
         for i, entry in story.trail if i >= @steps_read key i { <Meanwhile entry={entry}/> }

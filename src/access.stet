@@ -205,6 +205,26 @@ pub fn refusal(
   }
 }
 
+pub fn can_send_up(people: Chart, author: Viewer, saved: Problem) -> Bool {
+  refusal(people, author.id, saved, :send_up, author.today, author.zone) is none
+}
+
+// The ids of everyone who can send a problem up. A reminder has no viewer, so this looks at each
+// problem as its author would, and gives away nothing else about it.
+pub fn authors_who_can_send_up(db: State, now: Moment, zone: ServerZone) -> Set<Text> {
+  today = zone.to_local(now).date
+  var found = Set<Text>()
+  for id in db.open_ids() {
+    stored = db.problems.get(id) else panic("the index has just found it")
+    author = Viewer { id: stored.owner, is_director: false, today, zone: copy zone }
+    if readable(author, stored) is some(saved) and can_send_up(db.people, author, saved) {
+      found.add(stored.owner)
+    }
+  }
+
+  found
+}
+
 // In both of these tables, the first row that matches wins.
 table person_refusal(action: Action, is_author: Bool, is_holder: Bool) -> Str? {
   :own or :pass_up or :report_fix or :close_unconfirmed | _ | false => "It isn't on your desk."

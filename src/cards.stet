@@ -22,6 +22,7 @@ pub data Card {
   is_mine: Bool,
   is_with_me: Bool,
   is_with_invitee: Bool,  // It's open, and its holder hasn't accepted their invitation.
+  can_send_up: Bool,
   was_sent_from_me: Bool,
   desks_passed: List<Text>,
   desks_above: List<Text>,
@@ -52,6 +53,7 @@ pub fn card(people: Chart, accounts: Members, viewer: Viewer, filed: Filed) -> C
     is_mine,
     is_with_me: saved.holder_id() == viewer.id,
     is_with_invitee: saved.is_open() and is_invited(accounts, saved.holder_id()),
+    can_send_up: access.can_send_up(people, viewer, saved),
     was_sent_from_me: saved.was_sent_from(viewer.id),
     desks_passed: desks_passed(people, saved),
     desks_above: chart.names_of(people, chart.line_above(people, saved.holder_id())),

@@ -367,6 +367,7 @@ fn expect_same_story(model: Model, who: Who, client: TestClient, case: Case) {
   expect card.days_left == case.hurts_on - model.today and card.is_overdue == model.is_overdue(case)
   expect card.days_undecided
     == if model.is_overdue(case) { some(model.today - case.undecided_from) } else { none }
+  expect card.can_send_up == model.choices(who, case).has(:send_up)
   expect card.promise == model.promise(case)
   expect card.desks_passed == case.desks[..case.desks.size - 1].map(it => model.credit(it))
   expect card.desks_above == model.line(case.holder).map(it => model.name(it))

@@ -5,17 +5,19 @@ import smtp
 import server/backend { ServerZone, Tx }
 import server/jobs
 import server/mail
+import ./access
 import ./mail_settings { Mailer }
 import ./problem { Step }
 import ./state { database, State }
 
-type Reason = arrival | news | handover | monday
+type Reason = arrival | news | handover | monday | stalled
 
 table subject(reason: Reason) -> Str {
   :arrival  => "A problem has reached your desk"
   :news     => "There's news of a problem"
   :handover => "Problems from a leaver's desk have reached yours"
   :monday   => "Your weekly roll-up has open problems"
+  :stalled  => "Weekly reminder: you can send a stalled problem up"
 }
 
 data Notice { person_id: Text, reason: Reason, problem_id: Text = "" }
@@ -81,8 +83,14 @@ fn remind(db: State, edit tx: Tx, zone: ServerZone) {
   // After an outage, Sunday's run may be made early on Monday.
   local = zone.to_local(tx.now)
   if local.date.weekday() != 1 or local.time.hour < reminder_hour { return }
+  authors = access.authors_who_can_send_up(db, tx.now, zone)
   for person_id in db.people.all().keys() {
-    if db.open_at(person_id) > 0 { enqueue(edit tx, Notice { person_id, reason: :monday }) }
+    if db.open_at(person_id) > 0 {
+      enqueue(edit tx, Notice { person_id, reason: :monday })
+    } else if authors.has(person_id) {
+      // Their roll-up has only that week's news, so it would be empty.
+      enqueue(edit tx, Notice { person_id, reason: :stalled })
+    }
   }
 }
 
@@ -101,6 +109,7 @@ fn send(mailer: Mailer, site_url: Href, job: jobs.Job<Notice>) {
     :arrival | :news => "{site_url}/problems/{problem_id}"
     :handover => "{site_url}/desk"
     :monday => "{site_url}/roll-up"
+    :stalled => "{site_url}/raised"
   }
 
   address =

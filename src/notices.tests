@@ -106,6 +106,12 @@ test "Monday brings one reminder for a whole desk, and none for what has left it
   })
 }
 
+// A problem that Ann raises on the first Monday has stalled by the second.
+pub const both_reminders: List<Text> = [
+  "ann: Weekly reminder: you can send a stalled problem up: https://app.example/raised",
+  "lee: Your weekly roll-up has open problems: https://app.example/roll-up",
+]
+
 test "on Monday morning, whoever holds an open problem is reminded, even after a restart" {
   set_time_limit(2m)
   play(() => {
@@ -117,12 +123,11 @@ test "on Monday morning, whoever holds an open problem is reminded, even after a
     wait(166h)
     expect mail_since(since).is_empty()
     wait(2h)
-    expect mail_since(since)
-      == ["lee: Your weekly roll-up has open problems: https://app.example/roll-up"]
+    expect mail_since(since) == both_reminders
   })
 }
 
-test "a server that was off for the weekend sends one reminder on Monday" {
+test "a server that was off for the weekend sends one reminder each on Monday" {
   set_time_limit(2m)
   play(() => {
     _ = post(company().ann)
@@ -133,13 +138,12 @@ test "a server that was off for the weekend sends one reminder on Monday" {
     start([])
     expect mail_since(since).is_empty()
     wait(1h)
-    expect mail_since(since)
-      == ["lee: Your weekly roll-up has open problems: https://app.example/roll-up"]
+    expect mail_since(since) == both_reminders
   })
 }
 
 // The hours count from 08:00 on the next Monday, which is 167 hours into the scene.
-test "whatever the outage, there's one reminder if the server is up on Monday after eight" {
+test "whatever the outage, there's one reminder each if the server is up on Monday after eight" {
   set_time_limit(2m)
   (stops, starts) = (each(-62h, -25h, -23h), each(-9h, -7h, -1m, 1m, 15h, 17h))
   play(() => {
@@ -150,6 +154,6 @@ test "whatever the outage, there's one reminder if the server is up on Monday af
     since = checkpoint()
     start([])
     wait(48h - starts)
-    expect mail_since(since).size == if starts < 16h { 1 } else { 0 }
+    expect mail_since(since) == if starts < 16h { both_reminders } else { [] }
   })
 }

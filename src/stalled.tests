@@ -4,10 +4,10 @@ import tasks
 import test_tabs { css }
 import server/scenarios { TestClient, checkpoint, wait }
 import ../share/steps { Action }
-import ./cards { listed, while_behind }
+import ./cards { door, listed, van, while_behind }
 import ./decisions { act, answer, expect_only }
 import ./main { play }
-import ./notices { mail_since }
+import ./notices { both_reminders, mail_since }
 import ./people { Company, company, put_under, rename }
 import ./problems { card_for, march, post, roof, roof_by_lee }
 import ./promises { promised_by_lee, wait_until }
@@ -164,5 +164,47 @@ test "a problem climbs once, if it's sent up just as its owner passes it up or r
       expect ann.send(Server.problems.story(id)).trail.size == 3
       expect card_for(ann, id).holder == if replies[2].status() == 200 { "Lee" } else { "Hana" }
     })
+  })
+}
+
+test "an author's list begins with the problems that they can send up" with test_tabs {
+  play(() => {
+    staff = company()
+    Company { lee, ann, .. } = staff
+    _ = promised_by_lee(staff)
+    others = [post(ann, words: van, day: 1), post(ann, words: door, day: 1)]
+    for action in [Action.own, :report_fix] { act(lee, others[1], action) }
+    wait_until(6)
+    tab = ann.open_tab("/raised")
+    expect tab.texts(css("a.wording")) == [roof, door, van]
+    expect listed(tab, "Stalled, and yours to send up") == [roof]
+
+    act(ann, others[0], :withdraw)
+    wait(3s)
+    expect tab.count(css(".nothing")) == 0
+  })
+}
+
+test "an author is reminded on Monday while they can send something up, and nobody twice" {
+  set_time_limit(2m)
+  play(() => {
+    staff = company()
+    Company { hana, lee, ann, .. } = staff
+    ids = [promised_by_lee(staff), promised_by_lee(staff)]
+    _ = post(hana)  // This stalls too, but at the top.
+    by_lee = post(lee)
+    wait_until(7)
+    var since = checkpoint()
+    wait_until(8)
+    holders =
+      ["hana", "director"].map(name => Text("{name}: {both_reminders[1].cut(' ').1 else ""}"))
+    expect mail_since(since) == both_reminders + holders
+
+    act(lee, by_lee, :withdraw)
+    for id in ids { act(lee, id, :report_fix) }
+    wait_until(14)
+    since = checkpoint()
+    wait_until(15)
+    expect mail_since(since) == [both_reminders[1], holders[1]]
   })
 }

@@ -10,8 +10,12 @@ import ./layout { Shell }
 import ./problem_card { CardList }
 import ./words_field { WordsField }
 
+const nothing_open =
+  "Nothing of yours is on its way up. If you can see trouble coming, raise it early."
+
 view RaisedScreen() at "/raised" in Shell {
   live raised = await Server.problems.raised()
+  live stalled = @raised.filter(card => card.can_send_up)
 
   <title>"My problems"</title>
   <header>
@@ -21,11 +25,12 @@ view RaisedScreen() at "/raised" in Shell {
     </hgroup>
     <a class="button primary" href="/raised/new"><Icon name={icons.plus}/>"Raise a problem"</a>
   </header>
+  <CardList title="Stalled, and yours to send up" listed={@stalled}/>
   <CardList title="Is it fixed?" listed={@raised.filter(card => card.stage is :fix_reported)}/>
   <CardList
     title="Still open"
-    listed={@raised.filter(card => card.stage is :waiting | :owned)}
-    if_empty="Nothing of yours is on its way up. If you can see trouble coming, raise it early."
+    listed={@raised.filter(card => card.stage is :waiting | :owned and not card.can_send_up)}
+    if_empty={if @stalled.is_empty() { some(nothing_open) } else { none }}
   />
   <ClosedTable listed={@raised}/>
 }

@@ -21,6 +21,7 @@ pub check Viewer {
 
 pub fn viewer(user: User, now: Moment, zone: ServerZone) -> Viewer {
   claim result.id == user.id and result.today == zone.to_local(now).date
+  claim identical(result.zone, zone)
   claim result.is_director == roles.is_director(user.role)
 
   Viewer {
@@ -57,6 +58,9 @@ pub fn readable(reader: Viewer, stored: Private<Problem>) -> Problem? {
 // The refusal is the same whether or not the problem exists.
 pub fn find(db: State, reader: Viewer, id: Str) -> Problem {
   claim if succeeds { identical(problem.saved_in(db.problems, id), some(result)) }
+  claim succeeds
+    == (problem.saved_in(db.problems, id) is some(saved)
+      and may_read(reader.id, reader.is_director, reader.today, saved))
 
   if db.problems.get(id) is some(stored) and readable(reader, stored) is some(found) {
     return found
@@ -181,6 +185,18 @@ pub fn refusal(
   claim if is_deciding and action is :own { result is none }
   claim if is_holding and action is :pass_up { (result is none) == has_manager }
   claim if is_checking and action is :confirm_fix | :dispute_fix { result is none }
+  claim if action is :send_up {
+    (result is none)
+      == (saved.author_id == person_id
+        and problem.has_stalled(saved, today, zone)
+        and chart.manager_of(people, saved.holder_id()) is not none)
+  }
+
+  claim if result is none and action is :give_date | :move_promise {
+    saved.stage() is :owned
+      and (action is :give_date) == (saved.promise() is none)
+      and (action is :give_date or not problem.has_missed(saved, today))
+  }
 
   if not saved.is_open() { return "This problem has been closed." }
   (is_author, is_holder) = (saved.author_id == person_id, saved.holder_id() == person_id)
@@ -203,6 +219,18 @@ pub fn refusal(
       "You can't add any more notes to this problem."
     else => none
   }
+}
+
+// The steps that the viewer may take.
+pub fn allowed(people: Chart, reader: Viewer, saved: Problem) -> List<Action> {
+  claim every action: Action {
+    result.has(action)
+      == (refusal(people, reader.id, saved, action, reader.today, reader.zone) is none)
+  }
+
+  Action.all.filter(
+    action => refusal(people, reader.id, saved, action, reader.today, reader.zone) is none
+  )
 }
 
 pub fn can_send_up(people: Chart, author: Viewer, saved: Problem) -> Bool {

@@ -30,12 +30,15 @@ export mutation take_step(
 ) {
   // The rules in state.stet would all hold if every step were refused, or another were saved.
   spec length = wording.length(unicode.trim(words))
+  spec today = zone.to_local(old tx.now).date
   spec is_fair = user.id == old tx.user_id
     and problem.saved_in((old db).problems, seen.value.id) is some(was)
     and was.trail.size == seen.value.step_count
-    and (action is not :pass_up or recipient.value == chart.manager_of((old db).people, user.id))
+    and (action is not (:pass_up | :send_up)
+      or recipient.value == chart.manager_of((old db).people, was.holder_id()))
     and (action is not :pass_up or length > 0 or unicode.trim(words).is_empty())
     and must_accept((old db).people, user.id, was, action, length)
+    and is_timely(was, action, today, zone, promised_for)
   spec has_ration = (old db).ration_used(old tx.user_id, old tx.now) < 100
   claim if is_fair and (has_ration or action is not (:add_note | :report_fix)) { succeeds }
   claim if succeeds {
@@ -43,7 +46,33 @@ export mutation take_step(
       and now.trail.size == seen.value.step_count + 1
       and now.newest().action == action
       and now.newest().words == unicode.trim(words)
-      and (action is not :pass_up or recipient.value == now.holder_id())
+      and (action is not (:pass_up | :send_up) or recipient.value == now.holder_id())
+      and (action is not (:own | :give_date | :move_promise) or now.promise() == promised_for)
+  }
+
+  // The rules don't know the company's time zone, so what depends on today's date is claimed here.
+  claim if succeeds and problem.saved_in((old db).problems, seen.value.id) is some(was) {
+    is_timely(was, action, today, zone, promised_for)
+  }
+
+  // No step gets an owner out of a promise that they've missed, while they still owe the fix.
+  claim if succeeds
+      and (old db).is_valid()
+      and problem.saved_in((old db).problems, seen.value.id) is some(was)
+      and was.promise() is not none
+      and problem.has_missed(was, today)
+      and problem.saved_in(db.problems, seen.value.id) is some(now) {
+    problem.has_missed(now, today)
+      or action is :report_fix
+      or not now.is_open()
+      or now.holder_id() != was.holder_id()
+  }
+
+  // An author's reason never takes the place of what the next manager has to sum up.
+  claim if succeeds
+      and action is :send_up
+      and problem.saved_in((old db).problems, seen.value.id) is some(was) {
+    problem.saved_in(db.problems, seen.value.id)?.wording() == was.wording()
   }
 
   claim if succeeds and action is not :pass_up { length <= 1_200 }
@@ -116,6 +145,13 @@ spec fn must_accept(
   notes = saved.trail.count(step => step.by_id == person_id and step.action is :add_note)
   match (action, saved.stage()) {
     (:own, :waiting) | (:report_fix, :owned) => is_holder and 1 <= length <= 1_200
+    (:give_date, :owned) => is_holder and saved.promise() is none and length <= 1_200
+    (:move_promise, :owned) => is_holder
+      and saved.promise() is not none
+      and not saved.has_moved_promise()
+      and 1 <= length <= 1_200
+    (:send_up, :waiting | :owned) =>
+      is_author and chart.manager_of(people, saved.holder_id()) is not none and 1 <= length <= 1_200
     (:pass_up, :waiting | :owned) => {
       (given, desks) = (saved.wording().char_count(), chart.line_above(people, person_id).size)
       is_fair_summary = 1 <= length < given and (length >= 10 * desks or length == given - 1)
@@ -129,6 +165,24 @@ spec fn must_accept(
     (:add_note, :waiting | :owned | :fix_reported) =>
       (is_author or is_holder) and notes < 50 and 1 <= length <= 1_200
     else => false
+  }
+}
+
+// Whether this step can be taken today, with the date that was chosen.
+spec fn is_timely(
+  saved: Problem,
+  action: Action,
+  today: Date,
+  zone: ServerZone,
+  chosen: Date?,
+) -> Bool {
+  is_new_date =
+    chosen is some(day) and promises.is_in_limits(saved, today, day) and saved.promise() != day
+  match action {
+    :own | :give_date => is_new_date
+    :move_promise => is_new_date and not problem.has_missed(saved, today)
+    :send_up => problem.has_stalled(saved, today, zone)
+    else => true
   }
 }
 
@@ -189,6 +243,19 @@ fn holder_after(people: Chart, saved: Problem, action: Action) -> Text {
 }
 
 fn promise_after(saved: Problem, action: Action, today: Date, chosen: Date?) -> Date? {
+  claim if succeeds and action.needs_date() {
+    result is not none and result == chosen and result != saved.promise()
+  }
+
+  claim if not action.needs_date() {
+    succeeds
+      and if action.is_arrival() or not saved.stage_after(action).is_open() {
+        result is none
+      } else {
+        result == saved.promise()
+      }
+  }
+
   if action.needs_date() { return promises.checked(saved, today, chosen) }
   has_ended = action.is_arrival() or not saved.stage_after(action).is_open()
   if has_ended { none } else { saved.promise() }

@@ -15,6 +15,7 @@ import server/private_rows
 import server/saved_state
 import ./access
 import ./account_mail
+import ./decisions
 import ./people
 import ./routes
 import ./state { database }
@@ -27,6 +28,9 @@ claim never uses private_rows.read_as except [
   state.State.rules,
   state.State.invariants,
 ]
+
+// Only `take_step` saves a step that someone chose, so its claims cover them all.
+claim never uses state.State.add_step except [decisions.take_step]
 
 // Nobody is invited without a check that mail can be sent.
 claim never uses password_reset.invite except [account_mail.CanSend.invite]

@@ -60,6 +60,18 @@ fn whole_in(db: State, accounts: Members, user: User, now: Moment, zone: ServerZ
     }
   }
 
+  claim if succeeds {
+    result.missed.all(card => card.stage is :owned and due_on(card) < today)
+  }
+
+  claim if succeeds and db.is_valid() {
+    every id: Text {
+      if problem.saved_in(db.problems, id) is some(saved) and problem.has_missed(saved, today) {
+        any card in result.missed { card.id == id }
+      }
+    }
+  }
+
   viewer = access.viewer(user, now, zone)
   resting = access.all_resting(db, viewer)
   listed = desks(db, accounts, resting, viewer.today)

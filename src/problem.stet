@@ -165,6 +165,10 @@ pub spec fn has_missed(saved: Problem, today: Date) -> Bool {
     and if saved.promise() is some(day) { day < today } else { saved.hurts_on < today }
 }
 
+pub proof fn waiting_never_ends_a_miss(saved: Problem, today: Date, later: Date) {
+  claim if has_missed(saved, today) and today <= later { saved.is_missed(later) }
+}
+
 // Likewise for `is_stalled`.
 pub spec fn has_stalled(saved: Problem, today: Date, zone: ServerZone) -> Bool {
   has_missed(saved, today)

@@ -189,6 +189,18 @@ spec fn shows(people: Chart, entry: Entry, author_id: Str, step: Step) -> Bool {
     and credits(entry.holder, people.row(step.holder_id), step.holder_name)
 }
 
+// `earlier` is the step before.
+spec fn shows_change(people: Chart, entry: Entry, earlier: Step, step: Step) -> Bool {
+  match step.action {
+    :own | :give_date => entry.promised_for == step.promised_for
+    :move_promise =>
+      entry.promised_for == step.promised_for and entry.moved_from == earlier.promised_for
+    :send_up =>
+      entry.sent_from is some(name) and credits(name, people.row(earlier.holder_id), step.from_name)
+    else => entry.promised_for is none
+  }
+}
+
 spec fn credits(shown: Str, person: Person?, kept: Text?) -> Bool {
   now = person?.name else ""
   then = kept else person?.original_name else now
@@ -235,6 +247,16 @@ fn story_in(
       and every i, step in whole.trail { shows(db.people, result.trail[i], whole.author_id, step) }
   }
 
+  claim if succeeds and stored is some(whole) {
+    every i in 1..whole.trail.size {
+      shows_change(db.people, result.trail[i], whole.trail[i - 1], whole.trail[i])
+    }
+  }
+
+  claim if succeeds and stored is some(whole) {
+    promises.is_shown_as(result.card.promise, whole, today)
+  }
+
   // Its heading says where it really rests, and whether anyone has taken it on.
   claim if succeeds and stored is some(whole) {
     result.card.holder == (db.people.row(whole.holder_id())?.name else "")
@@ -253,7 +275,19 @@ fn story_in(
     result.choices.any(it => it.action is :pass_up) and result.recipient_id == manager_id
   }
 
-  // The id that a pass up sends back is that of the person whom its form names.
+  // The same goes for an author whose problem has stalled, unless they're told why it stops.
+  claim if succeeds
+      and stored is some(whole)
+      and whole.author_id == user.id
+      and problem.has_stalled(whole, today, zone) {
+    if chart.manager_of(db.people, whole.holder_id()) is some(manager_id) {
+      result.choices.any(it => it.action is :send_up) and result.recipient_id == manager_id
+    } else {
+      result.why_it_stops is not none
+    }
+  }
+
+  // The id that either one sends back is that of the person whom its form names.
   claim if succeeds and result.recipient_id is some(next_id) {
     result.card.desks_above.first() == (db.people.row(next_id)?.name else "")
   }
@@ -265,18 +299,13 @@ fn story_in(
 
   viewer = access.viewer(user, now, zone)
   saved = access.find(db, viewer, id)
-  allowed = Action.all.filter(
-    action => access.refusal(db.people, user.id, saved, action, viewer.today, zone) is none
-  )
+  allowed = access.allowed(db.people, viewer, saved)
   is_stuck = saved.author_id == user.id and saved.is_stalled(viewer.today, zone)
   Story {
     version: Version { id, step_count: saved.trail.size },
     card: cards.card(db.people, accounts, viewer, Filed { id, problem: saved }),
     trail: List.filled_by(saved.trail.size, position => Entry(db.people, saved, position)),
-    choices: allowed.map(action => Choice {
-      action,
-      limits: decisions.limits_for(db.people, saved, action),
-    }),
+    choices: with_limits(db.people, saved, allowed),
     is_taken_on: saved.is_taken_on(),
     dates: promises.allowed_dates(saved, viewer.today),
     recipient_id: if allowed.any(it => it.has_recipient()) {
@@ -292,4 +321,11 @@ fn story_in(
       none
     },
   }
+}
+
+fn with_limits(people: Chart, saved: Problem, actions: [Action]) -> List<Choice> {
+  claim every action in actions { result.any(it => it.action == action) }
+  claim result.all(it => it.limits.shortest <= it.limits.longest)
+
+  actions.map(action => Choice { action, limits: decisions.limits_for(people, saved, action) })
 }

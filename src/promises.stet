@@ -13,6 +13,11 @@ pub fn allowed_dates(saved: Problem, today: Date) -> Dates {
   Dates { earliest: today, latest: max(month_on, saved.hurts_on) }
 }
 
+// This repeats the limits, so that a claim can't follow a mistake in them.
+pub spec fn is_in_limits(saved: Problem, today: Date, day: Date) -> Bool {
+  today <= day and (day.day_number() <= today.day_number() + 30 or day <= saved.hurts_on)
+}
+
 // Returns the chosen date, if the problem's holder may promise it.
 pub fn checked(saved: Problem, today: Date, chosen: Date?) -> Date {
   Dates { earliest, latest } = allowed_dates(saved, today)
@@ -33,10 +38,19 @@ pub data Promise {
 
 // Returns none unless the problem is open, and its holder has chosen to own it.
 pub fn shown(saved: Problem, today: Date) -> Promise? {
-  if not (saved.is_open() and saved.is_taken_on()) { return none }
+  has_owner = saved.stage() is :owned or (saved.stage() is :fix_reported and saved.is_taken_on())
+  if not has_owner { return none }
   Promise {
     day: saved.promise(),
     days_late: max(saved.due_on().day_number() - saved.hurts_on.day_number(), 0),
     is_missed: saved.is_missed(today),
   }
+}
+
+pub spec fn is_shown_as(shown: Promise?, saved: Problem, today: Date) -> Bool {
+  promise = shown else return saved.stage() is not :owned
+  late = (saved.promise() else saved.hurts_on).day_number() - saved.hurts_on.day_number()
+  promise.day == saved.promise()
+    and promise.days_late == (if late > 0 { late } else { 0 })
+    and promise.is_missed == problem.has_missed(saved, today)
 }

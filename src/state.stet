@@ -61,6 +61,7 @@ pub fn State.add_step(edit self, id: Str, take saved: Problem, take step: Step) 
   // Nearly every rule's proof needs this, and would take minutes to find it.
   claim problem.saved_in(@problems, id) is some(now)
     and identical(now.newest(), old step)
+    and now.promise() == (old step).promised_for
     and now.author_id == (old saved).author_id
     and now.hurts_on == (old saved).hurts_on
     and now.trail[..now.trail.size - 1] == (old saved).trail
@@ -271,8 +272,9 @@ pub State is saved_state.Stored {
 
     promises_match = every_new_problem(before, after, new => new.promise() is none)
       and every_edit(before, after, (was, now) => {
-        if now.holder_id() != was.holder_id() or not now.is_open() { return now.promise() is none }
+        if not now.is_open() { return now.promise() is none }
         match now.newest().action {
+          :pass_up | :send_up | :hand_on => now.promise() is none
           :own => now.promise() is not none
           :give_date => was.promise() is none and now.promise() is not none
           :move_promise =>

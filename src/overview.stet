@@ -2,6 +2,7 @@
 import time { Date }
 import server/backend { Now, Request, ServerZone, User }
 import server/members { Members }
+import server/saved_state
 import ./access { Resting }
 import ./cards { Card }
 import ./chart
@@ -31,9 +32,24 @@ pub data Overview {
   missed: List<Card>,
 }
 
+// Its claims carry those of `whole_in` over to the whole answer, as in problems.stet.
 export query whole(request: Request, user: User, now: Now, zone: ServerZone) -> Overview {
+  claim before whole_in(db, known, asker, at, local) {
+    state.are_fetched(db, known) and identical(asker, user) and at == now and identical(local, zone)
+  }
+
+  claim if succeeds {
+    any whole_in returned answer { identical(answer, result) }
+  }
+
+  claim if fails { saved_state.Database.read failed }
+
   accounts = database.members()
-  database.read(request, db => whole_in(db, accounts, user, now, zone))
+  database.read(request, db => {
+    claim if fails { whole_in failed }
+
+    whole_in(db, accounts, user, now, zone)
+  })
 }
 
 fn whole_in(db: State, accounts: Members, user: User, now: Moment, zone: ServerZone) -> Overview {

@@ -5,6 +5,7 @@ import unicode
 import server/backend { Now, Request, ServerZone, Tx, User }
 import server/members { Members }
 import server/private_rows { Private }
+import server/saved_state
 import ../share/steps { Action }
 import ../share/wording { Limits }
 import ./access { Filed }
@@ -94,12 +95,28 @@ export mutation raise(
 
 // Only a person's account knows whether they've accepted their invitation, and a query that takes
 // `db` can't read accounts. So each query that has cards passes both to a function that does the
-// work.
+// work. The query's own claims carry that function's over to the whole answer: it's given the
+// store's data and this call's arguments, its result is sent untouched, and nothing else fails
+// unless the store can't be read.
 
 // The problems that the user has raised.
 export query raised(request: Request, user: User, now: Now, zone: ServerZone) -> List<Card> {
+  claim before raised_in(db, known, asker, at, local) {
+    state.are_fetched(db, known) and identical(asker, user) and at == now and identical(local, zone)
+  }
+
+  claim if succeeds {
+    any raised_in returned answer { identical(answer, result) }
+  }
+
+  claim if fails { saved_state.Database.read failed }
+
   accounts = database.members()
-  database.read(request, db => raised_in(db, accounts, user, now, zone))
+  database.read(request, db => {
+    claim succeeds
+
+    raised_in(db, accounts, user, now, zone)
+  })
 }
 
 fn raised_in(
@@ -122,8 +139,22 @@ fn raised_in(
 
 // The problems that have ever been on the user's desk.
 export query received(request: Request, user: User, now: Now, zone: ServerZone) -> List<Card> {
+  claim before received_in(db, known, asker, at, local) {
+    state.are_fetched(db, known) and identical(asker, user) and at == now and identical(local, zone)
+  }
+
+  claim if succeeds {
+    any received_in returned answer { identical(answer, result) }
+  }
+
+  claim if fails { saved_state.Database.read failed }
+
   accounts = database.members()
-  database.read(request, db => received_in(db, accounts, user, now, zone))
+  database.read(request, db => {
+    claim succeeds
+
+    received_in(db, accounts, user, now, zone)
+  })
 }
 
 fn received_in(
@@ -222,8 +253,26 @@ pub data Story {
 }
 
 export query story(request: Request, user: User, now: Now, zone: ServerZone, id: Text) -> Story {
+  claim before story_in(db, known, asker, at, local, asked_id) {
+    state.are_fetched(db, known)
+      and identical(asker, user)
+      and at == now
+      and identical(local, zone)
+      and asked_id == id
+  }
+
+  claim if succeeds {
+    any story_in returned answer { identical(answer, result) }
+  }
+
+  claim if fails { saved_state.Database.read failed }
+
   accounts = database.members()
-  database.read(request, db => story_in(db, accounts, user, now, zone, id))
+  database.read(request, db => {
+    claim if fails { story_in failed }
+
+    story_in(db, accounts, user, now, zone, id)
+  })
 }
 
 fn story_in(

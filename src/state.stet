@@ -72,6 +72,12 @@ pub fn State.add_step(edit self, id: Str, take saved: Problem, take step: Step) 
 
 pub const database = saved_state.Database<State>.new()
 
+// Whether these are the rows and accounts that the store has given to this call.
+pub spec fn are_fetched(db: State, accounts: members.Members) -> Bool {
+  (any saved_state.Store<State>.state returned rows { identical(rows.value, db) })
+    and (any saved_state.Store<State>.members returned all { identical(all.value, accounts) })
+}
+
 // People sign in with an email address that they've shown is theirs. Their session is in a cookie.
 pub const store_options: saved_state.Options = saved_state.Options {
   members: members.Options {

@@ -102,6 +102,10 @@ view DeskTable(desks: [Desk]) {
             if row.is_invited {
               <small class="invitee">" Hasn't accepted their invitation"</small>
             }
+            // A phone has no room for the Owned column.
+            if row.missed > 0 {
+              <small class="danger narrow-only">" {row.missed} missed"</small>
+            }
           }
           "open" => <Pile desk={row} tallest={@tallest}/>
           "overdue" if row.overdue > 0 => <strong class="danger">"{row.overdue}"</strong>

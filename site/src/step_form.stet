@@ -51,8 +51,8 @@ fn consequence(action: Action, limits: Limits, story: Story) -> Text {
       "It's too short to shorten, so it goes to {manager} as it stands, with the same date."
     :pass_up => "It goes to {manager} with the same date, and {card.author} will read your summary."
     :send_up => "It goes to {manager} undecided, with the same wording and date, and {card.holder} will be told."
-    :own => "It stays on your desk until {card.author} confirms a fix, or you pass it up. You can move your date once, and if you miss it, the director can read the problem."
-    :give_date => "If you miss this date, the director can read the problem. You can move it once."
+    :own => "It stays on your desk until {card.author} confirms a fix, or you pass it up. You can move your date once. If you miss it, the director can read the problem, and {card.author} can send it up."
+    :give_date => "You can move this date once. If you miss it, the director can read the problem, and {card.author} can send it up."
     :move_promise => "You can move it only once, and the trail keeps both dates."
     :report_fix => "It stays open until {card.author} confirms the fix."
     :dispute_fix if story.is_taken_on => "It goes back to {card.holder}, who still owns it."

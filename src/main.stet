@@ -29,7 +29,7 @@ claim never uses private_rows.read_as except [
   state.State.invariants,
 ]
 
-// Only `take_step` saves a step that someone chose, so its claims cover them all.
+// No other mutation can use this to get around the claims on `take_step` about today's date.
 claim never uses state.State.add_step except [decisions.take_step]
 
 // Nobody is invited without a check that mail can be sent.

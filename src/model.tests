@@ -195,6 +195,7 @@ fn Model.this_week(self, who: Who) -> Summary {
 // open come up most, so that it has a long life.
 fn Model.possible(self) -> List<List<Event>> {
   var raises = List<Event>(), moves = List<Event>(), ends = List<Event>(), lines = List<Event>()
+  var sends = List<Event>()
   for who in @present() {
     for position, case in @cases {
       for action in @choices(who, case) {
@@ -203,6 +204,8 @@ fn Model.possible(self) -> List<List<Event>> {
           for days in [-1, 0, 0, 1, 2, 5, 30, 31] {
             group.push(:promise(who, position, action, @today + days))
           }
+        } else if action is :send_up {
+          sends.push(:step(who, position, action))
         } else {
           for _ in 0..6 { group.push(:step(who, position, action)) }
         }
@@ -221,9 +224,22 @@ fn Model.possible(self) -> List<List<Event>> {
   renames = @present().flat_map(who => Who.all.map(other => Event.rename(who, other)))
   returns = Who.all.filter(who => @leavers.has(who)).map(who => Event.come_back(who))
   waits = [1, 3, 6].map(days => Event.pass_days(days))
-  [raises, moves, moves, moves, moves, ends, lines, lines, renames, returns, waits].filter(
-    it => not it.is_empty()
-  )
+  [
+    raises,
+    moves,
+    moves,
+    moves,
+    moves,
+    sends,
+    sends,
+    ends,
+    lines,
+    lines,
+    renames,
+    returns,
+    waits,
+    waits,
+  ].filter(it => not it.is_empty())
 }
 
 // ## Playing it on both

@@ -143,10 +143,10 @@ test "the trail keeps the name that the old holder had when it was sent up" with
 test "a problem climbs once, if it's sent up just as its owner passes it up or reports a fix" {
   set_time_limit(2m)
   play(() => {
-    staff = company()
-    Company { lee, ann, .. } = staff
-    id = promised_by_lee(staff)
-    wait_until(6)
+    Company { lee, ann, .. } = company()
+    id = post(ann)
+    act(lee, id, :own, day: march(1))
+    wait_until(2, time: 1m)
     story = ann.send(Server.problems.story(id))
     (seen, to_hana) = (Seen.of(story.version), Seen.of(story.recipient_id))
     simulate(only: [], () => {

@@ -14,7 +14,7 @@ import ./state { State }
 // else.
 pub check Viewer {
   pub readonly id: Text,
-  is_director: Bool,
+  pub readonly is_director: Bool,
   pub readonly today: Date,
   pub readonly zone: ServerZone,
 }

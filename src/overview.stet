@@ -3,7 +3,7 @@ import time { Date }
 import server/backend { Now, Request, ServerZone, User }
 import server/members { Members }
 import server/saved_state
-import ./access { Resting }
+import ./access { Resting, Viewer }
 import ./cards { Card }
 import ./chart
 import ./problem
@@ -92,7 +92,7 @@ fn whole_in(db: State, accounts: Members, user: User, now: Moment, zone: ServerZ
   resting = access.all_resting(db, viewer)
   listed = desks(db, accounts, resting, viewer.today)
   proof order_is_ignored(listed, resting, open, today)
-  late = cards.by_date(db.people, accounts, viewer, access.late(db, viewer))
+  late = late_cards(db, accounts, viewer)
   Overview {
     today: viewer.today,
     total: tally(resting, viewer.today),
@@ -100,6 +100,28 @@ fn whole_in(db: State, accounts: Members, user: User, now: Moment, zone: ServerZ
     overdue: late.filter(card => card.is_overdue),
     missed: late.filter(card => not card.is_overdue).sorted_by(due_on),
   }
+}
+
+fn late_cards(db: State, accounts: Members, viewer: Viewer) -> List<Card> {
+  claim every card in result {
+    if card.is_overdue {
+      card.stage is :waiting and card.hurts_on < viewer.today
+    } else {
+      card.stage is :owned and due_on(card) < viewer.today
+    }
+  }
+
+  claim if db.is_valid() and viewer.is_director {
+    every id: Text {
+      if problem.saved_in(db.problems, id) is some(saved) and saved.is_late(viewer.today) {
+        any card in result {
+          card.id == id and card.is_overdue == (saved.stage() is :waiting)
+        }
+      }
+    }
+  }
+
+  cards.by_date(db.people, accounts, viewer, access.late(db, viewer))
 }
 
 fn due_on(card: Card) -> Date { card.promise?.day else card.hurts_on }

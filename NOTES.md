@@ -1,7 +1,7 @@
 # Notes
 
 ## Open questions
-There are none.
+- Should everyone who reads a problem be told that it was raised before, or raised again? The ticket on "It's back" says so without an exception, but only a director may tell that a problem exists without having raised or held it. That rule is kept. So if Lee fixed the first by himself and passes the second up, Hana doesn't see "Raised before". A director sees that much, but not when or how the other one closed or was raised.
 
 ## Rules that always hold
 Who may see and do what:
@@ -29,6 +29,8 @@ Problems:
 - Only its author and its holder can add a note.
 - Each step in a trail says what really happened, and when.
 - A closed problem stays closed, even one that was closed as unconfirmed and whose author has returned.
+- Only its author can raise a problem again, only after it has closed, and only once, whatever becomes of the new one.
+- Raising a problem again changes nothing in the earlier one's trail, and a link never changes once it's made.
 - Nobody writes more than 100 problems, reported fixes and notes in any 24 hours. Other steps are never limited.
 
 People:
@@ -44,13 +46,16 @@ People:
 - A promise is *missed* when its day has ended, in the server's time zone, and the problem is owned with no fix awaiting confirmation. Its owner can still report a fix or pass it up. A missed promise isn't overdue.
 - The page, cards and roll-up show a promise, how many days it falls after the problem's date, and whether it's missed. The overview counts missed promises as part of Owned, and lists them, longest missed first.
 - A problem that was owned before there were promises says "No date promised", and is treated as missed once its own date has passed. Its owner can give it a date, with or without words, unless a fix awaits confirmation. That isn't their one move.
-- A problem is *stalled* if it's missed, or if it's overdue and has been undecided for at least seven calendar days. Those count from when it reached its desk, or from when a leaver's fix was disputed there. An overdue problem's page and card show the count.
-- Its author can *send up* a stalled problem to its holder's manager, with a reason that isn't a summary. It arrives undecided. If it's stalled with someone who has no manager, the author is told why it can't go higher. An author's list begins with those that they can send up.
+- A problem is *stalled* if it's missed, or if it's overdue and has been undecided for at least seven calendar days. Those count from when it reached its desk, or from when a leaver's fix was disputed there. An overdue problem's page and card show the count, or "Undecided since today".
+- Its author can *send up* a stalled problem to its holder's manager, with a reason that isn't a summary. It arrives undecided. If it's stalled with someone who has no manager, the author is told why it can't go higher. An author's list begins with those that they can send up, and the page of each highlights "Send it up" in place of "It's fixed".
 - The trail says whose desk a problem was sent up from. That person's roll-up and desk list it apart from what they passed up.
 - Each wording has to keep 10 characters for each desk that it could still reach, so that a terse manager can't stop a climb. If the line grows longer afterward, that minimum gives way, down to one character for each desk.
 - A report, a plan, a reason or a note has at most 1,200 characters, and any spaces around it are dropped. Owning a problem, reporting a fix and disputing one each need a few words.
 - An owner can still pass a problem up, until they report a fix. Its author can confirm a fix as soon as someone owns it, and a disputed fix goes back to its owner, with the same promise. If it has changed desks since it was reported, the problem becomes undecided instead, with its original date.
 - Nobody confirms a fix for an author who has left. Once one has been reported, the holder may close the problem as *unconfirmed*, which never counts as fixed.
+- However a problem closed, its page offers its author "It's back". That opens the form for raising one, with their original report and no date. What they send is a new problem under all the usual rules, so it starts with today's manager. Cancel saves nothing, and goes back to the earlier page.
+- The new problem's page says when and how the earlier one closed, and its cards and roll-up items say "Raised before". The earlier one's page says when it was raised again. Each page links to the other.
+- A link lets nobody read more. It's shown only to someone who may read both problems. A director who may read just one is told only that the other exists, and anyone else is told nothing.
 - A holder who has to decide, but can't pass a problem up, is told why.
 - The author and the holder can each add up to 50 notes to an open problem.
 - Wherever a step names someone who has been renamed since, it shows both names, as "Lee (now Lee Park)". That includes who raised a problem, and the desks that it has passed. The chart, and whoever has a problem or is to act on it, go by today's names. A step from before names were saved keeps those that it showed at the upgrade.

@@ -62,6 +62,33 @@ test "an author sends up a missed promise, with its wording and date" with test_
   })
 }
 
+test "sending up is highlighted while it's offered, and leaves it undecided since today"
+    with test_tabs {
+  set_time_limit(2m)
+  play(() => {
+    staff = company()
+    (id, highlighted) = (promised_by_lee(staff), css(".next-steps .primary"))
+    in_time = staff.ann.open_tab("/problems/{id}")
+    expect in_time.texts(highlighted) == ["It's fixed"]
+    in_time.close()
+
+    wait_until(6)
+    tab = staff.ann.open_tab("/problems/{id}")
+    expect tab.texts(highlighted) == ["Send it up"] and tab.is_visible("It's fixed")
+
+    answer(tab, "Send it up", "Nobody came")
+    tab.close()
+    for (day, count) in [(6, "Undecided since today"), (7, "Undecided for 1 day")] {
+      wait_until(day, time: 10h)
+      for path in [Text("/problems/{id}"), "/raised"] {
+        screen = staff.ann.open_tab(path)
+        expect screen.texts(css(".undecided")) == [count]
+        screen.close()
+      }
+    }
+  })
+}
+
 test "an undecided problem stalls once it's overdue and has waited seven days, despite notes" {
   set_time_limit(2m)
   play(() => {

@@ -35,6 +35,10 @@ pub fn deadline(card: Card) -> Text {
   }
 }
 
+pub fn undecided(day_count: Int) -> Text {
+  if day_count == 0 { "Undecided since today" } else { "Undecided for {days(day_count)}" }
+}
+
 pub fn promise(shown: Promise, has_year: Bool) -> Text {
   day = shown.day else return "No date promised"
   date = locale.date(day, if has_year { :medium } else { :month_and_day })

@@ -37,7 +37,7 @@ pub view Standing(card: Card) {
     if card.is_overdue { <span class="badge danger">"Overdue"</span> }
     <span class="badge {tone(card.stage)}">{phrases.standing(card)}</span>
     if card.days_undecided is some(count) {
-      <span class="undecided">"Undecided for {phrases.days(count)}"</span>
+      <span class="undecided">{phrases.undecided(count)}</span>
     }
     if card.is_with_invitee {
       <span class="invitee">"{card.holder} hasn't accepted their invitation"</span>

@@ -37,10 +37,11 @@ table question(action: Action) -> Str {
   else          => "Anything to add? (optional)"
 }
 
-table emphasis(action: Action) -> Literal {
-  :own or :report_fix or :confirm_fix => "primary"
-  :withdraw or :add_note              => "ghost"
-  else                                => ""
+table emphasis(action: Action, can_send_up: Bool) -> Literal {
+  :own or :report_fix or :send_up | _     => "primary"
+  :confirm_fix                    | false => "primary"
+  :withdraw or :add_note          | _     => "ghost"
+  _                               | _     => ""
 }
 
 fn consequence(action: Action, limits: Limits, story: Story) -> Text {
@@ -105,7 +106,7 @@ pub view NextSteps(story: Story) {
 
   <div class="row next-steps">
     for choice in story.choices key choice.action {
-      <button class={emphasis(choice.action)} on.click={choose(choice)}>
+      <button class={emphasis(choice.action, story.card.can_send_up)} on.click={choose(choice)}>
         {verb(choice.action)}
       </button>
     }

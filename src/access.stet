@@ -163,6 +163,26 @@ pub fn check_recipient(people: Chart, shown: Seen<Text?>, recipient_id: Text, wh
   )
 }
 
+pub spec fn may_raise_again(problems: Problems, person_id: Str, id: Str) -> Bool {
+  problem.saved_in(problems, id) is some(saved)
+    and saved.author_id == person_id
+    and saved.stage() is :fixed | :withdrawn | :unconfirmed
+    and not problem.was_raised_again(problems, id)
+}
+
+// Returns why this person may not raise this problem again, or none if they may. The order matters,
+// since anyone but its author may have no right to know of the newer one.
+pub fn refusal_to_raise_again(db: State, person_id: Str, id: Str, saved: Problem) -> Str? {
+  claim if identical(problem.saved_in(db.problems, id), some(saved)) {
+    (result is none) == may_raise_again(db.problems, person_id, id)
+  }
+
+  if saved.author_id != person_id { return "Only its author can raise it again." }
+  if saved.is_open() { return "It can be raised again only once it has closed." }
+  if db.times_raised_again(id) > 0 { return "You've already raised this problem again." }
+  none
+}
+
 // Each step is saved along with all the earlier ones, so a trail has to stay short.
 const max_notes_each = 50
 
@@ -324,6 +344,7 @@ spec fn is_added_only_at(
     and was.holder_id() == holder_id
     and now.author_id == was.author_id
     and now.hurts_on == was.hurts_on
+    and now.earlier_id == was.earlier_id
     and now.trail.size == was.trail.size + 1
     and now.trail[..was.trail.size] == was.trail
     and identical(now.newest(), Step { ..step, stage: was.stage_after(step.action) })

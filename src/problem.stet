@@ -21,7 +21,10 @@ pub data Step {
   from_name: Text? = none,  // A send up names whoever had the problem before it.
 }
 
-pub data Problem { author_id: Text, hurts_on: Date, trail: List<Step> } where trail.size >= 1
+// `earlier_id` is the closed problem that this one raises again. Only the newer of the two has the
+// link, so making one doesn't touch the earlier one.
+pub data Problem { author_id: Text, hurts_on: Date, trail: List<Step>, earlier_id: Text? = none }
+  where trail.size >= 1
 
 // The rules in state.stet read a problem through the next eight functions, and so does the code
 // that they judge. A mistake in one would change both, so each has a claim of its own.
@@ -179,10 +182,12 @@ pub spec fn has_stalled(saved: Problem, today: Date, zone: ServerZone) -> Bool {
 
 // `involved` finds a problem by its author and by each of its holders. `desk` finds an open one by
 // the person whom it rests with. `rationed` has the writer, time and position of each such step.
+// `earlier` finds one by the problem that it raises again.
 pub data ProblemIndexes {
   involved: store.Index<Text>,
   desk: store.Index<Text>,
   rationed: store.Index<(Text, Moment, Int)>,
+  earlier: store.Index<Text>,
 }
 
 pub ProblemIndexes is store.Indexes<Text, Private<Problem>> {
@@ -196,7 +201,12 @@ pub ProblemIndexes is store.Indexes<Text, Private<Problem>> {
       @desk.has(id) == ((old @desk).has(id) or (row.is_open() and row.holder_id() == id))
     }
 
+    claim every id: Text {
+      @earlier.has(id) == ((old @earlier).has(id) or row.earlier_id == id)
+    }
+
     problem = stored.read_for_index(@involved)
+    if problem.earlier_id is some(earlier_id) { @earlier.add(earlier_id) }
     var people = Set.of(problem.trail.map(step => step.holder_id))
     people.add(problem.author_id)
     for person_id in people { @involved.add(person_id) }
@@ -221,7 +231,11 @@ pub spec fn is_open_in(problems: Problems, id: Str) -> Bool {
   saved_in(problems, id) is some(saved) and saved.is_open()
 }
 
-// This looks at every row, so it doesn't depend on an index.
+// These two look at every row, so they don't depend on an index.
+pub spec fn was_raised_again(problems: Problems, id: Str) -> Bool {
+  any later_id: Text { saved_in(problems, later_id)?.earlier_id == id }
+}
+
 pub spec fn every_open_id(problems: Problems) -> [Text] {
   claim result.all_distinct(id => id)
   claim every id: Text { result.has(id) == is_open_in(problems, id) }

@@ -17,6 +17,9 @@ pub State is store.Tables
 // How many open problems rest with this person.
 pub fn State.open_at(self, person_id: Str) -> Int { @problems.count_by(it => it.desk, person_id) }
 
+// How many problems raise this one again.
+pub fn State.times_raised_again(self, id: Str) -> Int { @problems.count_by(it => it.earlier, id) }
+
 // Nothing is ever removed, so without a limit one person could make a desk too large to read.
 pub const daily_ration = 100
 
@@ -64,6 +67,7 @@ pub fn State.add_step(edit self, id: Str, take saved: Problem, take step: Step) 
     and now.promise() == (old step).promised_for
     and now.author_id == (old saved).author_id
     and now.hurts_on == (old saved).hurts_on
+    and now.earlier_id == (old saved).earlier_id
     and now.trail[..now.trail.size - 1] == (old saved).trail
 
   saved.trail.push(step)
@@ -168,6 +172,27 @@ pub State is saved_state.Stored {
     were_open = every_edit(before, after, (was, _) => was.is_open())
     kept_closed = tx.keeps_rule("a closed problem stays closed", were_open)
     proved require kept_closed
+
+    links_stay = every_edit(before, after, (was, now) => now.earlier_id == was.earlier_id)
+    kept_links = tx.keeps_rule("a link never changes", links_stay)
+    proved require kept_links
+
+    authors_link = every_new_problem(before, after, new => {
+      earlier_id = new.earlier_id else return true
+      stored = before.problems.get(earlier_id) else return false
+      opened(stored).author_id == tx.user_id and not opened(stored).is_open()
+    })
+
+    kept_linking =
+      tx.keeps_rule("only its author raises a problem again, once closed", authors_link)
+    proved require kept_linking
+
+    link_once = every_new_problem(before, after, new => {
+      after.times_raised_again(new.earlier_id else return true) <= 1
+    })
+
+    kept_one_link = tx.keeps_rule("a problem is raised again only once", link_once)
+    proved require kept_one_link
 
     climb_one_level = every_edit(before, after, (was, now) => {
       now.holder_id() == was.holder_id()

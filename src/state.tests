@@ -187,6 +187,64 @@ test "a closed problem stays closed" {
     == "a closed problem stays closed"
 }
 
+fn sample_closed(stage: Stage = :withdrawn) -> State {
+  var sample = sample_state()
+  force(edit sample, step(:withdraw, "ann", "lee", stage))
+  sample
+}
+
+fn save_linked(edit db: State, author_id: Text, earlier_id: Text = "roof", id: Str = "again") {
+  save(edit db, Problem { ..raised(author_id, "lee"), earlier_id }, id: id)
+}
+
+test "only its author raises a problem again, once it has closed" {
+  rule = "only its author raises a problem again, once closed"
+  closed = sample_closed(each(Stage.fixed, :withdrawn, :unconfirmed))
+  expect broken_rule("ann", db => save_linked(edit db, "ann"), before: closed) == ""
+  expect broken_rule("bo", db => save_linked(edit db, "bo"), before: closed) == rule
+  for earlier_id in ["nothing", "again"] {
+    expect broken_rule("ann", db => save_linked(edit db, "ann", earlier_id), before: closed) == rule
+  }
+
+  for stage in [Stage.waiting, :owned, :fix_reported] {
+    expect broken_rule("ann", db => save_linked(edit db, "ann"), before: sample_at(stage)) == rule
+  }
+}
+
+test "a problem is raised again only once, even within one change" {
+  rule = "a problem is raised again only once"
+  var sample = sample_closed()
+  twice = broken_rule("ann", before: sample, db => {
+    for id in ["second", "third"] { save_linked(edit db, "ann", id: id) }
+  })
+
+  expect twice == rule
+  save_linked(edit sample, "ann", id: "second")
+  expect broken_rule("ann", db => save_linked(edit db, "ann"), before: sample) == rule
+}
+
+test "a link is never added later, changed or dropped" {
+  (was, now): (Text?, Text?) = each((none, "door"), ("door", "van"), ("door", none))
+  var sample = sample_state()
+  save(edit sample, Problem { ..roof(sample), earlier_id: was })
+  noting = step(:add_note, "ann", "lee", :waiting)
+  expect broken_rule("ann", db => force(edit db, noting), before: sample) == ""
+  rule = broken_rule("ann", before: sample, db => {
+    db.add_step("roof", Problem { ..roof(db), earlier_id: now }, noting)
+  })
+
+  expect rule == "a link never changes"
+}
+
+test "raising a problem again can't add to the earlier one's trail" {
+  rule = broken_rule("ann", before: sample_closed(), db => {
+    save_linked(edit db, "ann")
+    force(edit db, step(:add_note, "ann", "lee", :withdrawn))
+  })
+
+  expect rule == "a closed problem stays closed"
+}
+
 test "a problem climbs one level at a time" {
   expect rule_against(step(:pass_up, "lee", "hana", :waiting)) == ""
   expect rule_against(step(:pass_up, "lee", each("dee", "ann", "bo"), :waiting))

@@ -56,6 +56,7 @@ article.problem:hover { border-color: var(--ring) }
 .deadline.hurting { color: var(--destructive); font-weight: 500 }
 .standing > .promise { flex-basis: 100% }
 .undecided { font-size: .85rem; font-weight: 500 }
+.raised-before { justify-self: start }
 .invitee { display: block; font-size: .85rem; font-weight: 500; white-space: normal; overflow-wrap: anywhere }
 
 @media (min-width: 70rem) {

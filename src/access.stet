@@ -69,6 +69,41 @@ pub fn find(db: State, reader: Viewer, id: Str) -> Problem {
   fail calls.not_found("There's no problem here for you to read.")
 }
 
+// The problem at the other end of a link. A director who can't read it may still know that it
+// exists.
+pub type Link = readable(id: Text, stage: Stage, raised_at: Moment, changed_at: Moment) | unreadable
+
+// Returns none if there's no such problem, or if the viewer may not tell that there is.
+pub fn link_to(db: State, reader: Viewer, other_id: Text?) -> Link? {
+  claim is_link_to(result, db.problems, reader.id, reader.is_director, reader.today, other_id)
+
+  id = try other_id
+  if readable(reader, try db.problems.get(id)) is some(other) {
+    return Link.readable(id, other.stage(), other.trail[0].at, other.newest().at)
+  }
+
+  if reader.is_director { Link.unreadable } else { none }
+}
+
+pub spec fn is_link_to(
+  shown: Link?,
+  problems: Problems,
+  person_id: Str,
+  is_director: Bool,
+  today: Date,
+  other_id: Text?,
+) -> Bool {
+  id = other_id else return shown is none
+  other = problem.saved_in(problems, id) else return shown is none
+  if may_read(person_id, is_director, today, other) {
+    shown == Link.readable(id, other.stage(), other.trail[0].at, other.newest().at)
+  } else if is_director {
+    shown == Link.unreadable
+  } else {
+    shown is none
+  }
+}
+
 pub data Filed { id: Text, problem: Problem }
 
 pub spec fn is_listed(listed: [Filed], id: Str, saved: Problem) -> Bool {

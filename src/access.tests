@@ -9,8 +9,9 @@ import ./cards { van }
 import ./decisions { act, as_raised, to_nobody }
 import ./main { play }
 import ./people { Company, Details, colleague, company, id_of, newcomer, put_under }
-import ./problems { march, post, roof, roof_by_lee, to_manager }
+import ./problems { card_for, march, post, roof, roof_by_lee, to_manager }
 import ./leavers { see_out }
+import ./raised_again { post_again }
 
 // This fails if someone can see or change what's another's, or use what's only for a director. It
 // finds each export by itself.
@@ -111,6 +112,22 @@ test "a missed promise is opened to no manager who hasn't held the problem" with
   })
 }
 
+test "a manager who held a closed problem can't tell that it's been raised again" with scenarios {
+  set_time_limit(5m)
+  two_worlds.run(play, worlds => {
+    Company { hana, lee, ann, .. } = company()
+    id = post(ann)
+    act(lee, id, :pass_up, words: roof_by_lee)
+    act(ann, id, :withdraw)
+    _ = (card_for(hana, id), post(hana))  // These show the test what she can ask for.
+    _ = worlds.secretly(
+      owner: ann,
+      outsiders: [hana],
+      () => ann.post_call(Server.problems.raise(to_manager(ann), roof, march(5), earlier_id: id)),
+    )
+  })
+}
+
 test "an open screen gets no more news once its reader has lost access" with scenarios, test_tabs {
   play(() => {
     Company { director, hana, lee, ann } = company()
@@ -149,6 +166,7 @@ fn set_up_team(name: Str) -> Customer {
   act(manager, id, :own, day: march(5))
   for action in [Action.move_promise, :report_fix] { act(manager, id, action) }
   for action in [Action.dispute_fix, :confirm_fix] { act(author, id, action) }
+  _ = post_again(author, id, words: "The roof leaks on {name} once more")
   act(manager, post(author, words: "The door sticks for {name}"), :pass_up, words: "{name}'s door")
   gone = newcomer("gone-{name}", under: "lead-{name}")
   orphan = post(gone, words: "The lift has stuck with {name} in it")

@@ -6,6 +6,7 @@ import ./access { Filed, Viewer }
 import ./chart { Chart }
 import ./problem { Problem }
 import ./promises { Promise }
+import ./state { State }
 
 pub data Card {
   key id: Text,
@@ -24,18 +25,20 @@ pub data Card {
   is_with_invitee: Bool,  // It's open, and its holder hasn't accepted their invitation.
   can_send_up: Bool,
   was_sent_from_me: Bool,
+  was_raised_before: Bool,  // This is false for someone who may not know of the earlier problem.
   desks_passed: List<Text>,
   desks_above: List<Text>,
   changed_at: Moment,
 }
 
-pub fn card(people: Chart, accounts: Members, viewer: Viewer, filed: Filed) -> Card {
+pub fn card(db: State, accounts: Members, viewer: Viewer, filed: Filed) -> Card {
   // A pass up's form names the first of these.
-  claim if chart.manager_of(people, filed.problem.holder_id()) is some(next_id) {
-    result.desks_above.first() == (people.row(next_id)?.name else "")
+  claim if chart.manager_of(db.people, filed.problem.holder_id()) is some(next_id) {
+    result.desks_above.first() == (db.people.row(next_id)?.name else "")
   }
 
   Filed { id, problem: saved } = filed
+  people = db.people
   is_mine = saved.author_id == viewer.id
   Card {
     id,
@@ -55,6 +58,7 @@ pub fn card(people: Chart, accounts: Members, viewer: Viewer, filed: Filed) -> C
     is_with_invitee: saved.is_open() and is_invited(accounts, saved.holder_id()),
     can_send_up: access.can_send_up(people, viewer, saved),
     was_sent_from_me: saved.was_sent_from(viewer.id),
+    was_raised_before: access.link_to(db, viewer, saved.earlier_id) is not none,
     desks_passed: desks_passed(people, saved),
     desks_above: chart.names_of(people, chart.line_above(people, saved.holder_id())),
     changed_at: saved.newest().at,
@@ -64,8 +68,8 @@ pub fn card(people: Chart, accounts: Members, viewer: Viewer, filed: Filed) -> C
 pub fn is_invited(accounts: Members, id: Str) -> Bool { accounts.get(id)?.invited == true }
 
 // Those that will hurt soonest come first.
-pub fn by_date(people: Chart, accounts: Members, viewer: Viewer, listed: [Filed]) -> List<Card> {
-  listed.map(filed => card(people, accounts, viewer, filed)).sorted_by(it => it.hurts_on)
+pub fn by_date(db: State, accounts: Members, viewer: Viewer, listed: [Filed]) -> List<Card> {
+  listed.map(filed => card(db, accounts, viewer, filed)).sorted_by(it => it.hurts_on)
 }
 
 // Those who had it before its present holder.

@@ -121,7 +121,7 @@ fn late_cards(db: State, accounts: Members, viewer: Viewer) -> List<Card> {
     }
   }
 
-  cards.by_date(db.people, accounts, viewer, access.late(db, viewer))
+  cards.by_date(db, accounts, viewer, access.late(db, viewer))
 }
 
 fn due_on(card: Card) -> Date { card.promise?.day else card.hurts_on }

@@ -8,7 +8,7 @@ import server/private_rows { Private }
 import server/saved_state
 import ../share/steps { Action }
 import ../share/wording { Limits }
-import ./access { Filed }
+import ./access { Filed, Link }
 import ./cards { Card }
 import ./chart { Chart, Person }
 import ./decisions { Version }
@@ -156,7 +156,7 @@ fn raised_in(
   }
 
   viewer = access.viewer(user, now, zone)
-  cards.by_date(db.people, accounts, viewer, access.involving(db, viewer))
+  cards.by_date(db, accounts, viewer, access.involving(db, viewer))
     .filter(card => card.is_mine)
 }
 
@@ -197,7 +197,7 @@ fn received_in(
 
   viewer = access.viewer(user, now, zone)
   reached = access.involving(db, viewer).filter(filed => filed.problem.has_reached(viewer.id))
-  cards.by_date(db.people, accounts, viewer, reached)
+  cards.by_date(db, accounts, viewer, reached)
 }
 
 // One step of a problem's trail. `holder` is who had the problem afterward.
@@ -273,6 +273,8 @@ pub data Story {
   dates: Dates,         // These are what its holder could promise.
   recipient_id: Text?,  // This is who the user could pass it up or send it up to.
   why_it_stops: Text?,  // This is for someone who could move it up, if there were anyone above.
+  earlier: Link?,
+  later: Link?,
 }
 
 export query story(request: Request, user: User, now: Now, zone: ServerZone, id: Text) -> Story {
@@ -364,6 +366,14 @@ fn story_in(
     result.card.desks_above.first() == (db.people.row(next_id)?.name else "")
   }
 
+  // Each link says as much of the other problem as this reader may know, and no more.
+  spec is_director = roles.is_director(user.role)
+  claim if succeeds and stored is some(whole) {
+    access.is_link_to(result.earlier, db.problems, user.id, is_director, today, whole.earlier_id)
+      and access.is_link_to(result.later, db.problems, user.id, is_director, today, db.later_id(id))
+      and result.card.was_raised_before == (result.earlier is not none)
+  }
+
   // No step is offered that no words would do for.
   claim if succeeds {
     result.choices.all(it => it.limits.shortest <= it.limits.longest)
@@ -375,7 +385,7 @@ fn story_in(
   is_stuck = saved.author_id == user.id and saved.is_stalled(viewer.today, zone)
   Story {
     version: Version { id, step_count: saved.trail.size },
-    card: cards.card(db.people, accounts, viewer, Filed { id, problem: saved }),
+    card: cards.card(db, accounts, viewer, Filed { id, problem: saved }),
     trail: List.filled_by(saved.trail.size, position => Entry(db.people, saved, position)),
     choices: with_limits(db.people, saved, allowed),
     is_taken_on: saved.is_taken_on(),
@@ -392,6 +402,8 @@ fn story_in(
     } else {
       none
     },
+    earlier: access.link_to(db, viewer, saved.earlier_id),
+    later: access.link_to(db, viewer, db.later_id(id)),
   }
 }
 

@@ -1,15 +1,20 @@
 // An author says that a closed problem is back. Each scene starts on Monday, March 1, 2027.
 import tasks
+import test_tabs { css }
 import server/scenarios { TestClient, checkpoint }
 import ./account { signed_in }
+import ./cards { listed }
 import ./decisions { act }
 import ./leavers { see_out }
 import ./main { play }
 import ./notices { mail_since }
 import ./people { Company, company, id_of, newcomer, put_under }
-import ./problems { card_for, march, no_more_today, post, roof, to_manager }
+import ./problems {
+  card_for, march, no_more_today, post, roof, roof_by_hana, roof_by_lee, to_manager,
+}
 import ./promises { wait_until }
 import ./overview
+import ./roll_up
 
 with scenarios
 
@@ -39,6 +44,32 @@ fn fixed_by_lee(staff: Company) -> Text {
 }
 
 fn count_raised(author: TestClient) -> Int { author.send(Server.problems.raised()).size }
+
+// What a problem's page says of the problems before and after it, and where those lines lead.
+fn links_on(reader: TestClient, id: Str) -> List<(Text, Text?)> {
+  tab = reader.open_tab("/problems/{id}")
+  expect tab.count(css(".trail")) == 1
+  lines = tab.texts(css(".linked")).map(line => {
+    (words, label) = line.cut_text(" See ")
+    address = if label is some(rest) { tab.attribute("See {rest}", "href") } else { none }
+    (Text(words), address)
+  })
+
+  tab.close()
+  lines
+}
+
+fn page_of(id: Str) -> Text? { "/problems/{id}" }
+
+// How many problems this screen marks as raised before.
+fn marks_on(reader: TestClient, path: Str) -> Int {
+  tab = reader.open_tab(path)
+  count = tab.count(css(".raised-before", text: "Raised before"))
+  tab.close()
+  count
+}
+
+const raised_on_march_10 = "It was raised again on Mar 10, 2027."
 
 test "only its author raises a problem again, and only after it has closed" {
   play(() => {
@@ -83,7 +114,7 @@ test "a problem that's back goes to today's manager, and is counted like any oth
   })
 }
 
-test "an author who has returned can raise again what was closed unconfirmed" {
+test "an author who has returned can raise again what was closed unconfirmed" with test_tabs {
   play(() => {
     staff = company()
     Company { director, lee, .. } = staff
@@ -93,6 +124,8 @@ test "an author who has returned can raise again what was closed unconfirmed" {
     director.send(Server.leavers.bring_back(id_of(director, "Ann")))
     second = post_again(signed_in("ann"), first)
     expect (card_for(lee, first).stage, card_for(lee, second).stage) == (:unconfirmed, :waiting)
+    expect links_on(lee, second)
+      == [("The earlier problem closed as unconfirmed on Mar 2, 2027.", page_of(first))]
   })
 }
 
@@ -123,5 +156,95 @@ test "a problem that's raised again twice at the same moment comes back once" {
       expect replies.map(it => it.status()).sorted() == [200, 403]
       expect count_raised(ann) == 2
     })
+  })
+}
+
+test "a roll-up marks the new problem, and the earlier one's week reads as it did" with test_tabs {
+  set_time_limit(2m)
+  play(() => {
+    staff = company()
+    Company { lee, ann, .. } = staff
+    first = fixed_by_lee(staff)
+    first_weeks = [lee, ann].map(it => it.send(Server.roll_up.for_week(march(1))))
+    _ = post_again(ann, first)
+    wait_until(15)
+    expect [lee, ann].map(it => it.send(Server.roll_up.for_week(march(1)))) == first_weeks
+    expect marks_on(ann, "/roll-up?week=2027-03-08") == 1
+
+    tab = lee.open_tab("/roll-up?week=2027-03-08")
+    counts = css(".stats dd")  // undecided, owned, passed up and closed
+    expect tab.texts(counts) == ["1", "0", "0", "0"] and listed(tab, "Undecided") == [roof_again]
+    expect tab.texts(css(".raised-before")) == ["Raised before"]
+    tab.click("Week before")
+    expect tab.texts(counts) == ["0", "0", "0", "1"] and listed(tab, "Closed") == [roof]
+    expect tab.count(css(".raised-before")) == 0
+  })
+}
+
+test "a manager who has held only the new problem isn't told of the earlier" with test_tabs {
+  set_time_limit(2m)
+  play(() => {
+    staff = company()
+    Company { hana, lee, ann, .. } = staff
+    first = fixed_by_lee(staff)
+    second = post_again(ann, first)
+    act(lee, second, :pass_up, words: roof_by_lee)
+    expect links_on(hana, second).is_empty()
+    expect card_for(hana, first) fails e and e.kind is :not_found
+    for path in [Text("/desk"), "/roll-up", "/problems/{second}"] {
+      expect (marks_on(lee, path), marks_on(hana, path)) == (1, 0)
+    }
+  })
+}
+
+test "a manager who held the earlier problem hears of the new one if it reaches them"
+    with test_tabs {
+  set_time_limit(2m)
+  play(() => {
+    Company { hana, lee, ann, .. } = company()
+    first = post(ann)
+    act(lee, first, :pass_up, words: roof_by_lee)
+    act(ann, first, :withdraw)
+    wait_until(10)
+    second = post_again(ann, first)
+    expect links_on(hana, first).is_empty()
+
+    wait_until(11)
+    act(lee, second, :pass_up, words: roof_by_lee)
+    expect links_on(hana, first) == [(raised_on_march_10, page_of(second))]
+    expect marks_on(hana, "/desk") == 1
+  })
+}
+
+test "a director who can't read the earlier problem is told only that it exists" with test_tabs {
+  set_time_limit(2m)
+  play(() => {
+    staff = company()
+    first = fixed_by_lee(staff)
+    second = post_again(staff.ann, first, day: 10)
+    wait_until(11)
+    expect marks_on(staff.director, "/overview") == 1
+    expect links_on(staff.director, second)
+      == [("The earlier problem isn't one that you can read.", none)]
+    expect card_for(staff.director, first) fails e and e.kind is :not_found
+  })
+}
+
+test "a director's link to a new problem below them lasts only while it's late" with test_tabs {
+  set_time_limit(2m)
+  play(() => {
+    Company { director, hana, lee, ann } = company()
+    first = post(ann)
+    act(lee, first, :pass_up, words: roof_by_lee)
+    act(hana, first, :pass_up, words: roof_by_hana)
+    act(ann, first, :withdraw)
+    wait_until(10)
+    second = post_again(ann, first, day: 10)
+    unreadable: (Text, Text?) = ("It was raised again, as a problem that you can't read.", none)
+    expect links_on(director, first) == [unreadable]
+    wait_until(11)
+    expect links_on(director, first) == [(raised_on_march_10, page_of(second))]
+    act(lee, second, :own)
+    expect links_on(director, first) == [unreadable]
   })
 }

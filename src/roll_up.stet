@@ -3,8 +3,7 @@
 import calls
 import time { Date }
 import server/backend { Now, ServerZone, User }
-import ./access { Filed }
-import ./chart { Chart }
+import ./access { Filed, Viewer }
 import ./problem { Problem, Step }
 import ./problems { Entry }
 import ./promises { Promise }
@@ -21,6 +20,7 @@ pub data Item {
   words: Text,
   hurts_on: Date,
   is_open: Bool,
+  was_raised_before: Bool,
   promise: Promise?,
   entry: Entry,
 }
@@ -40,7 +40,7 @@ export query for_week(user: User, db: State, now: Now, zone: ServerZone, day: Da
     then = Filed { id: filed.id, problem: week.as_it_ended(filed.problem) else continue }
     for found in [on_desk(then.problem, viewer.id, week), own_news(then.problem, viewer.id, week)] {
       if found is some((section, step)) {
-        items.push(item(db.people, then, section, step, last_day))
+        items.push(item(db, viewer, then, section, step, last_day))
       }
     }
   }
@@ -96,7 +96,14 @@ fn last_move(then: Problem) -> Int {
   then.trail.find_last_where(step => step.action is not :add_note) else panic("it was raised")
 }
 
-fn item(people: Chart, then: Filed, section: Section, position: Int, last_day: Date) -> Item {
+fn item(
+  db: State,
+  viewer: Viewer,
+  then: Filed,
+  section: Section,
+  position: Int,
+  last_day: Date,
+) -> Item {
   trail = then.problem.trail
   given = trail[..position].last_where(step => step.action.is_wording(step.words)) else trail[0]
   Item {
@@ -105,7 +112,8 @@ fn item(people: Chart, then: Filed, section: Section, position: Int, last_day: D
     words: if section is :own_news { trail[0].words } else { given.words },
     hurts_on: then.problem.hurts_on,
     is_open: then.problem.is_open(),
+    was_raised_before: access.link_to(db, viewer, then.problem.earlier_id) is not none,
     promise: promises.shown(then.problem, last_day),
-    entry: Entry(people, then.problem, position),
+    entry: Entry(db.people, then.problem, position),
   }
 }

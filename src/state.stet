@@ -20,6 +20,17 @@ pub fn State.open_at(self, person_id: Str) -> Int { @problems.count_by(it => it.
 // How many problems raise this one again.
 pub fn State.times_raised_again(self, id: Str) -> Int { @problems.count_by(it => it.earlier, id) }
 
+// The id of the problem that raises this one again.
+pub fn State.later_id(self, id: Str) -> Text? {
+  claim if result is some(later_id) {
+    problem.saved_in(@problems, later_id)?.earlier_id == id
+  } else {
+    not problem.was_raised_again(@problems, id)
+  }
+
+  @problems.all_with_key(it => it.earlier, id).keys().first()
+}
+
 // Nothing is ever removed, so without a limit one person could make a desk too large to read.
 pub const daily_ration = 100
 

@@ -1,6 +1,7 @@
 // How the page words where a problem stands.
 import locale
 import time { Date }
+import ../../src/access { Link }
 import ../../src/cards { Card }
 import ../../src/problems { Entry }
 import ../../src/promises { Promise }
@@ -53,6 +54,24 @@ pub fn is_far_off(card: Card, day: Date?) -> Bool {
 }
 
 pub fn days(count: Int) -> Text { count.with_noun("day", "days") }
+
+pub fn earlier(link: Link) -> Text {
+  :readable(_, stage, _, closed_at) = link else return "The earlier problem isn't one that you can read."
+  day = locale.moment_date(closed_at)
+  match stage {
+    :fixed => "The earlier problem closed as fixed on {day}."
+    :withdrawn => "The earlier problem was withdrawn on {day}."
+    :unconfirmed => "The earlier problem closed as unconfirmed on {day}."
+    :waiting | :owned | :fix_reported => panic("only a closed problem is raised again")
+  }
+}
+
+pub fn later(link: Link) -> Text {
+  match link {
+    :readable(_, _, raised_at, _) => "It was raised again on {locale.moment_date(raised_at)}."
+    :unreadable => "It was raised again, as a problem that you can't read."
+  }
+}
 
 // What the writer of this step did.
 pub fn deed(entry: Entry) -> Text {

@@ -36,6 +36,7 @@ pub view Standing(card: Card) {
   <p class="row standing">
     if card.is_overdue { <span class="badge danger">"Overdue"</span> }
     <span class="badge {tone(card.stage)}">{phrases.standing(card)}</span>
+    if card.was_raised_before { <RaisedBefore/> }
     if card.days_undecided is some(count) {
       <span class="undecided">{phrases.undecided(count)}</span>
     }
@@ -50,6 +51,10 @@ pub view Standing(card: Card) {
       <PromiseLine promise={promise} has_year={phrases.is_far_off(card, promise.day)}/>
     }
   </p>
+}
+
+pub view RaisedBefore() {
+  <span class="badge raised-before"><Icon name={icons.repeat}/>"Raised before"</span>
 }
 
 pub view PromiseLine(promise: Promise, has_year: Bool) {

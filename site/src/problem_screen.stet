@@ -4,6 +4,7 @@ import icons { Icon }
 import locale
 import extra/diff_view
 import extra/prose_diff
+import ../../src/access { Link }
 import ../../src/problems { Entry }
 import ./layout { Shell }
 import ./phrases
@@ -24,6 +25,12 @@ view ProblemScreen(id: Text) at "/problems/{id}" in Shell {
     <h1>{@heading}</h1>
     <div class="card problem" class.late={is_late(@card)}>
       <Standing card={@card}/>
+      if @story.earlier is some(link) {
+        <LinkLine link={link} words={phrases.earlier(link)} label="See the earlier problem"/>
+      }
+      if @story.later is some(link) {
+        <LinkLine link={link} words={phrases.later(link)} label="See the new problem"/>
+      }
       <Climb card={@card}/>
       <NextSteps story={@story}/>
     </div>
@@ -31,6 +38,13 @@ view ProblemScreen(id: Text) at "/problems/{id}" in Shell {
       for i, entry in @story.trail key i { <TrailEntry entry={entry} earlier={@story.trail[..i]}/> }
     </ol>
   </div>
+}
+
+view LinkLine(link: Link, words: Str, label: Str) {
+  <p class="linked">
+    {words}
+    if link is :readable(id, _, _, _) { " " <a href="/problems/{id}">{label}</a> }
+  </p>
 }
 
 view TrailEntry(entry: Entry, earlier: [Entry]) {

@@ -6,7 +6,7 @@ import ../../src/account
 import ../../src/roll_up { Item, RollUp, Section }
 import ./layout { Shell }
 import ./phrases
-import ./problem_card { PromiseLine }
+import ./problem_card { PromiseLine, RaisedBefore }
 
 table heading(section: Section) -> Str {
   :undecided => "Undecided"
@@ -84,6 +84,7 @@ view ItemCard(item: Item, last_day: Date) {
   <article class="card problem">
     <div class="entry">
       <a class="wording" href="/problems/{item.id}">{item.words}</a>
+      if item.was_raised_before { <RaisedBefore/> }
       <span class="deadline" class.hurting={@is_hurting}>
         <Icon name={icons.calendar_clock}/>
         if @is_hurting {

@@ -273,6 +273,7 @@ pub data Story {
   dates: Dates,         // These are what its holder could promise.
   recipient_id: Text?,  // This is who the user could pass it up or send it up to.
   why_it_stops: Text?,  // This is for someone who could move it up, if there were anyone above.
+  why_not_again: Text?,  // This is none if the user may raise it again.
   earlier: Link?,
   later: Link?,
 }
@@ -366,6 +367,12 @@ fn story_in(
     result.card.desks_above.first() == (db.people.row(next_id)?.name else "")
   }
 
+  // "It's back" is offered to just those who may raise it again, with their own report.
+  claim if succeeds and stored is some(whole) {
+    (result.why_not_again is none) == access.may_raise_again(db.problems, user.id, id)
+      and (whole.author_id != user.id or result.card.words == whole.trail[0].words)
+  }
+
   // Each link says as much of the other problem as this reader may know, and no more.
   spec is_director = roles.is_director(user.role)
   claim if succeeds and stored is some(whole) {
@@ -402,6 +409,7 @@ fn story_in(
     } else {
       none
     },
+    why_not_again: access.refusal_to_raise_again(db, user.id, id, saved),
     earlier: access.link_to(db, viewer, saved.earlier_id),
     later: access.link_to(db, viewer, db.later_id(id)),
   }

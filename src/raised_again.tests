@@ -1,7 +1,7 @@
 // An author says that a closed problem is back. Each scene starts on Monday, March 1, 2027.
 import tasks
-import test_tabs { css }
-import server/scenarios { TestClient, checkpoint }
+import test_tabs { BrowserTab, css }
+import server/scenarios { TestClient, checkpoint, wait }
 import ./account { signed_in }
 import ./cards { listed }
 import ./decisions { act }
@@ -69,19 +69,143 @@ fn marks_on(reader: TestClient, path: Str) -> Int {
   count
 }
 
+fn is_offered(reader: TestClient, id: Str) -> Bool {
+  tab = reader.open_tab("/problems/{id}")
+  expect tab.count(css(".trail")) == 1
+  has_button = tab.is_visible("It's back")
+  tab.close()
+  has_button
+}
+
+fn open_form(author: TestClient, id: Str) -> BrowserTab {
+  tab = author.open_tab("/problems/{id}")
+  tab.click("It's back")
+  tab
+}
+
+fn send_form(tab: BrowserTab, day: Str = "2027-03-20") {
+  tab.type("When will it start to hurt?", day)
+  tab.click("Send to Lee")
+}
+
 const raised_on_march_10 = "It was raised again on Mar 10, 2027."
 
-test "only its author raises a problem again, and only after it has closed" {
+test "an author says that it's back, edits their report, and the two are linked" with test_tabs {
+  set_time_limit(2m)
+  play(() => {
+    staff = company()
+    Company { lee, ann, .. } = staff
+    first = fixed_by_lee(staff)
+    (trail, since) = (ann.send(Server.problems.story(first)).trail, checkpoint())
+    tab = open_form(ann, first)
+    expect tab.value("What's wrong?") == roof and tab.value("When will it start to hurt?") == ""
+    tab.type("What's wrong?", roof_again)
+    send_form(tab)
+    expect listed(tab, "Still open") == [roof_again]
+    expect tab.texts(css(".standing > span"))
+      == ["Waiting for Lee", "Raised before", "Hurts in 10 days, on Mar 20"]
+    expect marks_on(lee, "/desk") == 1
+
+    second = ann.send(Server.problems.raised())[1].id
+    expect mail_since(since)
+      == ["lee: A problem has reached your desk: https://app.example/problems/{second}"]
+    story = lee.send(Server.problems.story(second))
+    expect story.trail.map(it => (it.action, it.words)) == [(:raise, roof_again)]
+    expect story.card.hurts_on == march(20) and story.card.promise is none
+    for reader in [lee, ann] {
+      expect links_on(reader, second)
+        == [("The earlier problem closed as fixed on Mar 3, 2027.", page_of(first))]
+      expect links_on(reader, first) == [(raised_on_march_10, page_of(second))]
+      earlier = reader.send(Server.problems.story(first))
+      expect earlier.card.stage is :fixed and earlier.trail == trail and trail.size == 4
+    }
+  })
+}
+
+test "a form that's refused and then canceled saves nothing" with test_tabs {
+  set_time_limit(2m)
+  play(() => {
+    staff = company()
+    first = fixed_by_lee(staff)
+    tab = open_form(staff.ann, first)
+    send_form(tab, day: "2027-03-09")
+    expect tab.has_text(css("form"), "That date has passed at the company.")
+    tab.type("What's wrong?", "x".repeat(29))
+    send_form(tab)
+    expect tab.is_visible("Describe it in 30 to 1,200 characters.")
+
+    tab.click("Cancel")
+    expect tab.address() == "/problems/{first}" and count_raised(staff.ann) == 1
+    expect tab.count(css(".linked")) == 0
+    wait(3s)  // The page ignores a click on a button that has only just appeared.
+    tab.click("It's back")
+    expect tab.value("What's wrong?") == roof
+  })
+}
+
+test "a second tab is refused, and withdrawing the new problem gives no second try" with test_tabs {
+  set_time_limit(2m)
+  play(() => {
+    staff = company()
+    (ann, first) = (staff.ann, fixed_by_lee(staff))
+    tabs = [open_form(ann, first), open_form(ann, first)]
+    tabs[1].type("What's wrong?", roof_again)
+    send_form(tabs[0])
+    wait(1m)
+    since = checkpoint()
+    send_form(tabs[1])
+    refusal = "You've already raised this problem again."
+    expect tabs[1].has_text(css("form"), refusal) and tabs[1].value("What's wrong?") == roof_again
+    expect count_raised(ann) == 2 and mail_since(since).is_empty()
+
+    act(ann, ann.send(Server.problems.raised())[1].id, :withdraw)
+    expect not is_offered(ann, first)
+    expect post_again(ann, first) fails e and e.message == refusal
+    expect ann.open_tab("/raised/again/{first}").texts(css(".nothing")) == [refusal]
+  })
+}
+
+test "a third time starts from the second problem, and from its author's own words" with test_tabs {
+  set_time_limit(2m)
+  is_passed_up = each(false, true)
+  play(() => {
+    staff = company()
+    (ann, first) = (staff.ann, fixed_by_lee(staff))
+    second = post_again(ann, first)
+    if is_passed_up { act(staff.lee, second, :pass_up, words: roof_by_lee) }
+    wait_until(11)
+    act(ann, second, :withdraw)
+    wait_until(12)
+    tab = open_form(ann, second)
+    expect tab.value("What's wrong?") == roof_again
+    send_form(tab)
+
+    third = ann.send(Server.problems.raised())[2].id
+    expect links_on(ann, third)
+      == [("The earlier problem was withdrawn on Mar 11, 2027.", page_of(second))]
+    expect links_on(ann, second) == [
+      ("The earlier problem closed as fixed on Mar 3, 2027.", page_of(first)),
+      ("It was raised again on Mar 12, 2027.", page_of(third)),
+    ]
+  })
+}
+
+test "only its author raises a problem again, and only after it has closed" with test_tabs {
+  set_time_limit(2m)
   play(() => {
     staff = company()
     Company { director, hana, lee, ann } = staff
     id = reported_by_lee(staff)
+    expect not is_offered(ann, id)
     expect post_again(ann, id) fails e
       and e.message == "It can be raised again only once it has closed."
 
     wait_until(3)
     act(ann, id, :confirm_fix)
     wait_until(10)
+    expect is_offered(ann, id) and not is_offered(lee, id)
+    expect lee.open_tab("/raised/again/{id}").texts(css(".nothing"))
+      == ["Only its author can raise it again."]
     for has_come_back in [false, true] {
       if has_come_back { _ = post_again(ann, id) }
       expect post_again(lee, id) fails e and e.message == "Only its author can raise it again."
@@ -122,10 +246,25 @@ test "an author who has returned can raise again what was closed unconfirmed" wi
     see_out(director, "Ann")
     act(lee, first, :close_unconfirmed)
     director.send(Server.leavers.bring_back(id_of(director, "Ann")))
-    second = post_again(signed_in("ann"), first)
+    ann = signed_in("ann")
+    expect is_offered(ann, first)
+    second = post_again(ann, first)
     expect (card_for(lee, first).stage, card_for(lee, second).stage) == (:unconfirmed, :waiting)
     expect links_on(lee, second)
       == [("The earlier problem closed as unconfirmed on Mar 2, 2027.", page_of(first))]
+  })
+}
+
+test "an author who is now at the top is told that there's nobody to raise it with" with test_tabs {
+  play(() => {
+    (director, ann) = (signed_in("director"), newcomer("Ann"))
+    id = post(ann)
+    act(ann, id, :withdraw)
+    director.send(Server.people.set_director(id_of(director, "Ann"), true))
+    put_under(director, "Ann", none)
+    expect open_form(ann, id).texts(css(".nothing"))
+      == ["You're at the top of the line, so there's nobody to raise one with."]
+    expect post_again(ann, id) fails e and e.message.starts_with("You're at the top of the line")
   })
 }
 

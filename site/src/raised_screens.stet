@@ -1,4 +1,4 @@
-// The problems that someone has raised, and the form for raising another.
+// The problems that someone has raised, and the form for raising another, or one that's back.
 import calls { Seen }
 import icons { Icon }
 import router
@@ -40,28 +40,50 @@ view RaiseScreen() at "/raised/new" in Shell {
 
   <title>"Raise a problem"</title>
   <h1>"Raise a problem"</h1>
-  if @me.line.first() is some(manager) {
-    <RaiseForm manager={manager} manager_id={@me.manager_id} desks={@me.line.size}/>
+  <RaiseForm me={@me}/>
+}
+
+view RaiseAgainScreen(id: Text) at "/raised/again/{id}" in Shell {
+  live me = await Server.account.me()
+  live story = await Server.problems.story(id)
+
+  // A form that's open keeps what's been typed, even if another tab raises the problem first.
+  var was_offered = @story.why_not_again is none
+
+  <title>"Raise a problem again"</title>
+  <h1>"Raise a problem again"</h1>
+  if not @was_offered and @story.why_not_again is some(reason) {
+    <p class="nothing">{reason}</p>
   } else {
-    <p class="nothing">"You're at the top of the line, so there's nobody to raise one with."</p>
+    <RaiseForm me={@me} earlier_id={id} report={@story.card.words}/>
   }
 }
 
-view RaiseForm(manager: Str, manager_id: Text?, desks: Size) {
-  var typed = ""
+// `earlier_id` is the closed problem that's being raised again, and `report` is what it said.
+view RaiseForm(me: account.Me, earlier_id: Text? = none, report: Text = "") {
+  var typed = report
+
+  fn cancel() {
+    if earlier_id is some(id) { router.push("/problems/{id}") } else { router.push("/raised") }
+  }
+
+  if me.line.is_empty() {
+    <p class="nothing">"You're at the top of the line, so there's nobody to raise one with."</p>
+  }
+  manager = me.line.first() else return
 
   <form
     class="card long-form"
     on.submit={
       // allow(unchecked-edit): The button that was pressed has this manager's name on it.
-      _ = await Server.problems.raise(Seen.of(manager_id), form)
+      _ = await Server.problems.raise(Seen.of(me.manager_id), form, earlier_id: earlier_id)
       router.push("/raised")
     }
   >
     <WordsField
       label="What's wrong?"
       placeholder="Say what you've seen, and what will happen if nobody acts."
-      limits={wording.limits_for_report(desks)}
+      limits={wording.limits_for_report(me.line.size)}
       typed={edit @typed}
     />
     <div>
@@ -73,7 +95,7 @@ view RaiseForm(manager: Str, manager_id: Text?, desks: Size) {
       "This goes to {manager}, who has to own it or pass it up. Everyone it reaches can read it, and so can the director if it passes its date undecided, or a promised fix is missed. Once it's sent, not even you can change the words or the date."
     </p>
     <footer>
-      <button type="button" on.click={router.push("/raised")}>"Cancel"</button>
+      <button type="button" on.click={cancel()}>"Cancel"</button>
       <button class="primary">"Send to {manager}"</button>
     </footer>
   </form>

@@ -1,6 +1,7 @@
 // The buttons for what someone may do about a problem, and the form that each one opens.
 import calls { Seen }
 import locale
+import router
 import time { Date }
 import widgets/dialog
 import ../../share/steps { Action }
@@ -109,6 +110,9 @@ pub view NextSteps(story: Story) {
       <button class={emphasis(choice.action, story.card.can_send_up)} on.click={choose(choice)}>
         {verb(choice.action)}
       </button>
+    }
+    if story.why_not_again is none {
+      <button on.click={router.push("/raised/again/{story.card.id}")}>"It's back"</button>
     }
     if story.why_it_stops is some(reason) { <small class="muted">{reason}</small> }
   </div>

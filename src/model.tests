@@ -5,6 +5,7 @@ import random
 import time { Date }
 import server/scenarios { TestClient, kill, start, wait }
 import ../share/steps { Action, Stage }
+import ./access { Link }
 import ./account { signed_in }
 import ./decisions { act }
 import ./leavers { see_out }
@@ -39,12 +40,14 @@ data Case {
   promise: Int? = none,
   has_move_left: Bool = false,
   undecided_from: Int,
+  earlier: Int? = none,  // These two are positions among the cases.
+  later: Int? = none,
   has_fix_moved: Bool = false,                        // since it was reported
   passed_this_week: List<(Who, Text, Section)> = [],  // with the wording that each had
   moved_this_week: Bool = true,
 }
 
-type Summary = List<(Text, Section, Text, Promise?)>
+type Summary = List<(Text, Section, Text, Promise?, Bool)>
 
 data Model {
   managers: Map<Who, Who>,
@@ -56,7 +59,7 @@ data Model {
 }
 
 type Event =
-  | raise(Who, days: Int)
+  | raise(Who, days: Int, earlier: Int?)
   | step(Who, position: Int, Action)
   | promise(Who, position: Int, Action, day: Int)
   | move(Who, under: Who)
@@ -108,6 +111,25 @@ fn Model.may_promise(self, case: Case, day: Int) -> Bool {
 }
 
 fn Case.has_reached(self, who: Who) -> Bool { @desks.any(it => it.who == who) }
+
+fn Model.may_read(self, who: Who, case: Case) -> Bool {
+  case.author == who
+    or case.has_reached(who)
+    or (who is :director and (@is_overdue(case) or @is_missed(case)))
+}
+
+fn Case.may_come_back(self, who: Who) -> Bool {
+  who == @author and @stage is :fixed | :withdrawn | :unconfirmed and @later is none
+}
+
+// What someone is told of a linked problem.
+type Told = nothing | that_it_exists | all(id: Text, Stage)
+
+fn Model.told(self, who: Who, position: Int?) -> Told {
+  other = @cases[position else return :nothing]
+  if @may_read(who, other) { return :all(other.id, other.stage) }
+  if who is :director { :that_it_exists } else { :nothing }
+}
 
 fn Model.choices(self, who: Who, case: Case) -> List<Action> {
   if case.stage is :fixed | :withdrawn | :unconfirmed { return [] }
@@ -168,6 +190,7 @@ fn Case.record(edit self, action: Action, words: Str, holder: Named) {
 fn Model.this_week(self, who: Who) -> Summary {
   var lines: Summary = []
   for case in @cases.sorted_by(it => it.hurts_on) {
+    is_marked = @told(who, case.earlier) is not :nothing
     if case.holder == who {
       section: Section = match case.stage {
         :waiting => :undecided
@@ -177,14 +200,14 @@ fn Model.this_week(self, who: Who) -> Summary {
       }
 
       if section is not :closed or case.moved_this_week {
-        lines.push((case.id, section, case.wording_before, @promise(case)))
+        lines.push((case.id, section, case.wording_before, @promise(case), is_marked))
       }
     } else if case.passed_this_week.last_where(it => it.0 == who) is some((_, given, section)) {
-      lines.push((case.id, section, given, @promise(case)))
+      lines.push((case.id, section, given, @promise(case), is_marked))
     }
 
     if case.author == who and case.moved_this_week {
-      lines.push((case.id, :own_news, case.report, @promise(case)))
+      lines.push((case.id, :own_news, case.report, @promise(case), is_marked))
     }
   }
 
@@ -195,9 +218,13 @@ fn Model.this_week(self, who: Who) -> Summary {
 // open come up most, so that it has a long life.
 fn Model.possible(self) -> List<List<Event>> {
   var raises = List<Event>(), moves = List<Event>(), ends = List<Event>(), lines = List<Event>()
-  var sends = List<Event>()
+  var sends = List<Event>(), repeats = List<Event>()
   for who in @present() {
     for position, case in @cases {
+      if case.may_come_back(who) and @cases.size < 7 {
+        for days in [0, 9] { repeats.push(:raise(who, days, position)) }
+      }
+
       for action in @choices(who, case) {
         edit group = if action is :confirm_fix | :withdraw | :add_note { ends } else { moves }
         if action is :own | :move_promise {
@@ -214,7 +241,7 @@ fn Model.possible(self) -> List<List<Event>> {
 
     if who is :director { continue }
     for days in [0, 2, 9, 40] {
-      if @cases.size < 4 { raises.push(:raise(who, days)) }
+      if @cases.size < 4 { raises.push(:raise(who, days, none)) }
     }
 
     lines.push(:leave(who))
@@ -226,6 +253,8 @@ fn Model.possible(self) -> List<List<Event>> {
   waits = [1, 3, 6].map(days => Event.pass_days(days))
   [
     raises,
+    repeats,
+    repeats,
     moves,
     moves,
     moves,
@@ -247,10 +276,14 @@ fn Model.possible(self) -> List<List<Event>> {
 fn happen(edit model: Model, edit clients: List<TestClient>, event: Event) {
   director = copy clients[Int(Who.director)]
   match event {
-    :raise(author, days) => {
+    :raise(author, days, earlier) => {
       (report, hurts_on) = (Text("{roof}, says {author.title}"), model.today + days)
       client = clients[Int(author)]
-      id = client.send(Server.problems.raise(to_manager(client), report, date(hurts_on)))
+      earlier_id = earlier.map(position => model.cases[position].id)
+      id = client.send(
+        Server.problems.raise(to_manager(client), report, date(hurts_on), earlier_id)
+      )
+      if earlier is some(position) { model.cases[position].later = model.cases.size }
       holder = model.line(author)[0]
       model.cases.push(Case {
         id,
@@ -263,6 +296,7 @@ fn happen(edit model: Model, edit clients: List<TestClient>, event: Event) {
         bylines: [(model.named(author), model.named(holder))],
         desks: [model.named(holder)],
         undecided_from: model.today,
+        earlier,
       })
     }
     :step(who, position, action) => {
@@ -338,7 +372,7 @@ fn Model.end_day(edit self) {
 
 fn roll_up_for(client: TestClient, day: Int) -> Summary {
   client.send(Server.roll_up.for_week(date(day))).items
-    .map(it => (it.id, it.section, it.words, it.promise))
+    .map(it => (it.id, it.section, it.words, it.promise, it.was_raised_before))
 }
 
 fn expect_same_lists(model: Model, who: Who, client: TestClient) {
@@ -363,9 +397,7 @@ fn expect_same_lists(model: Model, who: Who, client: TestClient) {
 
 fn expect_same_story(model: Model, who: Who, client: TestClient, case: Case) {
   reading = Server.problems.story(case.id)
-  if case.author != who
-      and not case.has_reached(who)
-      and not (who is :director and (model.is_overdue(case) or model.is_missed(case))) {
+  if not model.may_read(who, case) {
     expect client.send(reading) fails e and e.kind is :not_found
     return
   }
@@ -387,6 +419,18 @@ fn expect_same_story(model: Model, who: Who, client: TestClient, case: Case) {
   expect card.promise == model.promise(case)
   expect card.desks_passed == case.desks[..case.desks.size - 1].map(it => model.credit(it))
   expect card.desks_above == model.line(case.holder).map(it => model.name(it))
+  expect (story.why_not_again is none) == case.may_come_back(who)
+  expect told_by(story.earlier) == model.told(who, case.earlier)
+  expect told_by(story.later) == model.told(who, case.later)
+  expect card.was_raised_before == (model.told(who, case.earlier) is not :nothing)
+}
+
+fn told_by(link: Link?) -> Told {
+  match link {
+    some(:readable(id, stage, _, _)) => :all(id, stage)
+    some(:unreadable) => :that_it_exists
+    none => :nothing
+  }
 }
 
 test "the server agrees with a plain model of the company" (seed: u16) with scenarios {

@@ -37,10 +37,11 @@ export mutation raise(
   spec has_ration = (old db).ration_used(old tx.user_id, old tx.now) < 100
   spec was_shown = recipient.value == chart.manager_of((old db).people, old tx.user_id)
   spec is_fair = has_manager and was_shown and has_fair_words and has_fair_date and has_ration
-  claim if earlier_id is some(id) {
-    succeeds == (is_fair and access.may_raise_again((old db).problems, old tx.user_id, id))
-  } else {
-    succeeds == is_fair
+  claim if earlier_id is none { succeeds == is_fair }
+
+  // The user is always the change's, but a proof doesn't know that.
+  claim if earlier_id is some(id) and user.id == old tx.user_id {
+    succeeds == (is_fair and access.may_raise_again((old db).problems, user.id, id))
   }
 
   claim if succeeds {

@@ -88,7 +88,7 @@ fn send_form(tab: BrowserTab, day: Str = "2027-03-20") {
   tab.click("Send to Lee")
 }
 
-const raised_on_march_10 = "It was raised again on Mar 10, 2027."
+const raised_on_march_10 = "This problem was raised again on Mar 10, 2027."
 
 test "an author says that it's back, edits their report, and the two are linked" with test_tabs {
   set_time_limit(2m)
@@ -185,7 +185,7 @@ test "a third time starts from the second problem, and from its author's own wor
       == [("The earlier problem was withdrawn on Mar 11, 2027.", page_of(second))]
     expect links_on(ann, second) == [
       ("The earlier problem closed as fixed on Mar 3, 2027.", page_of(first)),
-      ("It was raised again on Mar 12, 2027.", page_of(third)),
+      ("This problem was raised again on Mar 12, 2027.", page_of(third)),
     ]
   })
 }
@@ -379,7 +379,8 @@ test "a director's link to a new problem below them lasts only while it's late" 
     act(ann, first, :withdraw)
     wait_until(10)
     second = post_again(ann, first, day: 10)
-    unreadable: (Text, Text?) = ("It was raised again, as a problem that you can't read.", none)
+    unreadable: (Text, Text?) =
+      ("This problem was raised again, as a problem that you can't read.", none)
     expect links_on(director, first) == [unreadable]
     wait_until(11)
     expect links_on(director, first) == [(raised_on_march_10, page_of(second))]

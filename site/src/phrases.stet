@@ -68,8 +68,8 @@ pub fn earlier(link: Link) -> Text {
 
 pub fn later(link: Link) -> Text {
   match link {
-    :readable(_, _, raised_at, _) => "It was raised again on {locale.moment_date(raised_at)}."
-    :unreadable => "It was raised again, as a problem that you can't read."
+    :readable(_, _, raised_at, _) => "This problem was raised again on {locale.moment_date(raised_at)}."
+    :unreadable => "This problem was raised again, as a problem that you can't read."
   }
 }
 

@@ -157,8 +157,7 @@ fn raised_in(
   }
 
   viewer = access.viewer(user, now, zone)
-  cards.by_date(db, accounts, viewer, access.involving(db, viewer))
-    .filter(card => card.is_mine)
+  cards.by_date(db, accounts, viewer, access.involving(db, viewer)).filter(card => card.is_mine)
 }
 
 // The problems that have ever been on the user's desk.
@@ -271,9 +270,9 @@ pub data Story {
   trail: List<Entry>,
   choices: List<Choice>,
   is_taken_on: Bool,
-  dates: Dates,         // These are what its holder could promise.
-  recipient_id: Text?,  // This is who the user could pass it up or send it up to.
-  why_it_stops: Text?,  // This is for someone who could move it up, if there were anyone above.
+  dates: Dates,          // These are what its holder could promise.
+  recipient_id: Text?,   // This is who the user could pass it up or send it up to.
+  why_it_stops: Text?,   // This is for someone who could move it up, if there were anyone above.
   why_not_again: Text?,  // This is none if the user may raise it again.
   earlier: Link?,
   later: Link?,

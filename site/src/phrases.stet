@@ -56,7 +56,9 @@ pub fn is_far_off(card: Card, day: Date?) -> Bool {
 pub fn days(count: Int) -> Text { count.with_noun("day", "days") }
 
 pub fn earlier(link: Link) -> Text {
-  :readable(_, stage, _, closed_at) = link else return "The earlier problem isn't one that you can read."
+  :readable(_, stage, _, closed_at) =
+    link else return "The earlier problem isn't one that you can read."
+
   day = locale.moment_date(closed_at)
   match stage {
     :fixed => "The earlier problem closed as fixed on {day}."
@@ -68,7 +70,8 @@ pub fn earlier(link: Link) -> Text {
 
 pub fn later(link: Link) -> Text {
   match link {
-    :readable(_, _, raised_at, _) => "This problem was raised again on {locale.moment_date(raised_at)}."
+    :readable(_, _, raised_at, _) =>
+      "This problem was raised again on {locale.moment_date(raised_at)}."
     :unreadable => "This problem was raised again, as a problem that you can't read."
   }
 }

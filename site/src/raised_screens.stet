@@ -70,6 +70,7 @@ view RaiseForm(me: account.Me, earlier_id: Text? = none, report: Text = "") {
   if me.line.is_empty() {
     <p class="nothing">"You're at the top of the line, so there's nobody to raise one with."</p>
   }
+
   manager = me.line.first() else return
 
   <form

@@ -16,51 +16,64 @@ You need Stet, and Node 22.15 or later. A few tests need Chromium.
 Sign in at http://127.0.0.1:8081, and go to People to enter your name and invite the others. `stet run` prints their invitations instead of mailing them. To check a change, run `stet prove` and `stet test --scripts`.
 
 ## What's proved, and what's tested
-These are **proved** of every change that the server can save:
+The proofs are about what the server saves and answers. All that the page draws or sends is only tested.
+
+### Proved of every change that the server can save
 - A problem is never removed, and its date and author never change.
-- Words and promises are never altered or removed once they're in the trail. Each step is saved under its writer's account, with the names that its writer and holder had, and dated when it was taken. No change to people alters those names, or the ones shown for a step from before names were saved.
-- A problem starts with its author's manager, and only ever moves to its holder's manager. That takes a pass up by the holder, a send up by the author, or a director's marking them as left. A pass up has a summary that's shorter than the last wording, unless that's down to one character, when it has none. A send up arrives undecided, and saves the name of the holder whom it left.
-- Owning a problem always comes with a promise, which ends when the problem changes desks or closes. Until then its date changes only if its owner moves it, which they can do once, and not while a fix awaits confirmation. A date can be given later only where none was promised.
+- Words and promises are never altered or removed once they're in the trail. Each step is saved under its writer's account, with the time and the names that its writer and holder had then. No change to people alters those names, or the ones shown for a step from before names were saved.
+- A problem starts with its author's manager, and only ever moves to its holder's manager. That takes a pass up by the holder, a send up by the author, or a director's marking the holder as left.
+- A pass up has a summary that's shorter than the last wording. A wording of one character goes up with none.
+- A problem that's sent up arrives undecided, and the trail saves whose desk it left.
+- Nobody takes a problem on without promising a date. That promise ends when the problem changes desks or closes. Until then only its owner can move it, once, and not while a fix awaits confirmation. A date can be added later only if none was promised.
 - A report, a summary, a plan, a reason or a note has at least one visible character. Which characters count as visible is only tested.
-- A step does what the trail says it did. A pass up leaves its desk, a confirmed fix closes the problem as fixed, and a note changes neither its stage nor its desk.
+- A step does what the trail says it did. For example, a pass up leaves its desk, a confirmed fix closes the problem as fixed, and a note changes neither its stage nor its desk.
 - Only its holder can own a problem, pass it up or report a fix. Only its author can send it up, confirm a fix, dispute one or withdraw it. Only those two can add a note, and each step comes only at a stage where NOTES.md allows it.
-- A reported fix stays one, whoever holds it, until its author answers or withdraws it, or has left and it's closed as unconfirmed. A disputed fix is owned again just if its holder had chosen to own it since it reached them, and is otherwise undecided.
+- A reported fix awaits its author's answer, whoever holds it, unless they have left. If they dispute it, it goes back to being owned when its holder had chosen to own it, and is otherwise undecided.
 - A problem is closed as unconfirmed only by its holder, after a fix was reported and its author has left. A closed problem is never reopened.
 - Only its author raises a problem again, only after it has closed, and only once. That adds nothing to the earlier one's trail, and a link is never changed, dropped or added later.
-- Every open problem rests with one person, who still works here. Nobody who works here reports to a leaver, and nobody is their own manager. These proofs rely on checks that run at each change, and on the saved rows when a new release starts.
 - Only a director changes the reporting lines.
 - Nobody adds a problem, a fix or a note once 100 of theirs have been counted in 24 hours. Counting them is only tested.
 
-The store's rules don't know the company's time zone, so these are **proved** of the one call that people take steps with:
-- A promise is saved as it was sent, and is refused unless it's from today to 30 days on, or to the problem's own date if that's later.
+### Proved of raising a problem and taking a step
+- What's saved is the step, the words and the date that were sent, apart from any spaces around the words. Raising a problem also saves its link, and leaves every other problem as it was.
+- A report, a pass up or a send up reaches the person whom the page said it was for, or is refused.
+- A promise is refused unless it's from today to 30 days on, or to the problem's own date if that's later.
 - A missed promise can't be moved. It stays missed until a fix is reported, or the problem closes or changes desks.
 - A problem is sent up only while it's stalled, and keeps its wording.
+- A summary has to keep 10 characters for each desk above its writer, if the last wording had 10 more than that. Otherwise it has to keep one for each, where it can. Spaces and invisible characters inside it count.
 
-These are **proved** of the server's answers:
-- A problem's page is sent to its author, to those who have held it, and to a director while it's overdue or missed, and is refused to everyone else. It says who has the problem, at what stage, whether it's overdue, what its owner has promised, how late that is and whether it's missed, and whether it's open with someone who hasn't accepted their invitation. It has the whole trail, with each step's action, time and words, and whether it came from the author's account. A promise has its date, a move has both, and a send up says whose desk it left. Its writer and holder have their names from then, and today's too if those differ.
-- A problem's page says whether it was raised before or again, with the other one's link, stage and times, to just those who may read that one too. Any other director is told only that it exists, and anyone else gets no link and no mark. How the page words those is only tested.
-- Its author is offered to raise a problem again, with their original report, just when it has closed and hasn't been raised again.
-- An author's list has every problem that they raised, and a desk's has every one that rests there.
-- A director gets every overdue problem and every missed one. Their counts have each open problem exactly once, at the desk where it rests and under its stage, with the missed as part of Owned. Each desk says whether its holder has accepted their invitation. Nobody else gets that overview.
-- Anyone who works here and has a manager can raise a problem, if their screen names that manager, its length and date are within the limits and they haven't used up that day's 100. Raising a closed one again is accepted on the same terms. It saves the link that was sent, and leaves every other problem as it was.
-- A holder can always own a waiting problem, and an author can confirm or dispute a reported fix on any desk, given an up-to-date screen, and words and any date within the limits. The same goes for the other steps that NOTES.md allows them, such as moving a promise or sending up, though a fix or a note also has to be within the day's 100.
-- A holder who has a manager can always pass up an open problem that has no fix awaiting confirmation, given an up-to-date screen. A wording of one character is accepted with no summary. For any other, a summary that's one character shorter is always accepted, and so is any shorter one that leaves 10 characters for each desk above. No step is offered with limits that no words could meet.
-- The author of a stalled problem is offered to send it up, or is given a reason if its holder has no manager.
-- A summary is refused unless it leaves room for the desks above, if its writer was left any.
-- A report, a pass up or a send up reaches the account that the page sent back, or is refused. The server gives the page that account along with its name. That the page shows the one and sends the other is only tested.
-- What's saved is the step, the words and the date that were sent, apart from any spaces around the words.
+The server also accepts what it should, if it comes from an up-to-date screen and its words and date are within the limits. A report, a fix or a note also has to be within the day's 100.
+- Anyone who works here and has a manager can raise a problem, or raise a closed one of theirs again, once.
+- A holder can own a waiting problem, and an author can confirm or dispute a reported fix on any desk. The same goes for every other step that NOTES.md allows them.
+- A holder who has a manager can pass up any open problem that has no fix awaiting confirmation. A summary that's one character shorter always fits, and so does any shorter one that keeps 10 characters for each desk above.
+
+### Proved of what people are sent
+- A problem's page goes to its author, to those who have held it, and to a director while it's overdue or missed. Everyone else is refused.
+- That page has its holder's name, its stage, its date, whether it's overdue, and whether its holder has yet to accept their invitation. While it's owned with no fix to confirm, it also has the promise, how late that is and whether it's missed.
+- It has the whole trail: each step's action, time, words and promised dates, whether the author took it, and whose desk a send up left. People have their names from then, and today's too if those differ.
+- It links to an earlier or later problem, with that one's stage and times, only for those who may read both. A director who can't is told only that the other exists, and anyone else gets no link and no mark.
+- It offers "Pass it up" to a holder who may do that, and "Send it up" to the author of a stalled problem, who is told why if it can't go higher. It names the person whom either would reach, as the form for a report does.
+- It offers "It's back", with the original report, to just an author whose problem has closed and hasn't been raised again.
+- No step is offered with limits that no words could meet.
+- An author's list misses no problem that they raised, and a desk's misses none that rests there.
+- The overview goes only to a director, and lists every overdue problem and every missed one. It counts each open problem once, at its desk and under its stage, with the missed as part of Owned. Each desk says whether its holder has accepted their invitation.
+
+The proofs take Stet's word for who is signed in, what day it is and how rows are stored. They say nothing of a call that panics, can't be saved, or is turned away by a store that's too busy to read.
+
+### Checked on every change
+A change is refused if it would break one of these. The first two are also checked on all the saved data when a new release starts, and the overview's proofs rely on them.
+- Every open problem rests with one person, who still works here.
+- Nobody reports to themselves, directly or through others, and nobody who works here reports to a leaver.
+- Nobody comes back as a director.
 
 The compiler checks that nobody is invited without a check of the mail settings.
 
-The proofs stop at the server's queries and mutations. Those for the lists, a problem's page and the overview cover each whole answer, from fetching the rows and accounts to the result that's returned. The proofs take Stet's word for who is signed in, what day it is and how rows are stored, and say nothing of a call that panics, can't be saved, or is turned away by a store that's too busy to read.
-
-Two rules are only **checked on every change**, which is refused if it breaks one: nobody reports to themselves through others, and nobody comes back as a director.
-
-The rest is **only tested**:
-- The roll-up, the rest of a card, such as its days undecided or "Raised before" in a list, the order of the lists, the badges, and bringing someone back. src/model.tests compares these with a plain model, over random weeks.
-- That no other reply, and no refusal, gives a problem away to an outsider.
+### Only tested
+- Anything in a page, a list or the overview that isn't named above. That includes whether the other steps are offered, such as "Own it", and whether a page that has just loaded counts as up to date. It also includes "Waiting for you", days undecided, a promise whose fix awaits confirmation, and a list's order and what its cards say.
+- The roll-up, the badges, and bringing someone back. src/model.tests compares the server with a plain model, over random weeks.
+- That no list, other reply or refusal gives a problem away to an outsider.
 - That the last release's data opens. src/upgrade.tests starts on a small store that it wrote.
-- The page, signing in, who is made a director, mail and who is reminded, time zones, the limit of 50 notes, races and crashes.
+- Signing in, who is made a director, mail and who is reminded, time zones, the limit of 50 notes, races and crashes.
 
 A director is trusted with the lines. By redrawing them, or marking people as left, they can bring any open problem to their own desk, and close it unconfirmed. Its trail shows those steps, under the names that people had at the time. Any director can remove another.
 

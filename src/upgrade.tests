@@ -1,4 +1,4 @@
-// Problems that were owned before there were promises.
+// These scenes start on data that earlier releases saved.
 import test_tabs { css }
 import server/scenarios { TestClient }
 import ./account { signed_in }
@@ -7,15 +7,22 @@ import ./decisions { act, answer, expect_only }
 import ./main { play_in_zone }
 import ./problems { card_for, march, roof }
 import ./promises { Promise, is_missed, wait_until }
+import ./word_limit { expect_invisible_words_limited }
 
 with scenarios, test_tabs
 
-// The rules won't save an owner with no promise, so these scenes start on what the last release
-// saved in one of its own, on March 1. It has `company()`, and two problems of Ann's that Lee owns.
-// `roof` is dated March 4, and `van` is dated March 1 and has a reported fix.
-const old_data = embed "before_promises/"
+// The rules won't save either of these now, so each is what an earlier release saved in a scene of
+// its own, on March 1. Both have `company()`, and two problems of Ann's.
+//
+// Here Lee owns both, with no promise. `roof` is dated March 4, and `van` is dated March 1 and has
+// a reported fix.
+const before_promises = embed "before_promises/"
 
-fn play_on_old_data(scene: fn()) {
+// Here she has withdrawn `roof` at 09:00, with 5,000 lines of one zero-width space each. At 10:00
+// she raised `van`, and withdrew it with "Sorted itself out."
+const with_invisible_words = embed "with_invisible_words/"
+
+fn play_on(old_data: [(Str, [u8])], scene: fn()) {
   paths = old_data.map(file => Text("data/{file.0}"))
   files: List<(Str, [u8])> = List.filled_by(paths.size, i => (paths[i][..], old_data[i].1))
   play_in_zone("UTC0", files: files, () => {
@@ -32,7 +39,7 @@ fn id_for(author: TestClient, words: Str) -> Text {
 
 test "a problem that was already owned is treated as missed, until it's given a date" {
   set_time_limit(2m)
-  play_on_old_data(() => {
+  play_on(before_promises, () => {
     (director, lee, ann) = (signed_in("director"), signed_in("lee"), signed_in("ann"))
     id = id_for(ann, roof)
     wait_until(4, time: 24h - 5m)
@@ -60,12 +67,37 @@ test "a problem that was already owned is treated as missed, until it's given a 
 }
 
 test "a fix that was already reported isn't missed, and has no date if it's disputed" {
-  play_on_old_data(() => {
+  play_on(before_promises, () => {
     (lee, ann) = (signed_in("lee"), signed_in("ann"))
     id = id_for(ann, van)
     expect card_for(ann, id).promise == Promise { day: none, days_late: 0, is_missed: false }
     expect_only(lee, id, [:add_note])
     act(ann, id, :dispute_fix)
     expect card_for(ann, id).promise == Promise { day: none, days_late: 0, is_missed: true }
+  })
+}
+
+test "giving a date refuses invisible words past the limit, and saves none within it" {
+  set_time_limit(2m)
+  play_on(before_promises, () => {
+    (lee, id) = (signed_in("lee"), id_for(signed_in("ann"), roof))
+    expect_invisible_words_limited(lee, id, :give_date, "Promise a date", day: "2027-03-10")
+  })
+}
+
+test "invisible words that were already saved are dropped, and the rest of each trail stays" {
+  play_on(with_invisible_words, () => {
+    (lee, ann) = (signed_in("lee"), signed_in("ann"))
+    for (report, time, words) in [(roof, "9:00 AM", ""), (van, "10:00 AM", "Sorted itself out.")] {
+      id = id_for(ann, report)
+      story = lee.send(Server.problems.story(id))
+      expect story.card.stage is :withdrawn and story.card.hurts_on == march(4)
+      expect story.trail.map(it => it.words) == [report, words]
+      tab = lee.open_tab("/problems/{id}")
+      expect tab.texts(css(".deed")) == ["Ann raised it with Lee", "Ann withdrew it"]
+      expect tab.texts(css(".byline small")) == ["Mar 1, 2027, {time}", "Mar 1, 2027, {time}"]
+    }
+
+    expect lee.open_tab("/roll-up").texts(css(".remark")) == ["Sorted itself out."]
   })
 }

@@ -246,6 +246,15 @@ pub State is saved_state.Stored {
     kept_shorter = tx.keeps_rule("each summary is shorter than the last wording", get_shorter)
     proved require kept_shorter
 
+    // This counts every character, seen or not. A summary is shorter still, by the rule above.
+    are_short = every_new_problem(before, after, new => new.newest().words.char_count() <= 1_200)
+      and every_edit(before, after, (_, now) => {
+        now.newest().action is :pass_up or now.newest().words.char_count() <= 1_200
+      })
+
+    kept_short = tx.keeps_rule("no step has more than 1,200 characters", are_short)
+    proved require kept_short
+
     are_legible = every_new_problem(before, after, new => wording.is_legible(new.newest().words))
       and every_edit(before, after, (was, now) => match now.newest().action {
         :give_date | :confirm_fix | :withdraw | :close_unconfirmed | :hand_on => true
@@ -255,6 +264,13 @@ pub State is saved_state.Stored {
 
     kept_legible = tx.keeps_rule("a step that needs words has some that can be seen", are_legible)
     proved require kept_legible
+
+    none_are_hidden = every_edit(before, after, (_, now) => {
+      now.newest().words.is_empty() or wording.is_legible(now.newest().words)
+    })
+
+    kept_visible = tx.keeps_rule("words with nothing visible are never saved", none_are_hidden)
+    proved require kept_visible
 
     authors_close = every_edit(before, after, (was, now) => match now.stage() {
       :fixed | :withdrawn => was.author_id == tx.user_id

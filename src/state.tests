@@ -321,13 +321,35 @@ test "a step that needs words has some that can be seen" {
   (rule, words) = ("a step that needs words has some that can be seen", each("", " \u{200b}"))
   expect rule_against(step(:pass_up, "lee", "hana", :waiting, words: words)) == rule
   expect rule_against(step(:own, "lee", "lee", :owned, words: words)) == rule
-  expect rule_against(step(:withdraw, "ann", "lee", :withdrawn, words: words)) == ""
+  expect rule_against(step(:withdraw, "ann", "lee", :withdrawn, words: "")) == ""
   blank = Problem {
     ..raised("bo", "lee"),
     trail: [step(:raise, "bo", "lee", :waiting, words: words)],
   }
 
   expect broken_rule("bo", db => save(edit db, blank, id: "new")) == rule
+}
+
+test "words with nothing visible are never saved" {
+  added = each(step(:withdraw, "ann", "lee", :withdrawn), step(:confirm_fix, "ann", "lee", :fixed))
+  expect rule_against(Step { ..added, words: "\u{200b}x" }, from: :owned) == ""
+  expect rule_against(Step { ..added, words: " \u{200b}" }, from: :owned)
+    == "words with nothing visible are never saved"
+}
+
+test "no step has more than 1,200 characters, seen or not" {
+  (rule, character) = ("no step has more than 1,200 characters", each("é", "\u{200b}"))
+  (longest, too_long) = ("x" + character.repeat(1_199), character.repeat(1_201))
+  for added in [step(:withdraw, "ann", "lee", :withdrawn), step(:own, "lee", "lee", :owned)] {
+    expect rule_against(Step { ..added, words: longest }) == ""
+    expect rule_against(Step { ..added, words: too_long }) == rule
+  }
+
+  expect rule_against(step(:pass_up, "lee", "hana", :waiting, words: too_long))
+    == "each summary is shorter than the last wording"
+  var report = raised("bo", "lee")
+  report.trail[0].words = too_long
+  expect broken_rule("bo", db => save(edit db, report, id: "new")) == rule
 }
 
 test "only a wording of one character goes up with no summary" {

@@ -20,6 +20,7 @@ Problems:
 - No promise is altered in the trail, and a missed one stays missed until a fix is reported, or the problem closes or changes desks.
 - A holder who has a manager can always pass up an open problem that has no fix awaiting confirmation.
 - Each summary is shorter than the wording that it sums up. A wording of one character goes up as it stands, with no summary, and the trail says that it went up unchanged. Any longer wording needs a summary.
+- No step is saved with more than 1,200 characters, of any kind.
 - A step that needs words has some that can be seen. Invisible characters alone count as none.
 - Nobody can change or remove words once they're written, or write in someone else's name.
 - Each step keeps the names that its writer and its holder had when it was taken. No change to people alters those, or its words.
@@ -50,7 +51,7 @@ People:
 - Its author can *send up* a stalled problem to its holder's manager, with a reason that isn't a summary. It arrives undecided. If it's stalled with someone who has no manager, the author is told why it can't go higher. An author's list begins with those that they can send up, and the page of each highlights "Send it up" in place of "It's fixed".
 - The trail says whose desk a problem was sent up from. That person's roll-up and desk list it apart from what they passed up.
 - Each wording has to keep 10 characters for each desk that it could still reach, so that a terse manager can't stop a climb. If the line grows longer afterward, that minimum gives way, down to one character for each desk.
-- A report, a plan, a reason or a note has at most 1,200 characters, and any spaces around it are dropped. Owning a problem, reporting a fix and disputing one each need a few words.
+- The spaces around a step's words are dropped. More than 1,200 characters are then refused, visible or not, and the form says that they're too long. Within that, optional words with nothing visible are saved as no words. Owning a problem, reporting a fix and disputing one each need a few words.
 - An owner can still pass a problem up, until they report a fix. Its author can confirm a fix as soon as someone owns it, and a disputed fix goes back to its owner, with the same promise. If it has changed desks since it was reported, the problem becomes undecided instead, with its original date.
 - Nobody confirms a fix for an author who has left. Once one has been reported, the holder may close the problem as *unconfirmed*, which never counts as fixed.
 - However a problem closed, its page offers its author "It's back". That opens the form for raising one, with their original report and no date. What they send is a new problem under all the usual rules, so it starts with today's manager. Cancel saves nothing, and goes back to the earlier page.

@@ -11,7 +11,10 @@ pub const room_per_desk = 10
 // In characters, with both ends allowed.
 pub data Limits { shortest: Int, longest: Int }
 
-pub fn Limits.allow(self, count: Int) -> Bool { @shortest <= count <= @longest }
+// Words that can't be seen do nothing to reach the shortest, but still count toward the longest.
+pub fn Limits.allow(self, words: Str) -> Bool {
+  @shortest <= length(words) and words.char_count() <= @longest
+}
 
 // Whether a reader would see anything at all.
 pub fn is_legible(words: Str) -> Bool { words.chars.any(is_visible) }
@@ -23,12 +26,17 @@ fn is_visible(c: Char) -> Bool {
 
 pub fn tidied(typed: Str) -> Str { unicode.trim(typed) }
 
-// The length that limits apply to. Words that can't be seen count as none.
+// Words with nothing visible count as none.
+pub fn as_saved(words: Str) -> Str {
+  if is_legible(words) { words } else { "" }
+}
+
+// How many characters would be saved.
 pub fn length(words: Str) -> Int {
   // The claims that fair words are accepted call this too, so they wouldn't notice a mistake in it.
   claim if is_legible(words) { result == words.char_count() }
 
-  if is_legible(words) { words.char_count() } else { 0 }
+  as_saved(words).char_count()
 }
 
 // `desks` is how many people there are above the writer.

@@ -29,14 +29,15 @@ export mutation take_step(
   promised_for: Date?,
 ) {
   // The rules in state.stet would all hold if every step were refused, or another were saved.
-  spec length = wording.length(unicode.trim(words))
+  spec typed = unicode.trim(words)
+  spec length = wording.length(typed)
   spec today = zone.to_local(old tx.now).date
   spec is_fair = user.id == old tx.user_id
     and problem.saved_in((old db).problems, seen.value.id) is some(was)
     and was.trail.size == seen.value.step_count
     and (action is not (:pass_up | :send_up)
       or recipient.value == chart.manager_of((old db).people, was.holder_id()))
-    and (action is not :pass_up or length > 0 or unicode.trim(words).is_empty())
+    and (length > 0 or typed.is_empty() or (action is not :pass_up and typed.char_count() <= 1_200))
     and must_accept((old db).people, user.id, was, action, length)
     and is_timely(was, action, today, zone, promised_for)
   spec has_ration = (old db).ration_used(old tx.user_id, old tx.now) < 100
@@ -45,7 +46,7 @@ export mutation take_step(
     problem.saved_in(db.problems, seen.value.id) is some(now)
       and now.trail.size == seen.value.step_count + 1
       and now.newest().action == action
-      and now.newest().words == unicode.trim(words)
+      and now.newest().words == (if wording.is_legible(typed) { typed } else { "" })
       and (action is not (:pass_up | :send_up) or recipient.value == now.holder_id())
       and (action is not (:own | :give_date | :move_promise) or now.promise() == promised_for)
   }
@@ -75,7 +76,7 @@ export mutation take_step(
     problem.saved_in(db.problems, seen.value.id)?.wording() == was.wording()
   }
 
-  claim if succeeds and action is not :pass_up { length <= 1_200 }
+  claim if succeeds and action is not :pass_up { typed.char_count() <= 1_200 }
   claim if succeeds
       and length == 0
       and problem.saved_in((old db).problems, seen.value.id) is some(was) {
@@ -118,7 +119,7 @@ export mutation take_step(
     action,
     by_id: tx.user_id,
     at: tx.now,
-    words: written,
+    words: wording.as_saved(written),
     holder_id,
     stage: saved.stage_after(action),
     by_name: chart.name_of(db.people, tx.user_id),
@@ -216,14 +217,12 @@ pub fn limits_for(people: Chart, saved: Problem, action: Action) -> Limits {
 }
 
 fn check_length(action: Action, words: Str, limits: Limits) {
-  // Even words that can't be seen would replace the wording.
-  if limits.longest == 0 and not words.is_empty() {
+  if limits.allow(words) { return }
+  if limits.longest == 0 {
     fail calls.invalid("It's too short to shorten, so pass it up with no summary.", field: "words")
   }
 
-  length = wording.length(words)
-  if limits.allow(length) { return }
-  message: Text = match (action is :pass_up, length > limits.longest) {
+  message: Text = match (action is :pass_up, words.char_count() > limits.longest) {
     (true, true) =>
       "A summary has to be shorter than what you were given: {characters(limits.longest)} at most."
     (true, false) =>

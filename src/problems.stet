@@ -77,7 +77,7 @@ export mutation raise(
   access.check_recipient(db.people, recipient, manager_id)
   report = wording.tidied(words)
   limits = wording.limits_for_report(chart.line_above(db.people, tx.user_id).size)
-  if not limits.allow(wording.length(report)) {
+  if not limits.allow(report) {
     fail calls.invalid(
       "Describe it in {limits.shortest} to {limits.longest.with_commas()} characters.",
       field: "words",

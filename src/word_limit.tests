@@ -1,8 +1,8 @@
 // No step has more than 1,200 characters, whether or not they can be seen.
-import test_tabs { css }
+import test_tabs { BrowserTab, css }
 import server/scenarios { TestClient }
 import ../share/steps { Action }
-import ./decisions { act, answer }
+import ./decisions { act }
 import ./leavers { see_out }
 import ./main { play }
 import ./people { Company, company }
@@ -10,7 +10,15 @@ import ./problems { post }
 
 with scenarios
 
-pub const zero_width = "\u{200b}"
+const zero_width = "\u{200b}"
+const refusal = "Keep it to 1,200 characters."
+
+fn paste_words(tab: BrowserTab, words: Str) {
+  tab.type(css("textarea"), "")
+  tab.paste(css("textarea"), words)
+}
+
+fn under_field(tab: BrowserTab) -> List<Text> { tab.texts(css(".words-field > small")) }
 
 // `button` opens the form for `action`, a step whose words are optional.
 pub fn expect_invisible_words_limited(
@@ -21,28 +29,23 @@ pub fn expect_invisible_words_limited(
   day: Str? = none,
 ) {
   before = person.send(Server.problems.story(id))
-  for words in [
-    zero_width.repeat(1_201),
-    zero_width.repeat(660_000),
-    "{zero_width}\n".repeat(5_000),
+  tab = person.open_tab("/problems/{id}")
+  tab.click(button)
+  if day is some(typed) { tab.type("When will it be fixed?", typed) }
+  for (words, excess) in [
+    (zero_width.repeat(1_201), "1 character"),
+    (zero_width.repeat(660_000), "658,800 characters"),
+    ("{zero_width}\n".repeat(5_000), "8,799 characters"),
   ] {
-    expect act(person, id, action, words: words) fails e
-      and e.message == "Keep it to 1,200 characters."
+    expect act(person, id, action, words: words) fails e and e.message == refusal
+    paste_words(tab, words)
+    tab.click("Send")
+    expect under_field(tab) == [refusal, "{excess} too long"]
+    expect person.send(Server.problems.story(id)) == before
   }
 
-  (tab, field, count) =
-    (person.open_tab("/problems/{id}"), css("textarea"), css(".words-field > small"))
-  answer(tab, button, zero_width.repeat(1_201), day: day)
-  expect tab.texts(count) == ["1 character too long"]
-  expect tab.is_visible("Keep it to 1,200 characters.")
-  tab.type(field, zero_width.repeat(660_000))
-  expect tab.texts(count) == ["658,800 characters too long"]
-  tab.type(field, "{zero_width}\n".repeat(5_000))
-  expect tab.texts(count) == ["8,799 characters too long"]
-  expect person.send(Server.problems.story(id)) == before
-
-  tab.type(field, " {zero_width.repeat(1_200)}\n")
-  expect tab.texts(count) == ["0 characters left"]
+  paste_words(tab, " {zero_width.repeat(1_200)}\n")
+  expect under_field(tab) == ["0 characters left"]
   tab.click("Send")
   added = person.send(Server.problems.story(id)).trail[before.trail.size..]
   expect added.map(it => (it.action, it.words)) == [(action, "")]
@@ -67,5 +70,32 @@ test "optional words that can't be seen are refused past the limit, and are none
     if action is :close_unconfirmed { see_out(director, "Ann") }
     writer = if action is :close_unconfirmed { lee } else { ann }
     expect_invisible_words_limited(writer, id, action, button)
+  })
+}
+
+test "a step that needs words says that too many are too long, seen or not" with test_tabs {
+  set_time_limit(2m)
+  play(() => {
+    Company { lee, ann, .. } = company()
+    id = post(ann)
+    for words in [zero_width.repeat(1_201), "x" + zero_width.repeat(1_200)] {
+      for action in [Action.own, :add_note] {
+        expect act(lee, id, action, words: words) fails e and e.message == refusal
+      }
+
+      expect act(lee, id, :pass_up, words: words) fails e
+        and e.message.ends_with("68 characters at most.")
+      expect post(ann, words: words) fails e
+        and e.message == "Describe it in 30 to 1,200 characters."
+    }
+
+    tab = ann.open_tab("/raised/new")
+    paste_words(tab, zero_width.repeat(1_201))
+    expect under_field(tab) == ["1 character too long"]
+
+    // Among visible words, they're kept.
+    longest = "x" + zero_width.repeat(1_199)
+    act(ann, id, :withdraw, words: longest)
+    expect ann.send(Server.problems.story(id)).trail[1].words == longest
   })
 }

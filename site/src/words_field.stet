@@ -2,7 +2,7 @@
 import ../../share/wording { Limits }
 
 pub view WordsField(label: Str, limits: Limits, edit typed: Text, ...textarea) {
-  live length = wording.length(wording.tidied(@typed))
+  live words: Text = wording.tidied(@typed)
 
   <div class="words-field">
     <label>
@@ -15,16 +15,17 @@ pub view WordsField(label: Str, limits: Limits, edit typed: Text, ...textarea) {
         ...
       ></textarea>
     </label>
-    <small class={if @length > limits.longest { "danger" } else { "muted" }}>
-      {room_left(@length, limits)}
+    <small class={if @words.char_count() > limits.longest { "danger" } else { "muted" }}>
+      {room_left(@words, limits)}
     </small>
   </div>
 }
 
-fn room_left(length: Int, limits: Limits) -> Text {
-  if length > limits.longest { return "{characters(length - limits.longest)} too long" }
+fn room_left(words: Str, limits: Limits) -> Text {
+  (room, length) = (limits.longest - words.char_count(), wording.length(words))
+  if room < 0 { return "{characters(-room)} too long" }
   if 0 < length < limits.shortest { return "{characters(limits.shortest - length)} too short" }
-  "{characters(limits.longest - length)} left"
+  "{characters(room)} left"
 }
 
 fn characters(count: Int) -> Text { count.with_noun("character", "characters") }

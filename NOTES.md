@@ -51,7 +51,7 @@ People:
 - Its author can *send up* a stalled problem to its holder's manager, with a reason that isn't a summary. It arrives undecided. If it's stalled with someone who has no manager, the author is told why it can't go higher. An author's list begins with those that they can send up, and the page of each highlights "Send it up" in place of "It's fixed".
 - The trail says whose desk a problem was sent up from. That person's roll-up and desk list it apart from what they passed up.
 - Each wording has to keep 10 characters for each desk that it could still reach, so that a terse manager can't stop a climb. If the line grows longer afterward, that minimum gives way, down to one character for each desk.
-- The spaces around a step's words are dropped. More than 1,200 characters are then refused, visible or not, and the form says that they're too long. Within that, optional words with nothing visible are saved as no words. Owning a problem, reporting a fix and disputing one each need a few words.
+- The spaces around a step's words are dropped. More than 1,200 characters are then refused, visible or not, and the form says that they're too long. Within that, optional words with nothing visible are saved as no words, and an upgrade drops any such words from old steps. Owning a problem, reporting a fix and disputing one each need a few words.
 - An owner can still pass a problem up, until they report a fix. Its author can confirm a fix as soon as someone owns it, and a disputed fix goes back to its owner, with the same promise. If it has changed desks since it was reported, the problem becomes undecided instead, with its original date.
 - Nobody confirms a fix for an author who has left. Once one has been reported, the holder may close the problem as *unconfirmed*, which never counts as fixed.
 - However a problem closed, its page offers its author "It's back". That opens the form for raising one, with their original report and no date. What they send is a new problem under all the usual rules, so it starts with today's manager. Cancel saves nothing, and goes back to the earlier page.

@@ -5,6 +5,7 @@ import server/backend { ServerZone }
 import server/private_rows { Private }
 import server/store
 import ../share/steps { Action, Stage }
+import ../share/wording
 
 // `holder_id`, `stage` and `promised_for` are as this step left them. The names are as they were
 // when it was taken. Early releases didn't save those, so show them with `chart.credit`.
@@ -20,6 +21,48 @@ pub data Step {
   promised_for: Date? = none,
   from_name: Text? = none,  // A send up names whoever had the problem before it.
 }
+
+pub Step is store.Row {
+  version = 2
+
+  // Version 1 could have any number of invisible characters as a step's optional words.
+  fn upgrade(take was: StepV1) -> Step {
+    spec words = (old was).words
+    claim if wording.is_legible(words) { result.words == words }
+    claim result.action is :raise | :pass_up or result.words.is_empty() != wording.is_legible(words)
+
+    // Early releases accepted an invisible summary, within the limit. Without it, that pass up
+    // would read as unchanged.
+    is_wording = was.action.is_wording(was.words)
+    Step {
+      action: was.action,
+      by_id: was.by_id,
+      at: was.at,
+      words: if is_wording { was.words } else { wording.as_saved(was.words) },
+      holder_id: was.holder_id,
+      stage: was.stage,
+      by_name: was.by_name,
+      holder_name: was.holder_name,
+      promised_for: was.promised_for,
+      from_name: was.from_name,
+    }
+  }
+}
+
+data StepV1 {
+  action: Action,
+  by_id: Text,
+  at: Moment,
+  words: Text,
+  holder_id: Text,
+  stage: Stage,
+  by_name: Text? = none,
+  holder_name: Text? = none,
+  promised_for: Date? = none,
+  from_name: Text? = none,
+}
+
+pub StepV1 is store.Row
 
 // `earlier_id` is the closed problem that this one raises again. Only the newer of the two has the
 // link, so making one doesn't touch the earlier one.

@@ -4,7 +4,8 @@ import ./decisions { act }
 import ./leavers { see_out }
 import ./main { play }
 import ./people { Company, company, put_under }
-import ./problems { post, roof_by_lee }
+import ./problems { march, post, roof_by_lee }
+import ./promises { promised_by_lee, wait_until }
 
 with scenarios
 
@@ -155,5 +156,53 @@ test "whatever the outage, there's one reminder each if the server is up on Mond
     start([])
     wait(48h - starts)
     expect mail_since(since) == if starts < 16h { both_reminders } else { [] }
+  })
+}
+
+pub const open_problems = "Your weekly roll-up has open problems: https://app.example/roll-up"
+pub const fix_to_confirm = "Weekly reminder: you have a fix to confirm: https://app.example/raised"
+
+// The mail that goes out at 08:00 on this day in March, with none in the hours before.
+pub fn reminders_on(day: Int) -> List<Text> {
+  wait_until(day, time: 0h)
+  since = checkpoint()
+  wait_until(day, time: 8h - 2m)
+  expect mail_since(since).is_empty()
+  wait(1m)
+  mail_since(since)
+}
+
+test "an author is reminded of a reported fix every Monday, until they answer" {
+  set_time_limit(2m)
+  play(() => {
+    staff = company()
+    id = promised_by_lee(staff)
+    wait_until(6)
+    act(staff.lee, id, :report_fix)
+    for monday in [8, 15] {
+      expect reminders_on(monday) == ["ann: {fix_to_confirm}", "lee: {open_problems}"]
+    }
+
+    wait_until(16)
+    act(staff.ann, id, :confirm_fix)
+    expect reminders_on(22).is_empty()
+  })
+}
+
+test "an author who also holds a problem, or can also send one up, gets just one reminder" {
+  set_time_limit(2m)
+  play(() => {
+    staff = company()
+    Company { hana, lee, .. } = staff
+    (first, _, by_lee) = (promised_by_lee(staff), promised_by_lee(staff), post(lee, day: 4))
+    act(hana, by_lee, :own, day: march(5))
+    wait_until(2)
+    act(lee, first, :report_fix)
+    act(hana, by_lee, :report_fix)
+    expect reminders_on(8) == [
+      "ann: Weekly reminder: you have a fix to confirm, and can send a stalled problem up: https://app.example/raised",
+      "lee: {open_problems}",
+      "hana: {open_problems}",
+    ]
   })
 }

@@ -3,13 +3,14 @@
 // where the server works that out afterward.
 import random
 import time { Date }
-import server/scenarios { TestClient, kill, start, wait }
+import server/scenarios { TestClient, checkpoint, kill, start, wait }
 import ../share/steps { Action, Stage }
 import ./access { Link }
 import ./account { signed_in }
 import ./decisions { act }
 import ./leavers { see_out }
 import ./main { play }
+import ./notices { mail_since }
 import ./people { company, id_of, put_under, rename }
 import ./problems { march, roof, to_manager }
 import ./promises { Promise }
@@ -214,6 +215,25 @@ fn Model.this_week(self, who: Who) -> Summary {
   lines
 }
 
+// On a Monday, everyone whose move it is gets one mail.
+fn Model.reminders(self) -> List<Text> {
+  @present().filter_map(who => {
+    if @cases.any(it => it.holder == who and it.stage is :waiting | :owned | :fix_reported) {
+      return "{who.name}: Your weekly roll-up has open problems: https://app.example/roll-up"
+    }
+
+    choices = @cases.flat_map(case => @choices(who, case))
+    to_do = match (choices.has(:dispute_fix), choices.has(:send_up)) {
+      (true, true) => "have a fix to confirm, and can send a stalled problem up"
+      (true, false) => "have a fix to confirm"
+      (false, true) => "can send a stalled problem up"
+      (false, false) => return none
+    }
+
+    Text("{who.name}: Weekly reminder: you {to_do}: https://app.example/raised")
+  })
+}
+
 // Everything that could happen next, in groups that are equally likely. Steps that keep a problem
 // open come up most, so that it has a long life.
 fn Model.possible(self) -> List<List<Event>> {
@@ -349,8 +369,16 @@ fn happen(edit model: Model, edit clients: List<TestClient>, event: Event) {
       model.leavers.swap_remove(who)
     }
     :pass_days(days) => {
+      var due = List<Text>()
+      for _ in 0..days {
+        model.end_day()
+        if model.today % 7 == 0 { due.append(model.reminders()) }
+      }
+
+      since = checkpoint()
       wait(24h * days)
-      for _ in 0..days { model.end_day() }
+      reminders = mail_since(since).filter(mail => mail.lower_ascii().contains("weekly"))
+      expect reminders.sorted() == due.sorted()
 
       // A scene can outlast a session.
       for who in model.present() { clients[Int(who)] = signed_in(who.name) }

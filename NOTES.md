@@ -70,4 +70,4 @@ People:
 - A director is trusted with the lines, and their changes to people have no record of their own. They can mark a holder as left to get their problems, or an author to close theirs unconfirmed, and then bring them back.
 - When someone leaves, their team and their open problems go to their manager. A reported fix stays a fix to confirm, however many holders leave, and the manager has to decide on the rest afresh. Bringing them back returns neither their team nor their problems.
 - A roll-up's week runs from Monday to Sunday, and an earlier week shows each problem as it stood at its end, so a promise for that Sunday isn't missed yet. It lists a leaver's fix apart from what its new holder owns. A problem that has moved on shows its present owner's promise.
-- A problem's author and holder are each mailed a link when the other takes a step, and so is whoever it reaches or is sent up from. Nobody is mailed about their own step. When someone leaves, their manager gets one mail for the whole desk, and each problem's author gets its link, unless they marked the leaver themselves. Anyone who holds an open problem is reminded on Mondays at 08:00, and so is any author who can send one up. Nobody gets two: a holder's links to their roll-up, and anyone else's to their own problems. If the server is off then, they're reminded when it starts, unless Monday is over. No mail has a problem's words.
+- A problem's author and holder are each mailed a link when the other takes a step, and so is whoever it reaches or is sent up from. Nobody is mailed about their own step. When someone leaves, their manager gets one mail for the whole desk, and each problem's author gets its link, unless they marked the leaver themselves. Anyone who holds an open problem is reminded on Mondays at 08:00, and so is any author who has a fix to confirm or can send a problem up. Nobody gets two: a holder's links to their roll-up, and anyone else's links to their own problems and says which of those they can do. If the server is off then, they're reminded when it starts, unless Monday is over. No mail has a problem's words.

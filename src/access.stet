@@ -292,17 +292,20 @@ pub fn can_send_up(people: Chart, author: Viewer, saved: Problem) -> Bool {
   refusal(people, author.id, saved, :send_up, author.today, author.zone) is none
 }
 
-// The ids of everyone who can send a problem up. A reminder has no viewer, so this looks at each
-// problem as its author would, and gives away nothing else about it.
-pub fn authors_who_can_send_up(db: State, now: Moment, zone: ServerZone) -> Set<Text> {
+// The ids of the authors who have a fix to confirm, and of those who can send a problem up.
+pub data Authors { with_fix: Set<Text> = Set(), with_stalled: Set<Text> = Set() }
+
+// A reminder has no viewer, so this looks at each problem as its author would, and gives away
+// nothing else about it.
+pub fn authors_to_remind(db: State, now: Moment, zone: ServerZone) -> Authors {
   today = zone.to_local(now).date
-  var found = Set<Text>()
+  var found = Authors {}
   for id in db.open_ids() {
     stored = db.problems.get(id) else panic("the index has just found it")
     author = Viewer { id: stored.owner, is_director: false, today, zone: copy zone }
-    if readable(author, stored) is some(saved) and can_send_up(db.people, author, saved) {
-      found.add(stored.owner)
-    }
+    saved = readable(author, stored) else continue
+    if saved.stage() is :fix_reported { found.with_fix.add(stored.owner) }
+    if can_send_up(db.people, author, saved) { found.with_stalled.add(stored.owner) }
   }
 
   found

@@ -5,19 +5,21 @@ import smtp
 import server/backend { ServerZone, Tx }
 import server/jobs
 import server/mail
-import ./access
+import ./access { Authors }
 import ./mail_settings { Mailer }
 import ./problem { Step }
 import ./state { database, State }
 
-type Reason = arrival | news | handover | monday | stalled
+type Reason = arrival | news | handover | monday | stalled | fix | fix_and_stalled
 
 table subject(reason: Reason) -> Str {
-  :arrival  => "A problem has reached your desk"
-  :news     => "There's news of a problem"
-  :handover => "Problems from a leaver's desk have reached yours"
-  :monday   => "Your weekly roll-up has open problems"
-  :stalled  => "Weekly reminder: you can send a stalled problem up"
+  :arrival         => "A problem has reached your desk"
+  :news            => "There's news of a problem"
+  :handover        => "Problems from a leaver's desk have reached yours"
+  :monday          => "Your weekly roll-up has open problems"
+  :stalled         => "Weekly reminder: you can send a stalled problem up"
+  :fix             => "Weekly reminder: you have a fix to confirm"
+  :fix_and_stalled => "Weekly reminder: you have a fix to confirm, and can send a stalled problem up"
 }
 
 data Notice { person_id: Text, reason: Reason, problem_id: Text = "" }
@@ -83,15 +85,21 @@ fn remind(db: State, edit tx: Tx, zone: ServerZone) {
   // After an outage, Sunday's run may be made early on Monday.
   local = zone.to_local(tx.now)
   if local.date.weekday() != 1 or local.time.hour < reminder_hour { return }
-  authors = access.authors_who_can_send_up(db, tx.now, zone)
+  Authors { with_fix, with_stalled } = access.authors_to_remind(db, tx.now, zone)
   for person_id in db.people.all().keys() {
-    if db.open_at(person_id) > 0 {
-      enqueue(edit tx, Notice { person_id, reason: :monday })
-    } else if authors.has(person_id) {
-      // Their roll-up has only that week's news, so it would be empty.
-      enqueue(edit tx, Notice { person_id, reason: :stalled })
+    is_holder = db.open_at(person_id) > 0
+    if reminder(is_holder, with_fix.has(person_id), with_stalled.has(person_id)) is some(reason) {
+      enqueue(edit tx, Notice { person_id, reason })
     }
   }
+}
+
+table reminder(is_holder: Bool, has_fix: Bool, has_stalled: Bool) -> Reason? {
+  true  | _     | _     => :monday
+  false | true  | true  => :fix_and_stalled
+  false | true  | false => :fix
+  false | false | true  => :stalled
+  false | false | false => none
 }
 
 // This runs until the server stops. `account_mail.send_links` logs what's wrong with the settings.
@@ -109,7 +117,7 @@ fn send(mailer: Mailer, site_url: Href, job: jobs.Job<Notice>) {
     :arrival | :news => "{site_url}/problems/{problem_id}"
     :handover => "{site_url}/desk"
     :monday => "{site_url}/roll-up"
-    :stalled => "{site_url}/raised"
+    :stalled | :fix | :fix_and_stalled => "{site_url}/raised"
   }
 
   address =

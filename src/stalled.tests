@@ -7,7 +7,7 @@ import ../share/steps { Action }
 import ./cards { door, listed, van, while_behind }
 import ./decisions { act, answer, expect_only }
 import ./main { play }
-import ./notices { both_reminders, mail_since }
+import ./notices { both_reminders, fix_to_confirm, mail_since }
 import ./people { Company, company, put_under, rename }
 import ./problems { card_for, march, post, roof, roof_by_lee }
 import ./promises { promised_by_lee, wait_until }
@@ -232,6 +232,6 @@ test "an author is reminded on Monday while they can send something up, and nobo
     wait_until(14)
     since = checkpoint()
     wait_until(15)
-    expect mail_since(since) == [both_reminders[1], holders[1]]
+    expect mail_since(since) == ["ann: {fix_to_confirm}", both_reminders[1], holders[1]]
   })
 }

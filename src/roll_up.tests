@@ -1,10 +1,12 @@
 import test_tabs { css }
 import server/scenarios { wait }
+import ./account { signed_in }
 import ./cards { door, listed, van }
 import ./decisions { act }
 import ./main { play }
 import ./people { Company, company, newcomer }
 import ./problems { march, post, roof, roof_by_hana, roof_by_lee }
+import ./promises { promised_by_lee, wait_until }
 
 with scenarios
 
@@ -60,6 +62,60 @@ test "an author's roll-up has the latest step of each of their problems" with te
     tab = ann.open_tab("/roll-up")
     expect listed(tab, "News of your own problems") == [roof]
     expect tab.texts(css(".remark")) == [roof_by_hana] and tab.count(css(".stats")) == 0
+  })
+}
+
+const quiet = "A quiet week, with nothing to report."
+
+test "an author's roll-up lists their problems each week until they close" with test_tabs {
+  set_time_limit(2m)
+  play(() => {
+    Company { lee, ann, .. } = company()
+    ids = [post(ann, day: 4), post(ann, words: van, day: 4)]
+    act(lee, ids[0], :own, day: march(28))
+    wait_until(29)
+    act(ann, ids[1], :add_note)
+    for (address, badges) in [("/roll-up", 1), ("/roll-up?week=2027-03-22", 0)] {
+      tab = ann.open_tab(address)
+      expect not tab.is_visible(quiet) and listed(tab, "Your own problems") == [roof, van]
+      expect tab.texts(css(".deed"))
+        == ["Lee took responsibility for it on Mar 1", "Ann raised it with Lee on Mar 1"]
+      expect tab.count(css(".promise")) == 1
+      expect tab.has_text(css(".promise"), "Fix promised for Mar 28, 2027")
+      expect tab.count(css("article:first-of-type .badge", text: "Promise missed")) == badges
+      tab.close()
+    }
+
+    wait_until(30)
+    for id in ids { act(ann, id, :withdraw) }
+    wait(144h)
+    later = signed_in("ann").open_tab("/roll-up")
+    expect later.is_visible("Week of April 5, 2027") and later.is_visible(quiet)
+    later.click("Week before")
+    expect listed(later, "Your own problems") == [roof, van]
+    expect later.texts(css(".deed")) == ["Ann withdrew it on Mar 30", "Ann withdrew it on Mar 30"]
+    later.click("Week before")
+    expect later.texts(css(".deed"))
+      == ["Lee took responsibility for it on Mar 1", "Ann raised it with Lee on Mar 1"]
+  })
+}
+
+test "a holder's roll-up has the fix that they have yet to confirm" with test_tabs {
+  set_time_limit(2m)
+  play(() => {
+    staff = company()
+    Company { hana, lee, .. } = staff
+    (first, _) = (promised_by_lee(staff), promised_by_lee(staff))
+    by_lee = post(lee, words: van, day: 4)
+    act(hana, by_lee, :own, day: march(5))
+    wait_until(2)
+    act(lee, first, :report_fix)
+    act(hana, by_lee, :report_fix)
+    wait_until(8)
+    tab = lee.open_tab("/roll-up")
+    expect tab.texts(css(".stats dd")) == ["0", "2", "0", "0"]
+    expect listed(tab, "Owned") == [roof, roof] and listed(tab, "Your own problems") == [van]
+    expect tab.texts(css(".deed")).last() == "Hana reported a fix on Mar 2"
   })
 }
 

@@ -207,7 +207,8 @@ fn Model.this_week(self, who: Who) -> Summary {
       lines.push((case.id, section, given, @promise(case), is_marked))
     }
 
-    if case.author == who and case.moved_this_week {
+    is_open = case.stage is :waiting | :owned | :fix_reported
+    if case.author == who and (is_open or case.moved_this_week) {
       lines.push((case.id, :own_news, case.report, @promise(case), is_marked))
     }
   }

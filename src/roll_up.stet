@@ -30,6 +30,21 @@ pub data RollUp { monday: Date, last_day: Date, is_this_week: Bool, items: List<
 
 // `day` is any day of the week that's wanted, or none for this one.
 export query for_week(user: User, db: State, now: Now, zone: ServerZone, day: Date?) -> RollUp {
+  spec today = zone.to_local(now).date
+  spec monday = (day else today).monday()
+  claim succeeds == (monday <= today)
+
+  // No bad news of the reader's own is left out, however long nobody has touched it.
+  claim if succeeds {
+    every id: Text {
+      if problem.saved_in(db.problems, id) is some(saved)
+          and saved.author_id == user.id
+          and was_open_after(saved, monday, zone) {
+        result.items.any(it => it.id == id and it.section is :own_news)
+      }
+    }
+  }
+
   viewer = access.viewer(user, now, zone)
   week = Week { monday: (day else viewer.today).monday(), zone }
   if week.monday > viewer.today { fail calls.not_found("That week hasn't begun.") }
@@ -52,6 +67,14 @@ export query for_week(user: User, db: State, now: Now, zone: ServerZone, day: Da
     is_this_week: week.monday == viewer.today.monday(),
     items,
   }
+}
+
+// Whether it had been raised by the end of this Monday's week, and hadn't closed.
+spec fn was_open_after(saved: Problem, monday: Date, zone: ServerZone) -> Bool {
+  zone.to_local(saved.trail[0].at).date.monday() <= monday
+    and every step in saved.trail {
+      step.stage is :waiting | :owned | :fix_reported or zone.to_local(step.at).date.monday() > monday
+    }
 }
 
 data Week { monday: Date, zone: ServerZone }

@@ -209,7 +209,7 @@ fn Model.this_week(self, who: Who) -> Summary {
 
     is_open = case.stage is :waiting | :owned | :fix_reported
     if case.author == who and (is_open or case.moved_this_week) {
-      lines.push((case.id, :own_news, case.report, @promise(case), is_marked))
+      lines.push((case.id, :own_problem, case.report, @promise(case), is_marked))
     }
   }
 

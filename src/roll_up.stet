@@ -9,9 +9,9 @@ import ./problems { Entry }
 import ./promises { Promise }
 import ./state { State }
 
-// What had become of a problem by the end of the week. `own_news` is for one that the user raised.
-// `inherited` is for a leaver's fix, which the user holds but hasn't chosen to own.
-pub type Section = undecided | owned | inherited | passed_up | sent_up | closed | own_news
+// What had become of a problem by the end of the week. `own_problem` is for one that the user
+// raised. `inherited` is for a leaver's fix, which the user holds but hasn't chosen to own.
+pub type Section = undecided | owned | inherited | passed_up | sent_up | closed | own_problem
 
 // `entry` is the step that put the problem in this section, and `words` is how it read before that.
 pub data Item {
@@ -40,7 +40,7 @@ export query for_week(user: User, db: State, now: Now, zone: ServerZone, day: Da
       if problem.saved_in(db.problems, id) is some(saved)
           and saved.author_id == user.id
           and was_open_after(saved, monday, zone) {
-        result.items.any(it => it.id == id and it.section is :own_news)
+        result.items.any(it => it.id == id and it.section is :own_problem)
       }
     }
   }
@@ -51,12 +51,21 @@ export query for_week(user: User, db: State, now: Now, zone: ServerZone, day: Da
 
   last_day = min(week.monday.plus_days(6) else viewer.today, viewer.today)
   var items = List<Item>()
-  for filed in access.involving(db, viewer) {
-    then = Filed { id: filed.id, problem: week.as_it_ended(filed.problem) else continue }
-    for found in [on_desk(then.problem, viewer.id, week), own_news(then.problem, viewer.id, week)] {
-      if found is some((section, step)) {
-        items.push(item(db, viewer, then, section, step, last_day))
+  involved = access.involving(db, viewer)
+  for done, filed in involved {
+    invariant every earlier in involved[..done] {
+      if earlier.problem.author_id == user.id and was_open_after(earlier.problem, monday, zone) {
+        items.any(it => it.id == earlier.id and it.section is :own_problem)
       }
+    }
+
+    then = Filed { id: filed.id, problem: week.as_it_ended(filed.problem) else continue }
+    if on_desk(then.problem, viewer.id, week) is some((section, position)) {
+      items.push(item(db, viewer, then, section, position, last_day))
+    }
+
+    if then.problem.author_id == viewer.id and week.saw_open(then.problem) {
+      items.push(item(db, viewer, then, :own_problem, last_move(then.problem), last_day))
     }
   }
 
@@ -71,10 +80,9 @@ export query for_week(user: User, db: State, now: Now, zone: ServerZone, day: Da
 
 // Whether it had been raised by the end of this Monday's week, and hadn't closed.
 spec fn was_open_after(saved: Problem, monday: Date, zone: ServerZone) -> Bool {
-  zone.to_local(saved.trail[0].at).date.monday() <= monday
-    and every step in saved.trail {
-      step.stage is :waiting | :owned | :fix_reported or zone.to_local(step.at).date.monday() > monday
-    }
+  zone.to_local(saved.trail[0].at).date.monday() <= monday and every step in saved.trail {
+    step.stage is :waiting | :owned | :fix_reported or zone.to_local(step.at).date.monday() > monday
+  }
 }
 
 data Week { monday: Date, zone: ServerZone }
@@ -89,7 +97,10 @@ fn Week.as_it_ended(self, saved: Problem) -> Problem? {
   if count == 0 { none } else { Problem { ..saved, trail: saved.trail[..count] } }
 }
 
-// These two return a problem's section, and the position of the step that put it there.
+// Whether it was open at any time in this week. `then` is the problem as the week left it.
+fn Week.saw_open(self, then: Problem) -> Bool { then.is_open() or @has(then.newest()) }
+
+// Returns a problem's section, and the position of the step that put it there.
 fn on_desk(then: Problem, person_id: Str, week: Week) -> (Section, Int)? {
   last_here = try then.trail.find_last_where(step => step.holder_id == person_id)
   if then.trail.get(last_here + 1) is some(leaving) {
@@ -102,15 +113,6 @@ fn on_desk(then: Problem, person_id: Str, week: Week) -> (Section, Int)? {
     :fix_reported if not then.is_taken_on() => (:inherited, last_move(then))
     :owned | :fix_reported => (:owned, last_move(then))
     else => if week.has(then.newest()) { (:closed, last_move(then)) } else { none }
-  }
-}
-
-fn own_news(then: Problem, person_id: Str, week: Week) -> (Section, Int)? {
-  position = last_move(then)
-  if then.author_id == person_id and week.has(then.trail[position]) {
-    (:own_news, position)
-  } else {
-    none
   }
 }
 
@@ -132,7 +134,7 @@ fn item(
   Item {
     id: then.id,
     section,
-    words: if section is :own_news { trail[0].words } else { given.words },
+    words: if section is :own_problem { trail[0].words } else { given.words },
     hurts_on: then.problem.hurts_on,
     is_open: then.problem.is_open(),
     was_raised_before: access.link_to(db, viewer, then.problem.earlier_id) is not none,

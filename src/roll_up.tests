@@ -49,7 +49,8 @@ test "each week's roll-up shows a desk as it stood when that week ended" with te
     wait(168h)
     expect lee.send(Server.roll_up.for_week(none)).items.map(it => it.section)
       == [:owned, :undecided, :undecided]
-    expect ann.send(Server.roll_up.for_week(none)).items.is_empty()
+    expect ann.send(Server.roll_up.for_week(none)).items.map(it => (it.words, it.entry.action))
+      == [(roof, :pass_up), (van, :own), (roof, :raise), (roof, :raise)]
   })
 }
 
@@ -60,7 +61,7 @@ test "an author's roll-up has the latest step of each of their problems" with te
     act(lee, id, :pass_up, words: roof_by_lee)
     act(hana, id, :pass_up, words: roof_by_hana)
     tab = ann.open_tab("/roll-up")
-    expect listed(tab, "News of your own problems") == [roof]
+    expect listed(tab, "Your own problems") == [roof]
     expect tab.texts(css(".remark")) == [roof_by_hana] and tab.count(css(".stats")) == 0
   })
 }

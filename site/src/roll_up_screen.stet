@@ -9,13 +9,13 @@ import ./phrases
 import ./problem_card { PromiseLine, RaisedBefore }
 
 table heading(section: Section) -> Str {
-  :undecided => "Undecided"
-  :owned     => "Owned"
-  :inherited => "Leavers' fixes"
-  :passed_up => "Passed up"
-  :sent_up   => "Sent up by author"
-  :closed    => "Closed"
-  :own_news  => "News of your own problems"
+  :undecided   => "Undecided"
+  :owned       => "Owned"
+  :inherited   => "Leavers' fixes"
+  :passed_up   => "Passed up"
+  :sent_up     => "Sent up by author"
+  :closed      => "Closed"
+  :own_problem => "Your own problems"
 }
 
 view RollUpScreen(week: Date? = none) at "/roll-up" in Shell {
@@ -35,7 +35,7 @@ view RollUpScreen(week: Date? = none) at "/roll-up" in Shell {
   </header>
   if @me.has_desk {
     <dl class="stats">
-      for section in Section.all if section is not :own_news {
+      for section in Section.all if section is not :own_problem {
         count = @shown.items.count(it => it.section == section)
         if section is :inherited | :sent_up and count == 0 { continue }
         <div><dt>{heading(section)}</dt><dd>"{count}"</dd></div>

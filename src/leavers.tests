@@ -3,13 +3,15 @@ import test_tabs { css }
 import server/scenarios { TestClient, anonymous, checkpoint, start, wait }
 import ../share/steps { Action }
 import ./account { mailed_code, signed_in }
-import ./cards { listed }
+import ./cards { listed, van }
 import ./decisions { act, as_raised, expect_only, to_nobody }
 import ./main { play }
 import ./notices { mail_since }
 import ./people { Company, colleague, company, id_of, put_under }
 import ./problems { card_for, march, post, roof, roof_by_lee, to_manager }
+import ./promises { wait_until }
 import ./reset
+import ./roll_up { counts }
 
 with scenarios
 
@@ -36,6 +38,32 @@ test "a leaver's team and open problems go up one level, undecided and with thei
     expect ann.send(Server.account.me()).line == ["Hana", "Director"]
     expect lee.send(Server.account.me()) fails e and e.kind is :signed_out
     expect see_out(director, "Director") fails e and e.message.starts_with("Give them a manager")
+  })
+}
+
+test "someone who is brought back has what moved on leaving apart from what they passed up"
+    with test_tabs {
+  set_time_limit(2m)
+  play(() => {
+    Company { director, hana, lee, ann } = company()
+    act(lee, post(ann, day: 4), :pass_up, words: roof_by_lee)
+    act(lee, post(ann, words: van, day: 4), :own)
+    wait_until(4)
+    see_out(director, "Lee")
+    director.send(Server.leavers.bring_back(id_of(director, "Lee")))
+
+    tab = signed_in("lee").open_tab("/roll-up")
+    expect counts(tab)
+      == ["Undecided 0", "Owned 0", "Passed up 1", "Moved on leaving 1", "Closed 0"]
+    expect listed(tab, "Passed up") == [roof] and listed(tab, "Moved on leaving") == [van]
+    tab.visit("/desk")
+    expect listed(tab, "Passed up") == [roof_by_lee] and listed(tab, "Moved on leaving") == [van]
+
+    above = hana.open_tab("/roll-up")
+    expect counts(above) == ["Undecided 2", "Owned 0", "Passed up 0", "Closed 0"]
+    expect not above.screen().contains("Moved on leaving")
+    above.visit("/desk")
+    expect not above.screen().contains("Moved on leaving")
   })
 }
 

@@ -1,4 +1,4 @@
-import test_tabs { css }
+import test_tabs { BrowserTab, css }
 import server/scenarios { wait }
 import ./account { signed_in }
 import ./cards { door, listed, van }
@@ -9,6 +9,11 @@ import ./problems { march, post, roof, roof_by_hana, roof_by_lee }
 import ./promises { promised_by_lee, wait_until }
 
 with scenarios
+
+// Each of a roll-up's counts, after its heading.
+pub fn counts(tab: BrowserTab) -> List<Text> {
+  tab.texts(css(".stats > div")).map(it => it.words().list().join(" "))
+}
 
 test "each week's roll-up shows a desk as it stood when that week ended" with test_tabs {
   set_time_limit(2m)

@@ -11,6 +11,7 @@ import ./notices { both_reminders, fix_to_confirm, mail_since }
 import ./people { Company, company, put_under, rename }
 import ./problems { card_for, march, post, roof, roof_by_lee }
 import ./promises { promised_by_lee, wait_until }
+import ./roll_up { counts }
 import ./overview
 
 with scenarios
@@ -52,7 +53,7 @@ test "an author sends up a missed promise, with its wording and date" with test_
     expect_only(lee, id, [])
 
     tab = lee.open_tab("/roll-up")
-    expect tab.texts(css(".stats > div")).map(it => it.words().list().join(" "))
+    expect counts(tab)
       == ["Undecided 0", "Owned 0", "Passed up 0", "Sent up by author 1", "Closed 0"]
     expect tab.texts(css(".deed")) == ["Ann sent it up from Lee's desk to Hana on Mar 6"]
     tab.visit("/desk")

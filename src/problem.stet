@@ -155,6 +155,13 @@ pub fn Problem.was_sent_from(self, person_id: Str) -> Bool {
   @trail.get(last_here + 1)?.action == :send_up
 }
 
+// The rules let only its holder pass a problem up, so this person did that themselves.
+pub spec fn was_passed_up_by(saved: Problem, person_id: Str) -> Bool {
+  any i in 1..saved.trail.size {
+    saved.trail[i].action is :pass_up and saved.trail[i - 1].holder_id == person_id
+  }
+}
+
 pub fn Problem.involves(self, person_id: Str) -> Bool {
   @author_id == person_id or @has_reached(person_id)
 }

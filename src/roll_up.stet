@@ -4,7 +4,7 @@ import calls
 import time { Date }
 import server/backend { Now, ServerZone, User }
 import ./access { Filed, Viewer }
-import ./problem { Problem, Step }
+import ./problem { Problem, Problems, Step }
 import ./problems { Entry }
 import ./promises { Promise }
 import ./state { State }
@@ -45,6 +45,10 @@ export query for_week(user: User, db: State, now: Now, zone: ServerZone, day: Da
     }
   }
 
+  claim if succeeds {
+    result.items.all(it => gives_due_credit(it, db.problems, user.id))
+  }
+
   viewer = access.viewer(user, now, zone)
   week = Week { monday: (day else viewer.today).monday(), zone }
   if week.monday > viewer.today { fail calls.not_found("That week hasn't begun.") }
@@ -58,6 +62,8 @@ export query for_week(user: User, db: State, now: Now, zone: ServerZone, day: Da
         items.any(it => it.id == earlier.id and it.section is :own_problem)
       }
     }
+
+    invariant items.all(it => gives_due_credit(it, db.problems, user.id))
 
     then = Filed { id: filed.id, problem: week.as_it_ended(filed.problem) else continue }
     if on_desk(then.problem, viewer.id, week) is some((section, position)) {
@@ -83,6 +89,13 @@ spec fn was_open_after(saved: Problem, monday: Date, zone: ServerZone) -> Bool {
   zone.to_local(saved.trail[0].at).date.monday() <= monday and every step in saved.trail {
     step.stage is :waiting | :owned | :fix_reported or zone.to_local(step.at).date.monday() > monday
   }
+}
+
+// Nobody is shown as having passed up a problem unless they did.
+spec fn gives_due_credit(shown: Item, problems: Problems, person_id: Str) -> Bool {
+  shown.section is not :passed_up
+    or (problem.saved_in(problems, shown.id) is some(saved)
+      and problem.was_passed_up_by(saved, person_id))
 }
 
 data Week { monday: Date, zone: ServerZone }

@@ -33,6 +33,7 @@ Problems:
 - Only its author can raise a problem again, only after it has closed, and only once, whatever becomes of the new one.
 - Raising a problem again changes nothing in the earlier one's trail, and a link never changes once it's made.
 - A roll-up lists every problem that its reader raised and that was open at the end of that week.
+- Nobody is shown as having passed up a problem unless they did.
 - Nobody writes more than 100 problems, reported fixes and notes in any 24 hours. Other steps are never limited.
 
 People:
@@ -69,7 +70,7 @@ People:
 - Someone who hasn't accepted their invitation can be a manager. Until they accept, each open problem that rests with them says so on its page and its card, and so does their desk in the director's overview. It stays there and falls overdue as usual, and they get no mail about it.
 - Problems don't move when the reporting lines do. Each stays on its desk, and its next climb follows the new lines.
 - A director is trusted with the lines, and their changes to people have no record of their own. They can mark a holder as left to get their problems, or an author to close theirs unconfirmed, and then bring them back.
-- When someone leaves, their team and their open problems go to their manager. A reported fix stays a fix to confirm, however many holders leave, and the manager has to decide on the rest afresh. Bringing them back returns neither their team nor their problems.
+- When someone leaves, their team and their open problems go to their manager. A reported fix stays a fix to confirm, however many holders leave, and the manager has to decide on the rest afresh. Bringing them back returns neither their team nor their problems. Their roll-up and desk then list those under "Moved on leaving", a heading and a count that appear only when there are some. A problem that has left one desk twice goes by the later time.
 - A roll-up's week runs from Monday to Sunday, and an earlier week shows each problem as it stood at its end, so a promise for that Sunday isn't missed yet. It lists a leaver's fix apart from what its new holder owns. A problem that has moved on shows its present owner's promise.
 - Under "Your own problems", a roll-up lists each that its reader raised and that was open at the week's end, or is open now if the week isn't over, and each that closed in that week. They show their latest step other than a note, and any promise, as those stood then.
 - A problem's author and holder are each mailed a link when the other takes a step, and so is whoever it reaches or is sent up from. Nobody is mailed about their own step. When someone leaves, their manager gets one mail for the whole desk, and each problem's author gets its link, unless they marked the leaver themselves. Anyone who holds an open problem is reminded on Mondays at 08:00, and so is any author who has a fix to confirm or can send a problem up. Nobody gets two: a holder's links to their roll-up, and anyone else's links to their own problems and says which of those they can do. If the server is off then, they're reminded when it starts, unless Monday is over. No mail has a problem's words.

@@ -1,7 +1,7 @@
 // A problem as a list shows it.
 import time { Date }
 import server/members { Members }
-import ../share/steps { Stage }
+import ../share/steps { Action, Stage }
 import ./access { Filed, Viewer }
 import ./chart { Chart }
 import ./problem { Problem }
@@ -24,7 +24,7 @@ pub data Card {
   is_with_me: Bool,
   is_with_invitee: Bool,  // It's open, and its holder hasn't accepted their invitation.
   can_send_up: Bool,
-  was_sent_from_me: Bool,
+  left_me_by: Action?,      // This is the step that took it off the viewer's desk.
   was_raised_before: Bool,  // This is false for someone who may not know of the earlier problem.
   desks_passed: List<Text>,
   desks_above: List<Text>,
@@ -36,6 +36,9 @@ pub fn card(db: State, accounts: Members, viewer: Viewer, filed: Filed) -> Card 
   claim if chart.manager_of(db.people, filed.problem.holder_id()) is some(next_id) {
     result.desks_above.first() == (db.people.row(next_id)?.name else "")
   }
+
+  // A desk lists these under "Passed up".
+  claim if result.left_me_by == :pass_up { problem.was_passed_up_by(filed.problem, viewer.id) }
 
   Filed { id, problem: saved } = filed
   people = db.people
@@ -57,7 +60,7 @@ pub fn card(db: State, accounts: Members, viewer: Viewer, filed: Filed) -> Card 
     is_with_me: saved.holder_id() == viewer.id,
     is_with_invitee: saved.is_open() and is_invited(accounts, saved.holder_id()),
     can_send_up: access.can_send_up(people, viewer, saved),
-    was_sent_from_me: saved.was_sent_from(viewer.id),
+    left_me_by: saved.departure_from(viewer.id).map(position => saved.trail[position].action),
     was_raised_before: access.link_to(db, viewer, saved.earlier_id) is not none,
     desks_passed: desks_passed(people, saved),
     desks_above: chart.names_of(people, chart.line_above(people, saved.holder_id())),

@@ -44,6 +44,7 @@ data Case {
   earlier: Int? = none,  // These two are positions among the cases.
   later: Int? = none,
   has_fix_moved: Bool = false,                        // since it was reported
+  departures: List<(Who, Action)> = [],               // each desk that it has left, and how
   passed_this_week: List<(Who, Text, Section)> = [],  // with the wording that each had
   moved_this_week: Bool = true,
 }
@@ -164,8 +165,17 @@ fn Case.record(edit self, action: Action, words: Str, holder: Named) {
   @wording_before = @wording
   if action is :pass_up | :send_up | :hand_on {
     @desks.push(holder)
+    @departures.push((@holder, action))
     @passed_this_week.push(
-      (@holder, @wording, if action is :send_up { :sent_up } else { :passed_up })
+      (
+        @holder,
+        @wording,
+        match action {
+          :pass_up => :passed_up
+          :send_up => :sent_up
+          else => :moved_on_leaving
+        },
+      )
     )
     @holder = holder.who
   }
@@ -445,6 +455,8 @@ fn expect_same_story(model: Model, who: Who, client: TestClient, case: Case) {
   expect card.days_undecided
     == if model.is_overdue(case) { some(model.today - case.undecided_from) } else { none }
   expect card.can_send_up == model.choices(who, case).has(:send_up)
+  last_left = case.departures.last_where(it => it.0 == who).map(it => it.1)
+  expect card.left_me_by == if case.holder == who { none } else { last_left }
   expect card.promise == model.promise(case)
   expect card.desks_passed == case.desks[..case.desks.size - 1].map(it => model.credit(it))
   expect card.desks_above == model.line(case.holder).map(it => model.name(it))

@@ -149,10 +149,11 @@ pub fn Problem.has_reached(self, person_id: Str) -> Bool {
   @trail.any(step => step.holder_id == person_id)
 }
 
-// Whether its author sent it up from this person's desk, the last time that it was there.
-pub fn Problem.was_sent_from(self, person_id: Str) -> Bool {
-  last_here = @trail.find_last_where(step => step.holder_id == person_id) else return false
-  @trail.get(last_here + 1)?.action == :send_up
+// The position of the step that took it off this person's desk, the last time that it was there.
+// Returns none if it's there now, or never was.
+pub fn Problem.departure_from(self, person_id: Str) -> Int? {
+  next = 1 + (try @trail.find_last_where(step => step.holder_id == person_id))
+  if next < @trail.size { next } else { none }
 }
 
 // The rules let only its holder pass a problem up, so this person did that themselves.

@@ -11,7 +11,15 @@ import ./state { State }
 
 // What had become of a problem by the end of the week. `own_problem` is for one that the user
 // raised. `inherited` is for a leaver's fix, which the user holds but hasn't chosen to own.
-pub type Section = undecided | owned | inherited | passed_up | sent_up | closed | own_problem
+pub type Section =
+  | undecided
+  | owned
+  | inherited
+  | passed_up
+  | sent_up
+  | moved_on_leaving
+  | closed
+  | own_problem
 
 // `entry` is the step that put the problem in this section, and `words` is how it read before that.
 pub data Item {
@@ -115,10 +123,15 @@ fn Week.saw_open(self, then: Problem) -> Bool { then.is_open() or @has(then.newe
 
 // Returns a problem's section, and the position of the step that put it there.
 fn on_desk(then: Problem, person_id: Str, week: Week) -> (Section, Int)? {
-  last_here = try then.trail.find_last_where(step => step.holder_id == person_id)
-  if then.trail.get(last_here + 1) is some(leaving) {
-    section = if leaving.action is :send_up { Section.sent_up } else { Section.passed_up }
-    return if week.has(leaving) { (section, last_here + 1) } else { none }
+  if then.holder_id() != person_id {
+    position = try then.departure_from(person_id)
+    if not week.has(then.trail[position]) { return none }
+    return match then.trail[position].action {
+      :pass_up => (:passed_up, position)
+      :send_up => (:sent_up, position)
+      :hand_on => (:moved_on_leaving, position)
+      else => panic("the rules let no other step change desks")
+    }
   }
 
   match then.stage() {

@@ -117,7 +117,7 @@ test "a reported fix can't be sent up until it's disputed, and a summary stays t
     act(ann, id, :dispute_fix)
     act(ann, id, :send_up)
     expect card_for(director, id).is_with_me and card_for(director, id).words == roof_by_lee
-    expect not card_for(lee, id).was_sent_from_me and card_for(hana, id).was_sent_from_me
+    expect card_for(lee, id).left_me_by == :pass_up and card_for(hana, id).left_me_by == :send_up
   })
 }
 

@@ -26,7 +26,8 @@ view DeskScreen() at "/desk" in Shell {
     title="Fixes to be confirmed"
     listed={@here.filter(card => card.stage is :fix_reported)}
   />
-  <CardList title="Passed up" listed={@above.filter(card => not card.was_sent_from_me)}/>
-  <CardList title="Sent up by author" listed={@above.filter(card => card.was_sent_from_me)}/>
+  <CardList title="Passed up" listed={@above.filter(card => card.left_me_by == :pass_up)}/>
+  <CardList title="Sent up by author" listed={@above.filter(card => card.left_me_by == :send_up)}/>
+  <CardList title="Moved on leaving" listed={@above.filter(card => card.left_me_by == :hand_on)}/>
   <ClosedTable listed={@received}/>
 }

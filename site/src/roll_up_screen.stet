@@ -14,6 +14,7 @@ table heading(section: Section) -> Str {
   :inherited   => "Leavers' fixes"
   :passed_up   => "Passed up"
   :sent_up     => "Sent up by author"
+  :moved_on_leaving => "Moved on leaving"
   :closed      => "Closed"
   :own_problem => "Your own problems"
 }
@@ -37,7 +38,7 @@ view RollUpScreen(week: Date? = none) at "/roll-up" in Shell {
     <dl class="stats">
       for section in Section.all if section is not :own_problem {
         count = @shown.items.count(it => it.section == section)
-        if section is :inherited | :sent_up and count == 0 { continue }
+        if section is :inherited | :sent_up | :moved_on_leaving and count == 0 { continue }
         <div><dt>{heading(section)}</dt><dd>"{count}"</dd></div>
       }
     </dl>

@@ -2,6 +2,7 @@
 import test_tabs { css }
 import server/scenarios { TestClient }
 import ./account { signed_in }
+import ./author_left { expect_nothing_awaited_of_leaver }
 import ./cards { listed, van }
 import ./decisions { act, answer, expect_only }
 import ./main { play_in_zone }
@@ -82,6 +83,14 @@ test "giving a date refuses invisible words past the limit, and saves none withi
   play_on(before_promises, () => {
     (lee, id) = (signed_in("lee"), id_for(signed_in("ann"), roof))
     expect_invisible_words_limited(lee, id, :give_date, "Promise a date", day: "2027-03-10")
+  })
+}
+
+test "giving a date doesn't say that an author who has left can send it up" {
+  set_time_limit(2m)
+  play_on(before_promises, () => {
+    id = id_for(signed_in("ann"), roof)
+    expect_nothing_awaited_of_leaver(signed_in("director"), id)
   })
 }
 

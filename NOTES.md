@@ -56,6 +56,7 @@ People:
 - The spaces around a step's words are dropped. More than 1,200 characters are then refused, visible or not, and the form says that they're too long. Within that, optional words with nothing visible are saved as no words, and an upgrade drops any such words from old steps. Owning a problem, reporting a fix and disputing one each need a few words.
 - An owner can still pass a problem up, until they report a fix. Its author can confirm a fix as soon as someone owns it, and a disputed fix goes back to its owner, with the same promise. If it has changed desks since it was reported, the problem becomes undecided instead, with its original date.
 - Nobody confirms a fix for an author who has left. Once one has been reported, the holder may close the problem as *unconfirmed*, which never counts as fixed.
+- While an open problem's author has left, its page and cards say so, and a reported fix reads "Fix reported". Neither they nor its forms say that the author will confirm a fix, send it up or read a summary. A leaver gets no reminder. If they're brought back, all of that is as it was.
 - However a problem closed, its page offers its author "It's back". That opens the form for raising one, with their original report and no date. What they send is a new problem under all the usual rules, so it starts with today's manager. Cancel saves nothing, and goes back to the earlier page.
 - The new problem's page says when and how the earlier one closed, and its cards and roll-up items say "Raised before". The earlier one's page says when it was raised again. Each page links to the other.
 - A link lets nobody read more. It's shown only to someone who may read both problems. A director who may read just one is told only that the other exists, and anyone else is told nothing.

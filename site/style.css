@@ -57,7 +57,7 @@ article.problem:hover { border-color: var(--ring) }
 .standing > .promise { flex-basis: 100% }
 .undecided { font-size: .85rem; font-weight: 500 }
 .raised-before { justify-self: start }
-.invitee { display: block; font-size: .85rem; font-weight: 500; white-space: normal; overflow-wrap: anywhere }
+.invitee, .author-left { display: block; font-size: .85rem; font-weight: 500; white-space: normal; overflow-wrap: anywhere }
 
 @media (min-width: 70rem) {
   article.problem { grid-template-columns: minmax(0, 1fr) 21rem }

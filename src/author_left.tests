@@ -1,6 +1,5 @@
 // What a problem says while its author has left. Each scene starts on Monday, March 1, 2027.
 import test_tabs { css }
-import server/scenarios
 import server/scenarios { TestClient, wait }
 import ../share/steps { Action }
 import ./account { signed_in }

@@ -23,6 +23,7 @@ pub data Card {
   is_mine: Bool,
   is_with_me: Bool,
   is_with_invitee: Bool,  // It's open, and its holder hasn't accepted their invitation.
+  has_author_left: Bool,  // This is false once it has closed.
   can_send_up: Bool,
   left_me_by: Action?,      // This is the step that took it off the viewer's desk.
   was_raised_before: Bool,  // This is false for someone who may not know of the earlier problem.
@@ -59,6 +60,7 @@ pub fn card(db: State, accounts: Members, viewer: Viewer, filed: Filed) -> Card 
     is_mine,
     is_with_me: saved.holder_id() == viewer.id,
     is_with_invitee: saved.is_open() and is_invited(accounts, saved.holder_id()),
+    has_author_left: saved.is_open() and not chart.works_here(people, saved.author_id),
     can_send_up: access.can_send_up(people, viewer, saved),
     left_me_by: saved.departure_from(viewer.id).map(position => saved.trail[position].action),
     was_raised_before: access.link_to(db, viewer, saved.earlier_id) is not none,

@@ -457,6 +457,8 @@ fn expect_same_story(model: Model, who: Who, client: TestClient, case: Case) {
   expect card.can_send_up == model.choices(who, case).has(:send_up)
   last_left = case.departures.last_where(it => it.0 == who).map(it => it.1)
   expect card.left_me_by == if case.holder == who { none } else { last_left }
+  expect card.has_author_left
+    == (model.leavers.has(case.author) and case.stage is :waiting | :owned | :fix_reported)
   expect card.promise == model.promise(case)
   expect card.desks_passed == case.desks[..case.desks.size - 1].map(it => model.credit(it))
   expect card.desks_above == model.line(case.holder).map(it => model.name(it))

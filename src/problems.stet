@@ -341,6 +341,11 @@ fn story_in(
         == (whole.is_open() and accounts.get(whole.holder_id())?.invited == true)
   }
 
+  // Nobody is left waiting for an author who has gone.
+  claim if succeeds and stored is some(whole) and db.people.row(whole.author_id) is some(author) {
+    result.card.has_author_left == (whole.is_open() and author.has_left)
+  }
+
   // A holder who may pass it up is offered that, with the id that `take_step` will accept.
   claim if succeeds
       and stored is some(whole)

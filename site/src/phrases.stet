@@ -15,6 +15,7 @@ pub fn standing(card: Card) -> Text {
     (:owned, true) => "Owned by you"
     (:owned, false) => "Owned by {card.holder}"
     (:fix_reported, _) if card.is_mine => "Fix for you to confirm"
+    (:fix_reported, _) if card.has_author_left => "Fix reported"
     (:fix_reported, _) => "Fix for {card.author} to confirm"
     (:fixed, _) => "Fixed"
     (:withdrawn, _) => "Withdrawn"

@@ -36,6 +36,7 @@ pub view Standing(card: Card) {
   <p class="row standing">
     if card.is_overdue { <span class="badge danger">"Overdue"</span> }
     <span class="badge {tone(card.stage)}">{phrases.standing(card)}</span>
+    if card.has_author_left { <span class="author-left">"{card.author} has left"</span> }
     if card.was_raised_before { <RaisedBefore/> }
     if card.days_undecided is some(count) {
       <span class="undecided">{phrases.undecided(count)}</span>

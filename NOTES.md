@@ -1,7 +1,7 @@
 # Notes
 
 ## Open questions
-- Should everyone who reads a problem be told that it was raised before, or raised again? The ticket on "It's back" says so without an exception, but only a director may tell that a problem exists without having raised or held it. That rule is kept. So if Lee fixed the first by himself and passes the second up, Hana doesn't see "Raised before". A director sees that much, but not when or how the other one closed or was raised.
+There are none.
 
 ## Rules that always hold
 Who may see and do what:

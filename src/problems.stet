@@ -75,6 +75,7 @@ export mutation raise(
   )
 
   access.check_recipient(db.people, recipient, manager_id)
+  prove recipient.value == manager_id
   report = wording.tidied(words)
   limits = wording.limits_for_report(chart.line_above(db.people, tx.user_id).size)
   if not limits.allow(report) {

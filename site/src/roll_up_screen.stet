@@ -9,14 +9,14 @@ import ./phrases
 import ./problem_card { PromiseLine, RaisedBefore }
 
 table heading(section: Section) -> Str {
-  :undecided   => "Undecided"
-  :owned       => "Owned"
-  :inherited   => "Leavers' fixes"
-  :passed_up   => "Passed up"
-  :sent_up     => "Sent up by author"
+  :undecided        => "Undecided"
+  :owned            => "Owned"
+  :inherited        => "Leavers' fixes"
+  :passed_up        => "Passed up"
+  :sent_up          => "Sent up by author"
   :moved_on_leaving => "Moved on leaving"
-  :closed      => "Closed"
-  :own_problem => "Your own problems"
+  :closed           => "Closed"
+  :own_problem      => "Your own problems"
 }
 
 view RollUpScreen(week: Date? = none) at "/roll-up" in Shell {

@@ -56,10 +56,12 @@ fn consequence(action: Action, limits: Limits, story: Story) -> Text {
     :send_up => "It goes to {manager} undecided, with the same wording and date, and {card.holder} will be told."
     :own if card.has_author_left => "It stays on your desk until you report a fix and close it unconfirmed, or pass it up. You can move your date once. If you miss it, the director can read the problem."
     :own => "It stays on your desk until {card.author} confirms a fix, or you pass it up. You can move your date once. If you miss it, the director can read the problem, and {card.author} can send it up."
-    :give_date if card.has_author_left => "You can move this date once. If you miss it, the director can read the problem."
+    :give_date if card.has_author_left =>
+      "You can move this date once. If you miss it, the director can read the problem."
     :give_date => "You can move this date once. If you miss it, the director can read the problem, and {card.author} can send it up."
     :move_promise => "You can move it only once, and the trail keeps both dates."
-    :report_fix if card.has_author_left => "{card.author} has left, so it stays open until you close it unconfirmed."
+    :report_fix if card.has_author_left =>
+      "{card.author} has left, so it stays open until you close it unconfirmed."
     :report_fix => "It stays open until {card.author} confirms the fix."
     :dispute_fix if story.is_taken_on => "It goes back to {card.holder}, who still owns it."
     :dispute_fix => "It keeps its date, and {card.holder} has to own it or pass it up."

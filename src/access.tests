@@ -4,14 +4,15 @@ import server/access_test { Customer }
 import server/scenarios { anonymous, wait }
 import server/two_worlds
 import ../share/steps { Action }
-import ./account { signed_in }
-import ./cards { van }
-import ./decisions { act, as_raised, to_nobody }
+import ./decisions
+import ./helpers {
+  Company, act, as_raised, card_for, colleague, company, id_of, listed, march, newcomer, post,
+  post_again, put_under, roof, roof_by_lee, see_out, signed_in, to_manager, to_nobody, van,
+}
+import ./leavers
 import ./main { play }
-import ./people { Company, Details, colleague, company, id_of, newcomer, put_under }
-import ./problems { card_for, march, post, roof, roof_by_lee, to_manager }
-import ./leavers { see_out }
-import ./raised_again { post_again }
+import ./people { Details }
+import ./problems
 
 // This fails if someone can see or change what's another's, or use what's only for a director. It
 // finds each export by itself.

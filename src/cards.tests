@@ -1,29 +1,15 @@
 // These scenes read back what the page's lists show.
-import test_tabs { BrowserTab, css }
+import test_tabs { css }
 import server/scenarios { checkpoint, wait }
 import ../share/steps { Action }
-import ./decisions { act }
+import ./helpers {
+  Company, act, card_for, company, door, listed, mail_since, post, put_under, rename, roof,
+  roof_by_hana, roof_by_lee, van, while_behind,
+}
 import ./main { play, play_in_zone }
-import ./notices { mail_since }
-import ./people { Company, company, put_under, rename }
-import ./problems { card_for, post, roof, roof_by_hana, roof_by_lee }
+import ./problems
 
 with scenarios, test_tabs
-
-pub const van = "The van's brakes are down to the metal"
-pub const door = "The fire door in bay 2 doesn't close"
-
-// The words of each problem under this heading, in order.
-pub fn listed(tab: BrowserTab, title: Str) -> List<Text> {
-  tab.texts(css("section[aria-label=\"{title}\"] a"))
-}
-
-// Makes a change that this tab won't hear of for 20 seconds, unless it asks.
-pub fn while_behind(tab: BrowserTab, change: fn()) {
-  tab.set_network(:late_request(20s), only: "/_calls/live")
-  wait(3s)
-  change()
-}
 
 test "someone raises a problem, is told of their mistakes, and keeps what they typed" {
   play(() => {

@@ -1,38 +1,16 @@
 import tasks
-import test_tabs { BrowserTab, css }
+import test_tabs { css }
 import server/scenarios { TestClient, becomes_true, wait }
-import ./account { signed_in }
-import ./cards { listed, while_behind }
-import ./leavers { see_out }
-import ./main { play }
-import ./people { Company, company, newcomer, put_under, rename }
-import ./problems {
-  card_for, march, no_more_today, post, roof, roof_by_hana, roof_by_lee, to_manager,
+import ./decisions
+import ./helpers {
+  Company, act, answer, as_raised, card_for, company, expect_only, listed, march, newcomer,
+  no_more_today, post, put_under, rename, roof, roof_by_hana, roof_by_lee, see_out, signed_in,
+  to_manager, to_nobody, while_behind,
 }
+import ./main { play }
+import ./problems
 
 with scenarios
-
-// Takes a step, having just read the problem. An owner promises the latest date that they can,
-// unless they're given one.
-pub fn act(person: TestClient, id: Str, action: Action, words: Str = "Noted", day: Date? = none) {
-  story = person.send(Server.problems.story(id))
-  (seen, recipient) = (Seen.of(story.version), Seen.of(story.recipient_id))
-  person.send(
-    Server.decisions.take_step(seen, recipient, action, words, day else story.dates.latest)
-  )
-}
-
-pub fn to_nobody() -> Seen<Text?> { Seen.of(none) }
-
-pub fn as_raised(id: Str) -> Seen<Version> { Seen.of(Version { id, step_count: 1 }) }
-
-// Checks that the page would offer just these, and that the server refuses all the rest.
-pub fn expect_only(person: TestClient, id: Str, allowed: [Action]) {
-  expect person.send(Server.problems.story(id)).choices.map(it => it.action) == allowed
-  for action in Action.all.filter(it => not allowed.has(it)) {
-    expect act(person, id, action, words: roof_by_hana) fails e and e.kind is :forbidden
-  }
-}
 
 test "a problem climbs one desk at a time, with its date and every wording" {
   play(() => {
@@ -230,14 +208,6 @@ test "an author who holds their own problem can't keep fixing it and disputing t
 }
 
 // ## Through the page
-
-pub fn answer(tab: BrowserTab, button: Str, words: Str, day: Str? = none) {
-  wait(3s)  // The page ignores a click on a button that has only just appeared.
-  tab.click(button)
-  tab.type(css("textarea"), words)
-  if day is some(typed) { tab.type("When will it be fixed?", typed) }
-  tab.click("Send")
-}
 
 test "an author watches their problem climb, and reads each rewording" with test_tabs {
   play(() => {

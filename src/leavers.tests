@@ -1,24 +1,21 @@
 import tasks
 import test_tabs { css }
-import server/scenarios { TestClient, anonymous, checkpoint, start, wait }
+import server/scenarios { anonymous, checkpoint, start, wait }
 import ../share/steps { Action }
-import ./account { mailed_code, signed_in }
-import ./cards { listed, van }
-import ./decisions { act, as_raised, expect_only, to_nobody }
+import ./account
+import ./decisions
+import ./helpers {
+  Company, act, as_raised, card_for, colleague, company, counts, expect_only, id_of, listed,
+  mail_since, mailed_code, march, post, put_under, roof, roof_by_lee, see_out, signed_in,
+  to_manager, to_nobody, van, wait_until,
+}
+import ./leavers
 import ./main { play }
-import ./notices { mail_since }
-import ./people { Company, colleague, company, id_of, put_under }
-import ./problems { card_for, march, post, roof, roof_by_lee, to_manager }
-import ./promises { wait_until }
+import ./people
+import ./problems
 import ./reset
-import ./roll_up { counts }
 
 with scenarios
-
-pub fn see_out(director: TestClient, name: Str) {
-  leaver = colleague(director, name)
-  director.send(Server.leavers.mark_left(leaver.id, Seen.of(leaver.details)))
-}
 
 test "a leaver's team and open problems go up one level, undecided and with their dates" {
   play(() => {

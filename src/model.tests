@@ -6,16 +6,17 @@ import time { Date }
 import server/scenarios { TestClient, checkpoint, kill, start, wait }
 import ../share/steps { Action, Stage }
 import ./access { Link }
-import ./account { signed_in }
-import ./decisions { act }
-import ./leavers { see_out }
+import ./account
+import ./helpers {
+  act, company, id_of, is_missed, mail_since, march, put_under, rename, roof, see_out, signed_in,
+  to_manager,
+}
+import ./leavers
 import ./main { play }
-import ./notices { mail_since }
-import ./people { company, id_of, put_under, rename }
-import ./problems { march, roof, to_manager }
+import ./overview
+import ./problems
 import ./promises { Promise }
 import ./roll_up { Section }
-import ./overview
 
 table Who  | title: Str {
   director | "Director"

@@ -1,23 +1,12 @@
-import server/scenarios { Checkpoint, checkpoint, kill, last_as_reply, start, wait }
+import server/scenarios { checkpoint, kill, start, wait }
 import ../share/steps { Action }
-import ./decisions { act }
-import ./leavers { see_out }
+import ./helpers {
+  Company, act, both_reminders, company, fix_to_confirm, mail_since, march, open_problems, post,
+  promised_by_lee, put_under, reminders_on, roof_by_lee, see_out, wait_until,
+}
 import ./main { play }
-import ./people { Company, company, put_under }
-import ./problems { march, post, roof_by_lee }
-import ./promises { promised_by_lee, wait_until }
 
 with scenarios
-
-// Each mail's recipient and text, on one line.
-pub fn mail_since(since: Checkpoint) -> List<Text> {
-  wait(1m)
-  ["ann", "lee", "hana", "director"].flat_map(name => {
-    since.outgoing_calls("MAIL {name}@example.com").map(sent => {
-      "{name}: {last_as_reply([sent]).body.words().list().join(" ")}"
-    })
-  })
-}
 
 test "the holder and the author are mailed a link, and none of the words" {
   play(() => {
@@ -107,12 +96,6 @@ test "Monday brings one reminder for a whole desk, and none for what has left it
   })
 }
 
-// A problem that Ann raises on the first Monday has stalled by the second.
-pub const both_reminders: List<Text> = [
-  "ann: Weekly reminder: you can send a stalled problem up: https://app.example/raised",
-  "lee: Your weekly roll-up has open problems: https://app.example/roll-up",
-]
-
 test "on Monday morning, whoever holds an open problem is reminded, even after a restart" {
   set_time_limit(2m)
   play(() => {
@@ -157,19 +140,6 @@ test "whatever the outage, there's one reminder each if the server is up on Mond
     wait(48h - starts)
     expect mail_since(since) == if starts < 16h { both_reminders } else { [] }
   })
-}
-
-pub const open_problems = "Your weekly roll-up has open problems: https://app.example/roll-up"
-pub const fix_to_confirm = "Weekly reminder: you have a fix to confirm: https://app.example/raised"
-
-// The mail that goes out at 08:00 on this day in March, with none in the hours before.
-pub fn reminders_on(day: Int) -> List<Text> {
-  wait_until(day, time: 0h)
-  since = checkpoint()
-  wait_until(day, time: 8h - 2m)
-  expect mail_since(since).is_empty()
-  wait(1m)
-  mail_since(since)
 }
 
 test "an author is reminded of a reported fix every Monday, until they answer" {

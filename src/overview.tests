@@ -1,13 +1,13 @@
 import test_tabs { BrowserTab, css }
 import server/scenarios { TestClient, anonymous, checkpoint, wait }
 import ../share/steps { Action }
-import ./account { mailed_code, signed_in }
-import ./cards { door, listed, van }
-import ./decisions { act }
-import ./leavers { see_out }
+import ./helpers {
+  Company, act, card_for, company, door, id_of, listed, mailed_code, newcomer, post, put_under,
+  roof, roof_by_lee, see_out, signed_in, van,
+}
 import ./main { play, play_in_zone }
-import ./people { Company, company, id_of, newcomer, put_under }
-import ./problems { card_for, post, roof, roof_by_lee }
+import ./overview
+import ./people
 import ./reset
 
 with scenarios

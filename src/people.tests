@@ -1,48 +1,15 @@
 import tasks
 import test_tabs { css }
-import server/scenarios { TestClient, anonymous, checkpoint }
-import ./account { mailed_code, signed_in }
-import ./decisions { act }
+import server/scenarios
+import ./account
+import ./helpers {
+  Company, act, card_for, colleague, company, id_of, newcomer, post, put_under, roof_by_lee,
+  signed_in,
+}
 import ./main { play }
 import ./people
-import ./problems { card_for, post, roof_by_lee }
-import ./reset
 
 with scenarios
-
-// Returns someone whom the director has invited, and who has chosen a password and signed in.
-pub fn newcomer(name: Name, under: Str = "Director") -> TestClient {
-  (director, since, login) = (signed_in("director"), checkpoint(), name.lower_ascii())
-  _ = director.send(Server.people.invite(name, "{login}@example.com", id_of(director, under)))
-  anonymous().send(Server.reset.set_password(mailed_code(login, since), "a-password"))
-  signed_in(login)
-}
-
-// `name` is the one that they were invited under, so this finds them after a rename too.
-pub fn colleague(director: TestClient, name: Str) -> Colleague {
-  (everyone, email) = (director.send(Server.people.list()), Text("{name}@example.com"))
-  copy (everyone.first_where(it => it.email.equals_no_case_ascii(email)) else panic("not listed"))
-}
-
-pub fn rename(director: TestClient, name: Str, new_name: Name) {
-  person = colleague(director, name)
-  change = Edit.of(person.details, Details { ..person.details, name: new_name })
-  _ = director.send(Server.people.update(person.id, change))
-}
-
-pub fn id_of(director: TestClient, name: Str) -> Text { colleague(director, name).id }
-
-pub data Company { director: TestClient, hana: TestClient, lee: TestClient, ann: TestClient }
-
-// Most scenes start here. Ann reports to Lee, who reports to Hana, who reports to the director.
-pub fn company() -> Company {
-  Company {
-    director: signed_in("director"),
-    hana: newcomer("Hana"),
-    lee: newcomer("Lee", under: "Hana"),
-    ann: newcomer("Ann", under: "Lee"),
-  }
-}
 
 test "each person's line runs from their own manager to the director" {
   play(() => {
@@ -64,12 +31,6 @@ test "only a director invites, to a new address and under someone who works here
     expect director.send(Server.people.invite("Cyd", "CY@example.com", hana_id)) fails e
       and e.message == "Someone here already has that address."
   })
-}
-
-pub fn put_under(director: TestClient, name: Str, manager: Str?) {
-  moved = colleague(director, name)
-  manager_id = manager.map(it => id_of(director, it))
-  director.send(Server.people.move(moved.id, Seen.of(moved.details), manager_id))
 }
 
 test "the lines can't loop, leave anyone adrift, or be changed from a chart that's behind" {

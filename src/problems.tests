@@ -1,32 +1,14 @@
-// A scene starts on Monday, March 1, 2027.
-import server/scenarios { TestClient, anonymous, kill, start, wait }
+// Each scene starts on Monday, March 1, 2027.
+import server/scenarios { anonymous, kill, start, wait }
 import server/store
 import ./chart { Name }
-import ./decisions { act }
+import ./helpers {
+  Company, act, card_for, company, march, newcomer, no_more_today, post, roof, to_manager,
+}
 import ./main { play, play_in_zone }
-import ./people { Company, company, newcomer }
-import ./account
+import ./problems
 
 with scenarios
-
-// These are 69, 39 and 22 characters long.
-pub const roof = "The roof leaks over bay 4, and the stock there is wet after each rain"
-pub const roof_by_lee = "Bay 4's roof leaks and is wetting stock"
-pub const roof_by_hana = "Bay 4 needs a new roof"
-
-pub fn march(day: Int) -> Date { Date.of(2027, 3, day) else panic("no such day") }
-
-// Returns the problem's id.
-pub fn post(author: TestClient, words: Str = roof, day: Int = 5) -> Text {
-  author.send(Server.problems.raise(to_manager(author), words, march(day)))
-}
-
-// Whom this person's screen would name, if it were up to date.
-pub fn to_manager(writer: TestClient) -> Seen<Text?> {
-  Seen.of(writer.send(Server.account.me()).manager_id)
-}
-
-pub fn card_for(reader: TestClient, id: Str) -> Card { reader.send(Server.problems.story(id)).card }
 
 test "a new problem waits with its author's manager, and only those two can read it" {
   play(() => {
@@ -94,8 +76,6 @@ test "a problem is raised once, even if it's sent again after a crash" {
     expect ann.send(Server.problems.raised()).size == 1
   })
 }
-
-pub const no_more_today = "You've written 100 reports and notes in 24 hours. Try again tomorrow."
 
 test "someone can enter a long backlog, but can't bury their manager's desk" {
   set_time_limit(2m)

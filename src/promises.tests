@@ -1,14 +1,14 @@
 // Each scene starts on Monday, March 1, 2027.
-import calls { Seen }
 import test_tabs { css }
-import server/scenarios { TestClient, wait }
-import ./cards { door, listed, van }
-import ./decisions { act, answer, as_raised, expect_only, to_nobody }
-import ./leavers { see_out }
+import server/scenarios { wait }
+import ./decisions
+import ./helpers {
+  Company, act, answer, as_raised, card_for, company, door, expect_only, is_missed, listed, march,
+  post, promised_by_lee, roof, roof_by_lee, see_out, to_manager, to_nobody, van, wait_until,
+}
 import ./main { play, play_in_zone }
-import ./people { Company, company }
-import ./problems { card_for, march, post, roof, roof_by_lee, to_manager }
 import ./overview
+import ./problems
 import ./roll_up
 
 with scenarios
@@ -84,23 +84,6 @@ test "a promise ends when its problem changes desks or closes, and stays in the 
       expect story.trail.filter_map(it => it.promised_for) == [march(9)]
     }
   })
-}
-
-// Waits until this long after a day in March begins, in UTC.
-pub fn wait_until(day: Int, time: Duration = 9h) {
-  wait(march(day).start_of_day() + time - Clock.now())
-}
-
-// Returns the id of a problem of Ann's that's dated March 4, whose fix Lee has promised for
-// March 5.
-pub fn promised_by_lee(staff: Company) -> Text {
-  id = post(staff.ann, day: 4)
-  act(staff.lee, id, :own, words: "Will look.", day: march(5))
-  id
-}
-
-pub fn is_missed(reader: TestClient, id: Str) -> Bool {
-  card_for(reader, id).promise?.is_missed == true
 }
 
 test "a promise is missed once its day has ended at the company, and opens to the director" {

@@ -2,28 +2,19 @@
 import tasks
 import test_tabs { BrowserTab, css }
 import server/scenarios { TestClient, checkpoint, wait }
-import ./account { signed_in }
-import ./cards { listed }
-import ./decisions { act }
-import ./leavers { see_out }
-import ./main { play }
-import ./notices { mail_since }
-import ./people { Company, company, id_of, newcomer, put_under }
-import ./problems {
-  card_for, march, no_more_today, post, roof, roof_by_hana, roof_by_lee, to_manager,
+import ./helpers {
+  Company, act, card_for, company, counts, id_of, listed, mail_since, march, newcomer,
+  no_more_today, post, post_again, put_under, roof, roof_again, roof_by_hana, roof_by_lee, see_out,
+  signed_in, to_manager, wait_until,
 }
-import ./promises { wait_until }
+import ./leavers
+import ./main { play }
 import ./overview
+import ./people
+import ./problems
 import ./roll_up
 
 with scenarios
-
-pub const roof_again = "{roof}. It's dripping again."
-
-// Returns the new problem's id.
-pub fn post_again(author: TestClient, id: Text, words: Str = roof_again, day: Int = 20) -> Text {
-  author.send(Server.problems.raise(to_manager(author), words, march(day), earlier_id: id))
-}
 
 // Returns the id of a problem of Ann's, once Lee has reported its fix on March 2.
 fn reported_by_lee(staff: Company) -> Text {

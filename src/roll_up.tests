@@ -1,19 +1,13 @@
-import test_tabs { BrowserTab, css }
+import test_tabs { css }
 import server/scenarios { wait }
-import ./account { signed_in }
-import ./cards { door, listed, van }
-import ./decisions { act }
+import ./helpers {
+  Company, act, company, door, listed, march, newcomer, post, promised_by_lee, roof, roof_by_hana,
+  roof_by_lee, signed_in, van, wait_until,
+}
 import ./main { play }
-import ./people { Company, company, newcomer }
-import ./problems { march, post, roof, roof_by_hana, roof_by_lee }
-import ./promises { promised_by_lee, wait_until }
+import ./roll_up
 
 with scenarios
-
-// Each of a roll-up's counts, after its heading.
-pub fn counts(tab: BrowserTab) -> List<Text> {
-  tab.texts(css(".stats > div")).map(it => it.words().list().join(" "))
-}
 
 test "each week's roll-up shows a desk as it stood when that week ended" with test_tabs {
   set_time_limit(2m)

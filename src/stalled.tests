@@ -4,15 +4,15 @@ import tasks
 import test_tabs { css }
 import server/scenarios { TestClient, checkpoint, wait }
 import ../share/steps { Action }
-import ./cards { door, listed, van, while_behind }
-import ./decisions { act, answer, expect_only }
+import ./decisions
+import ./helpers {
+  Company, act, answer, both_reminders, card_for, company, counts, door, expect_only,
+  fix_to_confirm, listed, mail_since, march, post, promised_by_lee, put_under, rename, roof,
+  roof_by_lee, van, wait_until, while_behind,
+}
 import ./main { play }
-import ./notices { both_reminders, fix_to_confirm, mail_since }
-import ./people { Company, company, put_under, rename }
-import ./problems { card_for, march, post, roof, roof_by_lee }
-import ./promises { promised_by_lee, wait_until }
-import ./roll_up { counts }
 import ./overview
+import ./problems
 
 with scenarios
 

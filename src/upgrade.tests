@@ -1,14 +1,13 @@
 // These scenes start on data that earlier releases saved.
 import test_tabs { css }
 import server/scenarios { TestClient }
-import ./account { signed_in }
-import ./author_left { expect_nothing_awaited_of_leaver }
-import ./cards { listed, van }
-import ./decisions { act, answer, expect_only }
+import ./helpers {
+  act, answer, card_for, expect_invisible_words_limited, expect_nothing_awaited_of_leaver,
+  expect_only, is_missed, listed, march, roof, signed_in, van, wait_until,
+}
 import ./main { play_in_zone }
-import ./problems { card_for, march, roof }
-import ./promises { Promise, is_missed, wait_until }
-import ./word_limit { expect_invisible_words_limited }
+import ./problems
+import ./promises { Promise }
 
 with scenarios, test_tabs
 

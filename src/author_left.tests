@@ -3,10 +3,9 @@ import test_tabs
 import server/scenarios
 import ../share/steps { Action }
 import ./helpers {
-  Company, act, company, expect_nothing_awaited_of_leaver, fix_to_confirm, id_of, open_problems,
-  post, promised_by_lee, reminders_on, see_out, wait_until,
+  Company, act, bring_back, company, expect_nothing_awaited_of_leaver, fix_to_confirm,
+  open_problems, post, promised_by_lee, reminders_on, see_out, wait_until,
 }
-import ./leavers
 import ./main { play }
 
 with scenarios, test_tabs
@@ -30,7 +29,7 @@ test "a holder is told that a fix's author has left, and she's awaited again onc
 
     expect reminders_on(8) == ["lee: {open_problems}"]
     wait_until(9)
-    director.send(Server.leavers.bring_back(id_of(director, "Ann")))
+    bring_back(director, "Ann")
     for path in [Text("/desk"), "/problems/{id}"] {
       tab = lee.open_tab(path)
       expect tab.is_visible("Fix for Ann to confirm") and not tab.is_visible("Ann has left")

@@ -1,10 +1,9 @@
 // These scenes read back what the page's lists show.
 import test_tabs { css }
 import server/scenarios { checkpoint, wait }
-import ../share/steps { Action }
 import ./helpers {
-  Company, act, card_for, company, door, listed, mail_since, post, put_under, rename, roof,
-  roof_by_hana, roof_by_lee, van, while_behind,
+  Company, act, card_for, company, door, listed, mail_since, own_and_report_fix, post, put_under,
+  rename, roof, roof_by_hana, roof_by_lee, van, while_behind,
 }
 import ./main { play, play_in_zone }
 import ./problems
@@ -120,7 +119,7 @@ test "a manager's desk sorts what has reached them, and leaves out what they rai
     act(lee, post(ann), :pass_up, words: roof_by_lee)
     act(lee, post(ann, words: van), :own)
     door_id = post(ann, words: door)
-    for action in [Action.own, :report_fix] { act(lee, door_id, action) }
+    own_and_report_fix(lee, door_id)
     _ = (post(ann, words: rota, day: 20), post(ann, words: scanner, day: 2))
     _ = post(lee, words: "We're two people short until June")
 
@@ -139,7 +138,7 @@ test "the author and the manager are each told whose move it is" {
     _ = post(ann, day: 1)
     act(lee, post(ann, day: 2), :own)
     reported = post(ann, day: 3)
-    for action in [Action.own, :report_fix] { act(lee, reported, action) }
+    own_and_report_fix(lee, reported)
 
     (author, manager) = (ann.open_tab("/raised"), lee.open_tab("/desk"))
     badges = css(".standing .badge")

@@ -4,8 +4,8 @@ import server/scenarios { TestClient, becomes_true, wait }
 import ./decisions
 import ./helpers {
   Company, act, answer, as_raised, card_for, company, expect_only, listed, march, newcomer,
-  no_more_today, post, put_under, rename, roof, roof_by_hana, roof_by_lee, see_out, signed_in,
-  to_manager, to_nobody, while_behind,
+  no_more_today, own_and_report_fix, post, put_under, rename, roof, roof_by_hana, roof_by_lee,
+  see_out, signed_in, to_manager, to_nobody, while_behind,
 }
 import ./main { play }
 import ./problems
@@ -56,7 +56,7 @@ test "a disputed fix goes back to its owner, who can then pass it up undecided" 
   play(() => {
     Company { lee, ann, .. } = company()
     id = post(ann)
-    for action in [Action.own, :report_fix] { act(lee, id, action) }
+    own_and_report_fix(lee, id)
     act(ann, id, :dispute_fix)
     expect card_for(ann, id).stage is :owned
     act(lee, id, :pass_up, words: roof_by_lee)

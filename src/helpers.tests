@@ -77,6 +77,10 @@ pub fn see_out(director: TestClient, name: Str) {
   director.send(Server.leavers.mark_left(leaver.id, Seen.of(leaver.details)))
 }
 
+pub fn bring_back(director: TestClient, name: Str) {
+  director.send(Server.leavers.bring_back(id_of(director, name)))
+}
+
 // ## Problems
 
 // These are 69, 39 and 22 characters long.
@@ -117,6 +121,11 @@ pub fn act(person: TestClient, id: Str, action: Action, words: Str = "Noted", da
   person.send(
     Server.decisions.take_step(seen, recipient, action, words, day else story.dates.latest)
   )
+}
+
+pub fn own_and_report_fix(holder: TestClient, id: Str) {
+  act(holder, id, :own)
+  act(holder, id, :report_fix)
 }
 
 // Returns the id of a problem of Ann's that's dated March 4, whose fix Lee has promised for
@@ -161,14 +170,14 @@ pub fn mailed_code(name: Str, since: Checkpoint) -> Text {
   Text(line.cut('#').1 else line)
 }
 
-// A problem that Ann raises on the first Monday has stalled by the second.
-pub const both_reminders: List<Text> = [
-  "ann: Weekly reminder: you can send a stalled problem up: https://app.example/raised",
-  "lee: Your weekly roll-up has open problems: https://app.example/roll-up",
-]
-
+// The text of each of Monday's reminders.
 pub const open_problems = "Your weekly roll-up has open problems: https://app.example/roll-up"
 pub const fix_to_confirm = "Weekly reminder: you have a fix to confirm: https://app.example/raised"
+
+pub const can_send_up =
+  "Weekly reminder: you can send a stalled problem up: https://app.example/raised"
+
+pub const fix_and_send_up = "Weekly reminder: you have a fix to confirm, and can send a stalled problem up: https://app.example/raised"
 
 // The mail that goes out at 08:00 on this day in March, with none in the hours before.
 pub fn reminders_on(day: Int) -> List<Text> {
@@ -201,7 +210,7 @@ pub fn listed(tab: BrowserTab, title: Str) -> List<Text> {
   tab.texts(css("section[aria-label=\"{title}\"] a"))
 }
 
-// Each of a roll-up's counts, after its heading.
+// Each count at the top of a roll-up or the overview, after its heading.
 pub fn counts(tab: BrowserTab) -> List<Text> {
   tab.texts(css(".stats > div")).map(it => it.words().list().join(" "))
 }
@@ -264,7 +273,7 @@ pub fn expect_nothing_awaited_of_leaver(director: TestClient, id: Str) {
   told = told_to_lee(id)
   expect told.size >= before.size and told[..2].all(it => it.contains("Ann has left"))
   expect told.filter(it => it.replace("Ann has left", "").contains("Ann")) == []
-  director.send(Server.leavers.bring_back(id_of(director, "Ann")))
+  bring_back(director, "Ann")
   expect told_to_lee(id) == before
 }
 

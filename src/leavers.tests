@@ -1,13 +1,12 @@
 import tasks
 import test_tabs { css }
 import server/scenarios { anonymous, checkpoint, start, wait }
-import ../share/steps { Action }
 import ./account
 import ./decisions
 import ./helpers {
-  Company, act, as_raised, card_for, colleague, company, counts, expect_only, id_of, listed,
-  mail_since, mailed_code, march, post, put_under, roof, roof_by_lee, see_out, signed_in,
-  to_manager, to_nobody, van, wait_until,
+  Company, act, as_raised, bring_back, card_for, colleague, company, counts, expect_only, id_of,
+  listed, mail_since, mailed_code, march, own_and_report_fix, post, put_under, roof, roof_by_lee,
+  see_out, signed_in, to_manager, to_nobody, van, wait_until,
 }
 import ./leavers
 import ./main { play }
@@ -47,7 +46,7 @@ test "someone who is brought back has what moved on leaving apart from what they
     act(lee, post(ann, words: van, day: 4), :own)
     wait_until(4)
     see_out(director, "Lee")
-    director.send(Server.leavers.bring_back(id_of(director, "Lee")))
+    bring_back(director, "Lee")
 
     tab = signed_in("lee").open_tab("/roll-up")
     expect counts(tab)
@@ -64,10 +63,10 @@ test "someone who is brought back has what moved on leaving apart from what they
   })
 }
 
-// Returns the id of a problem of Ann's for which Lee has reported a fix.
-fn fixed_by_lee(staff: Company) -> Text {
+// Returns the id of a problem of Ann's that's dated March 1, whose fix she has yet to confirm.
+fn fix_reported_by_lee(staff: Company) -> Text {
   id = post(staff.ann, day: 1)
-  for action in [Action.own, :report_fix] { act(staff.lee, id, action) }
+  own_and_report_fix(staff.lee, id)
   id
 }
 
@@ -75,7 +74,7 @@ test "a leaver's reported fix moves up for its author to confirm, and she's mail
   play(() => {
     staff = company()
     Company { director, hana, ann, .. } = staff
-    id = fixed_by_lee(staff)
+    id = fix_reported_by_lee(staff)
     wait(24h)
     since = checkpoint()
     see_out(director, "Lee")
@@ -96,7 +95,7 @@ test "a leaver's fix that's disputed is undecided, and has its first date" with 
   play(() => {
     staff = company()
     Company { director, hana, ann, .. } = staff
-    id = fixed_by_lee(staff)
+    id = fix_reported_by_lee(staff)
     wait(24h)
     see_out(director, "Lee")
     wait(48h)
@@ -104,7 +103,7 @@ test "a leaver's fix that's disputed is undecided, and has its first date" with 
     expect_only(hana, id, [:add_note])
     week = hana.open_tab("/roll-up")
     expect listed(week, "Leavers' fixes") == [roof]
-    expect week.texts(css(".stats dd")) == ["0", "0", "1", "0", "0"]
+    expect counts(week) == ["Undecided 0", "Owned 0", "Leavers' fixes 1", "Passed up 0", "Closed 0"]
 
     tab = ann.open_tab("/problems/{id}")
     tab.click("It isn't fixed")
@@ -117,7 +116,7 @@ test "a leaver's fix that's disputed is undecided, and has its first date" with 
     expect_only(hana, id, [:pass_up, :own, :add_note])
 
     // A fix of her own comes back to her as usual.
-    for action in [Action.own, :report_fix] { act(hana, id, action) }
+    own_and_report_fix(hana, id)
     act(ann, id, :dispute_fix)
     expect card_for(ann, id).stage is :owned
   })
@@ -127,7 +126,7 @@ test "a fix outlasts any number of leavers, and their other problems are undecid
   play(() => {
     staff = company()
     Company { director, lee, ann, .. } = staff
-    ids = [fixed_by_lee(staff), post(ann)]
+    ids = [fix_reported_by_lee(staff), post(ann)]
     act(lee, ids[1], :own)
     for leaver in ["Lee", "Hana"] { see_out(director, leaver) }
     expect ids.map(id => card_for(ann, id)).map(it => (it.holder, it.stage))
@@ -136,7 +135,7 @@ test "a fix outlasts any number of leavers, and their other problems are undecid
     expect act(director, ids[0], :close_unconfirmed) fails e and e.kind is :forbidden
     see_out(director, "Ann")
     act(director, ids[0], :close_unconfirmed)
-    director.send(Server.leavers.bring_back(id_of(director, "Ann")))
+    bring_back(director, "Ann")
     expect_only(signed_in("ann"), ids[0], [])
   })
 }
@@ -144,9 +143,9 @@ test "a fix outlasts any number of leavers, and their other problems are undecid
 test "a fix that finds its way back to whoever reported it has still changed desks" {
   play(() => {
     staff = company()
-    (director, id) = (copy staff.director, fixed_by_lee(staff))
+    (director, id) = (copy staff.director, fix_reported_by_lee(staff))
     see_out(director, "Lee")
-    director.send(Server.leavers.bring_back(id_of(director, "Lee")))
+    bring_back(director, "Lee")
     put_under(director, "Lee", "Director")
     put_under(director, "Hana", "Lee")
     see_out(director, "Hana")
@@ -160,7 +159,7 @@ test "a fix that's disputed just as its owner leaves is never owned by the next 
   play(() => {
     staff = company()
     Company { director, ann, .. } = staff
-    (id, lee) = (fixed_by_lee(staff), colleague(director, "Lee"))
+    (id, lee) = (fix_reported_by_lee(staff), colleague(director, "Lee"))
     seen = Seen.of(ann.send(Server.problems.story(id)).version)
     simulate(only: [], () => {
       replies = tasks.map_index(2, i => if i == 0 {
@@ -213,7 +212,7 @@ test "a fix for someone who has left can be closed, but never confirmed" {
     id = post(ann)
     see_out(director, "Ann")
     expect act(lee, id, :close_unconfirmed) fails e and e.message == "No fix has been reported."
-    for action in [Action.own, :report_fix] { act(lee, id, action) }
+    own_and_report_fix(lee, id)
     expect act(lee, id, :confirm_fix) fails e and e.message == "Only its author can do that."
     act(lee, id, :close_unconfirmed)
     expect card_for(lee, id).stage is :unconfirmed
@@ -226,12 +225,12 @@ test "a director who has left doesn't get their powers back just by returning" {
     hana_id = id_of(director, "Hana")
     director.send(Server.people.set_director(hana_id, true))
     see_out(director, "Hana")
-    director.send(Server.leavers.bring_back(hana_id))
+    bring_back(director, "Hana")
 
     hana = signed_in("hana")
     expect hana.send(Server.people.list()) fails e and e.kind is :forbidden
     director.send(Server.people.set_director(hana_id, true))
-    director.send(Server.leavers.bring_back(hana_id))  // A late second press changes nothing.
+    bring_back(director, "Hana")  // A late second press changes nothing.
     expect hana.send(Server.account.me()).is_director
   })
 }

@@ -8,10 +8,9 @@ import ../share/steps { Action, Stage }
 import ./access { Link }
 import ./account
 import ./helpers {
-  act, company, id_of, is_missed, mail_since, march, put_under, rename, roof, see_out, signed_in,
+  act, bring_back, company, mail_since, march, put_under, rename, roof, see_out, signed_in,
   to_manager,
 }
-import ./leavers
 import ./main { play }
 import ./overview
 import ./problems
@@ -375,7 +374,7 @@ fn happen(edit model: Model, edit clients: List<TestClient>, event: Event) {
       model.leavers.add(who)
     }
     :come_back(who) => {
-      director.send(Server.leavers.bring_back(id_of(director, who.title)))
+      bring_back(director, who.title)
       clients[Int(who)] = signed_in(who.name)
       if model.leavers.has(model.line(who)[0]) { model.managers[who] = :director }
       model.leavers.swap_remove(who)

@@ -1,8 +1,9 @@
 import server/scenarios { checkpoint, kill, start, wait }
 import ../share/steps { Action }
 import ./helpers {
-  Company, act, both_reminders, company, fix_to_confirm, mail_since, march, open_problems, post,
-  promised_by_lee, put_under, reminders_on, roof_by_lee, see_out, wait_until,
+  Company, act, can_send_up, company, fix_and_send_up, fix_to_confirm, mail_since, march,
+  open_problems, own_and_report_fix, post, promised_by_lee, put_under, reminders_on, roof_by_lee,
+  see_out, wait_until,
 }
 import ./main { play }
 
@@ -34,7 +35,7 @@ test "a holder hears of each of the author's steps, and an earlier holder doesn'
     Company { hana, lee, ann, .. } = company()
     id = post(ann)
     act(lee, id, :pass_up, words: roof_by_lee)
-    for action in [Action.own, :report_fix] { act(hana, id, action) }
+    own_and_report_fix(hana, id)
     wait(1m)
     for action in [Action.add_note, :dispute_fix, :confirm_fix] {
       since = checkpoint()
@@ -91,10 +92,12 @@ test "Monday brings one reminder for a whole desk, and none for what has left it
     wait(1m)
     since = checkpoint()
     wait(168h)
-    expect mail_since(since)
-      == ["hana: Your weekly roll-up has open problems: https://app.example/roll-up"]
+    expect mail_since(since) == ["hana: {open_problems}"]
   })
 }
+
+// A problem that Ann raises on the first Monday has stalled by the second.
+const both_reminders: List<Text> = ["ann: {can_send_up}", "lee: {open_problems}"]
 
 test "on Monday morning, whoever holds an open problem is reminded, even after a restart" {
   set_time_limit(2m)
@@ -169,10 +172,7 @@ test "an author who also holds a problem, or can also send one up, gets just one
     wait_until(2)
     act(lee, first, :report_fix)
     act(hana, by_lee, :report_fix)
-    expect reminders_on(8) == [
-      "ann: Weekly reminder: you have a fix to confirm, and can send a stalled problem up: https://app.example/raised",
-      "lee: {open_problems}",
-      "hana: {open_problems}",
-    ]
+    expect reminders_on(8)
+      == ["ann: {fix_and_send_up}", "lee: {open_problems}", "hana: {open_problems}"]
   })
 }

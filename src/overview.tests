@@ -2,8 +2,8 @@ import test_tabs { BrowserTab, css }
 import server/scenarios { TestClient, anonymous, checkpoint, wait }
 import ../share/steps { Action }
 import ./helpers {
-  Company, act, card_for, company, door, id_of, listed, mailed_code, newcomer, post, put_under,
-  roof, roof_by_lee, see_out, signed_in, van,
+  Company, act, card_for, company, counts, door, id_of, listed, mailed_code, newcomer,
+  own_and_report_fix, post, put_under, roof, roof_by_lee, see_out, signed_in, van,
 }
 import ./main { play, play_in_zone }
 import ./overview
@@ -20,14 +20,15 @@ test "the director sees each desk's count, and which problems are overdue" with 
     for day in [3, 4, 5, 6] { _ = post(ann, day: day) }
     for day in [2, 3, 9] { act(lee, post(ann, words: door, day: day), :own) }
     (reported, fixed) = (post(ann, day: 1), post(ann, day: 1))
-    for action in [Action.own, :report_fix] { act(lee, reported, action) }
+    own_and_report_fix(lee, reported)
     act(lee, fixed, :own)
     act(ann, fixed, :confirm_fix)
     act(ann, post(ann, day: 1), :withdraw)
     wait(48h)
 
     tab = director.open_tab("/")
-    expect tab.texts(css(".stats dd")) == ["2", "4", "3", "1 already hurting", "1"]
+    expect counts(tab)
+      == ["Overdue 2", "Waiting, in time 4", "Owned 3 1 already hurting", "Fix reported 1"]
     expect tab.texts(css("tbody td")).chunks(6).map(row => row.join(" | ")) == [
       "Lee under Hana | 9 | 1 | 4 | 3 1 hurting | 1",
       "Hana under Director | 1 | 1 | 0 | 0 | 0",
@@ -142,10 +143,7 @@ test "however a problem reaches an invitee, each of its readers is told" with te
     put_under(director, if route is :raised { "Ann" } else { "Lee" }, "Ned")
     id = post(ann, day: 1)
     if route is :passed_up { act(lee, id, :pass_up, words: roof_by_lee) }
-    if route is :handed_on_fixed {
-      for action in [Action.own, :report_fix] { act(lee, id, action) }
-    }
-
+    if route is :handed_on_fixed { own_and_report_fix(lee, id) }
     if route is :handed_on | :handed_on_fixed { see_out(director, "Lee") }
     wait(24h)
     var tabs: List<BrowserTab> = [ann.open_tab("/raised"), ann.open_tab("/problems/{id}")]

@@ -3,8 +3,8 @@ import test_tabs { css }
 import server/scenarios { wait }
 import ./decisions
 import ./helpers {
-  Company, act, answer, as_raised, card_for, company, door, expect_only, is_missed, listed, march,
-  post, promised_by_lee, roof, roof_by_lee, see_out, to_manager, to_nobody, van, wait_until,
+  Company, act, answer, as_raised, card_for, company, counts, door, expect_only, is_missed, listed,
+  march, post, promised_by_lee, roof, roof_by_lee, see_out, to_manager, to_nobody, van, wait_until,
 }
 import ./main { play, play_in_zone }
 import ./overview
@@ -138,7 +138,8 @@ test "the overview lists the longest missed first, and every screen marks them" 
     tab = director.open_tab("/overview")
     expect listed(tab, "Missed promises") == [van, door, roof]
     expect listed(tab, "Past their date with no decision").is_empty()
-    expect tab.texts(css(".stats dd")) == ["0", "0", "4", "3 already hurting", "3 missed", "0"]
+    expect counts(tab)
+      == ["Overdue 0", "Waiting, in time 0", "Owned 4 3 already hurting 3 missed", "Fix reported 0"]
     expect tab.texts(css("tbody td")).chunks(6).map(row => row[4])
       == ["3 2 hurting 2 missed", "1 1 hurting 1 missed", "0"]
     for address in ["/raised", "/roll-up"] {

@@ -3,11 +3,10 @@ import tasks
 import test_tabs { BrowserTab, css }
 import server/scenarios { TestClient, checkpoint, wait }
 import ./helpers {
-  Company, act, card_for, company, counts, id_of, listed, mail_since, march, newcomer,
+  Company, act, bring_back, card_for, company, counts, id_of, listed, mail_since, march, newcomer,
   no_more_today, post, post_again, put_under, roof, roof_again, roof_by_hana, roof_by_lee, see_out,
   signed_in, to_manager, wait_until,
 }
-import ./leavers
 import ./main { play }
 import ./overview
 import ./people
@@ -17,7 +16,7 @@ import ./roll_up
 with scenarios
 
 // Returns the id of a problem of Ann's, once Lee has reported its fix on March 2.
-fn reported_by_lee(staff: Company) -> Text {
+fn fix_reported_on_march_2(staff: Company) -> Text {
   id = post(staff.ann, day: 4)
   act(staff.lee, id, :own, day: march(3))
   wait_until(2)
@@ -26,8 +25,8 @@ fn reported_by_lee(staff: Company) -> Text {
 }
 
 // Ann confirms that fix on March 3, and it's then March 10.
-fn fixed_by_lee(staff: Company) -> Text {
-  id = reported_by_lee(staff)
+fn fix_confirmed_a_week_ago(staff: Company) -> Text {
+  id = fix_reported_on_march_2(staff)
   wait_until(3)
   act(staff.ann, id, :confirm_fix)
   wait_until(10)
@@ -86,7 +85,7 @@ test "an author says that it's back, edits their report, and the two are linked"
   play(() => {
     staff = company()
     Company { lee, ann, .. } = staff
-    first = fixed_by_lee(staff)
+    first = fix_confirmed_a_week_ago(staff)
     (trail, since) = (ann.send(Server.problems.story(first)).trail, checkpoint())
     tab = open_form(ann, first)
     expect tab.value("What's wrong?") == roof and tab.value("When will it start to hurt?") == ""
@@ -117,7 +116,7 @@ test "a form that's refused and then canceled saves nothing" with test_tabs {
   set_time_limit(2m)
   play(() => {
     staff = company()
-    first = fixed_by_lee(staff)
+    first = fix_confirmed_a_week_ago(staff)
     tab = open_form(staff.ann, first)
     send_form(tab, day: "2027-03-09")
     expect tab.has_text(css("form"), "That date has passed at the company.")
@@ -138,7 +137,7 @@ test "a second tab is refused, and withdrawing the new problem gives no second t
   set_time_limit(2m)
   play(() => {
     staff = company()
-    (ann, first) = (staff.ann, fixed_by_lee(staff))
+    (ann, first) = (staff.ann, fix_confirmed_a_week_ago(staff))
     tabs = [open_form(ann, first), open_form(ann, first)]
     tabs[1].type("What's wrong?", roof_again)
     send_form(tabs[0])
@@ -161,7 +160,7 @@ test "a third time starts from the second problem, and from its author's own wor
   is_passed_up = each(false, true)
   play(() => {
     staff = company()
-    (ann, first) = (staff.ann, fixed_by_lee(staff))
+    (ann, first) = (staff.ann, fix_confirmed_a_week_ago(staff))
     second = post_again(ann, first)
     if is_passed_up { act(staff.lee, second, :pass_up, words: roof_by_lee) }
     wait_until(11)
@@ -186,7 +185,7 @@ test "only its author raises a problem again, and only after it has closed" with
   play(() => {
     staff = company()
     Company { director, hana, lee, ann } = staff
-    id = reported_by_lee(staff)
+    id = fix_reported_on_march_2(staff)
     expect not is_offered(ann, id)
     expect post_again(ann, id) fails e
       and e.message == "It can be raised again only once it has closed."
@@ -214,7 +213,7 @@ test "a problem that's back goes to today's manager, and is counted like any oth
   play(() => {
     staff = company()
     Company { director, hana, lee, ann } = staff
-    first = fixed_by_lee(staff)
+    first = fix_confirmed_a_week_ago(staff)
     put_under(director, "Ann", "Hana")
     (trail, since) = (ann.send(Server.problems.story(first)).trail, checkpoint())
     second = post_again(ann, first)
@@ -233,10 +232,10 @@ test "an author who has returned can raise again what was closed unconfirmed" wi
   play(() => {
     staff = company()
     Company { director, lee, .. } = staff
-    first = reported_by_lee(staff)
+    first = fix_reported_on_march_2(staff)
     see_out(director, "Ann")
     act(lee, first, :close_unconfirmed)
-    director.send(Server.leavers.bring_back(id_of(director, "Ann")))
+    bring_back(director, "Ann")
     ann = signed_in("ann")
     expect is_offered(ann, first)
     second = post_again(ann, first)
@@ -294,7 +293,7 @@ test "a roll-up marks the new problem, and the earlier one's week reads as it di
   play(() => {
     staff = company()
     Company { lee, ann, .. } = staff
-    first = fixed_by_lee(staff)
+    first = fix_confirmed_a_week_ago(staff)
     first_weeks = [lee, ann].map(it => it.send(Server.roll_up.for_week(march(1))))
     _ = post_again(ann, first)
     wait_until(15)
@@ -302,11 +301,12 @@ test "a roll-up marks the new problem, and the earlier one's week reads as it di
     expect marks_on(ann, "/roll-up?week=2027-03-08") == 1
 
     tab = lee.open_tab("/roll-up?week=2027-03-08")
-    counts = css(".stats dd")  // undecided, owned, passed up and closed
-    expect tab.texts(counts) == ["1", "0", "0", "0"] and listed(tab, "Undecided") == [roof_again]
+    expect counts(tab) == ["Undecided 1", "Owned 0", "Passed up 0", "Closed 0"]
+    expect listed(tab, "Undecided") == [roof_again]
     expect tab.texts(css(".raised-before")) == ["Raised before"]
     tab.click("Week before")
-    expect tab.texts(counts) == ["0", "0", "0", "1"] and listed(tab, "Closed") == [roof]
+    expect counts(tab) == ["Undecided 0", "Owned 0", "Passed up 0", "Closed 1"]
+    expect listed(tab, "Closed") == [roof]
     expect tab.count(css(".raised-before")) == 0
   })
 }
@@ -316,7 +316,7 @@ test "a manager who has held only the new problem isn't told of the earlier" wit
   play(() => {
     staff = company()
     Company { hana, lee, ann, .. } = staff
-    first = fixed_by_lee(staff)
+    first = fix_confirmed_a_week_ago(staff)
     second = post_again(ann, first)
     act(lee, second, :pass_up, words: roof_by_lee)
     expect links_on(hana, second).is_empty()
@@ -350,7 +350,7 @@ test "a director who can't read the earlier problem is told only that it exists"
   set_time_limit(2m)
   play(() => {
     staff = company()
-    first = fixed_by_lee(staff)
+    first = fix_confirmed_a_week_ago(staff)
     second = post_again(staff.ann, first, day: 10)
     wait_until(11)
     expect marks_on(staff.director, "/overview") == 1

@@ -1,8 +1,8 @@
 import test_tabs { css }
 import server/scenarios { wait }
 import ./helpers {
-  Company, act, company, door, listed, march, newcomer, post, promised_by_lee, roof, roof_by_hana,
-  roof_by_lee, signed_in, van, wait_until,
+  Company, act, company, counts, door, listed, march, newcomer, post, promised_by_lee, roof,
+  roof_by_hana, roof_by_lee, signed_in, van, wait_until,
 }
 import ./main { play }
 import ./roll_up
@@ -26,12 +26,12 @@ test "each week's roll-up shows a desk as it stood when that week ended" with te
 
     tab = lee.open_tab("/roll-up")
     expect tab.is_visible("Week of March 8, 2027") and not tab.is_visible("Week after")
-    expect tab.texts(css(".stats dd")) == ["2", "1", "0", "1"]
+    expect counts(tab) == ["Undecided 2", "Owned 1", "Passed up 0", "Closed 1"]
     expect listed(tab, "Owned") == [van] and listed(tab, "Closed") == [door]
     expect tab.count(css(".hurting")) == 0
 
     tab.click("Week before")
-    expect tab.texts(css(".stats dd")) == ["1", "1", "1", "0"]
+    expect counts(tab) == ["Undecided 1", "Owned 1", "Passed up 1", "Closed 0"]
     expect tab.texts(css(".deadline"))
       == ["Hurts from Mar 9, 2027", "Hurting since Mar 5, 2027", "Hurting since Mar 5, 2027"]
     expect tab.texts(css("a.wording")) == [van, door, roof]
@@ -113,7 +113,7 @@ test "a holder's roll-up has the fix that they have yet to confirm" with test_ta
     act(hana, by_lee, :report_fix)
     wait_until(8)
     tab = lee.open_tab("/roll-up")
-    expect tab.texts(css(".stats dd")) == ["0", "2", "0", "0"]
+    expect counts(tab) == ["Undecided 0", "Owned 2", "Passed up 0", "Closed 0"]
     expect listed(tab, "Owned") == [roof, roof] and listed(tab, "Your own problems") == [van]
     expect tab.texts(css(".deed")).last() == "Hana reported a fix on Mar 2"
   })

@@ -6,9 +6,9 @@ import server/scenarios { TestClient, checkpoint, wait }
 import ../share/steps { Action }
 import ./decisions
 import ./helpers {
-  Company, act, answer, both_reminders, card_for, company, counts, door, expect_only,
-  fix_to_confirm, listed, mail_since, march, post, promised_by_lee, put_under, rename, roof,
-  roof_by_lee, van, wait_until, while_behind,
+  Company, act, answer, can_send_up, card_for, company, counts, door, expect_only, fix_to_confirm,
+  listed, mail_since, march, open_problems, own_and_report_fix, post, promised_by_lee, put_under,
+  rename, roof, roof_by_lee, van, wait_until, while_behind,
 }
 import ./main { play }
 import ./overview
@@ -201,7 +201,7 @@ test "an author's list begins with the problems that they can send up" with test
     Company { lee, ann, .. } = staff
     _ = promised_by_lee(staff)
     others = [post(ann, words: van, day: 1), post(ann, words: door, day: 1)]
-    for action in [Action.own, :report_fix] { act(lee, others[1], action) }
+    own_and_report_fix(lee, others[1])
     wait_until(6)
     tab = ann.open_tab("/raised")
     expect tab.texts(css("a.wording")) == [roof, door, van]
@@ -224,15 +224,19 @@ test "an author is reminded on Monday while they can send something up, and nobo
     wait_until(7)
     var since = checkpoint()
     wait_until(8)
-    holders =
-      ["hana", "director"].map(name => Text("{name}: {both_reminders[1].cut(' ').1 else ""}"))
-    expect mail_since(since) == both_reminders + holders
+    expect mail_since(since) == [
+      "ann: {can_send_up}",
+      "lee: {open_problems}",
+      "hana: {open_problems}",
+      "director: {open_problems}",
+    ]
 
     act(lee, by_lee, :withdraw)
     for id in ids { act(lee, id, :report_fix) }
     wait_until(14)
     since = checkpoint()
     wait_until(15)
-    expect mail_since(since) == ["ann: {fix_to_confirm}", both_reminders[1], holders[1]]
+    expect mail_since(since)
+      == ["ann: {fix_to_confirm}", "lee: {open_problems}", "director: {open_problems}"]
   })
 }

@@ -3,8 +3,8 @@ import test_tabs
 import server/scenarios
 import ../share/steps { Action }
 import ./helpers {
-  Company, act, company, expect_invisible_words_limited, over_the_limit, paste_words, post, see_out,
-  under_field, zero_width,
+  Company, act, company, expect_invisible_words_limited, over_the_limit, own_and_report_fix,
+  paste_words, post, see_out, under_field, zero_width,
 }
 import ./main { play }
 import ./problems
@@ -23,10 +23,7 @@ test "optional words that can't be seen are refused past the limit, and are none
   play(() => {
     Company { director, lee, ann, .. } = company()
     id = post(ann, day: 4)
-    if action is not :withdraw {
-      for earlier in [Action.own, :report_fix] { act(lee, id, earlier) }
-    }
-
+    if action is not :withdraw { own_and_report_fix(lee, id) }
     if action is :close_unconfirmed { see_out(director, "Ann") }
     writer = if action is :close_unconfirmed { lee } else { ann }
     expect_invisible_words_limited(writer, id, action, button)

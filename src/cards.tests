@@ -1,9 +1,9 @@
 // These scenes read back what the page's lists show.
 import test_tabs { css }
-import server/scenarios { checkpoint, wait }
+import server/scenarios { TestClient, checkpoint, wait }
 import ./helpers {
   Company, act, card_for, company, door, listed, mail_since, own_and_report_fix, post, put_under,
-  rename, roof, roof_by_hana, roof_by_lee, van, while_behind,
+  rename, roof, roof_by_hana, roof_by_lee, van, wait_until, while_behind,
 }
 import ./main { play, play_in_zone }
 import ./problems
@@ -171,5 +171,52 @@ test "every screen credits words to both names, and says who has a problem by to
     expect holder.is_visible("Compare with Ann (now Ann Wu)'s words")
     holder.click("Pass it up")
     expect holder.is_visible("Lee (now Lee Park) wrote")
+  })
+}
+
+// How this screen words each problem's date, and how many of those it marks as hurting.
+fn deadlines(reader: TestClient, path: Str) -> (List<Text>, Int) {
+  tab = reader.open_tab(path)
+  shown = (tab.texts(css(".deadline")), tab.count(css(".hurting")))
+  tab.close()
+  shown
+}
+
+test "a card says that a problem hurts on its own date, and a roll-up only once that has passed" {
+  set_time_limit(2m)
+  play(() => {
+    Company { lee, ann, .. } = company()
+    id = post(ann, day: 4)
+    wait_until(4)
+    expect deadlines(lee, "/desk") == (["Hurts from today"], 1)
+    expect deadlines(lee, "/roll-up") == (["Hurts from Mar 4, 2027"], 0)
+
+    wait_until(5)
+    expect deadlines(lee, "/desk") == (["Hurting for 1 day, since Mar 4"], 1)
+    expect deadlines(lee, "/roll-up") == (["Hurting since Mar 4, 2027"], 1)
+
+    act(ann, id, :withdraw)
+    for path in [Text("/problems/{id}"), "/roll-up"] {
+      expect deadlines(lee, path) == (["Was to hurt from Mar 4, 2027"], 0)
+    }
+  })
+}
+
+test "closed problems are listed with the last to close first, and can be searched" {
+  play(() => {
+    Company { lee, ann, .. } = company()
+    (roof_id, van_id) = (post(ann, day: 4), post(ann, words: van))
+    act(lee, van_id, :own)
+    wait_until(2)
+    act(ann, roof_id, :withdraw)
+    wait_until(3)
+    act(ann, van_id, :confirm_fix)
+
+    tab = ann.open_tab("/raised")
+    expect tab.texts(css("tbody td")).chunks(5).map(row => row.join(" | "))
+      == ["{van} | Ann | Lee | Fixed | Mar 3, 2027", "{roof} | Ann | Lee | Withdrawn | Mar 2, 2027"]
+    tab.type(css("input[type=search]"), "roof")
+    wait(3s)
+    expect listed(tab, "Closed") == [roof]
   })
 }

@@ -1,12 +1,12 @@
 import tasks
-import test_tabs { css }
+import test_tabs { css, open_tab }
 import server/scenarios { anonymous, checkpoint, start, wait }
 import ./account
 import ./decisions
 import ./helpers {
   Company, act, as_raised, bring_back, card_for, colleague, company, counts, expect_only, id_of,
-  listed, mail_since, mailed_code, march, own_and_report_fix, post, put_under, roof, roof_by_lee,
-  see_out, signed_in, to_manager, to_nobody, van, wait_until,
+  listed, mail_since, mailed_code, march, own_and_report_fix, post, put_under, roof, roof_by_hana,
+  roof_by_lee, see_out, signed_in, to_manager, to_nobody, van, wait_until,
 }
 import ./leavers
 import ./main { play }
@@ -60,6 +60,34 @@ test "someone who is brought back has what moved on leaving apart from what they
     expect not above.screen().contains("Moved on leaving")
     above.visit("/desk")
     expect not above.screen().contains("Moved on leaving")
+  })
+}
+
+test "a problem that has left one desk twice is listed by the later time" with test_tabs {
+  set_time_limit(2m)
+  play(() => {
+    Company { director, hana, lee, ann } = company()
+    id = post(ann, day: 4)
+    act(lee, id, :pass_up, words: roof_by_lee)
+    put_under(director, "Lee", "Director")
+    put_under(director, "Hana", "Lee")
+    act(hana, id, :pass_up, words: roof_by_hana)
+    before = lee.open_tab("/roll-up")
+    expect counts(before) == ["Undecided 1", "Owned 0", "Passed up 0", "Closed 0"]
+    before.close()
+
+    see_out(director, "Lee")
+    bring_back(director, "Lee")
+    tab = signed_in("lee").open_tab("/roll-up")
+    expect counts(tab)
+      == ["Undecided 0", "Owned 0", "Passed up 0", "Moved on leaving 1", "Closed 0"]
+    for path in ["/roll-up", "/desk"] {
+      tab.visit(path)
+      expect listed(tab, "Moved on leaving") == [roof_by_hana] and tab.count(css("a.wording")) == 1
+    }
+
+    expect counts(hana.open_tab("/roll-up"))
+      == ["Undecided 0", "Owned 0", "Passed up 1", "Closed 0"]
   })
 }
 
@@ -245,6 +273,36 @@ test "an invitation can be sent again, and lets nobody in once they're marked as
     code = mailed_code("cy", second)
     see_out(director, "Cy")
     expect anonymous().send(Server.reset.set_password(code, "a-password")) fails _
+  })
+}
+
+test "an invitee who leaves keeps their address, and needs inviting again once they're back"
+    with test_tabs {
+  set_time_limit(2m)
+  play(() => {
+    (director, first) = (company().director, checkpoint())
+    hana_id = id_of(director, "Hana")
+    ned_id = director.send(Server.people.invite("Ned", "ned@example.com", hana_id))
+    first_code = mailed_code("ned", first)
+    see_out(director, "Ned")
+    expect director.send(Server.people.invite("Nia", "ned@example.com", hana_id)) fails e
+      and e.message == "Someone here already has that address."
+
+    since = checkpoint()
+    bring_back(director, "Ned")
+    visitor = open_tab("/")
+    visitor.click("Forgot your password?")
+    visitor.type("Email", "ned@example.com")
+    visitor.click("Send a link")
+    expect visitor.has_text(css("form"), "If that address has an account")
+    wait(1m)
+    expect since.outgoing_calls("MAIL ned@example.com").is_empty()
+    expect anonymous().send(Server.reset.set_password(first_code, "a-password")) fails e
+      and e.kind is :invalid
+
+    director.open_tab("/people?person={ned_id}").click("Invite again")
+    anonymous().send(Server.reset.set_password(mailed_code("ned", since), "a-password"))
+    expect signed_in("ned").send(Server.account.me()).line == ["Hana", "Director"]
   })
 }
 

@@ -48,6 +48,24 @@ test "a problem that's further off can be promised up to its own date" with test
   })
 }
 
+test "a card gives the year of a date that's 180 days off, and a roll-up always does"
+    with test_tabs {
+  play(() => {
+    Company { lee, ann, .. } = company()
+    for day in [date("2027-08-27"), date("2027-08-28")] {
+      act(lee, ann.send(Server.problems.raise(to_manager(ann), roof, day)), :own, day: day)
+    }
+
+    tab = ann.open_tab("/raised")
+    expect tab.texts(css(".deadline"))
+      == ["Hurts in 179 days, on Aug 27", "Hurts in 180 days, on Aug 28, 2027"]
+    expect tab.texts(css(".promise"))
+      == ["Fix promised for Aug 27", "Fix promised for Aug 28, 2027"]
+    expect ann.open_tab("/roll-up").texts(css(".promise"))
+      == ["Fix promised for Aug 27, 2027", "Fix promised for Aug 28, 2027"]
+  })
+}
+
 test "an owner is told which dates will do, and keeps what they typed" with test_tabs {
   play(() => {
     Company { lee, ann, .. } = company()

@@ -1,9 +1,9 @@
 // These scenes start on data that earlier releases saved.
 import test_tabs { css }
-import server/scenarios { TestClient }
+import server/scenarios { TestClient, wait }
 import ./helpers {
   act, answer, card_for, expect_invisible_words_limited, expect_nothing_awaited_of_leaver,
-  expect_only, is_missed, listed, march, roof, signed_in, van, wait_until,
+  expect_only, is_missed, listed, march, roof, see_out, signed_in, van, wait_until,
 }
 import ./main { play_in_zone }
 import ./problems
@@ -90,6 +90,20 @@ test "giving a date doesn't say that an author who has left can send it up" {
   play_on(before_promises, () => {
     id = id_for(signed_in("ann"), roof)
     expect_nothing_awaited_of_leaver(signed_in("director"), id)
+  })
+}
+
+test "the form for giving a date says what follows a miss" {
+  play_on(before_promises, () => {
+    tab = signed_in("lee").open_tab("/problems/{id_for(signed_in("ann"), roof)}")
+    tab.click("Promise a date")
+    expect tab.texts(css("dialog form > p")) == [
+      "You can move this date once. If you miss it, the director can read the problem, and Ann can send it up.",
+    ]
+    see_out(signed_in("director"), "Ann")
+    wait(3s)
+    expect tab.texts(css("dialog form > p"))
+      == ["You can move this date once. If you miss it, the director can read the problem."]
   })
 }
 

@@ -1,4 +1,4 @@
-// No step has more than 1,200 characters, whether or not they can be seen.
+// How long a step's words may be, whether or not they can be seen.
 import test_tabs
 import server/scenarios
 import ../share/steps { Action }
@@ -54,5 +54,27 @@ test "a step that needs words says that too many are too long, seen or not" with
     longest = "x" + zero_width.repeat(1_199)
     act(ann, id, :withdraw, words: longest)
     expect ann.send(Server.problems.story(id)).trail[1].words == longest
+  })
+}
+
+test "a summary's form counts what's missing, and then what's left" with test_tabs {
+  play(() => {
+    Company { lee, ann, .. } = company()
+    tab = lee.open_tab("/problems/{post(ann, day: 4)}")
+    tab.click("Pass it up")
+    for (words, count) in [
+      ("x".repeat(19), "1 character too short"),
+      ("x".repeat(20), "48 characters left"),
+      ("x".repeat(67), "1 character left"),
+      ("x".repeat(68), "0 characters left"),
+      (zero_width.repeat(30), "38 characters left"),
+    ] {
+      paste_words(tab, words)
+      expect under_field(tab) == [count]
+    }
+
+    tab.click("Send")
+    expect under_field(tab)
+      == ["Write at least 20 characters, so that there's enough to go on.", "38 characters left"]
   })
 }

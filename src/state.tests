@@ -1,5 +1,5 @@
 // These tests break each rule on purpose. The mutations never do, so nothing else would notice if a
-// rule were weakened or removed.
+// rule were weakened or removed. The sections follow the subjects of `State.rules`.
 import time
 import ./chart { Person }
 
@@ -54,6 +54,20 @@ fn roof(db: State) -> Problem {
 // Adds a step with none of the mutations' checks.
 fn force(edit db: State, added: Step) { db.add_step("roof", roof(db), added) }
 
+fn sent(by_id: Text, holder_id: Text = "hana", stage: Stage = :waiting) -> Step {
+  Step {
+    ..step(:send_up, by_id, holder_id, stage, words: "Nobody has looked at it"),
+    from_name: "Someone",
+  }
+}
+
+// Lee leaves, and his problem goes to Hana at this stage.
+fn hand_on(edit db: State, stage: Stage) {
+  force(edit db, step(:hand_on, "dee", "hana", stage))
+  for id in ["ann", "bo"] { place(edit db, id, "hana") }
+  see_out(edit db, "lee")
+}
+
 // `from` is the stage that the problem has reached on Lee's desk.
 fn rule_against(added: Step, from: Stage = :waiting) -> Text {
   broken_rule(added.by_id, db => force(edit db, added), before: sample_at(from))
@@ -79,6 +93,11 @@ fn first_broken(before: State, after: State, edit tx: saved_state.Tx) -> Text {
   "{(tx.broken_rule else return "").text()}"
 }
 
+const wrong_person = "a step is taken only by the person it's for"
+const wrong_stage = "a step is taken only at the stage it's for"
+
+// ## People
+
 test "only a director can change the reporting lines" {
   expect broken_rule("dee", db => place(edit db, "ann", "hana")) == ""
   expect broken_rule(each("ann", "lee", "hana", ""), db => place(edit db, "ann", "hana"))
@@ -98,45 +117,11 @@ test "nobody comes back as a director" {
   expect first_broken(before, after, edit tx) == rule
 }
 
-test "nobody reports to themselves, directly or through others" {
-  expect broken_rule("dee", db => place(edit db, "hana", each("hana", "lee", "ann")))
-    == "nobody reports to themselves"
-}
-
-test "nobody reports to someone who has left, or who was never here" {
-  rule = "nobody reports to someone who has left"
-  expect broken_rule("dee", db => see_out(edit db, "bo")) == ""
-  expect broken_rule("dee", db => see_out(edit db, "hana")) == rule
-  expect broken_rule("dee", db => db.people.remove("hana")) == "nobody's original name is lost"
-  expect broken_rule("dee", db => place(edit db, "ann", "nobody")) == rule
-}
-
-test "every open problem rests with someone who works here" {
-  rule = broken_rule("dee", db => {
-    for id in ["ann", "bo"] { place(edit db, id, "hana") }
-    see_out(edit db, "lee")
-  })
-
-  expect rule == "every open problem rests with someone who works here"
-}
-
-test "a problem can't be raised with someone who has left" {
-  var without_lee = sample_state()
-  see_out(edit without_lee, "lee")
-  expect broken_rule("bo", db => save(edit db, raised("bo", "lee"), id: "new"), before: without_lee)
-    == "every open problem rests with someone who works here"
-}
+// ## History
 
 test "no problem is ever removed" {
   expect broken_rule(each("ann", "lee", "dee"), db => db.problems.remove("roof"))
     == "no problem is ever removed"
-}
-
-test "a problem starts undecided with its author's manager" {
-  expect broken_rule("bo", db => save(edit db, raised("bo", "lee"), id: "new")) == ""
-  wrong = each(raised("bo", "hana"), raised("ann", "lee"), raised("bo", "lee", stage: :owned))
-  expect broken_rule("bo", db => save(edit db, wrong, id: "new"))
-    == "a problem starts with its author's manager"
 }
 
 test "passing a problem up can't reset its date" {
@@ -155,6 +140,26 @@ test "a manager can't alter the words below, or whose they are" {
     == "what's been written is never changed"
 }
 
+test "a closed problem stays closed" {
+  var closed = sample_state()
+  force(edit closed, step(:withdraw, "ann", "lee", each(Stage.fixed, :withdrawn, :unconfirmed)))
+  reopening = step(:add_note, "ann", "lee", :waiting)
+  expect broken_rule("ann", db => force(edit db, reopening), before: closed)
+    == "a closed problem stays closed"
+}
+
+test "a step can't be dated into another week" {
+  (rule, at) = ("a step is dated when it's taken", Moment.epoch() + 168h)
+  expect rule_against(Step { ..step(:own, "lee", "lee", :owned), at }) == rule
+  first = Step { ..step(:raise, "bo", "lee", :waiting), at }
+  expect broken_rule(
+    "bo",
+    db => save(edit db, Problem { ..raised("bo", "lee"), trail: [first] }, id: "new"),
+  ) == rule
+}
+
+// ## Names
+
 test "nobody writes in someone else's name" {
   expect broken_rule("lee", db => force(edit db, step(:add_note, "ann", "lee", :waiting)))
     == "nobody writes in someone else's name"
@@ -170,6 +175,11 @@ test "a step has its writer's and its holder's names" {
   expect broken_rule("bo", db => save(edit db, unsigned, id: "new")) == rule
 }
 
+test "a send up names the desk that it left" {
+  expect rule_against(Step { ..sent("ann"), from_name: each(some(Text("Ann")), none) })
+    == "a send up names the desk that it left"
+}
+
 test "nobody's original name is lost" {
   lee = sample_state().people.get("lee") else never
   expect broken_rule("dee", db => db.people.put("lee", lee.renamed("Ann").renamed("Al"))) == ""
@@ -179,13 +189,7 @@ test "nobody's original name is lost" {
   }
 }
 
-test "a closed problem stays closed" {
-  var closed = sample_state()
-  force(edit closed, step(:withdraw, "ann", "lee", each(Stage.fixed, :withdrawn, :unconfirmed)))
-  reopening = step(:add_note, "ann", "lee", :waiting)
-  expect broken_rule("ann", db => force(edit db, reopening), before: closed)
-    == "a closed problem stays closed"
-}
+// ## Links
 
 fn sample_closed(stage: Stage = :withdrawn) -> State {
   var sample = sample_state()
@@ -195,6 +199,19 @@ fn sample_closed(stage: Stage = :withdrawn) -> State {
 
 fn save_linked(edit db: State, author_id: Text, earlier_id: Text = "roof", id: Str = "again") {
   save(edit db, Problem { ..raised(author_id, "lee"), earlier_id }, id: id)
+}
+
+test "a link is never added later, changed or dropped" {
+  (was, now): (Text?, Text?) = each((none, "door"), ("door", "van"), ("door", none))
+  var sample = sample_state()
+  save(edit sample, Problem { ..roof(sample), earlier_id: was })
+  noting = step(:add_note, "ann", "lee", :waiting)
+  expect broken_rule("ann", db => force(edit db, noting), before: sample) == ""
+  rule = broken_rule("ann", before: sample, db => {
+    db.add_step("roof", Problem { ..roof(db), earlier_id: now }, noting)
+  })
+
+  expect rule == "a link never changes"
 }
 
 test "only its author raises a problem again, once it has closed" {
@@ -223,19 +240,6 @@ test "a problem is raised again only once, even within one change" {
   expect broken_rule("ann", db => save_linked(edit db, "ann"), before: sample) == rule
 }
 
-test "a link is never added later, changed or dropped" {
-  (was, now): (Text?, Text?) = each((none, "door"), ("door", "van"), ("door", none))
-  var sample = sample_state()
-  save(edit sample, Problem { ..roof(sample), earlier_id: was })
-  noting = step(:add_note, "ann", "lee", :waiting)
-  expect broken_rule("ann", db => force(edit db, noting), before: sample) == ""
-  rule = broken_rule("ann", before: sample, db => {
-    db.add_step("roof", Problem { ..roof(db), earlier_id: now }, noting)
-  })
-
-  expect rule == "a link never changes"
-}
-
 test "raising a problem again can't add to the earlier one's trail" {
   rule = broken_rule("ann", before: sample_closed(), db => {
     save_linked(edit db, "ann")
@@ -243,6 +247,15 @@ test "raising a problem again can't add to the earlier one's trail" {
   })
 
   expect rule == "a closed problem stays closed"
+}
+
+// ## Desks
+
+test "a problem starts undecided with its author's manager" {
+  expect broken_rule("bo", db => save(edit db, raised("bo", "lee"), id: "new")) == ""
+  wrong = each(raised("bo", "hana"), raised("ann", "lee"), raised("bo", "lee", stage: :owned))
+  expect broken_rule("bo", db => save(edit db, wrong, id: "new"))
+    == "a problem starts with its author's manager"
 }
 
 test "a problem climbs one level at a time" {
@@ -255,13 +268,6 @@ test "only its holder passes a problem up, and only with a summary" {
   by_another = step(:pass_up, each("ann", "hana", "dee"), "hana", :waiting)
   expect rule_against(each(by_another, step(:add_note, "lee", "hana", :waiting)))
     == "only its holder, its author or a leaving moves it"
-}
-
-fn sent(by_id: Text, holder_id: Text = "hana", stage: Stage = :waiting) -> Step {
-  Step {
-    ..step(:send_up, by_id, holder_id, stage, words: "Nobody has looked at it"),
-    from_name: "Someone",
-  }
 }
 
 test "only its author sends a problem up, by one level, undecided and with a reason" {
@@ -278,10 +284,21 @@ test "only its author sends a problem up, by one level, undecided and with a rea
     == "a step that needs words has some that can be seen"
 }
 
-test "a send up names the desk that it left" {
-  expect rule_against(Step { ..sent("ann"), from_name: each(some(Text("Ann")), none) })
-    == "a send up names the desk that it left"
+test "a director hands on a problem only as its holder leaves" {
+  handing_on = step(:hand_on, "dee", "hana", :waiting)
+  expect rule_against(handing_on) == "only its holder, its author or a leaving moves it"
+  expect broken_rule("dee", db => hand_on(edit db, :waiting)) == ""
 }
+
+test "nobody can put an owned problem back to waiting on the same desk" {
+  by_id = each("ann", "bo", "lee", "dee")
+  expect rule_against(step(:add_note, by_id, "lee", :waiting), from: :owned)
+    == "a step leaves the stage that its action says"
+  expect rule_against(step(each(Action.pass_up, :hand_on), by_id, "lee", :waiting), from: :owned)
+    == "a step changes desks just when its action says so"
+}
+
+// ## Stages
 
 test "nobody is made to own a problem, or to have fixed it" {
   rule = "only its holder can own a problem or report a fix"
@@ -290,79 +307,6 @@ test "nobody is made to own a problem, or to have fixed it" {
   expect rule_against(step(:report_fix, "lee", "lee", :fix_reported), from: :owned) == ""
   expect rule_against(step(:own, each("ann", "dee"), "lee", stage)) == rule
   expect rule_against(step(:pass_up, "lee", "hana", stage)) == rule
-}
-
-// Lee leaves, and his problem goes to Hana at this stage.
-fn hand_on(edit db: State, stage: Stage) {
-  force(edit db, step(:hand_on, "dee", "hana", stage))
-  for id in ["ann", "bo"] { place(edit db, id, "hana") }
-  see_out(edit db, "lee")
-}
-
-test "a reported fix awaits its author's answer, and nobody is made to own it" {
-  var sample = sample_at(:fix_reported)
-  expect broken_rule("dee", db => hand_on(edit db, :fix_reported), before: sample) == ""
-  expect broken_rule("dee", db => hand_on(edit db, :waiting), before: sample)
-    == "a reported fix awaits its author's answer"
-
-  hand_on(edit sample, :fix_reported)
-  (stage, rule) =
-    each((Stage.waiting, ""), (Stage.owned, "only its holder can own a problem or report a fix"))
-  disputing = step(:dispute_fix, "ann", "hana", stage)
-  expect broken_rule("ann", db => force(edit db, disputing), before: sample) == rule
-}
-
-test "each summary is shorter than the last wording" {
-  expect rule_against(step(:pass_up, "lee", "hana", :waiting, words: "The roof drips"))
-    == "each summary is shorter than the last wording"
-}
-
-test "a step that needs words has some that can be seen" {
-  (rule, words) = ("a step that needs words has some that can be seen", each("", " \u{200b}"))
-  expect rule_against(step(:pass_up, "lee", "hana", :waiting, words: words)) == rule
-  expect rule_against(step(:own, "lee", "lee", :owned, words: words)) == rule
-  expect rule_against(step(:withdraw, "ann", "lee", :withdrawn, words: "")) == ""
-  blank = Problem {
-    ..raised("bo", "lee"),
-    trail: [step(:raise, "bo", "lee", :waiting, words: words)],
-  }
-
-  expect broken_rule("bo", db => save(edit db, blank, id: "new")) == rule
-}
-
-test "words with nothing visible are never saved" {
-  added = each(step(:withdraw, "ann", "lee", :withdrawn), step(:confirm_fix, "ann", "lee", :fixed))
-  expect rule_against(Step { ..added, words: "\u{200b}x" }, from: :owned) == ""
-  expect rule_against(Step { ..added, words: " \u{200b}" }, from: :owned)
-    == "words with nothing visible are never saved"
-}
-
-test "no step has more than 1,200 characters, seen or not" {
-  (rule, character) = ("no step has more than 1,200 characters", each("é", "\u{200b}"))
-  (longest, too_long) = ("x" + character.repeat(1_199), character.repeat(1_201))
-  for added in [step(:withdraw, "ann", "lee", :withdrawn), step(:own, "lee", "lee", :owned)] {
-    expect rule_against(Step { ..added, words: longest }) == ""
-    expect rule_against(Step { ..added, words: too_long }) == rule
-  }
-
-  expect rule_against(step(:pass_up, "lee", "hana", :waiting, words: too_long))
-    == "each summary is shorter than the last wording"
-  var report = raised("bo", "lee")
-  report.trail[0].words = too_long
-  expect broken_rule("bo", db => save(edit db, report, id: "new")) == rule
-}
-
-test "only a wording of one character goes up with no summary" {
-  (given, words, rule) = each(
-    ("x", "", ""),
-    ("x", "x", "each summary is shorter than the last wording"),
-    ("xy", "", "a step that needs words has some that can be seen"),
-  )
-
-  var sample = sample_state()
-  force(edit sample, step(:pass_up, "lee", "hana", :waiting, words: given))
-  passing = step(:pass_up, "hana", "dee", :waiting, words: words)
-  expect broken_rule("hana", db => force(edit db, passing), before: sample) == rule
 }
 
 test "only its author can close a problem" {
@@ -386,17 +330,6 @@ test "a trail begins with raising the problem" {
   expect broken_rule("bo", db => save(edit db, begun, id: "new"))
     == "a step leaves the stage that its action says"
 }
-
-test "nobody can put an owned problem back to waiting on the same desk" {
-  by_id = each("ann", "bo", "lee", "dee")
-  expect rule_against(step(:add_note, by_id, "lee", :waiting), from: :owned)
-    == "a step leaves the stage that its action says"
-  expect rule_against(step(each(Action.pass_up, :hand_on), by_id, "lee", :waiting), from: :owned)
-    == "a step changes desks just when its action says so"
-}
-
-const wrong_person = "a step is taken only by the person it's for"
-const wrong_stage = "a step is taken only at the stage it's for"
 
 test "only its author can dispute a fix, and only one that's been reported" {
   disputing = step(:dispute_fix, "ann", "lee", :owned)
@@ -435,13 +368,81 @@ test "no step skips a stage or repeats one" {
   expect rule_against(step(:pass_up, "lee", "hana", :waiting), from: :fix_reported) == wrong_stage
 }
 
-test "a director hands on a problem only as its holder leaves" {
-  handing_on = step(:hand_on, "dee", "hana", :waiting)
-  expect rule_against(handing_on) == "only its holder, its author or a leaving moves it"
-  expect broken_rule("dee", db => hand_on(edit db, :waiting)) == ""
+test "a reported fix awaits its author's answer, and nobody is made to own it" {
+  var sample = sample_at(:fix_reported)
+  expect broken_rule("dee", db => hand_on(edit db, :fix_reported), before: sample) == ""
+  expect broken_rule("dee", db => hand_on(edit db, :waiting), before: sample)
+    == "a reported fix awaits its author's answer"
+
+  hand_on(edit sample, :fix_reported)
+  (stage, rule) =
+    each((Stage.waiting, ""), (Stage.owned, "only its holder can own a problem or report a fix"))
+  disputing = step(:dispute_fix, "ann", "hana", stage)
+  expect broken_rule("ann", db => force(edit db, disputing), before: sample) == rule
 }
 
+// ## Words
+
+test "each summary is shorter than the last wording" {
+  expect rule_against(step(:pass_up, "lee", "hana", :waiting, words: "The roof drips"))
+    == "each summary is shorter than the last wording"
+}
+
+test "only a wording of one character goes up with no summary" {
+  (given, words, rule) = each(
+    ("x", "", ""),
+    ("x", "x", "each summary is shorter than the last wording"),
+    ("xy", "", "a step that needs words has some that can be seen"),
+  )
+
+  var sample = sample_state()
+  force(edit sample, step(:pass_up, "lee", "hana", :waiting, words: given))
+  passing = step(:pass_up, "hana", "dee", :waiting, words: words)
+  expect broken_rule("hana", db => force(edit db, passing), before: sample) == rule
+}
+
+test "no step has more than 1,200 characters, seen or not" {
+  (rule, character) = ("no step has more than 1,200 characters", each("é", "\u{200b}"))
+  (longest, too_long) = ("x" + character.repeat(1_199), character.repeat(1_201))
+  for added in [step(:withdraw, "ann", "lee", :withdrawn), step(:own, "lee", "lee", :owned)] {
+    expect rule_against(Step { ..added, words: longest }) == ""
+    expect rule_against(Step { ..added, words: too_long }) == rule
+  }
+
+  expect rule_against(step(:pass_up, "lee", "hana", :waiting, words: too_long))
+    == "each summary is shorter than the last wording"
+  var report = raised("bo", "lee")
+  report.trail[0].words = too_long
+  expect broken_rule("bo", db => save(edit db, report, id: "new")) == rule
+}
+
+test "a step that needs words has some that can be seen" {
+  (rule, words) = ("a step that needs words has some that can be seen", each("", " \u{200b}"))
+  expect rule_against(step(:pass_up, "lee", "hana", :waiting, words: words)) == rule
+  expect rule_against(step(:own, "lee", "lee", :owned, words: words)) == rule
+  expect rule_against(step(:withdraw, "ann", "lee", :withdrawn, words: "")) == ""
+  blank = Problem {
+    ..raised("bo", "lee"),
+    trail: [step(:raise, "bo", "lee", :waiting, words: words)],
+  }
+
+  expect broken_rule("bo", db => save(edit db, blank, id: "new")) == rule
+}
+
+test "words with nothing visible are never saved" {
+  added = each(step(:withdraw, "ann", "lee", :withdrawn), step(:confirm_fix, "ann", "lee", :fixed))
+  expect rule_against(Step { ..added, words: "\u{200b}x" }, from: :owned) == ""
+  expect rule_against(Step { ..added, words: " \u{200b}" }, from: :owned)
+    == "words with nothing visible are never saved"
+}
+
+// ## Promises
+
 const wrong_promise = "a promise changes only as its step says"
+
+fn dated(action: Action, number: Int?, by_id: Text = "lee") -> Step {
+  Step { ..step(action, by_id, "lee", :owned), promised_for: number.map(day) }
+}
 
 test "owning needs a promise, and nothing else makes one" {
   expect rule_against(Step { ..step(:own, "lee", "lee", :owned), promised_for: none })
@@ -465,10 +466,6 @@ test "no other step changes a promise or drops it" {
     == wrong_promise
 }
 
-fn dated(action: Action, number: Int?, by_id: Text = "lee") -> Step {
-  Step { ..step(action, by_id, "lee", :owned), promised_for: number.map(day) }
-}
-
 test "only its owner moves a promise, to another date, for a reason, and with no fix to confirm" {
   expect rule_against(dated(:move_promise, 6), from: :owned) == ""
   expect rule_against(dated(:move_promise, each(some(5), none)), from: :owned) == wrong_promise
@@ -478,14 +475,6 @@ test "only its owner moves a promise, to another date, for a reason, and with no
     == wrong_stage
   expect rule_against(Step { ..dated(:move_promise, 6), words: "" }, from: :owned)
     == "a step that needs words has some that can be seen"
-}
-
-test "a promise is moved only once" {
-  var sample = sample_at(:owned)
-  force(edit sample, dated(:move_promise, 6))
-  force(edit sample, dated(:add_note, 6))
-  expect broken_rule("lee", db => force(edit db, dated(:move_promise, 7)), before: sample)
-    == "a promise is moved only once"
 }
 
 test "a date is given only where none was promised, and only a promise is moved" {
@@ -508,15 +497,15 @@ test "a promise ends when its problem changes desks or closes" {
   expect rule_against(Step { ..added, promised_for: day(5) }, from: :owned) == wrong_promise
 }
 
-test "a step can't be dated into another week" {
-  (rule, at) = ("a step is dated when it's taken", Moment.epoch() + 168h)
-  expect rule_against(Step { ..step(:own, "lee", "lee", :owned), at }) == rule
-  first = Step { ..step(:raise, "bo", "lee", :waiting), at }
-  expect broken_rule(
-    "bo",
-    db => save(edit db, Problem { ..raised("bo", "lee"), trail: [first] }, id: "new"),
-  ) == rule
+test "a promise is moved only once" {
+  var sample = sample_at(:owned)
+  force(edit sample, dated(:move_promise, 6))
+  force(edit sample, dated(:add_note, 6))
+  expect broken_rule("lee", db => force(edit db, dated(:move_promise, 7)), before: sample)
+    == "a promise is moved only once"
 }
+
+// ## Ration
 
 test "nobody writes more than a day's ration" {
   (count, age, rule) =
@@ -533,4 +522,35 @@ test "nobody writes more than a day's ration" {
   expect broken_rule("lee", db => force(edit db, noting), before: busy) == rule
   expect broken_rule("lee", db => force(edit db, owning), before: busy) == ""
   expect broken_rule("bo", db => save(edit db, raised("bo", "lee"), id: "new"), before: busy) == ""
+}
+
+// ## Invariants
+
+test "nobody reports to themselves, directly or through others" {
+  expect broken_rule("dee", db => place(edit db, "hana", each("hana", "lee", "ann")))
+    == "nobody reports to themselves"
+}
+
+test "nobody reports to someone who has left, or who was never here" {
+  rule = "nobody reports to someone who has left"
+  expect broken_rule("dee", db => see_out(edit db, "bo")) == ""
+  expect broken_rule("dee", db => see_out(edit db, "hana")) == rule
+  expect broken_rule("dee", db => db.people.remove("hana")) == "nobody's original name is lost"
+  expect broken_rule("dee", db => place(edit db, "ann", "nobody")) == rule
+}
+
+test "every open problem rests with someone who works here" {
+  rule = broken_rule("dee", db => {
+    for id in ["ann", "bo"] { place(edit db, id, "hana") }
+    see_out(edit db, "lee")
+  })
+
+  expect rule == "every open problem rests with someone who works here"
+}
+
+test "a problem can't be raised with someone who has left" {
+  var without_lee = sample_state()
+  see_out(edit without_lee, "lee")
+  expect broken_rule("bo", db => save(edit db, raised("bo", "lee"), id: "new"), before: without_lee)
+    == "every open problem rests with someone who works here"
 }

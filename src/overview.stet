@@ -32,7 +32,7 @@ pub data Overview {
   missed: List<Card>,
 }
 
-// Its claims carry those of `whole_in` over to the whole answer, as in problems.stet.
+// Its claims carry those of `whole_in` over to the whole answer, as problems/lists.stet explains.
 export query whole(request: Request, user: User, now: Now, zone: ServerZone) -> Overview {
   claim before whole_in(db, known, asker, at, local) {
     state.are_fetched(db, known) and identical(asker, user) and at == now and identical(local, zone)

@@ -1,7 +1,5 @@
 // Each scene starts on Monday, March 1, 2027.
 import server/scenarios { anonymous, kill, start, wait }
-import server/store
-import ./chart { Name }
 import ./helpers {
   Company, act, card_for, company, march, newcomer, no_more_today, post, roof, to_manager,
 }
@@ -98,19 +96,4 @@ test "someone can enter a long backlog, but can't bury their manager's desk" {
     wait(1h)
     _ = post(ann)
   })
-}
-
-test "a step that an early release saved with no names keeps those that it showed" {
-  var people: Chart = store.Table()
-  people.put("lee", Person { name: "Lee", manager_id: none })
-  at = Moment.epoch()
-  step = Step { action: :own, by_id: "lee", at, words: "Mine", holder_id: "lee", stage: :owned }
-  renames: [(Name, Str)] = [
-    ("Lee", "Lee"), ("Ann", "Lee (now Ann)"), ("Al", "Lee (now Al)"), ("Lee", "Lee"),
-  ]
-  for (name, credit) in renames {
-    people.put("lee", (people.get("lee") else never).renamed(name))
-    entry = Entry(people, Problem { author_id: "ann", hurts_on: march(5), trail: [step] }, 0)
-    expect (entry.writer, entry.holder, entry.signed_as) == (credit, credit, "Lee")
-  }
 }

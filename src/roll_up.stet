@@ -4,8 +4,8 @@ import calls
 import time { Date }
 import server/backend { Now, ServerZone, User }
 import ./access { Filed, Viewer }
+import ./entries { Entry }
 import ./problem { Problem, Problems, Step }
-import ./problems { Entry }
 import ./promises { Promise }
 import ./state { State }
 

@@ -3,7 +3,7 @@ import locale
 import time { Date }
 import ../../src/access { Link }
 import ../../src/cards { Card }
-import ../../src/problems { Entry }
+import ../../src/entries { Entry }
 import ../../src/promises { Promise }
 
 const near_days = 180

@@ -5,7 +5,8 @@ import locale
 import extra/diff_view
 import extra/prose_diff
 import ../../src/access { Link }
-import ../../src/problems { Entry }
+import ../../src/entries { Entry }
+import ../../src/problems
 import ./layout { Shell }
 import ./phrases
 import ./problem_card { Climb, Standing, is_late }

@@ -7,7 +7,8 @@ import widgets/dialog
 import ../../share/steps { Action }
 import ../../share/wording { Limits }
 import ../../src/decisions
-import ../../src/problems { Choice, Entry, Story }
+import ../../src/entries { Entry }
+import ../../src/problems { Choice, Story }
 import ../../src/promises { Dates }
 import ./phrases
 import ./words_field { WordsField }

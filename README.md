@@ -81,7 +81,7 @@ The compiler checks that nobody is invited without a check of the mail settings.
 A director is trusted with the lines. By redrawing them, or marking people as left, they can bring any open problem to their own desk, and close it unconfirmed. Its trail shows those steps, under the names that people had at the time. Any director can remove another.
 
 ## Reading the code
-Start with src/problem.stet, which has the data, src/state.stet, which has the rules, and src/access.stet, which says who may see and do what. The other files in src/ export what the screens in site/src/ call, and share/ has what both sides use.
+Start with src/trails.stet, which has the data, src/state.stet, which has the rules, and src/access.stet, which says who may see and do what. The other files in src/ export what the screens in site/src/ call, and share/ has what both sides use.
 
 The page uses Stet's look, data table, tree, diff view, dialogs, toasts and combobox. It leaves out tabs and menus: a desk's groups are meant to be seen together, and a manager's choices shouldn't be hidden.
 

@@ -6,9 +6,9 @@ import server/backend { ServerZone, User }
 import server/private_rows { Private }
 import ../share/steps { Action, Stage }
 import ./chart { Chart }
-import ./problem { Problem, Problems, Step }
 import ./roles
 import ./state { State }
+import ./trails { Problem, Problems, Step }
 
 // Who is asking, and on which day. Only this module can make one, so no query can ask as someone
 // else.
@@ -38,12 +38,12 @@ pub spec fn may_read(person_id: Str, is_director: Bool, today: Date, saved: Prob
   saved.author_id == person_id
     or (any step in saved.trail { step.holder_id == person_id })
     or (is_director and saved.stage() is :waiting and saved.hurts_on < today)
-    or (is_director and problem.has_missed(saved, today))
+    or (is_director and trails.has_missed(saved, today))
 }
 
 // Returns none if the viewer may not read this problem.
 pub fn readable(reader: Viewer, stored: Private<Problem>) -> Problem? {
-  claim problem.inside(stored) is some(whole)
+  claim trails.inside(stored) is some(whole)
     and if may_read(reader.id, reader.is_director, reader.today, whole) {
       identical(result, some(whole))
     } else {
@@ -57,9 +57,9 @@ pub fn readable(reader: Viewer, stored: Private<Problem>) -> Problem? {
 
 // The refusal is the same whether or not the problem exists.
 pub fn find(db: State, reader: Viewer, id: Str) -> Problem {
-  claim if succeeds { identical(problem.saved_in(db.problems, id), some(result)) }
+  claim if succeeds { identical(trails.saved_in(db.problems, id), some(result)) }
   claim succeeds
-    == (problem.saved_in(db.problems, id) is some(saved)
+    == (trails.saved_in(db.problems, id) is some(saved)
       and may_read(reader.id, reader.is_director, reader.today, saved))
 
   if db.problems.get(id) is some(stored) and readable(reader, stored) is some(found) {
@@ -94,7 +94,7 @@ pub spec fn is_link_to(
   other_id: Text?,
 ) -> Bool {
   id = other_id else return shown is none
-  other = problem.saved_in(problems, id) else return shown is none
+  other = trails.saved_in(problems, id) else return shown is none
   if may_read(person_id, is_director, today, other) {
     shown == Link.readable(id, other.stage(), other.trail[0].at, other.newest().at)
   } else if is_director {
@@ -113,7 +113,7 @@ pub spec fn is_listed(listed: [Filed], id: Str, saved: Problem) -> Bool {
 // The problems that the viewer raised, or has ever had on their desk, oldest first.
 pub fn involving(db: State, reader: Viewer) -> List<Filed> {
   claim every id: Text {
-    if problem.saved_in(db.problems, id) is some(saved) and saved.involves(reader.id) {
+    if trails.saved_in(db.problems, id) is some(saved) and saved.involves(reader.id) {
       is_listed(result, id, saved)
     }
   }
@@ -126,7 +126,7 @@ pub fn late(db: State, reader: Viewer) -> List<Filed> {
   claim every filed in result { filed.problem.is_late(reader.today) }
   claim if db.is_valid() and reader.is_director {
     every id: Text {
-      if problem.saved_in(db.problems, id) is some(saved) and saved.is_late(reader.today) {
+      if trails.saved_in(db.problems, id) is some(saved) and saved.is_late(reader.today) {
         is_listed(result, id, saved)
       }
     }
@@ -160,17 +160,17 @@ pub fn all_resting(db: State, reader: Viewer) -> List<Resting> {
   })
 
   prove identical(resting, ids.map(id => resting_in(db.problems, id)))
-  proof permutation_map(ids, problem.every_open_id(db.problems), id => resting_in(db.problems, id))
+  proof permutation_map(ids, trails.every_open_id(db.problems), id => resting_in(db.problems, id))
   resting
 }
 
 // One for each open problem in the table.
 pub spec fn every_resting(problems: Problems) -> [Resting] {
-  problem.every_open_id(problems).map(id => resting_in(problems, id))
+  trails.every_open_id(problems).map(id => resting_in(problems, id))
 }
 
 spec fn resting_in(problems: Problems, id: Str) -> Resting {
-  saved = problem.saved_in(problems, id) else never
+  saved = trails.saved_in(problems, id) else never
   Resting {
     holder_id: saved.holder_id(),
     stage: saved.stage(),
@@ -199,16 +199,16 @@ pub fn check_recipient(people: Chart, shown: Seen<Text?>, recipient_id: Text, wh
 }
 
 pub spec fn may_raise_again(problems: Problems, person_id: Str, id: Str) -> Bool {
-  problem.saved_in(problems, id) is some(saved)
+  trails.saved_in(problems, id) is some(saved)
     and saved.author_id == person_id
     and saved.stage() is :fixed | :withdrawn | :unconfirmed
-    and not problem.was_raised_again(problems, id)
+    and not trails.was_raised_again(problems, id)
 }
 
 // Returns why this person may not raise this problem again, or none if they may. The order matters,
 // since anyone but its author may have no right to know of the newer one.
 pub fn refusal_to_raise_again(db: State, person_id: Str, id: Str, saved: Problem) -> Str? {
-  claim if identical(problem.saved_in(db.problems, id), some(saved)) {
+  claim if identical(trails.saved_in(db.problems, id), some(saved)) {
     (result is none) == may_raise_again(db.problems, person_id, id)
   }
 
@@ -243,14 +243,14 @@ pub fn refusal(
   claim if action is :send_up {
     (result is none)
       == (saved.author_id == person_id
-        and problem.has_stalled(saved, today, zone)
+        and trails.has_stalled(saved, today, zone)
         and chart.manager_of(people, saved.holder_id()) is not none)
   }
 
   claim if result is none and action is :give_date | :move_promise {
     saved.stage() is :owned
       and (action is :give_date) == (saved.promise() is none)
-      and (action is :give_date or not problem.has_missed(saved, today))
+      and (action is :give_date or not trails.has_missed(saved, today))
   }
 
   if not saved.is_open() { return "This problem has been closed." }
@@ -341,10 +341,10 @@ pub fn add_to_desk(edit problems: Problems, holder_id: Str, step: Step) {
 
   // None is left behind.
   claim every id: Text {
-    if problem.saved_in(old problems, id) is some(was)
+    if trails.saved_in(old problems, id) is some(was)
         and was.is_open()
         and was.holder_id() == holder_id {
-      problem.saved_in(problems, id)?.holder_id() == step.holder_id
+      trails.saved_in(problems, id)?.holder_id() == step.holder_id
     }
   }
 
@@ -352,7 +352,7 @@ pub fn add_to_desk(edit problems: Problems, holder_id: Str, step: Step) {
   ids = original.all_with_key(it => it.desk, holder_id).keys()
   for done, id in ids {
     invariant every key in ids[..done] {
-      problem.saved_in(problems, key)?.holder_id() == step.holder_id
+      trails.saved_in(problems, key)?.holder_id() == step.holder_id
     }
 
     invariant every key: Text {
@@ -376,8 +376,8 @@ spec fn is_added_only_at(
 ) -> Bool {
   if identical(old_row, new_row) { return true }
   (some(before), some(after)) = (old_row, new_row) else return false
-  was = problem.inside(before) else return false
-  now = problem.inside(after) else return false
+  was = trails.inside(before) else return false
+  now = trails.inside(after) else return false
   was.is_open()
     and was.holder_id() == holder_id
     and now.author_id == was.author_id

@@ -4,9 +4,9 @@ import server/members { Members }
 import ../share/steps { Action, Stage }
 import ./access { Filed, Viewer }
 import ./chart { Chart }
-import ./problem { Problem }
 import ./promises { Promise }
 import ./state { State }
+import ./trails { Problem }
 
 pub data Card {
   key id: Text,
@@ -39,7 +39,7 @@ pub fn card(db: State, accounts: Members, viewer: Viewer, filed: Filed) -> Card 
   }
 
   // A desk lists these under "Passed up".
-  claim if result.left_me_by == :pass_up { problem.was_passed_up_by(filed.problem, viewer.id) }
+  claim if result.left_me_by == :pass_up { trails.was_passed_up_by(filed.problem, viewer.id) }
 
   Filed { id, problem: saved } = filed
   people = db.people

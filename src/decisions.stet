@@ -8,9 +8,9 @@ import ../share/wording { Limits }
 import ./access
 import ./chart { Chart }
 import ./notices
-import ./problem { Problem, Step }
 import ./promises
 import ./state { State }
+import ./trails { Problem, Step }
 
 // A trail only grows, so its length says exactly what someone had read when they decided.
 pub data Version { id: Text, step_count: Int }
@@ -33,7 +33,7 @@ export mutation take_step(
   spec length = wording.length(typed)
   spec today = zone.to_local(old tx.now).date
   spec is_fair = user.id == old tx.user_id
-    and problem.saved_in((old db).problems, seen.value.id) is some(was)
+    and trails.saved_in((old db).problems, seen.value.id) is some(was)
     and was.trail.size == seen.value.step_count
     and (action is not (:pass_up | :send_up)
       or recipient.value == chart.manager_of((old db).people, was.holder_id()))
@@ -43,7 +43,7 @@ export mutation take_step(
   spec has_ration = (old db).ration_used(old tx.user_id, old tx.now) < 100
   claim if is_fair and (has_ration or action is not (:add_note | :report_fix)) { succeeds }
   claim if succeeds {
-    problem.saved_in(db.problems, seen.value.id) is some(now)
+    trails.saved_in(db.problems, seen.value.id) is some(now)
       and now.trail.size == seen.value.step_count + 1
       and now.newest().action == action
       and now.newest().words == (if wording.is_legible(typed) { typed } else { "" })
@@ -52,18 +52,18 @@ export mutation take_step(
   }
 
   // The rules don't know the company's time zone, so what depends on today's date is claimed here.
-  claim if succeeds and problem.saved_in((old db).problems, seen.value.id) is some(was) {
+  claim if succeeds and trails.saved_in((old db).problems, seen.value.id) is some(was) {
     is_timely(was, action, today, zone, promised_for)
   }
 
   // No step gets an owner out of a promise that they've missed, while they still owe the fix.
   claim if succeeds
       and (old db).is_valid()
-      and problem.saved_in((old db).problems, seen.value.id) is some(was)
+      and trails.saved_in((old db).problems, seen.value.id) is some(was)
       and was.promise() is not none
-      and problem.has_missed(was, today)
-      and problem.saved_in(db.problems, seen.value.id) is some(now) {
-    problem.has_missed(now, today)
+      and trails.has_missed(was, today)
+      and trails.saved_in(db.problems, seen.value.id) is some(now) {
+    trails.has_missed(now, today)
       or action is :report_fix
       or not now.is_open()
       or now.holder_id() != was.holder_id()
@@ -72,14 +72,14 @@ export mutation take_step(
   // An author's reason never takes the place of what the next manager has to sum up.
   claim if succeeds
       and action is :send_up
-      and problem.saved_in((old db).problems, seen.value.id) is some(was) {
-    problem.saved_in(db.problems, seen.value.id)?.wording() == was.wording()
+      and trails.saved_in((old db).problems, seen.value.id) is some(was) {
+    trails.saved_in(db.problems, seen.value.id)?.wording() == was.wording()
   }
 
   claim if succeeds and action is not :pass_up { typed.char_count() <= 1_200 }
   claim if succeeds
       and length == 0
-      and problem.saved_in((old db).problems, seen.value.id) is some(was) {
+      and trails.saved_in((old db).problems, seen.value.id) is some(was) {
     action is :give_date | :confirm_fix | :withdraw | :close_unconfirmed
       or (action is :pass_up and was.wording().char_count() <= 1)
   }
@@ -87,7 +87,7 @@ export mutation take_step(
   // Nobody who was left room for the desks above can take it from them.
   claim if succeeds
       and action is :pass_up
-      and problem.saved_in((old db).problems, seen.value.id) is some(was) {
+      and trails.saved_in((old db).problems, seen.value.id) is some(was) {
     (given, desks) =
       (was.wording().char_count(), chart.line_above((old db).people, was.holder_id()).size)
     (if given > desks { length >= desks })
@@ -181,8 +181,8 @@ spec fn is_timely(
     chosen is some(day) and promises.is_in_limits(saved, today, day) and saved.promise() != day
   match action {
     :own | :give_date => is_new_date
-    :move_promise => is_new_date and not problem.has_missed(saved, today)
-    :send_up => problem.has_stalled(saved, today, zone)
+    :move_promise => is_new_date and not trails.has_missed(saved, today)
+    :send_up => trails.has_stalled(saved, today, zone)
     else => true
   }
 }

@@ -2,7 +2,7 @@
 import time { Date }
 import ../share/steps { Action }
 import ./chart { Chart, Person }
-import ./problem { Problem, Step }
+import ./trails { Problem, Step }
 
 // `holder` is who had the problem afterward.
 pub data Entry {

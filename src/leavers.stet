@@ -7,9 +7,9 @@ import ./account_mail { CanSend }
 import ./chart { Person }
 import ./notices
 import ./people { Details }
-import ./problem { Step }
 import ./roles { Role }
 import ./state { database, State }
+import ./trails { Step }
 
 // They're signed out, and their team and their open problems go to their manager. What they wrote
 // stays.

@@ -7,8 +7,8 @@ import server/jobs
 import server/mail
 import ./access { Authors }
 import ./mail_settings { Mailer }
-import ./problem { Step }
 import ./state { database, State }
+import ./trails { Step }
 
 type Reason = arrival | news | handover | monday | stalled | fix | fix_and_stalled
 

@@ -6,9 +6,9 @@ import server/saved_state
 import ./access { Resting, Viewer }
 import ./cards { Card }
 import ./chart
-import ./problem
 import ./roles
 import ./state { database, State }
+import ./trails
 
 // Each open problem is in exactly one of the first four. `owned_late` and `missed` are each a part
 // of `owned`.
@@ -68,7 +68,7 @@ fn whole_in(db: State, accounts: Members, user: User, now: Moment, zone: ServerZ
 
   claim if succeeds and db.is_valid() {
     every id: Text {
-      if problem.saved_in(db.problems, id) is some(saved)
+      if trails.saved_in(db.problems, id) is some(saved)
           and saved.stage() is :waiting
           and saved.hurts_on < today {
         any card in result.overdue { card.id == id }
@@ -82,7 +82,7 @@ fn whole_in(db: State, accounts: Members, user: User, now: Moment, zone: ServerZ
 
   claim if succeeds and db.is_valid() {
     every id: Text {
-      if problem.saved_in(db.problems, id) is some(saved) and problem.has_missed(saved, today) {
+      if trails.saved_in(db.problems, id) is some(saved) and trails.has_missed(saved, today) {
         any card in result.missed { card.id == id }
       }
     }
@@ -113,7 +113,7 @@ fn late_cards(db: State, accounts: Members, viewer: Viewer) -> List<Card> {
 
   claim if db.is_valid() and viewer.is_director {
     every id: Text {
-      if problem.saved_in(db.problems, id) is some(saved) and saved.is_late(viewer.today) {
+      if trails.saved_in(db.problems, id) is some(saved) and saved.is_late(viewer.today) {
         any card in result {
           card.id == id and card.is_overdue == (saved.stage() is :waiting)
         }

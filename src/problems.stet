@@ -15,9 +15,9 @@ import ./chart { Chart }
 import ./decisions { Version }
 import ./entries { Entry }
 import ./notices
-import ./problem { Problem, Step }
 import ./promises { Dates }
 import ./roles
 import ./state { database, State }
+import ./trails { Problem, Step }
 
 part problems/raising, problems/lists, problems/story

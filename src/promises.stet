@@ -1,7 +1,7 @@
 // The date that an owner promises for a fix: which they may choose, and how it's shown.
 import calls
 import time { Date }
-import ./problem { Problem }
+import ./trails { Problem }
 
 const days_ahead = 30
 
@@ -52,5 +52,5 @@ pub spec fn is_shown_as(shown: Promise?, saved: Problem, today: Date) -> Bool {
   late = (saved.promise() else saved.hurts_on).day_number() - saved.hurts_on.day_number()
   promise.day == saved.promise()
     and promise.days_late == (if late > 0 { late } else { 0 })
-    and promise.is_missed == problem.has_missed(saved, today)
+    and promise.is_missed == trails.has_missed(saved, today)
 }

@@ -5,9 +5,9 @@ import time { Date }
 import server/backend { Now, ServerZone, User }
 import ./access { Filed, Viewer }
 import ./entries { Entry }
-import ./problem { Problem, Problems, Step }
 import ./promises { Promise }
 import ./state { State }
+import ./trails { Problem, Problems, Step }
 
 // What had become of a problem by the end of the week. `own_problem` is for one that the user
 // raised. `inherited` is for a leaver's fix, which the user holds but hasn't chosen to own.
@@ -45,7 +45,7 @@ export query for_week(user: User, db: State, now: Now, zone: ServerZone, day: Da
   // No bad news of the reader's own is left out, however long nobody has touched it.
   claim if succeeds {
     every id: Text {
-      if problem.saved_in(db.problems, id) is some(saved)
+      if trails.saved_in(db.problems, id) is some(saved)
           and saved.author_id == user.id
           and was_open_after(saved, monday, zone) {
         result.items.any(it => it.id == id and it.section is :own_problem)
@@ -102,8 +102,8 @@ spec fn was_open_after(saved: Problem, monday: Date, zone: ServerZone) -> Bool {
 // Nobody is shown as having passed up a problem unless they did.
 spec fn gives_due_credit(shown: Item, problems: Problems, person_id: Str) -> Bool {
   shown.section is not :passed_up
-    or (problem.saved_in(problems, shown.id) is some(saved)
-      and problem.was_passed_up_by(saved, person_id))
+    or (trails.saved_in(problems, shown.id) is some(saved)
+      and trails.was_passed_up_by(saved, person_id))
 }
 
 data Week { monday: Date, zone: ServerZone }

@@ -7,8 +7,8 @@ import server/store
 import ../share/steps { Action, Stage }
 import ../share/wording
 import ./chart { Chart }
-import ./problem { Problem, Problems, Step }
 import ./roles { Role }
+import ./trails { Problem, Problems, Step }
 
 pub type State { pub people: Chart = store.Table(), pub problems: Problems = store.Table() }
 
@@ -23,9 +23,9 @@ pub fn State.times_raised_again(self, id: Str) -> Int { @problems.count_by(it =>
 // The id of the problem that raises this one again.
 pub fn State.later_id(self, id: Str) -> Text? {
   claim if result is some(later_id) {
-    problem.saved_in(@problems, later_id)?.earlier_id == id
+    trails.saved_in(@problems, later_id)?.earlier_id == id
   } else {
-    not problem.was_raised_again(@problems, id)
+    not trails.was_raised_again(@problems, id)
   }
 
   @problems.all_with_key(it => it.earlier, id).keys().first()
@@ -42,7 +42,7 @@ pub fn State.ration_used(self, person_id: Str, now: Moment) -> Int {
 // The ids of all the open problems. This goes desk by desk, since a proof can't follow one walk of
 // the whole index.
 pub fn State.open_ids(self) -> List<Text> {
-  claim if @is_valid() { is_permutation(result, problem.every_open_id(@problems)) }
+  claim if @is_valid() { is_permutation(result, trails.every_open_id(@problems)) }
 
   var ids = List<Text>()
   everyone = @people.all().keys()
@@ -50,7 +50,7 @@ pub fn State.open_ids(self) -> List<Text> {
     invariant ids.all_distinct(id => id)
     invariant every id: Text {
       ids.has(id)
-        == (problem.saved_in(@problems, id) is some(saved)
+        == (trails.saved_in(@problems, id) is some(saved)
           and saved.is_open()
           and everyone[..done].has(saved.holder_id()))
     }
@@ -58,7 +58,7 @@ pub fn State.open_ids(self) -> List<Text> {
     ids.append(@problems.all_with_key(it => it.desk, person_id).keys())
   }
 
-  proof same_once_each(ids, problem.every_open_id(@problems))
+  proof same_once_each(ids, trails.every_open_id(@problems))
   ids
 }
 
@@ -73,7 +73,7 @@ proof fn same_once_each<T: Exact>(a: [T], b: [T]) {
 
 pub fn State.add_step(edit self, id: Str, take saved: Problem, take step: Step) {
   // Nearly every rule's proof needs this, and would take minutes to find it.
-  claim problem.saved_in(@problems, id) is some(now)
+  claim trails.saved_in(@problems, id) is some(now)
     and identical(now.newest(), old step)
     and now.promise() == (old step).promised_for
     and now.author_id == (old saved).author_id
@@ -194,7 +194,7 @@ spec fn has_real_managers(people: Chart) -> Bool {
 
 spec fn has_real_holders(people: Chart, problems: Problems) -> Bool {
   every id: Text {
-    if problem.saved_in(problems, id) is some(saved) and saved.is_open() {
+    if trails.saved_in(problems, id) is some(saved) and saved.is_open() {
       people.row(saved.holder_id())?.has_left == false
     }
   }

@@ -35,7 +35,7 @@ fn raised_in(
   zone: ServerZone,
 ) -> List<Card> {
   claim succeeds and every id: Text {
-    if problem.saved_in(db.problems, id)?.author_id == user.id {
+    if trails.saved_in(db.problems, id)?.author_id == user.id {
       any card in result { card.id == id }
     }
   }
@@ -72,7 +72,7 @@ fn received_in(
   zone: ServerZone,
 ) -> List<Card> {
   claim succeeds and every id: Text {
-    if problem.saved_in(db.problems, id) is some(saved) and saved.holder_id() == user.id {
+    if trails.saved_in(db.problems, id) is some(saved) and saved.holder_id() == user.id {
       any card in result {
         card.id == id and card.is_with_me and card.stage == saved.stage()
       }

@@ -28,7 +28,7 @@ export mutation raise(
   }
 
   claim if succeeds {
-    problem.saved_in(db.problems, result) is some(saved)
+    trails.saved_in(db.problems, result) is some(saved)
       and saved.hurts_on == hurts_on
       and recipient.value == saved.holder_id()
       and saved.trail[0].words == unicode.trim(words)

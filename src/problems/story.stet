@@ -50,7 +50,7 @@ fn story_in(
   zone: ServerZone,
   id: Str,
 ) -> Story {
-  spec stored = problem.saved_in(db.problems, id)
+  spec stored = trails.saved_in(db.problems, id)
   spec today = zone.to_local(now).date
   claim succeeds
     == (stored is some(whole)
@@ -102,7 +102,7 @@ fn story_in(
   claim if succeeds
       and stored is some(whole)
       and whole.author_id == user.id
-      and problem.has_stalled(whole, today, zone) {
+      and trails.has_stalled(whole, today, zone) {
     if chart.manager_of(db.people, whole.holder_id()) is some(manager_id) {
       result.choices.any(it => it.action is :send_up) and result.recipient_id == manager_id
     } else {

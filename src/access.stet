@@ -8,7 +8,7 @@ import ../share/steps { Action, Stage }
 import ./chart { Chart }
 import ./roles
 import ./state { State }
-import ./trails { Problem, Problems, Step }
+import ./trails { Problem, Problems }
 
 // Who is asking, and on which day. Only this module can make one, so no query can ask as someone
 // else.
@@ -330,60 +330,4 @@ table stage_refusal(action: Action, stage: Stage) -> Str? {
   :give_date or :move_promise        | :waiting           => "Nobody has taken it on yet."
   :dispute_fix or :close_unconfirmed | :waiting or :owned => "No fix has been reported."
   _                                  | _                  => none
-}
-
-// Adds a step to every open problem on one desk, with the stage that it leaves that problem at.
-// It's here so that a director can clear a leaver's desk without being able to read what's on it.
-pub fn add_to_desk(edit problems: Problems, holder_id: Str, step: Step) {
-  claim every id: Text {
-    is_added_only_at(holder_id, step, (old problems).row(id), problems.row(id))
-  }
-
-  // None is left behind.
-  claim every id: Text {
-    if trails.saved_in(old problems, id) is some(was)
-        and was.is_open()
-        and was.holder_id() == holder_id {
-      trails.saved_in(problems, id)?.holder_id() == step.holder_id
-    }
-  }
-
-  original = copy problems
-  ids = original.all_with_key(it => it.desk, holder_id).keys()
-  for done, id in ids {
-    invariant every key in ids[..done] {
-      trails.saved_in(problems, key)?.holder_id() == step.holder_id
-    }
-
-    invariant every key: Text {
-      is_added_only_at(holder_id, step, original.row(key), problems.row(key))
-    }
-
-    stored = original.get(id) else panic("the index has just found it")
-    var saved = copy (stored.read(private_rows.read_as(stored.owner)) else never)
-    if not saved.is_open() or saved.holder_id() != holder_id { panic("it's indexed by its desk") }
-    saved.trail.push(Step { ..step, stage: saved.stage_after(step.action) })
-    problems.put(id, Private(saved.author_id, saved))
-  }
-}
-
-// Either a row is unchanged, or it was open on this desk and has only gained this step.
-spec fn is_added_only_at(
-  holder_id: Str,
-  step: Step,
-  old_row: Private<Problem>?,
-  new_row: Private<Problem>?,
-) -> Bool {
-  if identical(old_row, new_row) { return true }
-  (some(before), some(after)) = (old_row, new_row) else return false
-  was = trails.inside(before) else return false
-  now = trails.inside(after) else return false
-  was.is_open()
-    and was.holder_id() == holder_id
-    and now.author_id == was.author_id
-    and now.hurts_on == was.hurts_on
-    and now.earlier_id == was.earlier_id
-    and now.trail.size == was.trail.size + 1
-    and now.trail[..was.trail.size] == was.trail
-    and identical(now.newest(), Step { ..step, stage: was.stage_after(step.action) })
 }

@@ -9,8 +9,9 @@ import ./access
 import ./chart { Chart }
 import ./notices
 import ./promises
+import ./signatures { Signature }
 import ./state { State }
-import ./trails { Problem, Step }
+import ./trails { Problem }
 
 // A trail only grows, so its length says exactly what someone had read when they decided.
 pub data Version { id: Text, step_count: Int }
@@ -115,18 +116,13 @@ export mutation take_step(
   if action.is_rationed() { access.check_ration(db, tx.user_id, tx.now) }
   written = wording.tidied(words)
   check_length(action, written, limits_for(db.people, saved, action))
-  step = Step {
+  step = Signature(db.people, tx, holder_id).step(
     action,
-    by_id: tx.user_id,
-    at: tx.now,
+    saved.stage_after(action),
     words: wording.as_saved(written),
-    holder_id,
-    stage: saved.stage_after(action),
-    by_name: chart.name_of(db.people, tx.user_id),
-    holder_name: chart.name_of(db.people, holder_id),
     promised_for: promise_after(saved, action, viewer.today, promised_for),
     from_name: if action is :send_up { from_name } else { none },
-  }
+  )
 
   notices.tell_of_step(edit tx, id, saved.author_id, step)
   if action is :send_up { notices.tell_old_holder(edit tx, id, saved.holder_id()) }

@@ -2,14 +2,14 @@
 import calls { Seen }
 import server/backend { After, Staff, Tx }
 import server/members
-import ./access
 import ./account_mail { CanSend }
 import ./chart { Person }
+import ./handover
 import ./notices
 import ./people { Details }
 import ./roles { Role }
+import ./signatures { Signature }
 import ./state { database, State }
-import ./trails { Step }
 
 // They're signed out, and their team and their open problems go to their manager. What they wrote
 // stays.
@@ -28,17 +28,7 @@ export mutation mark_left(
 
   members.disable(edit tx, id, members.as_staff(director), database)
   notices.tell_of_handover(edit tx, db, id, manager_id)
-  access.add_to_desk(edit db.problems, id, Step {
-    action: :hand_on,
-    by_id: tx.user_id,
-    at: tx.now,
-    words: "",
-    holder_id: manager_id,
-    stage: :waiting,  // or, for a reported fix, the stage that it had
-    by_name: chart.name_of(db.people, tx.user_id),
-    holder_name: chart.name_of(db.people, manager_id),
-  })
-
+  handover.clear_desk(edit db.problems, id, Signature(db.people, tx, manager_id))
   chart.move_team(edit db.people, id, manager_id)
   db.people.put(id, Person { ..leaver, has_left: true })
 }

@@ -16,6 +16,7 @@ import server/saved_state
 import ./access
 import ./account_mail
 import ./decisions
+import ./handover
 import ./people
 import ./routes
 import ./state { database }
@@ -24,7 +25,7 @@ import ./state { database }
 claim never uses private_rows.read_as except [
   access.readable,
   access.all_resting,
-  access.add_to_desk,
+  handover.clear_desk,
   state.State.rules,
   state.State.invariants,
 ]

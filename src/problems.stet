@@ -17,7 +17,8 @@ import ./entries { Entry }
 import ./notices
 import ./promises { Dates }
 import ./roles
+import ./signatures { Signature }
 import ./state { database, State }
-import ./trails { Problem, Step }
+import ./trails { Problem }
 
 part problems/raising, problems/lists, problems/story

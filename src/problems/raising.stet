@@ -78,17 +78,7 @@ export mutation raise(
   }
 
   access.check_ration(db, tx.user_id, tx.now)
-  first = Step {
-    action: :raise,
-    by_id: tx.user_id,
-    at: tx.now,
-    words: report,
-    holder_id: manager_id,
-    stage: :waiting,
-    by_name: chart.name_of(db.people, tx.user_id),
-    holder_name: chart.name_of(db.people, manager_id),
-  }
-
+  first = Signature(db.people, tx, manager_id).step(:raise, :waiting, words: report)
   id = tx.new_id()
   notices.tell_of_step(edit tx, id, user.id, first)
   db.problems.insert(id, Private(tx.user_id, Problem {

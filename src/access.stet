@@ -292,23 +292,22 @@ pub fn can_send_up(people: Chart, author: Viewer, saved: Problem) -> Bool {
   refusal(people, author.id, saved, :send_up, author.today, author.zone) is none
 }
 
-// The ids of the authors who have a fix to confirm, and of those who can send a problem up.
-pub data Authors { with_fix: Set<Text> = Set(), with_stalled: Set<Text> = Set() }
+pub data AuthorMay { answer_fix: Bool, send_up: Bool }
 
-// A reminder has no viewer, so this looks at each problem as its author would, and gives away
-// nothing else about it.
-pub fn authors_to_remind(db: State, now: Moment, zone: ServerZone) -> Authors {
-  today = zone.to_local(now).date
-  var found = Authors {}
-  for id in db.open_ids() {
-    stored = db.problems.get(id) else panic("the index has just found it")
-    author = Viewer { id: stored.owner, is_director: false, today, zone: copy zone }
-    saved = readable(author, stored) else continue
-    if saved.stage() is :fix_reported { found.with_fix.add(stored.owner) }
-    if can_send_up(db.people, author, saved) { found.with_stalled.add(stored.owner) }
+// A reminder has no viewer, so this looks at a problem as its author would, and gives away nothing
+// else about it. A claim in main.stet keeps other code from using this.
+pub fn author_may(
+  people: Chart,
+  stored: Private<Problem>,
+  today: Date,
+  zone: ServerZone,
+) -> AuthorMay? {
+  author = Viewer { id: stored.owner, is_director: false, today, zone }
+  saved = try readable(author, stored)
+  AuthorMay {
+    answer_fix: saved.stage() is :fix_reported,
+    send_up: can_send_up(people, author, saved),
   }
-
-  found
 }
 
 // In both of these tables, the first row that matches wins.

@@ -17,6 +17,7 @@ import ./access
 import ./account_mail
 import ./decisions
 import ./handover
+import ./notices
 import ./people
 import ./routes
 import ./state { database }
@@ -29,6 +30,9 @@ claim never uses private_rows.read_as except [
   state.State.rules,
   state.State.invariants,
 ]
+
+// Only Monday's reminders can ask about a problem in its author's place.
+claim never uses access.author_may except [notices.remind_on_mondays]
 
 // No other mutation can use this to get around the claims on `take_step` about today's date.
 claim never uses state.State.add_step except [decisions.take_step]

@@ -2,10 +2,11 @@
 import error
 import json { Json }
 import smtp
+import time { Date }
 import server/backend { ServerZone, Tx }
 import server/jobs
 import server/mail
-import ./access { Authors }
+import ./access
 import ./mail_settings { Mailer }
 import ./state { database, State }
 import ./trails { Step }
@@ -85,13 +86,28 @@ fn remind(db: State, edit tx: Tx, zone: ServerZone) {
   // After an outage, Sunday's run may be made early on Monday.
   local = zone.to_local(tx.now)
   if local.date.weekday() != 1 or local.time.hour < reminder_hour { return }
-  Authors { with_fix, with_stalled } = access.authors_to_remind(db, tx.now, zone)
+  Authors { with_fix, with_stalled } = authors_to_remind(db, local.date, zone)
   for person_id in db.people.all().keys() {
     is_holder = db.open_at(person_id) > 0
     if reminder(is_holder, with_fix.has(person_id), with_stalled.has(person_id)) is some(reason) {
       enqueue(edit tx, Notice { person_id, reason })
     }
   }
+}
+
+// The ids of the authors who have a fix to confirm, and of those who can send a problem up.
+data Authors { with_fix: Set<Text> = Set(), with_stalled: Set<Text> = Set() }
+
+fn authors_to_remind(db: State, today: Date, zone: ServerZone) -> Authors {
+  var found = Authors {}
+  for id in db.open_ids() {
+    stored = db.problems.get(id) else panic("the index has just found it")
+    may = access.author_may(db.people, stored, today, zone) else continue
+    if may.answer_fix { found.with_fix.add(stored.owner) }
+    if may.send_up { found.with_stalled.add(stored.owner) }
+  }
+
+  found
 }
 
 table reminder(is_holder: Bool, has_fix: Bool, has_stalled: Bool) -> Reason? {

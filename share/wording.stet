@@ -11,10 +11,37 @@ pub const room_per_desk = 10
 // In characters, with both ends allowed.
 pub data Limits { shortest: Int, longest: Int }
 
-// Words that can't be seen do nothing to reach the shortest, but still count toward the longest.
-pub fn Limits.allow(self, words: Str) -> Bool {
-  @shortest <= length(words) and words.char_count() <= @longest
+// How typed words compare with their limits. `room` is how many more characters would fit.
+pub type Fit =
+  | fits(saved: Text, room: Int)
+  | blank(room: Int)  // Some words are needed, and there are none that can be seen.
+  | too_short(lack: Int)
+  | too_long(excess: Int)
+
+// The server and the forms both measure words here. The spaces around them are dropped. Every other
+// character counts, visible or not, but words with nothing visible are saved as none.
+pub fn Limits.fit(self, typed: Str) -> Fit {
+  spec trimmed = unicode.trim(typed)
+  claim (result is :fits(_, _))
+    == (@shortest <= saved_length(trimmed) and trimmed.char_count() <= @longest)
+
+  words = unicode.trim(typed)
+  count = words.char_count()
+  room = @longest - count
+  if room < 0 { return :too_long(-room) }
+  if not is_legible(words) {
+    return if @shortest > 0 { :blank(room) } else { :fits("", room) }
+  }
+
+  if count < @shortest { :too_short(@shortest - count) } else { :fits(words, room) }
 }
+
+// Claims use this in place of `fit`, so that they can't follow a mistake in it.
+pub spec fn saved_length(words: Str) -> Int {
+  if is_legible(words) { words.char_count() } else { 0 }
+}
+
+pub fn characters(count: Int) -> Text { count.with_noun("character", "characters") }
 
 // Whether a reader would see anything at all.
 pub fn is_legible(words: Str) -> Bool { words.chars.any(is_visible) }
@@ -22,21 +49,6 @@ pub fn is_legible(words: Str) -> Bool { words.chars.any(is_visible) }
 // U+2800 is a braille cell with no dots, which Unicode counts as a symbol.
 fn is_visible(c: Char) -> Bool {
   unicode.is_printable(c) and not unicode.is_default_ignorable(c) and c is not (' ' | '\u{2800}')
-}
-
-pub fn tidied(typed: Str) -> Str { unicode.trim(typed) }
-
-// Words with nothing visible count as none.
-pub fn as_saved(words: Str) -> Str {
-  if is_legible(words) { words } else { "" }
-}
-
-// How many characters would be saved.
-pub fn length(words: Str) -> Int {
-  // The claims that fair words are accepted call this too, so they wouldn't notice a mistake in it.
-  claim if is_legible(words) { result == words.char_count() }
-
-  as_saved(words).char_count()
 }
 
 // `desks` is how many people there are above the writer.
@@ -75,3 +87,9 @@ expect limits_for_summary(20, 4) == Limits { shortest: 10, longest: 19 }
 expect limits_for_summary(10, 3) == Limits { shortest: 3, longest: 9 }
 expect limits_for_summary(3, 5) == Limits { shortest: 2, longest: 2 }
 expect limits_for_summary(1, 5) == Limits { shortest: 0, longest: 0 }
+
+expect Limits { shortest: 2, longest: 3 }.fit(" é\u{200b}\n") == :fits("é\u{200b}", 1)
+expect Limits { shortest: 0, longest: 3 }.fit("\u{200b}") == :fits("", 2)
+expect Limits { shortest: 1, longest: 3 }.fit("\u{200b}") == :blank(2)
+expect Limits { shortest: 2, longest: 3 }.fit(" x ") == :too_short(1)
+expect Limits { shortest: 0, longest: 3 }.fit("\u{200b}".repeat(4)) == :too_long(1)

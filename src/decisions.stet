@@ -4,7 +4,7 @@ import time { Date }
 import unicode
 import server/backend { ServerZone, Tx, User }
 import ../share/steps { Action }
-import ../share/wording { Limits }
+import ../share/wording { Limits, characters }
 import ./access
 import ./chart { Chart }
 import ./notices
@@ -31,7 +31,7 @@ export mutation take_step(
 ) {
   // The rules in state.stet would all hold if every step were refused, or another were saved.
   spec typed = unicode.trim(words)
-  spec length = wording.length(typed)
+  spec length = wording.saved_length(typed)
   spec today = zone.to_local(old tx.now).date
   spec is_fair = user.id == old tx.user_id
     and trails.saved_in((old db).problems, seen.value.id) is some(was)
@@ -114,12 +114,11 @@ export mutation take_step(
   }
 
   if action.is_rationed() { access.check_ration(db, tx.user_id, tx.now) }
-  written = wording.tidied(words)
-  check_length(action, written, limits_for(db.people, saved, action))
+  written = checked_words(action, words, limits_for(db.people, saved, action))
   step = Signature(db.people, tx, holder_id).step(
     action,
     saved.stage_after(action),
-    words: wording.as_saved(written),
+    words: written,
     promised_for: promise_after(saved, action, viewer.today, promised_for),
     from_name: if action is :send_up { from_name } else { none },
   )
@@ -212,13 +211,15 @@ pub fn limits_for(people: Chart, saved: Problem, action: Action) -> Limits {
   }
 }
 
-fn check_length(action: Action, words: Str, limits: Limits) {
-  if limits.allow(words) { return }
+// Returns the words as they're to be saved, if they fit.
+fn checked_words(action: Action, typed: Str, limits: Limits) -> Text {
+  fit = limits.fit(typed)
+  if fit is :fits(words, _) { return words }
   if limits.longest == 0 {
     fail calls.invalid("It's too short to shorten, so pass it up with no summary.", field: "words")
   }
 
-  message: Text = match (action is :pass_up, words.char_count() > limits.longest) {
+  message: Text = match (action is :pass_up, fit is :too_long(_)) {
     (true, true) =>
       "A summary has to be shorter than what you were given: {characters(limits.longest)} at most."
     (true, false) =>
@@ -229,8 +230,6 @@ fn check_length(action: Action, words: Str, limits: Limits) {
 
   fail calls.invalid(message, field: "words")
 }
-
-fn characters(count: Int) -> Text { count.with_noun("character", "characters") }
 
 fn holder_after(people: Chart, saved: Problem, action: Action) -> Text {
   if not action.has_recipient() { return saved.holder_id() }

@@ -33,12 +33,12 @@ pub Step is store.Row {
 
     // Early releases accepted an invisible summary, within the limit. Without it, that pass up
     // would read as unchanged.
-    is_wording = was.action.is_wording(was.words)
+    is_kept = was.action.is_wording(was.words) or wording.is_legible(was.words)
     Step {
       action: was.action,
       by_id: was.by_id,
       at: was.at,
-      words: if is_wording { was.words } else { wording.as_saved(was.words) },
+      words: if is_kept { was.words } else { "" },
       holder_id: was.holder_id,
       stage: was.stage,
       by_name: was.by_name,

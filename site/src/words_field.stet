@@ -1,8 +1,8 @@
 // A form's field called "words", with a count of characters that matches the server's.
-import ../../share/wording { Limits }
+import ../../share/wording { Fit, Limits, characters }
 
 pub view WordsField(label: Str, limits: Limits, edit typed: Text, ...textarea) {
-  live words: Text = wording.tidied(@typed)
+  live fit = limits.fit(@typed)
 
   <div class="words-field">
     <label>
@@ -15,17 +15,17 @@ pub view WordsField(label: Str, limits: Limits, edit typed: Text, ...textarea) {
         ...
       ></textarea>
     </label>
-    <small class={if @words.char_count() > limits.longest { "danger" } else { "muted" }}>
-      {room_left(@words, limits)}
+    <small class={if @fit is :too_long(_) { "danger" } else { "muted" }}>
+      {room_left(@fit)}
     </small>
   </div>
 }
 
-fn room_left(words: Str, limits: Limits) -> Text {
-  (room, length) = (limits.longest - words.char_count(), wording.length(words))
-  if room < 0 { return "{characters(-room)} too long" }
-  if 0 < length < limits.shortest { return "{characters(limits.shortest - length)} too short" }
-  "{characters(room)} left"
+// A blank field isn't called too short, since its writer may not have begun.
+fn room_left(fit: Fit) -> Text {
+  match fit {
+    :fits(_, room) | :blank(room) => "{characters(room)} left"
+    :too_short(lack) => "{characters(lack)} too short"
+    :too_long(excess) => "{characters(excess)} too long"
+  }
 }
-
-fn characters(count: Int) -> Text { count.with_noun("character", "characters") }

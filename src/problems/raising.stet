@@ -14,7 +14,7 @@ export mutation raise(
   earlier_id: Text? = none,
 ) -> Text {
   spec desks = chart.line_above((old db).people, old tx.user_id).size
-  spec has_fair_words = min(10 * desks, 1_200) <= wording.length(unicode.trim(words)) <= 1_200
+  spec has_fair_words = min(10 * desks, 1_200) <= wording.saved_length(unicode.trim(words)) <= 1_200
   spec has_manager = desks > 0 and chart.works_here((old db).people, old tx.user_id)
   spec has_fair_date = hurts_on >= zone.to_local(old tx.now).date
   spec has_ration = (old db).ration_used(old tx.user_id, old tx.now) < 100
@@ -59,14 +59,11 @@ export mutation raise(
 
   access.check_recipient(db.people, recipient, manager_id)
   prove recipient.value == manager_id
-  report = wording.tidied(words)
   limits = wording.limits_for_report(chart.line_above(db.people, tx.user_id).size)
-  if not limits.allow(report) {
-    fail calls.invalid(
-      "Describe it in {limits.shortest} to {limits.longest.with_commas()} characters.",
-      field: "words",
-    )
-  }
+  :fits(report, _) = limits.fit(words) else fail calls.invalid(
+    "Describe it in {limits.shortest} to {limits.longest.with_commas()} characters.",
+    field: "words",
+  )
 
   // An earlier date would put it straight on the director's list, before anyone could decide.
   today = viewer.today

@@ -155,12 +155,14 @@ fn item(
   position: Int,
   last_day: Date,
 ) -> Item {
-  trail = then.problem.trail
-  given = trail[..position].last_where(step => step.action.is_wording(step.words)) else trail[0]
   Item {
     id: then.id,
     section,
-    words: if section is :own_problem { trail[0].words } else { given.words },
+    words: if section is :own_problem {
+      then.problem.trail[0].words
+    } else {
+      then.problem.wording_before(position)
+    },
     hurts_on: then.problem.hurts_on,
     is_open: then.problem.is_open(),
     was_raised_before: access.link_to(db, viewer, then.problem.earlier_id) is not none,

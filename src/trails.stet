@@ -69,8 +69,9 @@ pub StepV1 is store.Row
 pub data Problem { author_id: Text, hurts_on: Date, trail: List<Step>, earlier_id: Text? = none }
   where trail.size >= 1
 
-// The rules in state.stet read a problem through the next eight functions, and so does the code
-// that they judge. A mistake in one would change both, so each has a claim of its own.
+// The rules in state.stet read a problem through the functions from here to `has_moved_promise`,
+// and so does the code that they judge. A mistake in one would change both, so each that the rules
+// call has a claim of its own.
 pub fn Problem.newest(self) -> read Step {
   claim @trail.last() == result
 
@@ -110,7 +111,12 @@ pub fn Problem.wording(self) -> Text {
     if is_last and states_it(step) { result == step.words }
   }
 
-  (@trail.last_where(step => step.action.is_wording(step.words)) else @trail[0]).words
+  @wording_before(@trail.size)
+}
+
+// How it read before the step at this position, or for the first step, its report.
+pub fn Problem.wording_before(self, position: Int) -> Text {
+  (@trail[..position].last_where(step => step.action.is_wording(step.words)) else @trail[0]).words
 }
 
 spec fn states_it(step: Step) -> Bool {

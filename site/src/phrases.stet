@@ -77,6 +77,12 @@ pub fn later(link: Link) -> Text {
   }
 }
 
+// The last of these steps that states the problem. The page has no `Problem` to ask for its
+// wording.
+pub fn last_wording(trail: [Entry]) -> read Entry? {
+  trail.last_where(entry => entry.action.is_wording(entry.words))
+}
+
 // What the writer of this step did.
 pub fn deed(entry: Entry) -> Text {
   match entry.action {

@@ -66,10 +66,7 @@ view TrailEntry(entry: Entry, earlier: [Entry]) {
         <p class="promise"><Icon name={icons.calendar_check}/>{dates}</p>
       }
       if entry.action.is_wording(entry.words) {
-        <Wording
-          words={entry.words}
-          given={earlier.last_where(it => it.action.is_wording(it.words))}
-        />
+        <Wording words={entry.words} given={phrases.last_wording(earlier)}/>
       } else if not entry.words.is_empty() {
         <p class="remark">{entry.words}</p>
       }

@@ -170,7 +170,7 @@ view Meanwhile(entry: Entry) {
 }
 
 view WordingToShorten(story: Story) {
-  given = story.trail.last_where(entry => entry.action.is_wording(entry.words)) else return
+  given = phrases.last_wording(story.trail) else return
 
   <div class="given">
     <small class="muted">"{given.writer} wrote"</small>

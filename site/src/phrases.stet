@@ -5,8 +5,7 @@ import ../../src/access { Link }
 import ../../src/cards { Card }
 import ../../src/entries { Entry }
 import ../../src/promises { Promise }
-
-const near_days = 180
+import ../../src/roll_up { Item }
 
 pub fn standing(card: Card) -> Text {
   match (card.stage, card.is_with_me) {
@@ -23,18 +22,51 @@ pub fn standing(card: Card) -> Text {
   }
 }
 
-pub fn deadline(card: Card) -> Text {
-  if not card.stage.is_open() { return "Was to hurt from {locale.date(card.hurts_on)}" }
-  day = locale.date(
-    card.hurts_on,
-    if card.days_left.abs() < near_days { :month_and_day } else { :medium },
-  )
-  if card.days_left < 0 { return "Hurting for {days(-card.days_left)}, since {day}" }
-  match card.days_left {
+// What's said of a problem's date, and whether to mark it as hurting.
+pub data Deadline { words: Text, is_hurting: Bool }
+
+// A card is read now, to decide what to do next, so it warns on the day itself.
+pub fn deadline(card: Card) -> Deadline {
+  if not card.stage.is_open() { return lapsed(card.hurts_on) }
+  day = date(card.hurts_on, has_year: is_far_off(card, card.hurts_on))
+  words: Text = match card.days_left {
     0 => "Hurts from today"
     1 => "Hurts from tomorrow"
-    else => "Hurts in {days(card.days_left)}, on {day}"
+    left if left > 0 => "Hurts in {days(left)}, on {day}"
+    left => "Hurting for {days(-left)}, since {day}"
   }
+
+  Deadline { words, is_hurting: card.days_left <= 0 }
+}
+
+// A roll-up is a record, which may be printed or read weeks later, so it never says "today". And it
+// marks only a date that had passed by its last day, as it does a missed promise. So it differs
+// from a card on the day itself, on purpose.
+pub fn deadline_in_roll_up(item: Item, last_day: Date) -> Deadline {
+  if not item.is_open { return lapsed(item.hurts_on) }
+  (day, is_hurting) = (date(item.hurts_on), item.hurts_on < last_day)
+  Deadline {
+    words: if is_hurting { "Hurting since {day}" } else { "Hurts from {day}" },
+    is_hurting,
+  }
+}
+
+fn lapsed(hurts_on: Date) -> Deadline {
+  Deadline { words: "Was to hurt from {date(hurts_on)}", is_hurting: false }
+}
+
+fn date(day: Date, has_year: Bool = true) -> Text {
+  locale.date(day, if has_year { :medium } else { :month_and_day })
+}
+
+const near_days = 180
+
+// Whether a date on this card is so far from today that it needs its year.
+pub fn is_far_off(card: Card, day: Date) -> Bool {
+  // Today is the company's, which the browser's clock may not agree with. A card has it only as
+  // `days_left`.
+  today = card.hurts_on.day_number() - card.days_left
+  (day.day_number() - today).abs() >= near_days
 }
 
 pub fn undecided(day_count: Int) -> Text {
@@ -42,16 +74,9 @@ pub fn undecided(day_count: Int) -> Text {
 }
 
 pub fn promise(shown: Promise, has_year: Bool) -> Text {
-  day = shown.day else return "No date promised"
-  date = locale.date(day, if has_year { :medium } else { :month_and_day })
-  if shown.days_late == 0 { return "Fix promised for {date}" }
-  "Fix promised for {date}, {days(shown.days_late)} after it starts to hurt"
-}
-
-// Whether a card's promise is so far from today that it needs its year.
-pub fn is_far_off(card: Card, day: Date?) -> Bool {
-  today = card.hurts_on.day_number() - card.days_left
-  day is some(promised) and (promised.day_number() - today).abs() >= near_days
+  day = date(shown.day else return "No date promised", has_year: has_year)
+  if shown.days_late == 0 { return "Fix promised for {day}" }
+  "Fix promised for {day}, {days(shown.days_late)} after it starts to hurt"
 }
 
 pub fn days(count: Int) -> Text { count.with_noun("day", "days") }

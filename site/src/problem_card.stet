@@ -3,7 +3,7 @@ import icons { Icon }
 import ../../share/steps { Stage }
 import ../../src/cards { Card }
 import ../../src/promises { Promise }
-import ./phrases
+import ./phrases { Deadline }
 
 // Draws nothing if there are no problems, unless it's given something to say.
 pub view CardList(title: Str, listed: [Card], if_empty: Str? = none) {
@@ -44,18 +44,25 @@ pub view Standing(card: Card) {
     if card.is_with_invitee {
       <span class="invitee">"{card.holder} hasn't accepted their invitation"</span>
     }
-    <span class="deadline" class.hurting={card.stage.is_open() and card.days_left <= 0}>
-      <Icon name={icons.calendar_clock}/>
-      {phrases.deadline(card)}
-    </span>
+    <DeadlineLine deadline={phrases.deadline(card)}/>
     if card.promise is some(promise) {
-      <PromiseLine promise={promise} has_year={phrases.is_far_off(card, promise.day)}/>
+      <PromiseLine
+        promise={promise}
+        has_year={promise.day is some(day) and phrases.is_far_off(card, day)}
+      />
     }
   </p>
 }
 
 pub view RaisedBefore() {
   <span class="badge raised-before"><Icon name={icons.repeat}/>"Raised before"</span>
+}
+
+pub view DeadlineLine(deadline: Deadline) {
+  <span class="deadline" class.hurting={deadline.is_hurting}>
+    <Icon name={icons.calendar_clock}/>
+    {deadline.words}
+  </span>
 }
 
 pub view PromiseLine(promise: Promise, has_year: Bool) {

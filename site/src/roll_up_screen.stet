@@ -6,7 +6,7 @@ import ../../src/account
 import ../../src/roll_up { Item, RollUp, Section }
 import ./layout { Shell }
 import ./phrases
-import ./problem_card { PromiseLine, RaisedBefore }
+import ./problem_card { DeadlineLine, PromiseLine, RaisedBefore }
 
 table heading(section: Section) -> Str {
   :undecided        => "Undecided"
@@ -80,23 +80,12 @@ view Items(title: Str, items: [Item], last_day: Date) {
 
 view ItemCard(item: Item, last_day: Date) {
   live entry = item.entry
-  live is_hurting = item.is_open and item.hurts_on < last_day
 
   <article class="card problem">
     <div class="entry">
       <a class="wording" href="/problems/{item.id}">{item.words}</a>
       if item.was_raised_before { <RaisedBefore/> }
-      <span class="deadline" class.hurting={@is_hurting}>
-        <Icon name={icons.calendar_clock}/>
-        if @is_hurting {
-          "Hurting since "
-        } else if item.is_open {
-          "Hurts from "
-        } else {
-          "Was to hurt from "
-        }
-        {locale.date(item.hurts_on)}
-      </span>
+      <DeadlineLine deadline={phrases.deadline_in_roll_up(item, last_day)}/>
       if item.promise is some(promise) { <PromiseLine promise={promise} has_year/> }
     </div>
     <div class="entry outcome">

@@ -6,6 +6,7 @@ import time { Date }
 import widgets/dialog
 import ../../share/steps { Action }
 import ../../share/wording { Limits }
+import ../../src/cards { Card }
 import ../../src/decisions
 import ../../src/entries { Entry }
 import ../../src/problems { Choice, Story }
@@ -52,24 +53,42 @@ fn consequence(action: Action, limits: Limits, story: Story) -> Text {
   match action {
     :pass_up if limits.longest == 0 =>
       "It's too short to shorten, so it goes to {manager} as it stands, with the same date."
-    :pass_up if card.has_author_left => "It goes to {manager} with the same date."
-    :pass_up => "It goes to {manager} with the same date, and {card.author} will read your summary."
+    :pass_up =>
+      "It goes to {manager} with the same date{and_author(card, "will read your summary")}."
     :send_up => "It goes to {manager} undecided, with the same wording and date, and {card.holder} will be told."
-    :own if card.has_author_left => "It stays on your desk until you report a fix and close it unconfirmed, or pass it up. You can move your date once. If you miss it, the director can read the problem."
-    :own => "It stays on your desk until {card.author} confirms a fix, or you pass it up. You can move your date once. If you miss it, the director can read the problem, and {card.author} can send it up."
-    :give_date if card.has_author_left =>
-      "You can move this date once. If you miss it, the director can read the problem."
-    :give_date => "You can move this date once. If you miss it, the director can read the problem, and {card.author} can send it up."
+    :own => "It stays on your desk until {end_of_owning(card)}. You can move your date once. {if_missed(card)}"
+    :give_date => "You can move this date once. {if_missed(card)}"
     :move_promise => "You can move it only once, and the trail keeps both dates."
-    :report_fix if card.has_author_left =>
-      "{card.author} has left, so it stays open until you close it unconfirmed."
-    :report_fix => "It stays open until {card.author} confirms the fix."
+    :report_fix => after_fix(card)
     :dispute_fix if story.is_taken_on => "It goes back to {card.holder}, who still owns it."
     :dispute_fix => "It keeps its date, and {card.holder} has to own it or pass it up."
     :confirm_fix | :withdraw | :close_unconfirmed => "This closes the problem for good."
     :add_note | :raise | :hand_on =>
       "Everyone who can read this problem will see it, and it can't be changed."
   }
+}
+
+// These are all the parts of those sentences that change while a problem's author has left.
+
+fn and_author(card: Card, deed: Str) -> Text {
+  if card.has_author_left { "" } else { ", and {card.author} {deed}" }
+}
+
+fn if_missed(card: Card) -> Text {
+  "If you miss it, the director can read the problem{and_author(card, "can send it up")}."
+}
+
+fn end_of_owning(card: Card) -> Text {
+  if card.has_author_left {
+    return "you report a fix and close it unconfirmed, or pass it up"
+  }
+
+  "{card.author} confirms a fix, or you pass it up"
+}
+
+fn after_fix(card: Card) -> Text {
+  if not card.has_author_left { return "It stays open until {card.author} confirms the fix." }
+  "{card.author} has left, so it stays open until you close it unconfirmed."
 }
 
 pub view NextSteps(story: Story) {

@@ -50,7 +50,7 @@ a.wording { color: inherit; text-decoration: none }
 a.wording::after { content: ""; position: absolute; inset: 0; z-index: 1 }
 .problem { position: relative; display: grid; gap: .75rem 2rem; break-inside: avoid }
 article.problem:hover { border-color: var(--ring) }
-.problem.late { border-color: color-mix(in srgb, var(--destructive) 45%, transparent) }
+.problem.overdue-or-missed { border-color: color-mix(in srgb, var(--destructive) 45%, transparent) }
 .standing { --gap: .5rem }
 .deadline, .promise { display: inline-flex; align-items: center; gap: .35rem; font-size: .85rem; color: var(--muted-foreground) }
 .deadline.hurting { color: var(--destructive); font-weight: 500 }

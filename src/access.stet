@@ -51,7 +51,8 @@ pub fn readable(reader: Viewer, stored: Private<Problem>) -> Problem? {
     }
 
   saved = try stored.read(private_rows.read_as(stored.owner))
-  is_shown = saved.involves(reader.id) or (reader.is_director and saved.is_late(reader.today))
+  is_shown =
+    saved.involves(reader.id) or (reader.is_director and saved.is_overdue_or_missed(reader.today))
   if is_shown { saved } else { none }
 }
 
@@ -121,18 +122,19 @@ pub fn involving(db: State, reader: Viewer) -> List<Filed> {
   only_readable(db, reader, db.problems.all_with_key(it => it.involved, reader.id).keys())
 }
 
-// The problems that are overdue or missed.
-pub fn late(db: State, reader: Viewer) -> List<Filed> {
-  claim every filed in result { filed.problem.is_late(reader.today) }
+pub fn overdue_or_missed(db: State, reader: Viewer) -> List<Filed> {
+  claim every filed in result { filed.problem.is_overdue_or_missed(reader.today) }
   claim if db.is_valid() and reader.is_director {
     every id: Text {
-      if trails.saved_in(db.problems, id) is some(saved) and saved.is_late(reader.today) {
+      if trails.saved_in(db.problems, id) is some(saved)
+          and saved.is_overdue_or_missed(reader.today) {
         is_listed(result, id, saved)
       }
     }
   }
 
-  only_readable(db, reader, db.open_ids()).filter(filed => filed.problem.is_late(reader.today))
+  only_readable(db, reader, db.open_ids())
+    .filter(filed => filed.problem.is_overdue_or_missed(reader.today))
 }
 
 fn only_readable(db: State, reader: Viewer, ids: [Text]) -> List<Filed> {

@@ -80,7 +80,7 @@ test "an outsider can't tell that a problem has climbed, or how it ended" with s
   })
 }
 
-test "a director can't tell what's said of a late problem that someone owns" with scenarios {
+test "a director can't tell what's said of an owned problem that's hurting" with scenarios {
   set_time_limit(5m)
   two_worlds.run(play, worlds => {
     Company { director, lee, ann, .. } = company()

@@ -103,7 +103,7 @@ fn Model.promise(self, case: Case) -> Promise? {
   day = try case.promise
   Promise {
     day: date(day),
-    days_late: if day > case.hurts_on { day - case.hurts_on } else { 0 },
+    days_after_date: if day > case.hurts_on { day - case.hurts_on } else { 0 },
     is_missed: @is_missed(case),
   }
 }

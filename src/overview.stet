@@ -1,4 +1,5 @@
 // What the director sees: how many problems rest at each desk, and which are overdue or missed.
+import json { Json }
 import time { Date }
 import server/backend { Now, Request, ServerZone, User }
 import server/members { Members }
@@ -10,17 +11,20 @@ import ./roles
 import ./state { database, State }
 import ./trails
 
-// Each open problem is in exactly one of the first four. `owned_late` and `missed` are each a part
-// of `owned`.
+// Each open problem is in exactly one of the first four. `owned_hurting` and `missed` are each a
+// part of `owned`.
 pub data Tally {
   overdue: Int,
   waiting: Int,
   owned: Int,
   fix_reported: Int,
-  owned_late: Int,
+  owned_hurting: Int,  // These have passed their own date, whatever was promised.
   missed: Int,
   open: Int,
 }
+
+// Pages that are already open know the field by this name.
+pub Tally is Json { owned_hurting as "owned_late" }
 
 pub data Desk { key id: Text, name: Text, manager: Text?, is_invited: Bool, tally: Tally }
 
@@ -92,28 +96,29 @@ fn whole_in(db: State, accounts: Members, user: User, now: Moment, zone: ServerZ
   resting = access.all_resting(db, viewer)
   listed = desks(db, accounts, resting, viewer.today)
   proof order_is_ignored(listed, resting, open, today)
-  late = late_cards(db, accounts, viewer)
+  readable = overdue_or_missed_cards(db, accounts, viewer)
   Overview {
     today: viewer.today,
     total: tally(resting, viewer.today),
     desks: listed,
-    overdue: late.filter(card => card.is_overdue),
-    missed: late.filter(card => not card.is_overdue).sorted_by(due_on),
+    overdue: readable.filter(card => card.is_overdue),
+    missed: readable.filter(is_missed).sorted_by(due_on),
   }
 }
 
-fn late_cards(db: State, accounts: Members, viewer: Viewer) -> List<Card> {
+fn overdue_or_missed_cards(db: State, accounts: Members, viewer: Viewer) -> List<Card> {
   claim every card in result {
     if card.is_overdue {
-      card.stage is :waiting and card.hurts_on < viewer.today
+      card.stage is :waiting and card.hurts_on < viewer.today and not is_missed(card)
     } else {
-      card.stage is :owned and due_on(card) < viewer.today
+      card.stage is :owned and due_on(card) < viewer.today and is_missed(card)
     }
   }
 
   claim if db.is_valid() and viewer.is_director {
     every id: Text {
-      if trails.saved_in(db.problems, id) is some(saved) and saved.is_late(viewer.today) {
+      if trails.saved_in(db.problems, id) is some(saved)
+          and saved.is_overdue_or_missed(viewer.today) {
         any card in result {
           card.id == id and card.is_overdue == (saved.stage() is :waiting)
         }
@@ -121,8 +126,10 @@ fn late_cards(db: State, accounts: Members, viewer: Viewer) -> List<Card> {
     }
   }
 
-  cards.by_date(db, accounts, viewer, access.late(db, viewer))
+  cards.by_date(db, accounts, viewer, access.overdue_or_missed(db, viewer))
 }
+
+fn is_missed(card: Card) -> Bool { card.promise?.is_missed == true }
 
 fn due_on(card: Card) -> Date { card.promise?.day else card.hurts_on }
 
@@ -162,7 +169,7 @@ fn tally(pile: [Resting], today: Date) -> Tally {
     waiting: pile.count(it => it.stage is :waiting and it.hurts_on >= today),
     owned: pile.count(it => it.stage is :owned),
     fix_reported: pile.count(it => it.stage is :fix_reported),
-    owned_late: pile.count(it => it.stage is :owned and it.hurts_on < today),
+    owned_hurting: pile.count(it => it.stage is :owned and it.hurts_on < today),
     missed: pile.count(it => it.stage is :owned and it.due_on < today),
     open: pile.size,
   }
@@ -180,7 +187,7 @@ spec fn is_tally_of(counts: Tally, pile: [Resting], today: Date) -> Bool {
     and counts.overdue == pile.count(it => it.stage is :waiting and it.hurts_on < today)
     and counts.overdue + counts.waiting == pile.count(it => it.stage is :waiting)
     and counts.owned == pile.count(it => it.stage is :owned)
-    and counts.owned_late == pile.count(it => it.stage is :owned and it.hurts_on < today)
+    and counts.owned_hurting == pile.count(it => it.stage is :owned and it.hurts_on < today)
     and counts.missed == pile.count(it => it.stage is :owned and it.due_on < today)
     and counts.fix_reported == pile.count(it => it.stage is :fix_reported)
 }

@@ -1,5 +1,6 @@
 // The date that an owner promises for a fix: which they may choose, and how it's shown.
 import calls
+import json { Json }
 import time { Date }
 import ./trails { Problem }
 
@@ -32,9 +33,12 @@ pub fn checked(saved: Problem, today: Date, chosen: Date?) -> Date {
 // What an owner has promised. A problem that was owned before there were promises may have no day.
 pub data Promise {
   day: Date?,
-  days_late: Int,  // This is how far the day is after the problem's own date, or 0 if it isn't.
+  days_after_date: Int,  // This is 0 unless the day is after the problem's own date.
   is_missed: Bool,
 }
+
+// Pages that are already open know the field by this name.
+pub Promise is Json { days_after_date as "days_late" }
 
 // Returns none unless the problem is open, and its holder has chosen to own it.
 pub fn shown(saved: Problem, today: Date) -> Promise? {
@@ -42,15 +46,15 @@ pub fn shown(saved: Problem, today: Date) -> Promise? {
   if not has_owner { return none }
   Promise {
     day: saved.promise(),
-    days_late: max(saved.due_on().day_number() - saved.hurts_on.day_number(), 0),
+    days_after_date: max(saved.due_on().day_number() - saved.hurts_on.day_number(), 0),
     is_missed: saved.is_missed(today),
   }
 }
 
 pub spec fn is_shown_as(shown: Promise?, saved: Problem, today: Date) -> Bool {
   promise = shown else return saved.stage() is not :owned
-  late = (saved.promise() else saved.hurts_on).day_number() - saved.hurts_on.day_number()
+  gap = (saved.promise() else saved.hurts_on).day_number() - saved.hurts_on.day_number()
   promise.day == saved.promise()
-    and promise.days_late == (if late > 0 { late } else { 0 })
+    and promise.days_after_date == (if gap > 0 { gap } else { 0 })
     and promise.is_missed == trails.has_missed(saved, today)
 }

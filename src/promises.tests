@@ -93,7 +93,7 @@ test "a promise ends when its problem changes desks or closes, and stays in the 
     act(ann, ids[1], :confirm_fix)
     act(lee, ids[2], :report_fix)
     expect card_for(ann, ids[2]).promise
-      == Promise { day: march(9), days_late: 4, is_missed: false }
+      == Promise { day: march(9), days_after_date: 4, is_missed: false }
 
     see_out(director, "Lee")
     for id in ids {
@@ -140,7 +140,7 @@ test "a reported fix isn't missed, until it's disputed" {
     wait_until(7)
     act(ann, id, :dispute_fix)
     expect card_for(director, id).promise
-      == Promise { day: march(5), days_late: 1, is_missed: true }
+      == Promise { day: march(5), days_after_date: 1, is_missed: true }
   })
 }
 
@@ -166,6 +166,16 @@ test "the overview lists the longest missed first, and every screen marks them" 
 
     tab.click(van)
     expect tab.texts(css(".standing .badge")) == ["Owned by Lee", "Promise missed"]
+  })
+}
+
+test "two fields that were renamed are still sent under the names that open pages know" {
+  play(() => {
+    staff = company()
+    _ = promised_by_lee(staff)
+    wait_until(6)
+    reply = staff.director.post_call(Server.overview.whole())
+    expect reply.contains(`"owned_late":1`) and reply.contains(`"days_late":1`)
   })
 }
 

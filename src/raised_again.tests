@@ -360,7 +360,7 @@ test "a director who can't read the earlier problem is told only that it exists"
   })
 }
 
-test "a director's link to a new problem below them lasts only while it's late" with test_tabs {
+test "a director's link to a new problem below them lasts only while it's overdue" with test_tabs {
   set_time_limit(2m)
   play(() => {
     Company { director, hana, lee, ann } = company()

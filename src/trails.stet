@@ -217,7 +217,9 @@ pub fn Problem.is_stalled(self, today: Date, zone: ServerZone) -> Bool {
 }
 
 // A director may read a problem for as long as this is true.
-pub fn Problem.is_late(self, today: Date) -> Bool { @is_overdue(today) or @is_missed(today) }
+pub fn Problem.is_overdue_or_missed(self, today: Date) -> Bool {
+  @is_overdue(today) or @is_missed(today)
+}
 
 // Claims use this in place of `is_missed`, so that they can't follow a mistake in it.
 pub spec fn has_missed(saved: Problem, today: Date) -> Bool {

@@ -58,7 +58,8 @@ test "a problem that was already owned is treated as missed, until it's given a 
     tab = lee.open_tab("/problems/{id}")
     answer(tab, "Promise a date", "", day: "2027-03-10")
     expect tab.texts(css(".trail .promise")) == ["Fix promised for Mar 10, 2027"]
-    expect card_for(ann, id).promise == Promise { day: march(10), days_late: 6, is_missed: false }
+    expect card_for(ann, id).promise
+      == Promise { day: march(10), days_after_date: 6, is_missed: false }
     expect card_for(director, id) fails e and e.kind is :not_found
 
     act(lee, id, :move_promise, day: march(11))
@@ -70,10 +71,10 @@ test "a fix that was already reported isn't missed, and has no date if it's disp
   play_on(before_promises, () => {
     (lee, ann) = (signed_in("lee"), signed_in("ann"))
     id = id_for(ann, van)
-    expect card_for(ann, id).promise == Promise { day: none, days_late: 0, is_missed: false }
+    expect card_for(ann, id).promise == Promise { day: none, days_after_date: 0, is_missed: false }
     expect_only(lee, id, [:add_note])
     act(ann, id, :dispute_fix)
-    expect card_for(ann, id).promise == Promise { day: none, days_late: 0, is_missed: true }
+    expect card_for(ann, id).promise == Promise { day: none, days_after_date: 0, is_missed: true }
   })
 }
 

@@ -33,7 +33,9 @@ view Totals(total: Tally) {
     <div>
       <dt>"Owned"</dt>
       <dd>"{total.owned}"</dd>
-      if total.owned_late > 0 { <dd class="danger">"{total.owned_late} already hurting"</dd> }
+      if total.owned_hurting > 0 {
+        <dd class="danger">"{total.owned_hurting} already hurting"</dd>
+      }
       if total.missed > 0 { <dd class="danger">"{total.missed} missed"</dd> }
     </div>
     <div><dt>"Fix reported"</dt><dd>"{total.fix_reported}"</dd></div>
@@ -49,7 +51,7 @@ data DeskRow {
   overdue: Int,
   waiting: Int,
   owned: Int,
-  owned_late: Int,
+  owned_hurting: Int,
   missed: Int,
   fix_reported: Int,
 }
@@ -58,7 +60,7 @@ DeskRow is fields.Fields
 
 fn DeskRow.new(desk: Desk) -> DeskRow {
   Desk { id, name, manager, is_invited, tally } = desk
-  Tally { open, overdue, waiting, owned, owned_late, missed, fix_reported } = tally
+  Tally { open, overdue, waiting, owned, owned_hurting, missed, fix_reported } = tally
   DeskRow {
     id,
     name,
@@ -68,7 +70,7 @@ fn DeskRow.new(desk: Desk) -> DeskRow {
     overdue,
     waiting,
     owned,
-    owned_late,
+    owned_hurting,
     missed,
     fix_reported,
   }
@@ -111,7 +113,9 @@ view DeskTable(desks: [Desk]) {
           "overdue" if row.overdue > 0 => <strong class="danger">"{row.overdue}"</strong>
           "owned" => {
             "{row.owned}"
-            if row.owned_late > 0 { <small class="danger">" {row.owned_late} hurting"</small> }
+            if row.owned_hurting > 0 {
+              <small class="danger">" {row.owned_hurting} hurting"</small>
+            }
             if row.missed > 0 { <small class="danger">" {row.missed} missed"</small> }
           }
           else => "{@table.cell_text(row, field)}"

@@ -75,8 +75,8 @@ pub fn undecided(day_count: Int) -> Text {
 
 pub fn promise(shown: Promise, has_year: Bool) -> Text {
   day = date(shown.day else return "No date promised", has_year: has_year)
-  if shown.days_late == 0 { return "Fix promised for {day}" }
-  "Fix promised for {day}, {days(shown.days_late)} after it starts to hurt"
+  if shown.days_after_date == 0 { return "Fix promised for {day}" }
+  "Fix promised for {day}, {days(shown.days_after_date)} after it starts to hurt"
 }
 
 pub fn days(count: Int) -> Text { count.with_noun("day", "days") }

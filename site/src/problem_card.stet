@@ -16,14 +16,16 @@ pub view CardList(title: Str, listed: [Card], if_empty: Str? = none) {
 }
 
 view ProblemCard(card: Card) {
-  <article class="card problem" class.late={is_late(card)}>
+  <article class="card problem" class.overdue-or-missed={is_overdue_or_missed(card)}>
     <a class="wording" href="/problems/{card.id}">{card.words}</a>
     <Standing card={card}/>
     <Climb card={card}/>
   </article>
 }
 
-pub fn is_late(card: Card) -> Bool { card.is_overdue or card.promise?.is_missed == true }
+pub fn is_overdue_or_missed(card: Card) -> Bool {
+  card.is_overdue or card.promise?.is_missed == true
+}
 
 table tone(stage: Stage) -> Literal {
   :waiting                   => "warning"

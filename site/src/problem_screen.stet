@@ -9,7 +9,7 @@ import ../../src/entries { Entry }
 import ../../src/problems
 import ./layout { Shell }
 import ./phrases
-import ./problem_card { Climb, Standing, is_late }
+import ./problem_card { Climb, Standing, is_overdue_or_missed }
 import ./step_form { NextSteps }
 
 view ProblemScreen(id: Text) at "/problems/{id}" in Shell {
@@ -24,7 +24,7 @@ view ProblemScreen(id: Text) at "/problems/{id}" in Shell {
   <title>{@heading}</title>
   <div class="story">
     <h1>{@heading}</h1>
-    <div class="card problem" class.late={is_late(@card)}>
+    <div class="card problem" class.overdue-or-missed={is_overdue_or_missed(@card)}>
       <Standing card={@card}/>
       if @story.earlier is some(link) {
         <LinkLine link={link} words={phrases.earlier(link)} label="See the earlier problem"/>

@@ -24,7 +24,7 @@
 - Only its author can *send up* a problem, which takes it to its holder's manager, undecided and with its wording unchanged. That needs a reason, and is allowed only while it's stalled.
 - Only its author can confirm a fix, dispute one or withdraw the problem. A reported fix awaits their answer, whoever holds it. If they have left, its holder may close it as *unconfirmed*, which never counts as fixed.
 - Only its author and its holder can add a note, and each can add up to 50.
-- Nobody writes more than 100 problems, reported fixes and notes in any 24 hours.
+- Nobody writes more than 100 problems, reported fixes and notes in any 24 hours. That limit holds up no other step.
 
 ### The trail
 - A problem is never removed, and its date never changes.

@@ -38,7 +38,7 @@ These things are proved of the server:
 
 The proofs take Stet's word for who is signed in, what day it is and how rows are stored, and they say nothing of a call that panics or that the store can't serve. Some rely on rules that aren't proved, but are checked on every change: each open problem rests with someone who works here, and the reporting lines have no loops and lead to no leaver.
 
-Everything that the browser draws or sends is only tested. So are signing in, mail and reminders, most of the roll-up, which characters count as visible, time zones, races, crashes, opening an earlier release's data, and that no other reply gives a problem away. One test compares the server with a plain model of the company, over random weeks.
+Everything that the browser draws or sends is only tested. So are signing in, mail and reminders, most of the roll-up, which characters count as visible, counting toward the daily limit, time zones, races, crashes, opening an earlier release's data, and that no other reply gives a problem away. One test compares the server with a plain model of the company, over random weeks.
 
 ## Working on it
 Run `stet prove` and `stet test --scripts` to check a change. A few tests need Chromium. AGENTS.md says where things are in the code.
